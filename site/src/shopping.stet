@@ -1,0 +1,112 @@
+// Builds the shopping list, one unit at a time.
+import ./money { Budget, Price, Usd }
+
+// Seconds of waiting a year, each multiplied by the weight of the fleet that waits.
+pub type Saving = Int where 0 <= it <= 900_000_000
+
+// There's always some chance that one more spare would be used, so the list has to stop somewhere.
+// It leaves out any that would prevent less than a minute of waiting a year.
+pub const least_saving = 60
+
+// A part that could be bought. `savings[n]` is what one more spare prevents when n are in stock.
+pub data Candidate { price: Price, owned: Size, savings: List<Saving> }
+
+// One unit on the list. `part` is its candidate's position, and `held` is how many were in stock
+// just before it was bought. `spent` is the cost of the list up to and including it.
+pub data Purchase { part: Size, held: Size, price: Price, saving: Saving, spent: Usd }
+
+// What the next unit of a part would cost and prevent.
+data Offer { held: Size, price: Price, saving: Saving }
+
+fn Candidate.offer(self, held: Size) -> Offer {
+  Offer { held, price: @price, saving: @savings.get(held) else 0 }
+}
+
+fn Offer.is_open(self, money_left: Usd) -> Bool { @price <= money_left and @saving >= least_saving }
+
+// Compares saving / price without dividing, so that nothing is rounded.
+fn Offer.beats(self, other: Offer) -> Bool {
+  @saving * other.price.units > other.saving * @price.units
+}
+
+// Of offers that are equally good, the first is taken.
+fn best_offer(offers: [Offer], money_left: Usd) -> Size? {
+  claim (result is none) == offers.all(offer => not offer.is_open(money_left))
+  claim if result is some(best) {
+    best < offers.size
+      and offers[best].is_open(money_left)
+      and offers.all(offer => not (offer.is_open(money_left) and offer.beats(offers[best])))
+  }
+
+  var best: Size? = none
+  for at, offer in offers {
+    if not offer.is_open(money_left) { continue }
+    if best is some(leader) and not offer.beats(offers[leader]) { continue }
+    best = at
+  }
+
+  best
+}
+
+spec fn cost_of(list: [Purchase]) -> Int { list.sum(purchase => purchase.price.units) }
+
+// A part's stock counts both what's owned and what's on the list.
+spec fn stock_after(list: [Purchase], parts: [Candidate], part: Int) -> Int {
+  parts[part].owned + list.count(purchase => purchase.part == part)
+}
+
+spec fn next_saving(list: [Purchase], parts: [Candidate], part: Int) -> Int {
+  parts[part].savings.get(stock_after(list, parts, part)) else 0
+}
+
+// Whether one more unit of a part would help, and could be afforded.
+spec fn could_add(list: [Purchase], parts: [Candidate], part: Int, budget: Budget) -> Bool {
+  next_saving(list, parts, part) >= least_saving
+    and cost_of(list) + parts[part].price.units <= budget.units
+}
+
+// Whether `next` is the right unit to add to the list, and says the right things about itself.
+spec fn is_best_next(next: Purchase, list: [Purchase], parts: [Candidate], budget: Budget) -> Bool {
+  next.part < parts.size
+    and could_add(list, parts, next.part, budget)
+    and next.held == stock_after(list, parts, next.part)
+    and next.price == parts[next.part].price
+    and next.saving == next_saving(list, parts, next.part)
+    and next.spent.units == cost_of(list) + next.price.units
+    and every rival in 0..parts.size {
+      if could_add(list, parts, rival, budget) {
+        next_saving(list, parts, rival) * next.price.units <= next.saving * parts[rival].price.units
+      }
+    }
+}
+
+pub fn shop(parts: [Candidate], budget: Budget) -> List<Purchase> {
+  // The list never exceeds the budget.
+  claim cost_of(result) <= budget.units
+
+  // Each unit prevents the most waiting for its price, of all those that could still be afforded.
+  claim every step in 0..result.size { is_best_next(result[step], result[..step], parts, budget) }
+
+  // The list only ends when no part that would help can be afforded.
+  claim every part in 0..parts.size { not could_add(result, parts, part, budget) }
+
+  var offers = parts.map(part => part.offer(part.owned))
+  var list = List<Purchase>(), spent: Usd = 0
+  while best_offer(offers, budget - spent) is some(part) {
+    invariant spent.units == cost_of(list) and spent <= budget and offers.size == parts.size
+    invariant every at, offer in offers {
+      offer.held == stock_after(list, parts, at)
+        and offer.price == parts[at].price
+        and offer.saving == next_saving(list, parts, at)
+    }
+
+    invariant every step in 0..list.size { is_best_next(list[step], list[..step], parts, budget) }
+
+    Offer { held, price, saving } = offers[part]
+    spent += price
+    list.push(Purchase { part, held, price, saving, spent })
+    offers[part] = parts[part].offer(held + 1)
+  }
+
+  list
+}
