@@ -1,0 +1,192 @@
+// Everything that the buyer enters, and the ways in which she can change it.
+import json { Json }
+import unicode
+import ./money { Budget, Price }
+import ./poisson
+
+// These keep the page quick. The list is built a unit at a time, so a failure rate with a slipped
+// decimal point could otherwise make it millions long.
+pub const max_fleets = 24
+pub const max_parts = 500
+pub const max_in_repair = 10_000
+
+pub const max_weight = 10
+pub const usual_weight = 1
+
+// A record that has this id is given one of its own when it's saved.
+pub const unsaved = 0
+
+pub type FourPlaces = Decimal(4)
+
+pub type Name = Text where not it.is_blank() and it.size <= 80, "Enter a short name."
+pub type Aircraft = Int where 1 <= it <= 2000, "Enter a whole number from 1 to 2,000."
+pub type YearlyHours = Int where 1 <= it <= 8760, "Enter a whole number from 1 to 8,760."
+pub type FailureRate = FourPlaces where 0 <= it <= 1000, "Enter a rate from 0 to 1,000."
+pub type RepairDays = Int where 1 <= it <= 730, "Enter a whole number from 1 to 730."
+pub type Stock = Int where 0 <= it <= 1_000_000, "Enter a whole number from 0 to 1,000,000."
+pub type Weight = Int where 0 <= it <= max_weight
+
+// `hours` is what each aircraft flies in a year.
+pub data Fleet { key id: Int, name: Name, aircraft: Aircraft, hours: YearlyHours }
+
+// `failure_rate` is per 1,000 hours flown by an aircraft, and `fleets` has the ids of those that
+// use the part.
+pub data Part {
+  key id: Int,
+  name: Name,
+  price: Price,
+  failure_rate: FailureRate,
+  repair_days: RepairDays,
+  owned: Stock = 0,
+  fleets: List<Int> = [],
+}
+
+// How much a day of each fleet's waiting counts for, by the fleet's id.
+pub data Weights { by_fleet: Map<Int, Weight> = Map() }
+
+pub data Weighting { key id: Int, name: Name, weights: Weights }
+
+pub data Airline {
+  fleets: List<Fleet> = [],
+  parts: List<Part> = [],
+  budget: Budget = 1_000_000,
+  weights: Weights = Weights {},
+  weightings: List<Weighting> = [],
+  last_id: u32 = 0,
+}
+
+pub Airline is Json
+
+pub type Refusal =
+  | fleet_name_taken(Text)
+  | part_name_taken(Text)
+  | too_many_fleets
+  | too_many_parts
+  | too_much_in_repair
+  | mixed_up_ids
+
+pub fn Refusal.explain(self) -> Text {
+  match self {
+    :fleet_name_taken(name) => "There's already a fleet called “{name}”."
+    :part_name_taken(name) => "There's already a part called “{name}”. Tick all its fleets there, so that it's stocked once."
+    :too_many_fleets => "This page plans for up to {max_fleets} fleets."
+    :too_many_parts => "This page plans for up to {max_parts} parts."
+    :too_much_in_repair => "That would put over {max_in_repair.with_commas()} units in repair at once, which is more than this page plans for. Check the failure rates and flying hours."
+    :mixed_up_ids => "Its fleets, parts and weightings are mixed up."
+  }
+}
+
+pub fn Fleet.flying_hours(self) -> Int { @aircraft * @hours }
+
+// The yearly hours of all the fleets that use the part.
+pub fn Part.flying_hours(self, fleets: [Fleet]) -> Int {
+  fleets.sum(fleet => if @fleets.has(fleet.id) { fleet.flying_hours() } else { 0 })
+}
+
+pub fn Part.failures_a_year(self, fleets: [Fleet]) -> F64 {
+  F64(@failure_rate) * F64(@flying_hours(fleets)) / 1000.0
+}
+
+// The average number of units that are away for repair.
+pub fn Part.in_repair(self, fleets: [Fleet]) -> F64 {
+  @failures_a_year(fleets) * F64(@repair_days) / F64(poisson.days_a_year)
+}
+
+pub fn Weights.of(self, fleet_id: Int) -> Weight { @by_fleet.get(fleet_id) else usual_weight }
+
+// Capitals and spacing don't make a different name.
+pub fn is_same_name(a: Str, b: Str) -> Bool { unicode.name_key(a) == unicode.name_key(b) }
+
+fn repeated_name(names: [Text]) -> Text? {
+  var first_spellings = Map<Text, Text>()
+  for name in names {
+    key = unicode.name_key(name)
+    if first_spellings.get(key) is some(first) { return first }
+    first_spellings[key] = name
+  }
+
+  none
+}
+
+// Fails unless the airline is fit to plan for. The page calls this after every change and on all
+// that it loads, and keeps only what passes.
+pub fn Airline.check(self) {
+  if @fleets.size > max_fleets { fail Refusal.too_many_fleets }
+  if @parts.size > max_parts { fail Refusal.too_many_parts }
+  if repeated_name(@fleets.map(it => it.name)) is some(name) { fail Refusal.fleet_name_taken(name) }
+  if repeated_name(@parts.map(it => it.name)) is some(name) { fail Refusal.part_name_taken(name) }
+  if @in_repair() > F64(max_in_repair) { fail Refusal.too_much_in_repair }
+  if not @has_sound_ids() { fail Refusal.mixed_up_ids }
+}
+
+fn Airline.in_repair(self) -> F64 {
+  var total = 0.0
+  for part in @parts { total += part.in_repair(@fleets) }
+  total
+}
+
+fn Airline.has_sound_ids(self) -> Bool {
+  ids = @fleets.map(it => it.id) + @parts.map(it => it.id) + @weightings.map(it => it.id)
+  Set.of(ids).size == ids.size and ids.all(id => unsaved < id <= @last_id)
+}
+
+pub fn Airline.from_json(text: Str) -> Airline? {
+  airline = try json.try_decode<Airline>(text)
+  airline.check() catch _ { return none }
+  airline
+}
+
+fn Airline.new_id(edit self) -> Int {
+  @last_id += 1
+  @last_id
+}
+
+// Replaces the fleet that has this id, or else adds it.
+pub fn Airline.save_fleet(edit self, fleet: Fleet) {
+  match @fleets.find_where(it => it.id == fleet.id) {
+    some(at) => @fleets[at] = fleet
+    none => {
+      id = @new_id()
+      @fleets.push(Fleet { ..fleet, id })
+    }
+  }
+}
+
+// The fleet's parts stay, since other fleets may use them.
+pub fn Airline.remove_fleet(edit self, id: Int) {
+  @fleets.retain(fleet => fleet.id != id)
+  for edit part in @parts { part.fleets.retain(user => user != id) }
+  _ = @weights.by_fleet.swap_remove(id)
+  for edit weighting in @weightings { _ = weighting.weights.by_fleet.swap_remove(id) }
+}
+
+// Replaces the part that has this id, or else adds it.
+pub fn Airline.save_part(edit self, part: Part) {
+  fleets = @fleets.map(fleet => fleet.id).filter(id => part.fleets.has(id))
+  match @parts.find_where(it => it.id == part.id) {
+    some(at) => @parts[at] = Part { ..part, fleets }
+    none => {
+      id = @new_id()
+      @parts.push(Part { ..part, id, fleets })
+    }
+  }
+}
+
+pub fn Airline.remove_part(edit self, id: Int) { @parts.retain(part => part.id != id) }
+
+// Saves the current weights, in place of any weighting that has this name.
+pub fn Airline.save_weighting(edit self, name: Name) {
+  match @weightings.find_where(it => is_same_name(it.name, name)) {
+    some(at) => @weightings[at].weights = @weights
+    none => {
+      id = @new_id()
+      @weightings.push(Weighting { id, name, weights: @weights })
+    }
+  }
+}
+
+pub fn Airline.remove_weighting(edit self, id: Int) { @weightings.retain(it => it.id != id) }
+
+pub fn Airline.is_using(self, weighting: Weighting) -> Bool {
+  @fleets.all(fleet => @weights.of(fleet.id) == weighting.weights.of(fleet.id))
+}

@@ -1,0 +1,75 @@
+import ./samples { generator, jets, props, small_airline, valve }
+
+test "a shared part fails as often as all its fleets' flying makes it" {
+  fleets = small_airline().fleets
+  expect valve().failures_a_year(fleets) == 20.0
+  expect valve().in_repair(fleets) == 4.0
+  expect Part { ..valve(), fleets: [props, props] }.in_repair(fleets) == 1.0
+}
+
+test "saving a part replaces the one with its id, or adds it" {
+  var airline = small_airline()
+  airline.save_part(Part { ..valve(), owned: 9 })
+  airline.save_part(Part { ..valve(), id: unsaved, name: "Pump", fleets: [props, 99, jets] })
+  expect airline.parts.map(part => (part.id, Int(part.owned))) == [(3, 0), (4, 9), (5, 0), (6, 2)]
+  expect airline.parts[3].fleets == [jets, props]
+  airline.check()
+}
+
+test "a part can't be entered twice, however it's spelled" {
+  var airline = small_airline()
+  airline.save_part(Part { ..generator(), id: unsaved, name: " VALVE " })
+  expect airline.check() fails :part_name_taken("Valve")
+}
+
+test "a fleet can't be entered twice" {
+  var airline = small_airline()
+  airline.save_fleet(Fleet { id: unsaved, name: "jets", aircraft: 1, hours: 1 })
+  expect airline.check() fails :fleet_name_taken("Jets")
+}
+
+test "removing a fleet leaves its parts, and no trace of it" {
+  var airline = small_airline()
+  airline.weights.by_fleet[jets] = 7
+  airline.save_weighting("Jets first")
+  airline.remove_fleet(jets)
+  expect airline.parts.map(part => part.fleets) == [[], [props], [props]]
+  expect airline.weights == Weights {} and airline.weightings[0].weights == Weights {}
+}
+
+test "a weighting is replaced by one of the same name" {
+  var airline = small_airline()
+  airline.save_weighting("Summer")
+  airline.weights.by_fleet[props] = 3
+  expect not airline.is_using(airline.weightings[0])
+  airline.save_weighting("summer")
+  expect airline.weightings.size == 1 and airline.is_using(airline.weightings[0])
+}
+
+test "the limits on fleets, parts and units in repair are exact" {
+  var airline = Airline { ..small_airline(), parts: [] }
+  airline.save_part(Part { ..valve(), failure_rate: 625, repair_days: 146 })
+  airline.check()
+  airline.parts[0].failure_rate = 625.0001
+  expect airline.check() fails :too_much_in_repair
+
+  airline.parts.clear()
+  for n in 0..500 { airline.save_part(Part { ..valve(), name: "Part {n}" }) }
+  for n in 2..24 {
+    airline.save_fleet(Fleet { id: unsaved, name: "{n}", aircraft: 1, hours: 1 })
+  }
+
+  airline.check()
+  airline.save_part(valve())
+  expect airline.check() fails :too_many_parts
+  airline.save_fleet(Fleet { id: unsaved, name: "One more", aircraft: 1, hours: 1 })
+  expect airline.check() fails :too_many_fleets
+}
+
+test "an airline reads back as it was written, and a damaged one isn't read" {
+  text = json.encode(small_airline())
+  expect Airline.from_json(text) == small_airline()
+  expect Airline.from_json(text.replace(`"id":4`, `"id":3`)) is none
+  expect Airline.from_json(text.replace(`"owned":2`, `"owned":-2`)) is none
+  expect Airline.from_json(text.replace("Propeller", "Valve")) is none
+}

@@ -1,0 +1,46 @@
+// A small airline for the tests, whose figures are easy to work out by hand.
+import ./airline { Airline, Fleet, Part }
+
+pub const jets = 1
+pub const props = 2
+
+// On average there's one generator in repair, and there are four valves and two propellers. Jets
+// fly three quarters of the valves' hours.
+pub fn small_airline() -> Airline {
+  Airline {
+    fleets: [
+      Fleet { id: jets, name: "Jets", aircraft: 10, hours: 3000 },
+      Fleet { id: props, name: "Props", aircraft: 5, hours: 2000 },
+    ],
+    parts: [generator(), valve(), propeller()],
+    budget: 10_000,
+    last_id: 5,
+  }
+}
+
+pub fn generator() -> Part {
+  Part {
+    id: 3,
+    name: "Generator",
+    price: 4000,
+    failure_rate: 0.1667,
+    repair_days: 73,
+    fleets: [jets],
+  }
+}
+
+pub fn valve() -> Part {
+  Part {
+    id: 4,
+    name: "Valve",
+    price: 500,
+    failure_rate: 0.5,
+    repair_days: 73,
+    owned: 2,
+    fleets: [jets, props],
+  }
+}
+
+pub fn propeller() -> Part {
+  Part { id: 5, name: "Propeller", price: 3000, failure_rate: 1, repair_days: 73, fleets: [props] }
+}
