@@ -1,0 +1,59 @@
+// Each part's shortages, and how they fall on the fleets that use it.
+import ./airline { Fleet, Part, Weight }
+import ./poisson
+import ./shopping { Candidate, Saving }
+import ./shortage { Shortage }
+
+// All the fleets that use a part draw on one stock, so it has one forecast. `hours` has an item for
+// each of the airline's fleets, which is its yearly flying, or 0 if it doesn't use the part.
+pub data Forecast { part: Part, hours: List<Int>, shortage: Shortage }
+
+pub fn Forecast.of(part: Part, fleets: [Fleet]) -> Forecast {
+  claim result.part == part and result.hours.size == fleets.size
+  claim every at, fleet in fleets {
+    result.hours[at] == if part.fleets.has(fleet.id) { fleet.aircraft * fleet.hours } else { 0 }
+  }
+
+  Forecast {
+    part,
+    hours: fleets.map(fleet => if part.fleets.has(fleet.id) { fleet.flying_hours() } else { 0 }),
+    shortage: Shortage.of(poisson.divide_year(part.in_repair(fleets))),
+  }
+}
+
+pub fn forecast_all(parts: [Part], fleets: [Fleet]) -> List<Forecast> {
+  claim result.size == parts.size
+  claim every at, part in parts { result[at].part == part }
+
+  parts.map(part => Forecast.of(part, fleets))
+}
+
+// The fraction of the part's failures that a fleet has. Spares go to whichever aircraft has waited
+// longest, so that's also its fraction of the waiting.
+pub fn Forecast.share_of(self, fleet: Size) -> F64 {
+  if @hours[fleet] == 0 { 0.0 } else { F64(@hours[fleet]) / F64(@hours.sum()) }
+}
+
+pub fn Forecast.days_waiting(self, stock: Size) -> F64 { in_days(@shortage.waiting_with(stock)) }
+
+// What one more spare would prevent.
+pub fn Forecast.days_prevented(self, stock: Size) -> F64 {
+  in_days(@shortage.prevented_by_next(stock))
+}
+
+pub fn in_days(seconds: Int) -> F64 { F64(seconds) / F64(poisson.seconds_a_day) }
+
+// `weights` is in the same order as `hours`.
+pub fn Forecast.candidate(self, weights: [Weight]) -> Candidate {
+  claim result.price == @part.price and result.owned == @part.owned
+
+  all_hours = max(@hours.sum(), 1)
+  var weighted_hours = 0
+  for fleet, hours in @hours { weighted_hours += hours * weights[fleet] }
+
+  savings = List.filled_by(@shortage.ample_stock(), stock => {
+    Saving(@shortage.prevented_by_next(stock) * weighted_hours / all_hours)
+  })
+
+  Candidate { price: @part.price, owned: @part.owned, savings }
+}

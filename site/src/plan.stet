@@ -1,0 +1,72 @@
+// What to buy with a budget, and what that does for each fleet.
+import ./airline { Weight }
+import ./forecast { Forecast }
+import ./money { Budget, Usd }
+import ./shopping { Purchase }
+
+// `purchases` is in the order of buying, and `quantities` has an item for each part.
+pub data Plan { purchases: List<Purchase>, quantities: List<Size>, spent: Usd }
+
+spec fn bill(quantities: [Size], forecasts: [Forecast]) -> Int {
+  range_list(0, forecasts.size).sum(part => quantities[part] * forecasts[part].part.price.units)
+}
+
+// `weights` has an item for each fleet.
+pub fn Plan.of(forecasts: [Forecast], weights: [Weight], budget: Budget) -> Plan {
+  // Each part has one quantity, and at the prices that were entered they're within the budget.
+  claim result.quantities.size == forecasts.size
+  claim result.spent.units == bill(result.quantities, forecasts)
+  claim result.spent <= budget
+
+  // Every unit is judged as an addition to what's owned and to what's already on the list.
+  claim every step, purchase in result.purchases {
+    purchase.part < forecasts.size
+      and purchase.held
+        == forecasts[purchase.part].part.owned
+          + result.purchases[..step].count(earlier => earlier.part == purchase.part)
+  }
+
+  claim every part, quantity in result.quantities {
+    quantity == result.purchases.count(purchase => purchase.part == part)
+  }
+
+  purchases = shopping.shop(forecasts.map(it => it.candidate(weights)), budget)
+  var quantities = List.filled(forecasts.size, Size(0)), spent: Usd = 0
+  for purchase in purchases {
+    invariant quantities.size == forecasts.size and spent.units == bill(quantities, forecasts)
+
+    spec before = quantities
+    quantities[purchase.part] += 1
+    spent += purchase.price
+    proof sum_differs_at(
+      range_list(0, forecasts.size),
+      purchase.part,
+      part => before[part] * forecasts[part].part.price.units,
+      part => quantities[part] * forecasts[part].part.price.units,
+    )
+  }
+
+  Plan { purchases, quantities, spent }
+}
+
+// One fleet's part of the money, and its waiting in days a year.
+pub data Outcome { spent: Usd = 0, days_before: F64 = 0.0, days_after: F64 = 0.0 }
+
+// A shared part's cost is divided by flying hours, as its waiting is.
+pub fn Plan.outcomes(self, forecasts: [Forecast], fleet_count: Size) -> List<Outcome> {
+  var outcomes = List.filled(fleet_count, Outcome {})
+  for at, forecast in forecasts {
+    (owned, bought) = (forecast.part.owned, @quantities[at])
+    cost: Usd = forecast.part.price * bought
+
+    // There are no shares if no fleet uses the part.
+    shares = cost.split_by_weights(forecast.hours) else continue
+    for fleet, edit outcome in outcomes {
+      outcome.spent += shares[fleet]
+      outcome.days_before += forecast.share_of(fleet) * forecast.days_waiting(owned)
+      outcome.days_after += forecast.share_of(fleet) * forecast.days_waiting(owned + bought)
+    }
+  }
+
+  outcomes
+}

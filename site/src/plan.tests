@@ -1,0 +1,77 @@
+import ./airline { Airline, Part }
+import ./samples { jets, props, small_airline, valve }
+
+// The expected figures were worked out separately, straight from the Poisson formula.
+
+fn plan_for(airline: Airline, weights: [Weight] = [1, 1]) -> Plan {
+  Plan.of(forecast.forecast_all(airline.parts, airline.fleets), weights, airline.budget)
+}
+
+fn outcomes_for(airline: Airline, weights: [Weight] = [1, 1]) -> List<Outcome> {
+  forecasts = forecast.forecast_all(airline.parts, airline.fleets)
+  plan_for(airline, weights).outcomes(forecasts, airline.fleets.size)
+}
+
+test "with equal weights, the money goes on valves and propellers" {
+  plan = plan_for(small_airline())
+  expect plan.purchases.map(purchase => Int(purchase.part)) == [1, 1, 1, 1, 2, 1, 2, 1, 1, 1]
+  expect plan.quantities == [0, 8, 2] and plan.spent == 10_000
+}
+
+test "weighting the jets buys their generator" {
+  expect plan_for(small_airline(), [5, 1]).quantities == [1, 6, 1]
+}
+
+test "a fleet that has no weight gets only the parts that it shares" {
+  expect plan_for(small_airline(), [1, 0]).quantities == [1, 12, 0]
+  expect plan_for(small_airline(), [0, 0]).quantities == [0, 0, 0]
+}
+
+test "a huge budget is left unspent once no spare would help" {
+  plan = plan_for(Airline { ..small_airline(), budget: 10_000_000_000 })
+  expect plan.quantities == [8, 14, 11] and plan.spent == 72_000
+}
+
+test "owning the first units of a list leaves the rest of that list" {
+  var airline = Airline { ..small_airline(), budget: 5000 }
+  airline.parts[1].owned += 4
+  airline.parts[2].owned += 1
+  expect plan_for(airline).purchases.map(purchase => Int(purchase.part)) == [1, 2, 1, 1, 1]
+}
+
+test "one shared stock takes fewer spares than a stock for each fleet" {
+  bare = Part { ..valve(), owned: 0 }
+  shared = Airline { ..small_airline(), parts: [bare], budget: 1_000_000 }
+  apart = Airline {
+    ..shared,
+    parts: [Part { ..bare, fleets: [jets] }, Part { ..bare, fleets: [props] }],
+  }
+
+  expect plan_for(shared).quantities == [16]
+  expect plan_for(apart).quantities.sum() > 16
+}
+
+test "each fleet gets its share of the money and of the waiting" {
+  [jet, prop] = outcomes_for(small_airline())[..] else panic("there are two fleets")
+  expect (jet.spent, prop.spent) == (3000, 7000)
+  expect jet.days_before.is_near(942.656, 0.001) and jet.days_after.is_near(366.204, 0.001)
+  expect prop.days_before.is_near(922.528, 0.001) and prop.days_after.is_near(197.966, 0.001)
+}
+
+test "a part that no fleet uses is never bought" {
+  airline = Airline { ..small_airline(), parts: [Part { ..valve(), fleets: [] }] }
+  expect plan_for(airline).quantities == [0]
+  expect outcomes_for(airline) == [Outcome {}, Outcome {}]
+}
+
+test "the fleets' money adds up to the cent, and no fleet is left worse off" (
+  price: money.Price,
+  budget: Budget,
+  weights: [Weight; 2],
+) {
+  var airline = Airline { ..small_airline(), budget }
+  airline.parts[1].price = price
+  outcomes = outcomes_for(airline, weights)
+  expect outcomes.sum(outcome => outcome.spent) == plan_for(airline, weights).spent
+  expect outcomes.all(outcome => outcome.days_after <= outcome.days_before)
+}
