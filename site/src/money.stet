@@ -3,3 +3,29 @@
 pub type Usd = Decimal(2)
 pub type Price = Usd where 0.01 <= it <= 100_000_000, "Enter a price from $0.01 to $100,000,000."
 pub type Budget = Usd where 0 <= it <= 10_000_000_000, "Enter a budget from $0 to $10,000,000,000."
+
+// Reads an amount as someone might type it, such as 250000, $1,250.50, 750k or 1.5M.
+pub fn read(typed: Str) -> Usd? {
+  lowered = typed.trim().lower_ascii()
+  amount = (lowered.strip_prefix("$") else lowered).trim()
+  if amount.strip_suffix("k") is some(thousands) { return read_scaled(thousands.trim(), 1000) }
+  if amount.strip_suffix("m") is some(millions) { return read_scaled(millions.trim(), 1_000_000) }
+  read_scaled(amount, 1)
+}
+
+type EightPlaces = Decimal(8)
+
+// An amount that isn't a whole number of cents is refused, and not rounded.
+fn read_scaled(number: Str, scale: Int) -> Usd? {
+  if not has_sound_commas(number) { return none }
+  scaled = try (try EightPlaces.read(number.replace(",", ""))).units.checked_mul(scale)
+  if scaled % 1_000_000 != 0 { return none }
+  Usd.units(scaled / 1_000_000)
+}
+
+// Elsewhere "1,5" means one and a half, so it mustn't be taken for fifteen.
+fn has_sound_commas(number: Str) -> Bool {
+  (whole, fraction) = number.cut('.')
+  groups = whole.split(',').list()
+  not (fraction else "").has(',') and groups[1..].all(group => group.size == 3)
+}

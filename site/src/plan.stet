@@ -49,6 +49,16 @@ pub fn Plan.of(forecasts: [Forecast], weights: [Weight], budget: Budget) -> Plan
   Plan { purchases, quantities, spent }
 }
 
+// The positions of the parts that are on the list, in the order in which they first come.
+pub fn Plan.parts_bought(self) -> List<Size> {
+  var parts = List<Size>()
+  for purchase in @purchases {
+    if not parts.has(purchase.part) { parts.push(purchase.part) }
+  }
+
+  parts
+}
+
 // One fleet's part of the money, and its waiting in days a year.
 pub data Outcome { spent: Usd = 0, days_before: F64 = 0.0, days_after: F64 = 0.0 }
 

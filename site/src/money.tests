@@ -1,0 +1,17 @@
+import ./show
+
+test "an amount can be typed in the usual ways" {
+  expect read("250000") == 250_000
+  expect read(" $1,250.50 ") == 1250.50
+  expect read("750k") == 750_000
+  expect read("$ 1.525 M") == 1_525_000
+}
+
+test "an amount that's unclear is refused" {
+  typed = each("", "$", "k", "lots", "1,5", "1,50m", "1.2,000", "0.001", "9999999999m")
+  expect read(typed) is none
+}
+
+test "a budget reads back as it's shown" (budget: Budget) {
+  expect read(show.dollars(budget)) == budget
+}

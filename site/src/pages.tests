@@ -1,0 +1,25 @@
+// Helpers for the page tests.
+import json
+import test_tabs { BrowserTab, css, open_blank_tab }
+import ./airline { Airline }
+import ./samples
+
+pub fn open_with(airline: Airline = samples.small_airline()) -> BrowserTab {
+  tab = open_blank_tab()
+  tab.visit("/")
+  tab.store(:local, "airline", json.encode(airline))
+  tab.reload()
+  tab
+}
+
+// The rows of the table in the element that has this id, with " | " between their cells.
+pub fn rows(tab: BrowserTab, id: Str) -> List<Text> {
+  width = tab.count(css("#{id} thead th"))
+  cells = tab.texts(css("#{id} tbody tr:not([aria-hidden]) > *"))
+  cells.chunks(width).map(row => row.join(" | "))
+}
+
+pub fn enter(tab: BrowserTab, field: Str, text: Str) {
+  tab.type(field, text)
+  tab.press_in(field, "enter")
+}

@@ -1,0 +1,31 @@
+// How figures are written on the page.
+import ./money { Usd }
+
+// Cents are only shown if there are some.
+pub fn dollars(amount: Usd) -> Text { "${plain_dollars(amount)}" }
+
+pub fn plain_dollars(amount: Usd) -> Text {
+  (whole, cents) = (amount.units / 100, amount.units % 100)
+  if cents == 0 { whole.with_commas() } else { "{whole.with_commas()}.{cents.zero_pad(2)}" }
+}
+
+// A forecast, which gets a decimal place only while it's small.
+pub fn estimate(number: F64) -> Text {
+  if number <= 0.0 { return "0" }
+  if number < 0.05 { return "<0.1" }
+  if number < 99.95 { number.to_fixed(1) } else { number.round().to_int_clamped().with_commas() }
+}
+
+// It's only 100% if that's all of it, and only 0% if there's none.
+pub fn percent(part: F64, whole: F64) -> Text {
+  if part <= 0.0 { return "0%" }
+  if part >= whole { return "100%" }
+  rounded = (100.0 * part / whole).round().to_int_clamped()
+  if rounded < 1 { "<1%" } else if rounded > 99 { ">99%" } else { "{rounded}%" }
+}
+
+expect dollars(1_234_567) == "$1,234,567" and dollars(0.05) == "$0.05"
+expect [0.0, 0.049, 7.25001, 99.96, 1234.5].map(estimate) == ["0", "<0.1", "7.3", "100", "1,235"]
+
+expect [0.0, 0.1, 12.6, 99.9, 100.0].map(n => percent(n, 100.0))
+  == ["0%", "<1%", "13%", ">99%", "100%"]

@@ -1,0 +1,16 @@
+// The airline that's being planned for, which is saved in the browser.
+import storage
+import ./airline { Airline }
+import ./example
+import ./money { Budget }
+
+live store = storage.slot("airline", example.example_airline(), from_text: Airline.from_json)
+
+pub live fleets = @store.value.fleets
+pub live parts = @store.value.parts
+pub live budget = @store.value.budget
+
+// The weight of each fleet, in the fleets' order.
+pub live weights = @store.value.weights.in_order(@fleets)
+
+pub fn set_budget(budget: Budget) { @store.change(it => it.budget = budget) }
