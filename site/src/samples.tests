@@ -1,5 +1,9 @@
 // A small airline for the tests, whose figures are easy to work out by hand.
-import ./airline { Airline, Fleet, Part }
+import ./airline { Airline, Fleet, Part, Weight }
+import ./curve { Curve }
+import ./forecast { Forecast }
+import ./money { Budget }
+import ./plan { Plan }
 
 pub const jets = 1
 pub const props = 2
@@ -43,4 +47,12 @@ pub fn valve() -> Part {
 
 pub fn propeller() -> Part {
   Part { id: 5, name: "Propeller", price: 3000, failure_rate: 1, repair_days: 73, fleets: [props] }
+}
+
+pub fn small_forecasts() -> List<Forecast> {
+  forecast.forecast_all(small_airline().parts, small_airline().fleets)
+}
+
+pub fn small_curve(budget: Budget, weights: [Weight] = [1, 1]) -> Curve {
+  Curve.of(Plan.of(small_forecasts(), weights, budget).purchases, small_forecasts(), 2)
 }

@@ -1,0 +1,29 @@
+import ./airline { Weight }
+import ./samples { small_curve }
+
+test "the curve passes through the waiting that's left after each unit" {
+  curve = small_curve(10_000)
+  expected = [1587.09, 1380.31, 1244.83, 1166.41, 850.80, 810.41, 593.60, 574.94, 567.14, 564.17]
+  expect curve.days_before().is_near(1865.18, 0.01) and curve.steps.size == expected.size
+  for at, step in curve.steps { expect total(step.days).is_near(expected[at], 0.01) }
+  expect curve.steps[4].days[0].is_near(418.57, 0.01)
+    and curve.steps[4].days[1].is_near(432.23, 0.01)
+}
+
+test "with nothing bought, the waiting stays as it was" {
+  curve = small_curve(0)
+  expect curve.days_after() == curve.days_before() and curve.reach() == 0
+}
+
+test "the curve's reach ends where under 1% of the waiting is left" {
+  expect small_curve(1_000_000).reach() == 31_000
+}
+
+test "no step makes any fleet wait longer" (budget: money.Budget, weights: [Weight; 2]) {
+  curve = small_curve(budget, weights)
+  var before = curve.start
+  for step in curve.steps {
+    expect step.days[0] <= before[0] and step.days[1] <= before[1]
+    before = step.days
+  }
+}
