@@ -1,11 +1,12 @@
 // Spare Parts Budget Curve, which divides an airline's spares budget among its fleets.
-import ./budget_field { BudgetField }
-import ./shopping_list { ShoppingList }
+import icons { Icon }
+import ./plan_screen { PlanScreen }
 
 view Page() {
-  <main class="flow">
-    <h1>"Spare Parts Budget Curve"</h1>
-    <BudgetField/>
-    <ShoppingList/>
-  </main>
+  <div class="app">
+    <header class="top-bar dark">
+      <h1><Icon name={icons.plane}/>"Spare Parts Budget Curve"</h1>
+    </header>
+    <main><PlanScreen/></main>
+  </div>
 }

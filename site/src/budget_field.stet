@@ -1,5 +1,4 @@
 import ./money { Budget }
-import ./planning
 import ./show
 import ./workbook
 
@@ -16,7 +15,7 @@ pub view BudgetField() {
   }
 
   task forget_mistake {
-    restart on planning.budget
+    restart on workbook.budget
 
     @mistake = none
   }
@@ -29,13 +28,13 @@ pub view BudgetField() {
         id="budget"
         autocomplete="off"
         aria-invalid={@mistake is not none}
-        value={@mistake else show.plain_dollars(planning.budget)}
+        value={@mistake else show.plain_dollars(workbook.budget)}
         on.change={enter(value)}
       />
     </div>
     if @mistake is not none {
       <small class="field-error" role="alert">
-        "Enter an amount such as 250,000 or 1.5m, up to $10 billion. The plan is still for {show.dollars(planning.budget)}."
+        "Enter an amount such as 250,000 or 1.5m, up to $10 billion. The plan is still for {show.dollars(workbook.budget)}."
       </small>
     }
   </section>

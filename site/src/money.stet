@@ -1,8 +1,11 @@
 // Sums of money, which are exact to the cent.
 
 pub type Usd = Decimal(2)
+
+pub const max_budget: Usd = 10_000_000_000
+
 pub type Price = Usd where 0.01 <= it <= 100_000_000, "Enter a price from $0.01 to $100,000,000."
-pub type Budget = Usd where 0 <= it <= 10_000_000_000, "Enter a budget from $0 to $10,000,000,000."
+pub type Budget = Usd where 0 <= it <= max_budget
 
 // Reads an amount as someone might type it, such as 250000, $1,250.50, 750k or 1.5M.
 pub fn read(typed: Str) -> Usd? {

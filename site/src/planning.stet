@@ -1,8 +1,17 @@
 // What's worked out from the workbook.
+import ./curve { Curve }
 import ./forecast
+import ./money { Budget }
 import ./plan { Plan }
 import ./workbook
 
 pub live forecasts = forecast.forecast_all(workbook.parts, workbook.fleets)
-pub live budget = workbook.budget
-pub live plan = Plan.of(@forecasts, workbook.weights, @budget)
+pub live plan = Plan.of(@forecasts, workbook.weights, workbook.budget)
+pub live bought = Curve.of(@plan.purchases, @forecasts, workbook.fleets.size)
+
+// What would be bought if money were no object. A list follows this until a unit doesn't fit.
+pub live unlimited = Curve.of(
+  Plan.of(@forecasts, workbook.weights, Budget(money.max_budget)).purchases,
+  @forecasts,
+  workbook.fleets.size,
+)

@@ -9,6 +9,18 @@ pub fn plain_dollars(amount: Usd) -> Text {
   if cents == 0 { whole.with_commas() } else { "{whole.with_commas()}.{cents.zero_pad(2)}" }
 }
 
+// A round sum for an axis, such as $250k or $1.5M.
+pub fn short_dollars(whole: Int) -> Text {
+  if whole >= 1_000_000_000 { return "${F64(whole) / 1e9}B".replace(".0B", "B") }
+  if whole >= 1_000_000 { return "${F64(whole) / 1e6}M".replace(".0M", "M") }
+  if whole >= 1000 { "${F64(whole) / 1e3}k".replace(".0k", "k") } else { "${whole}" }
+}
+
+// The style sheet has this many colors for fleets, as the classes fleet-0, fleet-1 and so on.
+const fleet_colors = 8
+
+pub fn color_of(fleet: Size) -> Int { fleet % fleet_colors }
+
 // A forecast, which gets a decimal place only while it's small.
 pub fn estimate(number: F64) -> Text {
   if number <= 0.0 { return "0" }
@@ -29,3 +41,5 @@ expect [0.0, 0.049, 7.25001, 99.96, 1234.5].map(estimate) == ["0", "<0.1", "7.3"
 
 expect [0.0, 0.1, 12.6, 99.9, 100.0].map(n => percent(n, 100.0))
   == ["0%", "<1%", "13%", ">99%", "100%"]
+
+expect [0, 500, 2000, 1_500_000].map(short_dollars) == ["$0", "$500", "$2k", "$1.5M"]

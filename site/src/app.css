@@ -1,0 +1,26 @@
+.top-bar {
+  display: flex;
+  flex-wrap: wrap;
+  align-items: center;
+  gap: 0 2rem;
+  min-height: 3.5rem;
+  padding-inline: max(var(--gutter), (100% - var(--page-width)) / 2);
+  background: #12233f;
+  color: #fff;
+}
+
+h1 {
+  display: flex;
+  align-items: center;
+  gap: 0.6rem;
+  margin: 0;
+  font-size: 1.05rem;
+}
+
+h1 :global(svg) { color: #f6b73c }
+
+main {
+  max-width: calc(var(--page-width) + 2 * var(--gutter));
+  margin-inline: auto;
+  padding: var(--gutter) var(--gutter) 3rem;
+}

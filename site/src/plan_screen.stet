@@ -1,0 +1,53 @@
+// The main screen, where the buyer sets her budget and sees what it buys.
+import ./budget_field { BudgetField }
+import ./chart { Chart }
+import ./planning
+import ./shopping_list { ShoppingList }
+import ./show
+import ./workbook
+
+pub view PlanScreen() {
+  <div class="plan">
+    <aside class="panel controls"><BudgetField/></aside>
+    <div class="results">
+      <section class="panel">
+        <Headline/>
+        <Chart/>
+      </section>
+      <ShoppingList/>
+    </div>
+  </div>
+}
+
+view Headline() {
+  (plan, before, after) =
+    (planning.plan, planning.bought.days_before(), planning.bought.days_after())
+
+  <hgroup class="headline">
+    if plan.purchases.is_empty() {
+      <h2>"Nothing is bought"</h2>
+      <p>{why_nothing()}</p>
+    } else {
+      <h2>
+        "{show.dollars(plan.spent)} buys {plan.purchases.size.with_noun("spare")} and cuts waiting by "
+        <em>{show.percent(before - after, before)}</em>
+      </h2>
+      <p>
+        "From {show.estimate(before)} days a year to {show.estimate(after)}, with {show.dollars(workbook.budget - plan.spent)} left over."
+      </p>
+    }
+  </hgroup>
+}
+
+fn why_nothing() -> Text {
+  cheapest = planning.unlimited.steps.map(step => step.purchase.price).min()
+  if cheapest is some(price) {
+    return "The cheapest spare that would help costs {show.dollars(price)}."
+  }
+
+  if workbook.weights.all(weight => weight == 0) {
+    return "Give at least one fleet a weight above 0."
+  }
+
+  "No spare would prevent even a minute of waiting a year for a fleet that has any weight."
+}
