@@ -11,6 +11,7 @@
 body { background: light-dark(#eef1f6, #0b111c) }
 
 .panel {
+  --background: var(--card);
   display: grid;
   grid-template-columns: minmax(0, 1fr);
   align-content: start;

@@ -11,9 +11,19 @@
 figcaption {
   display: flex;
   flex-wrap: wrap;
-  justify-content: space-between;
+  align-items: center;
   gap: 0.25rem 1.5rem;
-  margin: 0 -1rem 1rem calc(-1 * var(--axis-width));
+  margin: 0 -1rem 0.25rem calc(-1 * var(--axis-width));
+}
+
+figcaption > span { margin-inline-end: auto }
+
+.layers { position: relative }
+
+.surface {
+  cursor: ew-resize;
+  touch-action: pan-y;
+  user-select: none;
 }
 
 .legend {
@@ -70,13 +80,34 @@ g :global(path) { fill: var(--fleet) }
 .bought-line { stroke-width: 2.5 }
 .beyond-line { stroke-width: 1.25; stroke-dasharray: 4 4; opacity: 0.55 }
 
-.budget-line {
+.budget-line, .pointed {
   top: 0;
   bottom: calc(-1 * (var(--strip-gap) + var(--strip-height)));
+}
+
+.pointed {
+  min-width: 2px;
+  background: color-mix(in srgb, var(--foreground) 14%, transparent);
+}
+
+.budget-line {
   width: 2px;
   translate: -50%;
   background: var(--primary);
 }
+
+.budget-line span {
+  position: absolute;
+  left: 1rem;
+  padding-inline: 0.25rem;
+  translate: 0 -50%;
+  background: var(--card);
+  color: var(--primary-text);
+  font-weight: 600;
+  white-space: nowrap;
+}
+
+.on-the-right span { inset-inline: auto 1rem }
 
 .dot {
   width: 0.8rem;

@@ -1,15 +1,14 @@
 // The curve of waiting against money, with a strip under it that has a tile for each unit.
-import ./curve { Curve }
-import ./drawing { Axis, Frame, side }
+import ./chart_frame { BudgetSlider, ZoomButtons }
+import ./curve { Curve, Step }
+import ./drawing { side }
+import ./money { Usd }
 import ./planning
+import ./readout { Readout }
 import ./show
 import ./workbook
 
-live frame = Frame {
-  dollars: Axis.covering(max(F64(planning.unlimited.reach()), 100.0)),
-  days: Axis.covering(planning.unlimited.days_before()),
-}
-
+live frame = chart_frame.frame
 live bought = @frame.thin(planning.bought)
 live unlimited = @frame.thin(planning.unlimited)
 
@@ -18,18 +17,86 @@ live budget_x = min(@frame.x(workbook.budget), side)
 
 fn percent_of_side(position: F64) -> F64 { (100.0 * position / side).round_to(2) }
 
+// The step whose tile is this far across the chart. There's none where the money is left over.
+fn step_at(fraction: F64) -> Step? {
+  amount = Usd.units((fraction * F64(@frame.dollars.end()) * 100.0).to_int_clamped())
+  if amount < workbook.budget {
+    planning.bought.first_past(amount)
+  } else {
+    planning.unlimited.first_past(amount)
+  }
+}
+
 pub view Chart() {
+  var pointer: F64? = none
+  var is_dragging = false
+  live pointed = if @pointer is some(fraction) and not @is_dragging {
+    step_at(fraction)
+  } else {
+    none
+  }
+
+  fn follow(event: PointerEvent) {
+    fraction = (event.x / event.width).clamp(0.0, 1.0)
+    @pointer = fraction
+    if @is_dragging { chart_frame.move_budget(fraction) }
+  }
+
   <figure class="chart">
-    <figcaption><span>"Days a year that aircraft wait for parts"</span><Legend/></figcaption>
-    <div class="plot">
-      <Axes/>
-      <Bands/>
-      <div class="budget-line" style.left="{percent_of_side(@budget_x)}%"></div>
-      <Dot x={@frame.x(planning.plan.spent)} y={@frame.y(planning.bought.days_after())}/>
+    <figcaption>
+      <span>"Days a year that aircraft wait for parts"</span>
+      <Legend/>
+      <ZoomButtons/>
+    </figcaption>
+    <div class="layers">
+      <BudgetSlider/>
+      <div
+        class="surface"
+        on.pointerdown={
+          // A finger may only be starting to scroll, so it has to use the handle.
+          @is_dragging = event.button == 0 and not event.touch
+          follow(event)
+        }
+        on.pointermove={follow(event)}
+        on.pointerup={@is_dragging = false}
+        on.pointercancel={(@is_dragging, @pointer) = (false, none)}
+        on.pointerleave={if not event.touch { @pointer = none }}
+      >
+        <Plot pointed={@pointed}/>
+        <Strip/>
+      </div>
+      <p class="axis-title">
+        "Money spent. Each tile is one spare, as wide as its price. Drag the handle to try another budget."
+      </p>
+      <Readout pointed={@pointed}/>
     </div>
-    <Strip/>
-    <p class="axis-title">"Money spent. Each tile is one spare, as wide as its price."</p>
   </figure>
+}
+
+view Plot(pointed: Step?) {
+  <div class="plot">
+    <Axes/>
+    <Bands/>
+    if pointed is some(step) {
+      left = @frame.x(step.purchase.spent - step.purchase.price)
+      right = min(@frame.x(step.purchase.spent), side)
+      <div
+        class="pointed"
+        style.left="{percent_of_side(left)}%"
+        style.width="{percent_of_side(right - left)}%"
+      ></div>
+    }
+    <div
+      class="budget-line"
+      class.on-the-right={@budget_x > side / 2.0}
+      style.left="{percent_of_side(@budget_x)}%"
+    >
+      <span>
+        if @frame.x(workbook.budget) > side { "Budget is off the chart →" } else { "Budget" }
+      </span>
+    </div>
+    <Dot x={@frame.x(planning.plan.spent)} y={@frame.y(planning.bought.days_after())}/>
+  </div>
 }
 
 view Legend() {

@@ -1,4 +1,4 @@
-import test_tabs { css }
+import test_tabs { BrowserTab, css }
 import ./pages { enter, open_with }
 
 with test_tabs
@@ -29,4 +29,70 @@ test "each fleet's band and tiles are drawn in its own color" {
   expect tab.attribute(css(".plot .bought .fleet-1"), "d")
     == "M0.0,67.4 12.5,206.5 12.5,633.0 0.0,528.7Z"
   expect tab.attribute(css(".strip .bought .fleet-0"), "d") == "M0.0,1000.0V250.0H11.0V1000.0Z"
+}
+
+test "with nothing pointed at, the card says what just missed the list" {
+  tab = open_with()
+  expect tab.texts(css(".readout > *")) == [
+    "Next in line",
+    "Generator",
+    "Going from 0 to 1 in stock costs $4,000 and prevents 231 days a year.",
+    "It joins the list at a budget of $12,500.",
+  ]
+  enter(tab, "Budget", "12500")
+  expect tab.texts(css(".readout strong")) == ["Propeller"]
+  enter(tab, "Budget", "1m")
+  expect tab.is_visible("More money would buy nothing that helps.")
+  expect tab.is_visible("Budget is off the chart →")
+}
+
+test "the slider moves the budget along the axis that's in view" {
+  tab = open_with()
+  expect tab.value("Budget on the curve") == "100"
+  tab.type("Budget on the curve", "200")
+  expect tab.value("Budget") == "20,000"
+  tab.click("Zoom in")
+  expect tab.texts(css(".dollars-tick")).last() == "$20k"
+  tab.type("Budget on the curve", "200")
+  expect tab.value("Budget") == "10,000"
+}
+
+test "zooming out stops once every useful spare is in view" {
+  tab = open_with()
+  tab.click("Zoom out")
+  expect tab.texts(css(".dollars-tick")).last() == "$80k" and tab.is_disabled("Zoom out")
+}
+
+fn point_at_dollars(tab: BrowserTab, dollars: F64) {
+  tab.point_at(css(".surface"), tab.bounding_box(css(".surface")).width * dollars / 40_000.0, 150.0)
+}
+
+test "pointing reads a spare off the curve, and dragging moves the budget" {
+  set_time_limit(120s)
+  tab = open_with()
+  point_at_dollars(tab, 7000.0)
+  expect tab.texts(css(".readout > *")) == [
+    "Spare 7 on the list",
+    "Propeller",
+    "Going from 1 to 2 in stock costs $3,000 and prevents 217 days a year.",
+    "$8,500 in all leaves 594 days of waiting.",
+  ]
+  point_at_dollars(tab, 18_000.0)
+  expect tab.texts(css(".readout > *"))[..2] == ["Past the budget", "Generator"]
+  expect tab.value("Budget") == "10,000"
+
+  tab.pointer_down()
+  point_at_dollars(tab, 30_000.0)
+  tab.pointer_up()
+  point_at_dollars(tab, 5000.0)
+  expect tab.value("Budget") == "30,000"
+}
+
+test "a finger on the chart reads it, and leaves the budget alone" {
+  set_time_limit(120s)
+  tab = open_with()
+  tab.finger_down(css(".surface"), tab.bounding_box(css(".surface")).width / 10.0, 150.0)
+  tab.finger_up()
+  expect tab.texts(css(".readout small")) == ["Spare 5 on the list"]
+  expect tab.value("Budget") == "10,000"
 }

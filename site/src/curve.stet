@@ -43,6 +43,13 @@ pub fn Curve.days_after(self) -> F64 {
   if @steps.last() is some(step) { total(step.days) } else { @days_before() }
 }
 
+pub fn Curve.cost(self) -> Usd { @steps.last()?.purchase.spent else 0 }
+
+// The first step that this much money doesn't cover.
+pub fn Curve.first_past(self, amount: Usd) -> Step? {
+  @steps.get(@steps.partition_point(step => step.purchase.spent <= amount))
+}
+
 // The money that it takes to prevent 99% of what the whole list does. The rest of a curve is flat.
 pub fn Curve.reach(self) -> Usd {
   whole = @steps.sum(step => step.purchase.saving)

@@ -11,13 +11,13 @@ const finest_detail = 0.4
 // An axis runs from 0, for a number of round intervals.
 pub data Axis { interval: Int, intervals: Int }
 
-// The axis with the smallest round interval that reaches `value` in at most six.
-pub fn Axis.covering(value: F64) -> Axis {
+// The axis with the smallest round interval that reaches `value` in no more than `most` of them.
+pub fn Axis.covering(value: F64, most: Int = 6) -> Axis {
   var power = 1
   loop {
     for digit in [1, 2, 5] {
       intervals = (value / F64(digit * power)).ceil().to_int_clamped()
-      if intervals <= 6 {
+      if intervals <= most {
         return Axis { interval: digit * power, intervals: max(intervals, 1) }
       }
     }

@@ -18,7 +18,7 @@ pub fn example_airline() -> Airline {
       Fleet { id: regional, name: "Regional", aircraft: 16, hours: 2200 },
       Fleet { id: freighters, name: "Freighters", aircraft: 6, hours: 3400 },
     ],
-    budget: 1_200_000,
+    budget: 900_000,
     last_id: 4,
   }
 

@@ -1,0 +1,73 @@
+// How much of the curve is in view, and the controls that move the budget along it.
+import icons { Icon }
+import ./drawing { Axis, Frame }
+import ./money { Budget, Usd }
+import ./planning
+import ./show
+import ./workbook
+
+// At this width, a notch of the slider is still a whole number of cents.
+const least_dollars = 100.0
+const notches_an_interval = 100
+
+// Each level halves the money that's in view.
+var zoom = 0
+
+// The axes don't depend on the budget, so they hold still while it's dragged.
+pub live frame = Frame {
+  dollars: Axis.covering(max(@dollars_in_view, least_dollars)),
+  days: Axis.covering(planning.unlimited.days_before(), most: 8),
+}
+
+live dollars_in_view = F64(planning.unlimited.reach()) / 2.0.powi(@zoom)
+
+live notches = @frame.dollars.intervals * notches_an_interval
+
+fn notch_at(fraction: F64) -> Int {
+  (fraction * F64(@notches)).round().to_int_clamped(0, @notches)
+}
+
+fn move_to_notch(notch: Int) {
+  amount = Usd.units(notch * @frame.dollars.interval * 100 / notches_an_interval)
+  workbook.set_budget(Budget(min(amount, money.max_budget)))
+}
+
+// `fraction` is how far across the chart to go.
+pub fn move_budget(fraction: F64) { move_to_notch(notch_at(fraction)) }
+
+pub view BudgetSlider() {
+  <input
+    type="range"
+    aria-label="Budget on the curve"
+    aria-valuetext={show.dollars(workbook.budget)}
+    min="0"
+    max={@notches}
+    value={notch_at(@frame.dollars.fraction(F64(workbook.budget)))}
+    on.input={move_to_notch(value)}
+  />
+}
+
+pub view ZoomButtons() {
+  shows_all = F64(@frame.dollars.end()) >= F64(planning.unlimited.cost())
+
+  <div class="zoom">
+    <button
+      class="ghost icon small"
+      aria-label="Zoom out"
+      data-tip="Zoom out"
+      disabled={shows_all}
+      on.click={@zoom -= 1}
+    >
+      <Icon name={icons.zoom_out}/>
+    </button>
+    <button
+      class="ghost icon small"
+      aria-label="Zoom in"
+      data-tip="Zoom in"
+      disabled={@dollars_in_view <= least_dollars}
+      on.click={@zoom += 1}
+    >
+      <Icon name={icons.zoom_in}/>
+    </button>
+  </div>
+}

@@ -1,0 +1,37 @@
+// A card on the chart, about the spare that's pointed at or else the first one that didn't fit.
+import ./curve { Step }
+import ./planning
+import ./show
+import ./workbook
+
+pub view Readout(pointed: Step?) {
+  <div class="readout">
+    if pointed is some(step) {
+      is_bought = step.purchase.spent <= planning.plan.spent
+      <Spare
+        step={step}
+        title={if is_bought { "Spare {step.number} on the list" } else { "Past the budget" }}
+      />
+      <p>
+        "{show.dollars(step.purchase.spent)} in all leaves {show.estimate(curve.total(step.days))} days of waiting."
+      </p>
+    } else if planning.unlimited.first_past(workbook.budget) is some(step) {
+      <Spare step={step} title="Next in line"/>
+      <p>"It joins the list at a budget of {show.dollars(step.purchase.spent)}."</p>
+    } else if not planning.plan.purchases.is_empty() {
+      <small>"The end of the curve"</small>
+      <p>"More money would buy nothing that helps."</p>
+    }
+  </div>
+}
+
+view Spare(step: Step, title: Str) {
+  purchase = step.purchase
+  forecast = planning.forecasts[purchase.part]
+
+  <small>{title}</small>
+  <strong>{forecast.part.name}</strong>
+  <p>
+    "Going from {purchase.held} to {purchase.held + 1} in stock costs {show.dollars(purchase.price)} and prevents {show.estimate(forecast.days_prevented(purchase.held))} days a year."
+  </p>
+}
