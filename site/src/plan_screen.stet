@@ -1,6 +1,7 @@
 // The main screen, where the buyer sets her budget and sees what it buys.
 import ./budget_field { BudgetField }
 import ./chart { Chart }
+import ./importance { Division, Importance }
 import ./planning
 import ./shopping_list { ShoppingList }
 import ./show
@@ -8,7 +9,10 @@ import ./workbook
 
 pub view PlanScreen() {
   <div class="plan">
-    <aside class="panel controls"><BudgetField/></aside>
+    <aside class="panel controls">
+      <div class="stack"><BudgetField/><Division/></div>
+      <Importance/>
+    </aside>
     <div class="results">
       <section class="panel">
         <Headline/>

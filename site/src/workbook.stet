@@ -1,6 +1,6 @@
 // The airline that's being planned for, which is saved in the browser.
 import storage
-import ./airline { Airline }
+import ./airline { Airline, Weight }
 import ./example
 import ./money { Budget }
 
@@ -14,3 +14,7 @@ pub live budget = @store.value.budget
 pub live weights = @store.value.weights.in_order(@fleets)
 
 pub fn set_budget(budget: Budget) { @store.change(it => it.budget = budget) }
+
+pub fn set_weight(fleet_id: Int, weight: Weight) {
+  @store.change(it => it.weights.by_fleet[fleet_id] = weight)
+}

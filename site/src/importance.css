@@ -1,0 +1,53 @@
+.importance {
+  display: grid;
+  grid-template-columns: minmax(0, 1fr);
+  gap: 0.9rem;
+}
+
+.fleet {
+  display: grid;
+  grid-template-columns: minmax(0, 1fr) auto;
+  align-items: baseline;
+  gap: 0.1rem 0.5rem;
+}
+
+.name {
+  overflow: hidden;
+  font-weight: 500;
+  text-overflow: ellipsis;
+  white-space: nowrap;
+}
+
+.weight, .days { text-align: end }
+
+input {
+  grid-column: 1 / -1;
+  width: 100%;
+  min-height: 1.4rem;
+  height: 1.4rem;
+  margin: 0;
+  accent-color: var(--fleet);
+}
+
+small {
+  color: var(--muted-foreground);
+  font-size: 0.78rem;
+}
+
+b { color: var(--foreground) }
+
+.division {
+  display: flex;
+  height: 0.7rem;
+  overflow: hidden;
+  border-radius: 1rem;
+  background: var(--border);
+}
+
+.division > div {
+  border-inline-end: 2px solid var(--card);
+  background: var(--fleet);
+  transition: width 0.15s;
+}
+
+.division > div:last-child { border: 0 }
