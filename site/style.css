@@ -12,6 +12,7 @@ body { background: light-dark(#eef1f6, #0b111c) }
 
 .panel {
   --background: var(--card);
+  --row-background: var(--card);
   display: grid;
   grid-template-columns: minmax(0, 1fr);
   align-content: start;

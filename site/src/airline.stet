@@ -10,6 +10,7 @@ pub const max_fleets = 24
 pub const max_parts = 500
 pub const max_in_repair = 10_000
 
+pub const max_name_length = 60
 pub const max_weight = 10
 pub const usual_weight = 1
 
@@ -18,7 +19,10 @@ pub const unsaved = 0
 
 pub type FourPlaces = Decimal(4)
 
-pub type Name = Text where not it.is_blank() and it.size <= 80, "Enter a short name."
+pub type Name = Text
+  where not it.is_blank() and it.char_count() <= max_name_length,
+    "Enter a name of up to 60 characters."
+
 pub type Aircraft = Int where 1 <= it <= 2000, "Enter a whole number from 1 to 2,000."
 pub type YearlyHours = Int where 1 <= it <= 8760, "Enter a whole number from 1 to 8,760."
 pub type FailureRate = FourPlaces where 0 <= it <= 1000, "Enter a rate from 0 to 1,000."

@@ -26,6 +26,8 @@ input {
   min-height: 1.4rem;
   height: 1.4rem;
   margin: 0;
+  --primary: var(--fleet);
+  --primary-text: var(--fleet);
   accent-color: var(--fleet);
 }
 

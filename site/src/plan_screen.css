@@ -26,3 +26,12 @@
 @media (width < 60rem) {
   .plan { grid-template-columns: minmax(0, 1fr) }
 }
+
+@media (width >= 60rem) and (height >= 48rem) {
+  .controls {
+    position: sticky;
+    top: var(--gutter);
+    max-height: calc(100vh - 2 * var(--gutter));
+    overflow-y: auto;
+  }
+}

@@ -5,6 +5,7 @@ import ./importance { Division, Importance }
 import ./planning
 import ./shopping_list { ShoppingList }
 import ./show
+import ./weighting_picker { WeightingPicker }
 import ./workbook
 
 pub view PlanScreen() {
@@ -12,6 +13,7 @@ pub view PlanScreen() {
     <aside class="panel controls">
       <div class="stack"><BudgetField/><Division/></div>
       <Importance/>
+      <WeightingPicker/>
     </aside>
     <div class="results">
       <section class="panel">

@@ -1,0 +1,35 @@
+import test_tabs { css }
+import ./pages { enter, open_with }
+
+with test_tabs
+
+const name_field = "Name for these weights"
+
+test "a saved weighting is brought back by its button" {
+  tab = open_with()
+  enter(tab, name_field, "Even")
+  tab.type("Weight of Jets", "5")
+  expect tab.count(css(".chips [aria-pressed=true]")) == 0
+  enter(tab, name_field, " Jets first ")
+  expect tab.texts(css(".chips [aria-pressed=true]")) == ["Jets first"]
+  tab.click("Even")
+  expect tab.texts(css(".weight")) == ["×1", "×1"]
+  tab.click("Jets first")
+  expect tab.texts(css(".weight")) == ["×5", "×1"]
+}
+
+test "the button warns before a name is used again" {
+  tab = open_with()
+  enter(tab, name_field, "Summer")
+  tab.type("Weight of Props", "4")
+  tab.type(name_field, "summer")
+  tab.click("Replace")
+  expect tab.texts(css(".chips button")) == ["Summer"]
+  expect tab.attribute("Summer", "aria-pressed") == "true"
+}
+
+test "a weighting needs a name" {
+  tab = open_with()
+  enter(tab, name_field, "  ")
+  expect tab.is_disabled("Save") and tab.count(css(".chips button")) == 0
+}
