@@ -56,3 +56,15 @@ pub fn small_forecasts() -> List<Forecast> {
 pub fn small_curve(budget: Budget, weights: [Weight] = [1, 1]) -> Curve {
   Curve.of(Plan.of(small_forecasts(), weights, budget).purchases, small_forecasts(), 2)
 }
+
+// The small airline with a saved weighting for each pair, named as in "5 to 1".
+pub fn with_weightings(pairs: [[Weight; 2]]) -> Airline {
+  var airline = small_airline()
+  for pair in pairs {
+    airline.weights.by_fleet[jets] = pair[0]
+    airline.weights.by_fleet[props] = pair[1]
+    airline.save_weighting("{pair[0]} to {pair[1]}")
+  }
+
+  airline
+}
