@@ -10,6 +10,13 @@
 
 body { background: light-dark(#eef1f6, #0b111c) }
 
+/* A column of panels. */
+.screen {
+  display: grid;
+  grid-template-columns: minmax(0, 1fr);
+  gap: var(--gutter);
+}
+
 .panel {
   --background: var(--card);
   --row-background: var(--card);
@@ -23,7 +30,7 @@ body { background: light-dark(#eef1f6, #0b111c) }
   background: var(--card);
 }
 
-.panel h2 { font-size: 1.05rem }
+.panel h2 { margin: 0; font-size: 1.05rem; overflow-wrap: anywhere }
 
 /* A panel's heading, with its buttons beside it. */
 .panel > header {
@@ -32,6 +39,17 @@ body { background: light-dark(#eef1f6, #0b111c) }
   align-items: center;
   justify-content: space-between;
   gap: 0.5rem 1rem;
+}
+
+.headline h2 {
+  margin-bottom: 0.25rem;
+  font-size: clamp(1.2rem, 2.2vw, 1.65rem);
+  letter-spacing: -0.02em;
+}
+
+.headline em {
+  color: var(--primary-text);
+  font-style: normal;
 }
 
 /* Each fleet has one color all over the page. */

@@ -19,6 +19,21 @@ h1 {
 
 h1 :global(svg) { color: #f6b73c }
 
+.top-bar :global([role="tablist"]) {
+  align-self: stretch;
+  margin: 0;
+  border: 0;
+  box-shadow: none;
+}
+
+.top-bar :global([role="tab"]) {
+  --muted-foreground: #b9c5d9;
+  height: auto;
+  min-height: 2.75rem;
+}
+
+main > :global([role="tabpanel"]) { margin: 0; padding: 0 }
+
 main {
   max-width: calc(var(--page-width) + 2 * var(--gutter));
   margin-inline: auto;

@@ -7,22 +7,6 @@
 
 .controls { gap: 1.5rem }
 
-.results {
-  display: grid;
-  grid-template-columns: minmax(0, 1fr);
-  gap: var(--gutter);
-}
-
-.headline h2 {
-  font-size: clamp(1.2rem, 2.2vw, 1.65rem);
-  letter-spacing: -0.02em;
-}
-
-.headline em {
-  color: var(--primary-text);
-  font-style: normal;
-}
-
 @media (width < 60rem) {
   .plan { grid-template-columns: minmax(0, 1fr) }
 }

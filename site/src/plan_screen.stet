@@ -15,7 +15,7 @@ pub view PlanScreen() {
       <Importance/>
       <WeightingPicker/>
     </aside>
-    <div class="results">
+    <div class="screen">
       <section class="panel">
         <Headline/>
         <Chart/>

@@ -25,3 +25,7 @@ pub fn is_using(weighting: Weighting) -> Bool { @store.value.is_using(weighting)
 pub fn use_weighting(weighting: Weighting) { @store.change(it => it.weights = weighting.weights) }
 
 pub fn save_weighting(name: Name) { @store.change(it => it.save_weighting(name)) }
+
+pub fn remove_weighting(weighting: Weighting) {
+  @store.change(it => it.remove_weighting(weighting.id))
+}
