@@ -32,6 +32,12 @@ h1 :global(svg) { color: #f6b73c }
   min-height: 2.75rem;
 }
 
+.tools {
+  display: flex;
+  gap: 0.15rem;
+  margin-inline-start: auto;
+}
+
 main > :global([role="tabpanel"]) { margin: 0; padding: 0 }
 
 main {

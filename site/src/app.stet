@@ -1,13 +1,34 @@
 // Spare Parts Budget Curve, which divides an airline's spares budget among its fleets.
 import icons { Icon }
+import widgets/shortcuts { Command }
 import widgets/tabs
+import widgets/toasts
 import widgets/tooltips
 import ./compare_screen { CompareScreen }
 import ./plan_screen { PlanScreen }
 import ./screens { Screen }
+import ./workbook
+
+type Shortcut = undo | redo
+
+const commands = [
+  Command { id: Shortcut.undo, label: "Undo", keys: "mod+z" },
+  Command { id: Shortcut.redo, label: "Redo", keys: "mod+shift+z" },
+]
 
 view Page() {
-  <div class="app">
+  var keys = shortcuts.Listener()
+
+  <div
+    class="app"
+    on.keydown={
+      shortcut = @keys.press(event, commands) else return
+      match shortcut {
+        :undo => workbook.undo_step()
+        :redo => workbook.redo_step()
+      }
+    }
+  >
     <header class="top-bar dark">
       <h1><Icon name={icons.plane}/>"Spare Parts Budget Curve"</h1>
       <tabs.Tabs
@@ -19,6 +40,7 @@ view Page() {
       >
         view label(screen) { {screen.label} }
       </tabs.Tabs>
+      <div class="tools"><HistoryButtons/></div>
     </header>
     <main>
       <tabs.Panel id="screens">
@@ -28,6 +50,28 @@ view Page() {
         }
       </tabs.Panel>
     </main>
+    <toasts.ToastList/>
     <tooltips.Tooltips/>
   </div>
+}
+
+view HistoryButtons() {
+  <button
+    class="ghost icon"
+    aria-label="Undo the last change"
+    data-tip="Undo"
+    disabled={not workbook.can_undo}
+    on.click={workbook.undo_step()}
+  >
+    <Icon name={icons.undo_2}/>
+  </button>
+  <button
+    class="ghost icon"
+    aria-label="Redo"
+    data-tip="Redo"
+    disabled={not workbook.can_redo}
+    on.click={workbook.redo_step()}
+  >
+    <Icon name={icons.redo_2}/>
+  </button>
 }

@@ -29,7 +29,7 @@ fn notch_at(fraction: F64) -> Int {
 
 fn move_to_notch(notch: Int) {
   amount = Usd.units(notch * @frame.dollars.interval * 100 / notches_an_interval)
-  workbook.set_budget(Budget(min(amount, money.max_budget)))
+  workbook.slide_budget(Budget(min(amount, money.max_budget)))
 }
 
 // `fraction` is how far across the chart to go.

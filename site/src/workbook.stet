@@ -1,10 +1,26 @@
-// The airline that's being planned for, which is saved in the browser.
+// The airline that's being planned for, which is saved in the browser. Every change goes through
+// `change`, which checks it and makes it a step that can be undone.
 import storage
-import ./airline { Airline, Name, Weight, Weighting }
+import extra/undo
+import widgets/toasts
+import ./airline { Airline, Name, Refusal, Weight, Weighting }
 import ./example
 import ./money { Budget }
 
-live store = storage.slot("airline", example.example_airline(), from_text: Airline.from_json)
+// A slider's movements are undone together, until it has rested for this long.
+const slider_rest = 1s
+
+type Slider = budget | weight(fleet_id: Int)
+
+live store = storage.slot(
+  "airline",
+  example.example_airline(),
+  from_text: Airline.from_json,
+  on.outside_change: forget_history(),
+)
+
+var history = undo.History<Airline>.new(max_steps: 100)
+var last_slide: (Slider, Moment)? = none
 
 pub live fleets = @store.value.fleets
 pub live parts = @store.value.parts
@@ -14,18 +30,75 @@ pub live budget = @store.value.budget
 // The weight of each fleet, in the fleets' order.
 pub live weights = @store.value.weights.in_order(@fleets)
 
-pub fn set_budget(budget: Budget) { @store.change(it => it.budget = budget) }
+pub live can_undo = @history.can_undo()
+pub live can_redo = @history.can_redo()
+
+fn change(make_change: pure fn(edit Airline), slider: Slider? = none) fails Refusal {
+  before = @store.change(it => {
+    original = copy it
+    make_change(edit it)
+    it.check()
+    original
+  })
+
+  if before == @store.value { return }
+
+  now = Clock.now()
+  is_same_slide = @last_slide is some((last, at)) and slider == last and now - at < slider_rest
+  if not is_same_slide { @history.record(before) }
+  end_step()
+  @last_slide = slider.map(moved => (moved, now))
+}
+
+// A toast's Undo is for the latest step, so it goes once that's no longer the one that it names.
+fn end_step() {
+  offer_undo.stop()
+  @last_slide = none
+}
+
+action offer_undo(message: Text) {
+  restart if running
+
+  if await toasts.show_with_button(message, "Undo") { go_back() }
+}
+
+// Another tab has saved, and going back from here would erase its work.
+fn forget_history() {
+  @history.clear()
+  end_step()
+}
+
+fn go_back() {
+  var earlier = copy @store.value
+  if @history.undo(edit earlier) { @store.set(earlier) }
+}
+
+pub fn undo_step() {
+  end_step()
+  go_back()
+}
+
+pub fn redo_step() {
+  end_step()
+  var later = copy @store.value
+  if @history.redo(edit later) { @store.set(later) }
+}
+
+pub fn set_budget(budget: Budget) { change(it => it.budget = budget) }
+
+pub fn slide_budget(budget: Budget) { change(it => it.budget = budget, slider: :budget) }
 
 pub fn set_weight(fleet_id: Int, weight: Weight) {
-  @store.change(it => it.weights.by_fleet[fleet_id] = weight)
+  change(it => it.weights.by_fleet[fleet_id] = weight, slider: :weight(fleet_id))
 }
 
 pub fn is_using(weighting: Weighting) -> Bool { @store.value.is_using(weighting) }
 
-pub fn use_weighting(weighting: Weighting) { @store.change(it => it.weights = weighting.weights) }
+pub fn use_weighting(weighting: Weighting) { change(it => it.weights = weighting.weights) }
 
-pub fn save_weighting(name: Name) { @store.change(it => it.save_weighting(name)) }
+pub fn save_weighting(name: Name) { change(it => it.save_weighting(name)) }
 
 pub fn remove_weighting(weighting: Weighting) {
-  @store.change(it => it.remove_weighting(weighting.id))
+  change(it => it.remove_weighting(weighting.id))
+  offer_undo("Removed “{weighting.name}”.")
 }
