@@ -52,6 +52,15 @@ body { background: light-dark(#eef1f6, #0b111c) }
   font-style: normal;
 }
 
+.field-pair {
+  display: grid;
+  grid-template-columns: repeat(auto-fit, minmax(10rem, 1fr));
+  align-items: start;
+  gap: 1rem;
+}
+
+.row-buttons { display: inline-flex }
+
 /* Each fleet has one color all over the page. */
 .fleet-0 { --fleet: light-dark(#2b4f9e, #6f95ea) }
 .fleet-1 { --fleet: light-dark(#1fa3a0, #35c2b9) }

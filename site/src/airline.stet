@@ -31,12 +31,12 @@ pub type Stock = Int where 0 <= it <= 1_000_000, "Enter a whole number from 0 to
 pub type Weight = Int where 0 <= it <= max_weight
 
 // `hours` is what each aircraft flies in a year.
-pub data Fleet { key id: Int, name: Name, aircraft: Aircraft, hours: YearlyHours }
+pub data Fleet { key id: Int = unsaved, name: Name, aircraft: Aircraft, hours: YearlyHours }
 
 // `failure_rate` is per 1,000 hours flown by an aircraft, and `fleets` has the ids of those that
 // use the part.
 pub data Part {
-  key id: Int,
+  key id: Int = unsaved,
   name: Name,
   price: Price,
   failure_rate: FailureRate,

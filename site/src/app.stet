@@ -5,6 +5,7 @@ import widgets/tabs
 import widgets/toasts
 import widgets/tooltips
 import ./compare_screen { CompareScreen }
+import ./fleet_list { FleetList }
 import ./plan_screen { PlanScreen }
 import ./screens { Screen }
 import ./workbook
@@ -47,6 +48,7 @@ view Page() {
         match screens.current {
           :plan => <PlanScreen/>
           :compare => <CompareScreen/>
+          :airline => <div class="screen"><FleetList/></div>
         }
       </tabs.Panel>
     </main>

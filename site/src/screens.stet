@@ -3,6 +3,7 @@
 pub table Screen | label: Str {
   plan           | "Plan"
   compare        | "Compare"
+  airline        | "Fleets and parts"
 }
 
 pub var current = Screen.plan

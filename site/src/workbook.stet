@@ -3,7 +3,7 @@
 import storage
 import extra/undo
 import widgets/toasts
-import ./airline { Airline, Name, Refusal, Weight, Weighting }
+import ./airline { Airline, Fleet, Name, Refusal, Weight, Weighting }
 import ./example
 import ./money { Budget }
 
@@ -101,4 +101,11 @@ pub fn save_weighting(name: Name) { change(it => it.save_weighting(name)) }
 pub fn remove_weighting(weighting: Weighting) {
   change(it => it.remove_weighting(weighting.id))
   offer_undo("Removed “{weighting.name}”.")
+}
+
+pub fn save_fleet(fleet: Fleet) { change(it => it.save_fleet(fleet)) }
+
+pub fn remove_fleet(fleet: Fleet) {
+  change(it => it.remove_fleet(fleet.id))
+  offer_undo("Removed “{fleet.name}”.")
 }

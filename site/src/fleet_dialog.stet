@@ -1,0 +1,38 @@
+import calls
+import editing { Draft }
+import widgets/dialog
+import ./airline { Fleet }
+import ./workbook
+
+// Edits a fleet, or adds one if it's given none.
+pub view FleetDialog(fleet: Fleet?, on.close) {
+  var draft = Draft.of(fleet)
+  live title = if fleet is none { "Add a fleet" } else { "Edit fleet" }
+
+  fn save(entered: Fleet) {
+    workbook.save_fleet(Fleet { ..entered, name: entered.name.trim() }) catch refusal {
+      fail calls.invalid(refusal.explain())
+    }
+
+    on.close()
+  }
+
+  // A stray click outside mustn't throw away a form that's half filled.
+  <dialog.AlertDialog aria-label={@title} on.close={on.close()}>
+    <h2>{@title}</h2>
+    <form edits={edit @draft} key={fleet?.id} on.submit={save(form)}>
+      <label>"Name" <input autocomplete="off" value={edit @draft.name}/></label>
+      <div class="field-pair">
+        <label>"Aircraft" <input inputmode="numeric" value={edit @draft.aircraft}/></label>
+        <label>
+          "Hours each flies a year"
+          <input inputmode="numeric" value={edit @draft.hours}/>
+        </label>
+      </div>
+      <footer>
+        <button type="button" on.click={on.close()}>"Cancel"</button>
+        <button class="primary">"Save fleet"</button>
+      </footer>
+    </form>
+  </dialog.AlertDialog>
+}

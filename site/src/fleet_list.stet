@@ -1,0 +1,49 @@
+import icons { Icon }
+import ./airline { Fleet }
+import ./fleet_dialog { FleetDialog }
+import ./row_buttons { RowButtons }
+import ./show
+import ./workbook
+
+type Form = closed | adding | editing(Fleet)
+
+pub view FleetList() {
+  var open_form = Form.closed
+
+  <section class="panel">
+    <header>
+      <h2>"Fleets"</h2>
+      <button class.primary={workbook.fleets.is_empty()} on.click={@open_form = :adding}>
+        <Icon name={icons.plus}/>
+        "Add a fleet"
+      </button>
+    </header>
+    if workbook.fleets.is_empty() {
+      <p class="muted">
+        "Start with a fleet, which is a group of aircraft that use the same parts."
+      </p>
+    }
+    <ul class="fleets" tabindex="-1">
+      for at, fleet in workbook.fleets {
+        <FleetCard fleet={fleet} color={show.color_of(at)} on.edit={@open_form = :editing(fleet)}/>
+      }
+    </ul>
+    match @open_form {
+      :closed => {}
+      :adding => <FleetDialog fleet={none} on.close={@open_form = :closed}/>
+      :editing(fleet) => <FleetDialog fleet={fleet} on.close={@open_form = :closed}/>
+    }
+  </section>
+}
+
+view FleetCard(fleet: Fleet, color: Int, on.edit) {
+  parts = workbook.parts.count(part => part.fleets.has(fleet.id))
+
+  <li class="fleet-{color}">
+    <strong class="swatched">{fleet.name}</strong>
+    <RowButtons name={fleet.name} on.edit={on.edit()} on.remove={workbook.remove_fleet(fleet)}/>
+    <small>
+      "{fleet.aircraft.with_commas()} aircraft × {fleet.hours.with_noun("hour")} a year · {parts.with_noun("part")}"
+    </small>
+  </li>
+}
