@@ -87,6 +87,10 @@ pub fn Part.flying_hours(self, fleets: [Fleet]) -> Int {
   fleets.sum(fleet => if @fleets.has(fleet.id) { fleet.flying_hours() } else { 0 })
 }
 
+pub fn Part.fleet_names(self, fleets: [Fleet]) -> List<Text> {
+  fleets.filter(fleet => @fleets.has(fleet.id)).map(fleet => fleet.name)
+}
+
 pub fn Part.failures_a_year(self, fleets: [Fleet]) -> F64 {
   F64(@failure_rate) * F64(@flying_hours(fleets)) / 1000.0
 }

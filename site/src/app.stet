@@ -6,6 +6,7 @@ import widgets/toasts
 import widgets/tooltips
 import ./compare_screen { CompareScreen }
 import ./fleet_list { FleetList }
+import ./part_list { PartList }
 import ./plan_screen { PlanScreen }
 import ./screens { Screen }
 import ./workbook
@@ -48,7 +49,7 @@ view Page() {
         match screens.current {
           :plan => <PlanScreen/>
           :compare => <CompareScreen/>
-          :airline => <div class="screen"><FleetList/></div>
+          :airline => <div class="screen"><FleetList/><PartList/></div>
         }
       </tabs.Panel>
     </main>

@@ -1,4 +1,5 @@
 // How figures are written on the page.
+import ./airline { FailureRate }
 import ./money { Usd }
 
 // Cents are only shown if there are some.
@@ -11,15 +12,26 @@ pub fn plain_dollars(amount: Usd) -> Text {
 
 // A round sum for an axis, such as $250k or $1.5M.
 pub fn short_dollars(whole: Int) -> Text {
-  if whole >= 1_000_000_000 { return "${F64(whole) / 1e9}B".replace(".0B", "B") }
-  if whole >= 1_000_000 { return "${F64(whole) / 1e6}M".replace(".0M", "M") }
-  if whole >= 1000 { "${F64(whole) / 1e3}k".replace(".0k", "k") } else { "${whole}" }
+  if whole >= 1_000_000_000 { return "${without_zeros(F64(whole) / 1e9, 1)}B" }
+  if whole >= 1_000_000 { return "${without_zeros(F64(whole) / 1e6, 1)}M" }
+  if whole >= 1000 { "${without_zeros(F64(whole) / 1e3, 1)}k" } else { "${whole}" }
 }
 
 // The style sheet has this many colors for fleets, as the classes fleet-0, fleet-1 and so on.
 const fleet_colors = 8
 
 pub fn color_of(fleet: Size) -> Int { fleet % fleet_colors }
+
+pub fn rate(failures: FailureRate) -> Text { without_zeros(F64(failures), 4) }
+
+fn without_zeros(number: F64, places: Int) -> Text {
+  var text = number.to_fixed(places)
+  while text.has('.') and (text.ends_with("0") or text.ends_with(".")) {
+    text.truncate(text.size - 1)
+  }
+
+  text
+}
 
 // A forecast, which gets a decimal place only while it's small.
 pub fn estimate(number: F64) -> Text {
@@ -43,3 +55,4 @@ expect [0.0, 0.1, 12.6, 99.9, 100.0].map(n => percent(n, 100.0))
   == ["0%", "<1%", "13%", ">99%", "100%"]
 
 expect [0, 500, 2000, 1_500_000].map(short_dollars) == ["$0", "$500", "$2k", "$1.5M"]
+expect (rate(0), rate(0.0250), rate(100)) == ("0", "0.025", "100")

@@ -3,7 +3,7 @@
 import storage
 import extra/undo
 import widgets/toasts
-import ./airline { Airline, Fleet, Name, Refusal, Weight, Weighting }
+import ./airline { Airline, Fleet, Name, Part, Refusal, Weight, Weighting }
 import ./example
 import ./money { Budget }
 
@@ -108,4 +108,11 @@ pub fn save_fleet(fleet: Fleet) { change(it => it.save_fleet(fleet)) }
 pub fn remove_fleet(fleet: Fleet) {
   change(it => it.remove_fleet(fleet.id))
   offer_undo("Removed “{fleet.name}”.")
+}
+
+pub fn save_part(part: Part) { change(it => it.save_part(part)) }
+
+pub fn remove_part(part: Part) {
+  change(it => it.remove_part(part.id))
+  offer_undo("Removed “{part.name}”.")
 }

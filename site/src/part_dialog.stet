@@ -1,0 +1,55 @@
+import calls
+import editing { Draft }
+import widgets/dialog
+import ./airline { Part }
+import ./show
+import ./workbook
+
+// Edits a part, or adds one if it's given none.
+pub view PartDialog(part: Part?, on.close) {
+  var draft = Draft.of(part)
+  live title = if part is none { "Add a part" } else { "Edit part" }
+
+  fn save(entered: Part) {
+    if entered.fleets.is_empty() { fail calls.invalid("Tick at least one fleet that uses it.") }
+    workbook.save_part(Part { ..entered, name: entered.name.trim() }) catch refusal {
+      fail calls.invalid(refusal.explain())
+    }
+
+    on.close()
+  }
+
+  // A stray click outside mustn't throw away a form that's half filled.
+  <dialog.AlertDialog aria-label={@title} on.close={on.close()}>
+    <h2>{@title}</h2>
+    <form edits={edit @draft} key={part?.id} on.submit={save(form)}>
+      <label>"Name" <input autocomplete="off" value={edit @draft.name}/></label>
+      <div class="field-pair">
+        <label>"Price in dollars" <input inputmode="decimal" value={edit @draft.price}/></label>
+        <label>"Spares already owned" <input inputmode="numeric" value={edit @draft.owned}/></label>
+      </div>
+      <div class="field-pair">
+        <label>
+          "Failures per 1,000 flight hours"
+          <input inputmode="decimal" value={edit @draft.failure_rate}/>
+        </label>
+        <label>"Days to repair" <input inputmode="numeric" value={edit @draft.repair_days}/></label>
+      </div>
+      <fieldset>
+        <legend>"Fleets that use it"</legend>
+        <div class="row">
+          for at, fleet in workbook.fleets {
+            <label class="fleet-{show.color_of(at)}">
+              <input type="checkbox" value={fleet.id} checked={edit @draft.fleets}/>
+              <span class="swatched">{fleet.name}</span>
+            </label>
+          }
+        </div>
+      </fieldset>
+      <footer>
+        <button type="button" on.click={on.close()}>"Cancel"</button>
+        <button class="primary">"Save part"</button>
+      </footer>
+    </form>
+  </dialog.AlertDialog>
+}

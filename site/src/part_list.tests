@@ -1,0 +1,91 @@
+import test_tabs { BrowserTab, css, open_tab, wait }
+import ./pages { open_with, rows }
+
+with test_tabs
+
+const rate_field = "Failures per 1,000 flight hours"
+
+fn open_parts() -> BrowserTab {
+  tab = open_with()
+  tab.click("Fleets and parts")
+  tab
+}
+
+fn begin_part(tab: BrowserTab, name: Str) {
+  tab.click("Add a part")
+  tab.type("Name", name)
+  tab.type("Price in dollars", "12.50")
+  tab.type(rate_field, "0.25")
+  tab.type("Days to repair", "73")
+}
+
+test "each part is listed with its forecast" {
+  expect rows(open_parts(), "parts") == [
+    "Generator | Jets | $4,000 | 0.1667 | 73 | 0 | 1.0 | 365 | ",
+    "Valve | Jets Props | $500 | 0.5 | 73 | 2 | 4.0 | 770 | ",
+    "Propeller | Props | $3,000 | 1 | 73 | 0 | 2.0 | 730 | ",
+  ]
+}
+
+test "a part that two fleets share is one line of the list" {
+  tab = open_parts()
+  begin_part(tab, "Seal")
+  tab.click("Jets")
+  tab.click("Props")
+  tab.click("Save part")
+  expect rows(tab, "parts")[3] == "Seal | Jets Props | $12.50 | 0.25 | 73 | 0 | 2.0 | 730 | "
+  tab.click("Plan")
+  expect rows(tab, "shopping-list").count(row => row.starts_with("Seal | 0 |")) == 1
+}
+
+test "owning more of a part means buying less of it" {
+  tab = open_parts()
+  tab.click("Edit Valve")
+  tab.type("Spares already owned", "30")
+  tab.click("Save part")
+  tab.click("Plan")
+  expect rows(tab, "shopping-list") == [
+    "Propeller | 0 | 2 | $3,000 | $6,000 | 730 → 198",
+    "Generator | 0 | 1 | $4,000 | $4,000 | 365 → 134",
+  ]
+}
+
+test "each mistake in a part is explained" {
+  tab = open_parts()
+  begin_part(tab, "valve")
+  tab.click("Save part")
+  expect tab.is_visible("Tick at least one fleet that uses it.")
+  tab.click("Jets")
+  tab.click("Save part")
+  expect tab.has_text(css("dialog"), "There's already a part called “Valve”.")
+  tab.type("Name", "Seal")
+  tab.type(rate_field, "1000")
+  tab.type("Days to repair", "730")
+  tab.click("Save part")
+  expect tab.has_text(css("dialog"), "over 10,000 units in repair")
+  tab.type("Price in dollars", "0")
+  tab.click("Save part")
+  expect tab.is_visible("Enter a price from $0.01 to $100,000,000.")
+  tab.press("escape")
+  expect rows(tab, "parts").size == 3 and tab.is_disabled("Undo the last change")
+}
+
+test "a search finds parts by fleet, and the right one is removed" {
+  tab = open_parts()
+  tab.type("Search parts", "props")
+  wait(1s)
+  tab.click("Remove Valve")
+  expect rows(tab, "parts") == ["Propeller | Props | $3,000 | 1 | 73 | 0 | 2.0 | 730 | "]
+}
+
+test "an edit isn't lost if another tab removes the part meanwhile" {
+  tab = open_parts()
+  tab.click("Edit Generator")
+  tab.type("Spares already owned", "1")
+  other = open_tab("/")
+  other.click("Fleets and parts")
+  other.click("Remove Generator")
+  wait(1s)
+  tab.click("Save part")
+  expect rows(tab, "parts")[2] == "Generator | Jets | $4,000 | 0.1667 | 73 | 1 | 1.0 | 134 | "
+}
