@@ -52,6 +52,10 @@ body { background: light-dark(#eef1f6, #0b111c) }
   font-style: normal;
 }
 
+dialog { width: min(36rem, 100% - 2rem); max-width: none }
+dialog:modal > h2 { margin-bottom: 1rem; font-size: 1.2rem }
+fieldset .row { --gap: 0.4rem 1.1rem }
+
 .field-pair {
   display: grid;
   grid-template-columns: repeat(auto-fit, minmax(10rem, 1fr));

@@ -2,6 +2,7 @@ import calls
 import editing { Draft }
 import widgets/dialog
 import ./airline { Part }
+import ./part_preview { PartPreview }
 import ./show
 import ./workbook
 
@@ -9,6 +10,18 @@ import ./workbook
 pub view PartDialog(part: Part?, on.close) {
   var draft = Draft.of(part)
   live title = if part is none { "Add a part" } else { "Edit part" }
+
+  // The name and the price make no difference to a forecast.
+  fn part_so_far() -> Part? {
+    Part {
+      name: "Preview",
+      price: 1,
+      failure_rate: try @draft.failure_rate.value(),
+      repair_days: try @draft.repair_days.value(),
+      owned: @draft.owned.value() else 0,
+      fleets: @draft.fleets.value() else [],
+    }
+  }
 
   fn save(entered: Part) {
     if entered.fleets.is_empty() { fail calls.invalid("Tick at least one fleet that uses it.") }
@@ -46,6 +59,7 @@ pub view PartDialog(part: Part?, on.close) {
           }
         </div>
       </fieldset>
+      <PartPreview part={part_so_far()}/>
       <footer>
         <button type="button" on.click={on.close()}>"Cancel"</button>
         <button class="primary">"Save part"</button>

@@ -89,3 +89,19 @@ test "an edit isn't lost if another tab removes the part meanwhile" {
   tab.click("Save part")
   expect rows(tab, "parts")[2] == "Generator | Jets | $4,000 | 0.1667 | 73 | 1 | 1.0 | 134 | "
 }
+
+test "the form forecasts a part as it's typed" {
+  tab = open_parts()
+  begin_part(tab, "")
+  expect tab.count(css(".preview li")) == 0
+  tab.click("Jets")
+  tab.click("Props")
+  expect tab.has_text(css(".preview"), "On average 10.0 fail each year, and 2.0 are in repair.")
+  expect tab.texts(css(".preview .days"))[..5] == ["730", "414", "198", "79.6", "27.4"]
+  expect tab.attribute(css(".preview li:nth-child(2) .bar"), "style") == "height: 2.27rem;"
+  tab.type("Spares already owned", "4")
+  expect tab.texts(css(".preview .is-owned span")) == ["27.4", "", "4"]
+  tab.type(rate_field, "1000")
+  tab.type("Days to repair", "730")
+  expect tab.is_visible("That's too many failures to forecast.")
+}
