@@ -26,6 +26,7 @@ view WaitingBars(forecast: Forecast) {
   part = forecast.part
   lowest = max(0, part.owned - bars_below_owned)
   tallest = max(forecast.days_waiting(lowest), 1.0)
+
   <p>
     "On average {show.estimate(part.failures_a_year(workbook.fleets))} fail each year, and {show.estimate(part.in_repair(workbook.fleets))} are in repair. These are the days of waiting a year, by the number of spares in stock."
   </p>

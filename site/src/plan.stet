@@ -59,6 +59,10 @@ pub fn Plan.parts_bought(self) -> List<Size> {
   parts
 }
 
+pub fn Plan.parts_left_out(self) -> List<Size> {
+  List.filled_by(@quantities.size, part => Size(part)).filter(part => @quantities[part] == 0)
+}
+
 // One fleet's part of the money, and its waiting in days a year.
 pub data Outcome { spent: Usd = 0, days_before: F64 = 0.0, days_after: F64 = 0.0 }
 

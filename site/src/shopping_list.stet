@@ -1,9 +1,13 @@
 // The shopping list, with a row for each part that's bought.
 import fields
 import extra/data_table
+import ./curve
 import ./money { Usd }
 import ./planning
 import ./show
+import ./unit_list { UnitList }
+
+const most_names = 6
 
 // The days are each year's waiting for this part.
 data Line {
@@ -34,6 +38,28 @@ live lines = planning.plan.parts_bought().map(part => {
 })
 
 pub view ShoppingList() {
+  var is_by_unit = false
+
+  <section class="panel" id="shopping-list">
+    <header>
+      <h2>"Shopping list"</h2>
+      <div class="row">
+        <div class="segmented" role="group" aria-label="How to show the list">
+          <button aria-pressed={not @is_by_unit} on.click={@is_by_unit = false}>"By part"</button>
+          <button aria-pressed={@is_by_unit} on.click={@is_by_unit = true}>"Unit by unit"</button>
+        </div>
+      </div>
+    </header>
+    if @is_by_unit {
+      <UnitList/>
+    } else {
+      <Lines/>
+      <LeftOut/>
+    }
+  </section>
+}
+
+view Lines() {
   live columns = [
     data_table.column("name", "Part"),
     data_table.column("owned", "Owned"),
@@ -44,22 +70,33 @@ pub view ShoppingList() {
   ]
   live table = data_table.table(@lines, line => "{line.part}", @columns)
 
-  <section class="panel" id="shopping-list">
-    <header><h2>"Shopping list"</h2></header>
-    <data_table.Table table={@table} label="Shopping list" empty="There's nothing to buy.">
-      view cell(line, field) {
-        match field {
-          "quantity" => <strong>{line.quantity.with_commas()}</strong>
-          "price" => "{show.dollars(line.price)}"
-          "cost" => "{show.dollars(line.cost)}"
-          "days_after" => {
-            <span class="muted">"{show.estimate(line.days_before)} → "</span>
-            {show.estimate(line.days_after)}
-          }
-          else => "{@table.cell_text(line, field)}"
+  <data_table.Table table={@table} label="Shopping list" empty="There's nothing to buy.">
+    view cell(line, field) {
+      match field {
+        "quantity" => <strong>{line.quantity.with_commas()}</strong>
+        "price" => "{show.dollars(line.price)}"
+        "cost" => "{show.dollars(line.cost)}"
+        "days_after" => {
+          <span class="muted">"{show.estimate(line.days_before)} → "</span>
+          {show.estimate(line.days_after)}
         }
+        else => "{@table.cell_text(line, field)}"
       }
-    </data_table.Table>
-    if @table.page_count > 1 { <data_table.Footer table={@table}/> }
-  </section>
+    }
+  </data_table.Table>
+  if @table.page_count > 1 { <data_table.Footer table={@table}/> }
+}
+
+// This accounts for the waiting that's in the headline but not in the table.
+view LeftOut() {
+  others = planning.plan.parts_left_out().map(part => planning.forecasts[part])
+
+  if others.is_empty() { return }
+
+  days = curve.total(others.map(other => other.days_waiting(other.part.owned)))
+  names = others.map(other => other.part.name)
+
+  <small class="muted left-out">
+    "Not on the list: {if names.size <= most_names { names.join(", ") } else { "{names.size} parts" }}. That accounts for {show.estimate(days)} days of waiting a year."
+  </small>
 }

@@ -1,4 +1,4 @@
-import test_tabs
+import test_tabs { css }
 import ./pages { enter, open_with, rows }
 
 with test_tabs
@@ -16,4 +16,30 @@ test "a cent less than a part's price doesn't buy it" {
   expect tab.is_visible("There's nothing to buy.")
   enter(tab, "Budget", "500")
   expect rows(tab, "shopping-list") == ["Valve | 2 | 1 | $500 | $500 | 770 → 492"]
+}
+
+test "the parts that aren't bought account for the rest of the waiting" {
+  tab = open_with()
+  enter(tab, "Budget", "1000")
+  expect tab.texts(css(".left-out"))
+    == ["Not on the list: Generator, Propeller. That accounts for 1,095 days of waiting a year."]
+}
+
+test "unit by unit, the list shows why each was chosen" {
+  tab = open_with()
+  tab.type("Weight of Jets", "5")
+  enter(tab, "Budget", "7500")
+  tab.click("Unit by unit")
+  expect rows(tab, "shopping-list")[..7] == [
+    "1. Valve | 2 → 3 | $500 | 278 | 2,225 | $500",
+    "2. Valve | 3 → 4 | $500 | 207 | 1,654 | $1,000",
+    "3. Valve | 4 → 5 | $500 | 135 | 1,084 | $1,500",
+    "4. Valve | 5 → 6 | $500 | 78.4 | 627 | $2,000",
+    "5. Valve | 6 → 7 | $500 | 40.4 | 323 | $2,500",
+    "6. Generator | 0 → 1 | $4,000 | 231 | 288 | $6,500",
+    "7. Valve | 7 → 8 | $500 | 18.7 | 149 | $7,000",
+  ]
+
+  // A second generator would have been better, at 121.
+  expect rows(tab, "shopping-list")[7..] == ["8. Valve Top-up | 8 → 9 | $500 | 7.8 | 62.4 | $7,500"]
 }
