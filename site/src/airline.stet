@@ -64,6 +64,7 @@ pub Airline is Json
 pub type Refusal =
   | fleet_name_taken(Text)
   | part_name_taken(Text)
+  | semicolon_in_fleet_name
   | too_many_fleets
   | too_many_parts
   | too_much_in_repair
@@ -73,6 +74,8 @@ pub fn Refusal.explain(self) -> Text {
   match self {
     :fleet_name_taken(name) => "There's already a fleet called “{name}”."
     :part_name_taken(name) => "There's already a part called “{name}”. Tick all its fleets there, so that it's stocked once."
+    :semicolon_in_fleet_name =>
+      "A fleet's name can't have a semicolon, since those go between fleets in a CSV file."
     :too_many_fleets => "This page plans for up to {max_fleets} fleets."
     :too_many_parts => "This page plans for up to {max_parts} parts."
     :too_much_in_repair => "That would put over {max_in_repair.with_commas()} units in repair at once, which is more than this page plans for. Check the failure rates and flying hours."
@@ -107,7 +110,7 @@ pub fn Weights.in_order(self, fleets: [Fleet]) -> List<Weight> { fleets.map(it =
 // Capitals and spacing don't make a different name.
 pub fn is_same_name(a: Str, b: Str) -> Bool { unicode.name_key(a) == unicode.name_key(b) }
 
-fn repeated_name(names: [Text]) -> Text? {
+pub fn repeated_name(names: [Text]) -> Text? {
   var first_spellings = Map<Text, Text>()
   for name in names {
     key = unicode.name_key(name)
@@ -125,6 +128,7 @@ pub fn Airline.check(self) {
   if @parts.size > max_parts { fail Refusal.too_many_parts }
   if repeated_name(@fleets.map(it => it.name)) is some(name) { fail Refusal.fleet_name_taken(name) }
   if repeated_name(@parts.map(it => it.name)) is some(name) { fail Refusal.part_name_taken(name) }
+  if @fleets.any(fleet => fleet.name.has(';')) { fail Refusal.semicolon_in_fleet_name }
   if @in_repair() > F64(max_in_repair) { fail Refusal.too_much_in_repair }
   if not @has_sound_ids() { fail Refusal.mixed_up_ids }
 }

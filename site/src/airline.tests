@@ -28,6 +28,12 @@ test "a fleet can't be entered twice" {
   expect airline.check() fails :fleet_name_taken("Jets")
 }
 
+test "a fleet's name has to survive a trip through a CSV file" {
+  var airline = small_airline()
+  airline.fleets[0].name = "Jets; Props"
+  expect airline.check() fails :semicolon_in_fleet_name
+}
+
 test "removing a fleet leaves its parts, and no trace of it" {
   var airline = small_airline()
   airline.weights.by_fleet[jets] = 7

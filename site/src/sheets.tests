@@ -1,0 +1,45 @@
+import ./samples { jets, props, small_airline, valve }
+
+const header = "part,price,failures per 1000 hours,days to repair,owned,fleets\n"
+
+fn problem_with(text: Str) -> Text {
+  _ = read_parts(text, small_airline()) catch problem { return problem.reason }
+  "none"
+}
+
+test "parts read back as they were written" {
+  var current = small_airline()
+  current.parts[0].name = each("Generator", "=1+1", `Pump, "big"`, "007", "Démarreur")
+  expect read_parts(write_parts(current.parts, current.fleets), current) == current.parts
+}
+
+test "a row updates the part that has its name, and any other is new" {
+  parts = read_parts(
+    "{header}VALVE, 650, 0.5, 73, 2, props\n,,,,,\nSeal,1.5,2,10,0,Jets;Props",
+    small_airline(),
+  )
+  expect parts[0] == Part { ..valve(), name: "VALVE", price: 650, fleets: [props] }
+  expect parts[1].id == airline.unsaved and parts[1].fleets == [jets, props]
+}
+
+test "the columns can be in any order, with capitals and tabs" {
+  text = "Fleets\tPart\tOwned\tPrice\tDays to repair\tFailures per 1000 hours\nJets; Props\tValve\t2\t500\t73\t0.5"
+  expect read_parts(text, small_airline()) == [valve()]
+}
+
+test "a sheet that can't be used says why" {
+  expect problem_with(header) == "It has no parts in it."
+  expect problem_with("{header}Seal,1,1,1,0,Gliders")
+    .contains("“Gliders”, which isn't one of your fleets")
+  expect problem_with("{header}Seal,1,1,1,0,Jets\nseal,1,1,1,0,Props")
+    .starts_with("“Seal” has two rows.")
+  expect problem_with("{header}Seal,1,1,1,0,Jets\nPump,0,1,1,0,Jets")
+    == "Line 3, column “price”: Enter a price from $0.01 to $100,000,000."
+  expect problem_with("part,price\nSeal,1").contains("column “failures per 1000 hours”")
+  expect problem_with("{header}\"Seal").starts_with("It isn't a CSV file")
+}
+
+test "an order has a row for each part that's bought" {
+  expect write_order(small_airline().parts, [0, 8, 2]).lines()[1..]
+    == ["Valve,8,500.00,4000.00", "Propeller,2,3000.00,6000.00"]
+}
