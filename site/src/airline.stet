@@ -144,8 +144,9 @@ fn Airline.has_sound_ids(self) -> Bool {
   Set.of(ids).size == ids.size and ids.all(id => unsaved < id <= @last_id)
 }
 
+// Every field has a default, so a lenient reading would take any JSON object for an empty airline.
 pub fn Airline.from_json(text: Str) -> Airline? {
-  airline = try json.try_decode<Airline>(text)
+  airline = json.decode_strict<Airline>(text) catch _ { return none }
   airline.check() catch _ { return none }
   airline
 }

@@ -5,6 +5,7 @@ import widgets/tabs
 import widgets/toasts
 import widgets/tooltips
 import ./compare_screen { CompareScreen }
+import ./data_panel { DataPanel }
 import ./fleet_list { FleetList }
 import ./part_list { PartList }
 import ./plan_screen { PlanScreen }
@@ -49,7 +50,7 @@ view Page() {
         match screens.current {
           :plan => <PlanScreen/>
           :compare => <CompareScreen/>
-          :airline => <div class="screen"><FleetList/><PartList/></div>
+          :airline => <div class="screen"><FleetList/><PartList/><DataPanel/></div>
         }
       </tabs.Panel>
     </main>

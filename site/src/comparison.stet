@@ -58,3 +58,8 @@ fn row_for(part: Size, forecast: Forecast, trials: [Trial]) -> Row {
 pub fn Comparison.agreed_units(self) -> Int { @rows.sum(row => row.agreed) }
 
 pub fn Comparison.agreed_cost(self) -> Usd { @rows.sum(row => row.agreed_cost) }
+
+// These are in the parts' own order, as a plan's are.
+pub fn Comparison.agreed_quantities(self) -> List<Size> {
+  @rows.sorted_by(row => row.part).map(row => row.agreed)
+}

@@ -1,9 +1,11 @@
 // How many of each part each saved weighting buys.
+import icons { Icon }
 import extra/data_table
 import ./agreement { Verdict }
 import ./comparison { Comparison, Row, Trial }
 import ./money { Usd }
 import ./show
+import ./transfers
 
 fn field_of(trial: Trial) -> Text { "weighting-{trial.weighting.id}" }
 
@@ -31,7 +33,16 @@ pub view ComparisonTable(comparison: Comparison) {
   live widest = comparison.rows.map(row => row.highest_cost).max() else 0
 
   <section class="panel" id="comparison">
-    <header><h2>"Units that each weighting buys"</h2></header>
+    <header>
+      <h2>"Units that each weighting buys"</h2>
+      <button
+        disabled={comparison.agreed_units() == 0}
+        on.click={transfers.download_order("safe-order.csv", comparison.agreed_quantities())}
+      >
+        <Icon name={icons.download}/>
+        "Download the safe order"
+      </button>
+    </header>
     <data_table.Table
       table={@table}
       label="Units that each weighting buys"

@@ -1,10 +1,12 @@
 // The shopping list, with a row for each part that's bought.
 import fields
+import icons { Icon }
 import extra/data_table
 import ./curve
 import ./money { Usd }
 import ./planning
 import ./show
+import ./transfers
 import ./unit_list { UnitList }
 
 const most_names = 6
@@ -48,6 +50,13 @@ pub view ShoppingList() {
           <button aria-pressed={not @is_by_unit} on.click={@is_by_unit = false}>"By part"</button>
           <button aria-pressed={@is_by_unit} on.click={@is_by_unit = true}>"Unit by unit"</button>
         </div>
+        <button
+          disabled={planning.plan.purchases.is_empty()}
+          on.click={transfers.download_order("shopping-list.csv", planning.plan.quantities)}
+        >
+          <Icon name={icons.download}/>
+          "Download the list"
+        </button>
       </div>
     </header>
     if @is_by_unit {

@@ -1,11 +1,13 @@
 // The airline that's being planned for, which is saved in the browser. Every change goes through
 // `change`, which checks it and makes it a step that can be undone.
+import json
 import storage
 import extra/undo
 import widgets/toasts
 import ./airline { Airline, Fleet, Name, Part, Refusal, Weight, Weighting }
 import ./example
 import ./money { Budget }
+import ./sheets
 
 // A slider's movements are undone together, until it has rested for this long.
 const slider_rest = 1s
@@ -33,7 +35,8 @@ pub live weights = @store.value.weights.in_order(@fleets)
 pub live can_undo = @history.can_undo()
 pub live can_redo = @history.can_redo()
 
-fn change(make_change: pure fn(edit Airline), slider: Slider? = none) fails Refusal {
+// Returns whether anything changed.
+fn change(make_change: pure fn(edit Airline), slider: Slider? = none) -> ignorable Bool fails Refusal {
   before = @store.change(it => {
     original = copy it
     make_change(edit it)
@@ -41,13 +44,14 @@ fn change(make_change: pure fn(edit Airline), slider: Slider? = none) fails Refu
     original
   })
 
-  if before == @store.value { return }
+  if before == @store.value { return false }
 
   now = Clock.now()
   is_same_slide = @last_slide is some((last, at)) and slider == last and now - at < slider_rest
   if not is_same_slide { @history.record(before) }
   end_step()
   @last_slide = slider.map(moved => (moved, now))
+  true
 }
 
 // A toast's Undo is for the latest step, so it goes once that's no longer the one that it names.
@@ -99,20 +103,38 @@ pub fn use_weighting(weighting: Weighting) { change(it => it.weights = weighting
 pub fn save_weighting(name: Name) { change(it => it.save_weighting(name)) }
 
 pub fn remove_weighting(weighting: Weighting) {
-  change(it => it.remove_weighting(weighting.id))
-  offer_undo("Removed “{weighting.name}”.")
+  if change(it => it.remove_weighting(weighting.id)) { offer_undo("Removed “{weighting.name}”.") }
 }
 
 pub fn save_fleet(fleet: Fleet) { change(it => it.save_fleet(fleet)) }
 
 pub fn remove_fleet(fleet: Fleet) {
-  change(it => it.remove_fleet(fleet.id))
-  offer_undo("Removed “{fleet.name}”.")
+  if change(it => it.remove_fleet(fleet.id)) { offer_undo("Removed “{fleet.name}”.") }
 }
 
 pub fn save_part(part: Part) { change(it => it.save_part(part)) }
 
 pub fn remove_part(part: Part) {
-  change(it => it.remove_part(part.id))
-  offer_undo("Removed “{part.name}”.")
+  if change(it => it.remove_part(part.id)) { offer_undo("Removed “{part.name}”.") }
 }
+
+// Takes all of the sheet or none of it.
+pub fn import_parts(sheet: Str) {
+  rows = sheets.read_parts(sheet, @store.value)
+  added = rows.count(part => part.id == airline.unsaved)
+  if change(it => for part in rows { it.save_part(part) }) {
+    offer_undo("Added {added.with_noun("part")} and updated {rows.size - added}.")
+  } else {
+    toasts.show("Those parts were all here already.")
+  }
+}
+
+pub fn backup() -> Text { json.encode(@store.value) }
+
+pub fn replace_all(replacement: Airline, message: Str) {
+  if change(it => it = copy replacement) { offer_undo(message) } else { toasts.show(message) }
+}
+
+pub fn load_example() { replace_all(example.example_airline(), "Loaded the example.") }
+
+pub fn clear() { replace_all(Airline {}, "Cleared everything.") }

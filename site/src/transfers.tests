@@ -1,0 +1,72 @@
+import test_tabs { BrowserTab, css, wait }
+import ./pages { enter, open_with, rows }
+import ./samples { with_weightings }
+
+with test_tabs
+
+const header = "part,price,failures per 1000 hours,days to repair,owned,fleets\n"
+
+fn choose_file(tab: BrowserTab, button: Str, text: Str) {
+  tab.add_file("chosen.txt", "text/plain", text.bytes)
+  tab.type(button, "chosen.txt")
+  wait(1s)
+}
+
+fn last_download(tab: BrowserTab) -> Text {
+  (tab.downloads().last() else panic("nothing was downloaded")).text()
+}
+
+test "the shopping list and the agreed order can be downloaded" {
+  tab = open_with(with_weightings([[5, 1], [1, 1]]))
+  tab.click("Download the list")
+  expect last_download(tab).lines()[1..]
+    == ["Valve,8,500.00,4000.00", "Propeller,2,3000.00,6000.00"]
+  tab.click("Compare")
+  tab.click("Download the safe order")
+  expect last_download(tab).lines()[1..]
+    == ["Valve,6,500.00,3000.00", "Propeller,1,3000.00,3000.00"]
+}
+
+test "importing a sheet twice doesn't stock its parts twice" {
+  tab = open_with()
+  tab.click("Fleets and parts")
+  sheet = "{header}Seal,12.50,0.25,73,0,Jets; Props\nGenerator,4000,0.1667,73,1,Jets"
+  choose_file(tab, "Import parts from CSV", sheet)
+  expect tab.is_visible("Added 1 part and updated 1.")
+  choose_file(tab, "Import parts from CSV", sheet)
+  expect tab.is_visible("Those parts were all here already.")
+  expect rows(tab, "parts").size == 4
+  expect rows(tab, "parts")[0] == "Generator | Jets | $4,000 | 0.1667 | 73 | 1 | 1.0 | 134 | "
+  tab.click("Export parts")
+  expect last_download(tab).lines().last() == `"Seal","12.50","0.2500","73","0","Jets; Props"`
+}
+
+test "one bad row stops the whole import" {
+  tab = open_with()
+  tab.click("Fleets and parts")
+  choose_file(tab, "Import parts from CSV", "{header}Seal,1,1,1,0,Jets\nPump,1,1000,730,0,Jets")
+  expect tab.has_text(css(".toast"), "Nothing was taken from “chosen.txt”. That would put over")
+  expect rows(tab, "parts").size == 3
+}
+
+test "a backup brings everything back" {
+  tab = open_with(with_weightings([[1, 1], [5, 1]]))
+  enter(tab, "Budget", "7500")
+  list = rows(tab, "shopping-list")
+  tab.click("Fleets and parts")
+  tab.click("Save a backup")
+  tab.click("Clear everything")
+  choose_file(tab, "Open a backup", "not a backup")
+  expect tab.is_visible("There are no parts yet.")
+  choose_file(tab, "Open a backup", last_download(tab))
+  tab.click("Plan")
+  expect rows(tab, "shopping-list") == list and tab.texts(css(".chips button")).size == 2
+}
+
+test "some other program's JSON isn't taken for an empty airline" {
+  tab = open_with()
+  tab.click("Fleets and parts")
+  choose_file(tab, "Open a backup", `{"name": "something else"}`)
+  expect tab.has_text(css(".toast"), "It isn't a backup from this page.")
+  expect rows(tab, "parts").size == 3
+}
