@@ -6,8 +6,15 @@
   min-height: 3.5rem;
   padding-inline: max(var(--gutter), (100% - var(--page-width)) / 2);
   background: #12233f;
+}
+
+/* These are named one by one so that a dialog that's opened from the bar keeps its own colors. */
+h1, .top-bar :global([role="tablist"]), .tools > :global(button) {
+  color-scheme: dark;
   color: #fff;
 }
+
+.alert { margin-bottom: var(--gutter) }
 
 h1 {
   display: flex;

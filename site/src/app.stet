@@ -7,6 +7,7 @@ import widgets/tooltips
 import ./compare_screen { CompareScreen }
 import ./data_panel { DataPanel }
 import ./fleet_list { FleetList }
+import ./guidance { HelpButton, NothingToPlan }
 import ./part_list { PartList }
 import ./plan_screen { PlanScreen }
 import ./screens { Screen }
@@ -32,7 +33,7 @@ view Page() {
       }
     }
   >
-    <header class="top-bar dark">
+    <header class="top-bar">
       <h1><Icon name={icons.plane}/>"Spare Parts Budget Curve"</h1>
       <tabs.Tabs
         id="screens"
@@ -43,11 +44,18 @@ view Page() {
       >
         view label(screen) { {screen.label} }
       </tabs.Tabs>
-      <div class="tools"><HistoryButtons/></div>
+      <div class="tools"><HistoryButtons/><HelpButton/></div>
     </header>
     <main>
+      if workbook.is_unreadable {
+        <p class="alert warning" role="alert">
+          "What this browser had saved couldn't be read, so this is the example."
+        </p>
+      }
       <tabs.Panel id="screens">
+        has_parts = not workbook.parts.is_empty() and not workbook.fleets.is_empty()
         match screens.current {
+          :plan | :compare if not has_parts => <NothingToPlan/>
           :plan => <PlanScreen/>
           :compare => <CompareScreen/>
           :airline => <div class="screen"><FleetList/><PartList/><DataPanel/></div>

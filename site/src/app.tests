@@ -1,4 +1,5 @@
-import test_tabs { css, open_tab }
+import test_tabs { css, open_tab, role }
+import ./pages { enter, open_with, rows }
 
 with test_tabs
 
@@ -6,4 +7,54 @@ test "a first visit opens with an example that has something to buy" {
   tab = open_tab("/")
   expect tab.value("Budget") == "900,000"
   expect tab.has_text(css("#shopping-list"), "Bleed air valve")
+  expect tab.count(css(".example-note")) == 1 and open_with().count(css(".example-note")) == 0
+}
+
+test "a buyer starts from nothing, and gets a list" {
+  tab = open_tab("/")
+  tab.click("enter your own")
+  tab.click("Clear everything")
+  expect tab.is_disabled("Add a part")
+  tab.click("Compare")
+  tab.click("Enter fleets and parts")
+
+  tab.click("Add a fleet")
+  tab.type("Name", "Props")
+  tab.type("Aircraft", "5")
+  enter(tab, "Hours each flies a year", "2000")
+
+  tab.click("Add a part")
+  tab.click("Props")
+  tab.type("Name", "Propeller")
+  tab.type("Price in dollars", "3000")
+  tab.type("Failures per 1,000 flight hours", "1")
+  enter(tab, "Days to repair", "73")
+
+  tab.click("Plan")
+  enter(tab, "Budget", "7k")
+  expect rows(tab, "shopping-list") == ["Propeller | 0 | 2 | $3,000 | $6,000 | 730 → 198"]
+}
+
+test "saved data that's damaged is reported, and isn't erased" {
+  tab = open_tab("/")
+  tab.store(:local, "airline", "\{damaged")
+  tab.reload()
+  expect tab.has_text(role(:alert), "couldn't be read")
+  enter(tab, "Budget", "5000")
+  expect tab.count(role(:alert)) == 0 and tab.stored(:local, "airline.unread") == "\{damaged"
+}
+
+test "the help opens and closes" {
+  tab = open_tab("/")
+  tab.click(role(:button, "How it works"))
+  expect tab.has_text(role(:dialog), "Parts fail at random.")
+  tab.click("Close")
+  expect tab.count(role(:dialog)) == 0
+}
+
+test "nothing that's clicked or typed makes the page panic" {
+  set_time_limit(5m)
+  tab = open_with()
+  tab.click(each("Plan", "Fleets and parts"))
+  tab.run_random_steps(80)
 }

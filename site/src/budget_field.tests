@@ -1,5 +1,6 @@
 import test_tabs { role }
 import ./pages { enter, open_with, rows }
+import ./samples
 
 with test_tabs
 
@@ -19,4 +20,14 @@ test "a budget that can't be used stays in the field, and changes nothing" {
   expect tab.has_text(role(:alert), "The plan is still for $10,000.")
   enter(tab, "Budget", "10000")
   expect tab.count(role(:alert)) == 0
+}
+
+test "the message about a bad budget doesn't move what's being clicked" {
+  set_time_limit(120s)
+  tab = open_with(samples.with_weightings([[1, 1], [5, 1]]))
+  tab.click("Compare")
+  before = tab.bounding_box("Use 1 to 1")
+  tab.type("Budget", "9000000000000000")
+  tab.focus("Use 1 to 1")
+  expect tab.count(role(:alert)) == 1 and tab.bounding_box("Use 1 to 1") == before
 }

@@ -1,6 +1,7 @@
 // The main screen, where the buyer sets her budget and sees what it buys.
 import ./budget_field { BudgetField }
 import ./chart { Chart }
+import ./guidance { ExampleNote }
 import ./importance { Division, Importance }
 import ./planning
 import ./shopping_list { ShoppingList }
@@ -9,6 +10,7 @@ import ./weighting_picker { WeightingPicker }
 import ./workbook
 
 pub view PlanScreen() {
+  if workbook.is_example { <ExampleNote/> }
   <div class="plan">
     <aside class="panel controls">
       <div class="stack"><BudgetField/><Division/></div>

@@ -12,11 +12,13 @@ import ./sheets
 // A slider's movements are undone together, until it has rested for this long.
 const slider_rest = 1s
 
+const example_airline = example.example_airline()
+
 type Slider = budget | weight(fleet_id: Int)
 
 live store = storage.slot(
   "airline",
-  example.example_airline(),
+  example_airline,
   from_text: Airline.from_json,
   on.outside_change: forget_history(),
 )
@@ -32,6 +34,8 @@ pub live budget = @store.value.budget
 // The weight of each fleet, in the fleets' order.
 pub live weights = @store.value.weights.in_order(@fleets)
 
+pub live is_example = @parts == example_airline.parts and @fleets == example_airline.fleets
+pub live is_unreadable = @store.is_unreadable
 pub live can_undo = @history.can_undo()
 pub live can_redo = @history.can_redo()
 
@@ -135,6 +139,6 @@ pub fn replace_all(replacement: Airline, message: Str) {
   if change(it => it = copy replacement) { offer_undo(message) } else { toasts.show(message) }
 }
 
-pub fn load_example() { replace_all(example.example_airline(), "Loaded the example.") }
+pub fn load_example() { replace_all(example_airline, "Loaded the example.") }
 
 pub fn clear() { replace_all(Airline {}, "Cleared everything.") }

@@ -1,0 +1,67 @@
+// The words that help someone who's new to the page.
+import icons { Icon }
+import widgets/dialog
+import ./screens
+import ./workbook
+
+pub view ExampleNote() {
+  <p class="example-note">
+    <strong>"One generator, or forty valves? "</strong>
+    "This page buys next whichever spare prevents the most waiting for its price. The airline is made up, so play with it or "
+    <button class="link" on.click={screens.open(:airline)}>"enter your own"</button>
+    "."
+  </p>
+}
+
+pub view NothingToPlan() {
+  <section class="panel nothing">
+    <Icon name={icons.plane_takeoff}/>
+    <h2>"There's nothing to plan yet"</h2>
+    <p class="muted">"Enter your fleets and the parts that they use, and the curve will appear here."</p>
+    <div class="row">
+      <button class="primary" on.click={screens.open(:airline)}>"Enter fleets and parts"</button>
+      if workbook.fleets.is_empty() {
+        <button on.click={workbook.load_example()}>"Load the example"</button>
+      }
+    </div>
+  </section>
+}
+
+pub view HelpButton() {
+  var is_open = false
+
+  <button class="ghost icon" aria-label="How it works" data-tip="How it works" on.click={@is_open = true}>
+    <Icon name={icons.circle_question_mark}/>
+  </button>
+  if @is_open {
+    <dialog.Dialog aria-label="How it works" on.close={@is_open = false}>
+      <h2 tabindex="-1" autofocus>"How it works"</h2>
+      <Method/>
+      <footer><button class="primary" on.click={@is_open = false}>"Close"</button></footer>
+    </dialog.Dialog>
+  }
+}
+
+view Method() {
+  <ol>
+    <li>
+      <strong>"Parts fail at random. "</strong>
+      "A failed unit is swapped for a spare and sent for repair. Whenever more units are in repair than you have spares, aircraft wait. Two aircraft that wait for a day make two days of waiting."
+    </li>
+    <li>
+      <strong>"A shared part has one stock. "</strong>
+      "Its waiting and its cost are divided among its fleets by how much each one flies."
+    </li>
+    <li>
+      <strong>"The list grows one unit at a time. "</strong>
+      "Starting from what you own, it adds the spare that prevents the most weighted waiting for each dollar. If that doesn't fit the budget, it takes the best that does. It stops when nothing that fits would prevent a minute a year."
+    </li>
+    <li>
+      <strong>"Weights choose the parts. "</strong>
+      "The curve always shows real days, so favoring one fleet usually makes the total fall more slowly."
+    </li>
+  </ol>
+  <p class="muted">
+    "These are long-run averages, for one store and steady flying. An aircraft that waits for two parts is counted twice, and the last few buys before the money runs out may not be the best combination."
+  </p>
+}
