@@ -50,5 +50,11 @@ main > :global([role="tabpanel"]) { margin: 0; padding: 0 }
 main {
   max-width: calc(var(--page-width) + 2 * var(--gutter));
   margin-inline: auto;
-  padding: var(--gutter) var(--gutter) 3rem;
+  padding: var(--gutter) var(--gutter) 5rem;
+}
+
+@media (width < 46rem) {
+  .top-bar { column-gap: 0.5rem; padding-top: 0.35rem }
+  h1 { font-size: 1rem }
+  .top-bar :global([role="tablist"]) { order: 1; width: 100% }
 }

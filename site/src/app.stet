@@ -7,7 +7,7 @@ import widgets/tooltips
 import ./compare_screen { CompareScreen }
 import ./data_panel { DataPanel }
 import ./fleet_list { FleetList }
-import ./guidance { HelpButton, NothingToPlan }
+import ./guidance { HelpButton, NothingToPlan, StartAfresh }
 import ./part_list { PartList }
 import ./plan_screen { PlanScreen }
 import ./screens { Screen }
@@ -58,12 +58,21 @@ view Page() {
           :plan | :compare if not has_parts => <NothingToPlan/>
           :plan => <PlanScreen/>
           :compare => <CompareScreen/>
-          :airline => <div class="screen"><FleetList/><PartList/><DataPanel/></div>
+          :airline => <AirlineScreen/>
         }
       </tabs.Panel>
     </main>
     <toasts.ToastList/>
     <tooltips.Tooltips/>
+  </div>
+}
+
+view AirlineScreen() {
+  <div class="screen">
+    if workbook.is_example { <StartAfresh/> }
+    <FleetList/>
+    <PartList/>
+    <DataPanel/>
   </div>
 }
 

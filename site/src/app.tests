@@ -13,7 +13,7 @@ test "a first visit opens with an example that has something to buy" {
 test "a buyer starts from nothing, and gets a list" {
   tab = open_tab("/")
   tab.click("enter your own")
-  tab.click("Clear everything")
+  tab.click("Start from scratch")
   expect tab.is_disabled("Add a part")
   tab.click("Compare")
   tab.click("Enter fleets and parts")
@@ -57,4 +57,16 @@ test "nothing that's clicked or typed makes the page panic" {
   tab = open_with()
   tab.click(each("Plan", "Fleets and parts"))
   tab.run_random_steps(80)
+}
+
+test "every screen fits a phone, and a small laptop" {
+  set_time_limit(120s)
+  tab = open_tab("/")
+  for width in [360, 1024] {
+    tab.resize(width, 800)
+    for screen in ["Compare", "Fleets and parts", "Plan"] {
+      tab.click(screen)
+      expect not tab.overflows_horizontally(css("html"))
+    }
+  }
 }

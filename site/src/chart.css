@@ -131,3 +131,11 @@ g :global(path) { fill: var(--fleet) }
   margin: 1.75rem 0 0;
   text-align: center;
 }
+
+@media (width < 42rem) {
+  .chart { --axis-width: 2.5rem }
+  .plot { height: 15rem }
+  .legend { order: 1; width: 100%; margin-bottom: 0.5rem; column-gap: 0.6rem }
+  figcaption { column-gap: 0 }
+  .dollars-tick:nth-of-type(even) { display: none }
+}

@@ -1,5 +1,5 @@
 .quantity {
-  margin-inline-end: -0.45rem;
+  margin-inline: -0.45rem;
   padding: 0.15rem 0.45rem;
   border-radius: 0.3rem;
 }

@@ -5,6 +5,14 @@
 
 .example-note strong { color: var(--foreground) }
 
+.start-afresh {
+  display: flex;
+  flex-wrap: wrap;
+  align-items: center;
+  gap: 0.5rem 1rem;
+  margin: 0;
+}
+
 .nothing {
   justify-items: center;
   padding-block: 5rem;

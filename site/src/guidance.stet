@@ -13,6 +13,13 @@ pub view ExampleNote() {
   </p>
 }
 
+pub view StartAfresh() {
+  <p class="alert primary start-afresh">
+    <span>"This airline is made up. Change any of it, or start with an empty one."</span>
+    <button class="small" on.click={workbook.clear()}>"Start from scratch"</button>
+  </p>
+}
+
 pub view NothingToPlan() {
   <section class="panel nothing">
     <Icon name={icons.plane_takeoff}/>

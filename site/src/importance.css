@@ -26,10 +26,21 @@ input {
   min-height: 1.4rem;
   height: 1.4rem;
   margin: 0;
-  --primary: var(--fleet);
-  --primary-text: var(--fleet);
-  accent-color: var(--fleet);
+  padding: 0;
+  appearance: none;
+  border-image: none;
+  background: linear-gradient(to right, var(--fleet) var(--filled), var(--border) 0) center / 100% 4px no-repeat;
 }
+
+input::-webkit-slider-runnable-track { height: 1rem; background: none }
+input::-webkit-slider-thumb {
+  margin: 0;
+  border: 0;
+  background: var(--fleet);
+  box-shadow: 0 1px 3px #0004;
+}
+input::-moz-range-track, input::-moz-range-progress { background: none }
+input::-moz-range-thumb { border: 0; background: var(--fleet) }
 
 small {
   color: var(--muted-foreground);

@@ -31,6 +31,7 @@ view FleetWeight(fleet: Fleet, color: Int, weight: Weight, outcome: Outcome) {
     <input
       type="range"
       aria-label="Weight of {fleet.name}"
+      style.--filled="{100 * weight / airline.max_weight}%"
       min="0"
       max={airline.max_weight}
       value={weight}

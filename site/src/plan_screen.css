@@ -1,14 +1,17 @@
 .plan {
   display: grid;
   grid-template-columns: 19rem minmax(0, 1fr);
+  grid-template-rows: auto 1fr;
   align-items: start;
   gap: var(--gutter);
 }
 
-.controls { gap: 1.5rem }
+.controls { grid-row: span 2; gap: 1.5rem }
 
 @media (width < 60rem) {
   .plan { grid-template-columns: minmax(0, 1fr) }
+  .curve { order: -1 }
+  .controls { grid-row: auto }
 }
 
 @media (width >= 60rem) and (height >= 48rem) {

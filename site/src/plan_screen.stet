@@ -17,13 +17,11 @@ pub view PlanScreen() {
       <Importance/>
       <WeightingPicker/>
     </aside>
-    <div class="screen">
-      <section class="panel">
-        <Headline/>
-        <Chart/>
-      </section>
-      <ShoppingList/>
-    </div>
+    <section class="panel curve">
+      <Headline/>
+      <Chart/>
+    </section>
+    <ShoppingList/>
   </div>
 }
 

@@ -71,10 +71,10 @@ pub view ShoppingList() {
 view Lines() {
   live columns = [
     data_table.column("name", "Part"),
-    data_table.column("owned", "Owned"),
+    data_table.column("owned", "Owned", cell_class: "wide-only"),
     data_table.column("quantity", "Buy"),
-    data_table.column("price", "Each"),
-    data_table.column("cost", "Cost"),
+    data_table.column("price", "Each", cell_class: "wide-only"),
+    data_table.column("cost", "Cost", cell_class: "card-top"),
     data_table.column("days_after", "Days waiting a year"),
   ]
   live table = data_table.table(@lines, line => "{line.part}", @columns)

@@ -2,6 +2,7 @@
   display: grid;
   grid-template-columns: minmax(0, 1fr);
   gap: 0.6rem;
+  outline: none;
 }
 
 .chips {

@@ -3,7 +3,7 @@ import ./airline { Name }
 import ./workbook
 
 pub view WeightingPicker() {
-  <section class="weightings">
+  <section class="weightings" tabindex="-1">
     <h2>"Saved weightings"</h2>
     if not workbook.weightings.is_empty() {
       <div class="chips">
