@@ -7,6 +7,16 @@ pub const max_budget: Usd = 10_000_000_000
 pub type Price = Usd where 0.01 <= it <= 100_000_000, "Enter a price from $0.01 to $100,000,000."
 pub type Budget = Usd where 0 <= it <= max_budget
 
+type WholeDollars = Decimal(0)
+
+// Gives shares that add up, and that have no cents unless the amount does. There are none if the
+// weights are all 0.
+pub fn split(amount: Usd, weights: [Int]) -> List<Usd>? {
+  if amount.units % 100 != 0 { return amount.split_by_weights(weights) }
+  shares = try WholeDollars.units(amount.units / 100).split_by_weights(weights)
+  shares.map(share => Usd.units(share.units * 100))
+}
+
 // Reads an amount as someone might type it, such as 250000, $1,250.50, 750k or 1.5M.
 pub fn read(typed: Str) -> Usd? {
   lowered = typed.trim().lower_ascii()

@@ -15,3 +15,9 @@ test "an amount that's unclear is refused" {
 test "a budget reads back as it's shown" (budget: Budget) {
   expect read(show.dollars(budget)) == budget
 }
+
+test "shares only have cents if the amount does" {
+  expect split(100, [1, 0, 2]) == [33, 0, 67]
+  expect split(100.01, [1, 0, 2]) == [33.34, 0, 66.67]
+  expect split(100, [0, 0]) is none
+}

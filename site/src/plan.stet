@@ -74,7 +74,7 @@ pub fn Plan.outcomes(self, forecasts: [Forecast], fleet_count: Size) -> List<Out
     cost: Usd = forecast.part.price * bought
 
     // There are no shares if no fleet uses the part.
-    shares = cost.split_by_weights(forecast.hours) else continue
+    shares = money.split(cost, forecast.hours) else continue
     for fleet, edit outcome in outcomes {
       outcome.spent += shares[fleet]
       outcome.days_before += forecast.share_of(fleet) * forecast.days_waiting(owned)
