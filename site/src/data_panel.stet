@@ -21,12 +21,20 @@ pub view DataPanel() {
         <Icon name={icons.upload}/>
         "Import parts from CSV"
       </FileButton>
-      <button on.click={transfers.download_parts()}><Icon name={icons.download}/>"Export parts"</button>
-      <FileButton accept=".json" multiple={false} on.files={for file in value { transfers.open_backup(file) }}>
+      <button on.click={transfers.download_parts()}>
+        <Icon name={icons.download}/>"Export parts"
+      </button>
+      <FileButton
+        accept=".json"
+        multiple={false}
+        on.files={for file in value { transfers.open_backup(file) }}
+      >
         <Icon name={icons.folder_open}/>
         "Open a backup"
       </FileButton>
-      <button on.click={transfers.download_backup()}><Icon name={icons.save}/>"Save a backup"</button>
+      <button on.click={transfers.download_backup()}>
+        <Icon name={icons.save}/>"Save a backup"
+      </button>
       <button class="ghost end" on.click={workbook.load_example()}>"Load the example"</button>
       <button class="ghost danger" on.click={workbook.clear()}>"Clear everything"</button>
     </div>

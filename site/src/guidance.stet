@@ -24,7 +24,9 @@ pub view NothingToPlan() {
   <section class="panel nothing">
     <Icon name={icons.plane_takeoff}/>
     <h2>"There's nothing to plan yet"</h2>
-    <p class="muted">"Enter your fleets and the parts that they use, and the curve will appear here."</p>
+    <p class="muted">
+      "Enter your fleets and the parts that they use, and the curve will appear here."
+    </p>
     <div class="row">
       <button class="primary" on.click={screens.open(:airline)}>"Enter fleets and parts"</button>
       if workbook.fleets.is_empty() {
@@ -37,7 +39,12 @@ pub view NothingToPlan() {
 pub view HelpButton() {
   var is_open = false
 
-  <button class="ghost icon" aria-label="How it works" data-tip="How it works" on.click={@is_open = true}>
+  <button
+    class="ghost icon"
+    aria-label="How it works"
+    data-tip="How it works"
+    on.click={@is_open = true}
+  >
     <Icon name={icons.circle_question_mark}/>
   </button>
   if @is_open {

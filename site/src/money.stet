@@ -4,6 +4,10 @@ pub type Usd = Decimal(2)
 
 pub const max_budget: Usd = 10_000_000_000
 
+// This would buy every useful spare for the largest airline, at the highest prices.
+pub const ample_funds: Usd = 10_000_000_000_000
+
+pub type Funds = Usd where 0 <= it <= ample_funds
 pub type Price = Usd where 0.01 <= it <= 100_000_000, "Enter a price from $0.01 to $100,000,000."
 pub type Budget = Usd where 0 <= it <= max_budget
 

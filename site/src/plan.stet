@@ -1,7 +1,7 @@
 // What to buy with a budget, and what that does for each fleet.
 import ./airline { Weight }
 import ./forecast { Forecast }
-import ./money { Budget, Usd }
+import ./money { Funds, Usd }
 import ./shopping { Purchase }
 
 // `purchases` is in the order of buying, and `quantities` has an item for each part.
@@ -12,7 +12,7 @@ spec fn bill(quantities: [Size], forecasts: [Forecast]) -> Int {
 }
 
 // `weights` has an item for each fleet.
-pub fn Plan.of(forecasts: [Forecast], weights: [Weight], budget: Budget) -> Plan {
+pub fn Plan.of(forecasts: [Forecast], weights: [Weight], budget: Funds) -> Plan {
   // Each part has one quantity, and at the prices that were entered they're within the budget.
   claim result.quantities.size == forecasts.size
   claim result.spent.units == bill(result.quantities, forecasts)

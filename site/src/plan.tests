@@ -1,4 +1,5 @@
 import ./airline { Airline, Part }
+import ./money { Budget }
 import ./samples { jets, props, small_airline, valve }
 
 // The expected figures were worked out separately, straight from the Poisson formula.
@@ -74,4 +75,60 @@ test "the fleets' money adds up to the cent, and no fleet is left worse off" (
   outcomes = outcomes_for(airline, weights)
   expect outcomes.sum(outcome => outcome.spent) == plan_for(airline, weights).spent
   expect outcomes.all(outcome => outcome.days_after <= outcome.days_before)
+}
+
+type Few = Int where 0 <= it <= 5
+
+data Sketch { hundreds: Few, tenths: Few, owned: Few, has_jets: Bool, has_props: Bool }
+
+fn sketched(sketch: Sketch) -> Part {
+  Part {
+    name: "Part",
+    price: money.Price(Usd.units((sketch.hundreds + 1) * 10_000)),
+    failure_rate: airline.FailureRate(airline.FourPlaces.units(sketch.tenths * 1000)),
+    repair_days: 100,
+    owned: sketch.owned,
+    fleets: [jets, props].filter(id => if id == jets { sketch.has_jets } else { sketch.has_props }),
+  }
+}
+
+// The weighted days that one more spare prevents, in floats and with none of the page's code.
+fn plain_saving(sketch: Sketch, stock: Int, weights: [Weight]) -> F64 {
+  jet_hours = if sketch.has_jets { 30_000.0 } else { 0.0 }
+  prop_hours = if sketch.has_props { 10_000.0 } else { 0.0 }
+  mean = F64(sketch.tenths) / 10_000.0 * (jet_hours + prop_hours) * 100.0 / 365.0
+  if mean == 0.0 { return 0.0 }
+
+  var chance = (-mean).exp(), chance_short = 1.0
+  for in_repair in 0..=stock {
+    chance_short -= chance
+    chance *= mean / F64(in_repair + 1)
+  }
+
+  weight = (F64(weights[0]) * jet_hours + F64(weights[1]) * prop_hours) / (jet_hours + prop_hours)
+  365.0 * chance_short * weight
+}
+
+test "each unit is the best buy by a plain model" (
+  sketches: [Sketch; 4],
+  weights: [Weight; 2],
+  dollars: u16,
+) {
+  // The page rounds each of a few dozen terms to a second, and a weight multiplies that by ten.
+  rounding_days = 0.002
+  parts = sketches.map(sketched)
+  budget = Budget(Usd.units(Int(dollars) * 100))
+  var stocks = sketches.map(sketch => Int(sketch.owned)), left: Usd = budget
+  for purchase in plan_for(Airline { ..small_airline(), parts, budget }, weights).purchases {
+    saving = plain_saving(sketches[purchase.part], stocks[purchase.part], weights)
+    expect forecast.in_days(purchase.saving).is_near(saving, rounding_days)
+    for rival, part in parts {
+      if part.price > left { continue }
+      rival_saving = plain_saving(sketches[rival], stocks[rival], weights) - rounding_days
+      expect rival_saving / F64(part.price) <= (saving + rounding_days) / F64(purchase.price)
+    }
+
+    stocks[purchase.part] += 1
+    left -= purchase.price
+  }
 }

@@ -1,7 +1,7 @@
 // What's worked out from the workbook.
 import ./curve { Curve }
 import ./forecast
-import ./money { Budget }
+import ./money { Funds }
 import ./plan { Plan }
 import ./workbook
 
@@ -11,7 +11,7 @@ pub live bought = Curve.of(@plan.purchases, @forecasts, workbook.fleets.size)
 
 // What would be bought if money were no object. A list follows this until a unit doesn't fit.
 pub live unlimited = Curve.of(
-  Plan.of(@forecasts, workbook.weights, Budget(money.max_budget)).purchases,
+  Plan.of(@forecasts, workbook.weights, Funds(money.ample_funds)).purchases,
   @forecasts,
   workbook.fleets.size,
 )

@@ -18,9 +18,15 @@ pub fn divide_year(mean: F64) -> List<PartOfYear> {
   var spells = List<PartOfYear>()
   loop {
     seconds = (chance_of(spells.size, mean) * F64(seconds_a_year)).round()
-    if seconds < 1.0 and F64(spells.size) > mean { return spells }
+    if seconds < 1.0 and F64(spells.size) > mean { break }
     spells.push(seconds.to_int_clamped(0, seconds_a_year))
   }
+
+  // Rounding gains or loses a few seconds, which would be multiplied by all the units in repair. So
+  // the likeliest count makes up the difference.
+  likeliest = mean.floor().to_int_clamped(0, spells.size - 1)
+  spells[likeliest] += seconds_a_year - spells.sum()
+  spells
 }
 
 // This works in logarithms, since e^-mean is too small for a float once the mean is over 745.

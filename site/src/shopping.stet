@@ -1,5 +1,5 @@
 // Builds the shopping list, one unit at a time.
-import ./money { Budget, Price, Usd }
+import ./money { Funds, Price, Usd }
 
 // Seconds of waiting a year, each multiplied by the weight of the fleet that waits.
 pub type Saving = Int where 0 <= it <= 900_000_000
@@ -60,13 +60,13 @@ spec fn next_saving(list: [Purchase], parts: [Candidate], part: Int) -> Int {
 }
 
 // Whether one more unit of a part would help, and could be afforded.
-spec fn could_add(list: [Purchase], parts: [Candidate], part: Int, budget: Budget) -> Bool {
+spec fn could_add(list: [Purchase], parts: [Candidate], part: Int, budget: Funds) -> Bool {
   next_saving(list, parts, part) >= least_saving
     and cost_of(list) + parts[part].price.units <= budget.units
 }
 
 // Whether `next` is the right unit to add to the list, and says the right things about itself.
-spec fn is_best_next(next: Purchase, list: [Purchase], parts: [Candidate], budget: Budget) -> Bool {
+spec fn is_best_next(next: Purchase, list: [Purchase], parts: [Candidate], budget: Funds) -> Bool {
   next.part < parts.size
     and could_add(list, parts, next.part, budget)
     and next.held == stock_after(list, parts, next.part)
@@ -80,7 +80,7 @@ spec fn is_best_next(next: Purchase, list: [Purchase], parts: [Candidate], budge
     }
 }
 
-pub fn shop(parts: [Candidate], budget: Budget) -> List<Purchase> {
+pub fn shop(parts: [Candidate], budget: Funds) -> List<Purchase> {
   // The list never exceeds the budget.
   claim cost_of(result) <= budget.units
 

@@ -1,3 +1,5 @@
+import ./money { Budget }
+
 fn part(price: Price, savings: List<Saving>, owned: Size = 0) -> Candidate {
   Candidate { price, owned, savings }
 }

@@ -58,3 +58,9 @@ test "the forecast agrees with a simulated repair shop" {
     expect (simulate_backorders(0.1, 30.0, stock) - backorders(3.0, stock)).abs() < 0.03
   }
 }
+
+test "the spells add up to exactly a year" (thousandths: Thousandths) {
+  for scale in [0.000_001, 0.001, 0.2] {
+    expect poisson.divide_year(F64(thousandths) * scale).sum() == poisson.seconds_a_year
+  }
+}

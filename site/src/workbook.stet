@@ -40,7 +40,8 @@ pub live can_undo = @history.can_undo()
 pub live can_redo = @history.can_redo()
 
 // Returns whether anything changed.
-fn change(make_change: pure fn(edit Airline), slider: Slider? = none) -> ignorable Bool fails Refusal {
+fn change(make_change: pure fn(edit Airline), slider: Slider? = none) -> ignorable Bool
+    fails Refusal {
   before = @store.change(it => {
     original = copy it
     make_change(edit it)
@@ -102,7 +103,9 @@ pub fn set_weight(fleet_id: Int, weight: Weight) {
 
 pub fn is_using(weighting: Weighting) -> Bool { @store.value.is_using(weighting) }
 
-pub fn use_weighting(weighting: Weighting) { change(it => it.weights = weighting.weights) }
+pub fn use_weighting(weighting: Weighting) {
+  if not is_using(weighting) { change(it => it.weights = weighting.weights) }
+}
 
 pub fn save_weighting(name: Name) { change(it => it.save_weighting(name)) }
 

@@ -1,0 +1,62 @@
+import test_tabs { css }
+import ./airline { Airline, Fleet, Part }
+import ./money { Usd }
+import ./pages { open_with }
+
+with test_tabs
+
+// The most fleets and parts that the page takes, with nearly 10,000 units in repair.
+fn largest_airline() -> Airline {
+  var largest = Airline { budget: 400_000_000 }
+  for n in 0..airline.max_fleets {
+    largest.save_fleet(Fleet { name: "Fleet {n}", aircraft: 40, hours: 3000 })
+  }
+
+  for n in 0..airline.max_parts {
+    largest.save_part(Part {
+      name: "Part {n}",
+      price: money.Price(Usd.units(5000 + n * 7919 % 500 * 20_000)),
+      failure_rate: 0.5,
+      repair_days: airline.RepairDays(20 + n % 40),
+      fleets: [1 + n % 24, 1 + (n + 5) % 24, 1 + (n + 11) % 24],
+    })
+  }
+
+  largest
+}
+
+// The expected figures are from a separate program, which used floats and a heap.
+test "the largest airline gets the right list" {
+  set_time_limit(5m)
+  tab = open_with(largest_airline())
+  expect tab.texts(css(".headline > *")) == [
+    "$400,000,000 buys 9,404 spares and cuts waiting by 85%",
+    "From 3,519,000 days a year to 523,382, with $0 left over.",
+  ]
+}
+
+test "the highest figures that can be entered don't overflow" {
+  set_time_limit(5m)
+  var extreme = Airline { budget: 10_000_000_000 }
+  for n in 1..=airline.max_fleets {
+    extreme.save_fleet(Fleet { name: "Fleet {n}", aircraft: 2000, hours: 8760 })
+    extreme.weights.by_fleet[n] = airline.max_weight
+  }
+
+  // This has 8,640 units in repair, which is far more than the largest budget can cover.
+  everyone = extreme.fleets.map(fleet => fleet.id)
+  extreme.save_part(Part {
+    name: "Engine",
+    price: 100_000_000,
+    failure_rate: 0.5,
+    repair_days: 15,
+    fleets: everyone,
+  })
+
+  tab = open_with(extreme)
+  expect tab.texts(css(".headline > *")) == [
+    "$10,000,000,000 buys 100 spares and cuts waiting by 1%",
+    "From 3,153,600 days a year to 3,117,100, with $0 left over.",
+  ]
+  expect tab.is_visible("It joins the list at a budget of $10,100,000,000.")
+}
