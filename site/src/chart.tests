@@ -31,6 +31,17 @@ test "each fleet's band and tiles are drawn in its own color" {
   expect tab.attribute(css(".strip .bought .fleet-0"), "d") == "M0.0,1000.0V250.0H11.0V1000.0Z"
 }
 
+test "the faded bands and tiles go on past the budget" {
+  tab = open_with()
+  enter(tab, "Budget", "0")
+  band = tab.attribute(css(".plot .beyond .fleet-0"), "d") else ""
+  expect band.starts_with("M0.0,528.7 12.5,633.0 25.0,710.5")
+
+  // This is the first generator, from $8,500 to $12,500.
+  tiles = tab.attribute(css(".strip .beyond .fleet-0"), "d") else ""
+  expect tiles.contains("M212.5,1000.0V0.0H311.0V1000.0Z")
+}
+
 test "with nothing pointed at, the card says what just missed the list" {
   tab = open_with()
   expect tab.texts(css(".readout > *")) == [
@@ -77,6 +88,11 @@ test "pointing reads a spare off the curve, and dragging moves the budget" {
     "Going from 1 to 2 in stock costs $3,000 and prevents 217 days a year.",
     "$8,500 in all leaves 594 days of waiting.",
   ]
+  expect tab.attribute(css(".pointed"), "style") == "left: 13.75%; width: 7.5%;"
+
+  // The generator didn't fit, so this money went on a valve.
+  point_at_dollars(tab, 9250.0)
+  expect tab.texts(css(".readout > *"))[..2] == ["Spare 9 on the list", "Valve"]
   point_at_dollars(tab, 18_000.0)
   expect tab.texts(css(".readout > *"))[..2] == ["Past the budget", "Generator"]
   expect tab.value("Budget") == "10,000"

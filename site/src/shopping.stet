@@ -100,6 +100,7 @@ pub fn shop(parts: [Candidate], budget: Funds) -> List<Purchase> {
         and offer.saving == next_saving(list, parts, at)
     }
 
+    // The prover can do without this, but it says why the finished list is right.
     invariant every step in 0..list.size { is_best_next(list[step], list[..step], parts, budget) }
 
     Offer { held, price, saving } = offers[part]
