@@ -110,12 +110,14 @@ view Legend() {
 view Axes() {
   for days in @frame.days.ticks() {
     <div class="days-tick" style.top="{percent_of_side(@frame.y(F64(days)))}%">
-      <span>{days.with_commas()}</span>
+      <span>
+        {if @frame.days.end() < 100_000 { days.with_commas() } else { show.short(days) }}
+      </span>
     </div>
   }
   for dollars in @frame.dollars.ticks() {
     <span class="dollars-tick" style.left="{100.0 * @frame.dollars.fraction(F64(dollars))}%">
-      {show.short_dollars(dollars)}
+      "${show.short(dollars)}"
     </span>
   }
 }

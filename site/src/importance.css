@@ -5,23 +5,22 @@
 }
 
 .fleet {
-  display: grid;
-  grid-template-columns: minmax(0, 1fr) auto;
+  display: flex;
+  flex-wrap: wrap;
+  justify-content: space-between;
   align-items: baseline;
   gap: 0.1rem 0.5rem;
 }
 
 .name {
+  flex: 1 1 0;
   overflow: hidden;
   font-weight: 500;
   text-overflow: ellipsis;
   white-space: nowrap;
 }
 
-.weight, .days { text-align: end }
-
 input {
-  grid-column: 1 / -1;
   width: 100%;
   min-height: 1.4rem;
   height: 1.4rem;

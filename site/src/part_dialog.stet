@@ -40,12 +40,19 @@ pub view PartDialog(part: Part?, on.close) {
       <label>"Name" <input autocomplete="off" value={edit @draft.name}/></label>
       <div class="field-pair">
         <label>"Price in dollars" <input inputmode="decimal" value={edit @draft.price}/></label>
-        <label>"Spares already owned" <input inputmode="numeric" value={edit @draft.owned}/></label>
+        <label>
+          "Spares already owned"
+          <input inputmode="numeric" aria-describedby="owned-hint" value={edit @draft.owned}/>
+          <small id="owned-hint" aria-hidden="true">"Count any that are away for repair."</small>
+        </label>
       </div>
       <div class="field-pair">
         <label>
           "Failures per 1,000 flight hours"
-          <input inputmode="decimal" value={edit @draft.failure_rate}/>
+          <input inputmode="decimal" aria-describedby="rate-hint" value={edit @draft.failure_rate}/>
+          <small id="rate-hint" aria-hidden="true">
+            "On one aircraft, however many it has fitted."
+          </small>
         </label>
         <label>"Days to repair" <input inputmode="numeric" value={edit @draft.repair_days}/></label>
       </div>

@@ -10,11 +10,13 @@ pub fn plain_dollars(amount: Usd) -> Text {
   if cents == 0 { whole.with_commas() } else { "{whole.with_commas()}.{cents.zero_pad(2)}" }
 }
 
-// A round sum for an axis, such as $250k or $1.5M.
-pub fn short_dollars(whole: Int) -> Text {
-  if whole >= 1_000_000_000 { return "${without_zeros(F64(whole) / 1e9, 1)}B" }
-  if whole >= 1_000_000 { return "${without_zeros(F64(whole) / 1e6, 1)}M" }
-  if whole >= 1000 { "${without_zeros(F64(whole) / 1e3, 1)}k" } else { "${whole}" }
+// A round number for an axis, such as 250k or 1.5M.
+pub fn short(whole: Int) -> Text {
+  for (unit, letter) in [(1e9, "B"), (1e6, "M"), (1e3, "k")] {
+    if F64(whole) >= unit { return without_zeros(F64(whole) / unit, 1) + letter }
+  }
+
+  "{whole}"
 }
 
 // The style sheet has this many colors for fleets, as the classes fleet-0, fleet-1 and so on.
@@ -54,5 +56,5 @@ expect [0.0, 0.049, 7.25001, 99.96, 1234.5].map(estimate) == ["0", "<0.1", "7.3"
 expect [0.0, 0.1, 12.6, 99.9, 100.0].map(n => percent(n, 100.0))
   == ["0%", "<1%", "13%", ">99%", "100%"]
 
-expect [0, 500, 2000, 1_500_000].map(short_dollars) == ["$0", "$500", "$2k", "$1.5M"]
+expect [0, 500, 2000, 1_500_000].map(short) == ["0", "500", "2k", "1.5M"]
 expect (rate(0), rate(0.0250), rate(100)) == ("0", "0.025", "100")
