@@ -1,4 +1,5 @@
 import ./samples { small_forecasts, with_weightings }
+import ./sketches { Sketch }
 
 fn compare(weights: [[Weight; 2]], budget: Budget) -> Comparison {
   airline = with_weightings(weights)
@@ -26,3 +27,23 @@ test "ordering what's agreed rules out none of the plans" (
 }
 
 test "with no weightings, nothing is agreed" { expect compare([], 10_000).agreed_units() == 0 }
+
+test "the safe order is the fewest of each part that any weighting buys when it's in use" (
+  sketch: Sketch,
+) {
+  drawn = sketch.drawn()
+  forecasts = forecast.forecast_all(drawn.parts, drawn.fleets)
+  comparison = Comparison.of(drawn.weightings, drawn.fleets, forecasts, drawn.budget)
+
+  // The weightings were saved last to first.
+  plans = sketch.weightings.reversed().map(weights => Plan.of(forecasts, weights, drawn.budget))
+  expect comparison.trials.map(trial => trial.plan) == plans
+  expect comparison.rows.size == drawn.parts.size
+
+  for at, part in drawn.parts {
+    bought = plans.map(plan => plan.quantities[at])
+    row = comparison.rows.first_where(it => it.name == part.name) else panic("it has no row")
+    expect row.quantities == bought and comparison.agreed_quantities()[at] == bought.min()
+    expect (row.verdict == :always) == bought.all(quantity => quantity > 0)
+  }
+}

@@ -1,5 +1,7 @@
 import ./airline { Weight }
+import ./plan { Plan }
 import ./samples { small_curve }
+import ./sketches { Sketch, are_near, plain_days }
 
 test "the curve passes through the waiting that's left after each unit" {
   curve = small_curve(10_000)
@@ -24,6 +26,23 @@ test "no step makes any fleet wait longer" (budget: money.Budget, weights: [Weig
   var before = curve.start
   for step in curve.steps {
     expect step.days[0] <= before[0] and step.days[1] <= before[1]
+    before = step.days
+  }
+}
+
+test "every fleet's waiting follows a plain model, and never rises" (sketch: Sketch) {
+  drawn = sketch.drawn()
+  forecasts = forecast.forecast_all(drawn.parts, drawn.fleets)
+  plan = Plan.of(forecasts, drawn.weights.in_order(drawn.fleets), drawn.budget)
+  curve = Curve.of(plan.purchases, forecasts, drawn.fleets.size)
+  expect curve.steps.map(step => step.purchase) == plan.purchases and curve.cost() == plan.spent
+
+  var quantities = drawn.parts.map(_ => Size(0)), before = curve.start
+  expect are_near(curve.start, plain_days(drawn, quantities))
+  for step in curve.steps {
+    quantities[step.purchase.part] += 1
+    expect are_near(step.days, plain_days(drawn, quantities))
+    for fleet, days in step.days { expect days <= before[fleet] }
     before = step.days
   }
 }

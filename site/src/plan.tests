@@ -1,6 +1,7 @@
-import ./airline { Airline, Part }
+import ./airline { Airline, Fleet, Part }
 import ./money { Budget }
 import ./samples { jets, props, small_airline, valve }
+import ./sketches { Sketch, are_near, plain_days, plain_saving, rounding_days }
 
 // The expected figures were worked out separately, straight from the Poisson formula.
 
@@ -77,58 +78,67 @@ test "the fleets' money adds up to the cent, and no fleet is left worse off" (
   expect outcomes.all(outcome => outcome.days_after <= outcome.days_before)
 }
 
-type Few = Int where 0 <= it <= 5
+test "every one of the most fleets that there can be has a weight of its own" {
+  var many = Airline { budget: 500 }
+  for n in 1..=airline.max_fleets {
+    many.save_fleet(Fleet { name: "Fleet {n}", aircraft: 10, hours: 3000 })
+  }
 
-data Sketch { hundreds: Few, tenths: Few, owned: Few, has_jets: Bool, has_props: Bool }
+  for id in many.fleets.map(fleet => fleet.id) {
+    many.save_part(Part { ..valve(), id: airline.unsaved, name: "Valve {id}", fleets: [id] })
+  }
 
-fn sketched(sketch: Sketch) -> Part {
-  Part {
-    name: "Part",
-    price: money.Price(Usd.units((sketch.hundreds + 1) * 10_000)),
-    failure_rate: airline.FailureRate(airline.FourPlaces.units(sketch.tenths * 1000)),
-    repair_days: 100,
-    owned: sketch.owned,
-    fleets: [jets, props].filter(id => if id == jets { sketch.has_jets } else { sketch.has_props }),
+  // The budget covers one valve, which goes to the fleet that's favored.
+  for favored in 0..airline.max_fleets {
+    weights = List.filled_by(airline.max_fleets, at => Weight(if at == favored { 2 } else { 1 }))
+    expect plan_for(many, weights).purchases.map(purchase => Int(purchase.part)) == [favored]
   }
 }
 
-// The weighted days that one more spare prevents, in floats and with none of the page's code.
-fn plain_saving(sketch: Sketch, stock: Int, weights: [Weight]) -> F64 {
-  jet_hours = if sketch.has_jets { 30_000.0 } else { 0.0 }
-  prop_hours = if sketch.has_props { 10_000.0 } else { 0.0 }
-  mean = F64(sketch.tenths) / 10_000.0 * (jet_hours + prop_hours) * 100.0 / 365.0
-  if mean == 0.0 { return 0.0 }
-
-  var chance = (-mean).exp(), chance_short = 1.0
-  for in_repair in 0..=stock {
-    chance_short -= chance
-    chance *= mean / F64(in_repair + 1)
-  }
-
-  weight = (F64(weights[0]) * jet_hours + F64(weights[1]) * prop_hours) / (jet_hours + prop_hours)
-  365.0 * chance_short * weight
-}
-
-test "each unit is the best buy by a plain model" (
-  sketches: [Sketch; 4],
-  weights: [Weight; 2],
-  dollars: u16,
+test "each unit is the best buy by a plain model, and none that would help is left" (
+  sketch: Sketch,
 ) {
-  // The page rounds each of a few dozen terms to a second, and a weight multiplies that by ten.
-  rounding_days = 0.002
-  parts = sketches.map(sketched)
-  budget = Budget(Usd.units(Int(dollars) * 100))
-  var stocks = sketches.map(sketch => Int(sketch.owned)), left: Usd = budget
-  for purchase in plan_for(Airline { ..small_airline(), parts, budget }, weights).purchases {
-    saving = plain_saving(sketches[purchase.part], stocks[purchase.part], weights)
+  drawn = sketch.drawn()
+  Airline { parts, fleets, weights, .. } = drawn
+  var stocks = parts.map(part => Int(part.owned)), left: Usd = drawn.budget
+  for purchase in plan_for(drawn, weights.in_order(fleets)).purchases {
+    saving = plain_saving(parts[purchase.part], fleets, weights, stocks[purchase.part])
     expect forecast.in_days(purchase.saving).is_near(saving, rounding_days)
     for rival, part in parts {
       if part.price > left { continue }
-      rival_saving = plain_saving(sketches[rival], stocks[rival], weights) - rounding_days
+      rival_saving = plain_saving(part, fleets, weights, stocks[rival]) - rounding_days
       expect rival_saving / F64(part.price) <= (saving + rounding_days) / F64(purchase.price)
     }
 
     stocks[purchase.part] += 1
     left -= purchase.price
+  }
+
+  a_minute = 1.0 / 1440.0
+  for at, part in parts {
+    expect part.price > left
+      or plain_saving(part, fleets, weights, stocks[at]) < a_minute + rounding_days
+  }
+}
+
+test "each fleet's waiting and money are as a plain model has them" (sketch: Sketch) {
+  drawn = sketch.drawn()
+  weights = drawn.weights.in_order(drawn.fleets)
+  (plan, outcomes) = (plan_for(drawn, weights), outcomes_for(drawn, weights))
+  expect are_near(outcomes.map(it => it.days_before), plain_days(drawn, [0, 0, 0, 0]))
+  expect are_near(outcomes.map(it => it.days_after), plain_days(drawn, plan.quantities))
+  expect outcomes.sum(outcome => outcome.spent) == plan.spent
+
+  for position, fleet in drawn.fleets {
+    var dollars = 0.0
+    for at, part in drawn.parts {
+      if not part.fleets.has(fleet.id) { continue }
+      users = drawn.fleets.filter(it => part.fleets.has(it.id))
+      share = F64(fleet.aircraft * fleet.hours) / F64(users.sum(it => it.aircraft * it.hours))
+      dollars += share * F64(part.price) * F64(plan.quantities[at])
+    }
+
+    // Its share of each part is rounded to a dollar.
+    expect F64(outcomes[position].spent).is_near(dollars, F64(drawn.parts.size))
   }
 }

@@ -1,0 +1,107 @@
+// Airlines for the tests to generate, and a plain model of their waiting.
+import ./airline { Airline, Fleet, Part, Weight, Weighting, Weights }
+import ./money { Usd }
+
+const fleet_count = 5
+
+type Few = Int where 0 <= it <= 5
+
+// Each weighting has a weight for each fleet, and the first is the one in use.
+pub data Sketch {
+  fleets: [FleetSketch; fleet_count],
+  parts: [PartSketch; 4],
+  weightings: [[Weight; fleet_count]; 3],
+  dollars: u16,
+}
+
+data FleetSketch { aircraft: Few, hours: Few }
+data PartSketch { price: Few, rate: Few, repair: Few, owned: Few, is_used_by: [Bool; fleet_count] }
+
+// The ids run backward, so that mistaking one for a position gives a different answer.
+fn fleet_id(at: Int) -> Int { fleet_count - at }
+
+pub fn Sketch.drawn(self) -> Airline {
+  var drawn = Airline { budget: money.Budget(Usd.units(Int(@dollars) * 100)), last_id: fleet_count }
+
+  for at, fleet in @fleets {
+    drawn.fleets.push(Fleet {
+      id: fleet_id(at),
+      name: "Fleet {at}",
+      aircraft: fleet.aircraft + 1,
+      hours: 100 + 10 * at + 200 * fleet.hours,
+    })
+  }
+
+  for at, part in @parts {
+    drawn.save_part(Part {
+      name: "Part {at}",
+      price: money.Price(Usd.units((part.price + 1) * 10_000)),
+      failure_rate: airline.FailureRate(airline.FourPlaces.units(part.rate * 1000)),
+      repair_days: 100 + 10 * part.repair,
+      owned: part.owned,
+      fleets: drawn.fleets.map(it => it.id).filter(id => part.is_used_by[fleet_count - id]),
+    })
+  }
+
+  for number, weights in reverse @weightings {
+    for at, weight in weights { drawn.weights.by_fleet[fleet_id(at)] = weight }
+    drawn.save_weighting("Weighting {number}")
+  }
+
+  drawn
+}
+
+// The model is in floats, and calls none of the page's code.
+
+fn plain_hours(part: Part, fleet: Fleet) -> F64 {
+  if part.fleets.has(fleet.id) { F64(fleet.aircraft) * F64(fleet.hours) } else { 0.0 }
+}
+
+// The days a year that each fleet waits for a part, when this many are in stock.
+pub fn plain_waiting(part: Part, fleets: [Fleet], stock: Int) -> List<F64> {
+  var all_hours = 0.0
+  for fleet in fleets { all_hours += plain_hours(part, fleet) }
+  if all_hours == 0.0 { return fleets.map(_ => 0.0) }
+
+  mean = F64(part.failure_rate) / 1000.0 * all_hours * F64(part.repair_days) / 365.0
+  var chance = (-mean).exp(), aircraft_waiting = 0.0
+  for in_repair in 0..60 {
+    aircraft_waiting += chance * F64(max(in_repair - stock, 0))
+    chance *= mean / F64(in_repair + 1)
+  }
+
+  fleets.map(fleet => 365.0 * aircraft_waiting * plain_hours(part, fleet) / all_hours)
+}
+
+// The weighted days that one more spare prevents.
+pub fn plain_saving(part: Part, fleets: [Fleet], weights: Weights, stock: Int) -> F64 {
+  (before, after) = (plain_waiting(part, fleets, stock), plain_waiting(part, fleets, stock + 1))
+  var saving = 0.0
+  for at, fleet in fleets {
+    saving += F64(weights.by_fleet.get(fleet.id) else 1) * (before[at] - after[at])
+  }
+
+  saving
+}
+
+// The days a year that each fleet waits for all the parts, with these bought.
+pub fn plain_days(drawn: Airline, quantities: [Size]) -> List<F64> {
+  var days = drawn.fleets.map(_ => 0.0)
+  for at, part in drawn.parts {
+    for fleet, waiting in plain_waiting(part, drawn.fleets, part.owned + quantities[at]) {
+      days[fleet] += waiting
+    }
+  }
+
+  days
+}
+
+// The page rounds each of a few dozen terms to a second, and a weight multiplies that by ten.
+pub const rounding_days = 0.002
+
+pub fn are_near(days: [F64], expected: [F64]) -> Bool {
+  days.size == expected.size
+    and List.filled_by(days.size, at => days[at].is_near(expected[at], rounding_days)).all(it => it)
+}
+
+test "a sketch is an airline that the page would take" (sketch: Sketch) { sketch.drawn().check() }
