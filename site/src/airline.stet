@@ -85,8 +85,19 @@ pub fn Refusal.explain(self) -> Text {
 
 pub fn Fleet.flying_hours(self) -> Int { @aircraft * @hours }
 
+// The yearly flying that can wear out this part, in one fleet and in all of them.
+pub spec fn hours_in(part: Part, fleet: Fleet) -> Int {
+  if part.fleets.has(fleet.id) { fleet.aircraft * fleet.hours } else { 0 }
+}
+
+pub spec fn pooled_hours(part: Part, fleets: [Fleet]) -> Int {
+  fleets.sum(fleet => hours_in(part, fleet))
+}
+
 // The yearly hours of all the fleets that use the part.
 pub fn Part.flying_hours(self, fleets: [Fleet]) -> Int {
+  claim result == pooled_hours(self, fleets)
+
   fleets.sum(fleet => if @fleets.has(fleet.id) { fleet.flying_hours() } else { 0 })
 }
 
@@ -100,6 +111,10 @@ pub fn Part.failures_a_year(self, fleets: [Fleet]) -> F64 {
 
 // The average number of units that are away for repair.
 pub fn Part.in_repair(self, fleets: [Fleet]) -> F64 {
+  // That's the failures in a day, in all the fleets together, times the days that each is away.
+  spec a_day = F64(@failure_rate.units) / 1e7 * (F64(@flying_hours(fleets)) / 365.0)
+  claim (result - a_day * F64(@repair_days)).abs() <= 1e-12 * result + 1e-12
+
   @failures_a_year(fleets) * F64(@repair_days) / F64(poisson.days_a_year)
 }
 

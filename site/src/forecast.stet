@@ -8,11 +8,15 @@ import ./shortage { Shortage }
 // each of the airline's fleets, which is its yearly flying, or 0 if it doesn't use the part.
 pub data Forecast { part: Part, hours: List<Int>, shortage: Shortage }
 
+// The shortage is that of one stock, with the units in repair from all the part's fleets.
+spec fn is_forecast_for(forecast: Forecast, part: Part, fleets: [Fleet]) -> Bool {
+  forecast.part == part
+    and forecast.hours == fleets.map(fleet => airline.hours_in(part, fleet))
+    and forecast.shortage == Shortage.of(poisson.divide_year(part.in_repair(fleets)))
+}
+
 pub fn Forecast.of(part: Part, fleets: [Fleet]) -> Forecast {
-  claim result.part == part and result.hours.size == fleets.size
-  claim every at, fleet in fleets {
-    result.hours[at] == if part.fleets.has(fleet.id) { fleet.aircraft * fleet.hours } else { 0 }
-  }
+  claim is_forecast_for(result, part, fleets)
 
   Forecast {
     part,
@@ -23,9 +27,18 @@ pub fn Forecast.of(part: Part, fleets: [Fleet]) -> Forecast {
 
 pub fn forecast_all(parts: [Part], fleets: [Fleet]) -> List<Forecast> {
   claim result.size == parts.size
-  claim every at, part in parts { result[at].part == part }
+  claim every at, part in parts { is_forecast_for(result[at], part, fleets) }
 
   parts.map(part => Forecast.of(part, fleets))
+}
+
+// Dividing the same flying among more fleets, or adding one that doesn't use the part, changes
+// nothing.
+pub proof fn only_the_pooled_flying_matters(part: Part, fleets: [Fleet], regrouped: [Fleet]) {
+  require airline.pooled_hours(part, fleets) == airline.pooled_hours(part, regrouped)
+  claim if Forecast.of(part, fleets) returns one and Forecast.of(part, regrouped) returns other {
+    one.shortage == other.shortage
+  }
 }
 
 // The fraction of the part's failures that a fleet has. Spares go to whichever aircraft has waited
@@ -35,6 +48,12 @@ pub fn Forecast.share_of(self, fleet: Size) -> F64 {
 }
 
 pub fn Forecast.days_waiting(self, stock: Size) -> F64 { in_days(@shortage.waiting_with(stock)) }
+
+// Turning seconds into days rounds, but never so that a spare seems to make things worse.
+pub proof fn more_spares_never_show_more_days(forecast: Forecast, fewer: Size, more: Size) {
+  require fewer <= more
+  claim forecast.days_waiting(more) <= forecast.days_waiting(fewer)
+}
 
 // What one more spare would prevent.
 pub fn Forecast.days_prevented(self, stock: Size) -> F64 {

@@ -13,6 +13,8 @@ pub type PartOfYear = Int where 0 <= it <= seconds_a_year
 // Divides up a year. Item n is the number of seconds for which exactly n units are in repair, and
 // the list ends where that rounds to nothing.
 pub fn divide_year(mean: F64) -> List<PartOfYear> {
+  claim result.sum() == 365 * 24 * 60 * 60
+
   if mean <= 0.0 { return [seconds_a_year] }
 
   var spells = List<PartOfYear>()

@@ -22,6 +22,11 @@ pub fn Shortage.of(spells: [PartOfYear]) -> Shortage {
 
   claim result.waiting_with(spells.size) == 0
 
+  // So no spare prevents more than the one before it.
+  claim every stock in 1..spells.size {
+    result.prevented_by_next(stock) <= result.prevented_by_next(stock - 1)
+  }
+
   var waiting = List.filled(spells.size, 0), short = 0, total = 0
   for stock in reverse 0..spells.size {
     invariant short == spells[stock..].sum()
@@ -48,6 +53,9 @@ pub fn Shortage.waiting_with(self, stock: Size) -> Int {
 // The waiting that one more spare would prevent.
 pub fn Shortage.prevented_by_next(self, stock: Size) -> Int {
   claim result >= 0
+  claim every more: Size {
+    if more == stock + 1 { result == @waiting_with(stock) - @waiting_with(more) }
+  }
 
   if stock >= @waiting.size { return 0 }
   @waiting_with(stock) - @waiting_with(stock + 1)
