@@ -120,7 +120,13 @@ pub fn Part.in_repair(self, fleets: [Fleet]) -> F64 {
 
 pub fn Weights.of(self, fleet_id: Int) -> Weight { @by_fleet.get(fleet_id) else usual_weight }
 
-pub fn Weights.in_order(self, fleets: [Fleet]) -> List<Weight> { fleets.map(it => @of(it.id)) }
+pub fn Weights.in_order(self, fleets: [Fleet]) -> List<Weight> {
+  // Each fleet gets its own weight, which is 1 if it hasn't been given any.
+  claim result.size == fleets.size
+  claim every at, fleet in fleets { result[at] == (@by_fleet.get(fleet.id) else 1) }
+
+  fleets.map(it => @of(it.id))
+}
 
 // Capitals and spacing don't make a different name.
 pub fn is_same_name(a: Str, b: Str) -> Bool { unicode.name_key(a) == unicode.name_key(b) }

@@ -6,7 +6,12 @@ import ./shortage { Shortage }
 
 // All the fleets that use a part draw on one stock, so it has one forecast. `hours` has an item for
 // each of the airline's fleets, which is its yearly flying, or 0 if it doesn't use the part.
-pub data Forecast { part: Part, hours: List<Int>, shortage: Shortage }
+pub type Forecast {
+  pub readonly part: Part,
+  pub readonly hours: List<Int>,
+  pub readonly shortage: Shortage,
+}
+  claim every hours in @hours { hours >= 0 }
 
 // The shortage is that of one stock, with the units in repair from all the part's fleets.
 spec fn is_forecast_for(forecast: Forecast, part: Part, fleets: [Fleet]) -> Bool {
@@ -62,13 +67,71 @@ pub fn Forecast.days_prevented(self, stock: Size) -> F64 {
 
 pub fn in_days(seconds: Int) -> F64 { F64(seconds) / F64(poisson.seconds_a_day) }
 
+spec fn weighted_sum(hours: [Int], weights: [Weight]) -> Int {
+  range_list(0, hours.size).sum(fleet => hours[fleet] * (weights.get(fleet) else 0))
+}
+
+// The waiting that one more spare prevents is divided among the fleets by their flying, and each
+// fleet's share is multiplied by its weight. The total is rounded down to a second.
+pub spec fn weighted_saving(forecast: Forecast, weights: [Weight], stock: Size) -> Int {
+  if forecast.hours.sum() == 0 { return 0 }
+  forecast.shortage.prevented_by_next(stock) * weighted_sum(forecast.hours, weights)
+    / forecast.hours.sum()
+}
+
+// If the fleets that use a part have weights from `low` to `high`, its waiting counts for that
+// much, whatever the other fleets' weights are. So a part that only weightless fleets use is worth
+// nothing.
+pub proof fn only_its_own_fleets_weigh(
+  forecast: Forecast,
+  weights: [Weight],
+  low: Weight,
+  high: Weight,
+  stock: Size,
+) {
+  require weights.size == forecast.hours.size, forecast.hours.sum() > 0
+  require every fleet, hours in forecast.hours { hours == 0 or low <= weights[fleet] <= high }
+
+  spec prevented = forecast.shortage.prevented_by_next(stock)
+  claim low * prevented <= weighted_saving(forecast, weights, stock) <= high * prevented
+
+  bound_weighted_sum(forecast.hours, weights, low, high)
+}
+
+proof fn bound_weighted_sum(hours: [Int], weights: [Weight], low: Weight, high: Weight) {
+  require hours.size <= weights.size
+  require every fleet, flown in hours { flown == 0 or flown > 0 and low <= weights[fleet] <= high }
+  claim low * hours.sum() <= weighted_sum(hours, weights) <= high * hours.sum()
+
+  if hours.size > 0 {
+    bound_weighted_sum(hours[..hours.size - 1], weights, low, high)
+  }
+}
+
+pub proof fn more_weight_never_lowers_a_saving(
+  forecast: Forecast,
+  lower: [Weight],
+  higher: [Weight],
+  stock: Size,
+) {
+  require lower.size == higher.size, every fleet, weight in lower { weight <= higher[fleet] }
+  claim weighted_saving(forecast, lower, stock) <= weighted_saving(forecast, higher, stock)
+}
+
 // `weights` is in the same order as `hours`.
 pub fn Forecast.candidate(self, weights: [Weight]) -> Candidate {
   claim result.price == @part.price and result.owned == @part.owned
+  claim every stock: Size {
+    (result.savings.get(stock) else 0) == weighted_saving(self, weights, stock)
+  }
 
   all_hours = max(@hours.sum(), 1)
   var weighted_hours = 0
-  for fleet, hours in @hours { weighted_hours += hours * weights[fleet] }
+  for fleet, hours in @hours {
+    invariant weighted_hours == weighted_sum(@hours[..fleet], weights)
+
+    weighted_hours += hours * weights[fleet]
+  }
 
   savings = List.filled_by(@shortage.ample_stock(), stock => {
     Saving(@shortage.prevented_by_next(stock) * weighted_hours / all_hours)
