@@ -67,21 +67,29 @@ pub fn Forecast.days_prevented(self, stock: Size) -> F64 {
 
 pub fn in_days(seconds: Int) -> F64 { F64(seconds) / F64(poisson.seconds_a_day) }
 
+// Whether a part is used by any fleet that has some weight.
+pub spec fn is_wanted(hours: [Int], weights: [Weight]) -> Bool {
+  any fleet, flown in hours { flown != 0 and (weights.get(fleet) else 0) > 0 }
+}
+
 spec fn weighted_sum(hours: [Int], weights: [Weight]) -> Int {
+  claim result == 0 or is_wanted(hours, weights)
+
   range_list(0, hours.size).sum(fleet => hours[fleet] * (weights.get(fleet) else 0))
 }
 
 // The waiting that one more spare prevents is divided among the fleets by their flying, and each
 // fleet's share is multiplied by its weight. The total is rounded down to a second.
 pub spec fn weighted_saving(forecast: Forecast, weights: [Weight], stock: Size) -> Int {
+  claim result == 0 or is_wanted(forecast.hours, weights)
+
   if forecast.hours.sum() == 0 { return 0 }
   forecast.shortage.prevented_by_next(stock) * weighted_sum(forecast.hours, weights)
     / forecast.hours.sum()
 }
 
 // If the fleets that use a part have weights from `low` to `high`, its waiting counts for that
-// much, whatever the other fleets' weights are. So a part that only weightless fleets use is worth
-// nothing.
+// much, whatever the other fleets' weights are.
 pub proof fn only_its_own_fleets_weigh(
   forecast: Forecast,
   weights: [Weight],

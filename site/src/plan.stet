@@ -11,6 +11,31 @@ spec fn bill(quantities: [Size], forecasts: [Forecast]) -> Int {
   range_list(0, forecasts.size).sum(part => quantities[part] * forecasts[part].part.price.units)
 }
 
+// What the buyer has to choose from, when part of her list has been drawn up.
+spec data Choice { list: [Purchase], forecasts: [Forecast], weights: [Weight], budget: Funds }
+
+spec fn Choice.price(self, part: Int) -> Int { @forecasts[part].part.price.units }
+
+// This counts what's owned as well as what's on the list.
+spec fn Choice.saving(self, part: Int) -> Int {
+  stock = @forecasts[part].part.owned + @list.count(purchase => purchase.part == part)
+  forecast.weighted_saving(@forecasts[part], @weights, stock)
+}
+
+// Whether one more unit would prevent a weighted minute a year, and fits the budget.
+spec fn Choice.allows(self, part: Int) -> Bool {
+  @saving(part) >= 60
+    and @list.sum(purchase => purchase.price.units) + @price(part) <= @budget.units
+}
+
+// Whether no part prevents more for its price, nor as much if it was entered earlier.
+spec fn Choice.is_best(self, part: Int) -> Bool {
+  every rival in 0..@forecasts.size {
+    lead = @saving(part) * @price(rival) - @saving(rival) * @price(part)
+    not @allows(rival) or lead > 0 or lead == 0 and part <= rival
+  }
+}
+
 // `weights` has an item for each fleet.
 pub fn Plan.of(forecasts: [Forecast], weights: [Weight], budget: Funds) -> Plan {
   // Each part has one quantity, and at the prices that were entered they're within the budget.
@@ -28,6 +53,27 @@ pub fn Plan.of(forecasts: [Forecast], weights: [Weight], budget: Funds) -> Plan 
 
   claim every part, quantity in result.quantities {
     quantity == result.purchases.count(purchase => purchase.part == part)
+  }
+
+  // Each unit is the best of those that fit, at the price that was entered and by these weights.
+  claim every step, purchase in result.purchases {
+    choice = Choice { list: result.purchases[..step], forecasts, weights, budget }
+    choice.allows(purchase.part)
+      and choice.is_best(purchase.part)
+      and purchase.price.units == choice.price(purchase.part)
+      and purchase.saving == choice.saving(purchase.part)
+      and purchase.spent.units == result.purchases[..step + 1].sum(it => it.price.units)
+  }
+
+  // The list only ends when nothing that would help fits.
+  claim result.spent.units == result.purchases.sum(purchase => purchase.price.units)
+  claim every part in 0..forecasts.size {
+    not Choice { list: result.purchases, forecasts, weights, budget }.allows(part)
+  }
+
+  // No money goes on a part unless it's used by a fleet that has some weight.
+  claim every purchase in result.purchases {
+    forecast.is_wanted(forecasts[purchase.part].hours, weights)
   }
 
   purchases = shopping.shop(forecasts.map(it => it.candidate(weights)), budget)

@@ -36,6 +36,7 @@ fn best_offer(offers: [Offer], money_left: Usd) -> Size? {
     best < offers.size
       and offers[best].is_open(money_left)
       and offers.all(offer => not (offer.is_open(money_left) and offer.beats(offers[best])))
+      and offers[..best].all(offer => not offer.is_open(money_left) or offers[best].beats(offer))
   }
 
   var best: Size? = none
@@ -75,7 +76,9 @@ spec fn is_best_next(next: Purchase, list: [Purchase], parts: [Candidate], budge
     and next.spent.units == cost_of(list) + next.price.units
     and every rival in 0..parts.size {
       if could_add(list, parts, rival, budget) {
-        next_saving(list, parts, rival) * next.price.units <= next.saving * parts[rival].price.units
+        lead = next.saving * parts[rival].price.units
+          - next_saving(list, parts, rival) * next.price.units
+        lead > 0 or lead == 0 and next.part <= rival
       }
     }
 }
@@ -85,6 +88,7 @@ pub fn shop(parts: [Candidate], budget: Funds) -> List<Purchase> {
   claim cost_of(result) <= budget.units
 
   // Each unit prevents the most waiting for its price, of all those that could still be afforded.
+  // A tie goes to the part that's listed first.
   claim every step in 0..result.size { is_best_next(result[step], result[..step], parts, budget) }
 
   // The list only ends when no part that would help can be afforded.
