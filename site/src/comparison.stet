@@ -22,7 +22,25 @@ pub data Row {
 
 pub Row is fields.Fields
 
-pub data Comparison { trials: List<Trial>, rows: List<Row> }
+// Whether every trial buys at least this many of a part, and one of them buys no more.
+spec fn is_fewest(quantity: Int, part: Int, trials: [Trial]) -> Bool {
+  if trials.is_empty() { return quantity == 0 }
+  trials.all(trial => trial.plan.quantities.get(part) is some(bought) and quantity <= bought)
+    and trials.any(trial => trial.plan.quantities.get(part) == some(quantity))
+}
+
+spec fn is_true_to(row: Row, trials: [Trial]) -> Bool {
+  row.quantities.size == trials.size
+    and (every at, trial in trials { trial.plan.quantities.get(row.part) == row.quantities[at] })
+    and is_fewest(row.agreed, row.part, trials)
+    and (row.verdict is :always) == (not trials.is_empty() and row.quantities.all(it => it > 0))
+    and (row.verdict is :not_at_all) == row.quantities.all(it => it == 0)
+}
+
+pub type Comparison { pub readonly trials: List<Trial>, pub readonly rows: List<Row> }
+  // Each part has one row, which says what the trials' plans buy of it.
+  claim is_permutation(@rows.map(row => Int(row.part)), range_list(0, @rows.size))
+  claim every row in @rows { is_true_to(row, @trials) }
 
 pub fn Comparison.of(
   weightings: [Weighting],
@@ -30,6 +48,24 @@ pub fn Comparison.of(
   forecasts: [Forecast],
   budget: Budget,
 ) -> Comparison {
+  // Each weighting is tried, with its own weights and the whole budget.
+  claim result.trials.size == weightings.size
+  claim every at, trial in result.trials {
+    trial.weighting == weightings[at]
+      and trial.weights == weightings[at].weights.in_order(fleets)
+      and trial.plan == Plan.of(forecasts, trial.weights, budget)
+  }
+
+  claim result.rows.size == forecasts.size
+  claim every row in result.rows {
+    row.part < forecasts.size
+      and row.name == forecasts[row.part].part.name
+      and row.agreed_cost.units == row.agreed * forecasts[row.part].part.price.units
+  }
+
+  // The safe order is within the budget.
+  claim result.agreed_cost() <= budget
+
   trials = weightings.map(weighting => {
     weights = weighting.weights.in_order(fleets)
     plan = Plan.of(forecasts, weights, budget)
@@ -37,11 +73,34 @@ pub fn Comparison.of(
   })
 
   var rows = List.filled_by(forecasts.size, part => row_for(part, forecasts[part], trials))
+  prove rows.sum(row => row.agreed_cost.units) <= budget.units by {
+    if trials.first() is some(trial) { costs_no_more(rows, trial.plan.quantities, forecasts) }
+  }
+
+  prove rows.map(row => Int(row.part)) == range_list(0, rows.size)
+  prove every row in rows { is_true_to(row, trials) }
+  spec unsorted = rows
   rows.sort_by(row => (Int(row.verdict), -row.agreed_cost.units, -row.highest_cost.units))
+  proof permutation_map(rows, unsorted, row => Int(row.part))
   Comparison { trials, rows }
 }
 
+proof fn costs_no_more(rows: [Row], quantities: [Size], forecasts: [Forecast]) {
+  require rows.size == forecasts.size, quantities.size >= forecasts.size
+  require every part, row in rows {
+    row.agreed_cost.units <= quantities[part] * forecasts[part].part.price.units
+  }
+
+  claim rows.sum(row => row.agreed_cost.units) <= plan.bill(quantities, forecasts)
+
+  if rows.size > 0 {
+    costs_no_more(rows[..rows.size - 1], quantities, forecasts[..rows.size - 1])
+  }
+}
+
 fn row_for(part: Size, forecast: Forecast, trials: [Trial]) -> Row {
+  claim result.part == part and is_true_to(result, trials)
+
   quantities = trials.map(trial => trial.plan.quantities[part])
   agreement = Agreement.of(quantities)
   Row {
@@ -61,5 +120,16 @@ pub fn Comparison.agreed_cost(self) -> Usd { @rows.sum(row => row.agreed_cost) }
 
 // These are in the parts' own order, as a plan's are.
 pub fn Comparison.agreed_quantities(self) -> List<Size> {
-  @rows.sorted_by(row => row.part).map(row => row.agreed)
+  claim result.size == @rows.size
+  claim every part, quantity in result { is_fewest(quantity, part, @trials) }
+
+  in_order = @rows.sorted_by(row => row.part)
+  proof permutation_map(in_order, @rows, row => Int(row.part))
+  proof permutation_sorted(
+    in_order.map(row => Int(row.part)),
+    range_list(0, @rows.size),
+    (a, b) => a < b,
+  )
+  prove every part, row in in_order { row.part == part and is_true_to(row, @trials) }
+  in_order.map(row => row.agreed)
 }

@@ -7,7 +7,7 @@ import ./shopping { Purchase }
 // `purchases` is in the order of buying, and `quantities` has an item for each part.
 pub data Plan { purchases: List<Purchase>, quantities: List<Size>, spent: Usd }
 
-spec fn bill(quantities: [Size], forecasts: [Forecast]) -> Int {
+pub spec fn bill(quantities: [Size], forecasts: [Forecast]) -> Int {
   range_list(0, forecasts.size).sum(part => quantities[part] * forecasts[part].part.price.units)
 }
 
