@@ -99,14 +99,39 @@ fn fleet_ids(row: PartRow, fleets: [Fleet]) -> List<Int> {
   ids
 }
 
+data OrderLine { name: Name, quantity: Size, price: Price, cost: Usd }
+
 // `quantities` has an item for each part.
+fn order_lines(parts: [Part], quantities: [Size]) -> List<OrderLine> {
+  // Each part that's bought has one line, with its own quantity and price, and no other part has.
+  spec bought = range_list(0, parts.size).filter(at => quantities.get(at) != some(0))
+  claim result.size == bought.size
+  claim every number, line in result {
+    (part, quantity) = (parts[bought[number]], quantities[bought[number]])
+    (line.name, line.quantity, line.price) == (part.name, quantity, part.price)
+      and line.cost.units == quantity * part.price.units
+  }
+
+  var lines = List<OrderLine>()
+  for at, part in parts {
+    quantity = quantities[at]
+    if quantity == 0 { continue }
+    lines.push(OrderLine {
+      name: part.name,
+      quantity,
+      price: part.price,
+      cost: part.price * quantity,
+    })
+  }
+
+  lines
+}
+
 pub fn write_order(parts: [Part], quantities: [Size]) -> Text {
   var sheet = csv.Writer.for_people(',')
   sheet.write_row(["part", "quantity", "price", "cost"])
-  for at, part in parts {
-    if quantities[at] == 0 { continue }
-    cost: Usd = part.price * quantities[at]
-    sheet.write_row([part.name, "{quantities[at]}", "{part.price}", "{cost}"])
+  for line in order_lines(parts, quantities) {
+    sheet.write_row([line.name, "{line.quantity}", "{line.price}", "{line.cost}"])
   }
 
   byte_order_mark + sheet.take_text()

@@ -43,3 +43,13 @@ test "an order has a row for each part that's bought" {
   expect write_order(small_airline().parts, [0, 8, 2]).lines()[1..]
     == ["Valve,8,500.00,4000.00", "Propeller,2,3000.00,6000.00"]
 }
+
+test "an order's headings match its cells, and a name can't run as a formula" {
+  parts = [Part { ..valve(), name: "=1+1", price: 0.05 }, Part { ..valve(), name: `Pump, "big"` }]
+  text = write_order(parts, [3, 1200]).strip_prefix(byte_order_mark) else panic("it has no mark")
+  expect csv.rows(text, ',') == [
+    ["part", "quantity", "price", "cost"],
+    ["'=1+1", "3", "0.05", "0.15"],
+    [`Pump, "big"`, "1200", "500.00", "600000.00"],
+  ]
+}
