@@ -48,10 +48,16 @@ search of every combination. The page tests read back the figures, lists and dra
 ## What the brief left open
 
 - **When the best buy doesn't fit,** the list goes on with the best that does, and marks those as
-  top-ups. Until then no list prevents more weighted waiting for the same money, which is tested.
-  With top-ups, some other combination may be a little better.
+  top-ups. Until then no list prevents more weighted waiting for the money that's been spent.
+- **For the whole budget, another combination can be far better.** Take one fleet of 15 aircraft at
+  3,000 hours and $96,000, with a generator ($96,000, rate 0.13, 55 days, none owned) and a valve
+  ($2,400, rate 0.95, 40 days, 9 owned). The first valve is the best buy, and then the generator no
+  longer fits. So the list is 9 valves, which take the waiting from 335 days to 322, where the
+  generator alone would take it to 121. In weighted waiting, the list falls short by less than the
+  first unit that didn't fit would prevent. The chart shows that unit as "Next in line".
 - **A spare that would prevent under a weighted minute a year isn't bought,** so a large budget may
-  not all be spent. A tie goes to the part that was entered first.
+  not all be spent. The two comparisons above leave such spares out, and are only tested. A tie goes
+  to the part that was entered first.
 - **Weights are whole numbers from 0 to 10.** They choose the parts, but the curve shows real days.
   A new fleet has a weight of 1, in the weightings that were saved earlier too.
 - **A shared part's waiting and cost are divided by flying hours.** A weight doesn't put a fleet

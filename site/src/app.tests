@@ -48,6 +48,7 @@ test "the help opens and closes" {
   tab = open_tab("/")
   tab.click(role(:button, "How it works"))
   expect tab.has_text(role(:dialog), "Parts fail at random.")
+  expect tab.has_text(role(:dialog), "Another combination can be far better.")
   tab.click("Close")
   expect tab.count(role(:dialog)) == 0
 }

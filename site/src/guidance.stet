@@ -74,8 +74,12 @@ view Method() {
       <strong>"Weights choose the parts. "</strong>
       "The curve always shows real days, so favoring one fleet usually makes the total fall more slowly."
     </li>
+    <li>
+      <strong>"Another combination can be far better. "</strong>
+      "A few cheap spares may leave too little for a costly one that would have prevented more than the whole list. So check what's “Next in line” on the curve, and what it would prevent."
+    </li>
   </ol>
   <p class="muted">
-    "These are long-run averages, for one store and steady flying. An aircraft that waits for two parts is counted twice, and the last few buys before the money runs out may not be the best combination."
+    "These are long-run averages, for one store and steady flying. An aircraft that waits for two parts is counted twice."
   </p>
 }

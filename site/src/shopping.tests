@@ -76,6 +76,29 @@ test "until a part doesn't fit, no other list prevents more for the same money" 
   }
 }
 
+test "a list falls short of the best by less than the first unit that didn't fit" (
+  drawn: [(Small, [Small; 3]); 3],
+) {
+  parts = drawn.map(((dollars, hundreds)) => small_part(dollars, hundreds))
+  unlimited = shop(parts, 1000)
+  for dollars in 0..60 {
+    budget = Budget.of(Usd.units(dollars * 100)) else panic("that's a budget")
+    list = shop(parts, budget)
+    fitting = unlimited.count(purchase => purchase.spent <= budget)
+
+    // The chart, and the marks on the top-ups, rely on this.
+    expect list[..fitting] == unlimited[..fitting]
+
+    missed = unlimited.get(fitting) else break
+    expect best_possible(parts, budget) - list.sum(purchase => purchase.saving) < missed.saving
+  }
+}
+
+test "spares that each prevent under a minute are left out, even if they'd add up to more" {
+  parts = [part(3, [60]), part(1, [59, 59, 59])]
+  expect parts_bought(parts, 3) == [0] and best_possible(parts, 3) == 177
+}
+
 test "a larger budget never prevents less" (drawn: [(Small, [Small; 3]); 3]) {
   parts = drawn.map(((dollars, hundreds)) => small_part(dollars, hundreds))
   var before = 0
