@@ -1,5 +1,5 @@
 import test_tabs { BrowserTab, css, wait }
-import ./pages { enter, open_with, rows }
+import ./pages { enter, last_download, open_with, rows }
 import ./samples { with_weightings }
 
 with test_tabs
@@ -10,10 +10,6 @@ fn choose_file(tab: BrowserTab, button: Str, text: Str) {
   tab.add_file("chosen.txt", "text/plain", text.bytes)
   tab.type(button, "chosen.txt")
   wait(1s)
-}
-
-fn last_download(tab: BrowserTab) -> Text {
-  (tab.downloads().last() else panic("nothing was downloaded")).text()
 }
 
 test "the shopping list and the agreed order can be downloaded" {

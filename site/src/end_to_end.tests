@@ -1,0 +1,73 @@
+// The plan and the safe order are proved, but not that the page gives them what the buyer entered,
+// or passes on their answers. These follow the example's four fleets from the controls to the
+// files.
+import csv
+import test_tabs { BrowserTab, css, open_tab }
+import ./airline { Weight }
+import ./example
+import ./forecast
+import ./money { Budget }
+import ./pages { enter, last_download, rows }
+import ./plan { Plan }
+import ./show
+
+with test_tabs
+
+const sample = example.example_airline()
+
+fn plan_for(weights: [Weight], budget: Budget) -> Plan {
+  Plan.of(forecast.forecast_all(sample.parts, sample.fleets), weights, budget)
+}
+
+// The name and quantity of each part that's bought, as in "Generator × 3".
+fn order_of(quantities: [Size]) -> List<Text> {
+  List
+    .filled_by(sample.parts.size, at => "{sample.parts[at].name} × {quantities[at]}")
+    .filter(line => not line.ends_with(" × 0"))
+}
+
+fn download(tab: BrowserTab, button: Str) -> List<Text> {
+  tab.click(button)
+  csv.rows(last_download(tab), ',')[1..].map(cells => "{cells[0]} × {cells[1]}")
+}
+
+test "the list that's shown and downloaded is the plan for every slider and the budget" {
+  tab = open_tab("/")
+  enter(tab, "Budget", "1.2m")
+  var weights: List<Weight> = [1, 1, 1, 1], last_order = List<Text>()
+  for at, weight in [7, 0, 3, 10] {
+    weights[at] = Weight(weight)
+    tab.type("Weight of {sample.fleets[at].name}", "{weight}")
+    plan = plan_for(weights, 1_200_000)
+
+    // If a move changed nothing, this couldn't tell that its slider was ignored.
+    order = order_of(plan.quantities)
+    expect order != last_order
+    last_order = order
+
+    expect download(tab, "Download the list") == order
+    shown = rows(tab, "shopping-list").map(row => row.split_text(" | ").list())
+    expect shown.map(cells => "{cells[0]} × {cells[2]}").sorted() == order.sorted()
+
+    outcomes = plan.outcomes(forecast.forecast_all(sample.parts, sample.fleets), weights.size)
+    expect tab.texts(css(".fleet .weight")) == weights.map(it => "×{it}")
+    expect tab.texts(css(".fleet .money")) == outcomes.map(it => "Gets {show.dollars(it.spent)}")
+    expect tab.texts(css(".fleet .days b")) == outcomes.map(it => show.estimate(it.days_after))
+  }
+}
+
+test "the safe order that's downloaded is the fewest that any weighting's list has" {
+  tab = open_tab("/")
+  weights = sample.weightings.map(weighting => weighting.weights.in_order(sample.fleets))
+  plans = weights.map(it => plan_for(it, sample.budget))
+  for at, weighting in sample.weightings {
+    tab.click(weighting.name)
+    expect download(tab, "Download the list") == order_of(plans[at].quantities)
+  }
+
+  fewest = List.filled_by(sample.parts.size, at => plans.map(it => it.quantities[at]).sorted()[0])
+  expect plans.all(plan => plan.quantities != fewest)
+  tab.click("Compare")
+  expect download(tab, "Download the safe order") == order_of(fewest)
+  expect tab.texts(css(".trial .weight")) == weights.flat_map(row => row.map(it => "×{it}"))
+}
