@@ -131,9 +131,21 @@ pub fn Weights.in_order(self, fleets: [Fleet]) -> List<Weight> {
 // Capitals and spacing don't make a different name.
 pub fn is_same_name(a: Str, b: Str) -> Bool { unicode.name_key(a) == unicode.name_key(b) }
 
+spec fn all_differ(names: [Text]) -> Bool {
+  every later in 0..names.size {
+    every earlier in 0..later {
+      unicode.name_key(names[earlier]) != unicode.name_key(names[later])
+    }
+  }
+}
+
 pub fn repeated_name(names: [Text]) -> Text? {
+  claim (result is none) == all_differ(names)
+
   var first_spellings = Map<Text, Text>()
-  for name in names {
+  for at, name in names {
+    invariant every key, _ in first_spellings { names[..at].any(it => unicode.name_key(it) == key) }
+
     key = unicode.name_key(name)
     if first_spellings.get(key) is some(first) { return first }
     first_spellings[key] = name
@@ -145,6 +157,14 @@ pub fn repeated_name(names: [Text]) -> Text? {
 // Fails unless the airline is fit to plan for. The page calls this after every change and on all
 // that it loads, and keeps only what passes.
 pub fn Airline.check(self) {
+  // A part that was entered twice would be stocked twice.
+  claim if succeeds { all_differ(@parts.map(it => it.name)) }
+
+  // Fleets that had one id would share their parts and their weight.
+  claim if succeeds {
+    every later, fleet in @fleets { @fleets[..later].all(it => it.id != fleet.id) }
+  }
+
   if @fleets.size > max_fleets { fail Refusal.too_many_fleets }
   if @parts.size > max_parts { fail Refusal.too_many_parts }
   if repeated_name(@fleets.map(it => it.name)) is some(name) { fail Refusal.fleet_name_taken(name) }
@@ -167,6 +187,8 @@ fn Airline.has_sound_ids(self) -> Bool {
 
 // Every field has a default, so a lenient reading would take any JSON object for an empty airline.
 pub fn Airline.from_json(text: Str) -> Airline? {
+  claim if result is some(loaded) { all_differ(loaded.parts.map(it => it.name)) }
+
   airline = json.decode_strict<Airline>(text) catch _ { return none }
   airline.check() catch _ { return none }
   airline

@@ -16,6 +16,11 @@ type WholeDollars = Decimal(0)
 // Gives shares that add up, and that have no cents unless the amount does. There are none if the
 // weights are all 0.
 pub fn split(amount: Usd, weights: [Int]) -> List<Usd>? {
+  claim (result is none) == (weights.any(it => it < 0) or weights.sum() == 0)
+  claim if result is some(shares) {
+    shares.size == weights.size and shares.sum(share => share.units) == amount.units
+  }
+
   if amount.units % 100 != 0 { return amount.split_by_weights(weights) }
   shares = try WholeDollars.units(amount.units / 100).split_by_weights(weights)
   shares.map(share => Usd.units(share.units * 100))

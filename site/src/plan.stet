@@ -97,6 +97,11 @@ pub fn Plan.of(forecasts: [Forecast], weights: [Weight], budget: Funds) -> Plan 
 
 // The positions of the parts that are on the list, in the order in which they first come.
 pub fn Plan.parts_bought(self) -> List<Size> {
+  // The list that's shown has one row for each part that's bought, and no others.
+  claim every part: Size {
+    result.count_of(part) == if @purchases.any(it => it.part == part) { 1 } else { 0 }
+  }
+
   var parts = List<Size>()
   for purchase in @purchases {
     if not parts.has(purchase.part) { parts.push(purchase.part) }
@@ -112,8 +117,20 @@ pub fn Plan.parts_left_out(self) -> List<Size> {
 // One fleet's part of the money, and its waiting in days a year.
 pub data Outcome { spent: Usd = 0, days_before: F64 = 0.0, days_after: F64 = 0.0 }
 
+spec fn cost_to_share(forecast: Forecast, quantity: Int) -> Int {
+  if forecast.hours.sum() > 0 { quantity * forecast.part.price.units } else { 0 }
+}
+
 // A shared part's cost is divided by flying hours, as its waiting is.
 pub fn Plan.outcomes(self, forecasts: [Forecast], fleet_count: Size) -> List<Outcome> {
+  claim result.size == fleet_count
+
+  // The fleets' money adds up to the cent. A part that no fleet uses is never bought.
+  claim if forecasts.all(it => it.hours.size == fleet_count) {
+    result.sum(outcome => outcome.spent.units) == range_list(0, forecasts.size)
+      .sum(at => cost_to_share(forecasts[at], @quantities.get(at) else 0))
+  }
+
   var outcomes = List.filled(fleet_count, Outcome {})
   for at, forecast in forecasts {
     (owned, bought) = (forecast.part.owned, @quantities[at])
