@@ -201,6 +201,12 @@ fn Airline.new_id(edit self) -> Int {
 
 // Replaces the fleet that has this id, or else adds it.
 pub fn Airline.save_fleet(edit self, fleet: Fleet) {
+  claim identical(self, Airline { ..old self, fleets: @fleets, last_id: @last_id })
+  claim match (old @fleets).find_where(it => it.id == fleet.id) {
+    some(at) => @fleets == (old @fleets).with_item_at(at, fleet)
+    none => @fleets == old @fleets + [Fleet { ..fleet, id: @last_id }] and @last_id > old @last_id
+  }
+
   match @fleets.find_where(it => it.id == fleet.id) {
     some(at) => @fleets[at] = fleet
     none => {
@@ -212,6 +218,20 @@ pub fn Airline.save_fleet(edit self, fleet: Fleet) {
 
 // The fleet's parts stay, since other fleets may use them.
 pub fn Airline.remove_fleet(edit self, id: Int) {
+  claim @fleets == (old @fleets).filter(fleet => fleet.id != id) and @budget == old @budget
+  claim @parts.size == old @parts.size and @weightings.size == old @weightings.size
+  claim every at, part in old @parts {
+    @parts[at] == Part { ..part, fleets: part.fleets.filter(user => user != id) }
+  }
+
+  // The other fleets keep their weights, in every weighting too.
+  claim every fleet in @fleets {
+    @weights.of(fleet.id) == (old @weights).of(fleet.id)
+      and every at, weighting in old @weightings {
+        @weightings[at].weights.of(fleet.id) == weighting.weights.of(fleet.id)
+      }
+  }
+
   @fleets.retain(fleet => fleet.id != id)
   for edit part in @parts { part.fleets.retain(user => user != id) }
   _ = @weights.by_fleet.swap_remove(id)
@@ -220,6 +240,18 @@ pub fn Airline.remove_fleet(edit self, id: Int) {
 
 // Replaces the part that has this id, or else adds it.
 pub fn Airline.save_part(edit self, part: Part) {
+  // It's saved as it was entered, with those of its fleets that exist.
+  spec saved = Part {
+    ..part,
+    fleets: (old @fleets).map(it => it.id).filter(id => part.fleets.has(id)),
+  }
+
+  claim identical(self, Airline { ..old self, parts: @parts, last_id: @last_id })
+  claim match (old @parts).find_where(it => it.id == part.id) {
+    some(at) => @parts == (old @parts).with_item_at(at, saved)
+    none => @parts == old @parts + [Part { ..saved, id: @last_id }] and @last_id > old @last_id
+  }
+
   fleets = @fleets.map(fleet => fleet.id).filter(id => part.fleets.has(id))
   match @parts.find_where(it => it.id == part.id) {
     some(at) => @parts[at] = Part { ..part, fleets }
@@ -234,6 +266,15 @@ pub fn Airline.remove_part(edit self, id: Int) { @parts.retain(part => part.id !
 
 // Saves the current weights, in place of any weighting that has this name.
 pub fn Airline.save_weighting(edit self, name: Name) {
+  claim identical(self, Airline { ..old self, weightings: @weightings, last_id: @last_id })
+  claim any saved in @weightings {
+    (saved.name == name or is_same_name(saved.name, name)) and identical(saved.weights, @weights)
+  }
+
+  claim every at, other in old @weightings {
+    is_same_name(other.name, name) or at < @weightings.size and identical(@weightings[at], other)
+  }
+
   match @weightings.find_where(it => is_same_name(it.name, name)) {
     some(at) => @weightings[at].weights = @weights
     none => {

@@ -1,4 +1,5 @@
 import ./samples { generator, jets, props, small_airline, valve }
+import ./sketches { Sketch }
 
 test "a shared part fails as often as all its fleets' flying makes it" {
   fleets = small_airline().fleets
@@ -78,4 +79,42 @@ test "an airline reads back as it was written, and a damaged one isn't read" {
   expect Airline.from_json(text.replace(`"id":4`, `"id":3`)) is none
   expect Airline.from_json(text.replace(`"owned":2`, `"owned":-2`)) is none
   expect Airline.from_json(text.replace("Propeller", "Valve")) is none
+}
+
+test "an id that could be given out again isn't read" {
+  expect Airline.from_json(json.encode(Airline { ..small_airline(), last_id: 4 })) is none
+  expect Airline.from_json(json.encode(small_airline()).replace(`"id":4`, `"id":0`)) is none
+}
+
+test "the limit on units in repair is for all the parts together" {
+  var airline = Airline { ..small_airline(), parts: [] }
+  for name in ["Valve", "Pump"] {
+    airline.save_part(Part { ..valve(), name: Name(name), failure_rate: 625 })
+  }
+
+  airline.check()
+  airline.save_part(Part { ..generator(), id: unsaved })
+  expect airline.check() fails :too_much_in_repair
+}
+
+test "a weighting is out of use once any one fleet's weight has moved" (sketch: Sketch) {
+  drawn = sketch.drawn()
+  in_use = drawn.weightings.last() else panic("a sketch has weightings")
+  expect drawn.is_using(in_use)
+  for fleet in drawn.fleets {
+    var moved = copy drawn
+    moved.weights.by_fleet[fleet.id] = Weight((drawn.weights.of(fleet.id) + 1) % (max_weight + 1))
+    expect not moved.is_using(in_use)
+  }
+}
+
+test "a new fleet has a weight of 1 everywhere, even if it takes another's place" {
+  var airline = small_airline()
+  airline.weights.by_fleet[jets] = 4
+  airline.weights.by_fleet[props] = 7
+  airline.save_weighting("Earlier")
+  airline.remove_fleet(props)
+  airline.save_fleet(Fleet { name: "Props", aircraft: 1, hours: 1 })
+  expect airline.weights.in_order(airline.fleets) == [4, 1]
+  expect airline.weightings[0].weights.in_order(airline.fleets) == [4, 1]
 }
