@@ -1,4 +1,5 @@
 import ./samples { jets, props, small_airline, valve }
+import ./sketches { Sketch }
 
 const header = "part,price,failures per 1000 hours,days to repair,owned,fleets\n"
 
@@ -10,6 +11,18 @@ fn problem_with(text: Str) -> Text {
 test "parts read back as they were written" {
   var current = small_airline()
   current.parts[0].name = each("Generator", "=1+1", `Pump, "big"`, "007", "Démarreur")
+  expect read_parts(write_parts(current.parts, current.fleets), current) == current.parts
+}
+
+test "any figures and fleets read back as they were written" (
+  sketch: Sketch,
+  price: Price,
+  failure_rate: FailureRate,
+  repair_days: RepairDays,
+  owned: Stock,
+) {
+  var current = sketch.drawn()
+  current.parts[1] = Part { ..current.parts[1], price, failure_rate, repair_days, owned }
   expect read_parts(write_parts(current.parts, current.fleets), current) == current.parts
 }
 

@@ -1,4 +1,4 @@
-import test_tabs { BrowserTab, css, wait }
+import test_tabs { BrowserTab, css, open_tab, wait }
 import ./pages { enter, last_download, open_with, rows }
 import ./samples { with_weightings }
 
@@ -35,6 +35,14 @@ test "importing a sheet twice doesn't stock its parts twice" {
   expect rows(tab, "parts")[0] == "Generator | Jets | $4,000 | 0.1667 | 73 | 1 | 1.0 | 134 | "
   tab.click("Export parts")
   expect last_download(tab).lines().last() == `"Seal","12.50","0.2500","73","0","Jets; Props"`
+}
+
+test "importing what was exported changes nothing" {
+  tab = open_tab("/")
+  tab.click("Fleets and parts")
+  tab.click("Export parts")
+  choose_file(tab, "Import parts from CSV", last_download(tab))
+  expect tab.is_visible("Those parts were all here already.")
 }
 
 test "one bad row stops the whole import" {

@@ -1,6 +1,6 @@
-import test_tabs { css, open_tab, wait }
+import test_tabs { css, open_tab, role, wait }
 import ./pages { enter, open_with }
-import ./samples { with_weightings }
+import ./samples { small_airline, with_weightings }
 
 with test_tabs
 
@@ -57,4 +57,19 @@ test "two tabs keep each other's changes, and neither can undo the other's" {
   }
 
   expect first.is_disabled(undo_button) and not second.is_disabled(undo_button)
+}
+
+test "the last 100 changes can be undone, and no more" {
+  set_time_limit(120s)
+  tab = open_with()
+  for dollars in 1..=101 { enter(tab, "Budget", "{dollars}") }
+  for _ in 0..100 { tab.click(undo_button) }
+  expect tab.value("Budget") == "1" and tab.is_disabled(undo_button)
+}
+
+test "what was saved isn't loaded if it has a part twice" {
+  var twice = small_airline()
+  twice.parts[2].name = "valve"
+  tab = open_with(twice)
+  expect tab.has_text(role(:alert), "couldn't be read") and tab.value("Budget") == "900,000"
 }
