@@ -1,5 +1,6 @@
 import test_tabs { BrowserTab, css }
 import ./pages { enter, open_with }
+import ./samples { three_fleets }
 
 with test_tabs
 
@@ -29,6 +30,20 @@ test "each fleet's band and tiles are drawn in its own color" {
   expect tab.attribute(css(".plot .bought .fleet-1"), "d")
     == "M0.0,67.4 12.5,206.5 12.5,633.0 0.0,528.7Z"
   expect tab.attribute(css(".strip .bought .fleet-0"), "d") == "M0.0,1000.0V250.0H11.0V1000.0Z"
+}
+
+// This chart is $5,000 wide and 2,000 days high. One valve takes 1,825 days down to 1,462.46.
+test "a third fleet is stacked on the other two" {
+  tab = open_with(three_fleets())
+  expect tab.attribute(css(".bought-line"), "d") == "M0.0,87.5 100.0,268.8"
+  expect tab.attribute(css(".plot .bought .fleet-2"), "d")
+    == "M0.0,87.5 100.0,268.8 100.0,415.0 0.0,270.0Z"
+
+  // In floats the top is a hair under 0, which is written as -0.0 and drawn in the same place.
+  tile = tab.attribute(css(".strip .bought .fleet-2"), "d") else ""
+  expect tile.replace("-0.0", "0.0") == "M0.0,200.0V0.0H98.5V200.0Z"
+  expect tab.attribute(css(".division .fleet-2"), "style") == "width: 20%;"
+  for layer in [".plot", ".strip"] { expect tab.count(css("{layer} .beyond .fleet-2")) == 1 }
 }
 
 test "the faded bands and tiles go on past the budget" {

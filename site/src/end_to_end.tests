@@ -8,7 +8,7 @@ import ./example
 import ./forecast
 import ./money { Budget }
 import ./pages { enter, last_download, rows }
-import ./plan { Plan }
+import ./plan { Outcome, Plan }
 import ./show
 
 with test_tabs
@@ -17,6 +17,10 @@ const sample = example.example_airline()
 
 fn plan_for(weights: [Weight], budget: Budget) -> Plan {
   Plan.of(forecast.forecast_all(sample.parts, sample.fleets), weights, budget)
+}
+
+fn outcomes_of(plan: Plan) -> List<Outcome> {
+  plan.outcomes(forecast.forecast_all(sample.parts, sample.fleets), sample.fleets.size)
 }
 
 // The name and quantity of each part that's bought, as in "Generator × 3".
@@ -49,7 +53,7 @@ test "the list that's shown and downloaded is the plan for every slider and the 
     shown = rows(tab, "shopping-list").map(row => row.split_text(" | ").list())
     expect shown.map(cells => "{cells[0]} × {cells[2]}").sorted() == order.sorted()
 
-    outcomes = plan.outcomes(forecast.forecast_all(sample.parts, sample.fleets), weights.size)
+    outcomes = outcomes_of(plan)
     expect tab.texts(css(".fleet .weight")) == weights.map(it => "×{it}")
     expect tab.texts(css(".fleet .money")) == outcomes.map(it => "Gets {show.dollars(it.spent)}")
     expect tab.texts(css(".fleet .days b")) == outcomes.map(it => show.estimate(it.days_after))
@@ -69,5 +73,15 @@ test "the safe order that's downloaded is the fewest that any weighting's list h
   expect plans.all(plan => plan.quantities != fewest)
   tab.click("Compare")
   expect download(tab, "Download the safe order") == order_of(fewest)
+  expect rows(tab, "comparison").size == sample.parts.size
+  for row in rows(tab, "comparison") {
+    cells = row.split_text(" | ").list()
+    at = sample.parts.find_where(part => part.name == cells[0]) else panic("it isn't a part")
+    quantities = plans.map(plan => plan.quantities[at]) + [fewest[at]]
+    expect cells[2..2 + quantities.size].join(" ") == quantities.map(it => "{it}").join(" ")
+  }
+
+  days = plans.flat_map(plan => outcomes_of(plan).map(it => show.estimate(it.days_after)))
+  expect tab.texts(css(".trial .days")) == days.map(it => "waits {it} days")
   expect tab.texts(css(".trial .weight")) == weights.flat_map(row => row.map(it => "×{it}"))
 }

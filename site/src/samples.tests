@@ -49,6 +49,18 @@ pub fn propeller() -> Part {
   Part { id: 5, name: "Propeller", price: 3000, failure_rate: 1, repair_days: 73, fleets: [props] }
 }
 
+pub const cargo = 6
+
+// Only valves, of which there are five in repair. The fleets fly 60%, 20% and 20% of their hours.
+pub fn three_fleets() -> Airline {
+  Airline {
+    fleets: small_airline().fleets + [Fleet { id: cargo, name: "Cargo", aircraft: 4, hours: 2500 }],
+    parts: [Part { ..valve(), owned: 0, fleets: [jets, props, cargo] }],
+    budget: 500,
+    last_id: cargo,
+  }
+}
+
 pub fn small_forecasts() -> List<Forecast> {
   forecast.forecast_all(small_airline().parts, small_airline().fleets)
 }

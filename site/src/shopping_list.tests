@@ -43,3 +43,16 @@ test "unit by unit, the list shows why each was chosen" {
   // A second generator would have been better, at 121.
   expect rows(tab, "shopping-list")[7..] == ["8. Valve Top-up | 8 → 9 | $500 | 7.8 | 62.4 | $7,500"]
 }
+
+test "nothing is a top-up if the list just uses up the budget" {
+  tab = open_with()
+  enter(tab, "Budget", "5000")
+  tab.click("Unit by unit")
+  expect rows(tab, "shopping-list").size == 5 and tab.count(css("#shopping-list .badge")) == 0
+}
+
+test "the waiting for a part that's left out allows for what's owned" {
+  tab = open_with()
+  enter(tab, "Budget", "0")
+  expect tab.has_text(css(".left-out"), "That accounts for 1,865 days of waiting a year.")
+}
