@@ -2,6 +2,7 @@ import test_tabs { css }
 import ./airline { Airline, Fleet, Part }
 import ./money { Usd }
 import ./pages { open_with }
+import ./poisson
 
 with test_tabs
 
@@ -59,4 +60,13 @@ test "the highest figures that can be entered don't overflow" {
     "From 3,153,600 days a year to 3,117,100, with $0 left over.",
   ]
   expect tab.is_visible("It joins the list at a budget of $10,100,000,000.")
+}
+
+// Spreading the units in repair evenly makes the longest list. If it cost more than the ample
+// funds, the curve past the budget would end early.
+test "the ample funds cover every useful spare, at the highest price" {
+  mean = F64(airline.max_in_repair) / F64(airline.max_parts)
+  most_spares = airline.max_parts * poisson.divide_year(mean).size
+  dearest: Usd = 100_000_000
+  expect dearest * most_spares <= money.ample_funds and money.Price.of(dearest + 0.01) is none
 }

@@ -59,6 +59,24 @@ test "the forecast agrees with a simulated repair shop" {
   }
 }
 
+// This is the one step of a forecast that isn't proved, so it's tried from a part that hardly ever
+// fails to one that has hundreds in repair.
+test "each spell is its Poisson chance of a year, to the nearest second" (
+  thousandths: Thousandths,
+) {
+  for scale in [0.000_000_01, 0.000_01, 0.001, 0.01] {
+    mean = F64(thousandths) * scale
+    spells = poisson.divide_year(mean)
+    var seconds = (-mean).exp() * 31_536_000.0
+    for in_repair in 0..spells.size + 5 {
+      // The likeliest count makes up for all the others' rounding, and for the tail.
+      rounding = if F64(in_repair) == mean.floor() { 0.5 * F64(spells.size) + 3.0 } else { 0.501 }
+      expect F64(spells.get(in_repair) else 0).is_near(seconds, rounding)
+      seconds *= mean / F64(in_repair + 1)
+    }
+  }
+}
+
 test "the spells add up to exactly a year" (thousandths: Thousandths) {
   for scale in [0.000_001, 0.001, 0.2] {
     expect poisson.divide_year(F64(thousandths) * scale).sum() == poisson.seconds_a_year
