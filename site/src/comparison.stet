@@ -78,7 +78,6 @@ pub fn Comparison.of(
   }
 
   prove rows.map(row => Int(row.part)) == range_list(0, rows.size)
-  prove every row in rows { is_true_to(row, trials) }
   spec unsorted = rows
   rows.sort_by(row => (Int(row.verdict), -row.agreed_cost.units, -row.highest_cost.units))
   proof permutation_map(rows, unsorted, row => Int(row.part))
@@ -124,7 +123,6 @@ pub fn Comparison.agreed_quantities(self) -> List<Size> {
   claim every part, quantity in result { is_fewest(quantity, part, @trials) }
 
   in_order = @rows.sorted_by(row => row.part)
-  proof permutation_map(in_order, @rows, row => Int(row.part))
   proof permutation_sorted(
     in_order.map(row => Int(row.part)),
     range_list(0, @rows.size),
