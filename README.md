@@ -31,19 +31,28 @@ an aircraft that waits for two parts counts twice.
 
 ## The rules, and what's proved
 
-| Rule | How it's kept |
-|-|-|
-| Parts are bought in whole units, and the list never exceeds the budget. | **Proved,** from the quantities and the prices that were entered (plan.stet). |
-| Stock that's owned is counted before anything is bought. | **Proved.** Each unit is judged at a stock of what's owned plus what's already on the list (shopping.stet, plan.stet). |
-| A shared part is stocked once. | **Proved** that each part has one forecast and one quantity (forecast.stet, plan.stet). Adding up its fleets' failures is only tested. That no two parts have the same name is checked at every change and load. |
-| Adding a spare never increases its predicted shortage. | **Proved,** whatever the chances of failure are (shortage.stet). So is how much waiting each spare prevents, given those chances. The Poisson chances themselves are only tested. |
-| The next unit prevents the most weighted waiting for its price, of those that fit. The list only ends when nothing that would help fits. | **Proved,** given what each spare prevents (shopping.stet). Applying the fleets' weights to that is only tested. |
-| A part is "bought under all" just when every saved weighting buys it, and its safe order is the fewest that any buys. | **Proved,** given each weighting's quantity (agreement.stet). Gathering those is only tested. |
+| Rule | What's proved | Where the proof stops |
+|-|-|-|
+| Parts are bought in whole units, and the list never exceeds the budget. | All of it, from the quantities and the prices that were entered (plan.stet). | |
+| Stock that's owned is counted before anything is bought. | Each unit is judged at a stock of what's owned plus what's already on the list (plan.stet). | |
+| A shared part is stocked once. | Each part has one forecast and one quantity. Its shortage comes from one average in repair, which is that of all its fleets' flying together, to within rounding (airline.stet, forecast.stet, plan.stet). | That no two parts have the same name is **checked** at every change and load. The check is proved to refuse a repeat, and that the page runs it is only tested. |
+| Adding a spare never increases its predicted shortage. | All of it, whatever the chances of failure are, in seconds and in days. So is how much waiting each spare prevents, given those chances (shortage.stet, forecast.stet). | The Poisson chances are only tested, apart from their adding up to a year. So are the curve's running totals. |
+| Weights say how much each fleet's waiting counts. | What a spare saves is the waiting that it prevents, divided by flying hours and multiplied by each fleet's own weight. A fleet's weight doesn't count toward a part that it doesn't use, and more weight never makes a spare worth less (airline.stet, forecast.stet). | |
+| The next unit prevents the most weighted waiting for its price, of those that fit. The list only ends when nothing that fits would prevent a weighted minute a year. | All of it, of the plan that the page uses, and that a tie goes to the part that was entered first. Nothing is bought unless a fleet that has some weight uses it (plan.stet). | It doesn't say that the list is the best combination, which it may not be (see below). |
+| The money is divided among the fleets. | Their shares add up, to the cent, to the cost of the parts that they use (money.stet, plan.stet). | How much goes to each, and each one's waiting, are only tested. |
+| A part is "bought under all" just when every saved weighting buys it, and its safe order is the fewest that any buys. | All of it, part by part, against the plan for each weighting. The safe order is within the budget (comparison.stet). | |
+| A downloaded order is the list or the safe order. | Given the quantities, each part that's bought has one line, with its own quantity, price and cost (sheets.stet). | Writing those lines as CSV is only tested. |
+| An edit changes only what it names. | Saving a fleet, a part or a weighting leaves the others alone. Removing a fleet keeps its parts and the other fleets' weights (airline.stet). | Removing a part or a weighting, matching a weighting by its name, importing and undo are only tested. |
 
-The proofs are about calls that return, and don't rule out a panic. Everything else is only tested,
-including the curve, each fleet's share, the files, undo and all that the page shows. The forecast is
-compared with known values and a simulated repair shop, and the list with a plain model and with a
-search of every combination. The page tests read back the figures, lists and drawings.
+The proofs are about calls that return, and don't rule out a panic. They cover the functions that the
+page calls, and not the page. So it's only tested that the page gives them what was entered, and that
+it shows and downloads their answers. Everything else is only tested too, including the curve and the
+other files.
+
+The forecast is compared with known values, the Poisson formula and a simulated repair shop. The list,
+each fleet's share and the curve are compared with a plain model, on generated airlines of five
+fleets, and the list with a search of every combination too. The page tests read back the figures,
+lists, drawings and downloads.
 
 ## What the brief left open
 
@@ -84,6 +93,9 @@ It's all in site/src, with each file's tests and styles beside it.
 | curve, drawing, sheets | The curve, its paths, and CSV |
 | workbook, planning | The saved state with its undo, and what follows from it |
 | app, and the rest | The views |
+
+The tests share samples.tests, which has small airlines to work out by hand, and sketches.tests, which
+has generated ones and the plain model. proofs/found saves the prover a few long searches.
 
 The page uses Stet's look, data_table, undo, uploads, icons, dialog, toasts, tabs, tooltips and
 shortcuts. It leaves these parts, which might have fitted:
