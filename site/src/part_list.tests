@@ -105,3 +105,15 @@ test "the form forecasts a part as it's typed" {
   tab.type("Days to repair", "730")
   expect tab.is_visible("That's too many failures to forecast.")
 }
+
+test "a second space in its name doesn't let a part be entered again" {
+  tab = open_parts()
+  begin_part(tab, "Fuel pump")
+  tab.click("Jets")
+  tab.click("Save part")
+  begin_part(tab, "Fuel  pump")
+  tab.click("Props")
+  tab.click("Save part")
+  expect rows(tab, "parts").count(row => row.starts_with("Fuel pump |")) == 1
+  expect tab.has_text(css("dialog"), "There's already a part called “Fuel pump”.")
+}
