@@ -1,7 +1,7 @@
 // Everything that the buyer enters, and the ways in which she can change it.
 import json { Json }
-import unicode
 import ./money { Budget, Price }
+import ./names { is_same_name, name_key, told_apart }
 import ./poisson
 
 // These keep the page quick. The list is built a unit at a time, so a failure rate with a slipped
@@ -128,14 +128,9 @@ pub fn Weights.in_order(self, fleets: [Fleet]) -> List<Weight> {
   fleets.map(it => @of(it.id))
 }
 
-// Capitals and spacing don't make a different name.
-pub fn is_same_name(a: Str, b: Str) -> Bool { unicode.name_key(a) == unicode.name_key(b) }
-
 spec fn all_differ(names: [Text]) -> Bool {
   every later in 0..names.size {
-    every earlier in 0..later {
-      unicode.name_key(names[earlier]) != unicode.name_key(names[later])
-    }
+    every earlier in 0..later { name_key(names[earlier]) != name_key(names[later]) }
   }
 }
 
@@ -144,9 +139,9 @@ pub fn repeated_name(names: [Text]) -> Text? {
 
   var first_spellings = Map<Text, Text>()
   for at, name in names {
-    invariant every key, _ in first_spellings { names[..at].any(it => unicode.name_key(it) == key) }
+    invariant every key, _ in first_spellings { names[..at].any(it => name_key(it) == key) }
 
-    key = unicode.name_key(name)
+    key = name_key(name)
     if first_spellings.get(key) is some(first) { return first }
     first_spellings[key] = name
   }
@@ -189,7 +184,9 @@ fn Airline.has_sound_ids(self) -> Bool {
 pub fn Airline.from_json(text: Str) -> Airline? {
   claim if result is some(loaded) { all_differ(loaded.parts.map(it => it.name)) }
 
-  airline = json.decode_strict<Airline>(text) catch _ { return none }
+  var airline = json.decode_strict<Airline>(text) catch _ { return none }
+  for at, name in told_apart(airline.fleets.map(it => it.name)) { airline.fleets[at].name = name }
+  for at, name in told_apart(airline.parts.map(it => it.name)) { airline.parts[at].name = name }
   airline.check() catch _ { return none }
   airline
 }

@@ -1,6 +1,6 @@
 // Wherever the page matches names, those that read the same are the same.
-import unicode
-import ./airline { Airline, Fleet, Name, Part }
+import json
+import ./airline { Airline, Fleet, Part }
 import ./samples { jets, small_airline, valve }
 import ./sheets
 
@@ -82,4 +82,30 @@ test "an imported row finds its fleet however that's written" (
   current.fleets[0].name = spellings[0].of(words)
   rows = sheets.read_parts("{header}Seal,1,1,1,0,\"{spellings[1].of(words)}\"", current)
   expect rows[0].fleets == [jets]
+}
+
+fn names_loaded(saved: [Name]) -> List<Name>? {
+  var older = Airline {}
+  for name in saved {
+    older.save_fleet(Fleet { name, aircraft: 1, hours: 1 })
+    older.save_part(Part { ..valve(), id: airline.unsaved, name })
+  }
+
+  loaded = try Airline.from_json(json.encode(older))
+  expect loaded.fleets.map(it => it.name) == loaded.parts.map(it => it.name)
+  loaded.parts.map(it => it.name)
+}
+
+test "names that an earlier version took for different are numbered, and none is lost" {
+  expect names_loaded(["Fuel pump", "Fuel  pump", "Fuel pump (2)", "Seal", "Fuel\u{a0}pump"])
+    == some(["Fuel pump", "Fuel  pump (3)", "Fuel pump (2)", "Seal", "Fuel\u{a0}pump (4)"])
+
+  long = "é".repeat(57)
+  expect names_loaded([Name("{long} a"), Name("{long}  a")])
+    == some([Name("{long} a"), Name("{"é".repeat(56)} (2)")])
+}
+
+test "whatever names an earlier version took are still read" (pair: Pair) {
+  was_taken = unicode.name_key(pair.first()) != unicode.name_key(pair.second())
+  expect (names_loaded([pair.first(), pair.second()]) is not none) == was_taken
 }

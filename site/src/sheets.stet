@@ -1,8 +1,8 @@
 // Parts and orders as CSV files, to go to and from a spreadsheet.
 import csv
-import unicode
 import ./airline { Airline, FailureRate, Fleet, Name, Part, RepairDays, Stock }
 import ./money { Price, Usd }
+import ./names { is_same_name, name_key }
 
 // `fleets` has their names, with semicolons between them.
 data PartRow {
@@ -62,9 +62,9 @@ pub fn read_parts(text: Str, current: Airline) -> List<Part> fails BadSheet {
     fail BadSheet { reason: "“{name}” has two rows. Give it one, with all of its fleets." }
   }
 
-  ids = Map.of(current.parts, part => (unicode.name_key(part.name), part.id))
+  ids = Map.of(current.parts, part => (name_key(part.name), part.id))
   rows.map(row => Part {
-    id: ids.get(unicode.name_key(row.name)) else airline.unsaved,
+    id: ids.get(name_key(row.name)) else airline.unsaved,
     name: row.name,
     price: row.price,
     failure_rate: row.failure_rate,
@@ -89,7 +89,7 @@ fn fleet_ids(row: PartRow, fleets: [Fleet]) -> List<Int> {
   var ids = List<Int>()
   for name in row.fleets.split(';') {
     if name.is_blank() { continue }
-    fleet = fleets.first_where(it => airline.is_same_name(it.name, name)) else fail BadSheet {
+    fleet = fleets.first_where(it => is_same_name(it.name, name)) else fail BadSheet {
       reason: "“{row.name}” is used by “{name.trim()}”, which isn't one of your fleets. Add that first.",
     }
 

@@ -1,5 +1,6 @@
 // The saved weightings as buttons, and a form that saves the current one.
 import ./airline { Name }
+import ./names { is_same_name }
 import ./workbook
 
 pub view WeightingPicker() {
@@ -25,7 +26,7 @@ pub view WeightingPicker() {
 view SaveForm() {
   var typed = ""
   live name = Name.of(@typed.trim())
-  live is_taken = workbook.weightings.any(it => airline.is_same_name(it.name, @typed))
+  live is_taken = workbook.weightings.any(it => is_same_name(it.name, @typed))
 
   <form on.submit={workbook.save_weighting(@name else return)}>
     <input
