@@ -117,3 +117,18 @@ test "a second space in its name doesn't let a part be entered again" {
   expect rows(tab, "parts").count(row => row.starts_with("Fuel pump |")) == 1
   expect tab.has_text(css("dialog"), "There's already a part called “Fuel pump”.")
 }
+
+test "saving a part doesn't take back the stock that another tab has entered" {
+  tab = open_parts()
+  tab.click("Edit Generator")
+  tab.type("Price in dollars", "5000")
+  other = open_tab("/")
+  other.click("Fleets and parts")
+  other.click("Edit Generator")
+  other.type("Spares already owned", "1")
+  other.click("Save part")
+  wait(1s)
+  tab.click("Save part")
+  if tab.count(css("dialog")) > 0 { tab.click("Save part") }
+  expect rows(tab, "parts")[0] == "Generator | Jets | $5,000 | 0.1667 | 73 | 1 | 1.0 | 134 | "
+}
