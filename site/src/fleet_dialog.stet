@@ -6,7 +6,6 @@ import ./workbook
 
 // Edits a fleet, or adds one if it's given none.
 pub view FleetDialog(fleet: Fleet?, on.close) {
-  // allow(unchecked-edit): Only her own other tab could change it, and the form shows all it saves.
   var draft = Draft.of(fleet)
   live title = if fleet is none { "Add a fleet" } else { "Edit fleet" }
 

@@ -8,7 +8,6 @@ import ./workbook
 
 // Edits a part, or adds one if it's given none.
 pub view PartDialog(part: Part?, on.close) {
-  // allow(unchecked-edit): Only her own other tab could change it, and the form shows all it saves.
   var draft = Draft.of(part)
   live title = if part is none { "Add a part" } else { "Edit part" }
 
