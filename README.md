@@ -73,10 +73,14 @@ lists, drawings and downloads.
   ahead in the queue for a spare.
 - **A failure rate is per 1,000 hours flown by an aircraft,** for all the units that are fitted to it.
 - **Money is in dollars.** Spares owned include any that are away for repair.
+- **Capitals, spacing and unseen characters don't make a different name.** Saved parts or fleets whose
+  names differ only in spacing or unseen characters are numbered as they're loaded, as in "Fuel pump
+  (2)", and have a stock each until you merge them.
 - **An import is all or nothing.** A row updates the part that has its name, and its fleets have to
   exist already.
-- **If two tabs edit the same part or fleet, the later save wins.** A change in another tab clears
-  this one's undo history.
+- **An open form follows a change that's made elsewhere,** as in another tab. Its next Save stops to
+  show that, and asks about any field that both changed. If the part or fleet was removed, saving
+  adds it again. A change in another tab clears this one's undo history.
 - **It takes up to 24 fleets, 500 parts and 10,000 units in repair at once.** At that size a change
   took up to about half a second.
 
@@ -86,7 +90,7 @@ It's all in site/src, with each file's tests and styles beside it.
 
 | Files | What they do |
 |-|-|
-| airline, money | What the buyer enters, and its limits |
+| airline, money, names | What the buyer enters, and its limits |
 | poisson, shortage, forecast | From failures to waiting |
 | shopping, plan | The shopping list, and each fleet's share |
 | agreement, comparison | What the saved weightings agree on |

@@ -1,5 +1,6 @@
 import calls
 import editing { Draft }
+import form_state
 import widgets/dialog
 import ./airline { Fleet }
 import ./workbook
@@ -17,10 +18,17 @@ pub view FleetDialog(fleet: Fleet?, on.close) {
     on.close()
   }
 
+  // Taking an Edit has the form stop and show what has been changed elsewhere since it opened.
+  fn update(change: calls.Edit<Fleet>) { save(form_state.typed(change)) }
+
   // A stray click outside mustn't throw away a form that's half filled.
   <dialog.AlertDialog aria-label={@title} on.close={on.close()}>
     <h2>{@title}</h2>
-    <form edits={edit @draft} key={fleet?.id} on.submit={save(form)}>
+    <form
+      edits={edit @draft}
+      key={fleet?.id}
+      on.submit={if fleet is none { save(form) } else { update(form) }}
+    >
       <label>"Name" <input autocomplete="off" value={edit @draft.name}/></label>
       <div class="field-pair">
         <label>"Aircraft" <input inputmode="numeric" value={edit @draft.aircraft}/></label>

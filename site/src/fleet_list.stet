@@ -31,7 +31,10 @@ pub view FleetList() {
     match @open_form {
       :closed => {}
       :adding => <FleetDialog fleet={none} on.close={@open_form = :closed}/>
-      :editing(fleet) => <FleetDialog fleet={fleet} on.close={@open_form = :closed}/>
+      :editing(opened) => <FleetDialog
+        fleet={workbook.latest_fleet(opened)}
+        on.close={@open_form = :closed}
+      />
     }
   </section>
 }

@@ -9,37 +9,34 @@ with test_tabs
 // A field and what's typed in it. A checkbox has no text, and is clicked.
 data Entry { field: Str, text: Str? }
 
-fn fill(tab: BrowserTab, entry: Entry) {
-  if entry.text is some(text) { tab.type(entry.field, text) } else { tab.click(entry.field) }
-}
-
-fn begin(tab: BrowserTab, record: Str, entry: Entry) {
+fn begin(tab: BrowserTab, record: Str, entries: [Entry]) {
   tab.click("Fleets and parts")
   tab.click("Edit {record}")
-  fill(tab, entry)
+  for entry in entries {
+    if entry.text is some(text) { tab.type(entry.field, text) } else { tab.click(entry.field) }
+  }
 }
 
 fn saved(tab: BrowserTab) -> Airline {
   json.decode<Airline>(tab.stored(:local, "airline") else panic("nothing is saved"))
 }
 
-// Two tabs each change a different field, and the result is as if one form had changed both.
-fn expect_both_kept(record: Str, button: Str, mine: Entry, theirs: Entry) {
+// One tab changes one field and another tab the rest. The result is as if one form had changed all.
+fn expect_all_kept(record: Str, button: Str, entries: [Entry], mine: Entry) {
   alone = open_with()
-  begin(alone, record, mine)
-  fill(alone, theirs)
+  begin(alone, record, entries)
   alone.click(button)
-  both = saved(alone)
+  expected = saved(alone)
   alone.close()
 
   (tab, other) = (open_with(), open_tab("/"))
-  begin(tab, record, mine)
-  begin(other, record, theirs)
+  begin(tab, record, [mine])
+  begin(other, record, entries.filter(it => it != mine))
   other.click(button)
   wait(1s)
   tab.click(button)
   if tab.count(css("dialog")) > 0 { tab.click(button) }
-  expect saved(tab) == both
+  expect saved(tab) == expected
 }
 
 const part_entries = [
@@ -59,14 +56,26 @@ const fleet_entries = [
 
 test "a part keeps both tabs' changes, whichever fields they're in" {
   set_time_limit(120s)
-  (mine, theirs) = (each(0..6), each(0..6))
-  if mine == theirs { return }
-  expect_both_kept("Generator", "Save part", part_entries[mine], part_entries[theirs])
+  expect_all_kept("Generator", "Save part", part_entries, part_entries[each(0..6)])
 }
 
 test "a fleet keeps both tabs' changes, whichever fields they're in" {
   set_time_limit(120s)
-  (mine, theirs) = (each(0..3), each(0..3))
-  if mine == theirs { return }
-  expect_both_kept("Jets", "Save fleet", fleet_entries[mine], fleet_entries[theirs])
+  expect_all_kept("Jets", "Save fleet", fleet_entries, fleet_entries[each(0..3)])
+}
+
+test "if both tabs change one field, the later is asked before it's saved" {
+  set_time_limit(120s)
+  (tab, other) = (open_with(), open_tab("/"))
+  begin(tab, "Valve", [Entry { field: "Spares already owned", text: "5" }])
+  begin(other, "Valve", [Entry { field: "Spares already owned", text: "7" }])
+  other.click("Save part")
+  wait(1s)
+  tab.click("Save part")
+  expect saved(tab).parts[1].owned == 7
+  expect tab.has_text(css("dialog"), "This changed to “7” while you were editing.")
+  (answer, owned) = each(("Keep mine", 5), ("Use theirs", 7))
+  tab.click(answer)
+  tab.click("Save part")
+  expect saved(tab).parts[1].owned == owned and tab.count(css("dialog")) == 0
 }

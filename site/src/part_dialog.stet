@@ -1,5 +1,6 @@
 import calls
 import editing { Draft }
+import form_state
 import widgets/dialog
 import ./airline { Part }
 import ./part_preview { PartPreview }
@@ -32,10 +33,17 @@ pub view PartDialog(part: Part?, on.close) {
     on.close()
   }
 
+  // Taking an Edit has the form stop and show what has been changed elsewhere since it opened.
+  fn update(change: calls.Edit<Part>) { save(form_state.typed(change)) }
+
   // A stray click outside mustn't throw away a form that's half filled.
   <dialog.AlertDialog aria-label={@title} on.close={on.close()}>
     <h2>{@title}</h2>
-    <form edits={edit @draft} key={part?.id} on.submit={save(form)}>
+    <form
+      edits={edit @draft}
+      key={part?.id}
+      on.submit={if part is none { save(form) } else { update(form) }}
+    >
       <label>"Name" <input autocomplete="off" value={edit @draft.name}/></label>
       <div class="field-pair">
         <label>"Price in dollars" <input inputmode="decimal" value={edit @draft.price}/></label>

@@ -81,7 +81,10 @@ pub view PartList() {
     match @open_form {
       :closed => {}
       :adding => <PartDialog part={none} on.close={@open_form = :closed}/>
-      :editing(part) => <PartDialog part={part} on.close={@open_form = :closed}/>
+      :editing(opened) => <PartDialog
+        part={workbook.latest_part(opened)}
+        on.close={@open_form = :closed}
+      />
     }
   </section>
 }

@@ -113,6 +113,16 @@ pub fn remove_weighting(weighting: Weighting) {
   if change(it => it.remove_weighting(weighting.id)) { offer_undo("Removed “{weighting.name}”.") }
 }
 
+// A form has to follow the saved record, or it would save over a change that it hadn't shown. If
+// that has been removed, the form keeps the one that it opened with, and saving adds it again.
+pub fn latest_fleet(opened: Fleet) -> Fleet {
+  @fleets.first_where(it => it.id == opened.id) else opened
+}
+
+pub fn latest_part(opened: Part) -> Part {
+  @parts.first_where(it => it.id == opened.id) else opened
+}
+
 pub fn save_fleet(fleet: Fleet) { change(it => it.save_fleet(fleet)) }
 
 pub fn remove_fleet(fleet: Fleet) {
