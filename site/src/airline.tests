@@ -118,3 +118,14 @@ test "a new fleet has a weight of 1 everywhere, even if it takes another's place
   expect airline.weights.in_order(airline.fleets) == [4, 1]
   expect airline.weightings[0].weights.in_order(airline.fleets) == [4, 1]
 }
+
+test "a backup isn't read if the next fleet would get a part, a weight or a panic from it" {
+  var damaged = small_airline()
+  match each(0..3) {
+    0 => damaged.parts[0].fleets.push(6)
+    1 => damaged.weights.by_fleet[6] = 9
+    else => damaged.last_id = 4_294_967_295
+  }
+
+  expect Airline.from_json(json.encode(damaged)) is none
+}

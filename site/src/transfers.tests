@@ -74,3 +74,11 @@ test "some other program's JSON isn't taken for an empty airline" {
   expect tab.has_text(css(".toast"), "It isn't a backup from this page.")
   expect rows(tab, "parts").size == 3
 }
+
+test "a file that has nothing in it doesn't erase the airline" {
+  tab = open_with()
+  tab.click("Fleets and parts")
+  choose_file(tab, "Open a backup", each("\{}", `{"budget": 5}`))
+  expect rows(tab, "parts").size == 3
+  expect tab.has_text(css(".toast"), "It isn't a backup from this page.")
+}
