@@ -160,6 +160,16 @@ pub fn Airline.check(self) {
     every later, fleet in @fleets { @fleets[..later].all(it => it.id != fleet.id) }
   }
 
+  // There are ids left for the largest import, and a new fleet comes with no parts and no weights.
+  claim if succeeds {
+    @last_id + max_parts <= u32.max_value() and every id: Int {
+      id <= @last_id
+        or @parts.all(it => not it.fleets.has(id))
+          and not @weights.by_fleet.has(id)
+          and @weightings.all(it => not it.weights.by_fleet.has(id))
+    }
+  }
+
   if @fleets.size > max_fleets { fail Refusal.too_many_fleets }
   if @parts.size > max_parts { fail Refusal.too_many_parts }
   if repeated_name(@fleets.map(it => it.name)) is some(name) { fail Refusal.fleet_name_taken(name) }

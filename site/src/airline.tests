@@ -129,3 +129,14 @@ test "a backup isn't read if the next fleet would get a part, a weight or a pani
 
   expect Airline.from_json(json.encode(damaged)) is none
 }
+
+test "a backup isn't read if any of its sections is missing" (sketch: Sketch, is_kept: [Bool; 6]) {
+  drawn = sketch.drawn()
+  whole = json.parse(json.encode(drawn))
+  var kept = List<Text>()
+  for at, name in ["fleets", "parts", "budget", "weights", "weightings", "last_id"] {
+    if is_kept[at] { kept.push("\"{name}\":{whole.at(name).json()}") }
+  }
+
+  expect Airline.from_json("\{{kept.join(",")}}") == if kept.size == 6 { some(drawn) } else { none }
+}
