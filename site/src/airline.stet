@@ -17,6 +17,9 @@ pub const usual_weight = 1
 // A record that has this id is given one of its own when it's saved.
 pub const unsaved = 0
 
+// Only a file that has been edited can come near this, which leaves room below a u32's limit.
+const max_id = 4_000_000_000
+
 pub type FourPlaces = Decimal(4)
 
 pub type Name = Text
@@ -187,12 +190,24 @@ fn Airline.in_repair(self) -> F64 {
 
 fn Airline.has_sound_ids(self) -> Bool {
   ids = @fleets.map(it => it.id) + @parts.map(it => it.id) + @weightings.map(it => it.id)
-  Set.of(ids).size == ids.size and ids.all(id => unsaved < id <= @last_id)
+  Set.of(ids).size == ids.size
+    and ids.all(id => unsaved < id <= @last_id)
+    and @last_id <= max_id
+    and @parts.all(part => part.fleets.all(id => id <= @last_id))
+    and @weights.has_no_id_above(@last_id)
+    and @weightings.all(it => it.weights.has_no_id_above(@last_id))
 }
 
-// Every field has a default, so a lenient reading would take any JSON object for an empty airline.
+fn Weights.has_no_id_above(self, last_id: Int) -> Bool { @by_fleet.all((id, _) => id <= last_id) }
+
+// These all have defaults, so a file that lacked them would be taken for an empty airline.
+const sections = ["fleets", "parts", "budget", "weights", "weightings", "last_id"]
+
 pub fn Airline.from_json(text: Str) -> Airline? {
   claim if result is some(loaded) { all_differ(loaded.parts.map(it => it.name)) }
+
+  document = json.parse(text) catch _ { return none }
+  if not sections.all(name => document.at(name).has_value()) { return none }
 
   var airline = json.decode_strict<Airline>(text) catch _ { return none }
   for at, name in told_apart(airline.fleets.map(it => it.name)) { airline.fleets[at].name = name }
