@@ -71,3 +71,12 @@ test "every screen fits a phone, and a small laptop" {
     }
   }
 }
+
+test "the empty plan doesn't offer to load the example over parts that have been entered" {
+  tab = open_with()
+  tab.click("Fleets and parts")
+  tab.click("Remove Jets")
+  tab.click("Remove Props")
+  tab.click("Plan")
+  expect tab.is_visible("There's nothing to plan yet") and not tab.is_visible("Load the example")
+}
