@@ -1,5 +1,6 @@
 import test_tabs { css, open_tab, role }
 import ./pages { enter, open_with, rows }
+import ./samples
 
 with test_tabs
 
@@ -79,4 +80,22 @@ test "the empty plan doesn't offer to load the example over parts that have been
   tab.click("Remove Props")
   tab.click("Plan")
   expect tab.is_visible("There's nothing to plan yet") and not tab.is_visible("Load the example")
+}
+
+test "an empty screen offers the example just when there's nothing to lose" {
+  var entered = samples.with_weightings([[5, 1]])
+  (has_fleets, has_parts) = each((false, false), (false, true), (true, false))
+  has_weightings = each(false, true)
+  if not has_fleets {
+    for id in [samples.jets, samples.props] { entered.remove_fleet(id) }
+  }
+
+  if not has_parts { entered.parts.clear() }
+  if not has_weightings { entered.weightings.clear() }
+
+  tab = open_with(entered)
+  for screen in ["Compare", "Plan"] {
+    tab.click(screen)
+    expect tab.is_visible("Load the example") == not (has_fleets or has_parts or has_weightings)
+  }
 }
