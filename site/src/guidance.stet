@@ -29,7 +29,7 @@ pub view NothingToPlan() {
     </p>
     <div class="row">
       <button class="primary" on.click={screens.open(:airline)}>"Enter fleets and parts"</button>
-      if workbook.fleets.is_empty() {
+      if workbook.is_empty {
         <button on.click={workbook.load_example()}>"Load the example"</button>
       }
     </div>
