@@ -127,3 +127,16 @@ test "a finger on the chart reads it, and leaves the budget alone" {
   expect tab.texts(css(".readout small")) == ["Spare 5 on the list"]
   expect tab.value("Budget") == "10,000"
 }
+
+test "a spare that's bought as a top-up isn't said to be past the budget" {
+  set_time_limit(120s)
+  tab = open_with()
+
+  // With more money, this valve would come after a generator and a propeller.
+  point_at_dollars(tab, 15_750.0)
+  expect tab.texts(css(".readout > *"))[..3] == [
+    "Spare 8 on the list, as a top-up",
+    "Valve",
+    "Going from 7 to 8 in stock costs $500 and prevents 18.7 days a year.",
+  ]
+}
