@@ -110,6 +110,17 @@ pub fn Plan.parts_bought(self) -> List<Size> {
   parts
 }
 
+// Where a unit comes on this list, if it's bought. It may be from a list for another budget.
+pub fn Plan.position_of(self, unit: Purchase) -> Size? {
+  // It's found just when this list takes its part's stock up from the same number.
+  claim match result {
+    some(at) => at < @purchases.size and (@purchases[at].part, @purchases[at].held) == (unit.part, unit.held)
+    none => @purchases.all(it => (it.part, it.held) != (unit.part, unit.held))
+  }
+
+  @purchases.find_where(it => it.spent >= unit.spent)
+}
+
 pub fn Plan.parts_left_out(self) -> List<Size> {
   List.filled_by(@quantities.size, part => Size(part)).filter(part => @quantities[part] == 0)
 }

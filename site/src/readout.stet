@@ -7,11 +7,7 @@ import ./workbook
 pub view Readout(pointed: Step?) {
   <div class="readout">
     if pointed is some(step) {
-      is_bought = step.purchase.spent <= planning.plan.spent
-      <Spare
-        step={step}
-        title={if is_bought { "Spare {step.number} on the list" } else { "Past the budget" }}
-      />
+      <Spare step={step} title={title_of(step)}/>
       <p>
         "{show.dollars(step.purchase.spent)} in all leaves {show.estimate(curve.total(step.days))} days of waiting."
       </p>
@@ -23,6 +19,11 @@ pub view Readout(pointed: Step?) {
       <p>"More money would buy nothing that helps."</p>
     }
   </div>
+}
+
+fn title_of(step: Step) -> Text {
+  at = planning.plan.position_of(step.purchase) else return "Past the budget"
+  "Spare {at + 1} on the list"
 }
 
 view Spare(step: Step, title: Str) {
