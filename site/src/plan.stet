@@ -114,11 +114,12 @@ pub fn Plan.parts_bought(self) -> List<Size> {
 pub fn Plan.position_of(self, unit: Purchase) -> Size? {
   // It's found just when this list takes its part's stock up from the same number.
   claim match result {
-    some(at) => at < @purchases.size and (@purchases[at].part, @purchases[at].held) == (unit.part, unit.held)
+    some(at) =>
+      at < @purchases.size and (@purchases[at].part, @purchases[at].held) == (unit.part, unit.held)
     none => @purchases.all(it => (it.part, it.held) != (unit.part, unit.held))
   }
 
-  @purchases.find_where(it => it.spent >= unit.spent)
+  @purchases.find_where(it => it.part == unit.part and it.held == unit.held)
 }
 
 pub fn Plan.parts_left_out(self) -> List<Size> {

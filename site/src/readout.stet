@@ -21,9 +21,11 @@ pub view Readout(pointed: Step?) {
   </div>
 }
 
+// Past the budget, the curve has units that money left over has bought already.
 fn title_of(step: Step) -> Text {
   at = planning.plan.position_of(step.purchase) else return "Past the budget"
-  "Spare {at + 1} on the list"
+  place = "Spare {at + 1} on the list"
+  if step.purchase.spent <= workbook.budget { place } else { "{place}, as a top-up" }
 }
 
 view Spare(step: Step, title: Str) {
