@@ -66,3 +66,16 @@ test "an order's headings match its cells, and a name can't run as a formula" {
     [`Pump, "big"`, "1200", "500.00", "600000.00"],
   ]
 }
+
+// A spreadsheet would make 7, 100000 and the 4th of March of these, unless they're marked as text.
+test "a name that looks like a number is written so that a spreadsheet keeps it" {
+  name: Name = each("007", "1E5", "3-4")
+  var current = small_airline()
+  current.parts[0].name = name
+  current.fleets[0].name = name
+  sheet = write_parts(current.parts, current.fleets)
+  exported = csv.rows(sheet, ',')[1]
+  expect (exported[0], exported[5]) == ("'{name}", "'{name}")
+  expect csv.rows(write_order(current.parts, [1, 0, 0]), ',')[1][0] == "'{name}"
+  expect read_parts(sheet, current) == current.parts
+}
