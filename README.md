@@ -76,6 +76,8 @@ lists, drawings and downloads.
 - **Capitals, spacing and unseen characters don't make a different name.** Saved parts or fleets whose
   names differ only in spacing or unseen characters are numbered as they're loaded, as in "Fuel pump
   (2)", and have a stock each until you merge them.
+- **In a download, a name such as 007 or 3-4 has a ' before it,** so that a spreadsheet doesn't turn it
+  into a number or a date. An import takes that off again. A code such as MAR12 isn't marked.
 - **An import is all or nothing.** A row updates the part that has its name, and its fleets have to
   exist already.
 - **An open form follows a change that's made elsewhere,** as in another tab. Its next Save stops to

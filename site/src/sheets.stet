@@ -26,7 +26,7 @@ pub data BadSheet { reason: Text }
 const byte_order_mark = "\u{feff}"
 
 pub fn write_parts(parts: [Part], fleets: [Fleet]) -> Text {
-  var sheet = csv.Writer.for_people(',')
+  var sheet = csv.Writer.for_people(',', [:words, :general, :general, :general, :general, :words])
   sheet.write_header<PartRow>()
   for part in parts {
     sheet.write_row([
@@ -128,7 +128,7 @@ fn order_lines(parts: [Part], quantities: [Size]) -> List<OrderLine> {
 }
 
 pub fn write_order(parts: [Part], quantities: [Size]) -> Text {
-  var sheet = csv.Writer.for_people(',')
+  var sheet = csv.Writer.for_people(',', [:words])
   sheet.write_row(["part", "quantity", "price", "cost"])
   for line in order_lines(parts, quantities) {
     sheet.write_row([line.name, "{line.quantity}", "{line.price}", "{line.cost}"])

@@ -10,7 +10,7 @@ fn problem_with(text: Str) -> Text {
 
 test "parts read back as they were written" {
   var current = small_airline()
-  current.parts[0].name = each("Generator", "=1+1", `Pump, "big"`, "007", "Démarreur")
+  current.parts[0].name = each("Generator", "=1+1", `Pump, "big"`, "007", "'007", "Démarreur")
   expect read_parts(write_parts(current.parts, current.fleets), current) == current.parts
 }
 
@@ -78,4 +78,14 @@ test "a name that looks like a number is written so that a spreadsheet keeps it"
   expect (exported[0], exported[5]) == ("'{name}", "'{name}")
   expect csv.rows(write_order(current.parts, [1, 0, 0]), ',')[1][0] == "'{name}"
   expect read_parts(sheet, current) == current.parts
+}
+
+test "any names read back as they were written" (part: Name, fleet: Name) {
+  var current = small_airline()
+  current.parts[0].name = Name(part.trim())
+  current.fleets[1].name = Name(fleet.trim())
+
+  // The page refuses a repeat, and a semicolon in a fleet's name.
+  current.check() catch _ { return }
+  expect read_parts(write_parts(current.parts, current.fleets), current) == current.parts
 }
