@@ -82,3 +82,11 @@ test "a file that has nothing in it doesn't erase the airline" {
   expect rows(tab, "parts").size == 3
   expect tab.has_text(css(".toast"), "It isn't a backup from this page.")
 }
+
+test "a blank cell in an import doesn't take a part off the list" {
+  tab = open_with()
+  tab.click("Fleets and parts")
+  choose_file(tab, "Import parts from CSV", "{header}Valve,650,0.5,73,2,")
+  expect rows(tab, "parts")[1].starts_with("Valve | Jets Props | $500 |")
+  expect tab.has_text(css(".toast"), "“Valve” has no fleets")
+}
