@@ -89,3 +89,16 @@ test "any names read back as they were written" (part: Name, fleet: Name) {
   current.check() catch _ { return }
   expect read_parts(write_parts(current.parts, current.fleets), current) == current.parts
 }
+
+test "no blank cell erases what was entered" (sketch: Sketch) {
+  current = sketch.drawn()
+  cells = csv.rows(write_parts(current.parts[..1], current.fleets), ',')[1]
+  for at in 0..cells.size {
+    for blank in ["", " ", ";"] {
+      if at == 0 and blank == ";" { continue }  // That's a name, though an odd one.
+      row = List.filled_by(cells.size, it => if it == at { blank } else { cells[it] }).join(",")
+      taken = read_parts(header + row, current) catch _ { continue }
+      expect taken == current.parts[..1]
+    }
+  }
+}
