@@ -79,7 +79,7 @@ lists, drawings and downloads.
 - **In a download, a name such as 007 or 3-4 has a ' before it,** so that a spreadsheet doesn't turn it
   into a number or a date. An import takes that off again. A code such as MAR12 isn't marked.
 - **An import is all or nothing.** A row updates the part that has its name, and its fleets have to
-  exist already.
+  exist already. They can only be left blank for a part that's new or has none.
 - **An open form follows a change that's made elsewhere,** as in another tab. Its next Save stops to
   show that, and asks about any field that both changed. If the part or fleet was removed, saving
   adds it again. A change in another tab clears this one's undo history.

@@ -62,15 +62,25 @@ pub fn read_parts(text: Str, current: Airline) -> List<Part> fails BadSheet {
     fail BadSheet { reason: "“{name}” has two rows. Give it one, with all of its fleets." }
   }
 
-  ids = Map.of(current.parts, part => (name_key(part.name), part.id))
-  rows.map(row => Part {
-    id: ids.get(name_key(row.name)) else airline.unsaved,
-    name: row.name,
-    price: row.price,
-    failure_rate: row.failure_rate,
-    repair_days: row.repair_days,
-    owned: row.owned,
-    fleets: fleet_ids(row, current.fleets),
+  by_name = Map.of(current.parts, part => (name_key(part.name), part))
+  rows.map(row => {
+    earlier: read Part? = by_name.get(name_key(row.name))
+    fleets = fleet_ids(row, current.fleets)
+    if fleets.is_empty() and earlier is some(part) and not part.fleets.is_empty() {
+      fail BadSheet {
+        reason: "“{row.name}” has no fleets in its row, so it would never be bought. List those that use it.",
+      }
+    }
+
+    Part {
+      id: earlier?.id else airline.unsaved,
+      name: row.name,
+      price: row.price,
+      failure_rate: row.failure_rate,
+      repair_days: row.repair_days,
+      owned: row.owned,
+      fleets,
+    }
   })
 }
 

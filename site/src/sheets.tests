@@ -102,3 +102,7 @@ test "no blank cell erases what was entered" (sketch: Sketch) {
     }
   }
 }
+
+test "a new part can be imported before its fleets are known" {
+  expect read_parts("{header}Seal,1,1,1,0,", small_airline()).map(part => part.fleets) == [[]]
+}
