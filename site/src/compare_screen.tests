@@ -55,3 +55,8 @@ test "a weighting that's removed no longer counts" {
   tab.click("Remove 5 to 1")
   expect tab.is_visible("Save two weightings to compare")
 }
+
+test "the disputed money can be read without a mouse" {
+  tab = open_comparison([[1, 1], [5, 1], [1, 0]])
+  expect tab.has_text(css("#comparison tbody tr:nth-child(2)"), "$6,000")
+}
