@@ -99,3 +99,12 @@ test "an empty screen offers the example just when there's nothing to lose" {
     expect tab.is_visible("Load the example") == not (has_fleets or has_parts or has_weightings)
   }
 }
+
+test "every tooltip is on something that the keyboard reaches" {
+  tab = open_tab("/")
+  tab.click(each("Plan", "Compare", "Fleets and parts"))
+  expect tab.count(css("button[data-tip]")) > 0
+
+  // The budget's bar is let off, since each fleet's money is written beside its slider.
+  expect tab.count(css("[data-tip]:not(button)")) == tab.count(css(".division > [data-tip]"))
+}
