@@ -15,9 +15,9 @@ test "the table shows what each weighting buys, and what they all do" {
   tab = open_comparison([[1, 1], [5, 1], [1, 0]])
   expect tab.texts(css("#comparison th"))[2..5] == ["1 to 1", "5 to 1", "1 to 0"]
   expect rows(tab, "comparison") == [
-    "Valve | Under all | 8 | 6 | 12 | 6 | $3,000 | ",
-    "Propeller | Under some | 2 | 1 | 0 | 0 | $0 | ",
-    "Generator | Under some | 0 | 1 | 1 | 0 | $0 | ",
+    "Valve | Under all | 8 | 6 | 12 | 6 | $3,000 | $3,000 disputed",
+    "Propeller | Under some | 2 | 1 | 0 | 0 | $0 | $6,000 disputed",
+    "Generator | Under some | 0 | 1 | 1 | 0 | $0 | $4,000 disputed",
   ]
   expect tab.texts(css(".is-extra")) == ["8", "12", "2", "1", "1", "1"]
   expect tab.attribute(css("tr:first-child .agreed"), "style") == "width: 50%;"

@@ -6,6 +6,12 @@
 
 .is-extra { background: color-mix(in srgb, #f0b03a 30%, transparent) }
 
+.money {
+  display: grid;
+  gap: 0.15rem;
+  line-height: 1.1;
+}
+
 .money-bar {
   display: flex;
   min-width: 9rem;

@@ -82,13 +82,20 @@ view MoneyBar(row: Row, widest: Usd) {
   if row.highest_cost == 0 { return }
 
   disputed = row.highest_cost - row.agreed_cost
-  words = "{show.dollars(row.agreed_cost)} is agreed, and {show.dollars(disputed)} is disputed"
 
-  <div class="money-bar" role="img" aria-label={words} data-tip={words}>
-    <div
-      class="agreed"
-      style.width="{(100.0 * F64(row.agreed_cost) / F64(widest)).round_to(1)}%"
-    ></div>
-    <div class="disputed" style.width="{(100.0 * F64(disputed) / F64(widest)).round_to(1)}%"></div>
+  <div class="money">
+    <div class="money-bar" aria-hidden="true">
+      <div
+        class="agreed"
+        style.width="{(100.0 * F64(row.agreed_cost) / F64(widest)).round_to(1)}%"
+      ></div>
+      <div
+        class="disputed"
+        style.width="{(100.0 * F64(disputed) / F64(widest)).round_to(1)}%"
+      ></div>
+    </div>
+    if disputed > 0 {
+      <small class="muted">"{show.dollars(disputed)} disputed"</small>
+    }
   </div>
 }
