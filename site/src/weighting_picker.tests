@@ -1,5 +1,6 @@
 import test_tabs { css }
 import ./pages { enter, open_with }
+import ./samples { with_weightings }
 
 with test_tabs
 
@@ -32,4 +33,12 @@ test "a weighting needs a name" {
   tab = open_with()
   enter(tab, name_field, "  ")
   expect tab.is_disabled("Save") and tab.count(css(".chips button")) == 0
+}
+
+test "a name that's been typed outlasts a slider's passing through a saved weighting" {
+  tab = open_with(with_weightings([[3, 1]]))
+  tab.type("Weight of Jets", "2")
+  tab.type(name_field, "Jets first")
+  for weight in ["3", "4"] { tab.type("Weight of Jets", weight) }
+  expect tab.value(name_field) == "Jets first"
 }
