@@ -42,3 +42,18 @@ test "a name that's been typed outlasts a slider's passing through a saved weigh
   for weight in ["3", "4"] { tab.type("Weight of Jets", weight) }
   expect tab.value(name_field) == "Jets first"
 }
+
+test "a name stays until it's saved, whatever takes its form away meanwhile" {
+  tab = open_with(with_weightings([[3, 1]]))
+  tab.type("Weight of Jets", "2")
+  tab.type(name_field, "Jets first")
+  tab.click(each("3 to 1", "Undo the last change", "Compare", "Fleets and parts"))
+  expect not tab.is_visible(name_field)
+  tab.click("Plan")
+  tab.type("Weight of Jets", "4")
+  expect tab.is_visible(name_field) and tab.value(name_field) == "Jets first"
+
+  tab.click("Save")
+  tab.type("Weight of Jets", "5")
+  expect tab.value(name_field) == "" and tab.texts(css(".chips button")) == ["3 to 1", "Jets first"]
+}
