@@ -3,6 +3,9 @@ import ./airline { Name }
 import ./names { is_same_name }
 import ./workbook
 
+// The form comes and goes as the sliders move, so the name is kept outside it.
+var typed = ""
+
 pub view WeightingPicker() {
   <section class="weightings" tabindex="-1">
     <h2>"Saved weightings"</h2>
@@ -24,11 +27,15 @@ pub view WeightingPicker() {
 }
 
 view SaveForm() {
-  var typed = ""
   live name = Name.of(@typed.trim())
   live is_taken = workbook.weightings.any(it => is_same_name(it.name, @typed))
 
-  <form on.submit={workbook.save_weighting(@name else return)}>
+  fn save() {
+    workbook.save_weighting(@name else return)
+    @typed = ""
+  }
+
+  <form on.submit={save()}>
     <input
       aria-label="Name for these weights"
       placeholder="Name these weights"
