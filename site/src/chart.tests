@@ -1,4 +1,6 @@
-import test_tabs { BrowserTab, css }
+import json
+import test_tabs { BrowserTab, css, wait }
+import ./airline { Airline }
 import ./pages { enter, open_with }
 import ./samples { three_fleets }
 
@@ -139,4 +141,22 @@ test "a spare that's bought as a top-up isn't said to be past the budget" {
     "Valve",
     "Going from 7 to 8 in stock costs $500 and prevents 18.7 days a year.",
   ]
+}
+
+fn switch_to(tab: BrowserTab, other: Airline) {
+  tab.store(:local, "airline", json.encode(other))
+  wait(1s)
+}
+
+fn axis_end(tab: BrowserTab) -> Text {
+  tab.texts(css(".dollars-tick")).last() else panic("no axis")
+}
+
+test "zooming out works at once, after the curve has shrunk under a close zoom" {
+  tab = open_with()
+  for _ in 0..9 { tab.click("Zoom in") }
+  switch_to(tab, three_fleets())
+  expect axis_end(tab) == "$100"
+  tab.click("Zoom out")
+  expect axis_end(tab) == "$200"
 }
