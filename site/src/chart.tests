@@ -1,8 +1,9 @@
 import json
 import test_tabs { BrowserTab, css, wait }
-import ./airline { Airline }
+import ./airline { Airline, Part }
+import ./money { Price }
 import ./pages { enter, open_with }
-import ./samples { three_fleets }
+import ./samples { small_airline, three_fleets }
 
 with test_tabs
 
@@ -159,4 +160,38 @@ test "zooming out works at once, after the curve has shrunk under a close zoom" 
   expect axis_end(tab) == "$100"
   tab.click("Zoom out")
   expect axis_end(tab) == "$200"
+}
+
+// The valves' price sets the curve's reach. A rare part at the highest price makes its tail long.
+fn priced(valve_price: Price) -> Airline {
+  Airline {
+    ..small_airline(),
+    parts: [
+      Part { ..samples.valve(), price: valve_price },
+      Part { ..samples.generator(), price: 100_000_000, failure_rate: 0.0001 },
+    ],
+  }
+}
+
+// Returns how many presses it took.
+fn zoom_all_the_way(tab: BrowserTab, button: Str) -> Int {
+  var presses = 0
+  while not tab.is_disabled(button) {
+    before = axis_end(tab)
+    tab.click(button)
+    expect axis_end(tab) != before
+    presses += 1
+  }
+
+  presses
+}
+
+test "every press of a zoom button moves the axis, whatever curve was zoomed before" {
+  set_time_limit(120s)
+  prices: [Price; 2] = each([0.01, 100_000_000], [100_000_000, 0.01], [500, 20])
+  tab = open_with(priced(prices[0]))
+  _ = zoom_all_the_way(tab, each("Zoom in", "Zoom out"))
+  switch_to(tab, priced(prices[1]))
+  _ = zoom_all_the_way(tab, "Zoom out")
+  expect zoom_all_the_way(tab, "Zoom in") > 0 and axis_end(tab) == "$100"
 }
