@@ -13,13 +13,21 @@ const notches_an_interval = 100
 // Each level halves the money that's in view.
 var zoom = 0
 
-// The axes don't depend on the budget, so they hold still while it's dragged.
-pub live frame = Frame {
-  dollars: Axis.covering(max(@dollars_in_view, least_dollars)),
-  days: Axis.covering(planning.unlimited.days_before(), most: 8),
+// The curve may have changed since the zoom was chosen, so this is the nearest level that suits it.
+live level = @zoom.clamp(-halvings(F64(planning.unlimited.cost()), @usual_dollars), @closest_level)
+live closest_level = halvings(@usual_dollars, least_dollars)
+live usual_dollars = max(F64(planning.unlimited.reach()), least_dollars)
+
+// How often an amount has to be halved to be within a limit.
+fn halvings(amount: F64, limit: F64) -> Int {
+  max(amount / limit, 1.0).log2().ceil().to_int_clamped()
 }
 
-live dollars_in_view = F64(planning.unlimited.reach()) / 2.0.powi(@zoom)
+// The axes don't depend on the budget, so they hold still while it's dragged.
+pub live frame = Frame {
+  dollars: Axis.covering(max(@usual_dollars / 2.0.powi(@level), least_dollars)),
+  days: Axis.covering(planning.unlimited.days_before(), most: 8),
+}
 
 live notches = @frame.dollars.intervals * notches_an_interval
 
@@ -56,7 +64,7 @@ pub view ZoomButtons() {
       aria-label="Zoom out"
       data-tip="Zoom out"
       disabled={shows_all}
-      on.click={@zoom -= 1}
+      on.click={@zoom = @level - 1}
     >
       <Icon name={icons.zoom_out}/>
     </button>
@@ -64,8 +72,8 @@ pub view ZoomButtons() {
       class="ghost icon small"
       aria-label="Zoom in"
       data-tip="Zoom in"
-      disabled={@dollars_in_view <= least_dollars}
-      on.click={@zoom += 1}
+      disabled={@level == @closest_level}
+      on.click={@zoom = @level + 1}
     >
       <Icon name={icons.zoom_in}/>
     </button>
