@@ -1,4 +1,4 @@
-import test_tabs { css }
+import test_tabs { css, open_tab }
 import ./pages { enter, open_with, rows }
 
 with test_tabs
@@ -55,4 +55,13 @@ test "the waiting for a part that's left out allows for what's owned" {
   tab = open_with()
   enter(tab, "Budget", "0")
   expect tab.has_text(css(".left-out"), "That accounts for 1,865 days of waiting a year.")
+}
+
+test "the rows per page can be changed back, once they all fit on one" {
+  tab = open_tab("/")
+  tab.click("Unit by unit")
+  tab.type("Rows per page", "50")
+  expect rows(tab, "shopping-list").size == 50 and tab.is_visible("Rows per page")
+  tab.type("Rows per page", "25")
+  expect rows(tab, "shopping-list").size == 25
 }
