@@ -5,6 +5,7 @@ import ./agreement { Verdict }
 import ./comparison { Comparison, Row, Trial }
 import ./money { Usd }
 import ./show
+import ./table_footer { TableFooter }
 import ./transfers
 
 fn field_of(trial: Trial) -> Text { "weighting-{trial.weighting.id}" }
@@ -65,7 +66,7 @@ pub view ComparisonTable(comparison: Comparison) {
         }
       }
     </data_table.Table>
-    if @table.page_count > 1 { <data_table.Footer table={@table}/> }
+    <TableFooter table={@table}/>
     <small class="muted">"A shaded quantity is more than some other weighting buys."</small>
   </section>
 }

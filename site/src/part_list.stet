@@ -7,6 +7,7 @@ import ./part_dialog { PartDialog }
 import ./planning
 import ./row_buttons { RowButtons }
 import ./show
+import ./table_footer { TableFooter }
 import ./workbook
 
 type Form = closed | adding | editing(Part)
@@ -77,7 +78,7 @@ pub view PartList() {
         }
       }
     </data_table.Table>
-    if @table.page_count > 1 { <data_table.Footer table={@table}/> }
+    <TableFooter table={@table}/>
     match @open_form {
       :closed => {}
       :adding => <PartDialog part={none} on.close={@open_form = :closed}/>

@@ -6,6 +6,7 @@ import ./curve
 import ./money { Usd }
 import ./planning
 import ./show
+import ./table_footer { TableFooter }
 import ./transfers
 import ./unit_list { UnitList }
 
@@ -93,7 +94,7 @@ view Lines() {
       }
     }
   </data_table.Table>
-  if @table.page_count > 1 { <data_table.Footer table={@table}/> }
+  <TableFooter table={@table}/>
 }
 
 // This accounts for the waiting that's in the headline but not in the table.

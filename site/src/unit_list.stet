@@ -6,6 +6,7 @@ import ./forecast
 import ./money { Usd }
 import ./planning
 import ./show
+import ./table_footer { TableFooter }
 import ./workbook
 
 // `value` is the weighted days that the unit prevents for each $1,000, by which it was chosen.
@@ -60,7 +61,7 @@ pub view UnitList() {
       }
     }
   </data_table.Table>
-  if @table.page_count > 1 { <data_table.Footer table={@table}/> }
+  <TableFooter table={@table}/>
   if @first_top_up <= @units.size {
     <small class="muted">"A top-up uses money that was left when a better buy didn't fit."</small>
   }
