@@ -21,3 +21,7 @@ test "shares only have cents if the amount does" {
   expect split(100.01, [1, 0, 2]) == [33.34, 0, 66.67]
   expect split(100, [0, 0]) is none
 }
+
+test "half a million with a decimal comma isn't taken for 500 million" {
+  expect read("0,500m") is none
+}
