@@ -25,3 +25,17 @@ test "shares only have cents if the amount does" {
 test "half a million with a decimal comma isn't taken for 500 million" {
   expect read("0,500m") is none
 }
+
+test "commas are taken just where the page would write them" {
+  digits = each("500", "0500", "1500", "00500", "12500", "123500", "1234500")
+  number = digits.to_int() else panic("they're digits")
+  commas = each(1..128)  // Each bit puts a comma before one digit.
+  var typed = ""
+  for at in 0..digits.size {
+    if (commas >> at) & 1 == 1 { typed.add(",") }
+    typed.add(digits[at..at + 1])
+  }
+
+  is_sound = typed == digits or typed == number.with_commas()
+  expect read(typed) == if is_sound { some(Usd.units(number * 100)) } else { none }
+}
