@@ -49,5 +49,7 @@ fn read_scaled(number: Str, scale: Int) -> Usd? {
 fn has_sound_commas(number: Str) -> Bool {
   (whole, fraction) = number.cut('.')
   groups = whole.split(',').list()
-  not (fraction else "").has(',') and groups[1..].all(group => group.size == 3)
+  first = groups[0]
+  starts_well = groups.size == 1 or 1 <= first.size <= 3 and first[0] is '1'..='9'
+  starts_well and not (fraction else "").has(',') and groups[1..].all(group => group.size == 3)
 }
