@@ -173,6 +173,16 @@ pub fn Airline.check(self) {
     }
   }
 
+  // What's refused isn't loaded either, so an airline that's within the limits has to pass.
+  claim succeeds
+    or @fleets.size > 24
+    or @parts.size > 500
+    or @in_repair() > 10_000.0
+    or not all_differ(@fleets.map(it => it.name))
+    or not all_differ(@parts.map(it => it.name))
+    or @fleets.any(fleet => fleet.name.has(';'))
+    or not @has_sound_ids()
+
   if @fleets.size > max_fleets { fail Refusal.too_many_fleets }
   if @parts.size > max_parts { fail Refusal.too_many_parts }
   if repeated_name(@fleets.map(it => it.name)) is some(name) { fail Refusal.fleet_name_taken(name) }
@@ -241,6 +251,11 @@ pub fn Airline.save_fleet(edit self, fleet: Fleet) {
 // The fleet's parts stay, since other fleets may use them.
 pub fn Airline.remove_fleet(edit self, id: Int) {
   claim @fleets == (old @fleets).filter(fleet => fleet.id != id) and @budget == old @budget
+  claim @last_id == old @last_id
+  claim every at, weighting in old @weightings {
+    (@weightings[at].id, @weightings[at].name) == (weighting.id, weighting.name)
+  }
+
   claim @parts.size == old @parts.size and @weightings.size == old @weightings.size
   claim every at, part in old @parts {
     @parts[at] == Part { ..part, fleets: part.fleets.filter(user => user != id) }
@@ -284,7 +299,12 @@ pub fn Airline.save_part(edit self, part: Part) {
   }
 }
 
-pub fn Airline.remove_part(edit self, id: Int) { @parts.retain(part => part.id != id) }
+pub fn Airline.remove_part(edit self, id: Int) {
+  claim identical(self, Airline { ..old self, parts: @parts })
+  claim @parts == (old @parts).filter(part => part.id != id)
+
+  @parts.retain(part => part.id != id)
+}
 
 // Saves the current weights, in place of any weighting that has this name.
 pub fn Airline.save_weighting(edit self, name: Name) {
@@ -306,7 +326,12 @@ pub fn Airline.save_weighting(edit self, name: Name) {
   }
 }
 
-pub fn Airline.remove_weighting(edit self, id: Int) { @weightings.retain(it => it.id != id) }
+pub fn Airline.remove_weighting(edit self, id: Int) {
+  claim identical(self, Airline { ..old self, weightings: @weightings })
+  claim @weightings == (old @weightings).filter(it => it.id != id)
+
+  @weightings.retain(it => it.id != id)
+}
 
 pub fn Airline.is_using(self, weighting: Weighting) -> Bool {
   @fleets.all(fleet => @weights.of(fleet.id) == weighting.weights.of(fleet.id))
