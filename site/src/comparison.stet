@@ -54,6 +54,7 @@ pub fn Comparison.of(
     trial.weighting == weightings[at]
       and trial.weights == weightings[at].weights.in_order(fleets)
       and trial.plan == Plan.of(forecasts, trial.weights, budget)
+      and identical(trial.outcomes, trial.plan.outcomes(forecasts, fleets.size))
   }
 
   claim result.rows.size == forecasts.size
@@ -61,6 +62,8 @@ pub fn Comparison.of(
     row.part < forecasts.size
       and row.name == forecasts[row.part].part.name
       and row.agreed_cost.units == row.agreed * forecasts[row.part].part.price.units
+      and row.highest_cost.units
+        == (row.quantities.max() else 0) * forecasts[row.part].part.price.units
   }
 
   // The safe order is within the budget.
