@@ -11,6 +11,28 @@ It's written in Stet, whose pages are experimental. It has only been tried in Ch
     stet test           # runs the tests, a few of which need Chromium
     stet release        # writes the site to site/dist
 
+## Questions for the owner
+
+The spec doesn't settle these. Each says what the page does today, and then the alternative.
+
+1. **Should the page also offer the best combination?** Buying the best value next, as the spec asks,
+   can do badly on the spec's own choice of a generator or valves. In the example under "What the
+   brief left open", it leaves $74,400 of $96,000 unspent and prevents 13 days, where the generator
+   would prevent 214. The page could show that better list beside its own.
+2. **When is a spare not worth its price?** Any that prevents a weighted minute a year is bought, at
+   any price. So a large budget goes on spares that prevent very little, and moving a lone fleet's
+   weight from 1 to 10 took one list from $1.8M to $2M. The buyer could set what a day is worth.
+3. **What should a new fleet weigh in weightings that were saved before it?** It gets 1, so beside
+   fleets at 10 it barely counts, and the safe order follows that. The page could ask.
+4. **Should waiting be limited by the number of aircraft?** It isn't. One aircraft with 5 of a part
+   in repair and no spares waits about 1,800 days a year. The forecast overstates a small fleet that's
+   badly short, since its grounded aircraft go on failing. A model that stopped them would be lower.
+5. **Is Undo enough protection?** "Clear everything", "Load the example" and "Open a backup" don't
+   ask first, and can't be undone after a reload or a change in another tab. A half-filled form goes
+   at Escape or a reload, and a browser that's killed can lose its last minute of saves. If what's
+   saved can't be read, the next change moves it to the storage key "airline.unread", which the page
+   doesn't offer. The page could ask first, keep drafts and keep a copy that can be restored.
+
 ## Using it
 
 It opens with a made-up airline.
@@ -35,14 +57,16 @@ an aircraft that waits for two parts counts twice.
 |-|-|-|
 | Parts are bought in whole units, and the list never exceeds the budget. | All of it, from the quantities and the prices that were entered (plan.stet). | |
 | Stock that's owned is counted before anything is bought. | Each unit is judged at a stock of what's owned plus what's already on the list (plan.stet). | |
-| A shared part is stocked once. | Each part has one forecast and one quantity. Its shortage comes from one average in repair, which is that of all its fleets' flying together, to within rounding (airline.stet, forecast.stet, plan.stet). | That no two parts have the same name is **checked** at every change and load. The check is proved to refuse a repeat, and that the page runs it is only tested. |
+| A shared part is stocked once. | Each part has one forecast and one quantity. Its shortage comes from one average in repair, which is that of all its fleets' flying together, to within rounding (airline.stet, forecast.stet, plan.stet). | That no two parts have the same name is **checked** at every change and load. The check is proved to refuse a repeat. Which spellings count as the same name, and that the page runs the check, are only tested. |
 | Adding a spare never increases its predicted shortage. | All of it, whatever the chances of failure are, in seconds and in days. So is how much waiting each spare prevents, given those chances (shortage.stet, forecast.stet). | The Poisson chances are only tested, apart from their adding up to a year. So are the curve's running totals. |
 | Weights say how much each fleet's waiting counts. | What a spare saves is the waiting that it prevents, divided by flying hours and multiplied by each fleet's own weight. A fleet's weight doesn't count toward a part that it doesn't use, and more weight never makes a spare worth less (airline.stet, forecast.stet). | |
 | The next unit prevents the most weighted waiting for its price, of those that fit. The list only ends when nothing that fits would prevent a weighted minute a year. | All of it, of the plan that the page uses, and that a tie goes to the part that was entered first. Nothing is bought unless a fleet that has some weight uses it (plan.stet). | It doesn't say that the list is the best combination, which it may not be (see below). |
 | The money is divided among the fleets. | Their shares add up, to the cent, to the cost of the parts that they use (money.stet, plan.stet). | How much goes to each, and each one's waiting, are only tested. |
-| A part is "bought under all" just when every saved weighting buys it, and its safe order is the fewest that any buys. | All of it, part by part, against the plan for each weighting. The safe order is within the budget (comparison.stet). | |
+| A part is "bought under all" just when every saved weighting buys it, and its safe order is the fewest that any buys. | All of it, part by part, against the plan for each weighting. The safe order is within the budget, and a part's agreed and highest costs are those of the fewest and the most that any buys (comparison.stet). | |
 | A downloaded order is the list or the safe order. | Given the quantities, each part that's bought has one line, with its own quantity, price and cost (sheets.stet). | Writing those lines as CSV is only tested. |
-| An edit changes only what it names. | Saving a fleet, a part or a weighting leaves the others alone. Removing a fleet keeps its parts and the other fleets' weights (airline.stet). | Removing a part or a weighting, matching a weighting by its name, importing and undo are only tested. |
+| An edit changes only what it names. | Saving or removing a fleet, a part or a weighting leaves the others alone. Removing a fleet keeps its parts and the other fleets' weights (airline.stet). | Matching a weighting by its name, importing, undo, and a form's meeting a change from another tab are only tested. |
+| An airline is only refused for a reason. | The check passes unless there are over 24 fleets, 500 parts or 10,000 units in repair, a name is repeated, a fleet's has a semicolon, or the ids are mixed up. If it passes, no part or weight is waiting for a fleet that's yet to be added (airline.stet). | Adding up the units in repair, telling that ids are mixed up, and reading a file are only tested. |
+| The chart's card says whether a spare is on the list. | A unit is found on the list just when the list takes its part up from the same stock (plan.stet). | Which unit is pointed at is only tested. |
 
 The proofs are about calls that return, and don't rule out a panic. They cover the functions that the
 page calls, and not the page. So it's only tested that the page gives them what was entered, and that
@@ -84,7 +108,8 @@ lists, drawings and downloads.
   show that, and asks about any field that both changed. If the part or fleet was removed, saving
   adds it again. A change in another tab clears this one's undo history.
 - **It takes up to 24 fleets, 500 parts and 10,000 units in repair at once.** At that size a change
-  took up to about half a second.
+  took up to about half a second. The Compare tab makes a plan for each saved weighting, and those
+  have no limit. With 20 of them at that size, a change there took about 4 seconds in a test build.
 
 ## The code
 
