@@ -11,28 +11,6 @@ It's written in Stet, whose pages are experimental. It has only been tried in Ch
     stet test           # runs the tests, a few of which need Chromium
     stet release        # writes the site to site/dist
 
-## Questions for the owner
-
-The spec doesn't settle these. Each says what the page does today, and then the alternative.
-
-1. **Should the page also offer the best combination?** Buying the best value next, as the spec asks,
-   can do badly on the spec's own choice of a generator or valves. In the example under "What the
-   brief left open", it leaves $74,400 of $96,000 unspent and prevents 13 days, where the generator
-   would prevent 214. The page could show that better list beside its own.
-2. **When is a spare not worth its price?** Any that prevents a weighted minute a year is bought, at
-   any price. So a large budget goes on spares that prevent very little, and moving a lone fleet's
-   weight from 1 to 10 took one list from $1.8M to $2M. The buyer could set what a day is worth.
-3. **What should a new fleet weigh in weightings that were saved before it?** It gets 1, so beside
-   fleets at 10 it barely counts, and the safe order follows that. The page could ask.
-4. **Should waiting be limited by the number of aircraft?** It isn't. One aircraft with 5 of a part
-   in repair and no spares waits about 1,800 days a year. The forecast overstates a small fleet that's
-   badly short, since its grounded aircraft go on failing. A model that stopped them would be lower.
-5. **Is Undo enough protection?** "Clear everything", "Load the example" and "Open a backup" don't
-   ask first, and can't be undone after a reload or a change in another tab. A half-filled form goes
-   at Escape or a reload, and a browser that's killed can lose its last minute of saves. If what's
-   saved can't be read, the next change moves it to the storage key "airline.unread", which the page
-   doesn't offer. The page could ask first, keep drafts and keep a copy that can be restored.
-
 ## Using it
 
 It opens with a made-up airline.
@@ -78,19 +56,23 @@ each fleet's share and the curve are compared with a plain model, on generated a
 fleets, and the list with a search of every combination too. The page tests read back the figures,
 lists, drawings and downloads.
 
-## What the brief left open
+## Rules and limits
 
 - **When the best buy doesn't fit,** the list goes on with the best that does, and marks those as
   top-ups. Until then no list prevents more weighted waiting for the money that's been spent.
-- **For the whole budget, another combination can be far better.** Take one fleet of 15 aircraft at
-  3,000 hours and $96,000, with a generator ($96,000, rate 0.13, 55 days, none owned) and a valve
-  ($2,400, rate 0.95, 40 days, 9 owned). The first valve is the best buy, and then the generator no
-  longer fits. So the list is 9 valves, which take the waiting from 335 days to 322, where the
-  generator alone would take it to 121. In weighted waiting, the list falls short by less than the
-  first unit that didn't fit would prevent. The chart shows that unit as "Next in line".
+- **The list buys the best value next, and doesn't search for the best combination,** which can be
+  far better for the whole budget. Take one fleet of 15 aircraft at 3,000 hours and $96,000, with a
+  generator ($96,000, rate 0.13, 55 days, none owned) and a valve ($2,400, rate 0.95, 40 days, 9
+  owned). The first valve is the best buy, and then the generator no longer fits. So the list is 9
+  valves, which take the waiting from 335 days to 322, where the generator alone would take it to
+  121. In weighted waiting, the list falls short by less than the first unit that didn't fit would
+  prevent. The chart shows that unit as "Next in line".
 - **A spare that would prevent under a weighted minute a year isn't bought,** so a large budget may
   not all be spent. The two comparisons above leave such spares out, and are only tested. A tie goes
   to the part that was entered first.
+- **A spare that qualifies is bought at any price that fits.**
+- **Waiting isn't limited by the number of aircraft.** One aircraft with 5 of a part in repair and no
+  spares waits about 1,800 days a year. That overstates a small fleet that's badly short.
 - **Weights are whole numbers from 0 to 10.** They choose the parts, but the curve shows real days.
   A new fleet has a weight of 1, in the weightings that were saved earlier too.
 - **A shared part's waiting and cost are divided by flying hours.** A weight doesn't put a fleet
@@ -107,6 +89,8 @@ lists, drawings and downloads.
 - **An open form follows a change that's made elsewhere,** as in another tab. Its next Save stops to
   show that, and asks about any field that both changed. If the part or fleet was removed, saving
   adds it again. A change in another tab clears this one's undo history.
+- **A half-filled form and the undo history don't outlast a reload.** By the storage guide, a browser
+  that's killed can also lose its last minute of saves.
 - **It takes up to 24 fleets, 500 parts and 10,000 units in repair at once.** At that size a change
   took up to about half a second. The Compare tab makes a plan for each saved weighting, and those
   have no limit. With 20 of them at that size, a change there took about 4 seconds in a test build.

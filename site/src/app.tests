@@ -50,6 +50,7 @@ test "the help opens and closes" {
   tab.click(role(:button, "How it works"))
   expect tab.has_text(role(:dialog), "Parts fail at random.")
   expect tab.has_text(role(:dialog), "Another combination can be far better.")
+  expect tab.has_text(role(:dialog), "overstates a small fleet that's badly short.")
   tab.click("Close")
   expect tab.count(role(:dialog)) == 0
 }

@@ -80,6 +80,6 @@ view Method() {
     </li>
   </ol>
   <p class="muted">
-    "These are long-run averages, for one store and steady flying. An aircraft that waits for two parts is counted twice."
+    "These are long-run averages, for one store and steady flying. An aircraft that waits for two parts is counted twice. Waiting isn't limited by the number of aircraft, so the forecast overstates a small fleet that's badly short."
   </p>
 }
