@@ -1,6 +1,6 @@
 // Helpers for the page tests.
 import json
-import test_tabs { BrowserTab, css, open_blank_tab }
+import test_tabs { BrowserTab, css, open_blank_tab, wait }
 import ./airline { Airline }
 import ./samples
 
@@ -22,6 +22,12 @@ pub fn rows(tab: BrowserTab, id: Str) -> List<Text> {
 pub fn enter(tab: BrowserTab, field: Str, text: Str) {
   tab.type(field, text)
   tab.press_in(field, "enter")
+}
+
+pub fn choose_file(tab: BrowserTab, button: Str, text: Str) {
+  tab.add_file("chosen.txt", "text/plain", text.bytes)
+  tab.type(button, "chosen.txt")
+  wait(1s)
 }
 
 pub fn last_download(tab: BrowserTab) -> Text {

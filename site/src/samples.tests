@@ -49,6 +49,16 @@ pub fn propeller() -> Part {
   Part { id: 5, name: "Propeller", price: 3000, failure_rate: 1, repair_days: 73, fleets: [props] }
 }
 
+// One fleet, one part and no weightings.
+pub fn jets_and_seal() -> Airline {
+  seal = Part { id: 2, name: "Seal", price: 1200, failure_rate: 0.25, repair_days: 73 }
+  Airline {
+    fleets: small_airline().fleets[..1],
+    parts: [Part { ..seal, fleets: [jets] }],
+    last_id: 2,
+  }
+}
+
 pub const cargo = 6
 
 // Only valves, of which there are five in repair. The fleets fly 60%, 20% and 20% of their hours.

@@ -1,16 +1,10 @@
-import test_tabs { BrowserTab, css, open_tab, wait }
-import ./pages { enter, last_download, open_with, rows }
+import test_tabs { css, open_tab }
+import ./pages { choose_file, enter, last_download, open_with, rows }
 import ./samples { with_weightings }
 
 with test_tabs
 
 const header = "part,price,failures per 1000 hours,days to repair,owned,fleets\n"
-
-fn choose_file(tab: BrowserTab, button: Str, text: Str) {
-  tab.add_file("chosen.txt", "text/plain", text.bytes)
-  tab.type(button, "chosen.txt")
-  wait(1s)
-}
 
 test "the shopping list and the agreed order can be downloaded" {
   tab = open_with(with_weightings([[5, 1], [1, 1]]))

@@ -1,0 +1,1 @@
+// The question that comes before the whole airline is replaced.
