@@ -84,6 +84,10 @@ lists, drawings and downloads.
   (2)", and have a stock each until you merge them.
 - **In a download, a name such as 007 or 3-4 has a ' before it,** so that a spreadsheet doesn't turn it
   into a number or a date. An import takes that off again. A code such as MAR12 isn't marked.
+- **"Load the example", "Clear everything" and "Open a backup" ask first.** The question counts the
+  fleets, parts and weightings that would go, and can save a backup. Enter alone cancels, and going
+  on is one step of Undo. Nothing asks if the file is refused, if the airline is empty, or if its
+  fleets and parts are the example's, even with weightings of your own.
 - **An import is all or nothing.** A row updates the part that has its name, and its fleets have to
   exist already. They can only be left blank for a part that's new or has none.
 - **An open form follows a change that's made elsewhere,** as in another tab. Its next Save stops to

@@ -53,7 +53,7 @@ body { background: light-dark(#eef1f6, #0b111c) }
 }
 
 dialog { width: min(36rem, 100% - 2rem); max-width: none }
-dialog:modal > h2 { margin-bottom: 1rem; font-size: 1.2rem }
+dialog:modal > h2 { margin-bottom: 1rem; font-size: 1.2rem; overflow-wrap: anywhere }
 fieldset .row { --gap: 0.4rem 1.1rem }
 
 .field-pair {

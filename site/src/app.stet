@@ -10,6 +10,7 @@ import ./fleet_list { FleetList }
 import ./guidance { HelpButton, NothingToPlan, StartAfresh }
 import ./part_list { PartList }
 import ./plan_screen { PlanScreen }
+import ./replace_dialog { ReplaceDialog }
 import ./screens { Screen }
 import ./workbook
 
@@ -62,6 +63,7 @@ view Page() {
         }
       </tabs.Panel>
     </main>
+    <ReplaceDialog/>
     <toasts.ToastList/>
     <tooltips.Tooltips/>
   </div>

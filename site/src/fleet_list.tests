@@ -65,6 +65,7 @@ test "once a fleet is removed, the parts that only it used aren't bought" {
 test "a form that's open while Undo brings back another airline doesn't overwrite its fleet" {
   tab = open_fleets()
   tab.click("Load the example")
+  tab.click("Go on")
   tab.click("Edit Long-haul")
   tab.click(css(".toast button", text: "Undo"))
   tab.click("Save fleet")

@@ -1,7 +1,8 @@
 import json
-import test_tabs { BrowserTab, css, role }
+import test_tabs { BrowserTab, css, open_tab, role, wait }
 import ./airline { Airline }
-import ./pages { choose_file, open_with, rows }
+import ./example { example_airline }
+import ./pages { choose_file, last_download, open_with, rows }
 import ./samples { jets_and_seal }
 
 with test_tabs
@@ -43,7 +44,7 @@ fn enabled_buttons(tab: BrowserTab) -> List<Text> {
 }
 
 test "no button, with Enter after it, loses more than the one thing that it names" {
-  set_time_limit(120s)
+  set_time_limit(5m)
   mine = samples.with_weightings([[5, 1]])
   tab = open_with(mine)
   screen = each("Plan", "Compare", "Fleets and parts")
@@ -65,4 +66,116 @@ test "no button, with Enter after it, loses more than the one thing that it name
     expect (button, names_in(mine).filter(it => not kept.has(it) and button != "Remove {it}"))
       == (button, [])
   }
+}
+
+const commands = ["Load the example", "Clear everything", "Open a backup"]
+
+// The backup is of the small airline.
+fn start(tab: BrowserTab, command: Str) {
+  if command == "Open a backup" {
+    choose_file(tab, command, json.encode(samples.small_airline()))
+  } else {
+    tab.click(command)
+  }
+}
+
+fn is_asking(tab: BrowserTab) -> Bool { tab.count(css("dialog")) == 1 }
+
+test "each way to replace the airline says what would go, and offers a backup of it" {
+  tab = open_data()
+  start(tab, commands[each(0..3)])
+  expect tab.has_text(css("dialog"), "Your 1 fleet, 1 part and 0 weightings would go.")
+  tab.click(css("dialog button", text: "Save a backup"))
+  expect Airline.from_json(last_download(tab)) == jets_and_seal() and is_asking(tab)
+  tab.press("escape")
+  expect not is_asking(tab)
+  tab.reload()
+  tab.click("Fleets and parts")
+  expect names_shown(tab) == ["Jets", "Seal"]
+}
+
+test "Cancel, Escape and Enter change nothing" {
+  tab = open_data()
+  start(tab, commands[each(0..3)])
+  for way in ["Cancel", "escape", "enter"] {
+    if way == "Cancel" { tab.click(way) } else { tab.press(way) }
+    expect not is_asking(tab) and saved(tab) == jets_and_seal()
+    expect tab.is_disabled("Undo the last change")
+    start(tab, "Clear everything")
+  }
+}
+
+test "going on replaces the airline, and one Undo brings it back" {
+  at = each(0..3)
+  tab = open_data()
+  start(tab, commands[at])
+  tab.click("Go on")
+  expect saved(tab) == [example_airline(), Airline {}, samples.small_airline()][at]
+  expect tab.is_visible("There are no parts yet.") == (at == 1) and not is_asking(tab)
+  tab.click("Undo the last change")
+  expect names_shown(tab) == ["Jets", "Seal"] and saved(tab) == jets_and_seal()
+  expect tab.is_disabled("Undo the last change")
+}
+
+test "nothing asks about an empty airline, or the example at any budget" {
+  at = each(0..3)
+  tab = open_data(each(Airline {}, Airline { ..example_airline(), budget: 5 }))
+  start(tab, commands[at])
+  expect not is_asking(tab)
+  expect saved(tab) == [example_airline(), Airline {}, samples.small_airline()][at]
+}
+
+test "starting from scratch on the example doesn't ask" {
+  tab = open_data(example_airline())
+  tab.click("Start from scratch")
+  expect not is_asking(tab) and saved(tab) == Airline {}
+}
+
+test "a file that's refused doesn't ask" {
+  tab = open_data()
+  choose_file(tab, "Open a backup", "\{}")
+  expect tab.has_text(css(".toast"), "It isn't a backup from this page.")
+  expect not is_asking(tab) and saved(tab) == jets_and_seal()
+}
+
+test "it asks about an edited example, and about anything that's left of an airline" {
+  var edited = example_airline()
+  edited.parts[0].owned += 1
+  whole = samples.with_weightings([[5, 1]])
+  bare = Airline { last_id: whole.last_id }
+  (airline, counts) = each(
+    (edited, "4 fleets, 16 parts and 4 weightings"),
+    (Airline { ..bare, fleets: whole.fleets }, "2 fleets, 0 parts and 0 weightings"),
+    (Airline { ..bare, parts: whole.parts }, "0 fleets, 3 parts and 0 weightings"),
+    (Airline { ..bare, weightings: whole.weightings }, "0 fleets, 0 parts and 1 weighting"),
+  )
+
+  tab = open_data(airline)
+  tab.click("Clear everything")
+  expect tab.has_text(css("dialog"), "Your {counts} would go.")
+}
+
+test "the question follows a change in another tab" {
+  first = open_data(samples.small_airline())
+  second = open_tab("/")
+  first.click("Clear everything")
+  second.click("Fleets and parts")
+  second.click("Remove Valve")
+  wait(1s)
+  expect first.has_text(css("dialog"), "Your 2 fleets, 2 parts and 0 weightings would go.")
+}
+
+test "a tab that still shows the example asks about an airline that it hadn't heard of" {
+  tab = open_data(example_airline())
+  tab.store(:local, "airline", json.encode(jets_and_seal()), is_heard: false)
+  tab.click("Start from scratch")
+  expect tab.has_text(css("dialog"), "Your 1 fleet, 1 part") and saved(tab) == jets_and_seal()
+}
+
+test "it asks about an airline that the browser had no room to save" {
+  tab = open_data(example_airline())
+  tab.set_storage_full(true)
+  tab.click("Remove Generator")
+  tab.click("Clear everything")
+  expect tab.has_text(css("dialog"), "Your 4 fleets, 15 parts")
 }

@@ -37,7 +37,7 @@ pub action open_backup(file: File) {
 
   text = await read(file) else return
   restored = Airline.from_json(text) else return complain(file, "It isn't a backup from this page.")
-  workbook.replace_all(restored, "Opened “{Files.name(file)}”.")
+  workbook.open_backup(restored, Files.name(file))
 }
 
 fn read(file: File) -> Text? {

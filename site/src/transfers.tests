@@ -54,6 +54,7 @@ test "a backup brings everything back" {
   tab.click("Fleets and parts")
   tab.click("Save a backup")
   tab.click("Clear everything")
+  tab.click("Go on")
   choose_file(tab, "Open a backup", "not a backup")
   expect tab.is_visible("There are no parts yet.")
   choose_file(tab, "Open a backup", last_download(tab))

@@ -16,6 +16,9 @@ const example_airline = example.example_airline()
 
 type Slider = budget | weight(fleet_id: Int)
 
+// An airline to put in place of this one, with what to ask before that and what to say after it.
+pub data Replacement { airline: Airline, question: Text, report: Text }
+
 live store = storage.slot(
   "airline",
   example_airline,
@@ -25,6 +28,9 @@ live store = storage.slot(
 
 var history = undo.History<Airline>.new(max_steps: 100)
 var last_slide: (Slider, Moment)? = none
+
+// The replacement that the buyer is being asked about.
+pub var proposed: Replacement? = none
 
 pub live fleets = @store.value.fleets
 pub live parts = @store.value.parts
@@ -78,7 +84,9 @@ fn forget_history() {
   end_step()
 }
 
+// A tab that was asleep may have missed another's save, so this and `redo_step` look for one first.
 fn go_back() {
+  @store.read_again()
   var earlier = copy @store.value
   if @history.undo(edit earlier) { @store.set(earlier) }
 }
@@ -90,6 +98,7 @@ pub fn undo_step() {
 
 pub fn redo_step() {
   end_step()
+  @store.read_again()
   var later = copy @store.value
   if @history.redo(edit later) { @store.set(later) }
 }
@@ -149,10 +158,43 @@ pub fn import_parts(sheet: Str) {
 
 pub fn backup() -> Text { json.encode(@store.value) }
 
-pub fn replace_all(replacement: Airline, message: Str) {
-  if change(it => it = copy replacement) { offer_undo(message) } else { toasts.show(message) }
+pub fn open_backup(restored: Airline, name: Str) {
+  propose(Replacement { airline: restored, question: "Open “{name}”?", report: "Opened “{name}”." })
 }
 
-pub fn load_example() { replace_all(example_airline, "Loaded the example.") }
+pub fn load_example() {
+  propose(Replacement {
+    airline: example_airline,
+    question: "Load the example?",
+    report: "Loaded the example.",
+  })
+}
 
-pub fn clear() { replace_all(Airline {}, "Cleared everything.") }
+pub fn clear() {
+  propose(Replacement {
+    airline: Airline {},
+    question: "Clear everything?",
+    report: "Cleared everything.",
+  })
+}
+
+// Asks first, unless the buyer has no airline of her own to lose.
+fn propose(replacement: Replacement) {
+  // A tab that was asleep may not have heard that she has entered one in another.
+  @store.read_again()
+  if @is_empty or @is_example { replace_all(replacement) } else { @proposed = replacement }
+}
+
+pub fn accept_replacement() {
+  if @proposed.take() is some(replacement) { replace_all(replacement) }
+}
+
+pub fn cancel_replacement() { @proposed = none }
+
+fn replace_all(replacement: Replacement) {
+  if change(it => it = copy replacement.airline) {
+    offer_undo(replacement.report)
+  } else {
+    toasts.show(replacement.report)
+  }
+}

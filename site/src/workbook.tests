@@ -73,3 +73,14 @@ test "what was saved isn't loaded if it has a part twice" {
   tab = open_with(twice)
   expect tab.has_text(role(:alert), "couldn't be read") and tab.value("Budget") == "900,000"
 }
+
+test "neither Undo nor Redo replaces an airline that this tab hadn't heard of" {
+  tab = open_with()
+  enter(tab, "Budget", "2000")
+  enter(tab, "Budget", "3000")
+  tab.click(undo_button)
+  entered = json.encode(samples.jets_and_seal())
+  tab.store(:local, "airline", entered, is_heard: false)
+  tab.click(each(undo_button, "Redo"))
+  expect tab.stored(:local, "airline") == entered
+}
