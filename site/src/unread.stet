@@ -1,0 +1,1 @@
+// Saved data that the page couldn't read.
