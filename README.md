@@ -88,6 +88,9 @@ lists, drawings and downloads.
   fleets, parts and weightings that would go, and can save a backup. Enter alone cancels, and going
   on is one step of Undo. Nothing asks if the file is refused, if the airline is empty, or if its
   fleets and parts are the example's, even with weightings of your own.
+- **Saved data that can't be read is offered as a download,** exactly as it was saved, through
+  changes and reloads, until you discard it. That asks first, and can't be undone. If it happens
+  again, each text has its own offer.
 - **An import is all or nothing.** A row updates the part that has its name, and its fleets have to
   exist already. They can only be left blank for a part that's new or has none.
 - **An open form follows a change that's made elsewhere,** as in another tab. Its next Save stops to

@@ -14,8 +14,6 @@ h1, .top-bar :global([role="tablist"]), .tools > :global(button) {
   color: #fff;
 }
 
-.alert { margin-bottom: var(--gutter) }
-
 h1 {
   display: flex;
   align-items: center;

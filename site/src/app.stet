@@ -1,5 +1,6 @@
 // Spare Parts Budget Curve, which divides an airline's spares budget among its fleets.
 import icons { Icon }
+import widgets/dialog
 import widgets/shortcuts { Command }
 import widgets/tabs
 import widgets/toasts
@@ -12,7 +13,19 @@ import ./part_list { PartList }
 import ./plan_screen { PlanScreen }
 import ./replace_dialog { ReplaceDialog }
 import ./screens { Screen }
+import ./unread { UnreadOffers }
 import ./workbook
+
+// Data that couldn't be read is only discarded once the buyer has said yes. Nothing else writes
+// to the browser's storage, apart from the workbook's saves.
+claim before unread.discard(_) { dialog.confirm returned true }
+
+claim never uses Storage.set except [
+  unread.discard,
+  workbook.change,
+  workbook.go_back,
+  workbook.redo_step,
+]
 
 type Shortcut = undo | redo
 
@@ -48,11 +61,7 @@ view Page() {
       <div class="tools"><HistoryButtons/><HelpButton/></div>
     </header>
     <main>
-      if workbook.is_unreadable {
-        <p class="alert warning" role="alert">
-          "What this browser had saved couldn't be read, so this is the example."
-        </p>
-      }
+      <UnreadOffers/>
       <tabs.Panel id="screens">
         has_parts = not workbook.parts.is_empty() and not workbook.fleets.is_empty()
         match screens.current {
@@ -64,6 +73,7 @@ view Page() {
       </tabs.Panel>
     </main>
     <ReplaceDialog/>
+    <dialog.ConfirmDialog/>
     <toasts.ToastList/>
     <tooltips.Tooltips/>
   </div>

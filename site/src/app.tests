@@ -42,7 +42,7 @@ test "saved data that's damaged is reported, and isn't erased" {
   tab.reload()
   expect tab.has_text(role(:alert), "couldn't be read")
   enter(tab, "Budget", "5000")
-  expect tab.count(role(:alert)) == 0 and tab.stored(:local, "airline.unread") == "\{damaged"
+  expect tab.count(role(:alert)) == 1 and tab.stored(:local, "airline.unread") == "\{damaged"
 }
 
 test "the help opens and closes" {

@@ -1,5 +1,6 @@
-import test_tabs { BrowserTab, css, open_tab, role }
-import ./pages { enter, last_download }
+import random
+import test_tabs { BrowserTab, becomes_true, css, open_tab, role, wait }
+import ./pages { enter, last_download, open_with }
 
 with test_tabs
 
@@ -33,50 +34,109 @@ test "data that can't be read is offered through changes and reloads, until it's
 
 const damages = ["", "\u{feff}\{\"fleets\": [\r\n  \"Démarreur ✈\" \n", "\{}"]
 
-type Which = Int where 0 <= it < 3
-type Step = damage(Which) | discard(Which) | decline(Which) | change | clear | undo | reload
+type Step = damage | discard | decline | change | clear | undo | reload
 
 fn offer_button(at: Int, which: Str) -> Text {
   css(".unread:nth-child({at + 1}) button:{which}-of-type")
 }
 
 fn offered(tab: BrowserTab) -> List<Text> {
-  var texts = List<Text>()
+  var files = List<Text>()
   for at in 0..tab.count(css(".unread")) {
+    // A download waits its turn if ten others have just begun.
+    earlier = tab.downloads().size
     tab.click(offer_button(at, "first"))
-    texts.push(last_download(tab))
+    expect becomes_true(2s, () => tab.downloads().size > earlier)
+    files.push(last_download(tab))
   }
 
-  texts
+  files
 }
 
-test "whatever happens, each text that couldn't be read is offered until she discards it" (
-  steps: [Step; 8],
-) {
+test "whatever happens, each text that couldn't be read is offered until she discards it" {
   set_time_limit(5m)
   tab = open_damaged(damages[1])
   var kept = Set.of([Text(damages[1])])
-  for number, step in steps {
+  var dice = random.new(each(0..4))
+  for number in 0..70 {
+    (step, which) = (Step.all[dice.below(Step.all.size)], dice.below(damages.size))
     match step {
-      :damage(which) => {
+      :damage => {
+        // This is another program's write, which may take the only copy of an earlier text.
+        earlier = tab.stored(:local, "airline")
+        copies = tab.stored_keys(:local).count(key => tab.stored(:local, key) == earlier)
+        if earlier is some(text) and copies == 1 { _ = kept.swap_remove(text) }
         tab.store(:local, "airline", damages[which])
         kept.add(damages[which])
       }
-      :discard(which) | :decline(which) => {
+      :discard | :decline => {
         at = offered(tab).find(damages[which]) else continue
         tab.click(offer_button(at, "last"))
-        tab.click(if step is :discard(_) { "Discard for good" } else { "Cancel" })
-        if step is :discard(_) { _ = kept.swap_remove(damages[which]) }
+        tab.click(if step is :discard { "Discard for good" } else { "Cancel" })
+        if step is :discard { _ = kept.swap_remove(damages[which]) }
       }
-      :change => if tab.is_visible("Budget") { enter(tab, "Budget", "{number}") }
+      :change => {
+        tab.click("Plan")
+        if tab.is_visible("Load the example") { tab.click("Load the example") }
+        enter(tab, "Budget", "{number}")
+      }
       :clear => {
         tab.click("Fleets and parts")
         tab.click("Clear everything")
       }
-      :undo => tab.press("control+z")
+      :undo => if tab.is_enabled("Undo the last change") { tab.click("Undo the last change") }
       :reload => tab.reload()
     }
 
     expect offered(tab).sorted() == kept.keys().sorted()
+  }
+}
+
+test "Escape and Enter don't discard it" {
+  tab = open_damaged("\{damaged")
+  for key in ["escape", "enter"] {
+    tab.click("Discard it")
+    tab.press(key)
+    expect tab.count(css("dialog")) == 0 and offered(tab) == ["\{damaged"]
+  }
+}
+
+test "the warning only speaks of the example until there's been a change" {
+  tab = open_damaged("\{damaged")
+  expect tab.has_text(role(:alert), "(8 bytes) couldn't be read, so this is the example.")
+  enter(tab, "Budget", "5000")
+  expect tab.has_text(role(:alert), "couldn't be read. It's kept until you discard it.")
+}
+
+test "what an earlier version set aside is offered, and discarding it keeps the airline" {
+  tab = open_with()
+  tab.store(:local, "airline.unread", "\{damaged")
+  tab.reload()
+  expect offered(tab) == ["\{damaged"]
+  tab.click("Discard it")
+  tab.click("Discard for good")
+  tab.reload()
+  expect offered(tab) == [] and tab.value("Budget") == "10,000"
+}
+
+test "it's kept when there's no room to set it aside" {
+  tab = open_damaged("\{damaged")
+  tab.set_storage_full(true)
+  enter(tab, "Budget", "5000")
+  tab.reload()
+  expect offered(tab) == ["\{damaged"]
+}
+
+test "a discard takes only what was asked about, whatever another tab does meanwhile" {
+  first = open_damaged("\{damaged")
+  second = open_tab("/")
+  first.click("Discard it")
+  enter(second, "Budget", "5000")
+  second.store(:local, "airline.unread.2", "\{later")
+  wait(1s)
+  first.click("Discard for good")
+  wait(1s)
+  for tab in [first, second] {
+    expect offered(tab) == ["\{later"] and tab.value("Budget") == "5,000"
   }
 }

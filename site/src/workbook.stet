@@ -9,6 +9,8 @@ import ./example
 import ./money { Budget }
 import ./sheets
 
+pub const storage_key = "airline"
+
 // A slider's movements are undone together, until it has rested for this long.
 const slider_rest = 1s
 
@@ -20,7 +22,7 @@ type Slider = budget | weight(fleet_id: Int)
 pub data Replacement { airline: Airline, question: Text, report: Text }
 
 live store = storage.slot(
-  "airline",
+  storage_key,
   example_airline,
   from_text: Airline.from_json,
   on.outside_change: forget_history(),
