@@ -1,4 +1,5 @@
 import ./airline { Airline, Fleet, Part }
+import ./example { example_airline }
 import ./money { Budget }
 import ./samples { jets, props, small_airline, valve }
 import ./sketches { Sketch, are_near, plain_days, plain_saving, rounding_days }
@@ -141,4 +142,34 @@ test "each fleet's waiting and money are as a plain model has them" (sketch: Ske
     // Its share of each part is rounded to a dollar.
     expect F64(outcomes[position].spent).is_near(dollars, F64(drawn.parts.size))
   }
+}
+
+test "raising every weight alike buys no more" {
+  rich = Airline { ..example_airline(), budget: 10_000_000 }
+  for weights in [[1, 1, 1, 1], [10, 10, 10, 10], [6, 2, 1, 2]] {
+    plan = plan_for(rich, weights.map(it => Weight(it)))
+    expect (plan.purchases.size, plan.spent) == (183, 6_524_200)
+  }
+
+  plan = plan_for(rich, [0, 0, each(1, 10), 0])
+  expect (plan.purchases.size, plan.spent) == (83, 1_686_750)
+}
+
+// The two valves have the same flying, but a little more of the second's is for the heavier fleet.
+test "a lead of under a second decides the order, whatever the weights are multiplied by" {
+  var close = Airline { budget: 100_000 }
+  for hours in [3000, 3000, 2999, 3001] {
+    close.save_fleet(Fleet {
+      name: "Fleet {close.last_id}",
+      aircraft: 5,
+      hours: airline.YearlyHours(hours),
+    })
+  }
+
+  close.save_part(Part { ..valve(), id: airline.unsaved, fleets: [1, 2] })
+  close.save_part(Part { ..valve(), id: airline.unsaved, name: "Other valve", fleets: [3, 4] })
+  factor = each(1..=5)
+  order =
+    plan_for(close, [1, 2, 1, 2].map(it => Weight(it * factor))).purchases.map(it => Int(it.part))
+  expect order == List.filled_by(24, at => 1 - at % 2)
 }
