@@ -95,6 +95,24 @@ pub fn Plan.of(forecasts: [Forecast], weights: [Weight], budget: Funds) -> Plan 
   Plan { purchases, quantities, spent }
 }
 
+// Multiplying every weight by the same number, which is `over / under`, never changes the list or
+// its order.
+pub proof fn only_the_weights_proportions_matter(
+  forecasts: [Forecast],
+  weights: [Weight],
+  scaled: [Weight],
+  over: Int,
+  under: Int,
+  budget: Funds,
+) {
+  require over > 0, under > 0, scaled.size == weights.size
+  require every fleet, weight in weights { scaled[fleet] * under == weight * over }
+  claim if Plan.of(forecasts, weights, budget) returns one
+      and Plan.of(forecasts, scaled, budget) returns other {
+    one.purchases.map(it => it.part) == other.purchases.map(it => it.part)
+  }
+}
+
 // The positions of the parts that are on the list, in the order in which they first come.
 pub fn Plan.parts_bought(self) -> List<Size> {
   // The list that's shown has one row for each part that's bought, and no others.

@@ -173,3 +173,17 @@ test "a lead of under a second decides the order, whatever the weights are multi
     plan_for(close, [1, 2, 1, 2].map(it => Weight(it * factor))).purchases.map(it => Int(it.part))
   expect order == List.filled_by(24, at => 1 - at % 2)
 }
+
+type Third = Int where 0 <= it <= 3
+
+test "multiplying every weight by the same number changes neither the list nor its order" (
+  sketch: Sketch,
+  weights: [Third; 5],
+) {
+  drawn = sketch.drawn()
+  lists = [1, 2, 3].map(factor => {
+    plan_for(drawn, weights.map(it => Weight(it * factor))).purchases.map(it => it.part)
+  })
+
+  expect lists[1] == lists[0] and lists[2] == lists[0]
+}
