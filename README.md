@@ -38,7 +38,8 @@ an aircraft that waits for two parts counts twice.
 | A shared part is stocked once. | Each part has one forecast and one quantity. Its shortage comes from one average in repair, which is that of all its fleets' flying together, to within rounding (airline.stet, forecast.stet, plan.stet). | That no two parts have the same name is **checked** at every change and load. The check is proved to refuse a repeat. Which spellings count as the same name, and that the page runs the check, are only tested. |
 | Adding a spare never increases its predicted shortage. | All of it, whatever the chances of failure are, in seconds and in days. So is how much waiting each spare prevents, given those chances (shortage.stet, forecast.stet). | The Poisson chances are only tested, apart from their adding up to a year. So are the curve's running totals. |
 | Weights say how much each fleet's waiting counts. | What a spare saves is the waiting that it prevents, divided by flying hours and multiplied by each fleet's own weight. A fleet's weight doesn't count toward a part that it doesn't use, and more weight never makes a spare worth less (airline.stet, forecast.stet). | |
-| The next unit prevents the most weighted waiting for its price, of those that fit. The list only ends when nothing that fits would prevent a weighted minute a year. | All of it, of the plan that the page uses, and that a tie goes to the part that was entered first. Nothing is bought unless a fleet that has some weight uses it (plan.stet). | It doesn't say that the list is the best combination, which it may not be (see below). |
+| Multiplying every weight by the same number never changes the list or its order. | All of it, for any airline, budget and number, whole or not (proportions.stet). | |
+| A spare qualifies if it prevents a real minute a year, among the fleets that have any weight. The next unit prevents the most weighted waiting for its price, of those that qualify and fit. The list only ends when there are none. | All of it, of the plan that the page uses, and that a tie goes to the part that was entered first. Nothing is bought unless a fleet that has some weight uses it (plan.stet). | It doesn't say that the list is the best combination, which it may not be (see below). |
 | The money is divided among the fleets. | Their shares add up, to the cent, to the cost of the parts that they use (money.stet, plan.stet). | How much goes to each, and each one's waiting, are only tested. |
 | A part is "bought under all" just when every saved weighting buys it, and its safe order is the fewest that any buys. | All of it, part by part, against the plan for each weighting. The safe order is within the budget, and a part's agreed and highest costs are those of the fewest and the most that any buys (comparison.stet). | |
 | A downloaded order is the list or the safe order. | Given the quantities, each part that's bought has one line, with its own quantity, price and cost (sheets.stet). | Writing those lines as CSV is only tested. |
@@ -67,9 +68,10 @@ lists, drawings and downloads.
   valves, which take the waiting from 335 days to 322, where the generator alone would take it to
   121. In weighted waiting, the list falls short by less than the first unit that didn't fit would
   prevent. The chart shows that unit as "Next in line".
-- **A spare that would prevent under a weighted minute a year isn't bought,** so a large budget may
-  not all be spent. The two comparisons above leave such spares out, and are only tested. A tie goes
-  to the part that was entered first.
+- **A spare that would prevent under a real minute a year isn't bought,** so a large budget may not
+  all be spent. Toward that minute, a fleet's waiting counts once if its weight is 1 or more, and not
+  at all at 0. The two comparisons above leave such spares out, and are only tested. A tie goes to
+  the part that was entered first.
 - **A spare that qualifies is bought at any price that fits.**
 - **Waiting isn't limited by the number of aircraft.** One aircraft with 5 of a part in repair and no
   spares waits about 1,800 days a year. That overstates a small fleet that's badly short.
@@ -110,7 +112,7 @@ It's all in site/src, with each file's tests and styles beside it.
 |-|-|
 | airline, money, names | What the buyer enters, and its limits |
 | poisson, shortage, forecast | From failures to waiting |
-| shopping, plan | The shopping list, and each fleet's share |
+| shopping, plan, proportions | The shopping list, each fleet's share, and a proof about weights |
 | agreement, comparison | What the saved weightings agree on |
 | curve, drawing, sheets | The curve, its paths, and CSV |
 | workbook, planning | The saved state with its undo, and what follows from it |

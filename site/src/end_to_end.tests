@@ -85,3 +85,37 @@ test "the safe order that's downloaded is the fewest that any weighting's list h
   expect tab.texts(css(".trial .days")) == days.map(it => "waits {it} days")
   expect tab.texts(css(".trial .weight")) == weights.flat_map(row => row.map(it => "×{it}"))
 }
+
+fn spending(tab: BrowserTab) -> Text {
+  Text(tab.texts(css(".headline h2"))[0].cut_text(" and cuts").0)
+}
+
+test "the same priorities give the same list, curve and comparison" {
+  set_time_limit(120s)
+  tab = open_tab("/")
+  enter(tab, "Budget", "10m")
+  expect spending(tab) == "$6,524,200 buys 183 spares"
+  list = download(tab, "Download the list")
+  for fleet in sample.fleets { tab.type("Weight of {fleet.name}", "10") }
+  expect download(tab, "Download the list") == list and tab.is_visible("The end of the curve")
+  tab.click("Long-haul first")
+  expect spending(tab) == "$6,524,200 buys 183 spares"
+
+  for fleet in sample.fleets { tab.type("Weight of {fleet.name}", "0") }
+  for weight in ["10", "1"] {
+    tab.type("Weight of Regional", weight)
+    expect spending(tab) == "$1,686,750 buys 83 spares" and tab.is_visible("The end of the curve")
+  }
+
+  tab.click("Compare")
+  expect download(tab, "Download the safe order") == list
+}
+
+test "the example's own budget buys what it always has" {
+  tab = open_tab("/")
+  expect spending(tab) == "$898,900 buys 50 spares"
+  tab.click("Long-haul first")
+  expect spending(tab) == "$899,050 buys 44 spares"
+  tab.click("Compare")
+  expect tab.has_text(css(".headline"), "You can order 37 spares for $498,550 whichever")
+}

@@ -1,7 +1,7 @@
 // Each part's shortages, and how they fall on the fleets that use it.
 import ./airline { Fleet, Part, Weight }
 import ./poisson
-import ./shopping { Candidate, Saving }
+import ./shopping { Candidate, Flying, Saving }
 import ./shortage { Shortage }
 
 // All the fleets that use a part draw on one stock, so it has one forecast. `hours` has an item for
@@ -72,20 +72,38 @@ pub spec fn is_wanted(hours: [Int], weights: [Weight]) -> Bool {
   any fleet, flown in hours { flown != 0 and (weights.get(fleet) else 0) > 0 }
 }
 
-spec fn weighted_sum(hours: [Int], weights: [Weight]) -> Int {
+// The hours of the fleets that have any weight, each counted once.
+pub spec fn counted_sum(hours: [Int], weights: [Weight]) -> Int {
   claim result == 0 or is_wanted(hours, weights)
 
+  range_list(0, hours.size)
+    .sum(fleet => if (weights.get(fleet) else 0) > 0 { hours[fleet] } else { 0 })
+}
+
+pub spec fn weighted_sum(hours: [Int], weights: [Weight]) -> Int {
   range_list(0, hours.size).sum(fleet => hours[fleet] * (weights.get(fleet) else 0))
 }
 
-// The waiting that one more spare prevents is divided among the fleets by their flying, and each
-// fleet's share is multiplied by its weight. The total is rounded down to a second.
-pub spec fn weighted_saving(forecast: Forecast, weights: [Weight], stock: Size) -> Int {
-  claim result == 0 or is_wanted(forecast.hours, weights)
+// What a part's waiting is divided by. One that no fleet uses has no waiting to divide.
+pub spec fn all_hours(forecast: Forecast) -> Int { max(forecast.hours.sum(), 1) }
 
-  if forecast.hours.sum() == 0 { return 0 }
-  forecast.shortage.prevented_by_next(stock) * weighted_sum(forecast.hours, weights)
-    / forecast.hours.sum()
+spec fn seconds_prevented(forecast: Forecast, stock: Int) -> Int {
+  if Size.of(stock) is some(held) { forecast.shortage.prevented_by_next(held) } else { 0 }
+}
+
+// Whether one more spare prevents a real minute a year, among the fleets that have any weight.
+pub spec fn prevents_a_minute(forecast: Forecast, weights: [Weight], stock: Int) -> Bool {
+  claim not result or is_wanted(forecast.hours, weights)
+
+  seconds_prevented(forecast, stock) * counted_sum(forecast.hours, weights)
+    >= 60 * all_hours(forecast)
+}
+
+// The waiting that one more spare prevents is divided among the fleets by their flying, and each
+// fleet's share is multiplied by its weight. So that nothing is rounded, this is the total in
+// seconds times `all_hours`.
+pub spec fn weighted_saving(forecast: Forecast, weights: [Weight], stock: Int) -> Int {
+  seconds_prevented(forecast, stock) * weighted_sum(forecast.hours, weights)
 }
 
 // If the fleets that use a part have weights from `low` to `high`, its waiting counts for that
@@ -100,7 +118,7 @@ pub proof fn only_its_own_fleets_weigh(
   require weights.size == forecast.hours.size, forecast.hours.sum() > 0
   require every fleet, hours in forecast.hours { hours == 0 or low <= weights[fleet] <= high }
 
-  spec prevented = forecast.shortage.prevented_by_next(stock)
+  spec prevented = forecast.shortage.prevented_by_next(stock) * all_hours(forecast)
   claim low * prevented <= weighted_saving(forecast, weights, stock) <= high * prevented
 
   bound_weighted_sum(forecast.hours, weights, low, high)
@@ -129,21 +147,30 @@ pub proof fn more_weight_never_lowers_a_saving(
 // `weights` is in the same order as `hours`.
 pub fn Forecast.candidate(self, weights: [Weight]) -> Candidate {
   claim result.price == @part.price and result.owned == @part.owned
+  claim result.flying.all == all_hours(self)
   claim every stock: Size {
-    (result.savings.get(stock) else 0) == weighted_saving(self, weights, stock)
+    saving = result.savings.get(stock) else 0
+    saving * result.flying.weighted == weighted_saving(self, weights, stock)
+      and (saving * result.flying.counted >= 60 * result.flying.all)
+        == prevents_a_minute(self, weights, stock)
   }
 
-  all_hours = max(@hours.sum(), 1)
-  var weighted_hours = 0
+  var counted = 0, weighted = 0
   for fleet, hours in @hours {
-    invariant weighted_hours == weighted_sum(@hours[..fleet], weights)
+    invariant counted == counted_sum(@hours[..fleet], weights)
+    invariant weighted == weighted_sum(@hours[..fleet], weights)
 
-    weighted_hours += hours * weights[fleet]
+    if weights[fleet] > 0 { counted += hours }
+    weighted += hours * weights[fleet]
   }
 
-  savings = List.filled_by(@shortage.ample_stock(), stock => {
-    Saving(@shortage.prevented_by_next(stock) * weighted_hours / all_hours)
-  })
-
-  Candidate { price: @part.price, owned: @part.owned, savings }
+  Candidate {
+    price: @part.price,
+    owned: @part.owned,
+    savings: List.filled_by(
+      @shortage.ample_stock(),
+      stock => Saving(@shortage.prevented_by_next(stock)),
+    ),
+    flying: Flying { all: max(@hours.sum(), 1), counted, weighted },
+  }
 }

@@ -68,11 +68,11 @@ view Method() {
     </li>
     <li>
       <strong>"The list grows one unit at a time. "</strong>
-      "Starting from what you own, it adds the spare that prevents the most weighted waiting for each dollar. If that doesn't fit the budget, it takes the best that does. It stops when nothing that fits would prevent a minute a year."
+      "Starting from what you own, it adds the spare that prevents the most weighted waiting for each dollar. If that doesn't fit the budget, it takes the best that does. It stops when nothing that fits would prevent a real minute a year, among the fleets that have any weight."
     </li>
     <li>
       <strong>"Weights choose the parts. "</strong>
-      "The curve always shows real days, so favoring one fleet usually makes the total fall more slowly."
+      "Only their proportions matter. The curve always shows real days, so favoring one fleet usually makes the total fall more slowly."
     </li>
     <li>
       <strong>"Another combination can be far better. "</strong>

@@ -12,27 +12,38 @@ pub spec fn bill(quantities: [Size], forecasts: [Forecast]) -> Int {
 }
 
 // What the buyer has to choose from, when part of her list has been drawn up.
-spec data Choice { list: [Purchase], forecasts: [Forecast], weights: [Weight], budget: Funds }
+pub spec data Choice { list: [Purchase], forecasts: [Forecast], weights: [Weight], budget: Funds }
 
-spec fn Choice.price(self, part: Int) -> Int { @forecasts[part].part.price.units }
+pub spec fn Choice.price(self, part: Int) -> Int { @forecasts[part].part.price.units }
 
 // This counts what's owned as well as what's on the list.
-spec fn Choice.saving(self, part: Int) -> Int {
-  stock = @forecasts[part].part.owned + @list.count(purchase => purchase.part == part)
-  forecast.weighted_saving(@forecasts[part], @weights, stock)
+pub spec fn Choice.stock(self, part: Int) -> Int {
+  @forecasts[part].part.owned + @list.count(purchase => purchase.part == part)
 }
 
-// Whether one more unit would prevent a weighted minute a year, and fits the budget.
-spec fn Choice.allows(self, part: Int) -> Bool {
-  @saving(part) >= 60
+// The weighted waiting that one more unit prevents is `saving / hours`.
+pub spec fn Choice.saving(self, part: Int) -> Int {
+  forecast.weighted_saving(@forecasts[part], @weights, @stock(part))
+}
+
+pub spec fn Choice.hours(self, part: Int) -> Int { forecast.all_hours(@forecasts[part]) }
+
+// Whether one more unit would prevent a real minute a year among the fleets that have any weight,
+// and fits the budget.
+pub spec fn Choice.allows(self, part: Int) -> Bool {
+  forecast.prevents_a_minute(@forecasts[part], @weights, @stock(part))
     and @list.sum(purchase => purchase.price.units) + @price(part) <= @budget.units
 }
 
+// This is above 0 if the part prevents more weighted waiting for its price than the rival does.
+pub spec fn Choice.lead(self, part: Int, rival: Int) -> Int {
+  @saving(part) * (@price(rival) * @hours(rival)) - @saving(rival) * (@price(part) * @hours(part))
+}
+
 // Whether no part prevents more for its price, nor as much if it was entered earlier.
-spec fn Choice.is_best(self, part: Int) -> Bool {
+pub spec fn Choice.is_best(self, part: Int) -> Bool {
   every rival in 0..@forecasts.size {
-    lead = @saving(part) * @price(rival) - @saving(rival) * @price(part)
-    not @allows(rival) or lead > 0 or lead == 0 and part <= rival
+    not @allows(rival) or @lead(part, rival) > 0 or @lead(part, rival) == 0 and part <= rival
   }
 }
 
@@ -61,7 +72,7 @@ pub fn Plan.of(forecasts: [Forecast], weights: [Weight], budget: Funds) -> Plan 
     choice.allows(purchase.part)
       and choice.is_best(purchase.part)
       and purchase.price.units == choice.price(purchase.part)
-      and purchase.saving == choice.saving(purchase.part)
+      and purchase.saving == choice.saving(purchase.part) / choice.hours(purchase.part)
       and purchase.spent.units == result.purchases[..step + 1].sum(it => it.price.units)
   }
 
@@ -93,24 +104,6 @@ pub fn Plan.of(forecasts: [Forecast], weights: [Weight], budget: Funds) -> Plan 
   }
 
   Plan { purchases, quantities, spent }
-}
-
-// Multiplying every weight by the same number, which is `over / under`, never changes the list or
-// its order.
-pub proof fn only_the_weights_proportions_matter(
-  forecasts: [Forecast],
-  weights: [Weight],
-  scaled: [Weight],
-  over: Int,
-  under: Int,
-  budget: Funds,
-) {
-  require over > 0, under > 0, scaled.size == weights.size
-  require every fleet, weight in weights { scaled[fleet] * under == weight * over }
-  claim if Plan.of(forecasts, weights, budget) returns one
-      and Plan.of(forecasts, scaled, budget) returns other {
-    one.purchases.map(it => it.part) == other.purchases.map(it => it.part)
-  }
 }
 
 // The positions of the parts that are on the list, in the order in which they first come.

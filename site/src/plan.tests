@@ -2,7 +2,7 @@ import ./airline { Airline, Fleet, Part }
 import ./example { example_airline }
 import ./money { Budget }
 import ./samples { jets, props, small_airline, valve }
-import ./sketches { Sketch, are_near, plain_days, plain_saving, rounding_days }
+import ./sketches { Sketch, are_near, plain_counted, plain_days, plain_saving, rounding_days }
 
 // The expected figures were worked out separately, straight from the Poisson formula.
 
@@ -102,11 +102,15 @@ test "each unit is the best buy by a plain model, and none that would help is le
   drawn = sketch.drawn()
   Airline { parts, fleets, weights, .. } = drawn
   var stocks = parts.map(part => Int(part.owned)), left: Usd = drawn.budget
+  (a_minute, slack) = (1.0 / 1440.0, 5.0 / 86_400.0)  // The page rounds to seconds.
   for purchase in plan_for(drawn, weights.in_order(fleets)).purchases {
+    expect plain_counted(parts[purchase.part], fleets, weights, stocks[purchase.part])
+      > a_minute - slack
     saving = plain_saving(parts[purchase.part], fleets, weights, stocks[purchase.part])
     expect forecast.in_days(purchase.saving).is_near(saving, rounding_days)
     for rival, part in parts {
       if part.price > left { continue }
+      if plain_counted(part, fleets, weights, stocks[rival]) < a_minute + slack { continue }
       rival_saving = plain_saving(part, fleets, weights, stocks[rival]) - rounding_days
       expect rival_saving / F64(part.price) <= (saving + rounding_days) / F64(purchase.price)
     }
@@ -115,10 +119,8 @@ test "each unit is the best buy by a plain model, and none that would help is le
     left -= purchase.price
   }
 
-  a_minute = 1.0 / 1440.0
   for at, part in parts {
-    expect part.price > left
-      or plain_saving(part, fleets, weights, stocks[at]) < a_minute + rounding_days
+    expect part.price > left or plain_counted(part, fleets, weights, stocks[at]) < a_minute + slack
   }
 }
 

@@ -55,5 +55,5 @@ fn why_nothing() -> Text {
     return "Give at least one fleet a weight above 0."
   }
 
-  "No spare would prevent even a minute of waiting a year for a fleet that has any weight."
+  "No spare would prevent even a minute of waiting a year, among the fleets that have any weight."
 }

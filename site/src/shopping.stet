@@ -1,32 +1,57 @@
 // Builds the shopping list, one unit at a time.
 import ./money { Funds, Price, Usd }
 
-// Seconds of waiting a year, each multiplied by the weight of the fleet that waits.
+// Seconds of waiting a year.
 pub type Saving = Int where 0 <= it <= 900_000_000
 
 // There's always some chance that one more spare would be used, so the list has to stop somewhere.
-// It leaves out any that would prevent less than a minute of waiting a year.
+// It leaves out any that would prevent less than a minute of waiting a year, among the fleets that
+// have any weight.
 pub const least_saving = 60
 
-// A part that could be bought. `savings[n]` is what one more spare prevents when n are in stock.
-pub data Candidate { price: Price, owned: Size, savings: List<Saving> }
+// The yearly hours of the fleets that use a part, by which its waiting is divided. `counted` has
+// only those of fleets that have any weight, and `weighted` has each fleet's times its weight.
+pub data Flying { all: Int, counted: Int, weighted: Int } where all > 0 and weighted >= 0
+
+// A part that could be bought. `savings[n]` is what one more spare prevents when n are in stock,
+// for all the fleets that use it.
+pub data Candidate { price: Price, owned: Size, savings: List<Saving>, flying: Flying }
 
 // One unit on the list. `part` is its candidate's position, and `held` is how many were in stock
-// just before it was bought. `spent` is the cost of the list up to and including it.
+// just before it was bought. `saving` is weighted, and rounded down. `spent` is the cost of the
+// list up to and including it.
 pub data Purchase { part: Size, held: Size, price: Price, saving: Saving, spent: Usd }
 
-// What the next unit of a part would cost and prevent.
-data Offer { held: Size, price: Price, saving: Saving }
+const million = 1_000_000
+
+// The next unit of a part. The weighted waiting that it prevents for each cent is `gain / outlay`,
+// and `rough` is that in whole millionths.
+type Offer { held: Size, price: Price, qualifies: Bool, gain: Int, outlay: Int, rough: Int }
+  claim @outlay > 0 and @rough * @outlay <= @gain * million < (@rough + 1) * @outlay
 
 fn Candidate.offer(self, held: Size) -> Offer {
-  Offer { held, price: @price, saving: @savings.get(held) else 0 }
+  saving: Int = @savings.get(held) else 0
+  (gain, outlay) = (saving * @flying.weighted, @price.units * @flying.all)
+  Offer {
+    held,
+    price: @price,
+    qualifies: saving * @flying.counted >= least_saving * @flying.all,
+    gain,
+    outlay,
+    rough: Int(i128(gain) * million / outlay),
+  }
 }
 
-fn Offer.is_open(self, money_left: Usd) -> Bool { @price <= money_left and @saving >= least_saving }
+fn Offer.is_open(self, money_left: Usd) -> Bool { @price <= money_left and @qualifies }
 
-// Compares saving / price without dividing, so that nothing is rounded.
+// This is exact, since any rounding would let the size of the weights settle a close call.
 fn Offer.beats(self, other: Offer) -> Bool {
-  @saving * other.price.units > other.saving * @price.units
+  claim result == (@gain * other.outlay > other.gain * @outlay)
+
+  // Products this large are slow in a browser, and are seldom needed.
+  if @rough != other.rough { return @rough > other.rough }
+  if @outlay == other.outlay { return @gain > other.gain }
+  i128(@gain) * other.outlay > i128(other.gain) * @outlay
 }
 
 // Of offers that are equally good, the first is taken.
@@ -60,10 +85,20 @@ spec fn next_saving(list: [Purchase], parts: [Candidate], part: Int) -> Int {
   parts[part].savings.get(stock_after(list, parts, part)) else 0
 }
 
+spec fn next_qualifies(list: [Purchase], parts: [Candidate], part: Int) -> Bool {
+  next_saving(list, parts, part) * parts[part].flying.counted
+    >= least_saving * parts[part].flying.all
+}
+
+spec fn next_gain(list: [Purchase], parts: [Candidate], part: Int) -> Int {
+  next_saving(list, parts, part) * parts[part].flying.weighted
+}
+
+spec fn outlay_for(part: Candidate) -> Int { part.price.units * part.flying.all }
+
 // Whether one more unit of a part would help, and could be afforded.
 spec fn could_add(list: [Purchase], parts: [Candidate], part: Int, budget: Funds) -> Bool {
-  next_saving(list, parts, part) >= least_saving
-    and cost_of(list) + parts[part].price.units <= budget.units
+  next_qualifies(list, parts, part) and cost_of(list) + parts[part].price.units <= budget.units
 }
 
 // Whether `next` is the right unit to add to the list, and says the right things about itself.
@@ -72,12 +107,12 @@ spec fn is_best_next(next: Purchase, list: [Purchase], parts: [Candidate], budge
     and could_add(list, parts, next.part, budget)
     and next.held == stock_after(list, parts, next.part)
     and next.price == parts[next.part].price
-    and next.saving == next_saving(list, parts, next.part)
+    and next.saving == next_gain(list, parts, next.part) / parts[next.part].flying.all
     and next.spent.units == cost_of(list) + next.price.units
     and every rival in 0..parts.size {
       if could_add(list, parts, rival, budget) {
-        lead = next.saving * parts[rival].price.units
-          - next_saving(list, parts, rival) * next.price.units
+        lead = next_gain(list, parts, next.part) * outlay_for(parts[rival])
+          - next_gain(list, parts, rival) * outlay_for(parts[next.part])
         lead > 0 or lead == 0 and next.part <= rival
       }
     }
@@ -101,13 +136,16 @@ pub fn shop(parts: [Candidate], budget: Funds) -> List<Purchase> {
     invariant every at, offer in offers {
       offer.held == stock_after(list, parts, at)
         and offer.price == parts[at].price
-        and offer.saving == next_saving(list, parts, at)
+        and offer.qualifies == next_qualifies(list, parts, at)
+        and offer.gain == next_gain(list, parts, at)
+        and offer.outlay == outlay_for(parts[at])
     }
 
     // The prover can do without this, but it says why the finished list is right.
     invariant every step in 0..list.size { is_best_next(list[step], list[..step], parts, budget) }
 
-    Offer { held, price, saving } = offers[part]
+    Offer { held, price, gain, .. } = offers[part]
+    saving = Saving(gain / parts[part].flying.all)
     spent += price
     list.push(Purchase { part, held, price, saving, spent })
     offers[part] = parts[part].offer(held + 1)

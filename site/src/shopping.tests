@@ -1,7 +1,7 @@
 import ./money { Budget }
 
 fn part(price: Price, savings: List<Saving>, owned: Size = 0) -> Candidate {
-  Candidate { price, owned, savings }
+  Candidate { price, owned, savings, flying: Flying { all: 1, counted: 1, weighted: 1 } }
 }
 
 fn parts_bought(parts: [Candidate], budget: Budget) -> List<Int> {
@@ -37,6 +37,12 @@ test "a tie goes to the part that's listed first" {
 
 test "money isn't spent on a spare that prevents under a minute a year" {
   expect parts_bought([part(1, [60, 59])], 1000) == [0]
+}
+
+test "toward the minute, a fleet counts once if it has any weight, and otherwise not at all" {
+  // A quarter of the flying is by a fleet that has some weight.
+  flying = Flying { all: 4, counted: 1, weighted: each(1, 10) }
+  expect parts_bought([Candidate { ..part(1, [240, 239]), flying }], 1000) == [0]
 }
 
 test "nothing is bought with no money or no parts" {

@@ -84,6 +84,17 @@ pub fn plain_saving(part: Part, fleets: [Fleet], weights: Weights, stock: Int) -
   saving
 }
 
+// The real days that one more spare prevents, among the fleets that have any weight.
+pub fn plain_counted(part: Part, fleets: [Fleet], weights: Weights, stock: Int) -> F64 {
+  (before, after) = (plain_waiting(part, fleets, stock), plain_waiting(part, fleets, stock + 1))
+  var days = 0.0
+  for at, fleet in fleets {
+    if weights.by_fleet.get(fleet.id) != some(0) { days += before[at] - after[at] }
+  }
+
+  days
+}
+
 // The days a year that each fleet waits for all the parts, with these bought.
 pub fn plain_days(drawn: Airline, quantities: [Size]) -> List<F64> {
   var days = drawn.fleets.map(_ => 0.0)
