@@ -129,6 +129,7 @@ proof fn scale_lead(
   spec scaled_lead = scaled * rival_outlay - rival_scaled * outlay
   claim (lead > 0) == (scaled_lead > 0) and (lead == 0) == (scaled_lead == 0)
 
+  // The lead is scaled as the weights are, so it keeps its sign.
   prove scaled_lead * under == lead * over
 }
 
@@ -158,7 +159,6 @@ proof fn scale_sums(hours: [Int], weights: [Weight], scaled: [Weight], over: Int
     last = hours.size - 1
     scale_sums(hours[..last], weights, scaled, over, under)
     (weight, scaled_weight) = (weights.get(last) else 0, scaled.get(last) else 0)
-    prove scaled_weight * under == weight * over
     prove hours[last] * scaled_weight * under == hours[last] * weight * over
     prove weighted_sum(hours, weights)
       == weighted_sum(hours[..last], weights) + hours[last] * weight
