@@ -1,6 +1,6 @@
 import test_tabs { css, open_tab }
 import ./pages { choose_file, enter, last_download, open_with, rows }
-import ./samples { with_weightings }
+import ./samples { jets_and_seal, with_weightings }
 
 with test_tabs
 
@@ -84,4 +84,33 @@ test "a blank cell in an import doesn't take a part off the list" {
   choose_file(tab, "Import parts from CSV", "{header}Valve,650,0.5,73,2,")
   expect rows(tab, "parts")[1].starts_with("Valve | Jets Props | $500 |")
   expect tab.has_text(css(".toast"), "“Valve” has no fleets")
+}
+
+test "an import takes prices and rates as a spreadsheet writes them" {
+  tab = open_with(jets_and_seal())
+  tab.click("Fleets and parts")
+  sheet = [`Pump,"$1,200.50",0.166667,73,0,Jets`, `Fan,"12,000",0.00005,73,0,Jets`].join("\n")
+  choose_file(tab, "Import parts from CSV", header + sheet)
+  expect tab.is_visible("Added 2 parts and updated 0.")
+  expect rows(tab, "parts")[1].starts_with("Pump | Jets | $1,200.50 | 0.1667 |")
+  expect rows(tab, "parts")[2].starts_with("Fan | Jets | $12,000 | 0.0001 |")
+}
+
+test "a number that's unclear imports nothing, and is explained in a buyer's words" {
+  tab = open_with(jets_and_seal())
+  tab.click("Fleets and parts")
+  (row, column) = each(
+    (`Pump,"12,50",0.25,73,0,Jets`, "price"),
+    (`Pump,"0,500",0.25,73,0,Jets`, "price"),
+    ("Pump,5k,0.25,73,0,Jets", "price"),
+    ("Pump,1200,0.00004,73,0,Jets", "failures per 1000 hours"),
+    ("Pump;1,200;0.25;73;0;Jets", "price"),
+    ("Pump;1.200;0.25;73;0;Jets", "price"),
+  )
+
+  heading = header.replace(",", if row.has(';') { ";" } else { "," })
+  choose_file(tab, "Import parts from CSV", heading + row)
+  expect rows(tab, "parts").size == 1
+  expect tab.has_text(css(".toast"), "Line 2, column “{column}”: ")
+  expect tab.has_text(css(".toast"), "Enter ") and not tab.has_text(css(".toast"), "RecordOptions")
 }
