@@ -1,4 +1,5 @@
 import ./samples { jets, props, small_airline, valve }
+import ./show
 import ./sketches { Sketch }
 
 const header = "part,price,failures per 1000 hours,days to repair,owned,fleets\n"
@@ -105,4 +106,95 @@ test "no blank cell erases what was entered" (sketch: Sketch) {
 
 test "a new part can be imported before its fleets are known" {
   expect read_parts("{header}Seal,1,1,1,0,", small_airline()).map(part => part.fleets) == [[]]
+}
+
+const columns = ["part", "price", "failures per 1000 hours", "days to repair", "owned", "fleets"]
+
+// A sheet that updates the generator on line 2 and the valve on line 4, with one of the valve's
+// cells replaced.
+fn sheet_with(column: Int, cell: Str, separator: csv.Separator) -> Text {
+  var cells: List<Text> = ["Valve", "500", "0.5", "73", "2", "Jets"]
+  cells[column] = cell
+  var sheet = csv.Writer.for_programs(separator)
+  sheet.write_row(columns.map(name => Text(name)))
+  sheet.write_row(["Generator", "4000", "0.1667", "73", "0", "Jets"])
+  sheet.write_row(["", "", "", "", "", ""])
+  sheet.write_row(cells)
+  sheet.take_text()
+}
+
+fn taken(column: Int, cell: Str, separator: csv.Separator) -> Part? {
+  parts = read_parts(sheet_with(column, cell, separator), small_airline()) catch _ { return none }
+  parts[1]
+}
+
+test "any price is taken as it was meant, unless it has a comma between semicolons" (price: Price) {
+  separator: csv.Separator = each(',', '\t', ';')
+  for number in ["{price}", show.plain_dollars(price)] {
+    for cell in [number, "${number}", " $ {number} "] {
+      is_unclear = separator == ';' and cell.has(',')
+      expect taken(1, cell, separator)?.price == if is_unclear { none } else { some(price) }
+    }
+  }
+}
+
+type Billionths = Int where 0 <= it <= 1_000_000_100_000
+
+fn expect_rounded(billionths: Int, separator: csv.Separator) {
+  units = (billionths + 50_000) / 100_000
+  is_refused = units > 10_000_000 or units == 0 and billionths > 0
+  plain = "{billionths / 1_000_000_000}.{(billionths % 1_000_000_000).zero_pad(9)}"
+  for cell in [plain, plain + "0".repeat(30), "{billionths}E-09", "{billionths}0.0e-10"] {
+    expect taken(2, cell, separator)?.failure_rate.units
+      == if is_refused { none } else { some(units) }
+    expect billionths == 0 or taken(2, "-{cell}", separator) is none
+  }
+}
+
+test "any rate is rounded to four places, unless that would make it nothing" (rate: Billionths) {
+  expect_rounded(rate, each(',', ';'))
+}
+
+test "a half goes up, and anything less goes down" {
+  halfway = each(0, 1, 2, 1666, 9999, 9_999_999, 10_000_000) * 100_000 + 50_000
+  for rate in [halfway - 1, halfway, halfway + 1] { expect_rounded(rate, ',') }
+  expect taken(2, "0.12344999999999999999999", ',')?.failure_rate == some(0.1234)
+}
+
+type Thousands = Int where 1000 <= it <= 1_000_000
+
+test "between semicolons, no column takes a number that may have its thousands marked" (
+  number: Thousands,
+) {
+  marked = number.with_commas().replace(",", each(",", "."))
+  for column in 1..=4 {
+    for cell in [marked, "${marked}", "$ {marked}", "+{marked}", "{marked},50", "0,{number}"] {
+      expect taken(column, cell, ';') is none
+    }
+  }
+}
+
+const bad_numbers = [
+  "", "$", ".", "lots", "5k", "1.5M", "-1", "-$5", "5$", "$$5", "€5", "5%", "12,50", "0,500",
+  ",500", "1234,567", "1,200,", "1.2,00", "1,2e3", "1,e-2", "1e3", "1.2E+03", "5e-", "5e--1",
+  "1 200", "1.2.3", "0.00004", "1e-999", "0.12345x", "99999999999999999999999",
+]
+
+test "every refusal of a cell gives its line and column, and says what to write" {
+  separator: csv.Separator = each(',', '\t', ';')
+  for column, name in columns {
+    cells: List<Text> = match name {
+      "part" => ["", "x".repeat(61), "GENERATOR"]
+      "fleets" => ["", "Gliders", "Jets; Gliders"]
+      else => bad_numbers.map(it => Text(it))
+        + if separator == ';' { ["1.200", "1,200"] } else { [] }
+    }
+
+    for cell in cells {
+      reason = problem_with(sheet_with(column, cell, separator))
+      expect (cell, reason.cut(':').0) == (cell, "Line 4, column “{name}”")
+      expect ["Enter ", "Give it ", "List those ", "Add that "].any(it => reason.contains(it))
+      expect not reason.contains("RecordOptions") and not reason.contains("must be")
+    }
+  }
 }
