@@ -95,6 +95,13 @@ lists, drawings and downloads.
   again, each text has its own offer.
 - **An import is all or nothing.** A row updates the part that has its name, and its fleets have to
   exist already. They can only be left blank for a part that's new or has none.
+- **An imported price may have a leading $, and commas between thousands** as in the budget box, but
+  no k or M. A rate is rounded to four places, with a half going up, and is refused if that would take
+  it from above zero to zero. Days and stock can't have commas. 5E-05 is taken, but 1.2E+03 isn't,
+  since a spreadsheet drops digits to write that. A refusal of a cell gives its line and column.
+- **With semicolons between the columns, a number can't have a comma or look like 1.200,** since
+  either could mean two things. That goes for a rate such as 1.125 too, which can be written 1.1250.
+  With commas or tabs between them, a point is always a decimal point.
 - **An open form follows a change that's made elsewhere,** as in another tab. Its next Save stops to
   show that, and asks about any field that both changed. If the part or fleet was removed, saving
   adds it again. A change in another tab clears this one's undo history.
@@ -114,7 +121,7 @@ It's all in site/src, with each file's tests and styles beside it.
 | poisson, shortage, forecast | From failures to waiting |
 | shopping, plan, proportions | The shopping list, each fleet's share, and a proof about weights |
 | agreement, comparison | What the saved weightings agree on |
-| curve, drawing, sheets | The curve, its paths, and CSV |
+| curve, drawing, sheets, cells | The curve, its paths, and CSV |
 | workbook, planning | The saved state with its undo, and what follows from it |
 | app, and the rest | The views |
 

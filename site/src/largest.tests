@@ -3,6 +3,8 @@ import ./airline { Airline, Fleet, Part }
 import ./money { Usd }
 import ./pages { open_with }
 import ./poisson
+import ./sheets
+import ./show
 
 with test_tabs
 
@@ -69,4 +71,16 @@ test "the ample funds cover every useful spare, at the highest price" {
   most_spares = airline.max_parts * poisson.divide_year(mean).size
   dearest: Usd = 100_000_000
   expect dearest * most_spares <= money.ample_funds and money.Price.of(dearest + 0.01) is none
+}
+
+test "the largest airline's parts are imported as a spreadsheet writes them" {
+  set_time_limit(5m)
+  largest = largest_airline()
+  var sheet = "part,price,failures per 1000 hours,days to repair,owned,fleets\n"
+  for part in largest.parts {
+    fleets = part.fleet_names(largest.fleets).join("; ")
+    sheet.add("{part.name},\"{show.dollars(part.price)}\",0.49996,{part.repair_days},0,{fleets}\n")
+  }
+
+  expect sheets.read_parts(sheet, largest) == largest.parts
 }

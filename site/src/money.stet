@@ -46,7 +46,7 @@ fn read_scaled(number: Str, scale: Int) -> Usd? {
 }
 
 // Elsewhere "1,5" means one and a half, so it mustn't be taken for fifteen.
-fn has_sound_commas(number: Str) -> Bool {
+pub fn has_sound_commas(number: Str) -> Bool {
   (whole, fraction) = number.cut('.')
   groups = whole.split(',').list()
   first = groups[0]

@@ -1,14 +1,16 @@
 // Parts and orders as CSV files, to go to and from a spreadsheet.
 import csv
-import ./airline { Airline, FailureRate, Fleet, Name, Part, RepairDays, Stock }
+import ./airline { Airline, Fleet, Name, Part, RepairDays, Stock }
+import ./cells
 import ./money { Price, Usd }
 import ./names { is_same_name, name_key }
 
-// `fleets` has their names, with semicolons between them.
+// The price and the rate are as they were written. `fleets` has their names, with semicolons
+// between them.
 data PartRow {
   name: Name,
-  price: Price,
-  failure_rate: FailureRate,
+  price: Text,
+  failure_rate: Text,
   repair_days: RepairDays,
   owned: Stock,
   fleets: Text,
@@ -20,7 +22,14 @@ PartRow is csv.Csv {
   repair_days as "days to repair"
 }
 
+// A row and the line that it starts on.
+data Line { number: Int, row: PartRow }
+
 pub data BadSheet { reason: Text }
+
+fn bad_cell(line: Int, column: Str, advice: Str) -> BadSheet {
+  BadSheet { reason: "Line {line}, column “{column}”: {advice}" }
+}
 
 // Excel only takes a file for UTF-8 if it begins with this.
 const byte_order_mark = "\u{feff}"
@@ -44,39 +53,51 @@ pub fn write_parts(parts: [Part], fleets: [Fleet]) -> Text {
 
 // Each part gets the id of the airline's part that has its name, if there is one.
 pub fn read_parts(text: Str, current: Airline) -> List<Part> fails BadSheet {
-  rows = read_rows(text) catch problem {
-    fail BadSheet {
-      reason: match problem {
-        csv.RecordError(cell) => "Line {cell.line}, column “{cell.column}”: {cell.message}"
-        csv.ParseError(error) => "It isn't a CSV file that this page can read: {error}."
-      },
-    }
+  separator = csv.guess_separator(text)
+  lines = read_lines(text, separator) catch csv.ParseError(error) {
+    fail BadSheet { reason: "It isn't a CSV file that this page can read: {error}." }
   }
 
-  if rows.is_empty() { fail BadSheet { reason: "It has no parts in it." } }
-  if rows.size > airline.max_parts {
+  if lines.is_empty() { fail BadSheet { reason: "It has no parts in it." } }
+  if lines.size > airline.max_parts {
     fail BadSheet { reason: airline.Refusal.too_many_parts.explain() }
   }
 
-  if airline.repeated_name(rows.map(row => row.name)) is some(name) {
-    fail BadSheet { reason: "“{name}” has two rows. Give it one, with all of its fleets." }
+  if airline.repeated_name(lines.map(line => line.row.name)) is some(name) {
+    second = lines.filter(line => is_same_name(line.row.name, name))[1]
+    fail bad_cell(
+      second.number,
+      "part",
+      "“{name}” has two rows. Give it one, with all of its fleets.",
+    )
   }
 
   by_name = Map.of(current.parts, part => (name_key(part.name), part))
-  rows.map(row => {
+  lines.map(line => {
+    Line { number, row } = line
+    price = cells.read_price(row.price, separator) catch cell {
+      fail bad_cell(number, "price", cell.advice)
+    }
+
+    failure_rate = cells.read_rate(row.failure_rate, separator) catch cell {
+      fail bad_cell(number, "failures per 1000 hours", cell.advice)
+    }
+
     earlier: read Part? = by_name.get(name_key(row.name))
-    fleets = fleet_ids(row, current.fleets)
+    fleets = fleet_ids(line, current.fleets)
     if fleets.is_empty() and earlier is some(part) and not part.fleets.is_empty() {
-      fail BadSheet {
-        reason: "“{row.name}” has no fleets in its row, so it would never be bought. List those that use it.",
-      }
+      fail bad_cell(
+        number,
+        "fleets",
+        "“{row.name}” has no fleets in its row, so it would never be bought. List those that use it.",
+      )
     }
 
     Part {
       id: earlier?.id else airline.unsaved,
       name: row.name,
-      price: row.price,
-      failure_rate: row.failure_rate,
+      price,
+      failure_rate,
       repair_days: row.repair_days,
       owned: row.owned,
       fleets,
@@ -84,24 +105,40 @@ pub fn read_parts(text: Str, current: Airline) -> List<Part> fails BadSheet {
   })
 }
 
-fn read_rows(text: Str) -> List<PartRow> {
+fn read_lines(text: Str, separator: csv.Separator) -> List<Line> {
   options = csv.RecordOptions { trim_cells: true, unescape_formulas: true }
-  var reader = csv.named_reader(text, csv.guess_separator(text)), rows = List<PartRow>()
+  var reader = csv.named_reader(text, separator), lines = List<Line>()
   reader.rename_columns(name => name.trim().lower_ascii())
   while reader.next() {
-    if reader.row.any(cell => not cell.is_blank()) { rows.push(reader.decode<PartRow>(options)) }
+    if reader.row.all(cell => cell.is_blank()) { continue }
+    row = reader.decode<PartRow>(options) catch problem {
+      is_missing = reader.get(problem.column) is none
+      fail bad_cell(problem.line, problem.column, advice_for(problem.column, is_missing))
+    }
+
+    lines.push(Line { number: reader.line, row })
   }
 
-  rows
+  lines
 }
 
-fn fleet_ids(row: PartRow, fleets: [Fleet]) -> List<Int> {
+// The csv library's own messages are for programmers. It can't refuse a cell that's read as Text.
+table advice_for(column: Str, is_missing: Bool) -> Str {
+  _                | true => "There's no such column. Add one with this heading."
+  "days to repair" | _    => "Enter a whole number from 1 to 730, in digits alone."
+  "owned"          | _    => "Enter a whole number from 0 to 1000000, in digits alone."
+  _                | _    => "Enter a name of up to 60 characters."
+}
+
+fn fleet_ids(line: Line, fleets: [Fleet]) -> List<Int> {
   var ids = List<Int>()
-  for name in row.fleets.split(';') {
+  for name in line.row.fleets.split(';') {
     if name.is_blank() { continue }
-    fleet = fleets.first_where(it => is_same_name(it.name, name)) else fail BadSheet {
-      reason: "“{row.name}” is used by “{name.trim()}”, which isn't one of your fleets. Add that first.",
-    }
+    fleet = fleets.first_where(it => is_same_name(it.name, name)) else fail bad_cell(
+      line.number,
+      "fleets",
+      "“{line.row.name}” is used by “{name.trim()}”, which isn't one of your fleets. Add that first, or enter a fleet that you have.",
+    )
 
     ids.push(fleet.id)
   }

@@ -1,3 +1,4 @@
+import ./airline { FailureRate }
 import ./samples { jets, props, small_airline, valve }
 import ./show
 import ./sketches { Sketch }
@@ -46,7 +47,7 @@ test "a sheet that can't be used says why" {
   expect problem_with("{header}Seal,1,1,1,0,Gliders")
     .contains("“Gliders”, which isn't one of your fleets")
   expect problem_with("{header}Seal,1,1,1,0,Jets\nseal,1,1,1,0,Props")
-    .starts_with("“Seal” has two rows.")
+    .starts_with("Line 3, column “part”: “Seal” has two rows.")
   expect problem_with("{header}Seal,1,1,1,0,Jets\nPump,0,1,1,0,Jets")
     == "Line 3, column “price”: Enter a price from $0.01 to $100,000,000."
   expect problem_with("part,price\nSeal,1").contains("column “failures per 1000 hours”")
@@ -193,8 +194,19 @@ test "every refusal of a cell gives its line and column, and says what to write"
     for cell in cells {
       reason = problem_with(sheet_with(column, cell, separator))
       expect (cell, reason.cut(':').0) == (cell, "Line 4, column “{name}”")
-      expect ["Enter ", "Give it ", "List those ", "Add that "].any(it => reason.contains(it))
+      expect ["Enter ", "Give it ", "List those ", "Add that first"].any(it => reason.contains(it))
       expect not reason.contains("RecordOptions") and not reason.contains("must be")
     }
   }
+}
+
+test "between semicolons, a point that can't mark thousands is a decimal point" {
+  expect taken(2, "0.125", ';')?.failure_rate == some(0.125)
+  expect taken(1, "1234.500", ';')?.price == some(1234.50)
+}
+
+test "the advice about a point between semicolons can be followed" {
+  expect problem_with(sheet_with(1, "$1.200", ';'))
+    .ends_with("Enter 1200 or 1.2000, whichever you mean.")
+  expect taken(1, "1200", ';')?.price == some(1200) and taken(1, "1.2000", ';')?.price == some(1.20)
 }
