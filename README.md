@@ -38,13 +38,16 @@ an aircraft that waits for two parts counts twice.
 | A shared part is stocked once. | Each part has one forecast and one quantity. Its shortage comes from one average in repair, which is that of all its fleets' flying together, to within rounding (airline.stet, forecast.stet, plan.stet). | That no two parts have the same name is **checked** at every change and load. The check is proved to refuse a repeat. Which spellings count as the same name, and that the page runs the check, are only tested. |
 | Adding a spare never increases its predicted shortage. | All of it, whatever the chances of failure are, in seconds and in days. So is how much waiting each spare prevents, given those chances (shortage.stet, forecast.stet). | The Poisson chances are only tested, apart from their adding up to a year. So are the curve's running totals. |
 | Weights say how much each fleet's waiting counts. | What a spare saves is the waiting that it prevents, divided by flying hours and multiplied by each fleet's own weight. A fleet's weight doesn't count toward a part that it doesn't use, and more weight never makes a spare worth less (airline.stet, forecast.stet). | |
-| Multiplying every weight by the same number never changes the list or its order. | All of it, for any airline, budget and number, whole or not (proportions.stet). | |
+| Multiplying every weight by the same number never changes the list or its order. | All of it, of the plan that the list, the curve and Compare use, for any airline, budget and number above 0, whole or not (proportions.stet). | |
 | A spare qualifies if it prevents a real minute a year, among the fleets that have any weight. The next unit prevents the most weighted waiting for its price, of those that qualify and fit. The list only ends when there are none. | All of it, of the plan that the page uses, and that a tie goes to the part that was entered first. Nothing is bought unless a fleet that has some weight uses it (plan.stet). | It doesn't say that the list is the best combination, which it may not be (see below). |
 | The money is divided among the fleets. | Their shares add up, to the cent, to the cost of the parts that they use (money.stet, plan.stet). | How much goes to each, and each one's waiting, are only tested. |
 | A part is "bought under all" just when every saved weighting buys it, and its safe order is the fewest that any buys. | All of it, part by part, against the plan for each weighting. The safe order is within the budget, and a part's agreed and highest costs are those of the fewest and the most that any buys (comparison.stet). | |
 | A downloaded order is the list or the safe order. | Given the quantities, each part that's bought has one line, with its own quantity, price and cost (sheets.stet). | Writing those lines as CSV is only tested. |
 | An edit changes only what it names. | Saving or removing a fleet, a part or a weighting leaves the others alone. Removing a fleet keeps its parts and the other fleets' weights (airline.stet). | Matching a weighting by its name, importing, undo, and a form's meeting a change from another tab are only tested. |
 | An airline is only refused for a reason. | The check passes unless there are over 24 fleets, 500 parts or 10,000 units in repair, a name is repeated, a fleet's has a semicolon, or the ids are mixed up. If it passes, no part or weight is waiting for a fleet that's yet to be added (airline.stet). | Adding up the units in repair, telling that ids are mixed up, and reading a file are only tested. |
+| The page never replaces your own airline without your saying so. | Nothing. | It's only tested, which includes pressing each screen's buttons. |
+| The page never drops data that it couldn't read without your saying so. | It's only discarded after a yes, and nothing but that and the airline's saves writes to the browser's storage (app.stet). | That a save sets the data aside, that it's offered, and that a discard takes only what was asked about are only tested. |
+| An import takes each number as it was meant, or takes nothing. | Nothing. | It's only tested, on generated prices and rates in several spellings. |
 | The chart's card says whether a spare is on the list. | A unit is found on the list just when the list takes its part up from the same stock (plan.stet). | Which unit is pointed at is only tested. |
 
 The proofs are about calls that return, and don't rule out a panic. They cover the functions that the
@@ -123,6 +126,7 @@ It's all in site/src, with each file's tests and styles beside it.
 | agreement, comparison | What the saved weightings agree on |
 | curve, drawing, sheets, cells | The curve, its paths, and CSV |
 | workbook, planning | The saved state with its undo, and what follows from it |
+| unread | Saved data that couldn't be read |
 | app, and the rest | The views |
 
 The tests share samples.tests, which has small airlines to work out by hand, and sketches.tests, which
