@@ -81,6 +81,8 @@ pub spec fn counted_sum(hours: [Int], weights: [Weight]) -> Int {
 }
 
 pub spec fn weighted_sum(hours: [Int], weights: [Weight]) -> Int {
+  claim result == 0 or is_wanted(hours, weights)
+
   range_list(0, hours.size).sum(fleet => hours[fleet] * (weights.get(fleet) else 0))
 }
 
@@ -103,6 +105,8 @@ pub spec fn prevents_a_minute(forecast: Forecast, weights: [Weight], stock: Int)
 // fleet's share is multiplied by its weight. So that nothing is rounded, this is the total in
 // seconds times `all_hours`.
 pub spec fn weighted_saving(forecast: Forecast, weights: [Weight], stock: Int) -> Int {
+  claim result == 0 or is_wanted(forecast.hours, weights)
+
   seconds_prevented(forecast, stock) * weighted_sum(forecast.hours, weights)
 }
 
