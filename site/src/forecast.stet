@@ -152,7 +152,7 @@ pub proof fn more_weight_never_lowers_a_saving(
 pub fn Forecast.candidate(self, weights: [Weight]) -> Candidate {
   claim result.price == @part.price and result.owned == @part.owned
   claim result.flying.all == all_hours(self)
-  claim every stock: Size {
+  claim every stock: Int {
     saving = result.savings.get(stock) else 0
     saving * result.flying.weighted == weighted_saving(self, weights, stock)
       and (saving * result.flying.counted >= 60 * result.flying.all)

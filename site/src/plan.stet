@@ -87,7 +87,18 @@ pub fn Plan.of(forecasts: [Forecast], weights: [Weight], budget: Funds) -> Plan 
     forecast.is_wanted(forecasts[purchase.part].hours, weights)
   }
 
-  purchases = shopping.shop(forecasts.map(it => it.candidate(weights)), budget)
+  candidates = forecasts.map(it => it.candidate(weights))
+  purchases = shopping.shop(candidates, budget)
+
+  // The shop weighs each offer just as the buyer's choice does.
+  prove every step in 0..purchases.size {
+    choice = Choice { list: purchases[..step], forecasts, weights, budget }
+    every part in 0..forecasts.size {
+      shopping.next_gain(choice.list, candidates, part) == choice.saving(part)
+        and shopping.outlay_for(candidates[part]) == choice.price(part) * choice.hours(part)
+    }
+  }
+
   var quantities = List.filled(forecasts.size, Size(0)), spent: Usd = 0
   for purchase in purchases {
     invariant quantities.size == forecasts.size and spent.units == bill(quantities, forecasts)

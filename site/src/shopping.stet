@@ -90,11 +90,11 @@ spec fn next_qualifies(list: [Purchase], parts: [Candidate], part: Int) -> Bool 
     >= least_saving * parts[part].flying.all
 }
 
-spec fn next_gain(list: [Purchase], parts: [Candidate], part: Int) -> Int {
+pub spec fn next_gain(list: [Purchase], parts: [Candidate], part: Int) -> Int {
   next_saving(list, parts, part) * parts[part].flying.weighted
 }
 
-spec fn outlay_for(part: Candidate) -> Int { part.price.units * part.flying.all }
+pub spec fn outlay_for(part: Candidate) -> Int { part.price.units * part.flying.all }
 
 // Whether one more unit of a part would help, and could be afforded.
 spec fn could_add(list: [Purchase], parts: [Candidate], part: Int, budget: Funds) -> Bool {
