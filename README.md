@@ -29,6 +29,33 @@ follows a Poisson distribution, and an aircraft waits for each one beyond the st
 waiting" adds that up over a year. These are long-run averages for one store and steady flying, and
 an aircraft that waits for two parts counts twice.
 
+## Stock limits
+
+A part may have a minimum stock, a maximum stock, both or neither. Both count what's owned plus what's
+bought, and each is a whole number from 0 to 1,000,000, or blank for none. Set them on Plan or in the
+part's form. Each change is one step of Undo, and makes the example your own airline.
+
+- **A minimum can't be above its maximum, and the minimums can't add up to over 10,000.** That sum
+  has every minimum in full, even one that's already owned or whose part no fleet uses.
+- **The units that bring a part up to its minimum are required,** even at a weight of 0 or when they
+  prevent under a minute. They come first, with the best weighted value that fits going next. A part
+  that no fleet uses is still never bought, and its minimum is ignored.
+- **If the budget can't cover every required unit,** the list has those that fit, and nothing else.
+  Plan and Compare warn, with the budget that would meet every minimum, and Plan says which parts
+  are short and by how many.
+- **Nothing is bought that would take a part above its maximum,** so 0 leaves it out. Owning more than
+  the maximum is allowed.
+- **While any part has a limit,** Plan also gives the days that the same budget and weights would
+  leave with none.
+- **The page tries one other list,** with the minimum of the part that's "Next in line" raised to the
+  stock that this unit makes. It offers that if the minimum is allowed, and the list meets every
+  minimum, leaves less weighted waiting, and leaves at least one real day a year less. Only your
+  press sets the minimum.
+- **Every weighting on Compare obeys the same limits.**
+- **Limits are saved, and go in backups.** Older saves and backups open with none. "Export parts" ends
+  with the columns "minimum stock" and "maximum stock". In an import, a blank cell clears that limit,
+  a sheet without the column leaves it alone, and a bad limit refuses the sheet by line and column.
+
 ## The rules, and what's proved
 
 | Rule | What's proved | Where the proof stops |
