@@ -9,6 +9,7 @@ import ./poisson
 pub const max_fleets = 24
 pub const max_parts = 500
 pub const max_in_repair = 10_000
+pub const max_minimums = 10_000
 
 pub const max_name_length = 60
 pub const max_weight = 10
@@ -37,7 +38,7 @@ pub type Weight = Int where 0 <= it <= max_weight
 pub data Fleet { key id: Int = unsaved, name: Name, aircraft: Aircraft, hours: YearlyHours }
 
 // `failure_rate` is per 1,000 hours flown by an aircraft, and `fleets` has the ids of those that
-// use the part.
+// use the part. `minimum` and `maximum` count what's owned plus what's bought.
 pub data Part {
   key id: Int = unsaved,
   name: Name,
@@ -46,6 +47,8 @@ pub data Part {
   repair_days: RepairDays,
   owned: Stock = 0,
   fleets: List<Int> = [],
+  minimum: Stock? = none,
+  maximum: Stock? = none,
 }
 
 // How much a day of each fleet's waiting counts for, by the fleet's id.
@@ -71,6 +74,8 @@ pub type Refusal =
   | too_many_fleets
   | too_many_parts
   | too_much_in_repair
+  | minimum_above_maximum(minimum: Stock, maximum: Stock)
+  | minimums_too_high
   | mixed_up_ids
 
 pub fn Refusal.explain(self) -> Text {
@@ -82,6 +87,8 @@ pub fn Refusal.explain(self) -> Text {
     :too_many_fleets => "This page plans for up to {max_fleets} fleets."
     :too_many_parts => "This page plans for up to {max_parts} parts."
     :too_much_in_repair => "That would put over {max_in_repair.with_commas()} units in repair at once, which is more than this page plans for. Check the failure rates and flying hours."
+    :minimum_above_maximum(minimum, maximum) => "A minimum stock of {minimum.with_commas()} would be above the maximum of {maximum.with_commas()}. Enter a lower minimum or a higher maximum."
+    :minimums_too_high => "The minimums would add up to over {max_minimums.with_commas()}, which is more than this page plans for. Enter a lower minimum."
     :mixed_up_ids => "Its fleets, parts and weightings are mixed up."
   }
 }
@@ -107,6 +114,26 @@ pub fn Part.flying_hours(self, fleets: [Fleet]) -> Int {
 pub fn Part.fleet_names(self, fleets: [Fleet]) -> List<Text> {
   fleets.filter(fleet => @fleets.has(fleet.id)).map(fleet => fleet.name)
 }
+
+pub fn Part.has_limit(self) -> Bool { @minimum is not none or @maximum is not none }
+
+pub spec fn limits_agree(part: Part) -> Bool {
+  if part.minimum is some(minimum) and part.maximum is some(maximum) {
+    minimum <= maximum
+  } else {
+    true
+  }
+}
+
+pub fn Part.check_limits(self) {
+  claim succeeds == limits_agree(self)
+
+  if @minimum is some(minimum) and @maximum is some(maximum) and minimum > maximum {
+    fail Refusal.minimum_above_maximum(minimum, maximum)
+  }
+}
+
+pub fn total_of_minimums(parts: [Part]) -> Int { parts.sum(part => Int(part.minimum else 0)) }
 
 pub fn Part.failures_a_year(self, fleets: [Fleet]) -> F64 {
   F64(@failure_rate) * F64(@flying_hours(fleets)) / 1000.0
@@ -173,11 +200,18 @@ pub fn Airline.check(self) {
     }
   }
 
+  // Every minimum could be met, and they can't make the list too long.
+  claim if succeeds {
+    @parts.all(part => limits_agree(part)) and @parts.sum(it => Int(it.minimum else 0)) <= 10_000
+  }
+
   // What's refused isn't loaded either, so an airline that's within the limits has to pass.
   claim succeeds
     or @fleets.size > 24
     or @parts.size > 500
     or @in_repair() > 10_000.0
+    or @parts.any(part => not limits_agree(part))
+    or @parts.sum(it => Int(it.minimum else 0)) > 10_000
     or not all_differ(@fleets.map(it => it.name))
     or not all_differ(@parts.map(it => it.name))
     or @fleets.any(fleet => fleet.name.has(';'))
@@ -189,6 +223,8 @@ pub fn Airline.check(self) {
   if repeated_name(@parts.map(it => it.name)) is some(name) { fail Refusal.part_name_taken(name) }
   if @fleets.any(fleet => fleet.name.has(';')) { fail Refusal.semicolon_in_fleet_name }
   if @in_repair() > F64(max_in_repair) { fail Refusal.too_much_in_repair }
+  for part in @parts { part.check_limits() }
+  if total_of_minimums(@parts) > max_minimums { fail Refusal.minimums_too_high }
   if not @has_sound_ids() { fail Refusal.mixed_up_ids }
 }
 

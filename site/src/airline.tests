@@ -1,4 +1,4 @@
-import ./samples { generator, jets, props, small_airline, valve }
+import ./samples { generator, jets, limited, props, small_airline, valve }
 import ./sketches { Sketch }
 
 test "a shared part fails as often as all its fleets' flying makes it" {
@@ -139,4 +139,32 @@ test "a backup isn't read if any of its sections is missing" (sketch: Sketch, is
   }
 
   expect Airline.from_json("\{{kept.join(",")}}") == if kept.size == 6 { some(drawn) } else { none }
+}
+
+test "a minimum can equal its maximum but not pass it, and more than the maximum can be owned" {
+  limited(small_airline(), "Valve", minimum: 1, maximum: 1).check()
+  expect limited(small_airline(), "Valve", minimum: 1, maximum: 0)
+    .check() fails :minimum_above_maximum(1, 0)
+}
+
+test "the minimums can add up to 10,000, counting those that are owned or that no fleet uses" {
+  var airline = limited(limited(small_airline(), "Valve", minimum: 9999), "Generator", minimum: 1)
+  airline.parts[0].fleets.clear()
+  airline.check()
+  airline.parts[0].minimum = 2
+  expect airline.check() fails :minimums_too_high
+}
+
+test "limits read back as they were written, and bad ones aren't read" {
+  airline = limited(small_airline(), "Valve", minimum: 0, maximum: 12)
+  text = json.encode(airline)
+  expect Airline.from_json(text) == airline
+  expect Airline.from_json(text.replace(`"minimum":0`, `"minimum":` + each("13", "-1", "2.5")))
+    is none
+}
+
+test "an airline that was saved before there were limits opens with none" {
+  older = `{"fleets":[{"id":1,"name":"Jets","aircraft":10,"hours":3000}],"parts":[{"id":2,"name":"Seal","price":1200.00,"failure_rate":0.2500,"repair_days":73,"owned":0,"fleets":[1]}],"budget":1000000.00,"weights":{"by_fleet":[]},"weightings":[],"last_id":2}`
+  expect Airline.from_json(older) == samples.jets_and_seal()
+  expect json.encode(samples.jets_and_seal()) == older
 }

@@ -45,6 +45,8 @@ const part_entries = [
   Entry { field: "Spares already owned", text: "3" },
   Entry { field: "Failures per 1,000 flight hours", text: "0.2" },
   Entry { field: "Days to repair", text: "30" },
+  Entry { field: "Minimum stock", text: "4" },
+  Entry { field: "Maximum stock", text: "6" },
   Entry { field: "Props", text: none },
 ]
 
@@ -56,7 +58,7 @@ const fleet_entries = [
 
 test "a part keeps both tabs' changes, whichever fields they're in" {
   set_time_limit(120s)
-  expect_all_kept("Generator", "Save part", part_entries, part_entries[each(0..6)])
+  expect_all_kept("Generator", "Save part", part_entries, part_entries[each(0..8)])
 }
 
 test "a fleet keeps both tabs' changes, whichever fields they're in" {

@@ -3,6 +3,7 @@ import editing { Draft }
 import form_state
 import widgets/dialog
 import ./airline { Part }
+import ./limit_fields { LimitFields }
 import ./part_preview { PartPreview }
 import ./show
 import ./workbook
@@ -63,6 +64,7 @@ pub view PartDialog(part: Part?, on.close) {
         </label>
         <label>"Days to repair" <input inputmode="numeric" value={edit @draft.repair_days}/></label>
       </div>
+      <LimitFields minimum={edit @draft.minimum} maximum={edit @draft.maximum}/>
       <fieldset>
         <legend>"Fleets that use it"</legend>
         <div class="row">

@@ -26,14 +26,21 @@ fn row_for(forecast: Forecast) -> Row {
   }
 }
 
-fn columns() -> List<data_table.Column> {
-  [
+fn columns(has_limits: Bool) -> List<data_table.Column> {
+  var shown: List<data_table.Column> = [
     data_table.column("part.name", "Part"),
     data_table.column("fleet_names", "Fleets", cell_class: "wrap"),
     data_table.column("part.price", "Price"),
     data_table.column("part.failure_rate", "Failures per 1,000 h"),
     data_table.column("part.repair_days", "Days to repair"),
     data_table.column("part.owned", "Owned"),
+  ]
+  if has_limits {
+    shown.push(data_table.column("part.minimum", "Min"))
+    shown.push(data_table.column("part.maximum", "Max"))
+  }
+
+  shown + [
     data_table.column("in_repair", "Usually in repair", searchable: false),
     data_table.column("days", "Days waiting now", searchable: false),
     data_table.actions_column("Actions", width: 84),
@@ -42,8 +49,11 @@ fn columns() -> List<data_table.Column> {
 
 pub view PartList() {
   var open_form = Form.closed
-  live table =
-    data_table.table(planning.forecasts.map(it => row_for(it)), row => "{row.part.id}", columns())
+  live table = data_table.table(
+    planning.forecasts.map(it => row_for(it)),
+    row => "{row.part.id}",
+    columns(workbook.has_limits),
+  )
 
   <section class="panel" id="parts" tabindex="-1">
     <header>
@@ -67,6 +77,8 @@ pub view PartList() {
           "fleet_names" => <FleetNames part={part}/>
           "part.price" => "{show.dollars(part.price)}"
           "part.failure_rate" => "{show.rate(part.failure_rate)}"
+          "part.minimum" => "{show.limit(part.minimum)}"
+          "part.maximum" => "{show.limit(part.maximum)}"
           "in_repair" => "{show.estimate(row.in_repair)}"
           "days" => "{show.estimate(row.days)}"
           "actions" => <RowButtons

@@ -1,5 +1,6 @@
 import test_tabs { BrowserTab, css, open_tab, wait }
 import ./pages { open_with, rows }
+import ./samples { crowded_airline, limited }
 
 with test_tabs
 
@@ -131,4 +132,43 @@ test "saving a part doesn't take back the stock that another tab has entered" {
   tab.click("Save part")
   if tab.count(css("dialog")) > 0 { tab.click("Save part") }
   expect rows(tab, "parts")[0] == "Generator | Jets | $5,000 | 0.1667 | 73 | 1 | 1.0 | 134 | "
+}
+
+test "limits are set and cleared in the part's form, and shown in the table" {
+  tab = open_parts()
+  tab.click("Edit Valve")
+  tab.type("Minimum stock", "1,000")
+  tab.type("Maximum stock", "1000000")
+  tab.click("Save part")
+  expect tab.texts(css("#parts th"))[6..8] == ["Min", "Max"]
+  expect rows(tab, "parts")[..2] == [
+    "Generator | Jets | $4,000 | 0.1667 | 73 | 0 | – | – | 1.0 | 365 | ",
+    "Valve | Jets Props | $500 | 0.5 | 73 | 2 | 1,000 | 1,000,000 | 4.0 | 770 | ",
+  ]
+
+  tab.click("Edit Valve")
+  tab.type("Minimum stock", "")
+  tab.click("Save part")
+  expect rows(tab, "parts")[1].contains("| 2 | – | 1,000,000 |")
+  tab.click("Undo the last change")
+  expect rows(tab, "parts")[1].contains("| 2 | 1,000 | 1,000,000 |")
+}
+
+test "a bad limit in the part's form is refused with the reason, and changes nothing" {
+  set_time_limit(120s)
+  tab = open_with(limited(crowded_airline(), "Valve", maximum: 12))
+  tab.click("Fleets and parts")
+  for (part, minimum, reason) in [
+    ("Valve", "13", "A minimum stock of 13 would be above the maximum of 12."),
+    ("Generator", "2.5", "whole number"),
+    ("Generator", "-1", "Enter a whole number from 0 to 1,000,000."),
+    ("Generator", "10,001", "The minimums would add up to over 10,000"),
+  ] {
+    tab.click("Edit {part}")
+    tab.type("Minimum stock", minimum)
+    tab.click("Save part")
+    expect tab.has_text(css("dialog"), reason)
+    tab.click("Cancel")
+    expect tab.is_disabled("Undo the last change")
+  }
 }

@@ -1,5 +1,5 @@
 // A small airline for the tests, whose figures are easy to work out by hand.
-import ./airline { Airline, Fleet, Part, Weight }
+import ./airline { Airline, Fleet, Part, Stock, Weight }
 import ./curve { Curve }
 import ./forecast { Forecast }
 import ./money { Budget }
@@ -57,6 +57,45 @@ pub fn jets_and_seal() -> Airline {
     parts: [Part { ..seal, fleets: [jets] }],
     last_id: 2,
   }
+}
+
+// Cheap valves crowd out a generator that would do far more good.
+pub fn crowded_airline(budget: Budget = 96_000) -> Airline {
+  Airline {
+    fleets: [Fleet { id: jets, name: "Jets", aircraft: 15, hours: 3000 }],
+    parts: [
+      Part {
+        id: 2,
+        name: "Generator",
+        price: 96_000,
+        failure_rate: 0.13,
+        repair_days: 55,
+        fleets: [jets],
+      },
+      Part {
+        id: 3,
+        name: "Valve",
+        price: 2400,
+        failure_rate: 0.95,
+        repair_days: 40,
+        owned: 9,
+        fleets: [jets],
+      },
+    ],
+    budget,
+    last_id: 3,
+  }
+}
+
+pub fn limited(
+  take airline: Airline,
+  name: Str,
+  minimum: Stock? = none,
+  maximum: Stock? = none,
+) -> Airline {
+  at = airline.parts.find_where(part => part.name == name) else panic("there's no such part")
+  airline.parts[at] = Part { ..airline.parts[at], minimum, maximum }
+  airline
 }
 
 pub const cargo = 6

@@ -101,6 +101,8 @@ pub fn read_parts(text: Str, current: Airline) -> List<Part> fails BadSheet {
       repair_days: row.repair_days,
       owned: row.owned,
       fleets,
+      minimum: earlier?.minimum,
+      maximum: earlier?.maximum,
     }
   })
 }

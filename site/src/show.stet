@@ -1,5 +1,5 @@
 // How figures are written on the page.
-import ./airline { FailureRate }
+import ./airline { FailureRate, Stock }
 import ./money { Usd }
 
 // Cents are only shown if there are some.
@@ -25,6 +25,8 @@ const fleet_colors = 8
 pub fn color_of(fleet: Size) -> Int { fleet % fleet_colors }
 
 pub fn rate(failures: FailureRate) -> Text { without_zeros(F64(failures), 4) }
+
+pub fn limit(stock: Stock?) -> Text { stock?.with_commas() else "–" }
 
 fn without_zeros(number: F64, places: Int) -> Text {
   var text = number.to_fixed(places)

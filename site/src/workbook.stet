@@ -44,6 +44,7 @@ pub live weights = @store.value.weights.in_order(@fleets)
 
 pub live is_example = @parts == example_airline.parts and @fleets == example_airline.fleets
 pub live is_empty = @fleets.is_empty() and @parts.is_empty() and @weightings.is_empty()
+pub live has_limits = @parts.any(part => part.has_limit())
 pub live is_unreadable = @store.is_unreadable
 pub live can_undo = @history.can_undo()
 pub live can_redo = @history.can_redo()
