@@ -50,13 +50,15 @@ pub fn Curve.first_past(self, amount: Usd) -> Step? {
   @steps.get(@steps.partition_point(step => step.purchase.spent <= amount))
 }
 
-// The money that it takes to prevent 99% of what the whole list does. The rest of a curve is flat.
+// The money that it takes to buy the required units, and prevent 99% of what the whole list does.
+// The rest of a curve is flat.
 pub fn Curve.reach(self) -> Usd {
   whole = @steps.sum(step => step.purchase.saving)
+  required = @steps.count(step => step.purchase.is_required)
   var prevented = 0
   for step in @steps {
     prevented += step.purchase.saving
-    if prevented * 100 >= whole * 99 { return step.purchase.spent }
+    if prevented * 100 >= whole * 99 and step.number >= required { return step.purchase.spent }
   }
 
   0

@@ -46,3 +46,14 @@ test "every fleet's waiting follows a plain model, and never rises" (sketch: Ske
     before = step.days
   }
 }
+
+test "the curve's reach takes in required units that prevent nothing" {
+  airline = samples.limited(
+    samples.limited(samples.crowded_airline(), "Valve", minimum: 30),
+    "Generator",
+    maximum: 0,
+  )
+  forecasts = forecast.forecast_all(airline.parts, airline.fleets)
+  plan = Plan.of(forecasts, [each(0, 1)], airline.budget)
+  expect Curve.of(plan.purchases, forecasts, 1).reach() == 50_400
+}

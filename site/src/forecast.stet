@@ -67,6 +67,13 @@ pub fn Forecast.days_prevented(self, stock: Size) -> F64 {
 
 pub fn in_days(seconds: Int) -> F64 { F64(seconds) / F64(poisson.seconds_a_day) }
 
+// The stock that the list has to reach. A minimum is ignored if no fleet uses the part.
+pub fn Forecast.required_stock(self) -> Size {
+  claim result == if @hours.sum() > 0 { @part.minimum else 0 } else { 0 }
+
+  if @part.minimum is some(minimum) and @hours.sum() > 0 { minimum } else { 0 }
+}
+
 // Whether a part is used by any fleet that has some weight.
 pub spec fn is_wanted(hours: [Int], weights: [Weight]) -> Bool {
   any fleet, flown in hours { flown != 0 and (weights.get(fleet) else 0) > 0 }
@@ -151,6 +158,7 @@ pub proof fn more_weight_never_lowers_a_saving(
 // `weights` is in the same order as `hours`.
 pub fn Forecast.candidate(self, weights: [Weight]) -> Candidate {
   claim result.price == @part.price and result.owned == @part.owned
+  claim result.minimum == @required_stock() and result.maximum == @part.maximum
   claim result.flying.all == all_hours(self)
   claim every stock: Int {
     saving = result.savings.get(stock) else 0
@@ -176,5 +184,7 @@ pub fn Forecast.candidate(self, weights: [Weight]) -> Candidate {
       stock => Saving(@shortage.prevented_by_next(stock)),
     ),
     flying: Flying { all: max(@hours.sum(), 1), counted, weighted },
+    minimum: @required_stock(),
+    maximum: @part.maximum,
   }
 }

@@ -28,10 +28,25 @@ pub spec fn Choice.saving(self, part: Int) -> Int {
 
 pub spec fn Choice.hours(self, part: Int) -> Int { forecast.all_hours(@forecasts[part]) }
 
-// Whether one more unit would prevent a real minute a year among the fleets that have any weight,
-// and fits the budget.
+pub spec fn Choice.is_short(self, part: Int) -> Bool {
+  @stock(part) < @forecasts[part].required_stock()
+}
+
+pub spec fn Choice.meets_minimums(self) -> Bool {
+  every part in 0..@forecasts.size { not @is_short(part) }
+}
+
+pub spec fn Choice.has_room(self, part: Int) -> Bool {
+  if @forecasts[part].part.maximum is some(maximum) { @stock(part) < maximum } else { true }
+}
+
+// Whether one more unit is called for, is within the part's maximum, and fits the budget. Unless
+// it's required, it has to wait for every minimum, and prevent a real minute a year among the
+// fleets that have any weight.
 pub spec fn Choice.allows(self, part: Int) -> Bool {
-  forecast.prevents_a_minute(@forecasts[part], @weights, @stock(part))
+  (@is_short(part)
+      or @meets_minimums() and forecast.prevents_a_minute(@forecasts[part], @weights, @stock(part)))
+    and @has_room(part)
     and @list.sum(purchase => purchase.price.units) + @price(part) <= @budget.units
 }
 
@@ -71,20 +86,30 @@ pub fn Plan.of(forecasts: [Forecast], weights: [Weight], budget: Funds) -> Plan 
     choice = Choice { list: result.purchases[..step], forecasts, weights, budget }
     choice.allows(purchase.part)
       and choice.is_best(purchase.part)
+      and purchase.is_required == choice.is_short(purchase.part)
       and purchase.price.units == choice.price(purchase.part)
       and purchase.saving == choice.saving(purchase.part) / choice.hours(purchase.part)
       and purchase.spent.units == result.purchases[..step + 1].sum(it => it.price.units)
   }
 
-  // The list only ends when nothing that would help fits.
+  // The list only ends when nothing that's called for fits.
   claim result.spent.units == result.purchases.sum(purchase => purchase.price.units)
   claim every part in 0..forecasts.size {
     not Choice { list: result.purchases, forecasts, weights, budget }.allows(part)
   }
 
-  // No money goes on a part unless it's used by a fleet that has some weight.
+  // No money goes on a part unless it's used by a fleet that has some weight, or else it's used by
+  // some fleet and is below its minimum.
   claim every purchase in result.purchases {
-    forecast.is_wanted(forecasts[purchase.part].hours, weights)
+    bought = forecasts[purchase.part]
+    forecast.is_wanted(bought.hours, weights)
+      or bought.hours.sum() > 0 and purchase.held < (bought.part.minimum else 0)
+  }
+
+  // The list never takes a part above its maximum.
+  claim every at, quantity in result.quantities {
+    part = forecasts[at].part
+    if quantity > 0 and part.maximum is some(maximum) { part.owned + quantity <= maximum }
   }
 
   candidates = forecasts.map(it => it.candidate(weights))

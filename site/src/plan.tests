@@ -1,8 +1,11 @@
 import ./airline { Airline, Fleet, Part }
 import ./example { example_airline }
 import ./money { Budget }
-import ./samples { jets, props, small_airline, valve }
-import ./sketches { Sketch, are_near, plain_counted, plain_days, plain_saving, rounding_days }
+import ./samples { crowded_airline, jets, limited, props, small_airline, valve }
+import ./sketches {
+  LimitsSketch, Sketch, are_near, plain_counted, plain_days, plain_lack, plain_saving,
+  rounding_days,
+}
 
 // The expected figures were worked out separately, straight from the Poisson formula.
 
@@ -99,18 +102,39 @@ test "every one of the most fleets that there can be has a weight of its own" {
 test "each unit is the best buy by a plain model, and none that would help is left" (
   sketch: Sketch,
 ) {
-  drawn = sketch.drawn()
+  expect_as_modeled(sketch.drawn())
+}
+
+test "with limits too, each unit is the best buy by a plain model" (
+  sketch: Sketch,
+  limits: LimitsSketch,
+) {
+  expect_as_modeled(sketch.drawn_with(limits))
+}
+
+fn is_any_lacking(parts: [Part], stocks: [Int]) -> Bool {
+  List.filled_by(parts.size, at => plain_lack(parts[at], stocks[at])).sum() > 0
+}
+
+// Whether one more of a part could be bought, if a spare has to prevent `least_days`.
+fn is_open(drawn: Airline, stocks: [Int], at: Int, left: Usd, least_days: F64) -> Bool {
+  part = drawn.parts[at]
+  if part.price > left or part.maximum is some(most) and stocks[at] + 1 > most { return false }
+  if is_any_lacking(drawn.parts, stocks) { return plain_lack(part, stocks[at]) > 0 }
+  plain_counted(part, drawn.fleets, drawn.weights, stocks[at]) >= least_days
+}
+
+fn expect_as_modeled(drawn: Airline) {
   Airline { parts, fleets, weights, .. } = drawn
   var stocks = parts.map(part => Int(part.owned)), left: Usd = drawn.budget
   (a_minute, slack) = (1.0 / 1440.0, 5.0 / 86_400.0)  // The page rounds to seconds.
   for purchase in plan_for(drawn, weights.in_order(fleets)).purchases {
-    expect plain_counted(parts[purchase.part], fleets, weights, stocks[purchase.part])
-      > a_minute - slack
+    expect is_open(drawn, stocks, purchase.part, left, a_minute - slack)
+    expect purchase.is_required == (plain_lack(parts[purchase.part], stocks[purchase.part]) > 0)
     saving = plain_saving(parts[purchase.part], fleets, weights, stocks[purchase.part])
     expect forecast.in_days(purchase.saving).is_near(saving, rounding_days)
     for rival, part in parts {
-      if part.price > left { continue }
-      if plain_counted(part, fleets, weights, stocks[rival]) < a_minute + slack { continue }
+      if not is_open(drawn, stocks, rival, left, a_minute + slack) { continue }
       rival_saving = plain_saving(part, fleets, weights, stocks[rival]) - rounding_days
       expect rival_saving / F64(part.price) <= (saving + rounding_days) / F64(purchase.price)
     }
@@ -119,8 +143,8 @@ test "each unit is the best buy by a plain model, and none that would help is le
     left -= purchase.price
   }
 
-  for at, part in parts {
-    expect part.price > left or plain_counted(part, fleets, weights, stocks[at]) < a_minute + slack
+  for at in 0..parts.size {
+    expect not is_open(drawn, stocks, at, left, a_minute + slack)
   }
 }
 
@@ -181,11 +205,60 @@ type Third = Int where 0 <= it <= 3
 test "multiplying every weight by the same number changes neither the list nor its order" (
   sketch: Sketch,
   weights: [Third; 5],
+  limits: LimitsSketch,
 ) {
-  drawn = sketch.drawn()
+  drawn = each(sketch.drawn(), sketch.drawn_with(limits))
   lists = [1, 2, 3].map(factor => {
     plan_for(drawn, weights.map(it => Weight(it * factor))).purchases.map(it => it.part)
   })
 
   expect lists[1] == lists[0] and lists[2] == lists[0]
+}
+
+// Each unit's initial, which is a capital if it's required.
+fn initials(airline: Airline, weight: Weight = 1) -> Text {
+  units = plan_for(airline, [weight]).purchases.map(unit => {
+    initial = airline.parts[unit.part].name.first_bytes(1)
+    if unit.is_required { Text(initial) } else { initial.lower_ascii() }
+  })
+
+  units.join("")
+}
+
+fn with_minimums(generators: airline.Stock, valves: airline.Stock, budget: Budget) -> Airline {
+  limited(
+    limited(crowded_airline(budget), "Generator", minimum: generators),
+    "Valve",
+    minimum: valves,
+  )
+}
+
+test "required units come first, with the best value that fits going next" {
+  expect initials(with_minimums(1, 12, 103_200)) == "VGVV"
+  expect initials(with_minimums(1, 12, 100_800)) == "VGV"
+  expect initials(with_minimums(1, 0, 100_800)) == "Gvv"
+}
+
+test "nothing else is bought while a minimum is unmet" {
+  expect initials(with_minimums(1, 11, 50_000)) == "VV"
+}
+
+test "a unit is required at a weight of 0, and a tie goes to the part that was entered first" {
+  expect initials(with_minimums(1, 11, 200_000), weight: 0) == "GVV"
+}
+
+test "a maximum sends the money to other parts, even if more than that is owned" {
+  expect initials(limited(crowded_airline(), "Valve", maximum: 12)) == "vvv"
+  expect initials(limited(crowded_airline(), "Valve", maximum: 5)) == "g"
+}
+
+test "a unit is required even if it prevents nothing" {
+  airline = limited(limited(crowded_airline(), "Valve", minimum: 30), "Generator", maximum: 0)
+  expect initials(airline) == "V".repeat(21) and plan_for(airline, [1]).spent == 50_400
+}
+
+test "the minimum of a part that no fleet uses is ignored, and holds nothing else up" {
+  var airline = with_minimums(1, 0, 200_000)
+  airline.parts[0].fleets.clear()
+  expect initials(airline) == "v".repeat(9)
 }

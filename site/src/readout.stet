@@ -16,7 +16,9 @@ pub view Readout(pointed: Step?) {
       <p>"It joins the list at a budget of {show.dollars(step.purchase.spent)}."</p>
     } else if not planning.plan.purchases.is_empty() {
       <small>"The end of the curve"</small>
-      <p>"More money would buy nothing that helps."</p>
+      <p>
+        "More money would buy nothing that helps{if workbook.has_limits { ", within your limits" } else { "" }}."
+      </p>
     }
   </div>
 }
@@ -33,7 +35,13 @@ view Spare(step: Step, title: Str) {
   forecast = planning.forecasts[purchase.part]
 
   <small>{title}</small>
-  <strong>{forecast.part.name}</strong>
+  <strong>
+    {forecast.part.name}
+    if purchase.is_required {
+      " "
+      <span class="badge primary">"Required"</span>
+    }
+  </strong>
   <p>
     "Going from {purchase.held} to {purchase.held + 1} in stock costs {show.dollars(purchase.price)} and prevents {show.estimate(forecast.days_prevented(purchase.held))} days a year."
   </p>

@@ -14,19 +14,42 @@ pub const least_saving = 60
 pub data Flying { all: Int, counted: Int, weighted: Int } where all > 0 and weighted >= 0
 
 // A part that could be bought. `savings[n]` is what one more spare prevents when n are in stock,
-// for all the fleets that use it.
-pub data Candidate { price: Price, owned: Size, savings: List<Saving>, flying: Flying }
+// for all the fleets that use it. `minimum` and `maximum` count what's owned plus what's bought.
+pub data Candidate {
+  price: Price,
+  owned: Size,
+  savings: List<Saving>,
+  flying: Flying,
+  minimum: Size = 0,
+  maximum: Size? = none,
+}
 
 // One unit on the list. `part` is its candidate's position, and `held` is how many were in stock
 // just before it was bought. `saving` is weighted, and rounded down. `spent` is the cost of the
-// list up to and including it.
-pub data Purchase { part: Size, held: Size, price: Price, saving: Saving, spent: Usd }
+// list up to and including it. A required unit is one that brings its part up to its minimum.
+pub data Purchase {
+  part: Size,
+  held: Size,
+  price: Price,
+  saving: Saving,
+  spent: Usd,
+  is_required: Bool = false,
+}
 
 const million = 1_000_000
 
 // The next unit of a part. The weighted waiting that it prevents for each cent is `gain / outlay`,
 // and `rough` is that in whole millionths.
-type Offer { held: Size, price: Price, qualifies: Bool, gain: Int, outlay: Int, rough: Int }
+type Offer {
+  held: Size,
+  price: Price,
+  has_room: Bool,
+  is_required: Bool,
+  qualifies: Bool,
+  gain: Int,
+  outlay: Int,
+  rough: Int,
+}
   claim @outlay > 0 and @rough * @outlay <= @gain * million < (@rough + 1) * @outlay
 
 fn Candidate.offer(self, held: Size) -> Offer {
@@ -35,6 +58,8 @@ fn Candidate.offer(self, held: Size) -> Offer {
   Offer {
     held,
     price: @price,
+    has_room: not (@maximum is some(maximum) and held >= maximum),
+    is_required: held < @minimum,
     qualifies: saving * @flying.counted >= least_saving * @flying.all,
     gain,
     outlay,
@@ -42,7 +67,10 @@ fn Candidate.offer(self, held: Size) -> Offer {
   }
 }
 
-fn Offer.is_open(self, money_left: Usd) -> Bool { @price <= money_left and @qualifies }
+// While any part is short of its minimum, only required units are open.
+fn Offer.is_open(self, money_left: Usd, is_short: Bool) -> Bool {
+  @price <= money_left and (if is_short { @is_required } else { @qualifies }) and @has_room
+}
 
 // This is exact, since any rounding would let the size of the weights settle a close call.
 fn Offer.beats(self, other: Offer) -> Bool {
@@ -55,18 +83,22 @@ fn Offer.beats(self, other: Offer) -> Bool {
 }
 
 // Of offers that are equally good, the first is taken.
-fn best_offer(offers: [Offer], money_left: Usd) -> Size? {
-  claim (result is none) == offers.all(offer => not offer.is_open(money_left))
+fn best_offer(offers: [Offer], money_left: Usd, is_short: Bool) -> Size? {
+  claim (result is none) == offers.all(offer => not offer.is_open(money_left, is_short))
   claim if result is some(best) {
     best < offers.size
-      and offers[best].is_open(money_left)
-      and offers.all(offer => not (offer.is_open(money_left) and offer.beats(offers[best])))
-      and offers[..best].all(offer => not offer.is_open(money_left) or offers[best].beats(offer))
+      and offers[best].is_open(money_left, is_short)
+      and offers.all(
+        offer => not (offer.is_open(money_left, is_short) and offer.beats(offers[best]))
+      )
+      and offers[..best].all(
+        offer => not offer.is_open(money_left, is_short) or offers[best].beats(offer)
+      )
   }
 
   var best: Size? = none
   for at, offer in offers {
-    if not offer.is_open(money_left) { continue }
+    if not offer.is_open(money_left, is_short) { continue }
     if best is some(leader) and not offer.beats(offers[leader]) { continue }
     best = at
   }
@@ -96,9 +128,24 @@ pub spec fn next_gain(list: [Purchase], parts: [Candidate], part: Int) -> Int {
 
 pub spec fn outlay_for(part: Candidate) -> Int { part.price.units * part.flying.all }
 
-// Whether one more unit of a part would help, and could be afforded.
+pub spec fn next_is_required(list: [Purchase], parts: [Candidate], part: Int) -> Bool {
+  stock_after(list, parts, part) < parts[part].minimum
+}
+
+pub spec fn is_any_short(list: [Purchase], parts: [Candidate]) -> Bool {
+  any part in 0..parts.size { next_is_required(list, parts, part) }
+}
+
+spec fn next_has_room(list: [Purchase], parts: [Candidate], part: Int) -> Bool {
+  if parts[part].maximum is some(maximum) { stock_after(list, parts, part) < maximum } else { true }
+}
+
+// Whether one more unit of a part is called for, is within its maximum, and could be afforded.
 spec fn could_add(list: [Purchase], parts: [Candidate], part: Int, budget: Funds) -> Bool {
-  next_qualifies(list, parts, part) and cost_of(list) + parts[part].price.units <= budget.units
+  (next_is_required(list, parts, part)
+      or not is_any_short(list, parts) and next_qualifies(list, parts, part))
+    and next_has_room(list, parts, part)
+    and cost_of(list) + parts[part].price.units <= budget.units
 }
 
 // Whether `next` is the right unit to add to the list, and says the right things about itself.
@@ -106,6 +153,7 @@ spec fn is_best_next(next: Purchase, list: [Purchase], parts: [Candidate], budge
   next.part < parts.size
     and could_add(list, parts, next.part, budget)
     and next.held == stock_after(list, parts, next.part)
+    and next.is_required == next_is_required(list, parts, next.part)
     and next.price == parts[next.part].price
     and next.saving == next_gain(list, parts, next.part) / parts[next.part].flying.all
     and next.spent.units == cost_of(list) + next.price.units
@@ -122,20 +170,24 @@ pub fn shop(parts: [Candidate], budget: Funds) -> List<Purchase> {
   // The list never exceeds the budget.
   claim cost_of(result) <= budget.units
 
-  // Each unit prevents the most waiting for its price, of all those that could still be afforded.
+  // Each unit prevents the most waiting for its price, of all those that could be added.
   // A tie goes to the part that's listed first.
   claim every step in 0..result.size { is_best_next(result[step], result[..step], parts, budget) }
 
-  // The list only ends when no part that would help can be afforded.
+  // The list only ends when there's none that could be added.
   claim every part in 0..parts.size { not could_add(result, parts, part, budget) }
 
   var offers = parts.map(part => part.offer(part.owned))
   var list = List<Purchase>(), spent: Usd = 0
-  while best_offer(offers, budget - spent) is some(part) {
+  var is_short = offers.any(offer => offer.is_required)
+  while best_offer(offers, budget - spent, is_short) is some(part) {
     invariant spent.units == cost_of(list) and spent <= budget and offers.size == parts.size
+    invariant is_short == is_any_short(list, parts)
     invariant every at, offer in offers {
       offer.held == stock_after(list, parts, at)
         and offer.price == parts[at].price
+        and offer.has_room == next_has_room(list, parts, at)
+        and offer.is_required == next_is_required(list, parts, at)
         and offer.qualifies == next_qualifies(list, parts, at)
         and offer.gain == next_gain(list, parts, at)
         and offer.outlay == outlay_for(parts[at])
@@ -144,11 +196,12 @@ pub fn shop(parts: [Candidate], budget: Funds) -> List<Purchase> {
     // The prover can do without this, but it says why the finished list is right.
     invariant every step in 0..list.size { is_best_next(list[step], list[..step], parts, budget) }
 
-    Offer { held, price, gain, .. } = offers[part]
+    Offer { held, price, gain, is_required, .. } = offers[part]
     saving = Saving(gain / parts[part].flying.all)
     spent += price
-    list.push(Purchase { part, held, price, saving, spent })
+    list.push(Purchase { part, held, price, saving, spent, is_required })
     offers[part] = parts[part].offer(held + 1)
+    if is_short { is_short = offers.any(offer => offer.is_required) }
   }
 
   list

@@ -1,5 +1,6 @@
 import test_tabs { css, open_tab }
 import ./pages { enter, open_with, rows }
+import ./samples { crowded_airline, limited }
 
 with test_tabs
 
@@ -64,4 +65,21 @@ test "the rows per page can be changed back, once they all fit on one" {
   expect rows(tab, "shopping-list").size == 50 and tab.is_visible("Rows per page")
   tab.type("Rows per page", "25")
   expect rows(tab, "shopping-list").size == 25
+}
+
+test "required units are marked, in the list and on the chart's card" {
+  tab = open_with(
+    limited(limited(crowded_airline(105_600), "Generator", minimum: 1), "Valve", minimum: 12)
+  )
+  tab.click("Unit by unit")
+  expect tab.texts(css("#shopping-list tbody tr > :first-child")) == [
+    "1. Valve Required",
+    "2. Generator Required",
+    "3. Valve Required",
+    "4. Valve Required",
+    "5. Valve Top-up",  // A second generator would have been better.
+  ]
+  expect not tab.has_text(css(".readout"), "Required")
+  enter(tab, "Budget", "100,800")
+  expect tab.texts(css(".readout > *"))[..2] == ["Next in line", "Valve Required"]
 }

@@ -51,6 +51,26 @@ pub fn Sketch.drawn(self) -> Airline {
   drawn
 }
 
+// A minimum and a maximum for each of a sketch's parts.
+pub data LimitsSketch { parts: [(Dozen?, Dozen?); 4] }
+
+type Dozen = Int where 0 <= it <= 12
+
+// Where a part has both, the lower is its minimum.
+pub fn Sketch.drawn_with(self, limits: LimitsSketch) -> Airline {
+  var drawn = @drawn()
+  for at, edit part in drawn.parts {
+    (part.minimum, part.maximum) = match limits.parts[at] {
+      (some(one), some(other)) => (min(one, other), max(one, other))
+      (minimum, maximum) => (minimum, maximum)
+    }
+  }
+
+  // Four parts' minimums cost up to $28,800, and the budget should often fall short of them.
+  drawn.budget = money.Budget(Usd.units(Int(@dollars) % 12_000 * 100))
+  drawn
+}
+
 // The model is in floats, and calls none of the page's code.
 
 fn plain_hours(part: Part, fleet: Fleet) -> F64 {
@@ -95,6 +115,11 @@ pub fn plain_counted(part: Part, fleets: [Fleet], weights: Weights, stock: Int) 
   days
 }
 
+// How many units a part lacks of its minimum.
+pub fn plain_lack(part: Part, stock: Int) -> Int {
+  if part.fleets.is_empty() { 0 } else { max((part.minimum else 0) - stock, 0) }
+}
+
 // The days a year that each fleet waits for all the parts, with these bought.
 pub fn plain_days(drawn: Airline, quantities: [Size]) -> List<F64> {
   var days = drawn.fleets.map(_ => 0.0)
@@ -115,4 +140,7 @@ pub fn are_near(days: [F64], expected: [F64]) -> Bool {
     and List.filled_by(days.size, at => days[at].is_near(expected[at], rounding_days)).all(it => it)
 }
 
-test "a sketch is an airline that the page would take" (sketch: Sketch) { sketch.drawn().check() }
+test "a sketch is an airline that the page would take" (sketch: Sketch, limits: LimitsSketch) {
+  sketch.drawn().check()
+  sketch.drawn_with(limits).check()
+}

@@ -10,7 +10,17 @@ import ./table_footer { TableFooter }
 import ./workbook
 
 // `value` is the weighted days that the unit prevents for each $1,000, by which it was chosen.
-data Unit { number: Int, name: Text, held: Int, price: Usd, days: F64, value: F64, spent: Usd }
+data Unit {
+  number: Int,
+  name: Text,
+  held: Int,
+  price: Usd,
+  days: F64,
+  value: F64,
+  spent: Usd,
+  is_required: Bool,
+}
+
 Unit is fields.Fields
 
 fn unit_for(step: Step) -> Unit {
@@ -24,6 +34,7 @@ fn unit_for(step: Step) -> Unit {
     days: part_forecast.days_prevented(purchase.held),
     value: forecast.in_days(purchase.saving) * 1000.0 / F64(purchase.price),
     spent: purchase.spent,
+    is_required: purchase.is_required,
   }
 }
 
@@ -51,6 +62,10 @@ pub view UnitList() {
         "name" => {
           <span class="muted">"{unit.number}. "</span>
           "{unit.name} "
+          if unit.is_required {
+            <span class="badge primary">"Required"</span>
+            " "
+          }
           if unit.number >= @first_top_up { <span class="badge">"Top-up"</span> }
         }
         "held" => "{unit.held} → {unit.held + 1}"
@@ -62,6 +77,9 @@ pub view UnitList() {
     }
   </data_table.Table>
   <TableFooter table={@table}/>
+  if @units.any(unit => unit.is_required) {
+    <small class="muted">"A required unit brings its part up to the minimum that you set."</small>
+  }
   if @first_top_up <= @units.size {
     <small class="muted">"A top-up uses money that was left when a better buy didn't fit."</small>
   }
