@@ -51,6 +51,9 @@ pub data Part {
   maximum: Stock? = none,
 }
 
+// A part's minimum and maximum, for changing them without the rest of it.
+pub data Limits { minimum: Stock? = none, maximum: Stock? = none }
+
 // How much a day of each fleet's waiting counts for, by the fleet's id.
 pub data Weights { by_fleet: Map<Int, Weight> = Map() }
 
@@ -113,6 +116,12 @@ pub fn Part.flying_hours(self, fleets: [Fleet]) -> Int {
 
 pub fn Part.fleet_names(self, fleets: [Fleet]) -> List<Text> {
   fleets.filter(fleet => @fleets.has(fleet.id)).map(fleet => fleet.name)
+}
+
+pub fn Part.limits(self) -> Limits { Limits { minimum: @minimum, maximum: @maximum } }
+
+pub fn Part.with_limits(self, limits: Limits) -> Part {
+  Part { ..self, minimum: limits.minimum, maximum: limits.maximum }
 }
 
 pub fn Part.has_limit(self) -> Bool { @minimum is not none or @maximum is not none }
@@ -332,6 +341,20 @@ pub fn Airline.save_part(edit self, part: Part) {
       id = @new_id()
       @parts.push(Part { ..part, id, fleets })
     }
+  }
+}
+
+// Changes only the limits of the part that has this id. If that has been removed, it's added again.
+pub fn Airline.set_limits(edit self, part: Part, limits: Limits) {
+  claim identical(self, Airline { ..old self, parts: @parts, last_id: @last_id })
+  claim if (old @parts).find_where(it => it.id == part.id) is some(at) {
+    changed = Part { ..(old @parts)[at], minimum: limits.minimum, maximum: limits.maximum }
+    @parts == (old @parts).with_item_at(at, changed)
+  }
+
+  match @parts.find_where(it => it.id == part.id) {
+    some(at) => @parts[at] = @parts[at].with_limits(limits)
+    none => @save_part(part.with_limits(limits))
   }
 }
 

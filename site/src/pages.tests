@@ -24,6 +24,18 @@ pub fn enter(tab: BrowserTab, field: Str, text: Str) {
   tab.press_in(field, "enter")
 }
 
+// Opens a part's limits from Plan, and fills them in.
+pub fn begin_limits(tab: BrowserTab, part: Str, minimum: Str = "", maximum: Str = "") {
+  enter(tab, "Part to set limits for", part)
+  tab.type("Minimum stock", minimum)
+  tab.type("Maximum stock", maximum)
+}
+
+pub fn set_limits(tab: BrowserTab, part: Str, minimum: Str = "", maximum: Str = "") {
+  begin_limits(tab, part, minimum: minimum, maximum: maximum)
+  tab.click("Save limits")
+}
+
 pub fn choose_file(tab: BrowserTab, button: Str, text: Str) {
   tab.add_file("chosen.txt", "text/plain", text.bytes)
   tab.type(button, "chosen.txt")

@@ -1,12 +1,12 @@
 .plan {
   display: grid;
   grid-template-columns: 19rem minmax(0, 1fr);
-  grid-template-rows: auto 1fr;
+  grid-template-rows: auto auto 1fr;
   align-items: start;
   gap: var(--gutter);
 }
 
-.controls { grid-row: span 2; gap: 1.5rem }
+.controls { grid-row: span 3; gap: 1.5rem }
 
 @media (width < 60rem) {
   .plan { grid-template-columns: minmax(0, 1fr) }

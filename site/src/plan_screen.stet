@@ -3,6 +3,7 @@ import ./budget_field { BudgetField }
 import ./chart { Chart }
 import ./guidance { ExampleNote }
 import ./importance { Division, Importance }
+import ./limit_list { LimitList }
 import ./planning
 import ./shopping_list { ShoppingList }
 import ./show
@@ -21,6 +22,7 @@ pub view PlanScreen() {
       <Headline/>
       <Chart/>
     </section>
+    <LimitList/>
     <ShoppingList/>
   </div>
 }

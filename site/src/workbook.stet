@@ -4,7 +4,7 @@ import json
 import storage
 import extra/undo
 import widgets/toasts
-import ./airline { Airline, Fleet, Name, Part, Refusal, Weight, Weighting }
+import ./airline { Airline, Fleet, Limits, Name, Part, Refusal, Weight, Weighting }
 import ./example
 import ./money { Budget }
 import ./sheets
@@ -143,6 +143,12 @@ pub fn remove_fleet(fleet: Fleet) {
 }
 
 pub fn save_part(part: Part) { change(it => it.save_part(part)) }
+
+pub fn set_limits(part: Part, limits: Limits) { change(it => it.set_limits(part, limits)) }
+
+pub fn clear_limits(part: Part) {
+  if change(it => it.set_limits(part, Limits {})) { offer_undo("Cleared the limits for “{part.name}”.") }
+}
 
 pub fn remove_part(part: Part) {
   if change(it => it.remove_part(part.id)) { offer_undo("Removed “{part.name}”.") }

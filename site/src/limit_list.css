@@ -1,0 +1,3 @@
+#limits { outline: none }
+
+hgroup, hgroup p { margin: 0 }
