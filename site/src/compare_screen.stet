@@ -4,6 +4,7 @@ import ./budget_field { BudgetField }
 import ./comparison { Comparison, Trial }
 import ./comparison_table { ComparisonTable }
 import ./planning
+import ./short_warning { ShortWarning }
 import ./show
 import ./workbook
 
@@ -17,6 +18,7 @@ pub view CompareScreen() {
       <Headline comparison={@comparison}/>
       <BudgetField/>
     </section>
+    <ShortWarning/>
     if not @comparison.trials.is_empty() {
       <ul class="trials" tabindex="-1">
         for trial in @comparison.trials key trial.weighting.id { <TrialCard trial={trial}/> }

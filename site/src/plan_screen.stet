@@ -6,6 +6,7 @@ import ./importance { Division, Importance }
 import ./limit_list { LimitList }
 import ./planning
 import ./shopping_list { ShoppingList }
+import ./short_warning { ShortWarning }
 import ./show
 import ./weighting_picker { WeightingPicker }
 import ./workbook
@@ -21,6 +22,7 @@ pub view PlanScreen() {
     <section class="panel curve">
       <Headline/>
       <Chart/>
+      <ShortWarning shortfalls={planning.shortfalls}/>
     </section>
     <LimitList/>
     <ShoppingList/>
@@ -48,14 +50,19 @@ view Headline() {
 }
 
 fn why_nothing() -> Text {
+  if planning.shortfalls.map(it => workbook.parts[it.part].price).min() is some(price) {
+    return "The cheapest spare that's required costs {show.dollars(price)}."
+  }
+
+  within_limits = if workbook.has_limits { "within your limits " } else { "" }
   cheapest = planning.unlimited.steps.map(step => step.purchase.price).min()
   if cheapest is some(price) {
-    return "The cheapest spare that would help costs {show.dollars(price)}."
+    return "The cheapest spare {within_limits}that would help costs {show.dollars(price)}."
   }
 
   if workbook.weights.all(weight => weight == 0) {
     return "Give at least one fleet a weight above 0."
   }
 
-  "No spare would prevent even a minute of waiting a year, among the fleets that have any weight."
+  "No spare {within_limits}would prevent even a minute of waiting a year, among the fleets that have any weight."
 }
