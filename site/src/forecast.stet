@@ -1,5 +1,5 @@
 // Each part's shortages, and how they fall on the fleets that use it.
-import ./airline { Fleet, Part, Weight }
+import ./airline { Fleet, Limits, Part, Weight }
 import ./poisson
 import ./shopping { Candidate, Flying, Saving }
 import ./shortage { Shortage }
@@ -46,6 +46,11 @@ pub proof fn only_the_pooled_flying_matters(part: Part, fleets: [Fleet], regroup
   }
 }
 
+// Limits make no difference to a shortage, so this doesn't work it out again.
+pub fn Forecast.with_limits(self, limits: Limits) -> Forecast {
+  Forecast { ..self, part: @part.with_limits(limits) }
+}
+
 // The fraction of the part's failures that a fleet has. Spares go to whichever aircraft has waited
 // longest, so that's also its fraction of the waiting.
 pub fn Forecast.share_of(self, fleet: Size) -> F64 {
@@ -53,6 +58,9 @@ pub fn Forecast.share_of(self, fleet: Size) -> F64 {
 }
 
 pub fn Forecast.days_waiting(self, stock: Size) -> F64 { in_days(@shortage.waiting_with(stock)) }
+
+// The waiting in seconds a year, with what's owned and this many more.
+pub fn Forecast.waiting_after(self, bought: Size) -> Int { @shortage.waiting_with(@part.owned + bought) }
 
 // Turning seconds into days rounds, but never so that a spare seems to make things worse.
 pub proof fn more_spares_never_show_more_days(forecast: Forecast, fewer: Size, more: Size) {

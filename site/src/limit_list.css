@@ -1,3 +1,4 @@
 #limits { outline: none }
 
-hgroup, hgroup p { margin: 0 }
+hgroup { flex: auto; margin: 0 }
+hgroup p { margin: 0 }

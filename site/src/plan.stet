@@ -1,5 +1,5 @@
 // What to buy with a budget, and what that does for each fleet.
-import ./airline { Weight }
+import ./airline { Limits, Weight }
 import ./forecast { Forecast }
 import ./money { Funds, Usd }
 import ./shopping { Purchase }
@@ -140,6 +140,17 @@ pub fn Plan.of(forecasts: [Forecast], weights: [Weight], budget: Funds) -> Plan 
   }
 
   Plan { purchases, quantities, spent }
+}
+
+pub fn Plan.without_limits(forecasts: [Forecast], weights: [Weight], budget: Funds) -> Plan {
+  Plan.of(forecasts.map(it => it.with_limits(Limits {})), weights, budget)
+}
+
+// The real waiting that the list leaves, in seconds a year.
+pub fn Plan.waiting(self, forecasts: [Forecast]) -> Int {
+  var seconds = 0
+  for at, forecast in forecasts { seconds += forecast.waiting_after(@quantities[at]) }
+  seconds
 }
 
 // The positions of the parts that are on the list, in the order in which they first come.

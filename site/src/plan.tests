@@ -6,6 +6,7 @@ import ./sketches {
   LimitsSketch, Sketch, are_near, plain_counted, plain_days, plain_lack, plain_saving,
   rounding_days,
 }
+import ./curve
 
 // The expected figures were worked out separately, straight from the Poisson formula.
 
@@ -261,4 +262,17 @@ test "the minimum of a part that no fleet uses is ignored, and holds nothing els
   var airline = with_minimums(1, 0, 200_000)
   airline.parts[0].fleets.clear()
   expect initials(airline) == "v".repeat(9)
+}
+
+test "the plan without limits is that of an airline that never had any" (
+  sketch: Sketch,
+  limits: LimitsSketch,
+) {
+  drawn = sketch.drawn_with(limits)
+  (forecasts, weights) =
+    (forecast.forecast_all(drawn.parts, drawn.fleets), drawn.weights.in_order(drawn.fleets))
+  plan = Plan.without_limits(forecasts, weights, drawn.budget)
+  expect plan == plan_for(Airline { ..sketch.drawn(), budget: drawn.budget }, weights)
+  expect forecast.in_days(plan.waiting(forecasts))
+    .is_near(curve.total(plain_days(drawn, plan.quantities)), rounding_days)
 }

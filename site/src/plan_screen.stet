@@ -1,9 +1,11 @@
 // The main screen, where the buyer sets her budget and sees what it buys.
 import ./budget_field { BudgetField }
 import ./chart { Chart }
+import ./forecast
 import ./guidance { ExampleNote }
 import ./importance { Division, Importance }
 import ./limit_list { LimitList }
+import ./plan { Plan }
 import ./planning
 import ./shopping_list { ShoppingList }
 import ./short_warning { ShortWarning }
@@ -30,8 +32,9 @@ pub view PlanScreen() {
 }
 
 view Headline() {
-  (plan, before, after) =
-    (planning.plan, planning.bought.days_before(), planning.bought.days_after())
+  plan = planning.plan
+  before = forecast.in_days(planning.forecasts.sum(it => it.waiting_after(0)))
+  after = planning.days_left_by(plan)
 
   <hgroup class="headline">
     if plan.purchases.is_empty() {
@@ -46,7 +49,16 @@ view Headline() {
         "From {show.estimate(before)} days a year to {show.estimate(after)}, with {show.dollars(workbook.budget - plan.spent)} left over."
       </p>
     }
+    if workbook.has_limits { <WithNoLimits/> }
   </hgroup>
+}
+
+view WithNoLimits() {
+  live list = Plan.without_limits(planning.forecasts, workbook.weights, workbook.budget)
+
+  <p>
+    "With no limits, the same budget and weights would leave {show.estimate(planning.days_left_by(@list))} days a year."
+  </p>
 }
 
 fn why_nothing() -> Text {

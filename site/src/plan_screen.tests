@@ -1,6 +1,7 @@
-import test_tabs { css }
+import test_tabs { css, open_tab }
 import ./airline { Airline, Fleet, Part }
-import ./pages { enter, open_with, rows }
+import ./pages { enter, open_with, rows, set_limits }
+import ./samples { crowded_airline, limited }
 
 with test_tabs
 
@@ -49,4 +50,48 @@ test "cheap spares can crowd out a far better buy, which is shown as next in lin
     "Going from 0 to 1 in stock costs $96,000 and prevents 214 days a year.",
     "It joins the list at a budget of $98,400.",
   ]
+}
+
+test "the example's limits change its list and its safe order, and Plan says what they cost" {
+  set_time_limit(120s)
+  tab = open_tab("/")
+  set_limits(tab, "Flight computer", minimum: "1")
+  set_limits(tab, "Bleed air valve", maximum: "20")
+  expect tab.texts(css(".headline > *")) == [
+    "$899,200 buys 42 spares and cuts waiting by 72%",
+    "From 6,702 days a year to 1,848, with $800 left over.",
+    "With no limits, the same budget and weights would leave 1,631 days a year.",
+  ]
+  expect rows(tab, "shopping-list")[0].starts_with("Flight computer | 0 | 1 |")
+  expect rows(tab, "limits")
+    == ["Bleed air valve | 16 | 4 | – | 20 | ", "Flight computer | 0 | 1 | 1 | – | "]
+
+  tab.click("Compare")
+  expect tab.has_text(css(".headline"), "You can order 30 spares for $496,600 whichever")
+  tab.click("Download the safe order")
+  order = pages.last_download(tab).lines()
+  expect order[0].ends_with("part,quantity,price,cost")
+  expect order.has("Flight computer,1,124000.00,124000.00")
+    and order.has("Bleed air valve,4,2400.00,9600.00")
+}
+
+test "what the limits cost is given when they buy nothing, and when they change nothing" {
+  airline = each(
+    limited(limited(crowded_airline(), "Valve", maximum: 0), "Generator", maximum: 0),
+    limited(crowded_airline(), "Valve", minimum: 0),
+  )
+  expect open_with(airline)
+    .has_text(css(".headline"), "With no limits, the same budget and weights would leave 322 days")
+}
+
+test "required units can prevent all of the waiting, or none of it" {
+  covered =
+    limited(limited(crowded_airline(2_000_000), "Valve", minimum: 40), "Generator", minimum: 20)
+  tab = open_with(covered)
+  expect tab.has_text(css(".headline"), "by 100%")
+    and tab.has_text(css(".headline"), "a year to 0,")
+
+  var needless = limited(crowded_airline(2400), "Valve", minimum: 41)
+  needless.parts[1].owned = 40
+  expect open_with(needless).is_visible("$2,400 buys 1 spare and cuts waiting by 0%")
 }

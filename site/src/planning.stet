@@ -10,6 +10,9 @@ pub live forecasts = forecast.forecast_all(workbook.parts, workbook.fleets)
 pub live plan = Plan.of(@forecasts, workbook.weights, workbook.budget)
 pub live bought = Curve.of(@plan.purchases, @forecasts, workbook.fleets.size)
 
+// The days a year that a list leaves. The running totals of a curve can be a hair off these.
+pub fn days_left_by(list: Plan) -> F64 { forecast.in_days(list.waiting(@forecasts)) }
+
 pub live required_cost = minimums.required_cost(@forecasts)
 pub live shortfalls = minimums.shortfalls(@plan, @forecasts)
 
