@@ -60,7 +60,9 @@ pub fn Forecast.share_of(self, fleet: Size) -> F64 {
 pub fn Forecast.days_waiting(self, stock: Size) -> F64 { in_days(@shortage.waiting_with(stock)) }
 
 // The waiting in seconds a year, with what's owned and this many more.
-pub fn Forecast.waiting_after(self, bought: Size) -> Int { @shortage.waiting_with(@part.owned + bought) }
+pub fn Forecast.waiting_after(self, bought: Size) -> Int {
+  @shortage.waiting_with(@part.owned + bought)
+}
 
 // Turning seconds into days rounds, but never so that a spare seems to make things worse.
 pub proof fn more_spares_never_show_more_days(forecast: Forecast, fewer: Size, more: Size) {

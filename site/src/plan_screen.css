@@ -7,6 +7,17 @@
 }
 
 .controls { grid-row: span 3; gap: 1.5rem }
+.curve { outline: none }
+
+/* Above the chart, this would make it jump during a drag. So it's below, and sticks in view. */
+.advice {
+  position: sticky;
+  bottom: 0.5rem;
+  border-radius: var(--radius);
+  background: var(--card);
+}
+
+.advice:empty { display: none }
 
 @media (width < 60rem) {
   .plan { grid-template-columns: minmax(0, 1fr) }

@@ -1,4 +1,5 @@
 // The main screen, where the buyer sets her budget and sees what it buys.
+import ./better_offer { BetterOffer }
 import ./budget_field { BudgetField }
 import ./chart { Chart }
 import ./forecast
@@ -21,10 +22,10 @@ pub view PlanScreen() {
       <Importance/>
       <WeightingPicker/>
     </aside>
-    <section class="panel curve">
+    <section class="panel curve" tabindex="-1">
       <Headline/>
       <Chart/>
-      <ShortWarning shortfalls={planning.shortfalls}/>
+      <div class="advice"><ShortWarning shortfalls={planning.shortfalls}/><BetterOffer/></div>
     </section>
     <LimitList/>
     <ShoppingList/>

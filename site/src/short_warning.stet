@@ -15,6 +15,6 @@ pub view ShortWarning(shortfalls: [Shortfall] = []) {
       <strong>"The budget doesn't cover your minimums, so nothing else is bought. "</strong>
       "A budget of {show.dollars(planning.required_cost)} would meet every minimum."
     </p>
-    if not names.is_empty() { <p class="names">{names.join(" ")}</p> }
+    if not names.is_empty() { <p class="names" tabindex="0">{names.join(" ")}</p> }
   </div>
 }

@@ -146,8 +146,21 @@ pub fn save_part(part: Part) { change(it => it.save_part(part)) }
 
 pub fn set_limits(part: Part, limits: Limits) { change(it => it.set_limits(part, limits)) }
 
+// An offer is for the airline that's showing, and a tab that was asleep may have missed a change.
+pub fn take_offer(part: Part, limits: Limits) {
+  shown = copy @store.value
+  @store.read_again()
+  if @store.value != shown {
+    toasts.show("No minimum was set, since the airline had changed in another tab.")
+  } else {
+    set_limits(part, limits)
+  }
+}
+
 pub fn clear_limits(part: Part) {
-  if change(it => it.set_limits(part, Limits {})) { offer_undo("Cleared the limits for “{part.name}”.") }
+  if change(it => it.set_limits(part, Limits {})) {
+    offer_undo("Cleared the limits for “{part.name}”.")
+  }
 }
 
 pub fn remove_part(part: Part) {

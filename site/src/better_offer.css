@@ -1,0 +1,10 @@
+.offer {
+  display: flex;
+  flex-wrap: wrap;
+  align-items: center;
+  gap: 0.5rem 1rem;
+  margin: 0;
+  padding-block: 0.5rem;
+}
+
+p { flex: 1 1 16rem; margin: 0; overflow-wrap: anywhere }
