@@ -55,7 +55,7 @@ pub view PartList() {
     columns(workbook.has_limits),
   )
 
-  <section class="panel" id="parts" tabindex="-1">
+  <section class="panel" class.has-limits={workbook.has_limits} id="parts" tabindex="-1">
     <header>
       <h2>"Parts"</h2>
       <div class="row">
