@@ -14,16 +14,24 @@ data PartRow {
   repair_days: RepairDays,
   owned: Stock,
   fleets: Text,
+  minimum: Stock?,
+  maximum: Stock?,
 }
 
 PartRow is csv.Csv {
   name as "part"
   failure_rate as "failures per 1000 hours"
   repair_days as "days to repair"
+  minimum as "minimum stock"
+  maximum as "maximum stock"
 }
 
-// A row and the line that it starts on.
-data Line { number: Int, row: PartRow }
+// A sheet can do without these.
+const minimum_column = "minimum stock"
+const maximum_column = "maximum stock"
+
+// A row, the line that it starts on, and whether it has a cell for each limit.
+data Line { number: Int, row: PartRow, has_minimum: Bool, has_maximum: Bool }
 
 pub data BadSheet { reason: Text }
 
@@ -45,6 +53,8 @@ pub fn write_parts(parts: [Part], fleets: [Fleet]) -> Text {
       "{part.repair_days}",
       "{part.owned}",
       part.fleet_names(fleets).join("; "),
+      part.minimum.map(stock => "{stock}") else "",
+      part.maximum.map(stock => "{stock}") else "",
     ])
   }
 
@@ -73,8 +83,8 @@ pub fn read_parts(text: Str, current: Airline) -> List<Part> fails BadSheet {
   }
 
   by_name = Map.of(current.parts, part => (name_key(part.name), part))
-  lines.map(line => {
-    Line { number, row } = line
+  parts = lines.map(line => {
+    Line { number, row, .. } = line
     price = cells.read_price(row.price, separator) catch cell {
       fail bad_cell(number, "price", cell.advice)
     }
@@ -101,14 +111,45 @@ pub fn read_parts(text: Str, current: Airline) -> List<Part> fails BadSheet {
       repair_days: row.repair_days,
       owned: row.owned,
       fleets,
-      minimum: earlier?.minimum,
-      maximum: earlier?.maximum,
+      minimum: if line.has_minimum { row.minimum } else { earlier?.minimum },
+      maximum: if line.has_maximum { row.maximum } else { earlier?.maximum },
     }
   })
+
+  check_limits(lines, parts, current)
+  parts
+}
+
+// The airline's own check would refuse these too, but couldn't say where they are in the sheet.
+fn check_limits(lines: [Line], parts: [Part], current: Airline) fails BadSheet {
+  earlier = Map.of(current.parts, part => (part.id, Int(part.minimum else 0)))
+  rises = parts.map(part => (part.minimum else 0) - (earlier.get(part.id) else 0))
+
+  // A minimum that's lowered makes room for the others, wherever its row is.
+  var total = airline.total_of_minimums(current.parts) + rises.sum(rise => min(rise, 0))
+  for at, line in lines {
+    parts[at].check_limits() catch refusal {
+      fail bad_cell(
+        line.number,
+        if line.has_minimum { minimum_column } else { maximum_column },
+        refusal.explain(),
+      )
+    }
+
+    total += max(rises[at], 0)
+    if total > airline.max_minimums {
+      fail bad_cell(line.number, minimum_column, airline.Refusal.minimums_too_high.explain())
+    }
+  }
 }
 
 fn read_lines(text: Str, separator: csv.Separator) -> List<Line> {
-  options = csv.RecordOptions { trim_cells: true, unescape_formulas: true }
+  options = csv.RecordOptions {
+    trim_cells: true,
+    unescape_formulas: true,
+    allow_missing: [minimum_column, maximum_column],
+  }
+
   var reader = csv.named_reader(text, separator), lines = List<Line>()
   reader.rename_columns(name => name.trim().lower_ascii())
   while reader.next() {
@@ -118,7 +159,12 @@ fn read_lines(text: Str, separator: csv.Separator) -> List<Line> {
       fail bad_cell(problem.line, problem.column, advice_for(problem.column, is_missing))
     }
 
-    lines.push(Line { number: reader.line, row })
+    lines.push(Line {
+      number: reader.line,
+      row,
+      has_minimum: reader.get(minimum_column) is not none,
+      has_maximum: reader.get(maximum_column) is not none,
+    })
   }
 
   lines
@@ -126,10 +172,11 @@ fn read_lines(text: Str, separator: csv.Separator) -> List<Line> {
 
 // The csv library's own messages are for programmers. It can't refuse a cell that's read as Text.
 table advice_for(column: Str, is_missing: Bool) -> Str {
-  _                | true => "There's no such column. Add one with this heading."
-  "days to repair" | _    => "Enter a whole number from 1 to 730, in digits alone."
-  "owned"          | _    => "Enter a whole number from 0 to 1000000, in digits alone."
-  _                | _    => "Enter a name of up to 60 characters."
+  _                                  | true => "There's no such column. Add one with this heading."
+  "days to repair"                   | _    => "Enter a whole number from 1 to 730, in digits alone."
+  "owned"                            | _    => "Enter a whole number from 0 to 1000000, in digits alone."
+  "minimum stock" or "maximum stock" | _    => "Enter a whole number from 0 to 1000000, in digits alone, or leave it blank for none."
+  _                                  | _    => "Enter a name of up to 60 characters."
 }
 
 fn fleet_ids(line: Line, fleets: [Fleet]) -> List<Int> {

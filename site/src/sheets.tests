@@ -1,7 +1,7 @@
 import ./airline { FailureRate }
-import ./samples { jets, props, small_airline, valve }
+import ./samples { jets, limited, props, small_airline, valve }
 import ./show
-import ./sketches { Sketch }
+import ./sketches { LimitsSketch, Sketch }
 
 const header = "part,price,failures per 1000 hours,days to repair,owned,fleets\n"
 
@@ -22,8 +22,9 @@ test "any figures and fleets read back as they were written" (
   failure_rate: FailureRate,
   repair_days: RepairDays,
   owned: Stock,
+  limits: LimitsSketch,
 ) {
-  var current = sketch.drawn()
+  var current = sketch.drawn_with(limits)
   current.parts[1] = Part { ..current.parts[1], price, failure_rate, repair_days, owned }
   expect read_parts(write_parts(current.parts, current.fleets), current) == current.parts
 }
@@ -92,9 +93,11 @@ test "any names read back as they were written" (part: Name, fleet: Name) {
   expect read_parts(write_parts(current.parts, current.fleets), current) == current.parts
 }
 
-test "no blank cell erases what was entered" (sketch: Sketch) {
-  current = sketch.drawn()
-  cells = csv.rows(write_parts(current.parts[..1], current.fleets), ',')[1]
+test "no blank cell erases what was entered" (sketch: Sketch, limits: LimitsSketch) {
+  current = sketch.drawn_with(limits)
+
+  // The limits' columns are left out, since a blank there does clear one.
+  cells = csv.rows(write_parts(current.parts[..1], current.fleets), ',')[1][..columns.size]
   for at in 0..cells.size {
     for blank in ["", " ", ";"] {
       if at == 0 and blank == ";" { continue }  // That's a name, though an odd one.
@@ -209,4 +212,70 @@ test "the advice about a point between semicolons can be followed" {
   expect problem_with(sheet_with(1, "$1.200", ';'))
     .ends_with("Enter 1200 or 1.2000, whichever you mean.")
   expect taken(1, "1200", ';')?.price == some(1200) and taken(1, "1.2000", ';')?.price == some(1.20)
+}
+
+// The valve has a minimum of 10 and a maximum of 12.
+fn with_limit_columns(headings: Str, rows: [Text], separator: Str = ",") -> List<Part> {
+  sheet = "{header.trim()},{headings}\n{rows.join("\n")}".replace(",", separator).replace("_", ",")
+  read_parts(sheet, limited(small_airline(), "Valve", minimum: 10, maximum: 12))
+}
+
+fn limits_problem(headings: Str, rows: [Text], separator: Str = ",") -> Text {
+  _ = with_limit_columns(headings, rows, separator: separator) catch problem {
+    return problem.reason
+  }
+
+  "none"
+}
+
+const valve_row = "Valve,500,0.5,73,2,Jets"
+const seal_row = "Seal,1,1,1,0,Jets"
+
+test "a blank cell clears its limit, and a missing column leaves its limit alone" {
+  (headings, cells, expected) = each(
+    ("minimum stock,maximum stock", ",12", airline.Limits { maximum: 12 }),
+    ("Maximum Stock, minimum stock", " ,20", airline.Limits { minimum: 20 }),
+    ("minimum stock", "0", airline.Limits { minimum: 0, maximum: 12 }),
+    ("maximum stock", "", airline.Limits { minimum: 10 }),
+    ("notes", "", airline.Limits { minimum: 10, maximum: 12 }),
+  )
+
+  expect with_limit_columns(headings, ["{valve_row},{cells}"])[0].limits() == expected
+}
+
+test "a limit that isn't a whole number in range is refused by line and column" {
+  (column, separator) = (each("minimum stock", "maximum stock"), each(",", ";", "\t"))
+  for cell in bad_numbers[1..].map(it => Text(it)) + ["2.5", "1000001", "1.200", "1,200"] {
+    reason = limits_problem(
+      column,
+      ["{valve_row},11", "{seal_row},\"{cell.replace(",", "_")}\""],
+      separator: separator,
+    )
+    expect (cell, reason)
+      == (
+        cell,
+        "Line 3, column “{column}”: Enter a whole number from 0 to 1000000, in digits alone, or leave it blank for none.",
+      )
+  }
+}
+
+test "a minimum above its maximum is refused in a column that the sheet has" {
+  expect limits_problem("minimum stock", ["{valve_row},13"]).starts_with(
+    "Line 2, column “minimum stock”: A minimum stock of 13 would be above the maximum of 12."
+  )
+  expect limits_problem("maximum stock", ["{valve_row},9"])
+    .starts_with("Line 2, column “maximum stock”: A minimum stock of 10 would")
+  expect limits_problem("minimum stock,maximum stock", ["{valve_row},13,14", "{seal_row},2,1"])
+    .starts_with("Line 3, column “minimum stock”:")
+}
+
+test "minimums that add up to too many are refused at the row that raises them too far" {
+  too_high = "Line 2, column “minimum stock”: The minimums would add up to over 10,000"
+  expect limits_problem("minimum stock", ["{seal_row},9990"]) == "none"
+  expect limits_problem("minimum stock", ["{seal_row},9991"]).starts_with(too_high)
+  expect limits_problem("minimum stock", ["{seal_row},9991", "{valve_row},10"])
+    .starts_with(too_high)
+  expect limits_problem("minimum stock", ["{seal_row},9991", "{valve_row},9"]) == "none"
+  expect limits_problem("minimum stock", ["{seal_row},9990", "{valve_row},11"])
+    .starts_with("Line 3,")
 }

@@ -1,6 +1,6 @@
-import test_tabs { css, open_tab }
+import test_tabs { BrowserTab, css, open_tab }
 import ./pages { choose_file, enter, last_download, open_with, rows }
-import ./samples { jets_and_seal, with_weightings }
+import ./samples { crowded_airline, jets_and_seal, limited, with_weightings }
 
 with test_tabs
 
@@ -28,7 +28,7 @@ test "importing a sheet twice doesn't stock its parts twice" {
   expect rows(tab, "parts").size == 4
   expect rows(tab, "parts")[0] == "Generator | Jets | $4,000 | 0.1667 | 73 | 1 | 1.0 | 134 | "
   tab.click("Export parts")
-  expect last_download(tab).lines().last() == `"Seal","12.50","0.2500","73","0","Jets; Props"`
+  expect last_download(tab).lines().last() == `"Seal","12.50","0.2500","73","0","Jets; Props","",""`
 }
 
 test "importing what was exported changes nothing" {
@@ -113,4 +113,47 @@ test "a number that's unclear imports nothing, and is explained in a buyer's wor
   expect rows(tab, "parts").size == 1
   expect tab.has_text(css(".toast"), "Line 2, column “{column}”: ")
   expect tab.has_text(css(".toast"), "Enter ") and not tab.has_text(css(".toast"), "RecordOptions")
+}
+
+fn exported(tab: BrowserTab) -> List<Text> {
+  tab.click("Export parts")
+  last_download(tab).lines().map(line => Text(line))
+}
+
+test "limits are exported, outlast a reload and a backup, and follow an import" {
+  set_time_limit(120s)
+  tab = open_with(crowded_airline())
+  pages.set_limits(tab, "Valve", minimum: "10", maximum: "12")
+  tab.reload()
+  tab.click("Fleets and parts")
+  tab.click("Save a backup")
+  tab.click("Clear everything")
+  tab.click("Go on")
+  choose_file(tab, "Open a backup", last_download(tab))
+  expect exported(tab) == [
+    "{header.trim()},minimum stock,maximum stock",
+    "Generator,96000.00,0.1300,55,0,Jets,,",
+    "Valve,2400.00,0.9500,40,9,Jets,10,12",
+  ]
+
+  choose_file(tab, "Import parts from CSV", "{header}Valve,2500,0.95,40,9,Jets")
+  expect exported(tab)[2] == "Valve,2500.00,0.9500,40,9,Jets,10,12"
+  choose_file(
+    tab,
+    "Import parts from CSV",
+    "{header.trim()},minimum stock,maximum stock\nValve,2500,0.95,40,9,Jets,,12",
+  )
+  expect exported(tab)[2] == "Valve,2500.00,0.9500,40,9,Jets,,12"
+}
+
+test "a bad limit refuses the whole sheet" {
+  tab = open_with(limited(crowded_airline(), "Valve", maximum: 12))
+  tab.click("Fleets and parts")
+  choose_file(
+    tab,
+    "Import parts from CSV",
+    "{header.trim()},minimum stock\nValve,2400,0.95,40,9,Jets,13",
+  )
+  expect tab.has_text(css(".toast"), "Line 2, column “minimum stock”: A minimum stock of 13 would")
+  expect tab.is_disabled("Undo the last change")
 }
