@@ -49,6 +49,7 @@ test "the help opens and closes" {
   tab = open_tab("/")
   tab.click(role(:button, "How it works"))
   expect tab.has_text(role(:dialog), "Parts fail at random.")
+  expect tab.has_text(role(:dialog), "Limits overrule the list.")
   expect tab.has_text(role(:dialog), "Another combination can be far better.")
   expect tab.has_text(role(:dialog), "overstates a small fleet that's badly short.")
   tab.click("Close")
@@ -57,7 +58,9 @@ test "the help opens and closes" {
 
 test "nothing that's clicked or typed makes the page panic" {
   set_time_limit(5m)
-  tab = open_with()
+  tab = open_with(
+    each(samples.small_airline(), samples.limited(samples.crowded_airline(), "Valve", maximum: 14))
+  )
   tab.click(each("Plan", "Fleets and parts"))
   tab.run_random_steps(80)
 }

@@ -75,8 +75,12 @@ view Method() {
       "Only their proportions matter. The curve always shows real days, so favoring one fleet usually makes the total fall more slowly."
     </li>
     <li>
+      <strong>"Limits overrule the list. "</strong>
+      "A part may have a minimum stock and a maximum, which count what's owned plus what's bought. The units that reach a minimum are required and come first, whatever they prevent, unless no fleet uses the part. Nothing else is bought until every minimum is met, and nothing is bought above a maximum. Every weighting obeys the same limits."
+    </li>
+    <li>
       <strong>"Another combination can be far better. "</strong>
-      "A few cheap spares may leave too little for a costly one that would have prevented more than the whole list. So check what's “Next in line” on the curve, and what it would prevent."
+      "A few cheap spares may leave too little for a costly one that would have prevented more than the whole list. So the page tries one other list, with a minimum for the part that's “Next in line”. It offers that if it meets every minimum, leaves less weighted waiting and saves a real day a year. Only your press sets the minimum."
     </li>
   </ol>
   <p class="muted">

@@ -62,6 +62,9 @@ test "the highest figures that can be entered don't overflow" {
     "From 3,153,600 days a year to 3,117,100, with $0 left over.",
   ]
   expect tab.is_visible("It joins the list at a budget of $10,100,000,000.")
+
+  extreme.parts[0].minimum = airline.max_minimums
+  expect open_with(extreme).has_text(css(".short-warning"), "A budget of $1,000,000,000,000 would")
 }
 
 // Spreading the units in repair evenly makes the longest list. If it cost more than the ample
@@ -83,4 +86,33 @@ test "the largest airline's parts are imported as a spreadsheet writes them" {
   }
 
   expect sheets.read_parts(sheet, largest) == largest.parts
+}
+
+// Every part has both limits, and the minimums add up to 10,000.
+fn largest_with_limits() -> Airline {
+  var largest = Airline { ..largest_airline(), budget: 600_000_000 }
+  for edit part in largest.parts { (part.minimum, part.maximum) = (20, 30) }
+  largest
+}
+
+// These figures are from a separate program too.
+test "the largest airline gets the right list with the most limits" {
+  set_time_limit(5m)
+  tab = open_with(largest_with_limits())
+  expect tab.texts(css(".headline > *")) == [
+    "$599,999,400 buys 12,304 spares and cuts waiting by 98%",
+    "From 3,519,000 days a year to 81,754, with $600 left over.",
+    "With no limits, the same budget and weights would leave 50,393 days a year.",
+  ]
+
+  pages.enter(tab, "Budget", "0")
+  expect tab.has_text(css(".short-warning"), "A budget of $499,500,000 would meet every minimum.")
+  expect tab.has_text(css(".short-warning"), "Part 499 is 20 short.")
+}
+
+test "the most limits read back as they were exported" {
+  set_time_limit(5m)
+  largest = largest_with_limits()
+  expect sheets.read_parts(sheets.write_parts(largest.parts, largest.fleets), largest_airline())
+    == largest.parts
 }
