@@ -78,8 +78,12 @@ pub fn Forecast.days_prevented(self, stock: Size) -> F64 {
 pub fn in_days(seconds: Int) -> F64 { F64(seconds) / F64(poisson.seconds_a_day) }
 
 // The stock that the list has to reach. A minimum is ignored if no fleet uses the part.
+pub spec fn stock_to_reach(forecast: Forecast) -> Int {
+  if forecast.hours.sum() > 0 { forecast.part.minimum else 0 } else { 0 }
+}
+
 pub fn Forecast.required_stock(self) -> Size {
-  claim result == if @hours.sum() > 0 { @part.minimum else 0 } else { 0 }
+  claim result == stock_to_reach(self)
 
   if @part.minimum is some(minimum) and @hours.sum() > 0 { minimum } else { 0 }
 }
@@ -165,17 +169,24 @@ pub proof fn more_weight_never_lowers_a_saving(
   claim weighted_saving(forecast, lower, stock) <= weighted_saving(forecast, higher, stock)
 }
 
+pub spec fn is_candidate_for(candidate: Candidate, forecast: Forecast, weights: [Weight]) -> Bool {
+  candidate.price == forecast.part.price
+    and candidate.owned == forecast.part.owned
+    and candidate.minimum == stock_to_reach(forecast)
+    and candidate.maximum == forecast.part.maximum
+    and candidate.flying.all == all_hours(forecast)
+    and every stock: Int {
+      saving = candidate.savings.get(stock) else 0
+      saving * candidate.flying.weighted == weighted_saving(forecast, weights, stock)
+        and (saving * candidate.flying.counted >= 60 * candidate.flying.all)
+          == prevents_a_minute(forecast, weights, stock)
+    }
+}
+
 // `weights` is in the same order as `hours`.
 pub fn Forecast.candidate(self, weights: [Weight]) -> Candidate {
-  claim result.price == @part.price and result.owned == @part.owned
-  claim result.minimum == @required_stock() and result.maximum == @part.maximum
-  claim result.flying.all == all_hours(self)
-  claim every stock: Int {
-    saving = result.savings.get(stock) else 0
-    saving * result.flying.weighted == weighted_saving(self, weights, stock)
-      and (saving * result.flying.counted >= 60 * result.flying.all)
-        == prevents_a_minute(self, weights, stock)
-  }
+  claim is_candidate_for(result, self, weights)
+  claim result.flying.weighted == weighted_sum(@hours, weights)
 
   var counted = 0, weighted = 0
   for fleet, hours in @hours {

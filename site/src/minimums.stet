@@ -1,11 +1,11 @@
 // What the minimums call for, and what a list leaves them short of.
-import ./forecast { Forecast }
+import ./forecast { Forecast, stock_to_reach }
 import ./money { Usd }
 import ./plan { Plan }
 
 // How many more units it takes to bring a part up to its minimum, once this many are bought.
 pub spec fn lack(forecast: Forecast, bought: Int) -> Int {
-  max(forecast.required_stock() - forecast.part.owned - bought, 0)
+  max(stock_to_reach(forecast) - forecast.part.owned - bought, 0)
 }
 
 fn short_by(forecast: Forecast, bought: Size) -> Int {

@@ -2,7 +2,7 @@
 import ./airline { Limits, Weight }
 import ./forecast { Forecast }
 import ./money { Funds, Usd }
-import ./shopping { Purchase }
+import ./shopping { Candidate, Purchase }
 
 // `purchases` is in the order of buying, and `quantities` has an item for each part.
 pub data Plan { purchases: List<Purchase>, quantities: List<Size>, spent: Usd }
@@ -29,7 +29,7 @@ pub spec fn Choice.saving(self, part: Int) -> Int {
 pub spec fn Choice.hours(self, part: Int) -> Int { forecast.all_hours(@forecasts[part]) }
 
 pub spec fn Choice.is_short(self, part: Int) -> Bool {
-  @stock(part) < @forecasts[part].required_stock()
+  @stock(part) < forecast.stock_to_reach(@forecasts[part])
 }
 
 pub spec fn Choice.meets_minimums(self) -> Bool {
@@ -62,6 +62,16 @@ pub spec fn Choice.is_best(self, part: Int) -> Bool {
   }
 }
 
+// Whether this is the unit to buy next, and says the right things about itself.
+pub spec fn Choice.calls_for(self, purchase: Purchase) -> Bool {
+  purchase.part < @forecasts.size
+    and @allows(purchase.part)
+    and @is_best(purchase.part)
+    and purchase.is_required == @is_short(purchase.part)
+    and purchase.price.units == @price(purchase.part)
+    and purchase.saving == @saving(purchase.part) / @hours(purchase.part)
+}
+
 // `weights` has an item for each fleet.
 pub fn Plan.of(forecasts: [Forecast], weights: [Weight], budget: Funds) -> Plan {
   // Each part has one quantity, and at the prices that were entered they're within the budget.
@@ -83,12 +93,7 @@ pub fn Plan.of(forecasts: [Forecast], weights: [Weight], budget: Funds) -> Plan 
 
   // Each unit is the best of those that fit, at the price that was entered and by these weights.
   claim every step, purchase in result.purchases {
-    choice = Choice { list: result.purchases[..step], forecasts, weights, budget }
-    choice.allows(purchase.part)
-      and choice.is_best(purchase.part)
-      and purchase.is_required == choice.is_short(purchase.part)
-      and purchase.price.units == choice.price(purchase.part)
-      and purchase.saving == choice.saving(purchase.part) / choice.hours(purchase.part)
+    Choice { list: result.purchases[..step], forecasts, weights, budget }.calls_for(purchase)
       and purchase.spent.units == result.purchases[..step + 1].sum(it => it.price.units)
   }
 
@@ -115,14 +120,22 @@ pub fn Plan.of(forecasts: [Forecast], weights: [Weight], budget: Funds) -> Plan 
   candidates = forecasts.map(it => it.candidate(weights))
   purchases = shopping.shop(candidates, budget)
 
-  // The shop weighs each offer just as the buyer's choice does.
-  prove every step in 0..purchases.size {
-    choice = Choice { list: purchases[..step], forecasts, weights, budget }
-    every part in 0..forecasts.size {
-      shopping.next_gain(choice.list, candidates, part) == choice.saving(part)
-        and shopping.outlay_for(candidates[part]) == choice.price(part) * choice.hours(part)
-    }
+  // The shop allows and weighs each offer just as the buyer's choice does.
+  prove every part, candidate in candidates {
+    forecast.is_candidate_for(candidate, forecasts[part], weights)
   }
+
+  prove every step, purchase in purchases {
+    Choice { list: purchases[..step], forecasts, weights, budget }.calls_for(purchase)
+  } by {
+    best_is_called_for(
+      purchase,
+      Choice { list: purchases[..step], forecasts, weights, budget },
+      candidates,
+    )
+  }
+
+  proof allows_the_same(Choice { list: purchases, forecasts, weights, budget }, candidates)
 
   var quantities = List.filled(forecasts.size, Size(0)), spent: Usd = 0
   for purchase in purchases {
@@ -140,6 +153,36 @@ pub fn Plan.of(forecasts: [Forecast], weights: [Weight], budget: Funds) -> Plan 
   }
 
   Plan { purchases, quantities, spent }
+}
+
+spec fn Choice.is_among(self, candidates: [Candidate]) -> Bool {
+  candidates.size == @forecasts.size and every part, candidate in candidates {
+    forecast.is_candidate_for(candidate, @forecasts[part], @weights)
+  }
+}
+
+proof fn allows_the_same(choice: Choice, candidates: [Candidate]) {
+  require choice.is_among(candidates)
+  claim every part in 0..candidates.size {
+    shopping.next_is_required(choice.list, candidates, part) == choice.is_short(part)
+  }
+
+  claim shopping.is_any_short(choice.list, candidates) == not choice.meets_minimums()
+  claim every part in 0..candidates.size {
+    shopping.could_add(choice.list, candidates, part, choice.budget) == choice.allows(part)
+  }
+}
+
+proof fn best_is_called_for(next: Purchase, choice: Choice, candidates: [Candidate]) {
+  require choice.is_among(candidates)
+  require shopping.is_best_next(next, choice.list, candidates, choice.budget)
+  claim choice.calls_for(next)
+
+  allows_the_same(choice, candidates)
+  prove every part in 0..candidates.size {
+    shopping.next_gain(choice.list, candidates, part) == choice.saving(part)
+      and shopping.outlay_for(candidates[part]) == choice.price(part) * choice.hours(part)
+  }
 }
 
 pub fn Plan.without_limits(forecasts: [Forecast], weights: [Weight], budget: Funds) -> Plan {

@@ -141,7 +141,7 @@ spec fn next_has_room(list: [Purchase], parts: [Candidate], part: Int) -> Bool {
 }
 
 // Whether one more unit of a part is called for, is within its maximum, and could be afforded.
-spec fn could_add(list: [Purchase], parts: [Candidate], part: Int, budget: Funds) -> Bool {
+pub spec fn could_add(list: [Purchase], parts: [Candidate], part: Int, budget: Funds) -> Bool {
   (next_is_required(list, parts, part)
       or not is_any_short(list, parts) and next_qualifies(list, parts, part))
     and next_has_room(list, parts, part)
@@ -149,7 +149,12 @@ spec fn could_add(list: [Purchase], parts: [Candidate], part: Int, budget: Funds
 }
 
 // Whether `next` is the right unit to add to the list, and says the right things about itself.
-spec fn is_best_next(next: Purchase, list: [Purchase], parts: [Candidate], budget: Funds) -> Bool {
+pub spec fn is_best_next(
+  next: Purchase,
+  list: [Purchase],
+  parts: [Candidate],
+  budget: Funds,
+) -> Bool {
   next.part < parts.size
     and could_add(list, parts, next.part, budget)
     and next.held == stock_after(list, parts, next.part)
