@@ -1,7 +1,8 @@
 // What the minimums call for, and what a list leaves them short of.
+import ./airline { Weight, limits_agree }
 import ./forecast { Forecast, stock_to_reach }
-import ./money { Usd }
-import ./plan { Plan }
+import ./money { Funds, Usd }
+import ./plan { Choice, Plan }
 
 // How many more units it takes to bring a part up to its minimum, once this many are bought.
 pub spec fn lack(forecast: Forecast, bought: Int) -> Int {
@@ -14,9 +15,18 @@ fn short_by(forecast: Forecast, bought: Size) -> Int {
   max(forecast.required_stock() - forecast.part.owned - bought, 0)
 }
 
+spec fn cost_of_lacks(forecasts: [Forecast]) -> Int {
+  range_list(0, forecasts.size)
+    .sum(part => lack(forecasts[part], 0) * forecasts[part].part.price.units)
+}
+
+pub spec fn are_all_met(quantities: [Size], forecasts: [Forecast]) -> Bool {
+  every part, forecast in forecasts { lack(forecast, quantities[part]) == 0 }
+}
+
 // The least budget that meets every minimum.
 pub fn required_cost(forecasts: [Forecast]) -> Usd {
-  claim result.units == forecasts.sum(it => lack(it, 0) * it.part.price.units)
+  claim result.units == cost_of_lacks(forecasts)
 
   Usd.units(forecasts.sum(it => short_by(it, 0) * it.part.price.units))
 }
@@ -43,4 +53,93 @@ pub fn shortfalls(plan: Plan, forecasts: [Forecast]) -> List<Shortfall> {
   }
 
   short
+}
+
+// While a minimum is unmet, no part gets more than it takes to reach its own.
+pub proof fn nothing_else_is_bought_while_one_is_unmet(
+  forecasts: [Forecast],
+  weights: [Weight],
+  budget: Funds,
+) {
+  claim if Plan.of(forecasts, weights, budget) returns plan
+      and not are_all_met(plan.quantities, forecasts) {
+    every part, forecast in forecasts { plan.quantities[part] <= lack(forecast, 0) }
+  }
+
+  if Plan.of(forecasts, weights, budget) returns plan
+      and not are_all_met(plan.quantities, forecasts) {
+    only_required_so_far(
+      Choice { list: plan.purchases, forecasts, weights, budget },
+      plan.purchases.size,
+    )
+  }
+}
+
+// A part that's short now was short at every earlier step, so each of those bought a required unit.
+proof fn only_required_so_far(choice: Choice, steps: Int) {
+  require 0 <= steps <= choice.list.size
+  require every step, purchase in choice.list { choice.up_to(step).calls_for(purchase) }
+  require not choice.up_to(steps).meets_minimums()
+  claim every part, forecast in choice.forecasts {
+    choice.list[..steps].count(it => it.part == part) <= lack(forecast, 0)
+  }
+
+  if steps > 0 {
+    prove every part in 0..choice.forecasts.size {
+      choice.up_to(steps - 1).stock(part) <= choice.up_to(steps).stock(part)
+    }
+
+    only_required_so_far(choice, steps - 1)
+    prove choice.up_to(steps - 1).is_short(choice.list[steps - 1].part)
+  }
+}
+
+// The airline's check sees to it that no minimum is above its maximum.
+pub proof fn all_are_met_just_when_the_budget_covers_them(
+  forecasts: [Forecast],
+  weights: [Weight],
+  budget: Funds,
+) {
+  require forecasts.all(it => limits_agree(it.part))
+  claim if Plan.of(forecasts, weights, budget) returns plan {
+    are_all_met(plan.quantities, forecasts) == (cost_of_lacks(forecasts) <= budget.units)
+  }
+
+  if Plan.of(forecasts, weights, budget) returns made {
+    if are_all_met(made.quantities, forecasts) {
+      meeting_costs_no_less(made.quantities, forecasts)
+    } else {
+      // The next unit of a part that's short would have been bought if it had fitted.
+      short = range_list(0, forecasts.size)
+          .first_where(part => lack(forecasts[part], made.quantities[part]) > 0)
+        else 0
+      prove 0 <= short < forecasts.size and lack(forecasts[short], made.quantities[short]) > 0
+      choice = Choice { list: made.purchases, forecasts, weights, budget }
+      prove choice.is_short(short) and choice.has_room(short) and not choice.allows(short)
+      nothing_else_is_bought_while_one_is_unmet(forecasts, weights, budget)
+      a_lack_is_unpaid(made.quantities, forecasts, short)
+    }
+  }
+}
+
+proof fn meeting_costs_no_less(quantities: [Size], forecasts: [Forecast]) {
+  require quantities.size >= forecasts.size, are_all_met(quantities, forecasts)
+  claim cost_of_lacks(forecasts) <= plan.bill(quantities, forecasts)
+
+  if forecasts.size > 0 {
+    meeting_costs_no_less(quantities, forecasts[..forecasts.size - 1])
+  }
+}
+
+proof fn a_lack_is_unpaid(quantities: [Size], forecasts: [Forecast], short: Int) {
+  require quantities.size >= forecasts.size
+  require every part, forecast in forecasts { quantities[part] <= lack(forecast, 0) }
+  claim plan.bill(quantities, forecasts) <= cost_of_lacks(forecasts)
+  claim if 0 <= short < forecasts.size and quantities[short] < lack(forecasts[short], 0) {
+    plan.bill(quantities, forecasts) + forecasts[short].part.price.units <= cost_of_lacks(forecasts)
+  }
+
+  if forecasts.size > 0 {
+    a_lack_is_unpaid(quantities, forecasts[..forecasts.size - 1], short)
+  }
 }

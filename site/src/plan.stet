@@ -14,6 +14,8 @@ pub spec fn bill(quantities: [Size], forecasts: [Forecast]) -> Int {
 // What the buyer has to choose from, when part of her list has been drawn up.
 pub spec data Choice { list: [Purchase], forecasts: [Forecast], weights: [Weight], budget: Funds }
 
+pub spec fn Choice.up_to(self, step: Int) -> Choice { Choice { ..self, list: @list[..step] } }
+
 pub spec fn Choice.price(self, part: Int) -> Int { @forecasts[part].part.price.units }
 
 // This counts what's owned as well as what's on the list.

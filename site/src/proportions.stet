@@ -41,17 +41,13 @@ spec fn is_rescaled(a: Choice, b: Choice, over: Int, under: Int) -> Bool {
     and is_scaled(a.weights, b.weights, over, under)
 }
 
-spec fn up_to(choice: Choice, step: Int) -> Choice {
-  Choice { ..choice, list: choice.list[..step] }
-}
-
 // Whether each unit was the best buy, and there's none left to add.
 spec fn is_finished(choice: Choice) -> Bool {
   (every step, purchase in choice.list {
     purchase.part < choice.forecasts.size
       and purchase.price.units == choice.price(purchase.part)
-      and up_to(choice, step).allows(purchase.part)
-      and up_to(choice, step).is_best(purchase.part)
+      and choice.up_to(step).allows(purchase.part)
+      and choice.up_to(step).is_best(purchase.part)
   }) and every part in 0..choice.forecasts.size { not choice.allows(part) }
 }
 
@@ -70,7 +66,7 @@ proof fn lists_agree(a: Choice, b: Choice, over: Int, under: Int) {
   starts_agree(a, b, over, under, shared)
   if a.list.size != b.list.size {
     extra = if a.list.size > shared { a.list[shared].part } else { b.list[shared].part }
-    same_verdict(up_to(a, shared), up_to(b, shared), over, under, extra, extra)
+    same_verdict(a.up_to(shared), b.up_to(shared), over, under, extra, extra)
   }
 }
 
@@ -78,13 +74,13 @@ proof fn lists_agree(a: Choice, b: Choice, over: Int, under: Int) {
 proof fn starts_agree(a: Choice, b: Choice, over: Int, under: Int, steps: Int) {
   require is_rescaled(a, b, over, under), is_finished(a), is_finished(b)
   require 0 <= steps <= min(a.list.size, b.list.size)
-  claim are_level(up_to(a, steps), up_to(b, steps))
+  claim are_level(a.up_to(steps), b.up_to(steps))
   claim every step in 0..steps { a.list[step].part == b.list[step].part }
 
   if steps > 0 {
     last = steps - 1
     starts_agree(a, b, over, under, last)
-    same_verdict(up_to(a, last), up_to(b, last), over, under, a.list[last].part, b.list[last].part)
+    same_verdict(a.up_to(last), b.up_to(last), over, under, a.list[last].part, b.list[last].part)
     prove a.list[last].part == b.list[last].part
   }
 }
