@@ -199,6 +199,11 @@ pub fn Airline.check(self) {
     every later, fleet in @fleets { @fleets[..later].all(it => it.id != fleet.id) }
   }
 
+  // A change to one part mustn't go to another.
+  claim if succeeds {
+    every later, part in @parts { @parts[..later].all(it => it.id != part.id) }
+  }
+
   // There are ids left for the largest import, and a new fleet comes with no parts and no weights.
   claim if succeeds {
     @last_id + max_parts <= u32.max_value() and every id: Int {

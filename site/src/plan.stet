@@ -193,6 +193,9 @@ pub fn Plan.without_limits(forecasts: [Forecast], weights: [Weight], budget: Fun
 
 // The real waiting that the list leaves, in seconds a year.
 pub fn Plan.waiting(self, forecasts: [Forecast]) -> Int {
+  claim result
+    == range_list(0, forecasts.size).sum(at => forecasts[at].waiting_after(@quantities[at]))
+
   var seconds = 0
   for at, forecast in forecasts { seconds += forecast.waiting_after(@quantities[at]) }
   seconds
