@@ -84,14 +84,7 @@ proof fn only_required_so_far(choice: Choice, steps: Int) {
     choice.list[..steps].count(it => it.part == part) <= lack(forecast, 0)
   }
 
-  if steps > 0 {
-    prove every part in 0..choice.forecasts.size {
-      choice.up_to(steps - 1).stock(part) <= choice.up_to(steps).stock(part)
-    }
-
-    only_required_so_far(choice, steps - 1)
-    prove choice.up_to(steps - 1).is_short(choice.list[steps - 1].part)
-  }
+  if steps > 0 { only_required_so_far(choice, steps - 1) }
 }
 
 // The airline's check sees to it that no minimum is above its maximum.
@@ -114,8 +107,6 @@ pub proof fn all_are_met_just_when_the_budget_covers_them(
           .first_where(part => lack(forecasts[part], made.quantities[part]) > 0)
         else 0
       prove 0 <= short < forecasts.size and lack(forecasts[short], made.quantities[short]) > 0
-      choice = Choice { list: made.purchases, forecasts, weights, budget }
-      prove choice.is_short(short) and choice.has_room(short) and not choice.allows(short)
       nothing_else_is_bought_while_one_is_unmet(forecasts, weights, budget)
       a_lack_is_unpaid(made.quantities, forecasts, short)
     }
