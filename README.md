@@ -17,6 +17,8 @@ It opens with a made-up airline.
 
 - **Plan.** Type a budget or drag it along the curve, and set each fleet's importance. Point at the
   curve to see which spare is bought there. Once you've moved a slider, you can save the weighting.
+  Under the curve you can give any part a minimum or a maximum stock, or take a better list if one's
+  offered.
 - **Compare.** See what each saved weighting buys, and the order that's safe under all of them.
 - **Fleets and parts.** Enter your own, import parts from CSV, or save a backup.
 
@@ -39,7 +41,8 @@ part's form. Each change is one step of Undo, and makes the example your own air
   has every minimum in full, even one that's already owned or whose part no fleet uses.
 - **The units that bring a part up to its minimum are required,** even at a weight of 0 or when they
   prevent under a minute. They come first, with the best weighted value that fits going next. A part
-  that no fleet uses is still never bought, and its minimum is ignored.
+  that no fleet uses is still never bought, and its minimum is ignored. A required unit is marked as
+  a top-up too if it comes after a better one that didn't fit.
 - **If the budget can't cover every required unit,** the list has those that fit, and nothing else.
   Plan and Compare warn, with the budget that would meet every minimum, and Plan says which parts
   are short and by how many.
@@ -50,11 +53,13 @@ part's form. Each change is one step of Undo, and makes the example your own air
 - **The page tries one other list,** with the minimum of the part that's "Next in line" raised to the
   stock that this unit makes. It offers that if the minimum is allowed, and the list meets every
   minimum, leaves less weighted waiting, and leaves at least one real day a year less. Only your
-  press sets the minimum.
+  press sets the minimum, and it sets nothing if the airline had changed unseen in another tab.
 - **Every weighting on Compare obeys the same limits.**
 - **Limits are saved, and go in backups.** Older saves and backups open with none. "Export parts" ends
   with the columns "minimum stock" and "maximum stock". In an import, a blank cell clears that limit,
   a sheet without the column leaves it alone, and a bad limit refuses the sheet by line and column.
+  If the minimums add up to too many, that's the first row whose rise takes them over.
+- **The table of parts has columns for the limits** only while some part has one.
 
 ## The rules, and what's proved
 
@@ -66,12 +71,16 @@ part's form. Each change is one step of Undo, and makes the example your own air
 | Adding a spare never increases its predicted shortage. | All of it, whatever the chances of failure are, in seconds and in days. So is how much waiting each spare prevents, given those chances (shortage.stet, forecast.stet). | The Poisson chances are only tested, apart from their adding up to a year. So are the curve's running totals. |
 | Weights say how much each fleet's waiting counts. | What a spare saves is the waiting that it prevents, divided by flying hours and multiplied by each fleet's own weight. A fleet's weight doesn't count toward a part that it doesn't use, and more weight never makes a spare worth less (airline.stet, forecast.stet). | |
 | Multiplying every weight by the same number never changes the list or its order. | All of it, of the plan that the list, the curve and Compare use, for any airline, budget and number above 0, whole or not (proportions.stet). | |
-| A spare qualifies if it prevents a real minute a year, among the fleets that have any weight. The next unit prevents the most weighted waiting for its price, of those that qualify and fit. The list only ends when there are none. | All of it, of the plan that the page uses, and that a tie goes to the part that was entered first. Nothing is bought unless a fleet that has some weight uses it (plan.stet). | It doesn't say that the list is the best combination, which it may not be (see below). |
+| While a minimum is unmet, only required units qualify. After that a spare qualifies if it prevents a real minute a year, among the fleets that have any weight. The next unit prevents the most weighted waiting for its price, of those that qualify, fit and are within their maximums. The list only ends when there are none. | All of it, of the plan that the page uses, and that a tie goes to the part that was entered first. Nothing is bought unless a fleet that has some weight uses it, or it's required and some fleet uses it (plan.stet). | It doesn't say that the list is the best combination, which it may not be (see below). |
+| No money goes to any other spare while a minimum is unmet, and a budget that covers every minimum meets them all. | All of it, for any weights, and that no smaller budget meets them. The warning's budget is that one, and a part is listed as short just when it is, with the number that it lacks (minimums.stet). | The second half takes it that no minimum is above its maximum. That's **checked** at every change and load, and the check is proved to refuse one (airline.stet). |
+| The list never takes a part above its maximum. | All of it, counting what's owned (plan.stet). | |
+| A list is offered just when its minimum is allowed, it meets every minimum, and it leaves less weighted waiting and at least a real day a year less. | All of it, given the current list and the unit that's next in line, with no rounding in the comparison. An offer only raises that part's minimum, to the stock that the unit makes (better_list.stet). | Which unit is next in line is only tested. So are the days with no limits. |
+| Taking an offer gives just the list that it promised. | Setting the offer's limits on the airline that it was made for, and planning afresh, gives the same units in the same order (better_list.stet). | That the button does that, that it notices another tab's change, and that nothing else takes an offer are only tested. |
 | The money is divided among the fleets. | Their shares add up, to the cent, to the cost of the parts that they use (money.stet, plan.stet). | How much goes to each, and each one's waiting, are only tested. |
 | A part is "bought under all" just when every saved weighting buys it, and its safe order is the fewest that any buys. | All of it, part by part, against the plan for each weighting. The safe order is within the budget, and a part's agreed and highest costs are those of the fewest and the most that any buys (comparison.stet). | |
 | A downloaded order is the list or the safe order. | Given the quantities, each part that's bought has one line, with its own quantity, price and cost (sheets.stet). | Writing those lines as CSV is only tested. |
-| An edit changes only what it names. | Saving or removing a fleet, a part or a weighting leaves the others alone. Removing a fleet keeps its parts and the other fleets' weights (airline.stet). | Matching a weighting by its name, importing, undo, and a form's meeting a change from another tab are only tested. |
-| An airline is only refused for a reason. | The check passes unless there are over 24 fleets, 500 parts or 10,000 units in repair, a name is repeated, a fleet's has a semicolon, or the ids are mixed up. If it passes, no part or weight is waiting for a fleet that's yet to be added (airline.stet). | Adding up the units in repair, telling that ids are mixed up, and reading a file are only tested. |
+| An edit changes only what it names. | Saving or removing a fleet, a part or a weighting leaves the others alone, and setting the limits of a part that's there changes nothing else. Removing a fleet keeps its parts and the other fleets' weights (airline.stet). | Matching a weighting by its name, importing, undo, and a form's meeting a change from another tab are only tested. |
+| An airline is only refused for a reason. | The check passes unless there are over 24 fleets, 500 parts or 10,000 units in repair, the minimums add up to over 10,000, one is above its maximum, a name is repeated, a fleet's has a semicolon, or the ids are mixed up. If it passes, no part or weight is waiting for a fleet that's yet to be added (airline.stet). | Adding up the units in repair, telling that ids are mixed up, and reading a file are only tested. |
 | The page never replaces your own airline without your saying so. | Nothing. | It's only tested, which includes pressing each screen's buttons. |
 | The page never drops data that it couldn't read without your saying so. | It's only discarded after a yes, and nothing but that and the airline's saves writes to the browser's storage (app.stet). | That a save sets the data aside, that it's offered, and that a discard takes only what was asked about are only tested. |
 | An import takes each number as it was meant, or takes nothing. | Nothing. | It's only tested, on generated prices and rates in several spellings. |
@@ -84,24 +93,27 @@ other files.
 
 The forecast is compared with known values, the Poisson formula and a simulated repair shop. The list,
 each fleet's share and the curve are compared with a plain model, on generated airlines of five
-fleets, and the list with a search of every combination too. The page tests read back the figures,
+fleets, and the list with a search of every combination too. The list and the offer are compared with
+that model under generated limits as well. The page tests read back the figures,
 lists, drawings and downloads.
 
 ## Rules and limits
 
 - **When the best buy doesn't fit,** the list goes on with the best that does, and marks those as
-  top-ups. Until then no list prevents more weighted waiting for the money that's been spent.
+  top-ups. Until then, if there are no limits, no list prevents more weighted waiting for the money
+  that's been spent.
 - **The list buys the best value next, and doesn't search for the best combination,** which can be
   far better for the whole budget. Take one fleet of 15 aircraft at 3,000 hours and $96,000, with a
   generator ($96,000, rate 0.13, 55 days, none owned) and a valve ($2,400, rate 0.95, 40 days, 9
   owned). The first valve is the best buy, and then the generator no longer fits. So the list is 9
   valves, which take the waiting from 335 days to 322, where the generator alone would take it to
-  121. In weighted waiting, the list falls short by less than the first unit that didn't fit would
-  prevent. The chart shows that unit as "Next in line".
-- **A spare that would prevent under a real minute a year isn't bought,** so a large budget may not
-  all be spent. Toward that minute, a fleet's waiting counts once if its weight is 1 or more, and not
-  at all at 0. The two comparisons above leave such spares out, and are only tested. A tie goes to
-  the part that was entered first.
+  121. With no limits, the list falls short in weighted waiting by less than the first unit that
+  didn't fit would prevent. The chart shows that unit as "Next in line", and here the page offers
+  the list that has it. That's the only other list that it tries.
+- **A spare that would prevent under a real minute a year isn't bought unless it's required,** so a
+  large budget may not all be spent. Toward that minute, a fleet's waiting counts once if its weight
+  is 1 or more, and not at all at 0. The two comparisons above leave such spares out, and are only
+  tested. A tie goes to the part that was entered first.
 - **A spare that qualifies is bought at any price that fits.**
 - **Waiting isn't limited by the number of aircraft.** One aircraft with 5 of a part in repair and no
   spares waits about 1,800 days a year. That overstates a small fleet that's badly short.
@@ -127,8 +139,9 @@ lists, drawings and downloads.
   exist already. They can only be left blank for a part that's new or has none.
 - **An imported price may have a leading $, and commas between thousands** as in the budget box, but
   no k or M. A rate is rounded to four places, with a half going up, and is refused if that would take
-  it from above zero to zero. Days and stock can't have commas. 5E-05 is taken, but 1.2E+03 isn't,
-  since a spreadsheet drops digits to write that. A refusal of a cell gives its line and column.
+  it from above zero to zero. Days, stock and limits can't have commas. 5E-05 is taken, but 1.2E+03
+  isn't, since a spreadsheet drops digits to write that. A refusal of a cell gives its line and
+  column.
 - **With semicolons between the columns, a number can't have a comma or look like 1.200,** since
   either could mean two things. That goes for a rate such as 1.125 too, which can be written 1.1250.
   With commas or tabs between them, a point is always a decimal point.
@@ -138,8 +151,9 @@ lists, drawings and downloads.
 - **A half-filled form and the undo history don't outlast a reload.** By the storage guide, a browser
   that's killed can also lose its last minute of saves.
 - **It takes up to 24 fleets, 500 parts and 10,000 units in repair at once.** At that size a change
-  took up to about half a second. The Compare tab makes a plan for each saved weighting, and those
-  have no limit. With 20 of them at that size, a change there took about 4 seconds in a test build.
+  took about half a second, or 0.6 with the most limits. The Compare tab makes a plan for each saved
+  weighting, and those have no limit. With 20 of them at that size, a change there took about 4
+  seconds in a test build.
 
 ## The code
 
@@ -150,6 +164,7 @@ It's all in site/src, with each file's tests and styles beside it.
 | airline, money, names | What the buyer enters, and its limits |
 | poisson, shortage, forecast | From failures to waiting |
 | shopping, plan, proportions | The shopping list, each fleet's share, and a proof about weights |
+| minimums, better_list | What the minimums cost and lack, and the one other list that's tried |
 | agreement, comparison | What the saved weightings agree on |
 | curve, drawing, sheets, cells | The curve, its paths, and CSV |
 | workbook, planning | The saved state with its undo, and what follows from it |
@@ -159,12 +174,12 @@ It's all in site/src, with each file's tests and styles beside it.
 The tests share samples.tests, which has small airlines to work out by hand, and sketches.tests, which
 has generated ones and the plain model. proofs/found saves the prover a few long searches.
 
-The page uses Stet's look, data_table, undo, uploads, icons, dialog, toasts, tabs, tooltips and
-shortcuts. It leaves these parts, which might have fitted:
+The page uses Stet's look, data_table, undo, uploads, icons, dialog, toasts, tabs, tooltips, combobox
+and shortcuts. It leaves these parts, which might have fitted:
 
 - **combobox's MultiSelect,** since a part's few fleets are quicker to tick when they're all in view.
 - **data_table's grid,** since it can't edit a list such as a part's fleets, and the form has room
-  for a forecast.
+  for a forecast. On Plan, a form lets both of a part's limits change in one step.
 - **menus,** since there's room to show every command as a button.
 - **zoomable,** since it pans and magnifies a picture, where the chart has to redraw one axis, and a
   drag on it moves the budget. Its buttons sit in the bottom corner, on the curve's tail.
