@@ -71,3 +71,13 @@ test "the offer is in view without scrolling, on a laptop and on a phone" {
     expect not tab.overflows_horizontally(css("html"))
   }
 }
+
+// Pressing the button leaves the budget's box, which changes the offer.
+test "a press doesn't take an offer that hadn't been shown" {
+  set_time_limit(120s)
+  tab = open_with(Airline { ..example_airline(), budget: 700_000 })
+  _ = tab.bounding_box(css(".offer"))  // This needs a real browser.
+  tab.type("Budget", "705,000")
+  tab.click("Set that minimum")
+  expect tab.count(css("#limits table")) == 0 and tab.has_text(css(".offer"), "leaves 2,081 days")
+}
