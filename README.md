@@ -17,8 +17,8 @@ It opens with a made-up airline.
 
 - **Plan.** Type a budget or drag it along the curve, and set each fleet's importance. Point at the
   curve to see which spare is bought there. Once you've moved a slider, you can save the weighting.
-  Under the curve you can give any part a minimum or a maximum stock, or take a better list if one's
-  offered.
+  Under the budget you can enter your supplier's delivery charge. Under the curve you can give any
+  part a minimum or a maximum stock, or take a better list if one's offered.
 - **Compare.** See what each saved weighting buys, and the order that's safe under all of them.
 - **Fleets and parts.** Enter your own, import parts from CSV, or save a backup.
 
@@ -60,6 +60,26 @@ part's form. Each change is one step of Undo, and makes the example your own air
   a sheet without the column leaves it alone, and a bad limit refuses the sheet by line and column.
   If the minimums add up to too many, that's the first row whose rise takes them over.
 - **The table of parts has columns for the limits** only while some part has one.
+
+## The delivery charge
+
+Plan's "Delivery charge" box takes $0 to $1,000,000, written as in the budget box, and blank means $0.
+Each change is one step of Undo, and doesn't make the example your own airline.
+
+- **An order that has any spare pays the charge once, and an empty one pays nothing.** That goes for
+  the list, each weighting's list and the safe order.
+- **The budget has to cover the charge too.** The charge goes on top of the spares' cost, but the list
+  never exceeds the budget, so the spares get what's left after it. A charge can therefore change the
+  end of the list, and if it leaves too little for any spare, nothing is bought or charged.
+- **Spares are still ranked by their own prices.** The charge isn't a spare, prevents no waiting, and
+  is in no fleet's share of the money.
+- **Every total includes it:** Plan's headline and what's left over, "Spent so far", the curve's money,
+  and the costs on Compare. The curve is level across the charge, and the first tile starts after it.
+- **So does every budget that the page names,** for "Next in line" or for meeting the minimums. The
+  list with no limits and the list that's offered pay it too.
+- **A downloaded order ends with a row such as `Delivery charge,,,750.50`,** unless the charge is $0.
+- **It's saved, and goes in backups.** It's $0 in older saves and backups, in the example, and after
+  "Clear everything". Importing and exporting parts leave it alone.
 
 ## The rules, and what's proved
 
@@ -145,6 +165,8 @@ lists, drawings and downloads.
 - **With semicolons between the columns, a number can't have a comma or look like 1.200,** since
   either could mean two things. That goes for a rate such as 1.125 too, which can be written 1.1250.
   With commas or tabs between them, a point is always a decimal point.
+- **A form's message goes under the field that it's about.** One that's about no single field, such as
+  too many units in repair, goes at the form's end.
 - **An open form follows a change that's made elsewhere,** as in another tab. Its next Save stops to
   show that, and asks about any field that both changed. If the part or fleet was removed, saving
   adds it again. A change in another tab clears this one's undo history.
