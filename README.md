@@ -165,8 +165,8 @@ lists, drawings and downloads.
 - **With semicolons between the columns, a number can't have a comma or look like 1.200,** since
   either could mean two things. That goes for a rate such as 1.125 too, which can be written 1.1250.
   With commas or tabs between them, a point is always a decimal point.
-- **A form's message goes under the field that it's about.** One that's about no single field, such as
-  too many units in repair, goes at the form's end.
+- **In the part's form and the fleet's, a message goes under the field that it's about.** One that's
+  about no single field, such as too many units in repair, goes at the form's end.
 - **An open form follows a change that's made elsewhere,** as in another tab. Its next Save stops to
   show that, and asks about any field that both changed. If the part or fleet was removed, saving
   adds it again. A change in another tab clears this one's undo history.

@@ -56,6 +56,7 @@ dialog { width: min(36rem, 100% - 2rem); max-width: none }
 dialog:modal > h2 { margin-bottom: 1rem; font-size: 1.2rem; overflow-wrap: anywhere }
 fieldset .row { --gap: 0.4rem 1.1rem }
 
+/* A field's message is drawn after its label, so each label needs a div to keep the two together. */
 .field-pair {
   display: grid;
   grid-template-columns: repeat(auto-fit, minmax(10rem, 1fr));

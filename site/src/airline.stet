@@ -96,6 +96,15 @@ pub fn Refusal.explain(self) -> Text {
   }
 }
 
+// The field of a part's or a fleet's form that's at fault, if there's just one.
+pub fn Refusal.field(self) -> Str? {
+  match self {
+    :fleet_name_taken(_) | :part_name_taken(_) | :semicolon_in_fleet_name => "name"
+    :minimum_above_maximum(_, _) | :minimums_too_high => "minimum"
+    :too_many_fleets | :too_many_parts | :too_much_in_repair | :mixed_up_ids => none
+  }
+}
+
 pub fn Fleet.flying_hours(self) -> Int { @aircraft * @hours }
 
 // The yearly flying that can wear out this part, in one fleet and in all of them.

@@ -12,7 +12,7 @@ pub view FleetDialog(fleet: Fleet?, on.close) {
 
   fn save(entered: Fleet) {
     workbook.save_fleet(Fleet { ..entered, name: entered.name.trim() }) catch refusal {
-      fail calls.invalid(refusal.explain())
+      fail calls.invalid(refusal.explain(), field: refusal.field())
     }
 
     on.close()
@@ -31,11 +31,15 @@ pub view FleetDialog(fleet: Fleet?, on.close) {
     >
       <label>"Name" <input autocomplete="off" value={edit @draft.name}/></label>
       <div class="field-pair">
-        <label>"Aircraft" <input inputmode="numeric" value={edit @draft.aircraft}/></label>
-        <label>
-          "Hours each flies a year"
-          <input inputmode="numeric" value={edit @draft.hours}/>
-        </label>
+        <div>
+          <label>"Aircraft" <input inputmode="numeric" value={edit @draft.aircraft}/></label>
+        </div>
+        <div>
+          <label>
+            "Hours each flies a year"
+            <input inputmode="numeric" value={edit @draft.hours}/>
+          </label>
+        </div>
       </div>
       <footer>
         <button type="button" on.click={on.close()}>"Cancel"</button>

@@ -1,8 +1,7 @@
 import editing { Draft }
 import ./airline { Stock }
 
-// The fields for a part's minimum and maximum stock. Each has a box that keeps its mistake under
-// it.
+// The fields for a part's minimum and maximum stock.
 pub view LimitFields(edit minimum: Draft<Stock?>, edit maximum: Draft<Stock?>) {
   <div class="field-pair">
     <div>

@@ -26,9 +26,12 @@ pub view PartDialog(part: Part?, on.close) {
   }
 
   fn save(entered: Part) {
-    if entered.fleets.is_empty() { fail calls.invalid("Tick at least one fleet that uses it.") }
+    if entered.fleets.is_empty() {
+      fail calls.invalid("Tick at least one fleet that uses it.", field: "fleets")
+    }
+
     workbook.save_part(Part { ..entered, name: entered.name.trim() }) catch refusal {
-      fail calls.invalid(refusal.explain())
+      fail calls.invalid(refusal.explain(), field: refusal.field())
     }
 
     on.close()
@@ -47,25 +50,33 @@ pub view PartDialog(part: Part?, on.close) {
     >
       <label>"Name" <input autocomplete="off" value={edit @draft.name}/></label>
       <div class="field-pair">
-        <label>"Price in dollars" <input inputmode="decimal" value={edit @draft.price}/></label>
-        <label>
-          "Spares already owned"
-          <input inputmode="numeric" aria-describedby="owned-hint" value={edit @draft.owned}/>
-          <small id="owned-hint" aria-hidden="true">"Count any that are away for repair."</small>
-        </label>
+        <div>
+          <label>"Price in dollars" <input inputmode="decimal" value={edit @draft.price}/></label>
+        </div>
+        <div>
+          <label>
+            "Spares already owned"
+            <input inputmode="numeric" aria-describedby="owned-hint" value={edit @draft.owned}/>
+            <small id="owned-hint" aria-hidden="true">"Count any that are away for repair."</small>
+          </label>
+        </div>
       </div>
       <div class="field-pair">
-        <label>
-          "Failures per 1,000 flight hours"
-          <input inputmode="decimal" aria-describedby="rate-hint" value={edit @draft.failure_rate}/>
-          <small id="rate-hint" aria-hidden="true">
-            "On one aircraft, however many it has fitted."
-          </small>
-        </label>
-        <label>"Days to repair" <input inputmode="numeric" value={edit @draft.repair_days}/></label>
+        <div>
+          <label>
+            "Failures per 1,000 flight hours"
+            <input inputmode="decimal" aria-describedby="rate-hint" value={edit @draft.failure_rate}/>
+            <small id="rate-hint" aria-hidden="true">
+              "On one aircraft, however many it has fitted."
+            </small>
+          </label>
+        </div>
+        <div>
+          <label>"Days to repair" <input inputmode="numeric" value={edit @draft.repair_days}/></label>
+        </div>
       </div>
       <LimitFields minimum={edit @draft.minimum} maximum={edit @draft.maximum}/>
-      <fieldset>
+      <fieldset name="fleets">
         <legend>"Fleets that use it"</legend>
         <div class="row">
           for at, fleet in workbook.fleets {

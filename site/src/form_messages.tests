@@ -1,0 +1,86 @@
+// Where the part's form and the fleet's put their messages.
+import test_tabs { BrowserTab, css, role }
+import ./pages { open_with }
+
+with test_tabs
+
+const rate_field = "Failures per 1,000 flight hours"
+
+// This is on a laptop, and then on a phone.
+fn open_form(button: Str) -> BrowserTab {
+  tab = open_with()
+  tab.resize(each(1366, 360), 800)
+  tab.click("Fleets and parts")
+  tab.click(button)
+  tab
+}
+
+// Each message in turn is in its field's column, below it, and with no other field between them.
+fn expect_messages_under(tab: BrowserTab, fields: [Str]) {
+  messages = tab.bounding_boxes(css("dialog .field-error"))
+  inputs = tab.bounding_boxes(css("dialog input"))
+  expect messages.size == fields.size
+  for at, message in messages {
+    field = tab.bounding_box(role(:field, fields[at]))
+    expect message.x.is_near(field.x, 1.0) and message.y >= field.y + field.height
+    expect not inputs.any(it => it.x.is_near(field.x, 1.0) and field.y < it.y < message.y)
+  }
+}
+
+test "an empty part's messages are each under their own field" {
+  set_time_limit(120s)
+  tab = open_form("Add a part")
+  tab.click("Save part")
+  expect_messages_under(tab, ["Name", "Price in dollars", rate_field, "Days to repair"])
+}
+
+test "so is the message for a field whose neighbor has none" {
+  set_time_limit(120s)
+  tab = open_form("Edit Valve")
+  fields = ["Spares already owned", "Days to repair", "Maximum stock"]
+  for field in fields { tab.type(field, "-1") }
+  tab.click("Save part")
+  expect_messages_under(tab, fields)
+}
+
+test "an empty fleet's messages are each under their own field" {
+  set_time_limit(120s)
+  tab = open_form("Add a fleet")
+  tab.click("Save fleet")
+  expect_messages_under(tab, ["Name", "Aircraft", "Hours each flies a year"])
+}
+
+test "a part that's refused has the reason under the field at fault" {
+  set_time_limit(120s)
+  tab = open_form("Edit Generator")
+  tab.type("Name", "valve")
+  tab.type("Minimum stock", "3")
+  tab.type("Maximum stock", "2")
+  tab.click("Jets")
+  tab.click("Save part")
+  expect tab.texts(css("fieldset .field-error")) == ["Tick at least one fleet that uses it."]
+  tab.click("Jets")
+  tab.click("Save part")
+  expect_messages_under(tab, ["Name"])
+  expect tab.is_focused(role(:field, "Name")) and tab.bounding_box(role(:field, "Name")).y >= 0.0
+  tab.type("Name", "Generator")
+  tab.click("Save part")
+  expect_messages_under(tab, ["Minimum stock"])
+
+  // Mending the other limit will do too.
+  tab.type("Maximum stock", "3")
+  tab.click("Save part")
+  expect tab.count(css("dialog")) == 0
+}
+
+test "a fleet's name that's refused has the reason under it" {
+  set_time_limit(120s)
+  tab = open_form(each("Edit Jets", "Add a fleet"))
+  tab.type("Aircraft", "5")
+  tab.type("Hours each flies a year", "2000")
+  for name in ["props", "Jets; Cargo"] {
+    tab.type("Name", name)
+    tab.click("Save fleet")
+    expect_messages_under(tab, ["Name"])
+  }
+}
