@@ -1,6 +1,6 @@
 // Everything that the buyer enters, and the ways in which she can change it.
 import json { Json }
-import ./money { Budget, Price }
+import ./money { Budget, Charge, Price }
 import ./names { is_same_name, name_key, told_apart }
 import ./poisson
 
@@ -59,6 +59,8 @@ pub data Weights { by_fleet: Map<Int, Weight> = Map() }
 
 pub data Weighting { key id: Int, name: Name, weights: Weights }
 
+// A delivery charge of $0 is kept as none, which isn't written. So a tab that still has the page
+// from before there was a charge can read the save.
 pub data Airline {
   fleets: List<Fleet> = [],
   parts: List<Part> = [],
@@ -66,6 +68,7 @@ pub data Airline {
   weights: Weights = Weights {},
   weightings: List<Weighting> = [],
   last_id: u32 = 0,
+  delivery_charge: Charge? = none,
 }
 
 pub Airline is Json
@@ -285,6 +288,15 @@ pub fn Airline.from_json(text: Str) -> Airline? {
   airline
 }
 
+pub fn Airline.charge(self) -> Charge { @delivery_charge else 0 }
+
+pub fn Airline.set_charge(edit self, charge: Charge) {
+  claim @charge() == charge
+  claim identical(self, Airline { ..old self, delivery_charge: @delivery_charge })
+
+  @delivery_charge = if charge == 0 { none } else { charge }
+}
+
 fn Airline.new_id(edit self) -> Int {
   @last_id += 1
   @last_id
@@ -310,7 +322,7 @@ pub fn Airline.save_fleet(edit self, fleet: Fleet) {
 // The fleet's parts stay, since other fleets may use them.
 pub fn Airline.remove_fleet(edit self, id: Int) {
   claim @fleets == (old @fleets).filter(fleet => fleet.id != id) and @budget == old @budget
-  claim @last_id == old @last_id
+  claim @last_id == old @last_id and @delivery_charge == old @delivery_charge
   claim every at, weighting in old @weightings {
     (@weightings[at].id, @weightings[at].name) == (weighting.id, weighting.name)
   }

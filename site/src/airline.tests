@@ -168,3 +168,18 @@ test "an airline that was saved before there were limits opens with none" {
   expect Airline.from_json(older) == samples.jets_and_seal()
   expect json.encode(samples.jets_and_seal()) == older
 }
+
+test "a delivery charge reads back as it was written" (charge: Charge) {
+  airline = samples.charged(small_airline(), charge)
+  expect Airline.from_json(json.encode(airline))?.charge() == charge
+}
+
+test "a bad delivery charge isn't read" {
+  text = json.encode(samples.charged(small_airline(), 750.50))
+  expect Airline.from_json(text.replace("750.50", each("-5", "10.005", "1000000.01"))) is none
+}
+
+test "an airline with a charge of $0 is saved as it was before there was a charge" {
+  text = json.encode(samples.charged(samples.charged(small_airline(), 500), 0))
+  expect not text.contains("charge") and Airline.from_json(text)?.charge() == 0
+}

@@ -11,6 +11,9 @@ pub type Funds = Usd where 0 <= it <= ample_funds
 pub type Price = Usd where 0.01 <= it <= 100_000_000, "Enter a price from $0.01 to $100,000,000."
 pub type Budget = Usd where 0 <= it <= max_budget
 
+// What the supplier adds to an order for delivering it.
+pub type Charge = Usd where 0 <= it <= 1_000_000
+
 type WholeDollars = Decimal(0)
 
 // Gives shares that add up, and that have no cents unless the amount does. There are none if the
@@ -33,6 +36,12 @@ pub fn read(typed: Str) -> Usd? {
   if amount.strip_suffix("k") is some(thousands) { return read_scaled(thousands.trim(), 1000) }
   if amount.strip_suffix("m") is some(millions) { return read_scaled(millions.trim(), 1_000_000) }
   read_scaled(amount, 1)
+}
+
+// A charge is typed as any other amount is, and a blank one is $0.
+pub fn read_charge(typed: Str) -> Charge? {
+  if typed.is_blank() { return 0 }
+  Charge.of(try read(typed))
 }
 
 type EightPlaces = Decimal(8)

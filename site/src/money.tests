@@ -39,3 +39,10 @@ test "commas are taken just where the page would write them" {
   is_sound = typed == digits or typed == number.with_commas()
   expect read(typed) == if is_sound { some(Usd.units(number * 100)) } else { none }
 }
+
+test "a delivery charge is from $0 to $1,000,000, and blank is $0" {
+  expect read_charge(each("", "  ", "0", "$0.00")) == 0
+  expect read_charge("$750.50") == 750.50 and read_charge("1k") == 1000
+  expect read_charge(each("1,000,000", "1m")) == 1_000_000
+  expect read_charge(each("-5", "-0.01", "free", "$", "10.005", "1,5", "1,000,000.01")) is none
+}

@@ -2,7 +2,7 @@
 import ./airline { Airline, Fleet, Part, Stock, Weight }
 import ./curve { Curve }
 import ./forecast { Forecast }
-import ./money { Budget }
+import ./money { Budget, Charge }
 import ./plan { Plan }
 
 pub const jets = 1
@@ -95,6 +95,11 @@ pub fn limited(
 ) -> Airline {
   at = airline.parts.find_where(part => part.name == name) else panic("there's no such part")
   airline.parts[at] = Part { ..airline.parts[at], minimum, maximum }
+  airline
+}
+
+pub fn charged(take airline: Airline, charge: Charge) -> Airline {
+  airline.set_charge(charge)
   airline
 }
 
