@@ -3,7 +3,7 @@ import big { Integer }
 import ./airline { Airline, Limits, Stock, Weight }
 import ./forecast { Forecast, all_hours, forecast_all, weighted_sum }
 import ./minimums
-import ./money { Funds }
+import ./money { Charge, Funds }
 import ./plan { Plan }
 import ./poisson
 import ./shopping { Purchase }
@@ -69,11 +69,13 @@ spec fn is_allowed(changed: [Forecast], part: Int) -> Bool {
     and changed.sum(it => Int(it.part.minimum else 0)) <= 10_000
 }
 
-// `current` is the plan for these forecasts, weights and budget, and `next` is next in line.
+// `current` is the plan for these forecasts, weights, budget and charge, and `next` is next in
+// line.
 pub fn BetterList.find(
   forecasts: [Forecast],
   weights: [Weight],
   budget: Funds,
+  charge: Charge,
   current: Plan,
   next: Purchase,
 ) -> BetterList? {
@@ -91,7 +93,7 @@ pub fn BetterList.find(
   claim if result is some(offer) {
     changed = with_limits_at(forecasts, offer.part, offer.limits)
     is_allowed(changed, offer.part)
-      and offer.plan == Plan.of(changed, weights, budget)
+      and offer.plan == Plan.of(changed, weights, budget, charge)
       and minimums.are_all_met(offer.plan.quantities, changed)
       and is_better(offer.plan, current, forecasts, weights)
   }
@@ -101,7 +103,7 @@ pub fn BetterList.find(
     part = forecasts[next.part].part
     changed = with_limits_at(forecasts, next.part, Limits { minimum, maximum: part.maximum })
     if minimum > (part.minimum else 0) and is_allowed(changed, next.part) {
-      other = Plan.of(changed, weights, budget)
+      other = Plan.of(changed, weights, budget, charge)
       not (minimums.are_all_met(other.quantities, changed)
         and is_better(other, current, forecasts, weights))
     }
@@ -116,7 +118,7 @@ pub fn BetterList.find(
   raised[next.part].part.check_limits() catch _ { return none }
   if airline.total_of_minimums(raised.map(it => it.part)) > airline.max_minimums { return none }
 
-  plan = Plan.of(raised, weights, budget)
+  plan = Plan.of(raised, weights, budget, charge)
   if not minimums.shortfalls(plan, raised).is_empty() { return none }
   if not is_better(plan, current, forecasts, weights) { return none }
   BetterList { part: next.part, limits, plan }
@@ -136,12 +138,18 @@ pub proof fn taking_an_offer_gives_its_list(entered: Airline, current: Plan, nex
         before,
         entered.weights.in_order(entered.fleets),
         entered.budget,
+        entered.charge(),
         current,
         next,
       ) returns some(offer)
       and after_taking(entered, offer) returns taken
       and forecast_all(taken.parts, taken.fleets) returns after
-      and Plan.of(after, taken.weights.in_order(taken.fleets), taken.budget) returns list {
+      and Plan.of(
+        after,
+        taken.weights.in_order(taken.fleets),
+        taken.budget,
+        taken.charge(),
+      ) returns list {
     list == offer.plan
   }
 }

@@ -2,14 +2,15 @@ import ./airline { Airline, Fleet, Part }
 import ./curve
 import ./forecast
 import ./money { Budget }
-import ./samples { crowded_airline, limited }
-import ./sketches { LimitsSketch, Sketch, plain_days, plain_lack }
+import ./samples { charged, crowded_airline, limited }
+import ./sketches { LimitsSketch, Sketch, plain_days, plain_lack, with_charge }
 
 fn plan_for(entered: Airline, funds: Funds) -> Plan {
   Plan.of(
     forecast.forecast_all(entered.parts, entered.fleets),
     entered.weights.in_order(entered.fleets),
     funds,
+    entered.charge(),
   )
 }
 
@@ -22,6 +23,7 @@ fn offer_for(entered: Airline) -> BetterList? {
     forecast.forecast_all(entered.parts, entered.fleets),
     entered.weights.in_order(entered.fleets),
     entered.budget,
+    entered.charge(),
     plan_for(entered, entered.budget),
     try next_in_line(entered),
   )
@@ -37,6 +39,11 @@ test "a generator that's crowded out is offered, and keeps its maximum" {
 test "nothing is offered that would leave a minimum unmet" {
   expect offer_for(crowded_airline(95_999.99)) is none
   expect offer_for(limited(crowded_airline(), "Valve", minimum: 10)) is none
+}
+
+test "a list is only offered if the budget covers its delivery too" {
+  expect offer_for(charged(crowded_airline(96_499.99), 500)) is none
+  expect offer_for(charged(crowded_airline(96_500), 500))?.plan.spent == 96_500
 }
 
 test "nothing is offered that would take the minimums over 10,000" {
@@ -110,8 +117,9 @@ fn plain_totals(entered: Airline, plan: Plan) -> (F64, F64) {
 test "a list is offered just when a plain model finds it better, and it's what taking it gives" (
   sketch: Sketch,
   limits: LimitsSketch,
+  cents: u16,
 ) {
-  for drawn in [sketch.drawn(), sketch.drawn_with(limits)] {
+  for drawn in [sketch.drawn(), sketch.drawn_with(limits), with_charge(sketch.drawn(), cents)] {
     for dollars in [250, 550, 900, 1650, 3100, 6400] {
       expect_as_modeled(Airline { ..drawn, budget: Budget(money.Usd.units(dollars * 100)) })
     }

@@ -8,7 +8,7 @@ pub view BetterOffer() {
   // This is in the view so that it's only worked out while Plan is showing.
   live better = if planning.unlimited.first_past(workbook.budget) is some(next) {
     BetterList.find(
-      planning.forecasts, workbook.weights, workbook.budget, planning.plan, next.purchase,
+      planning.forecasts, workbook.weights, workbook.budget, workbook.charge, planning.plan, next.purchase,
     )
   } else {
     none

@@ -11,7 +11,7 @@ import ./workbook
 pub view CompareScreen() {
   // This is in the view so that it's only worked out while it's showing.
   live comparison =
-    Comparison.of(workbook.weightings, workbook.fleets, planning.forecasts, workbook.budget)
+    Comparison.of(workbook.weightings, workbook.fleets, planning.forecasts, workbook.budget, workbook.charge)
 
   <div class="screen">
     <section class="panel summary">

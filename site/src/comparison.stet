@@ -3,7 +3,7 @@ import fields
 import ./agreement { Agreement, Verdict }
 import ./airline { Fleet, Weight, Weighting }
 import ./forecast { Forecast }
-import ./money { Budget, Usd }
+import ./money { Budget, Charge, Usd }
 import ./plan { Outcome, Plan }
 
 // `weights` and `outcomes` have an item for each fleet.
@@ -47,13 +47,14 @@ pub fn Comparison.of(
   fleets: [Fleet],
   forecasts: [Forecast],
   budget: Budget,
+  charge: Charge,
 ) -> Comparison {
   // Each weighting is tried, with its own weights and the whole budget.
   claim result.trials.size == weightings.size
   claim every at, trial in result.trials {
     trial.weighting == weightings[at]
       and trial.weights == weightings[at].weights.in_order(fleets)
-      and trial.plan == Plan.of(forecasts, trial.weights, budget)
+      and trial.plan == Plan.of(forecasts, trial.weights, budget, charge)
       and identical(trial.outcomes, trial.plan.outcomes(forecasts, fleets.size))
   }
 
@@ -71,7 +72,7 @@ pub fn Comparison.of(
 
   trials = weightings.map(weighting => {
     weights = weighting.weights.in_order(fleets)
-    plan = Plan.of(forecasts, weights, budget)
+    plan = Plan.of(forecasts, weights, budget, charge)
     Trial { weighting, weights, outcomes: plan.outcomes(forecasts, fleets.size), plan }
   })
 

@@ -3,7 +3,7 @@ import ./sketches { Sketch }
 
 fn compare(weights: [[Weight; 2]], budget: Budget) -> Comparison {
   airline = with_weightings(weights)
-  Comparison.of(airline.weightings, airline.fleets, small_forecasts(), budget)
+  Comparison.of(airline.weightings, airline.fleets, small_forecasts(), budget, 0)
 }
 
 test "the agreed parts come first, with the most money at the top" {
@@ -33,10 +33,10 @@ test "the safe order is the fewest of each part that any weighting buys when it'
 ) {
   drawn = sketch.drawn()
   forecasts = forecast.forecast_all(drawn.parts, drawn.fleets)
-  comparison = Comparison.of(drawn.weightings, drawn.fleets, forecasts, drawn.budget)
+  comparison = Comparison.of(drawn.weightings, drawn.fleets, forecasts, drawn.budget, 0)
 
   // The weightings were saved last to first.
-  plans = sketch.weightings.reversed().map(weights => Plan.of(forecasts, weights, drawn.budget))
+  plans = sketch.weightings.reversed().map(weights => Plan.of(forecasts, weights, drawn.budget, 0))
   expect comparison.trials.map(trial => trial.plan) == plans
   expect comparison.rows.size == drawn.parts.size
 

@@ -33,7 +33,7 @@ test "no step makes any fleet wait longer" (budget: money.Budget, weights: [Weig
 test "every fleet's waiting follows a plain model, and never rises" (sketch: Sketch) {
   drawn = sketch.drawn()
   forecasts = forecast.forecast_all(drawn.parts, drawn.fleets)
-  plan = Plan.of(forecasts, drawn.weights.in_order(drawn.fleets), drawn.budget)
+  plan = Plan.of(forecasts, drawn.weights.in_order(drawn.fleets), drawn.budget, 0)
   curve = Curve.of(plan.purchases, forecasts, drawn.fleets.size)
   expect curve.steps.map(step => step.purchase) == plan.purchases and curve.cost() == plan.spent
 
@@ -54,6 +54,6 @@ test "the curve's reach takes in required units that prevent nothing" {
     maximum: 0,
   )
   forecasts = forecast.forecast_all(airline.parts, airline.fleets)
-  plan = Plan.of(forecasts, [each(0, 1)], airline.budget)
+  plan = Plan.of(forecasts, [each(0, 1)], airline.budget, 0)
   expect Curve.of(plan.purchases, forecasts, 1).reach() == 50_400
 }

@@ -16,7 +16,7 @@ with test_tabs
 const sample = example.example_airline()
 
 fn plan_for(weights: [Weight], budget: Budget) -> Plan {
-  Plan.of(forecast.forecast_all(sample.parts, sample.fleets), weights, budget)
+  Plan.of(forecast.forecast_all(sample.parts, sample.fleets), weights, budget, 0)
 }
 
 fn outcomes_of(plan: Plan) -> List<Outcome> {

@@ -69,11 +69,12 @@ test "the highest figures that can be entered don't overflow" {
 
 // Spreading the units in repair evenly makes the longest list. If it cost more than the ample
 // funds, the curve past the budget would end early.
-test "the ample funds cover every useful or required spare, at the highest price" {
+test "the ample funds cover every useful or required spare, at the highest price and charge" {
   mean = F64(airline.max_in_repair) / F64(airline.max_parts)
   most_spares = airline.max_parts * poisson.divide_year(mean).size + airline.max_minimums
   dearest: Usd = 100_000_000
-  expect dearest * most_spares <= money.ample_funds and money.Price.of(dearest + 0.01) is none
+  expect dearest * most_spares + 1_000_000 <= money.ample_funds
+  expect money.Price.of(dearest + 0.01) is none and money.Charge.of(1_000_000.01) is none
 }
 
 test "the largest airline's parts are imported as a spreadsheet writes them" {

@@ -1,7 +1,7 @@
 // What the minimums call for, and what a list leaves them short of.
 import ./airline { Weight, limits_agree }
 import ./forecast { Forecast, stock_to_reach }
-import ./money { Funds, Usd }
+import ./money { Charge, Funds, Usd }
 import ./plan { Choice, Plan }
 
 // How many more units it takes to bring a part up to its minimum, once this many are bought.
@@ -20,15 +20,21 @@ spec fn cost_of_lacks(forecasts: [Forecast]) -> Int {
     .sum(part => lack(forecasts[part], 0) * forecasts[part].part.price.units)
 }
 
+// Nothing has to be delivered if nothing is lacking.
+spec fn budget_needed(forecasts: [Forecast], charge: Charge) -> Int {
+  if cost_of_lacks(forecasts) == 0 { 0 } else { cost_of_lacks(forecasts) + charge.units }
+}
+
 pub spec fn are_all_met(quantities: [Size], forecasts: [Forecast]) -> Bool {
   every part, forecast in forecasts { lack(forecast, quantities[part]) == 0 }
 }
 
 // The least budget that meets every minimum.
-pub fn required_cost(forecasts: [Forecast]) -> Usd {
-  claim result.units == cost_of_lacks(forecasts)
+pub fn required_cost(forecasts: [Forecast], charge: Charge) -> Usd {
+  claim result.units == budget_needed(forecasts, charge)
 
-  Usd.units(forecasts.sum(it => short_by(it, 0) * it.part.price.units))
+  spares = Usd.units(forecasts.sum(it => short_by(it, 0) * it.part.price.units))
+  if spares == 0 { 0 } else { spares + charge }
 }
 
 // `part` is a position.
@@ -60,16 +66,17 @@ pub proof fn nothing_else_is_bought_while_one_is_unmet(
   forecasts: [Forecast],
   weights: [Weight],
   budget: Funds,
+  charge: Charge,
 ) {
-  claim if Plan.of(forecasts, weights, budget) returns plan
+  claim if Plan.of(forecasts, weights, budget, charge) returns plan
       and not are_all_met(plan.quantities, forecasts) {
     every part, forecast in forecasts { plan.quantities[part] <= lack(forecast, 0) }
   }
 
-  if Plan.of(forecasts, weights, budget) returns plan
+  if Plan.of(forecasts, weights, budget, charge) returns plan
       and not are_all_met(plan.quantities, forecasts) {
     only_required_so_far(
-      Choice { list: plan.purchases, forecasts, weights, budget },
+      Choice { list: plan.purchases, forecasts, weights, budget, charge },
       plan.purchases.size,
     )
   }
@@ -92,13 +99,14 @@ pub proof fn all_are_met_just_when_the_budget_covers_them(
   forecasts: [Forecast],
   weights: [Weight],
   budget: Funds,
+  charge: Charge,
 ) {
   require forecasts.all(it => limits_agree(it.part))
-  claim if Plan.of(forecasts, weights, budget) returns plan {
-    are_all_met(plan.quantities, forecasts) == (cost_of_lacks(forecasts) <= budget.units)
+  claim if Plan.of(forecasts, weights, budget, charge) returns plan {
+    are_all_met(plan.quantities, forecasts) == (budget_needed(forecasts, charge) <= budget.units)
   }
 
-  if Plan.of(forecasts, weights, budget) returns made {
+  if Plan.of(forecasts, weights, budget, charge) returns made {
     if are_all_met(made.quantities, forecasts) {
       meeting_costs_no_less(made.quantities, forecasts)
     } else {
@@ -107,7 +115,7 @@ pub proof fn all_are_met_just_when_the_budget_covers_them(
           .first_where(part => lack(forecasts[part], made.quantities[part]) > 0)
         else 0
       prove 0 <= short < forecasts.size and lack(forecasts[short], made.quantities[short]) > 0
-      nothing_else_is_bought_while_one_is_unmet(forecasts, weights, budget)
+      nothing_else_is_bought_while_one_is_unmet(forecasts, weights, budget, charge)
       a_lack_is_unpaid(made.quantities, forecasts, short)
     }
   }

@@ -1,18 +1,25 @@
 // What to buy with a budget, and what that does for each fleet.
 import ./airline { Limits, Weight }
 import ./forecast { Forecast }
-import ./money { Funds, Usd }
+import ./money { Charge, Funds, Usd }
 import ./shopping { Candidate, Purchase }
 
-// `purchases` is in the order of buying, and `quantities` has an item for each part.
-pub data Plan { purchases: List<Purchase>, quantities: List<Size>, spent: Usd }
+// `purchases` is in the order of buying, and `quantities` has an item for each part. `spent` is the
+// whole cost, of which `delivery` is the charge that the order pays.
+pub data Plan { purchases: List<Purchase>, quantities: List<Size>, delivery: Charge, spent: Usd }
 
 pub spec fn bill(quantities: [Size], forecasts: [Forecast]) -> Int {
   range_list(0, forecasts.size).sum(part => quantities[part] * forecasts[part].part.price.units)
 }
 
 // What the buyer has to choose from, when part of her list has been drawn up.
-pub spec data Choice { list: [Purchase], forecasts: [Forecast], weights: [Weight], budget: Funds }
+pub spec data Choice {
+  list: [Purchase],
+  forecasts: [Forecast],
+  weights: [Weight],
+  budget: Funds,
+  charge: Charge,
+}
 
 pub spec fn Choice.up_to(self, step: Int) -> Choice { Choice { ..self, list: @list[..step] } }
 
@@ -42,14 +49,14 @@ pub spec fn Choice.has_room(self, part: Int) -> Bool {
   if @forecasts[part].part.maximum is some(maximum) { @stock(part) < maximum } else { true }
 }
 
-// Whether one more unit is called for, is within the part's maximum, and fits the budget. Unless
-// it's required, it has to wait for every minimum, and prevent a real minute a year among the
-// fleets that have any weight.
+// Whether one more unit is called for, is within the part's maximum, and fits the budget along with
+// the delivery. Unless it's required, it has to wait for every minimum, and prevent a real minute a
+// year among the fleets that have any weight.
 pub spec fn Choice.allows(self, part: Int) -> Bool {
   (@is_short(part)
       or @meets_minimums() and forecast.prevents_a_minute(@forecasts[part], @weights, @stock(part)))
     and @has_room(part)
-    and @list.sum(purchase => purchase.price.units) + @price(part) <= @budget.units
+    and @list.sum(purchase => purchase.price.units) + @price(part) + @charge.units <= @budget.units
 }
 
 // This is above 0 if the part prevents more weighted waiting for its price than the rival does.
@@ -75,11 +82,21 @@ pub spec fn Choice.calls_for(self, purchase: Purchase) -> Bool {
 }
 
 // `weights` has an item for each fleet.
-pub fn Plan.of(forecasts: [Forecast], weights: [Weight], budget: Funds) -> Plan {
-  // Each part has one quantity, and at the prices that were entered they're within the budget.
+pub fn Plan.of(forecasts: [Forecast], weights: [Weight], budget: Funds, charge: Charge) -> Plan {
+  // Each part has one quantity. At the prices that were entered, and with their delivery, they're
+  // within the budget.
   claim result.quantities.size == forecasts.size
-  claim result.spent.units == bill(result.quantities, forecasts)
+  claim result.spent.units == bill(result.quantities, forecasts) + result.delivery.units
   claim result.spent <= budget
+
+  // An order that has any spare pays the charge once, and an empty one costs nothing.
+  claim if result.purchases.is_empty() {
+    result.spent == 0 and result.delivery == 0
+  } else {
+    result.delivery == charge
+  }
+
+  claim result.quantities.sum() == result.purchases.size
 
   // Every unit is judged as an addition to what's owned and to what's already on the list.
   claim every step, purchase in result.purchases {
@@ -95,14 +112,18 @@ pub fn Plan.of(forecasts: [Forecast], weights: [Weight], budget: Funds) -> Plan 
 
   // Each unit is the best of those that fit, at the price that was entered and by these weights.
   claim every step, purchase in result.purchases {
-    Choice { list: result.purchases[..step], forecasts, weights, budget }.calls_for(purchase)
-      and purchase.spent.units == result.purchases[..step + 1].sum(it => it.price.units)
+    Choice { list: result.purchases[..step], forecasts, weights, budget, charge }.calls_for(
+      purchase
+    )
+      and purchase.spent.units
+        == result.purchases[..step + 1].sum(it => it.price.units) + charge.units
   }
 
   // The list only ends when nothing that's called for fits.
-  claim result.spent.units == result.purchases.sum(purchase => purchase.price.units)
+  claim result.spent.units
+    == result.purchases.sum(purchase => purchase.price.units) + result.delivery.units
   claim every part in 0..forecasts.size {
-    not Choice { list: result.purchases, forecasts, weights, budget }.allows(part)
+    not Choice { list: result.purchases, forecasts, weights, budget, charge }.allows(part)
   }
 
   // No money goes on a part unless it's used by a fleet that has some weight, or else it's used by
@@ -120,7 +141,7 @@ pub fn Plan.of(forecasts: [Forecast], weights: [Weight], budget: Funds) -> Plan 
   }
 
   candidates = forecasts.map(it => it.candidate(weights))
-  purchases = shopping.shop(candidates, budget)
+  purchases = shopping.shop(candidates, budget, charge)
 
   // The shop allows and weighs each offer just as the buyer's choice does.
   prove every part, candidate in candidates {
@@ -128,16 +149,16 @@ pub fn Plan.of(forecasts: [Forecast], weights: [Weight], budget: Funds) -> Plan 
   }
 
   prove every step, purchase in purchases {
-    Choice { list: purchases[..step], forecasts, weights, budget }.calls_for(purchase)
+    Choice { list: purchases[..step], forecasts, weights, budget, charge }.calls_for(purchase)
   } by {
     best_is_called_for(
       purchase,
-      Choice { list: purchases[..step], forecasts, weights, budget },
+      Choice { list: purchases[..step], forecasts, weights, budget, charge },
       candidates,
     )
   }
 
-  proof allows_the_same(Choice { list: purchases, forecasts, weights, budget }, candidates)
+  proof allows_the_same(Choice { list: purchases, forecasts, weights, budget, charge }, candidates)
 
   var quantities = List.filled(forecasts.size, Size(0)), spent: Usd = 0
   for purchase in purchases {
@@ -154,7 +175,8 @@ pub fn Plan.of(forecasts: [Forecast], weights: [Weight], budget: Funds) -> Plan 
     )
   }
 
-  Plan { purchases, quantities, spent }
+  delivery = money.delivery_for(purchases.size, charge)
+  Plan { purchases, quantities, delivery, spent: spent + delivery }
 }
 
 spec fn Choice.is_among(self, candidates: [Candidate]) -> Bool {
@@ -171,13 +193,14 @@ proof fn allows_the_same(choice: Choice, candidates: [Candidate]) {
 
   claim shopping.is_any_short(choice.list, candidates) == not choice.meets_minimums()
   claim every part in 0..candidates.size {
-    shopping.could_add(choice.list, candidates, part, choice.budget) == choice.allows(part)
+    shopping.could_add(choice.list, candidates, part, choice.budget, choice.charge)
+      == choice.allows(part)
   }
 }
 
 proof fn best_is_called_for(next: Purchase, choice: Choice, candidates: [Candidate]) {
   require choice.is_among(candidates)
-  require shopping.is_best_next(next, choice.list, candidates, choice.budget)
+  require shopping.is_best_next(next, choice.list, candidates, choice.budget, choice.charge)
   claim choice.calls_for(next)
 
   allows_the_same(choice, candidates)
@@ -187,8 +210,13 @@ proof fn best_is_called_for(next: Purchase, choice: Choice, candidates: [Candida
   }
 }
 
-pub fn Plan.without_limits(forecasts: [Forecast], weights: [Weight], budget: Funds) -> Plan {
-  Plan.of(forecasts.map(it => it.with_limits(Limits {})), weights, budget)
+pub fn Plan.without_limits(
+  forecasts: [Forecast],
+  weights: [Weight],
+  budget: Funds,
+  charge: Charge,
+) -> Plan {
+  Plan.of(forecasts.map(it => it.with_limits(Limits {})), weights, budget, charge)
 }
 
 // The real waiting that the list leaves, in seconds a year.

@@ -1,17 +1,22 @@
 import ./airline { Airline, Fleet, Part }
 import ./example { example_airline }
 import ./money { Budget }
-import ./samples { crowded_airline, jets, limited, props, small_airline, valve }
+import ./samples { charged, crowded_airline, jets, limited, props, small_airline, valve }
 import ./sketches {
   LimitsSketch, Sketch, are_near, plain_counted, plain_days, plain_lack, plain_saving,
-  rounding_days,
+  rounding_days, with_charge,
 }
 import ./curve
 
 // The expected figures were worked out separately, straight from the Poisson formula.
 
 fn plan_for(airline: Airline, weights: [Weight] = [1, 1]) -> Plan {
-  Plan.of(forecast.forecast_all(airline.parts, airline.fleets), weights, airline.budget)
+  Plan.of(
+    forecast.forecast_all(airline.parts, airline.fleets),
+    weights,
+    airline.budget,
+    airline.charge(),
+  )
 }
 
 fn outcomes_for(airline: Airline, weights: [Weight] = [1, 1]) -> List<Outcome> {
@@ -113,6 +118,14 @@ test "with limits too, each unit is the best buy by a plain model" (
   expect_as_modeled(sketch.drawn_with(limits))
 }
 
+test "with a delivery charge too, each unit is the best buy by a plain model" (
+  sketch: Sketch,
+  limits: LimitsSketch,
+  cents: u16,
+) {
+  expect_as_modeled(with_charge(each(sketch.drawn(), sketch.drawn_with(limits)), cents))
+}
+
 fn is_any_lacking(parts: [Part], stocks: [Int]) -> Bool {
   List.filled_by(parts.size, at => plain_lack(parts[at], stocks[at])).sum() > 0
 }
@@ -127,7 +140,7 @@ fn is_open(drawn: Airline, stocks: [Int], at: Int, left: Usd, least_days: F64) -
 
 fn expect_as_modeled(drawn: Airline) {
   Airline { parts, fleets, weights, .. } = drawn
-  var stocks = parts.map(part => Int(part.owned)), left: Usd = drawn.budget
+  var stocks = parts.map(part => Int(part.owned)), left: Usd = drawn.budget - drawn.charge()
   (a_minute, slack) = (1.0 / 1440.0, 5.0 / 86_400.0)  // The page rounds to seconds.
   for purchase in plan_for(drawn, weights.in_order(fleets)).purchases {
     expect is_open(drawn, stocks, purchase.part, left, a_minute - slack)
@@ -271,8 +284,31 @@ test "the plan without limits is that of an airline that never had any" (
   drawn = sketch.drawn_with(limits)
   (forecasts, weights) =
     (forecast.forecast_all(drawn.parts, drawn.fleets), drawn.weights.in_order(drawn.fleets))
-  plan = Plan.without_limits(forecasts, weights, drawn.budget)
+  plan = Plan.without_limits(forecasts, weights, drawn.budget, 0)
   expect plan == plan_for(Airline { ..sketch.drawn(), budget: drawn.budget }, weights)
   expect forecast.in_days(plan.waiting(forecasts))
     .is_near(curve.total(plain_days(drawn, plan.quantities)), rounding_days)
+}
+
+test "the budget has to cover the delivery charge too" {
+  for (budget, valves, spent) in [
+    (22_100, 9, 22_100), (22_099, 8, 19_700), (2899, 0, 0), (0, 0, 0),
+  ] {
+    plan = plan_for(charged(crowded_airline(Budget(Usd.units(budget * 100))), 500), [1])
+    expect (plan.purchases.size, plan.spent.units) == (valves, spent * 100)
+  }
+}
+
+test "an order pays the charge once if it has any spare, and no fleet has a share of it" (
+  sketch: Sketch,
+  limits: LimitsSketch,
+  cents: u16,
+) {
+  drawn = with_charge(sketch.drawn_with(limits), cents)
+  weights = drawn.weights.in_order(drawn.fleets)
+  plan = plan_for(drawn, weights)
+  spares = plan.purchases.sum(purchase => drawn.parts[purchase.part].price)
+  expect plan.spent == if spares == 0 { 0 } else { spares + drawn.charge() }
+  expect plan.spent <= drawn.budget
+  expect outcomes_for(drawn, weights).sum(outcome => outcome.spent) == spares
 }

@@ -55,7 +55,7 @@ view Headline() {
 }
 
 view WithNoLimits() {
-  live list = Plan.without_limits(planning.forecasts, workbook.weights, workbook.budget)
+  live list = Plan.without_limits(planning.forecasts, workbook.weights, workbook.budget, workbook.charge)
 
   <p>
     "With no limits, the same budget and weights would leave {show.estimate(planning.days_left_by(@list))} days a year."

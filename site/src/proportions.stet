@@ -1,7 +1,7 @@
 // The proof that only the weights' proportions matter. None of this runs.
 import ./airline { Weight }
 import ./forecast { Forecast, counted_sum, weighted_sum }
-import ./money { Funds }
+import ./money { Charge, Funds }
 import ./plan { Choice, Plan }
 
 // Whether `scaled` has each of the weights multiplied by `over / under`.
@@ -20,17 +20,18 @@ pub proof fn only_the_weights_proportions_matter(
   over: Int,
   under: Int,
   budget: Funds,
+  charge: Charge,
 ) {
   require is_scaled(weights, scaled, over, under)
-  claim if Plan.of(forecasts, weights, budget) returns one
-      and Plan.of(forecasts, scaled, budget) returns other {
+  claim if Plan.of(forecasts, weights, budget, charge) returns one
+      and Plan.of(forecasts, scaled, budget, charge) returns other {
     one.purchases.map(it => it.part) == other.purchases.map(it => it.part)
   }
 
-  if Plan.of(forecasts, weights, budget) returns one
-      and Plan.of(forecasts, scaled, budget) returns other {
-    first = Choice { list: one.purchases, forecasts, weights, budget }
-    second = Choice { list: other.purchases, forecasts, weights: scaled, budget }
+  if Plan.of(forecasts, weights, budget, charge) returns one
+      and Plan.of(forecasts, scaled, budget, charge) returns other {
+    first = Choice { list: one.purchases, forecasts, weights, budget, charge }
+    second = Choice { list: other.purchases, forecasts, weights: scaled, budget, charge }
     lists_agree(first, second, over, under)
   }
 }
@@ -38,6 +39,7 @@ pub proof fn only_the_weights_proportions_matter(
 spec fn is_rescaled(a: Choice, b: Choice, over: Int, under: Int) -> Bool {
   identical(a.forecasts, b.forecasts)
     and a.budget == b.budget
+    and a.charge == b.charge
     and is_scaled(a.weights, b.weights, over, under)
 }
 

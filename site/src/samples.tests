@@ -120,7 +120,7 @@ pub fn small_forecasts() -> List<Forecast> {
 }
 
 pub fn small_curve(budget: Budget, weights: [Weight] = [1, 1]) -> Curve {
-  Curve.of(Plan.of(small_forecasts(), weights, budget).purchases, small_forecasts(), 2)
+  Curve.of(Plan.of(small_forecasts(), weights, budget, 0).purchases, small_forecasts(), 2)
 }
 
 // The small airline with a saved weighting for each pair, named as in "5 to 1".

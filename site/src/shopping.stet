@@ -1,5 +1,5 @@
 // Builds the shopping list, one unit at a time.
-import ./money { Funds, Price, Usd }
+import ./money { Charge, Funds, Price, Usd }
 
 // Seconds of waiting a year.
 pub type Saving = Int where 0 <= it <= 900_000_000
@@ -26,7 +26,8 @@ pub data Candidate {
 
 // One unit on the list. `part` is its candidate's position, and `held` is how many were in stock
 // just before it was bought. `saving` is weighted, and rounded down. `spent` is the cost of the
-// list up to and including it. A required unit is one that brings its part up to its minimum.
+// list up to and including it, with the delivery charge. A required unit is one that brings its
+// part up to its minimum.
 pub data Purchase {
   part: Size,
   held: Size,
@@ -141,11 +142,17 @@ spec fn next_has_room(list: [Purchase], parts: [Candidate], part: Int) -> Bool {
 }
 
 // Whether one more unit of a part is called for, is within its maximum, and could be afforded.
-pub spec fn could_add(list: [Purchase], parts: [Candidate], part: Int, budget: Funds) -> Bool {
+pub spec fn could_add(
+  list: [Purchase],
+  parts: [Candidate],
+  part: Int,
+  budget: Funds,
+  charge: Charge,
+) -> Bool {
   (next_is_required(list, parts, part)
       or not is_any_short(list, parts) and next_qualifies(list, parts, part))
     and next_has_room(list, parts, part)
-    and cost_of(list) + parts[part].price.units <= budget.units
+    and charge.units + cost_of(list) + parts[part].price.units <= budget.units
 }
 
 // Whether `next` is the right unit to add to the list, and says the right things about itself.
@@ -154,16 +161,17 @@ pub spec fn is_best_next(
   list: [Purchase],
   parts: [Candidate],
   budget: Funds,
+  charge: Charge,
 ) -> Bool {
   next.part < parts.size
-    and could_add(list, parts, next.part, budget)
+    and could_add(list, parts, next.part, budget, charge)
     and next.held == stock_after(list, parts, next.part)
     and next.is_required == next_is_required(list, parts, next.part)
     and next.price == parts[next.part].price
     and next.saving == next_gain(list, parts, next.part) / parts[next.part].flying.all
-    and next.spent.units == cost_of(list) + next.price.units
+    and next.spent.units == charge.units + cost_of(list) + next.price.units
     and every rival in 0..parts.size {
-      if could_add(list, parts, rival, budget) {
+      if could_add(list, parts, rival, budget, charge) {
         lead = next_gain(list, parts, next.part) * outlay_for(parts[rival])
           - next_gain(list, parts, rival) * outlay_for(parts[next.part])
         lead > 0 or lead == 0 and next.part <= rival
@@ -171,22 +179,27 @@ pub spec fn is_best_next(
     }
 }
 
-pub fn shop(parts: [Candidate], budget: Funds) -> List<Purchase> {
-  // The list never exceeds the budget.
-  claim cost_of(result) <= budget.units
+pub fn shop(parts: [Candidate], budget: Funds, charge: Charge) -> List<Purchase> {
+  // The list never exceeds the budget, even with its delivery.
+  claim result.is_empty() or charge.units + cost_of(result) <= budget.units
 
   // Each unit prevents the most waiting for its price, of all those that could be added.
   // A tie goes to the part that's listed first.
-  claim every step in 0..result.size { is_best_next(result[step], result[..step], parts, budget) }
+  claim every step in 0..result.size {
+    is_best_next(result[step], result[..step], parts, budget, charge)
+  }
 
   // The list only ends when there's none that could be added.
-  claim every part in 0..parts.size { not could_add(result, parts, part, budget) }
+  claim every part in 0..parts.size { not could_add(result, parts, part, budget, charge) }
 
   var offers = parts.map(part => part.offer(part.owned))
-  var list = List<Purchase>(), spent: Usd = 0
+
+  // No spare can be had without the delivery, so that comes out of the budget first.
+  var list = List<Purchase>(), spent: Usd = charge
   var is_short = offers.any(offer => offer.is_required)
   while best_offer(offers, budget - spent, is_short) is some(part) {
-    invariant spent.units == cost_of(list) and spent <= budget and offers.size == parts.size
+    invariant spent.units == charge.units + cost_of(list) and (list.is_empty() or spent <= budget)
+    invariant offers.size == parts.size
     invariant is_short == is_any_short(list, parts)
     invariant every at, offer in offers {
       offer.held == stock_after(list, parts, at)
@@ -199,7 +212,9 @@ pub fn shop(parts: [Candidate], budget: Funds) -> List<Purchase> {
     }
 
     // The prover can do without this, but it says why the finished list is right.
-    invariant every step in 0..list.size { is_best_next(list[step], list[..step], parts, budget) }
+    invariant every step in 0..list.size {
+      is_best_next(list[step], list[..step], parts, budget, charge)
+    }
 
     Offer { held, price, gain, is_required, .. } = offers[part]
     saving = Saving(gain / parts[part].flying.all)

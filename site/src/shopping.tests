@@ -4,8 +4,8 @@ fn part(price: Price, savings: List<Saving>, owned: Size = 0) -> Candidate {
   Candidate { price, owned, savings, flying: Flying { all: 1, counted: 1, weighted: 1 } }
 }
 
-fn parts_bought(parts: [Candidate], budget: Budget) -> List<Int> {
-  shop(parts, budget).map(purchase => Int(purchase.part))
+fn parts_bought(parts: [Candidate], budget: Budget, charge: Charge = 0) -> List<Int> {
+  shop(parts, budget, charge).map(purchase => Int(purchase.part))
 }
 
 test "forty valves or one generator, whichever prevents more for the money" {
@@ -26,7 +26,7 @@ test "when the best buy doesn't fit, the money goes to the next best" {
 }
 
 test "stock that's owned has already prevented the worst of the waiting" {
-  list = shop([part(10, [900, 500, 100], owned: 2), part(10, [300])], 10)
+  list = shop([part(10, [900, 500, 100], owned: 2), part(10, [300])], 10, 0)
   expect list == [Purchase { part: 1, held: 0, price: 10, saving: 300, spent: 10 }]
   expect parts_bought([part(10, [900], owned: 5)], 1000) == []
 }
@@ -48,6 +48,19 @@ test "toward the minute, a fleet counts once if it has any weight, and otherwise
 test "nothing is bought with no money or no parts" {
   expect parts_bought([part(0.01, [900])], 0) == []
   expect parts_bought([], 1000) == []
+}
+
+test "a spare is only bought if its delivery fits too" {
+  parts = [part(100, [1000, 900])]
+  expect parts_bought(parts, 250, charge: 50) == [0, 0]
+  expect parts_bought(parts, 250, charge: 50.01) == [0]
+  expect parts_bought(parts, 250, charge: each(150.01, 1_000_000)) == []
+}
+
+// With the charge in its price, the first spare would be the costly one.
+test "spares are ranked by their own prices, and the money spent includes the charge" {
+  list = shop([part(4000, [39_000]), part(100, [1000])], 10_000, 5000)
+  expect list.map(it => (Int(it.part), it.price, it.spent)) == [(1, 100, 5100), (0, 4000, 9100)]
 }
 
 type Small = Int where 1 <= it <= 12
@@ -76,7 +89,7 @@ test "until a part doesn't fit, no other list prevents more for the same money" 
 ) {
   parts = drawn.map(((dollars, hundreds)) => small_part(dollars, hundreds))
   var prevented = 0
-  for purchase in shop(parts, 1000) {
+  for purchase in shop(parts, 1000, 0) {
     prevented += purchase.saving
     expect prevented == best_possible(parts, purchase.spent)
   }
@@ -86,10 +99,10 @@ test "a list falls short of the best by less than the first unit that didn't fit
   drawn: [(Small, [Small; 3]); 3],
 ) {
   parts = drawn.map(((dollars, hundreds)) => small_part(dollars, hundreds))
-  unlimited = shop(parts, 1000)
+  unlimited = shop(parts, 1000, 0)
   for dollars in 0..60 {
     budget = Budget.of(Usd.units(dollars * 100)) else panic("that's a budget")
-    list = shop(parts, budget)
+    list = shop(parts, budget, 0)
     fitting = unlimited.count(purchase => purchase.spent <= budget)
 
     // The chart, and the marks on the top-ups, rely on this.
@@ -110,7 +123,7 @@ test "a larger budget never prevents less" (drawn: [(Small, [Small; 3]); 3]) {
   var before = 0
   for dollars in 0..60 {
     budget = Budget.of(Usd.units(dollars * 100)) else panic("that's a budget")
-    prevented = shop(parts, budget).sum(purchase => purchase.saving)
+    prevented = shop(parts, budget, 0).sum(purchase => purchase.saving)
     expect prevented >= before
     before = prevented
   }

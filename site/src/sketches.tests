@@ -1,6 +1,7 @@
 // Airlines for the tests to generate, and a plain model of their waiting.
 import ./airline { Airline, Fleet, Part, Weight, Weighting, Weights }
 import ./money { Usd }
+import ./samples
 
 const fleet_count = 5
 
@@ -69,6 +70,11 @@ pub fn Sketch.drawn_with(self, limits: LimitsSketch) -> Airline {
   // Four parts' minimums cost up to $28,800, and the budget should often fall short of them.
   drawn.budget = money.Budget(Usd.units(Int(@dollars) % 12_000 * 100))
   drawn
+}
+
+// A sketch's parts cost up to $600, so a charge of up to $655.35 often crowds one out.
+pub fn with_charge(drawn: Airline, cents: u16) -> Airline {
+  samples.charged(drawn, money.Charge(Usd.units(cents)))
 }
 
 // The model is in floats, and calls none of the page's code.

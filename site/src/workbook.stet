@@ -38,6 +38,7 @@ pub live fleets = @store.value.fleets
 pub live parts = @store.value.parts
 pub live weightings = @store.value.weightings
 pub live budget = @store.value.budget
+pub live charge = @store.value.charge()
 
 // The weight of each fleet, in the fleets' order.
 pub live weights = @store.value.weights.in_order(@fleets)
