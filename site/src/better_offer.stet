@@ -8,7 +8,8 @@ pub view BetterOffer() {
   // This is in the view so that it's only worked out while Plan is showing.
   live better = if planning.unlimited.first_past(workbook.budget) is some(next) {
     BetterList.find(
-      planning.forecasts, workbook.weights, workbook.budget, workbook.charge, planning.plan, next.purchase,
+      planning.forecasts, workbook.weights, workbook.budget, workbook.charge, planning.plan,
+      next.purchase,
     )
   } else {
     none
@@ -26,7 +27,7 @@ pub view BetterOffer() {
     // The key keeps a press that began on one offer from taking the next.
     <button
       class="primary small"
-      key="{part.id} {minimum} {workbook.budget}"
+      key="{part.id} {minimum} {workbook.budget} {workbook.charge}"
       on.click={workbook.take_offer(part, offer.limits)}
     >
       "Set that minimum"

@@ -3,7 +3,7 @@ import test_tabs { BrowserTab, css, open_tab }
 import ./airline { Airline }
 import ./example { example_airline }
 import ./pages { enter, open_with, rows }
-import ./samples { crowded_airline, limited }
+import ./samples { charged, crowded_airline, limited }
 
 with test_tabs
 
@@ -72,12 +72,21 @@ test "the offer is in view without scrolling, on a laptop and on a phone" {
   }
 }
 
-// Pressing the button leaves the budget's box, which changes the offer.
+test "an offer allows for the delivery charge" {
+  tab = open_with(charged(crowded_airline(), 500))
+  expect offer(tab) == []
+  enter(tab, "Budget", "96,500")
+  tab.click("Set that minimum")
+  expect tab.has_text(css(".headline"), "$96,500 buys 1 spare")
+}
+
+// Pressing the button leaves the box, which changes the offer.
 test "a press doesn't take an offer that hadn't been shown" {
   set_time_limit(120s)
-  tab = open_with(Airline { ..example_airline(), budget: 700_000 })
+  tab = open_with(charged(Airline { ..example_airline(), budget: 705_100 }, 5100))
   _ = tab.bounding_box(css(".offer"))  // This needs a real browser.
-  tab.type("Budget", "705,000")
+  (field, amount) = each(("Budget", "710,100"), ("Delivery charge", "100"))
+  tab.type(field, amount)
   tab.click("Set that minimum")
   expect tab.count(css("#limits table")) == 0 and tab.has_text(css(".offer"), "leaves 2,081 days")
 }

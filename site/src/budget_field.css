@@ -1,4 +1,4 @@
-.budget {
+.money-field {
   position: relative;
   display: grid;
   gap: 0.5rem;
@@ -6,12 +6,12 @@
 
 h2 label { font: inherit }
 
-.input, input {
+.budget .input, .budget input {
   font-size: 1.35rem;
   font-weight: 600;
 }
 
-.input { height: 3rem }
+.budget .input { height: 3rem }
 
 /* This appears as the field is left. If it took up room, it would move what was being clicked. */
 .field-error {

@@ -1,11 +1,12 @@
 // The main screen, where the buyer sets her budget and sees what it buys.
 import ./better_offer { BetterOffer }
-import ./budget_field { BudgetField }
+import ./budget_field { BudgetField, ChargeField }
 import ./chart { Chart }
 import ./forecast
 import ./guidance { ExampleNote }
 import ./importance { Division, Importance }
 import ./limit_list { LimitList }
+import ./money { Usd }
 import ./plan { Plan }
 import ./planning
 import ./shopping_list { ShoppingList }
@@ -19,6 +20,7 @@ pub view PlanScreen() {
   <div class="plan">
     <aside class="panel controls">
       <div class="stack"><BudgetField/><Division/></div>
+      <ChargeField/>
       <Importance/>
       <WeightingPicker/>
     </aside>
@@ -48,6 +50,9 @@ view Headline() {
       </h2>
       <p>
         "From {show.estimate(before)} days a year to {show.estimate(after)}, with {show.dollars(workbook.budget - plan.spent)} left over."
+        if plan.delivery > 0 {
+          " The cost includes the {show.dollars(plan.delivery)} delivery charge."
+        }
       </p>
     }
     if workbook.has_limits { <WithNoLimits/> }
@@ -55,7 +60,8 @@ view Headline() {
 }
 
 view WithNoLimits() {
-  live list = Plan.without_limits(planning.forecasts, workbook.weights, workbook.budget, workbook.charge)
+  live list =
+    Plan.without_limits(planning.forecasts, workbook.weights, workbook.budget, workbook.charge)
 
   <p>
     "With no limits, the same budget and weights would leave {show.estimate(planning.days_left_by(@list))} days a year."
@@ -64,13 +70,13 @@ view WithNoLimits() {
 
 fn why_nothing() -> Text {
   if planning.shortfalls.map(it => workbook.parts[it.part].price).min() is some(price) {
-    return "The cheapest spare that's required costs {show.dollars(price)}."
+    return "The cheapest spare that's required costs {price_alone(price)}."
   }
 
   within_limits = if workbook.has_limits { "within your limits " } else { "" }
   cheapest = planning.unlimited.steps.map(step => step.purchase.price).min()
   if cheapest is some(price) {
-    return "The cheapest spare {within_limits}that would help costs {show.dollars(price)}."
+    return "The cheapest spare {within_limits}that would help costs {price_alone(price)}."
   }
 
   if workbook.weights.all(weight => weight == 0) {
@@ -78,4 +84,10 @@ fn why_nothing() -> Text {
   }
 
   "No spare {within_limits}would prevent even a minute of waiting a year, among the fleets that have any weight."
+}
+
+// What a spare would cost if it were the whole order.
+fn price_alone(price: Usd) -> Text {
+  if workbook.charge == 0 { return show.dollars(price) }
+  "{show.dollars(price)}, or {show.dollars(price + workbook.charge)} with the delivery charge"
 }

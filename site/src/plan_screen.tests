@@ -1,7 +1,7 @@
 import test_tabs { css, open_tab }
 import ./airline { Airline, Fleet, Part }
 import ./pages { enter, open_with, rows, set_limits }
-import ./samples { crowded_airline, limited }
+import ./samples { charged, crowded_airline, limited }
 
 with test_tabs
 
@@ -94,4 +94,39 @@ test "required units can prevent all of the waiting, or none of it" {
   var needless = limited(crowded_airline(2400), "Valve", minimum: 41)
   needless.parts[1].owned = 40
   expect open_with(needless).is_visible("$2,400 buys 1 spare and cuts waiting by 0%")
+}
+
+test "the headline includes the delivery charge, and the fleet's money doesn't" {
+  tab = open_with(crowded_airline(50_000))
+  enter(tab, "Delivery charge", "$750.50")
+  expect tab.texts(css(".headline > *")) == [
+    "$22,350.50 buys 9 spares and cuts waiting by 4%",
+    "From 335 days a year to 322, with $27,649.50 left over. The cost includes the $750.50 delivery charge.",
+  ]
+  expect tab.texts(css(".fleet .money")) == ["Gets $21,600"]
+}
+
+test "nothing is charged when nothing is bought" {
+  tab = open_with(charged(crowded_airline(50_000), 500))
+  tab.type("Weight of Jets", "0")
+  expect tab.texts(css(".headline > *"))
+    == ["Nothing is bought", "Give at least one fleet a weight above 0."]
+  expect tab.texts(css(".fleet .money")) == ["Gets $0"] and tab.is_disabled("Download the list")
+}
+
+test "a charge that doesn't fit takes a spare off the list, and never passes the budget" {
+  tab = open_with(charged(crowded_airline(22_000), 500))
+  expect tab.has_text(css(".headline"), "$19,700 buys 8 spares")
+  expect tab.has_text(css(".headline"), "with $2,300 left over.")
+  enter(tab, "Budget", each("2,899.99", "499"))
+  expect tab.texts(css(".headline > *")) == [
+    "Nothing is bought",
+    "The cheapest spare that would help costs $2,400, or $2,900 with the delivery charge.",
+  ]
+}
+
+// Without the charge, this budget would buy the generator and leave 121 days.
+test "the list with no limits pays the charge too" {
+  tab = open_with(charged(limited(crowded_airline(98_400), "Valve", minimum: 0), 500))
+  expect tab.has_text(css(".headline"), "the same budget and weights would leave 322 days")
 }

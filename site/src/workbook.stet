@@ -6,7 +6,7 @@ import extra/undo
 import widgets/toasts
 import ./airline { Airline, Fleet, Limits, Name, Part, Refusal, Weight, Weighting }
 import ./example
-import ./money { Budget }
+import ./money { Budget, Charge }
 import ./sheets
 
 pub const storage_key = "airline"
@@ -110,6 +110,8 @@ pub fn redo_step() {
 pub fn set_budget(budget: Budget) { change(it => it.budget = budget) }
 
 pub fn slide_budget(budget: Budget) { change(it => it.budget = budget, slider: :budget) }
+
+pub fn set_charge(charge: Charge) { change(it => it.set_charge(charge)) }
 
 pub fn set_weight(fleet_id: Int, weight: Weight) {
   change(it => it.weights.by_fleet[fleet_id] = weight, slider: :weight(fleet_id))
