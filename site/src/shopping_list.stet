@@ -60,6 +60,7 @@ pub view ShoppingList() {
         </button>
       </div>
     </header>
+    <Delivery/>
     if @is_by_unit {
       <UnitList/>
     } else {
@@ -67,6 +68,18 @@ pub view ShoppingList() {
       <LeftOut/>
     }
   </section>
+}
+
+// This goes above the table, which may run to several pages.
+view Delivery() {
+  plan = planning.plan
+
+  if plan.delivery == 0 { return }
+
+  <p class="delivery">
+    <strong>"Delivery charge: {show.dollars(plan.delivery)}. "</strong>
+    "With {show.dollars(plan.spent - plan.delivery)} of spares, the order comes to {show.dollars(plan.spent)}."
+  </p>
 }
 
 view Lines() {

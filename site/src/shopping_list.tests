@@ -1,6 +1,6 @@
-import test_tabs { css, open_tab }
+import test_tabs { BrowserTab, css, open_tab }
 import ./pages { enter, open_with, rows }
-import ./samples { crowded_airline, limited }
+import ./samples { charged, crowded_airline, limited }
 
 with test_tabs
 
@@ -82,4 +82,43 @@ test "required units are marked, in the list and on the chart's card" {
   expect not tab.has_text(css(".readout"), "Required")
   enter(tab, "Budget", "100,800")
   expect tab.texts(css(".readout > *"))[..2] == ["Next in line", "Valve Required"]
+}
+
+fn spent_so_far(tab: BrowserTab) -> List<Text> {
+  tab.texts(css("#shopping-list tbody tr > :last-child"))
+}
+
+test "both views name the delivery charge, and it's spent from the first spare on" {
+  tab = open_with(charged(crowded_airline(50_000), 750.50))
+  named = "Delivery charge: $750.50. With $21,600 of spares, the order comes to $22,350.50."
+  expect rows(tab, "shopping-list") == ["Valve | 9 | 9 | $2,400 | $21,600 | 13.0 → <0.1"]
+  expect tab.texts(css("#shopping-list .delivery")) == [named]
+
+  tab.click("Unit by unit")
+  expect tab.texts(css("#shopping-list .delivery")) == [named]
+  spent = spent_so_far(tab)
+  expect spent[..2] == ["$3,150.50", "$5,550.50"] and spent[8..] == ["$22,350.50"]
+
+  (field, text) = each(("Delivery charge", ""), ("Budget", "3,000"))
+  enter(tab, field, text)
+  expect not tab.has_text(css("#shopping-list"), "charge")
+}
+
+test "a required unit is charged for delivery as any other is" {
+  airline =
+    limited(limited(crowded_airline(150_000), "Generator", minimum: 1), "Valve", maximum: 12)
+  tab = open_with(charged(airline, 2000))
+  expect tab.has_text(css(".headline"), "$105,200 buys 4 spares")
+    and tab.has_text(css(".headline"), "with $44,800 left over.")
+  tab.click("Unit by unit")
+  expect tab.texts(css("#shopping-list tbody tr > :first-child"))[0] == "1. Generator Required"
+  expect spent_so_far(tab) == ["$98,000", "$100,400", "$102,800", "$105,200"]
+}
+
+test "a unit is a top-up if it was the charge that kept a better one from fitting" {
+  tab = open_with(charged(crowded_airline(98_400), 0.01))
+  tab.click("Unit by unit")
+  expect tab.texts(css("#shopping-list tbody tr > :first-child"))[..2]
+    == ["1. Valve", "2. Valve Top-up"]
+  expect tab.is_visible("It joins the list at a budget of $98,400.01.")
 }

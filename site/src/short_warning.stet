@@ -14,6 +14,9 @@ pub view ShortWarning(shortfalls: [Shortfall] = []) {
     <p>
       <strong>"The budget doesn't cover your minimums, so nothing else is bought. "</strong>
       "A budget of {show.dollars(planning.required_cost)} would meet every minimum."
+      if workbook.charge > 0 {
+        " That includes the {show.dollars(workbook.charge)} delivery charge."
+      }
     </p>
     if not names.is_empty() { <p class="names" tabindex="0">{names.join(" ")}</p> }
   </div>

@@ -57,3 +57,22 @@ test "an empty list is put down to the limits, where they're the cause" {
   expect open_with(limited(no_valves, "Generator", maximum: 0))
     .has_text(css(".headline"), "No spare within your limits would prevent")
 }
+
+test "the budget that would meet every minimum includes the delivery charge" {
+  tab = open_requiring(0, 96_000)
+  enter(tab, "Delivery charge", "500")
+  needed = "{opening} A budget of $96,500 would meet every minimum. That includes the $500 delivery charge."
+  expect warning(tab) == [needed, "Generator is 1 short."]
+  expect tab.is_visible(
+    "The cheapest spare that's required costs $96,000, or $96,500 with the delivery charge."
+  )
+  tab.click("Compare")
+  expect warning(tab) == [needed]
+  enter(tab, "Budget", "96,500")
+  expect warning(tab) == []
+}
+
+test "a charge above the budget brings no warning if the minimums are owned already" {
+  tab = open_with(samples.charged(limited(crowded_airline(100), "Valve", minimum: 9), 500))
+  expect warning(tab) == [] and tab.is_visible("Nothing is bought")
+}

@@ -1,0 +1,1 @@
+.delivery { margin: 0 }
