@@ -17,9 +17,11 @@ live budget_x = min(@frame.x(workbook.budget), side)
 
 fn percent_of_side(position: F64) -> F64 { (100.0 * position / side).round_to(2) }
 
-// The step whose tile is this far across the chart. There's none where the money is left over.
+// The step whose tile is this far across the chart. There's none where the money is left over, or
+// goes on delivery.
 fn step_at(fraction: F64) -> Step? {
   amount = Usd.units((fraction * F64(@frame.dollars.end()) * 100.0).to_int_clamped())
+  if amount < workbook.charge { return none }
   if amount < workbook.budget {
     planning.bought.first_past(amount)
   } else {
@@ -66,7 +68,12 @@ pub view Chart() {
         <Strip/>
       </div>
       <p class="axis-title">
-        "Money spent. Each tile is one spare, as wide as its price. Drag the handle to try another budget."
+        if planning.unlimited.delivery > 0 {
+          "Money spent, starting with the delivery charge. "
+        } else {
+          "Money spent. "
+        }
+        "Each tile is one spare, as wide as its price. Drag the handle to try another budget."
       </p>
       <Readout pointed={@pointed}/>
     </div>

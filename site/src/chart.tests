@@ -144,6 +144,23 @@ test "a spare that's bought as a top-up isn't said to be past the budget" {
   ]
 }
 
+test "the curve's money includes the delivery charge, from the first spare on" {
+  set_time_limit(120s)
+  tab = open_with(samples.charged(Airline { ..small_airline(), budget: 3200 }, 2000))
+  line = "M0.0,67.4 50.0,67.4 62.5,206.5 75.0,309.8"
+  expect tab.attribute(css(".bought-line"), "d") == line
+  expect (tab.attribute(css(".beyond-line"), "d") else "").starts_with("{line} 87.5,377.6")
+  expect tab.attribute(css(".dot"), "style") == "left: 7.5%; top: 30.98%;"
+  expect tab.has_text(css(".axis-title"), "starting with the delivery charge")
+
+  point_at_dollars(tab, 2250.0)
+  expect tab.is_visible("$2,500 in all leaves 1,587 days of waiting.")
+  expect tab.attribute(css(".pointed"), "style") == "left: 5%; width: 1.25%;"
+  point_at_dollars(tab, 1000.0)
+  expect tab.count(css(".pointed")) == 0
+  expect tab.is_visible("It joins the list at a budget of $3,500.")
+}
+
 fn switch_to(tab: BrowserTab, other: Airline) {
   tab.store(:local, "airline", json.encode(other))
   wait(1s)

@@ -7,8 +7,9 @@ import ./shopping { Purchase }
 // from 1.
 pub data Step { number: Int, purchase: Purchase, days: List<F64> }
 
-// `start` has each fleet's waiting with only the stock that's owned.
-pub data Curve { start: List<F64>, steps: List<Step> }
+// `start` has each fleet's waiting with only the stock that's owned. `delivery` is the money that
+// goes before the first spare's price, and prevents nothing.
+pub data Curve { start: List<F64>, delivery: Usd, steps: List<Step> }
 
 pub fn Curve.of(purchases: [Purchase], forecasts: [Forecast], fleet_count: Size) -> Curve {
   shares = forecasts.map(it => List.filled_by(fleet_count, fleet => it.share_of(fleet)))
@@ -17,7 +18,8 @@ pub fn Curve.of(purchases: [Purchase], forecasts: [Forecast], fleet_count: Size)
     add_shares(edit days, shares[part], forecast.days_waiting(forecast.part.owned))
   }
 
-  var curve = Curve { start: days, steps: [] }
+  delivery: Usd = if purchases.first() is some(first) { first.spent - first.price } else { 0 }
+  var curve = Curve { start: days, delivery, steps: [] }
   for at, purchase in purchases {
     prevented = forecasts[purchase.part].days_prevented(purchase.held)
     add_shares(edit days, shares[purchase.part], -prevented)

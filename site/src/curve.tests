@@ -30,12 +30,13 @@ test "no step makes any fleet wait longer" (budget: money.Budget, weights: [Weig
   }
 }
 
-test "every fleet's waiting follows a plain model, and never rises" (sketch: Sketch) {
-  drawn = sketch.drawn()
+test "every fleet's waiting follows a plain model, and never rises" (sketch: Sketch, cents: u16) {
+  drawn = sketches.with_charge(sketch.drawn(), each(0, cents))
   forecasts = forecast.forecast_all(drawn.parts, drawn.fleets)
-  plan = Plan.of(forecasts, drawn.weights.in_order(drawn.fleets), drawn.budget, 0)
+  plan = Plan.of(forecasts, drawn.weights.in_order(drawn.fleets), drawn.budget, drawn.charge())
   curve = Curve.of(plan.purchases, forecasts, drawn.fleets.size)
   expect curve.steps.map(step => step.purchase) == plan.purchases and curve.cost() == plan.spent
+  expect curve.delivery == plan.delivery
 
   var quantities = drawn.parts.map(_ => Size(0)), before = curve.start
   expect are_near(curve.start, plain_days(drawn, quantities))

@@ -40,7 +40,7 @@ pub fn Frame.y(self, days: F64) -> F64 { side * (1.0 - @days.fraction(days)) }
 
 // The steps that are worth drawing, up to the first that's past the right edge.
 pub fn Frame.thin(self, curve: Curve) -> Curve {
-  var steps = List<Step>(), last_x = 0.0
+  var steps = List<Step>(), last_x = @x(curve.delivery)
   for at, step in curve.steps {
     if curve.steps.get(at + 1) is some(next) and @x(next.purchase.spent) - last_x < finest_detail {
       continue
@@ -51,14 +51,16 @@ pub fn Frame.thin(self, curve: Curve) -> Curve {
     if last_x > side { break }
   }
 
-  Curve { start: curve.start, steps }
+  Curve { start: curve.start, delivery: curve.delivery, steps }
 }
 
 fn point(x: F64, y: F64) -> Text { "{x.to_fixed(1)},{y.to_fixed(1)}" }
 
 // The fleets are stacked with the first at the bottom. This is the top of the lowest `count`.
 fn Frame.edge(self, curve: Curve, count: Size) -> List<Text> {
-  var points: List<Text> = [point(0.0, @y(total(curve.start[..count])))]
+  start = @y(total(curve.start[..count]))
+  var points: List<Text> = [point(0.0, start)]
+  if curve.delivery > 0 { points.push(point(@x(curve.delivery), start)) }
   for step in curve.steps {
     points.push(point(@x(step.purchase.spent), @y(total(step.days[..count]))))
   }
@@ -75,9 +77,9 @@ pub fn Frame.band(self, curve: Curve, fleet: Size) -> Text {
 }
 
 // Each step is a tile as wide as its price, which the fleets that use its part share from the
-// bottom up. These are one fleet's pieces.
+// bottom up. These are one fleet's pieces. The delivery is no fleet's, and has no tile.
 pub fn Frame.tiles(self, curve: Curve, forecasts: [Forecast], fleet: Size) -> Text {
-  var path = "", left = 0.0
+  var path = "", left = @x(curve.delivery)
   for step in curve.steps {
     forecast = forecasts[step.purchase.part]
     right = @x(step.purchase.spent)

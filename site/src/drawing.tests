@@ -35,3 +35,18 @@ test "steps are left out if they're off the edge or too close to see" {
   far = Frame { ..frame, dollars: Axis.covering(6_000_000.0) }
   expect far.thin(small_curve(10_000)).steps.map(it => it.number) == [4, 5, 6, 7, 10]
 }
+
+test "the curve is level across the delivery charge, which has no tile" {
+  curve = frame.thin(small_curve(1500, charge: 1000))
+  expect frame.line(curve) == "M0.0,67.4 100.0,67.4 150.0,206.5"
+  expect frame.band(curve, 0)
+    == "M0.0,528.7 100.0,528.7 150.0,633.0 150.0,1000.0 100.0,1000.0 0.0,1000.0Z"
+  expect frame.tiles(curve, small_forecasts(), 0) == "M100.0,1000.0V250.0H148.5V1000.0Z"
+  expect frame.line(small_curve(1499, charge: 1000)) == "M0.0,67.4"
+}
+
+test "a charge only moves the steps that are drawn, even where they're too close to see" {
+  far = Frame { ..frame, dollars: Axis.covering(6_000_000.0) }
+  curve = far.thin(small_curve(1_010_000, charge: 1_000_000))
+  expect curve.steps.map(it => it.number) == [4, 5, 6, 7, 10] and curve.delivery == 1_000_000
+}

@@ -119,8 +119,8 @@ pub fn small_forecasts() -> List<Forecast> {
   forecast.forecast_all(small_airline().parts, small_airline().fleets)
 }
 
-pub fn small_curve(budget: Budget, weights: [Weight] = [1, 1]) -> Curve {
-  Curve.of(Plan.of(small_forecasts(), weights, budget, 0).purchases, small_forecasts(), 2)
+pub fn small_curve(budget: Budget, weights: [Weight] = [1, 1], charge: Charge = 0) -> Curve {
+  Curve.of(Plan.of(small_forecasts(), weights, budget, charge).purchases, small_forecasts(), 2)
 }
 
 // The small airline with a saved weighting for each pair, named as in "5 to 1".
