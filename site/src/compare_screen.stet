@@ -10,8 +10,9 @@ import ./workbook
 
 pub view CompareScreen() {
   // This is in the view so that it's only worked out while it's showing.
-  live comparison =
-    Comparison.of(workbook.weightings, workbook.fleets, planning.forecasts, workbook.budget, workbook.charge)
+  live comparison = Comparison.of(
+    workbook.weightings, workbook.fleets, planning.forecasts, workbook.budget, workbook.charge,
+  )
 
   <div class="screen">
     <section class="panel summary">
@@ -45,6 +46,9 @@ view Headline(comparison: Comparison) {
       </h2>
       <p>
         "You can order {comparison.agreed_units().with_noun("spare")} for {show.dollars(comparison.agreed_cost())} whichever one wins. That leaves {show.dollars(workbook.budget - comparison.agreed_cost())} of the budget to decide on."
+        if comparison.delivery > 0 {
+          " The cost includes the {show.dollars(comparison.delivery)} delivery charge."
+        }
       </p>
     }
   </hgroup>
@@ -89,6 +93,7 @@ view TrialCard(trial: Trial) {
     </dl>
     <small class="muted">
       "{trial.plan.purchases.size.with_noun("spare")} for {show.dollars(trial.plan.spent)}"
+      if trial.plan.delivery > 0 { ", including delivery" }
     </small>
   </li>
 }

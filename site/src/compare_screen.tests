@@ -1,4 +1,4 @@
-import test_tabs { BrowserTab, css }
+import test_tabs { BrowserTab, css, open_tab }
 import ./airline { Weight }
 import ./pages { enter, open_with, rows }
 import ./samples { with_weightings }
@@ -59,4 +59,28 @@ test "a weighting that's removed no longer counts" {
 test "the disputed money can be read without a mouse" {
   tab = open_comparison([[1, 1], [5, 1], [1, 0]])
   expect tab.has_text(css("#comparison tbody tr:nth-child(2)"), "$6,000")
+}
+
+test "each weighting's cost includes the delivery charge, and so does the safe order's" {
+  tab = open_tab("/")
+  enter(tab, "Delivery charge", "50")
+  tab.click("Compare")
+  costs = tab.texts(css(".trial > small"))
+  expect costs[0] == "50 spares for $898,950, including delivery"
+  expect costs[2] == "48 spares for $899,250, including delivery"
+  expect tab.texts(css(".headline p")) == [
+    "You can order 37 spares for $498,600 whichever one wins. That leaves $401,400 of the budget to decide on. The cost includes the $50 delivery charge.",
+  ]
+  expect tab.is_visible("With the $50 delivery charge, the safe order comes to $498,600.")
+}
+
+test "an order on Compare that has no spares isn't charged" {
+  tab = open_with(samples.charged(with_weightings([[1, 1], [0, 0]]), 500))
+  tab.click("Compare")
+  expect tab.texts(css(".trial > small"))
+    == ["9 spares for $10,000, including delivery", "0 spares for $0"]
+  expect tab.texts(css(".headline p")) == [
+    "You can order 0 spares for $0 whichever one wins. That leaves $10,000 of the budget to decide on.",
+  ]
+  expect not tab.has_text(css("#comparison"), "delivery")
 }

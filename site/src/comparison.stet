@@ -37,7 +37,12 @@ spec fn is_true_to(row: Row, trials: [Trial]) -> Bool {
     and (row.verdict is :not_at_all) == row.quantities.all(it => it == 0)
 }
 
-pub type Comparison { pub readonly trials: List<Trial>, pub readonly rows: List<Row> }
+// `delivery` is the charge that the safe order pays.
+pub type Comparison {
+  pub readonly trials: List<Trial>,
+  pub readonly rows: List<Row>,
+  pub readonly delivery: Charge,
+}
   // Each part has one row, which says what the trials' plans buy of it.
   claim is_permutation(@rows.map(row => Int(row.part)), range_list(0, @rows.size))
   claim every row in @rows { is_true_to(row, @trials) }
@@ -67,7 +72,8 @@ pub fn Comparison.of(
         == (row.quantities.max() else 0) * forecasts[row.part].part.price.units
   }
 
-  // The safe order is within the budget.
+  // The safe order pays the charge once if it has any spare, and with that it's within the budget.
+  claim result.delivery == if result.rows.any(row => row.agreed > 0) { charge } else { 0 }
   claim result.agreed_cost() <= budget
 
   trials = weightings.map(weighting => {
@@ -85,7 +91,7 @@ pub fn Comparison.of(
   spec unsorted = rows
   rows.sort_by(row => (Int(row.verdict), -row.agreed_cost.units, -row.highest_cost.units))
   proof permutation_map(rows, unsorted, row => Int(row.part))
-  Comparison { trials, rows }
+  Comparison { trials, rows, delivery: money.delivery_for(rows.sum(row => row.agreed), charge) }
 }
 
 proof fn costs_no_more(rows: [Row], quantities: [Size], forecasts: [Forecast]) {
@@ -119,7 +125,7 @@ fn row_for(part: Size, forecast: Forecast, trials: [Trial]) -> Row {
 
 pub fn Comparison.agreed_units(self) -> Int { @rows.sum(row => row.agreed) }
 
-pub fn Comparison.agreed_cost(self) -> Usd { @rows.sum(row => row.agreed_cost) }
+pub fn Comparison.agreed_cost(self) -> Usd { @rows.sum(row => row.agreed_cost) + @delivery }
 
 // These are in the parts' own order, as a plan's are.
 pub fn Comparison.agreed_quantities(self) -> List<Size> {

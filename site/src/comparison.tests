@@ -1,9 +1,9 @@
 import ./samples { small_forecasts, with_weightings }
 import ./sketches { Sketch }
 
-fn compare(weights: [[Weight; 2]], budget: Budget) -> Comparison {
+fn compare(weights: [[Weight; 2]], budget: Budget, charge: Charge = 0) -> Comparison {
   airline = with_weightings(weights)
-  Comparison.of(airline.weightings, airline.fleets, small_forecasts(), budget, 0)
+  Comparison.of(airline.weightings, airline.fleets, small_forecasts(), budget, charge)
 }
 
 test "the agreed parts come first, with the most money at the top" {
@@ -17,9 +17,10 @@ test "the agreed parts come first, with the most money at the top" {
 test "ordering what's agreed rules out none of the plans" (
   weights: [[Weight; 2]; 3],
   dollars: u16,
+  cents: u16,
 ) {
   budget = Budget(Usd.units(Int(dollars) * 100))
-  comparison = compare(weights, budget)
+  comparison = compare(weights, budget, charge: Charge(Usd.units(each(0, cents))))
   expect comparison.agreed_cost() <= budget
   for trial in comparison.trials {
     expect comparison.rows.all(row => row.agreed <= trial.plan.quantities[row.part])
@@ -27,6 +28,12 @@ test "ordering what's agreed rules out none of the plans" (
 }
 
 test "with no weightings, nothing is agreed" { expect compare([], 10_000).agreed_units() == 0 }
+
+test "an empty safe order pays no delivery, even if a weighting's list does" {
+  comparison = compare([[1, 1], [0, 0]], 10_500, charge: 500)
+  expect comparison.trials.map(trial => trial.plan.spent) == [10_500, 0]
+  expect comparison.agreed_cost() == 0 and compare([], 10_500, charge: 500).agreed_cost() == 0
+}
 
 test "the safe order is the fewest of each part that any weighting buys when it's in use" (
   sketch: Sketch,
