@@ -6,7 +6,7 @@ import test_tabs { BrowserTab, css, open_tab }
 import ./airline { Weight }
 import ./example
 import ./forecast
-import ./money { Budget }
+import ./money { Budget, Usd }
 import ./pages { enter, last_download, rows }
 import ./plan { Outcome, Plan }
 import ./show
@@ -118,4 +118,32 @@ test "the example's own budget buys what it always has" {
   expect spending(tab) == "$899,050 buys 44 spares"
   tab.click("Compare")
   expect tab.has_text(css(".headline"), "You can order 37 spares for $498,550 whichever")
+}
+
+// What a download's costs add up to.
+fn downloaded_total(tab: BrowserTab, button: Str) -> Text {
+  tab.click(button)
+  costs = csv.rows(last_download(tab), ',')[1..]
+    .map(cells => Usd.read(cells[3]) else panic("it isn't a cost"))
+  show.dollars(costs.sum(cost => cost))
+}
+
+test "a download's costs add up to the total that the page shows" {
+  set_time_limit(120s)
+  (charge, cell) = each(("50", "50.00"), ("123,456.78", "123456.78"))
+  tab = open_tab("/")
+  enter(tab, "Delivery charge", charge)
+  var totals = List<Text>()
+  for weighting in sample.weightings {
+    tab.click(weighting.name)
+    total = downloaded_total(tab, "Download the list")
+    expect spending(tab).starts_with("{total} buys ")
+    totals.push(total)
+  }
+
+  tab.click("Compare")
+  for at, card in tab.texts(css(".trial > small")) { expect card.contains(" for {totals[at]}, ") }
+  total = downloaded_total(tab, "Download the safe order")
+  expect tab.has_text(css(".headline"), " spares for {total} whichever")
+  expect last_download(tab).lines().last() == "Delivery charge,,,{cell}"
 }

@@ -2,7 +2,7 @@
 import csv
 import ./airline { Airline, Fleet, Name, Part, RepairDays, Stock }
 import ./cells
-import ./money { Price, Usd }
+import ./money { Charge, Price, Usd }
 import ./names { is_same_name, name_key }
 
 // The price and the rate are as they were written. `fleets` has their names, with semicolons
@@ -223,12 +223,27 @@ fn order_lines(parts: [Part], quantities: [Size]) -> List<OrderLine> {
   lines
 }
 
-pub fn write_order(parts: [Part], quantities: [Size]) -> Text {
+// `delivery` is the cost in the last row, if the order has one for it.
+data Order { lines: List<OrderLine>, delivery: Charge? }
+
+fn Order.of(parts: [Part], quantities: [Size], charge: Charge) -> Order {
+  claim result.lines == order_lines(parts, quantities)
+  claim result.delivery
+    == if charge > 0 and not result.lines.is_empty() { some(charge) } else { none }
+
+  lines = order_lines(parts, quantities)
+  delivery = money.delivery_for(lines.size, charge)
+  Order { lines, delivery: if delivery > 0 { delivery } else { none } }
+}
+
+pub fn write_order(parts: [Part], quantities: [Size], charge: Charge) -> Text {
+  order = Order.of(parts, quantities, charge)
   var sheet = csv.Writer.for_people(',', [:words])
   sheet.write_row(["part", "quantity", "price", "cost"])
-  for line in order_lines(parts, quantities) {
+  for line in order.lines {
     sheet.write_row([line.name, "{line.quantity}", "{line.price}", "{line.cost}"])
   }
 
+  if order.delivery is some(cost) { sheet.write_row(["Delivery charge", "", "", "{cost}"]) }
   byte_order_mark + sheet.take_text()
 }

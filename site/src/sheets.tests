@@ -56,13 +56,19 @@ test "a sheet that can't be used says why" {
 }
 
 test "an order has a row for each part that's bought" {
-  expect write_order(small_airline().parts, [0, 8, 2]).lines()[1..]
+  expect write_order(small_airline().parts, [0, 8, 2], 0).lines()[1..]
     == ["Valve,8,500.00,4000.00", "Propeller,2,3000.00,6000.00"]
+}
+
+test "an order ends with its delivery charge, unless it's empty" {
+  expect write_order(small_airline().parts, [0, 8, 2], 1_000_000).lines()[1..]
+    == ["Valve,8,500.00,4000.00", "Propeller,2,3000.00,6000.00", "Delivery charge,,,1000000.00"]
+  expect write_order(small_airline().parts, [0, 0, 0], 750.50).lines().size == 1
 }
 
 test "an order's headings match its cells, and a name can't run as a formula" {
   parts = [Part { ..valve(), name: "=1+1", price: 0.05 }, Part { ..valve(), name: `Pump, "big"` }]
-  text = write_order(parts, [3, 1200]).strip_prefix(byte_order_mark) else panic("it has no mark")
+  text = write_order(parts, [3, 1200], 0).strip_prefix(byte_order_mark) else panic("it has no mark")
   expect csv.rows(text, ',') == [
     ["part", "quantity", "price", "cost"],
     ["'=1+1", "3", "0.05", "0.15"],
@@ -79,7 +85,7 @@ test "a name that looks like a number is written so that a spreadsheet keeps it"
   sheet = write_parts(current.parts, current.fleets)
   exported = csv.rows(sheet, ',')[1]
   expect (exported[0], exported[5]) == ("'{name}", "'{name}")
-  expect csv.rows(write_order(current.parts, [1, 0, 0]), ',')[1][0] == "'{name}"
+  expect csv.rows(write_order(current.parts, [1, 0, 0], 0), ',')[1][0] == "'{name}"
   expect read_parts(sheet, current) == current.parts
 }
 

@@ -9,7 +9,7 @@ import ./workbook
 const max_file_bytes = 2_000_000
 
 pub fn download_order(name: Str, quantities: [Size]) {
-  Files.download(File([sheets.write_order(workbook.parts, quantities)], name))
+  Files.download(File([sheets.write_order(workbook.parts, quantities, workbook.charge)], name))
 }
 
 pub fn download_parts() {

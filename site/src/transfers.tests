@@ -1,6 +1,6 @@
 import test_tabs { BrowserTab, css, open_tab }
 import ./pages { choose_file, enter, last_download, open_with, rows }
-import ./samples { crowded_airline, jets_and_seal, limited, with_weightings }
+import ./samples { charged, crowded_airline, jets_and_seal, limited, with_weightings }
 
 with test_tabs
 
@@ -156,4 +156,65 @@ test "a bad limit refuses the whole sheet" {
   )
   expect tab.has_text(css(".toast"), "Line 2, column “minimum stock”: A minimum stock of 13 would")
   expect tab.is_disabled("Undo the last change")
+}
+
+test "both downloads end with the delivery charge, until it's blanked" {
+  var airline = crowded_airline(50_000)
+  airline.save_weighting("Only")
+  tab = open_with(airline)
+  valves = "Valve,9,2400.00,21600.00"
+  for (typed, last_rows) in [("$750.50", "\nDelivery charge,,,750.50"), ("", "")] {
+    enter(tab, "Delivery charge", typed)
+    tab.click("Download the list")
+    expect last_download(tab).lines()[1..].join("\n") == valves + last_rows
+    tab.click("Compare")
+    tab.click("Download the safe order")
+    expect last_download(tab).lines()[1..].join("\n") == valves + last_rows
+    tab.click("Plan")
+  }
+}
+
+// This begins and ends on Fleets and parts.
+fn shown_charge(tab: BrowserTab) -> Text {
+  tab.click("Plan")
+  charge = tab.value("Delivery charge")
+  tab.click("Fleets and parts")
+  charge
+}
+
+test "the delivery charge outlasts a reload, an import and a backup, and isn't exported" {
+  set_time_limit(120s)
+  tab = open_with(crowded_airline(50_000))
+  tab.click("Fleets and parts")
+  parts = exported(tab)
+  tab.click("Plan")
+  enter(tab, "Delivery charge", "$750.50")
+  tab.reload()
+  expect shown_charge(tab) == "750.50" and exported(tab) == parts
+  choose_file(tab, "Import parts from CSV", "{header}Valve,2500,0.95,40,9,Jets")
+  expect tab.is_visible("Added 0 parts and updated 1.") and shown_charge(tab) == "750.50"
+
+  tab.click("Save a backup")
+  tab.click("Load the example")
+  tab.click("Go on")
+  expect shown_charge(tab) == "0"
+  choose_file(tab, "Open a backup", last_download(tab))
+  expect shown_charge(tab) == "750.50"
+}
+
+test "a backup from before there was a delivery charge opens with none" {
+  older = `{"fleets":[{"id":1,"name":"Jets","aircraft":10,"hours":3000}],"parts":[{"id":2,"name":"Seal","price":1200.00,"failure_rate":0.2500,"repair_days":73,"owned":0,"fleets":[1]}],"budget":1000000.00,"weights":{"by_fleet":[]},"weightings":[],"last_id":2}`
+  tab = open_with(charged(crowded_airline(), 750.50))
+  tab.click("Fleets and parts")
+  choose_file(tab, "Open a backup", older)
+  tab.click("Go on")
+  expect rows(tab, "parts")[0].starts_with("Seal") and shown_charge(tab) == "0"
+}
+
+test "clearing everything clears the delivery charge" {
+  tab = open_with(charged(crowded_airline(), 750.50))
+  tab.click("Fleets and parts")
+  tab.click("Clear everything")
+  tab.click("Go on")
+  expect Airline.from_json(tab.stored(:local, "airline") else "")?.charge() == 0
 }
