@@ -50,6 +50,7 @@ test "the help opens and closes" {
   tab.click(role(:button, "How it works"))
   expect tab.has_text(role(:dialog), "Parts fail at random.")
   expect tab.has_text(role(:dialog), "Limits overrule the list.")
+  expect tab.has_text(role(:dialog), "An order pays for delivery once.")
   expect tab.has_text(role(:dialog), "Another combination can be far better.")
   expect tab.has_text(role(:dialog), "overstates a small fleet that's badly short.")
   tab.click("Close")
@@ -65,9 +66,18 @@ test "nothing that's clicked or typed makes the page panic" {
   tab.run_random_steps(80)
 }
 
+test "nor does it with a delivery charge" {
+  set_time_limit(5m)
+  tab = open_with(
+    samples.charged(samples.with_weightings([[1, 1], [5, 1]]), each(750.50, 1_000_000))
+  )
+  tab.run_random_steps(40)
+}
+
 test "every screen fits a phone, and a small laptop" {
   set_time_limit(120s)
   tab = open_tab("/")
+  enter(tab, "Delivery charge", each("", "123,456.78"))
   for width in [360, 1024] {
     tab.resize(width, 800)
     for screen in ["Compare", "Fleets and parts", "Plan"] {

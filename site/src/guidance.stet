@@ -79,6 +79,10 @@ view Method() {
       "A part may have a minimum stock and a maximum, which count what's owned plus what's bought. The units that reach a minimum are required and come first, whatever they prevent, unless no fleet uses the part. Nothing else is bought until every minimum is met, and nothing is bought above a maximum. Every weighting obeys the same limits."
     </li>
     <li>
+      <strong>"An order pays for delivery once. "</strong>
+      "The delivery charge goes on top of any order that has a spare, and an empty one pays nothing. The budget has to cover it too, so the spares get what's left. They're still ranked by their own prices. The charge prevents no waiting, and is in no fleet's share of the money."
+    </li>
+    <li>
       <strong>"Another combination can be far better. "</strong>
       "A few cheap spares may leave too little for a costly one that would have prevented more than the whole list. So the page tries one other list, with a minimum for the part that's “Next in line”. It offers that if it meets every minimum, leaves less weighted waiting and saves a real day a year. Only your press sets the minimum."
     </li>

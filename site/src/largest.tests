@@ -117,3 +117,21 @@ test "the most limits read back as they were exported" {
   expect sheets.read_parts(sheets.write_parts(largest.parts, largest.fleets), largest_airline())
     == largest.parts
 }
+
+// The spares get the $400,000,000 that they did with no charge.
+test "the largest airline pays the highest delivery charge once" {
+  set_time_limit(5m)
+  var largest = Airline { ..largest_airline(), budget: 401_000_000 }
+  largest.save_weighting("Even")
+  tab = open_with(largest)
+  pages.enter(tab, "Delivery charge", "1m")
+  expect tab.texts(css(".headline > *")) == [
+    "$401,000,000 buys 9,404 spares and cuts waiting by 85%",
+    "From 3,519,000 days a year to 523,382, with $0 left over. The cost includes the $1,000,000 delivery charge.",
+  ]
+
+  tab.click("Compare")
+  tab.click("Download the safe order")
+  costs = pages.last_download(tab).lines()[1..].map(line => Usd.read(line.cut_last(',').1 else ""))
+  expect costs.last() == some(some(1_000_000)) and costs.sum(cost => cost else 0) == 401_000_000
+}
