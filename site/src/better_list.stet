@@ -119,7 +119,12 @@ pub fn BetterList.find(
   if airline.total_of_minimums(raised.map(it => it.part)) > airline.max_minimums { return none }
 
   plan = Plan.of(raised, weights, budget, charge)
-  if not minimums.shortfalls(plan, raised).is_empty() { return none }
+  if minimums.shortfalls(plan, raised).first() is some(short) {
+    prove minimums.lack(raised[short.part], plan.quantities[short.part]) > 0
+    prove not minimums.are_all_met(plan.quantities, raised)
+    return none
+  }
+
   if not is_better(plan, current, forecasts, weights) { return none }
   BetterList { part: next.part, limits, plan }
 }
@@ -151,5 +156,20 @@ pub proof fn taking_an_offer_gives_its_list(entered: Airline, current: Plan, nex
         taken.charge(),
       ) returns list {
     list == offer.plan
+  }
+
+  if forecast_all(entered.parts, entered.fleets) returns before
+      and BetterList.find(
+        before,
+        entered.weights.in_order(entered.fleets),
+        entered.budget,
+        entered.charge(),
+        current,
+        next,
+      ) returns some(offer)
+      and after_taking(entered, offer) returns taken
+      and forecast_all(taken.parts, taken.fleets) returns after {
+    prove taken.charge() == entered.charge() and taken.budget == entered.budget
+    prove identical(after, with_limits_at(before, offer.part, offer.limits))
   }
 }

@@ -68,7 +68,9 @@ pub view ComparisonTable(comparison: Comparison) {
     </data_table.Table>
     <TableFooter table={@table}/>
     if comparison.delivery > 0 {
-      <small class="muted">"With the {show.dollars(comparison.delivery)} delivery charge, the safe order comes to {show.dollars(comparison.agreed_cost())}."</small>
+      <small class="muted">
+        "With the {show.dollars(comparison.delivery)} delivery charge, the safe order comes to {show.dollars(comparison.agreed_cost())}."
+      </small>
     }
     <small class="muted">"A shaded quantity is more than some other weighting buys."</small>
   </section>

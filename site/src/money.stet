@@ -15,7 +15,9 @@ pub type Budget = Usd where 0 <= it <= max_budget
 pub type Charge = Usd where 0 <= it <= 1_000_000
 
 // An order pays for one delivery however many spares it has, unless it has none.
-pub fn delivery_for(spares: Int, charge: Charge) -> Charge { if spares > 0 { charge } else { 0 } }
+pub fn delivery_for(spares: Int, charge: Charge) -> Charge {
+  if spares > 0 { charge } else { 0 }
+}
 
 type WholeDollars = Decimal(0)
 

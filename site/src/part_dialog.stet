@@ -65,14 +65,20 @@ pub view PartDialog(part: Part?, on.close) {
         <div>
           <label>
             "Failures per 1,000 flight hours"
-            <input inputmode="decimal" aria-describedby="rate-hint" value={edit @draft.failure_rate}/>
+            <input
+              inputmode="decimal"
+              aria-describedby="rate-hint"
+              value={edit @draft.failure_rate}
+            />
             <small id="rate-hint" aria-hidden="true">
               "On one aircraft, however many it has fitted."
             </small>
           </label>
         </div>
         <div>
-          <label>"Days to repair" <input inputmode="numeric" value={edit @draft.repair_days}/></label>
+          <label>
+            "Days to repair" <input inputmode="numeric" value={edit @draft.repair_days}/>
+          </label>
         </div>
       </div>
       <LimitFields minimum={edit @draft.minimum} maximum={edit @draft.maximum}/>

@@ -78,7 +78,9 @@ pub view UnitList() {
   </data_table.Table>
   <TableFooter table={@table}/>
   if planning.plan.delivery > 0 {
-    <small class="muted">"“Spent so far” includes the delivery charge from the first spare on."</small>
+    <small class="muted">
+      "“Spent so far” includes the delivery charge from the first spare on."
+    </small>
   }
   if @units.any(unit => unit.is_required) {
     <small class="muted">"A required unit brings its part up to the minimum that you set."</small>
