@@ -195,7 +195,7 @@ fn fleet_ids(line: Line, fleets: [Fleet]) -> List<Int> {
   ids
 }
 
-data OrderLine { name: Name, quantity: Size, price: Price, cost: Usd }
+pub data OrderLine { name: Name, quantity: Size, price: Price, cost: Usd }
 
 // `quantities` has an item for each part.
 fn order_lines(parts: [Part], quantities: [Size]) -> List<OrderLine> {
@@ -207,6 +207,9 @@ fn order_lines(parts: [Part], quantities: [Size]) -> List<OrderLine> {
     (line.name, line.quantity, line.price) == (part.name, quantity, part.price)
       and line.cost.units == quantity * part.price.units
   }
+
+  claim result.sum(line => line.cost.units)
+    == range_list(0, parts.size).sum(at => quantities[at] * parts[at].price.units)
 
   var lines = List<OrderLine>()
   for at, part in parts {
@@ -224,9 +227,9 @@ fn order_lines(parts: [Part], quantities: [Size]) -> List<OrderLine> {
 }
 
 // `delivery` is the cost in the last row, if the order has one for it.
-data Order { lines: List<OrderLine>, delivery: Charge? }
+pub data Order { lines: List<OrderLine>, delivery: Charge? }
 
-fn Order.of(parts: [Part], quantities: [Size], charge: Charge) -> Order {
+pub fn Order.of(parts: [Part], quantities: [Size], charge: Charge) -> Order {
   claim result.lines == order_lines(parts, quantities)
   claim result.delivery
     == if charge > 0 and not result.lines.is_empty() { some(charge) } else { none }
