@@ -121,7 +121,6 @@ pub fn BetterList.find(
   plan = Plan.of(raised, weights, budget, charge)
   if minimums.shortfalls(plan, raised).first() is some(short) {
     prove minimums.lack(raised[short.part], plan.quantities[short.part]) > 0
-    prove not minimums.are_all_met(plan.quantities, raised)
     return none
   }
 

@@ -138,6 +138,8 @@ pub fn Comparison.agreed_quantities(self) -> List<Size> {
     range_list(0, @rows.size),
     (a, b) => a < b,
   )
+
+  // Each part has one row, so sorting puts it at its own position.
   prove every part, row in in_order { row.part == part and is_true_to(row, @trials) }
   in_order.map(row => row.agreed)
 }

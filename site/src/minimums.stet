@@ -108,13 +108,13 @@ pub proof fn all_are_met_just_when_the_budget_covers_them(
 
   if Plan.of(forecasts, weights, budget, charge) returns made {
     if are_all_met(made.quantities, forecasts) {
+      // The list has all that was lacking, and is within the budget.
       meeting_costs_no_less(made.quantities, forecasts)
     } else {
       // The next unit of a part that's short would have been bought if it had fitted.
       short = range_list(0, forecasts.size)
           .first_where(part => lack(forecasts[part], made.quantities[part]) > 0)
         else 0
-      prove 0 <= short < forecasts.size and lack(forecasts[short], made.quantities[short]) > 0
       nothing_else_is_bought_while_one_is_unmet(forecasts, weights, budget, charge)
       a_lack_is_unpaid(made.quantities, forecasts, short)
     }

@@ -162,6 +162,7 @@ pub fn Plan.of(forecasts: [Forecast], weights: [Weight], budget: Funds, charge: 
 
   var quantities = List.filled(forecasts.size, Size(0)), spent: Usd = 0
   for purchase in purchases {
+    // So far this is the cost of the spares alone.
     invariant quantities.size == forecasts.size and spent.units == bill(quantities, forecasts)
 
     spec before = quantities

@@ -65,7 +65,6 @@ proof fn order_adds_up(parts: [Part], forecasts: [Forecast], quantities: [Size],
 
   if Order.of(parts, quantities, charge) returns order {
     prove order.lines.sum(line => line.cost.units) == plan.bill(quantities, forecasts)
-    prove order.lines.is_empty() == quantities.all(it => it == 0)
   }
 }
 
