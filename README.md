@@ -77,6 +77,8 @@ Each change is one step of Undo, and doesn't make the example your own airline.
   and the costs on Compare. The curve is level across the charge, and the first tile starts after it.
 - **So does every budget that the page names,** for "Next in line" or for meeting the minimums. The
   list with no limits and the list that's offered pay it too.
+- **The safe order pays for its own delivery.** What it leaves "to decide on" sets nothing aside for a
+  second one, if you order the rest later.
 - **A downloaded order ends with a row such as `Delivery charge,,,750.50`,** unless the charge is $0.
 - **It's saved, and goes in backups.** It's $0 in older saves and backups, in the example, and after
   "Clear everything". Importing and exporting parts leave it alone.
@@ -85,21 +87,24 @@ Each change is one step of Undo, and doesn't make the example your own airline.
 
 | Rule | What's proved | Where the proof stops |
 |-|-|-|
-| Parts are bought in whole units, and the list never exceeds the budget. | All of it, from the quantities and the prices that were entered (plan.stet). | |
+| Parts are bought in whole units, and the list never exceeds the budget. | All of it, from the quantities and the prices that were entered, with the delivery charge counted in (plan.stet). | |
+| An order that has any spare pays the delivery charge exactly once, and an empty one never does. | All of it, of the list, each weighting's list and the safe order. Each unit's "Spent so far" is the charge plus the prices up to it (plan.stet, comparison.stet). | Reading the box, saving the charge and drawing it on the curve are only tested. |
+| A downloaded order's costs add up to the total that the page shows for it. | The costs of its lines and its delivery row add up to the list's total, or the safe order's (totals.stet). It has that row just when it has a spare and the charge isn't $0 (sheets.stet). | Writing the rows as CSV, and showing the total, are only tested. |
+| With a charge of $0, every list, figure and downloaded order is as it was before there was a charge. | The other rules here are proved for every charge, so for $0 too. | Nothing is proved against the old page. Its tests still expect the same figures. |
 | Stock that's owned is counted before anything is bought. | Each unit is judged at a stock of what's owned plus what's already on the list (plan.stet). | |
 | A shared part is stocked once. | Each part has one forecast and one quantity. Its shortage comes from one average in repair, which is that of all its fleets' flying together, to within rounding (airline.stet, forecast.stet, plan.stet). | That no two parts have the same name is **checked** at every change and load. The check is proved to refuse a repeat. Which spellings count as the same name, and that the page runs the check, are only tested. |
 | Adding a spare never increases its predicted shortage. | All of it, whatever the chances of failure are, in seconds and in days. So is how much waiting each spare prevents, given those chances (shortage.stet, forecast.stet). | The Poisson chances are only tested, apart from their adding up to a year. So are the curve's running totals. |
 | Weights say how much each fleet's waiting counts. | What a spare saves is the waiting that it prevents, divided by flying hours and multiplied by each fleet's own weight. A fleet's weight doesn't count toward a part that it doesn't use, and more weight never makes a spare worth less (airline.stet, forecast.stet). | |
 | Multiplying every weight by the same number never changes the list or its order. | All of it, of the plan that the list, the curve and Compare use, for any airline, budget and number above 0, whole or not (proportions.stet). | |
-| While a minimum is unmet, only required units qualify. After that a spare qualifies if it prevents a real minute a year, among the fleets that have any weight. The next unit prevents the most weighted waiting for its price, of those that qualify, fit and are within their maximums. The list only ends when there are none. | All of it, of the plan that the page uses, and that a tie goes to the part that was entered first. Nothing is bought unless a fleet that has some weight uses it, or it's required and some fleet uses it (plan.stet). | It doesn't say that the list is the best combination, which it may not be (see below). |
-| No money goes to any other spare while a minimum is unmet, and a budget that covers every minimum meets them all. | All of it, for any weights, and that no smaller budget meets them. The warning's budget is that one, and a part is listed as short just when it is, with the number that it lacks (minimums.stet). | The second half takes it that no minimum is above its maximum. That's **checked** at every change and load, and the check is proved to refuse one (airline.stet). |
+| While a minimum is unmet, only required units qualify. After that a spare qualifies if it prevents a real minute a year, among the fleets that have any weight. The next unit prevents the most weighted waiting for its price, of those that qualify, fit along with the delivery charge, and are within their maximums. The list only ends when there are none. | All of it, of the plan that the page uses, and that a tie goes to the part that was entered first. Nothing is bought unless a fleet that has some weight uses it, or it's required and some fleet uses it (plan.stet). | It doesn't say that the list is the best combination, which it may not be (see below). |
+| No money goes to any other spare while a minimum is unmet, and a budget that covers every minimum and their delivery meets them all. | All of it, for any weights, and that no smaller budget meets them. The warning's budget is that one, and a part is listed as short just when it is, with the number that it lacks (minimums.stet). | The second half takes it that no minimum is above its maximum. That's **checked** at every change and load, and the check is proved to refuse one (airline.stet). |
 | The list never takes a part above its maximum. | All of it, counting what's owned (plan.stet). | |
 | A list is offered just when its minimum is allowed, it meets every minimum, and it leaves less weighted waiting and at least a real day a year less. | All of it, given the current list and the unit that's next in line, with no rounding in the comparison. An offer only raises that part's minimum, to the stock that the unit makes (better_list.stet). | Which unit is next in line is only tested. So are the days with no limits. |
 | Taking an offer gives just the list that it promised. | Setting the offer's limits on the airline that it was made for, and planning afresh, gives the same units in the same order (better_list.stet). | That the button does that, that it notices another tab's change, and that nothing else takes an offer are only tested. |
-| The money is divided among the fleets. | Their shares add up, to the cent, to the cost of the parts that they use (money.stet, plan.stet). | How much goes to each, and each one's waiting, are only tested. |
-| A part is "bought under all" just when every saved weighting buys it, and its safe order is the fewest that any buys. | All of it, part by part, against the plan for each weighting. The safe order is within the budget, and a part's agreed and highest costs are those of the fewest and the most that any buys (comparison.stet). | |
+| The money is divided among the fleets. | Their shares add up, to the cent, to the cost of the parts that they use, without the delivery charge (money.stet, plan.stet). | How much goes to each, and each one's waiting, are only tested. |
+| A part is "bought under all" just when every saved weighting buys it, and its safe order is the fewest that any buys. | All of it, part by part, against the plan for each weighting. The safe order is within the budget with its delivery, and a part's agreed and highest costs are those of the fewest and the most that any buys (comparison.stet). | |
 | A downloaded order is the list or the safe order. | Given the quantities, each part that's bought has one line, with its own quantity, price and cost (sheets.stet). | Writing those lines as CSV is only tested. |
-| An edit changes only what it names. | Saving or removing a fleet, a part or a weighting leaves the others alone, and setting the limits of a part that's there changes nothing else. Removing a fleet keeps its parts and the other fleets' weights (airline.stet). | Matching a weighting by its name, importing, undo, and a form's meeting a change from another tab are only tested. |
+| An edit changes only what it names. | Saving or removing a fleet, a part or a weighting leaves the others alone, and setting the delivery charge, or the limits of a part that's there, changes nothing else. Removing a fleet keeps its parts and the other fleets' weights (airline.stet). | Matching a weighting by its name, importing, undo, and a form's meeting a change from another tab are only tested. |
 | An airline is only refused for a reason. | The check passes unless there are over 24 fleets, 500 parts or 10,000 units in repair, the minimums add up to over 10,000, one is above its maximum, a name is repeated, a fleet's has a semicolon, or the ids are mixed up. If it passes, no part or weight is waiting for a fleet that's yet to be added (airline.stet). | Adding up the units in repair, telling that ids are mixed up, and reading a file are only tested. |
 | The page never replaces your own airline without your saying so. | Nothing. | It's only tested, which includes pressing each screen's buttons. |
 | The page never drops data that it couldn't read without your saying so. | It's only discarded after a yes, and nothing but that and the airline's saves writes to the browser's storage (app.stet). | That a save sets the data aside, that it's offered, and that a discard takes only what was asked about are only tested. |
@@ -114,7 +119,7 @@ other files.
 The forecast is compared with known values, the Poisson formula and a simulated repair shop. The list,
 each fleet's share and the curve are compared with a plain model, on generated airlines of five
 fleets, and the list with a search of every combination too. The list and the offer are compared with
-that model under generated limits as well. The page tests read back the figures,
+that model under generated limits and delivery charges as well. The page tests read back the figures,
 lists, drawings and downloads.
 
 ## Rules and limits
@@ -188,6 +193,7 @@ It's all in site/src, with each file's tests and styles beside it.
 | shopping, plan, proportions | The shopping list, each fleet's share, and a proof about weights |
 | minimums, better_list | What the minimums cost and lack, and the one other list that's tried |
 | agreement, comparison | What the saved weightings agree on |
+| totals | The proofs that a download adds up |
 | curve, drawing, sheets, cells | The curve, its paths, and CSV |
 | workbook, planning | The saved state with its undo, and what follows from it |
 | unread | Saved data that couldn't be read |
