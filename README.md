@@ -85,36 +85,38 @@ Each change is one step of Undo, and doesn't make the example your own airline.
 
 ## The rules, and what's proved
 
-| Rule | What's proved | Where the proof stops |
+The proofs cover the calculations, and not the page around them. So for every rule here, it's only
+tested that the page passes on what you entered, and that it shows, draws, saves and downloads the
+answers. That includes reading and writing CSV. The proofs don't rule out a calculation's stopping with
+an error, and anything that isn't listed is only tested.
+
+"All of it" means the whole rule is proved, within those bounds. "Checked" means that the page tests
+it at every change and load, and refuses what fails.
+
+| Rule | What's proved | What isn't |
 |-|-|-|
-| Parts are bought in whole units, and the list never exceeds the budget. | All of it, from the quantities and the prices that were entered, with the delivery charge counted in (plan.stet). | |
-| An order that has any spare pays the delivery charge exactly once, and an empty one never does. | All of it, of the list, each weighting's list and the safe order. Each unit's "Spent so far" is the charge plus the prices up to it (plan.stet, comparison.stet). | Reading the box, saving the charge and drawing it on the curve are only tested. |
-| A downloaded order's costs add up to the total that the page shows for it. | The costs of its lines and its delivery row add up to the list's total, or the safe order's (totals.stet). It has that row just when it has a spare and the charge isn't $0 (sheets.stet). | Writing the rows as CSV, and showing the total, are only tested. |
-| With a charge of $0, every list, figure and downloaded order is as it was before there was a charge. | The other rules here are proved for every charge, so for $0 too. | Nothing is proved against the old page. Its tests still expect the same figures. |
-| Stock that's owned is counted before anything is bought. | Each unit is judged at a stock of what's owned plus what's already on the list (plan.stet). | |
-| A shared part is stocked once. | Each part has one forecast and one quantity. Its shortage comes from one average in repair, which is that of all its fleets' flying together, to within rounding (airline.stet, forecast.stet, plan.stet). | That no two parts have the same name is **checked** at every change and load. The check is proved to refuse a repeat. Which spellings count as the same name, and that the page runs the check, are only tested. |
-| Adding a spare never increases its predicted shortage. | All of it, whatever the chances of failure are, in seconds and in days. So is how much waiting each spare prevents, given those chances (shortage.stet, forecast.stet). | The Poisson chances are only tested, apart from their adding up to a year. So are the curve's running totals. |
-| Weights say how much each fleet's waiting counts. | What a spare saves is the waiting that it prevents, divided by flying hours and multiplied by each fleet's own weight. A fleet's weight doesn't count toward a part that it doesn't use, and more weight never makes a spare worth less (airline.stet, forecast.stet). | |
-| Multiplying every weight by the same number never changes the list or its order. | All of it, of the plan that the list, the curve and Compare use, for any airline, budget and number above 0, whole or not (proportions.stet). | |
-| While a minimum is unmet, only required units qualify. After that a spare qualifies if it prevents a real minute a year, among the fleets that have any weight. The next unit prevents the most weighted waiting for its price, of those that qualify, fit along with the delivery charge, and are within their maximums. The list only ends when there are none. | All of it, of the plan that the page uses, and that a tie goes to the part that was entered first. Nothing is bought unless a fleet that has some weight uses it, or it's required and some fleet uses it (plan.stet). | It doesn't say that the list is the best combination, which it may not be (see below). |
-| No money goes to any other spare while a minimum is unmet, and a budget that covers every minimum and their delivery meets them all. | All of it, for any weights, and that no smaller budget meets them. The warning's budget is that one, and a part is listed as short just when it is, with the number that it lacks (minimums.stet). | The second half takes it that no minimum is above its maximum. That's **checked** at every change and load, and the check is proved to refuse one (airline.stet). |
+| Parts are bought in whole units, and the list never exceeds the budget. | All of it, with the delivery charge counted in (plan.stet). | |
+| An order that has any spare pays the delivery charge exactly once, and an empty one never does. | All of it, for the list, each weighting's list and the safe order. Each unit's "Spent so far" is the charge plus the prices up to it (plan.stet, comparison.stet). | |
+| A downloaded order is the list or the safe order, and its costs add up to the total that the page shows. | Each part that's bought has one line, with its own quantity, price and cost. There's a delivery row just when there's a spare and the charge isn't $0. The costs add up to the order's total (sheets.stet, totals.stet). | |
+| With a charge of $0, every list, figure and downloaded order is as it was before there was a charge. | Nothing. | It's only tested, by the older tests, which expect the same figures. |
+| Stock that's owned is counted before anything is bought. | Each unit is judged as an addition to what's owned and what's already on the list (plan.stet). | |
+| A shared part is stocked once. | Each part has one quantity and one forecast, which comes from all its fleets' flying together (airline.stet, forecast.stet, plan.stet). | That no two parts have the same name is **checked**, and the check is proved to refuse a repeat. Which spellings count as the same name is only tested. |
+| Adding a spare never increases its predicted shortage. | All of it, whatever the chances of failure are. Given those chances, the waiting that each spare prevents is right too (shortage.stet, forecast.stet). | The chances themselves are only tested, so it isn't proved that a forecast is right. The curve's running totals are only tested too. |
+| Weights say how much each fleet's waiting counts. | The waiting that a spare prevents is shared among its fleets by their flying hours, and each share is multiplied by that fleet's weight. Other fleets' weights don't count, and more weight never makes a spare worth less (airline.stet, forecast.stet). | |
+| Multiplying every weight by the same number never changes the list or its order. | All of it, for any number above 0 (proportions.stet). | |
+| The next unit is the one that prevents the most weighted waiting for its price, of those that may be bought. The list ends when there are none. | All of it, and that a tie goes to the part that was entered first. A unit may be bought if it fits the budget along with the delivery charge, is within its part's maximum, and is either required or useful. It's useful if every minimum is met and it prevents a real minute a year, among the fleets that have any weight (plan.stet). | The list may not be the best combination (see below). |
+| Nothing else is bought while a minimum is unmet, and a budget that covers every minimum and their delivery meets them all. | All of it, for any weights, leaving out parts that no fleet uses, which are never bought. The warning's budget is the least that meets every minimum, and its list of what's short is exact (minimums.stet, plan.stet). | Meeting them all depends on no minimum being above its maximum. That's **checked**, and the check is proved to refuse one that is (airline.stet). |
 | The list never takes a part above its maximum. | All of it, counting what's owned (plan.stet). | |
-| A list is offered just when its minimum is allowed, it meets every minimum, and it leaves less weighted waiting and at least a real day a year less. | All of it, given the current list and the unit that's next in line, with no rounding in the comparison. An offer only raises that part's minimum, to the stock that the unit makes (better_list.stet). | Which unit is next in line is only tested. So are the days with no limits. |
-| Taking an offer gives just the list that it promised. | Setting the offer's limits on the airline that it was made for, and planning afresh, gives the same units in the same order (better_list.stet). | That the button does that, that it notices another tab's change, and that nothing else takes an offer are only tested. |
-| The money is divided among the fleets. | Their shares add up, to the cent, to the cost of the parts that they use, without the delivery charge (money.stet, plan.stet). | How much goes to each, and each one's waiting, are only tested. |
-| A part is "bought under all" just when every saved weighting buys it, and its safe order is the fewest that any buys. | All of it, part by part, against the plan for each weighting. The safe order is within the budget with its delivery, and a part's agreed and highest costs are those of the fewest and the most that any buys (comparison.stet). | |
-| A downloaded order is the list or the safe order. | Given the quantities, each part that's bought has one line, with its own quantity, price and cost (sheets.stet). | Writing those lines as CSV is only tested. |
-| An edit changes only what it names. | Saving or removing a fleet, a part or a weighting leaves the others alone, and setting the delivery charge, or the limits of a part that's there, changes nothing else. Removing a fleet keeps its parts and the other fleets' weights (airline.stet). | Matching a weighting by its name, importing, undo, and a form's meeting a change from another tab are only tested. |
-| An airline is only refused for a reason. | The check passes unless there are over 24 fleets, 500 parts or 10,000 units in repair, the minimums add up to over 10,000, one is above its maximum, a name is repeated, a fleet's has a semicolon, or the ids are mixed up. If it passes, no part or weight is waiting for a fleet that's yet to be added (airline.stet). | Adding up the units in repair, telling that ids are mixed up, and reading a file are only tested. |
-| The page never replaces your own airline without your saying so. | Nothing. | It's only tested, which includes pressing each screen's buttons. |
+| The one other list that's tried is offered just when its minimum is allowed, it meets every minimum, and it leaves less weighted waiting and at least a real day a year less. | All of it, given the unit that's next in line. An offer only raises that part's minimum, to the stock that the unit makes (better_list.stet). | There may be a far better list when none is offered. Finding the unit that's next in line is only tested. |
+| Taking an offer gives just the list that it promised. | Setting the offer's minimum and planning afresh gives the same units in the same order, if nothing else has changed (better_list.stet). | Noticing another tab's change is only tested, and so is that only your press takes an offer. |
+| The money is divided among the fleets. | Their shares add up, to the cent, to the cost of the spares, without the delivery charge (money.stet, plan.stet). | How much goes to each, and each one's waiting, are only tested. |
+| A part is "bought under all" just when every saved weighting buys it, and its safe order is the fewest that any buys. | All of it, and each part's agreed and highest cost. The safe order is within the budget, with its delivery (comparison.stet). | Ordering the rest later pays a second charge, which can take the two orders over the budget. |
+| An edit changes only what it names. | Saving or removing a fleet, a part or a weighting leaves the others alone. Setting the delivery charge, or the limits of a part that's there, changes nothing else. Removing a fleet keeps its parts and the other fleets' weights (airline.stet). | It isn't proved that an open form stays with its part or fleet through another tab's changes, and REVIEWS.md has a case where it doesn't. Matching a weighting by its name, importing and undo are only tested. |
+| An airline is only refused for a reason. | The only reasons are: over 24 fleets, 500 parts or 10,000 units in repair; minimums that add up to over 10,000; a minimum above its maximum; a repeated name; a semicolon in a fleet's name; or damaged ids in a save. An airline that passes has no stray parts or weights for a new fleet to inherit (airline.stet). | Adding up the units in repair, telling that ids are damaged, and reading a save or a backup are only tested. |
+| The page never replaces your own airline without your saying so. | Nothing. | It's only tested. The example isn't your own airline, even with your own budget, charge and weightings. |
 | The page never drops data that it couldn't read without your saying so. | It's only discarded after a yes, and nothing but that and the airline's saves writes to the browser's storage (app.stet). | That a save sets the data aside, that it's offered, and that a discard takes only what was asked about are only tested. |
 | An import takes each number as it was meant, or takes nothing. | Nothing. | It's only tested, on generated prices and rates in several spellings. |
-| The chart's card says whether a spare is on the list. | A unit is found on the list just when the list takes its part up from the same stock (plan.stet). | Which unit is pointed at is only tested. |
-
-The proofs are about calls that return, and don't rule out a panic. They cover the functions that the
-page calls, and not the page. So it's only tested that the page gives them what was entered, and that
-it shows and downloads their answers. Everything else is only tested too, including the curve and the
-other files.
+| The chart's card says whether a spare is on the list. | A unit, such as the tenth valve in stock, is found on the list just when the list buys it (plan.stet). | Which unit is pointed at is only tested. |
 
 The forecast is compared with known values, the Poisson formula and a simulated repair shop. The list,
 each fleet's share and the curve are compared with a plain model, on generated airlines of five
