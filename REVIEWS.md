@@ -66,3 +66,78 @@ These aren't counted as bugs. I tried each, and each could cost a user something
 8. **A tab that still has the page from before the charge can't read a save that has one.** It warns,
    but a change there then replaces the save, and the new page shows a charge of $0. The replaced save
    is offered as data that "couldn't be read".
+
+## 2027-01-09, at 01dc3b6, a second look
+
+I drove the built page in Chromium, where the review above didn't go: touch, small screens, the chart
+and the tables. I found two bugs, both of which change the budget unasked. Touch was Chromium's
+emulation, and not a real phone. The code hasn't changed since that review, so its bug is still open.
+
+### What I tried
+
+- **Touch and layout.** Swipes, taps and double taps, screens from 320 pixels wide and 280 high, and 24
+  fleets and 14 weightings with long names.
+- **The chart.** Every zoom, with prices from $0.01 to $100,000,000, arrow keys, and a drag that ends
+  outside it. On 60 random airlines, 658 of its cards and 309 fleets' money and waiting agreed with a
+  model of my own, and tripling the weights never changed a list.
+- **The tables.** Every column's sort, search, and a change while on a later page, with 136 parts.
+- **Doing things twice or halfway.** A double click or a held Enter on Remove, the same file imported
+  twice, an amount that's typed but not entered, and Undo after 103 changes.
+- **Input and saved work.** The part's form in a German browser, 30 odd sheets, an export and import
+  with 24 fleets, blocked storage, and a form left open in a frozen tab or behind the Back button.
+
+### Bugs
+
+**1. On a phone, scrolling past the chart can change the budget.**
+
+Input: open the example on a touch screen of 390 × 664. Put a finger on the chart's top line ("7,000"),
+near its right end and well away from the handle, and swipe straight up to scroll. That's at (300, 423),
+and 20 pixels higher or lower does the same.
+
+The right answer: the page scrolls, and the budget stays at $900,000. No control is drawn there, the
+page says "Drag the handle to try another budget", and the same swipe from the middle of the chart only
+scrolls.
+
+What it did: the page scrolled, and the budget became $2,510,000, with no message. The list went from
+50 spares for $898,900 to 86 for $2,509,800. The headline had scrolled out of sight, and the budget's
+box was further down. Undo brings the budget back, but not after a reload. The same swipe took my
+airline from $50,000 to $335,000.
+
+A swipe that starts on a fleet's slider changes its weight too, as Regional's from ×1 to ×8, though
+there the slider can be seen.
+
+**2. On a short screen, "Set that minimum" changes the budget, and sets no minimum.**
+
+Input: open the example on a phone that's on its side (844 × 315), enter a budget of `800k`, and scroll
+to the top. The page offers a minimum of 2 for Generator. Tap the middle of "Set that minimum".
+
+The right answer: Generator gets that minimum, and the list is 48 spares for $799,000. README.md says
+that "Taking an offer gives just the list that it promised", and at 844 × 390 it does.
+
+What it did: it set no minimum, and the budget became $2,730,000, with a list of 94 spares for
+$2,729,100. At 360 × 500 the budget became $495,000. With a mouse at 683 × 325, which is the room that
+a small laptop has at 200% zoom, it became $2,670,000. It happens when the button is level with the
+chart's handle, which is then drawn over the offer's words. The handle can cover the sum in the
+minimums' warning too.
+
+**More on the earlier review's bug.** A form can change its subject in one tab. From my airline, load
+the example, edit Long-haul, and press Undo on the "Loaded the example" message. The form becomes one
+for Jets. Its Save stops to ask, so I lost nothing that way.
+
+### For the owner to decide
+
+These aren't counted as bugs. I tried each, and each could cost a user something.
+
+1. **With tabs between the columns, a price of 96.000 is imported as $96.** My airline then buys 8
+   generators for $768. README.md says that a point is always a decimal point there, but also that an
+   import takes each number as it was meant. With semicolons it's refused, and the part's form refuses
+   1.200. Should any price with three places be refused?
+2. **A click on the "Next in line" card moves the budget,** as a click anywhere on the chart does. In
+   the example, a click on the card's "Flight computer" took it from $900,000 to $2,205,000.
+3. **The dashed curve slopes across a spare, as if part of one could be bought.** In my airline at
+   $96,000 it crosses the budget's line at 118 days, where the list leaves 322.
+4. **Plan doesn't say that a part has no fleet,** unless the part has a limit. I removed Jets and added
+   it again, which leaves both parts with none. Plan said "No spare would prevent even a minute of
+   waiting a year", and that they account for 0 days. A new part is also saved with no fleet, and no
+   message, if another tab removes the one that's ticked in its form.
+5. **Colors repeat from the ninth fleet,** so the chart's legend can't tell those fleets apart.
