@@ -45,3 +45,33 @@ pub fn choose_file(tab: BrowserTab, button: Str, text: Str) {
 pub fn last_download(tab: BrowserTab) -> Text {
   (tab.downloads().last() else panic("nothing was downloaded")).text()
 }
+
+// Opens the example on a touch screen.
+pub fn open_phone(width: Int, height: Int) -> BrowserTab {
+  tab = open_blank_tab()
+  tab.add_touch_screen()
+  tab.resize(width, height)
+  tab.visit("/")
+  tab
+}
+
+// In pixels, from the window's top left corner.
+pub data Point { x: F64, y: F64 }
+
+// How far down the page is scrolled.
+pub fn scrolled(tab: BrowserTab) -> F64 { -tab.bounding_box(css("body")).y }
+
+pub fn scroll_to(tab: BrowserTab, y: F64) {
+  tab.scroll_by(css("body"), 0.0, y - scrolled(tab))
+  wait(1s)
+}
+
+// Puts a finger on whatever is drawn at `start`, moves it to each offset from there, and lifts it.
+pub fn stroke(tab: BrowserTab, start: Point, offsets: [(F64, F64)]) {
+  tab.finger_down(css("body"), start.x, start.y + scrolled(tab))
+  for (right, down) in offsets {
+    tab.finger_move(css("body"), start.x + right, start.y + down + scrolled(tab))
+  }
+
+  tab.finger_up()
+}

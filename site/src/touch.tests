@@ -1,0 +1,71 @@
+// What a finger does, on a phone.
+import test_tabs { BrowserTab, css }
+import ./pages { Point, open_phone, scroll_to, scrolled, stroke }
+
+with test_tabs
+
+const undo_button = "Undo the last change"
+const handle = "Budget on the curve"
+const regional = "Weight of Regional"
+
+// The point that's this fraction of the way along a slider.
+fn along(tab: BrowserTab, slider: Str, fraction: F64) -> Point {
+  box = tab.bounding_box(slider)
+  Point {
+    x: box.x + box.height / 2.0 + fraction * (box.width - box.height),
+    y: box.y + box.height / 2.0,
+  }
+}
+
+fn expect_untouched(tab: BrowserTab) {
+  expect tab.has_text(css(".headline"), "$898,900 buys 50 spares")
+  expect tab.value("Budget") == "900,000" and tab.is_disabled(undo_button)
+  expect (tab.value(handle), tab.value(regional)) == ("180", "1")
+}
+
+test "a swipe up from the chart's top line, its handle or a fleet's slider only scrolls" {
+  set_time_limit(120s)
+  tab = open_phone(390, 664)
+  for (slider, fraction) in [(handle, 0.84), (handle, 0.3), (regional, 0.98)] {
+    scroll_to(tab, if slider == handle { 0.0 } else { 800.0 })
+    before = scrolled(tab)
+    stroke(tab, along(tab, slider, fraction), [(0.0, -200.0)])
+    expect scrolled(tab) > before + 100.0
+    expect_untouched(tab)
+  }
+}
+
+test "a tap on the chart's top line changes nothing" {
+  set_time_limit(120s)
+  tab = open_phone(390, 664)
+  stroke(tab, Point { x: 300.0, y: 423.0 }, [])
+  expect_untouched(tab)
+}
+
+test "dragging the handle sideways moves the budget, in one step of Undo" {
+  set_time_limit(120s)
+  tab = open_phone(390, 664)
+  tenth = along(tab, handle, 0.1).x - along(tab, handle, 0.0).x
+  stroke(tab, along(tab, handle, 0.3), [(2.0 * tenth, 0.0)])
+  expect tab.value("Budget") == "1,500,000"
+  tab.click(undo_button)
+  expect_untouched(tab)
+}
+
+test "dragging a fleet's slider sideways, or tapping it, sets its weight" {
+  set_time_limit(120s)
+  tab = open_phone(390, 664)
+  scroll_to(tab, 800.0)
+  (one, eight) = (along(tab, regional, 0.1), along(tab, regional, 0.8))
+  if each(true, false) {
+    stroke(tab, one, [(eight.x - one.x, 0.0)])
+  } else {
+    stroke(tab, eight, [])
+  }
+
+  expect tab.texts(css(".weight")) == ["×1", "×1", "×8", "×1"]
+  expect tab.has_text(css(".headline"), "$898,900 buys 52 spares")
+    and tab.has_text(css(".headline"), "a year to 1,976,")
+  tab.click(undo_button)
+  expect_untouched(tab)
+}
