@@ -69,3 +69,46 @@ test "dragging a fleet's slider sideways, or tapping it, sets its weight" {
   tab.click(undo_button)
   expect_untouched(tab)
 }
+
+// Scrolls a point of the page to the window's middle, or as near as it goes, and says where it is.
+fn bring_into_view(tab: BrowserTab, x: F64, y: F64) -> Point {
+  scroll_to(tab, y - 330.0)
+  Point { x, y: y - scrolled(tab) }
+}
+
+// A real swipe slants, and may wobble as it starts or bend once the page is moving.
+const swipes: List<List<(F64, F64)>> = [
+  [(0.0, -120.0)],
+  [(-70.0, 90.0)],
+  [(11.0, 1.0), (11.0, -120.0)],
+  [(0.0, -40.0), (-60.0, -45.0)],
+  [(0.0, 12.0)],
+]
+
+test "no swipe up or down changes anything, whichever field it starts on or near" {
+  set_time_limit(5m)
+  tab = open_phone(390, 664)
+  swipe = swipes[each(0..swipes.size)]
+  for box in tab.bounding_boxes(css("input, select, .surface")) {
+    for (across, above) in [(0.1, 0.0), (0.3, 0.0), (0.9, 0.0), (0.7, 18.0)] {
+      start = bring_into_view(tab, box.x + across * box.width, box.y + box.height / 2.0 - above)
+      stroke(tab, start, swipe)
+      expect (box, across, tab.stored(:local, "airline")) == (box, across, none)
+    }
+  }
+
+  expect_untouched(tab)
+}
+
+test "away from the handle, nothing that a finger does on the chart moves the budget" {
+  set_time_limit(5m)
+  tab = open_phone(390, 664)
+  moves: List<(F64, F64)> = each([], [(40.0, 0.0)], [(-40.0, 5.0)])
+  for fraction in [0.0, 0.18, 0.42, 0.7, 1.0] {
+    for down in [-18.0, 0.0, 18.0, 120.0] {
+      on_line = along(tab, handle, fraction)
+      stroke(tab, Point { ..on_line, y: on_line.y + down }, moves)
+      expect (fraction, down, tab.value("Budget")) == (fraction, down, "900,000")
+    }
+  }
+}
