@@ -116,6 +116,7 @@ it at every change and load, and refuses what fails.
 | The page never replaces your own airline without your saying so. | Nothing. | It's only tested. The example isn't your own airline, even with your own budget, charge and weightings. |
 | The page never drops data that it couldn't read without your saying so. | It's only discarded after a yes, and nothing but that and the airline's saves writes to the browser's storage (app.stet). | That a save sets the data aside, that it's offered, and that a discard takes only what was asked about are only tested. |
 | An import takes each number as it was meant, or takes nothing. | Nothing. | It's only tested, on generated prices and rates in several spellings. |
+| Scrolling changes nothing, and a press does only what the button under it says. | Nothing. | It's only tested, with Chromium's emulation of a finger. A pen, and a touch that stops a scroll, have no test. |
 | The chart's card says whether a spare is on the list. | A unit, such as the tenth valve in stock, is found on the list just when the list buys it (plan.stet). | Which unit is pointed at is only tested. |
 
 The forecast is compared with known values, the Poisson formula and a simulated repair shop. The list,
@@ -149,6 +150,9 @@ lists, drawings and downloads.
 - **A shared part's waiting and cost are divided by flying hours.** A weight doesn't put a fleet
   ahead in the queue for a spare.
 - **A failure rate is per 1,000 hours flown by an aircraft,** for all the units that are fitted to it.
+- **A swipe up or down only scrolls,** wherever it starts. A finger moves the budget only by dragging
+  the handle sideways, and sets a weight by dragging or tapping its slider. A touch that stops the
+  page from scrolling sets nothing. A pen counts as a finger.
 - **Money is in dollars.** Spares owned include any that are away for repair.
 - **Capitals, spacing and unseen characters don't make a different name.** Saved parts or fleets whose
   names differ only in spacing or unseen characters are numbered as they're loaded, as in "Fuel pump
@@ -199,6 +203,7 @@ It's all in site/src, with each file's tests and styles beside it.
 | curve, drawing, sheets, cells | The curve, its paths, and CSV |
 | workbook, planning | The saved state with its undo, and what follows from it |
 | unread | Saved data that couldn't be read |
+| slider | Telling a finger's drag or tap from a swipe |
 | app, and the rest | The views |
 
 The tests share samples.tests, which has small airlines to work out by hand, and sketches.tests, which
@@ -211,5 +216,7 @@ and shortcuts. It leaves these parts, which might have fitted:
 - **data_table's grid,** since it can't edit a list such as a part's fleets, and the form has room
   for a forecast. On Plan, a form lets both of a part's limits change in one step.
 - **menus,** since there's room to show every command as a button.
+- **gestures,** since it takes every touch, to pan and zoom, where a slider has to leave a swipe up or
+  down to the browser.
 - **zoomable,** since it pans and magnifies a picture, where the chart has to redraw one axis, and a
   drag on it moves the budget. Its buttons sit in the bottom corner, on the curve's tail.

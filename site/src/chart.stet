@@ -6,6 +6,7 @@ import ./money { Usd }
 import ./planning
 import ./readout { Readout }
 import ./show
+import ./slider
 import ./workbook
 
 live frame = chart_frame.frame
@@ -56,7 +57,7 @@ pub view Chart() {
         class="surface"
         on.pointerdown={
           // A finger may only be starting to scroll, so it has to use the handle.
-          @is_dragging = event.button == 0 and not event.touch
+          @is_dragging = event.button == 0 and not slider.can_scroll(event)
           follow(event)
         }
         on.pointermove={follow(event)}

@@ -1,7 +1,7 @@
 .zoom { display: flex }
 
 /* The track is hidden, and overhangs the plot so that the thumb is the budget line's handle. */
-input {
+.handle {
   --thumb: 1.5rem;
   position: relative;
   z-index: 1;
@@ -17,9 +17,9 @@ input {
   cursor: ew-resize;
 }
 
-input::-webkit-slider-runnable-track { height: var(--thumb); background: none }
+.handle::-webkit-slider-runnable-track { height: var(--thumb); background: none }
 
-input::-webkit-slider-thumb {
+.handle::-webkit-slider-thumb {
   width: var(--thumb);
   height: var(--thumb);
   margin: 0;
@@ -30,7 +30,7 @@ input::-webkit-slider-thumb {
   box-shadow: 0 1px 4px #0005;
 }
 
-input::-moz-range-thumb {
+.handle::-moz-range-thumb {
   box-sizing: border-box;
   width: var(--thumb);
   height: var(--thumb);

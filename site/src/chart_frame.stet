@@ -4,6 +4,7 @@ import ./drawing { Axis, Frame }
 import ./money { Budget, Usd }
 import ./planning
 import ./show
+import ./slider { Slider }
 import ./workbook
 
 // At this width, a notch of the slider is still a whole number of cents.
@@ -44,14 +45,14 @@ fn move_to_notch(notch: Int) {
 pub fn move_budget(fraction: F64) { move_to_notch(notch_at(fraction)) }
 
 pub view BudgetSlider() {
-  <input
-    type="range"
+  <Slider
+    class="handle"
     aria-label="Budget on the curve"
     aria-valuetext={show.dollars(workbook.budget)}
-    min="0"
+    only_by_thumb={true}
     max={@notches}
-    value={notch_at(@frame.dollars.fraction(F64(workbook.budget)))}
-    on.input={move_to_notch(value)}
+    notch={notch_at(@frame.dollars.fraction(F64(workbook.budget)))}
+    on.slide={move_to_notch(value)}
   />
 }
 

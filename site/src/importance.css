@@ -20,7 +20,7 @@
   white-space: nowrap;
 }
 
-input {
+.slider {
   width: 100%;
   min-height: 1.4rem;
   height: 1.4rem;
@@ -31,15 +31,15 @@ input {
   background: linear-gradient(to right, var(--fleet) var(--filled), var(--border) 0) center / 100% 4px no-repeat;
 }
 
-input::-webkit-slider-runnable-track { height: 1rem; background: none }
-input::-webkit-slider-thumb {
+.slider::-webkit-slider-runnable-track { height: 1rem; background: none }
+.slider::-webkit-slider-thumb {
   margin: 0;
   border: 0;
   background: var(--fleet);
   box-shadow: 0 1px 3px #0004;
 }
-input::-moz-range-track, input::-moz-range-progress { background: none }
-input::-moz-range-thumb { border: 0; background: var(--fleet) }
+.slider::-moz-range-track, .slider::-moz-range-progress { background: none }
+.slider::-moz-range-thumb { border: 0; background: var(--fleet) }
 
 small {
   color: var(--muted-foreground);

@@ -3,6 +3,7 @@ import ./airline { Fleet, Weight }
 import ./plan { Outcome }
 import ./planning
 import ./show
+import ./slider { Slider }
 import ./workbook
 
 live outcomes = planning.plan.outcomes(planning.forecasts, workbook.fleets.size)
@@ -28,14 +29,13 @@ view FleetWeight(fleet: Fleet, color: Int, weight: Weight, outcome: Outcome) {
   <div class="fleet fleet-{color}">
     <span class="swatched name">{fleet.name}</span>
     <strong class="weight">"×{weight}"</strong>
-    <input
-      type="range"
+    <Slider
+      class="slider"
       aria-label="Weight of {fleet.name}"
       style.--filled="{100 * weight / airline.max_weight}%"
-      min="0"
       max={airline.max_weight}
-      value={weight}
-      on.input={workbook.set_weight(fleet.id, value)}
+      notch={weight}
+      on.slide={workbook.set_weight(fleet.id, Weight(value))}
     />
     <small class="money">"Gets {show.dollars(outcome.spent)}"</small>
     <small class="days">

@@ -63,7 +63,6 @@ pub fn scrolled(tab: BrowserTab) -> F64 { -tab.bounding_box(css("body")).y }
 
 pub fn scroll_to(tab: BrowserTab, y: F64) {
   tab.scroll_by(css("body"), 0.0, y - scrolled(tab))
-  wait(1s)
 }
 
 // Puts a finger on whatever is drawn at `start`, moves it to each offset from there, and lifts it.

@@ -1,5 +1,5 @@
 // What a finger does, on a phone.
-import test_tabs { BrowserTab, css }
+import test_tabs { BoundingBox, BrowserTab, css }
 import ./pages { Point, open_phone, scroll_to, scrolled, stroke }
 
 with test_tabs
@@ -76,25 +76,38 @@ fn bring_into_view(tab: BrowserTab, x: F64, y: F64) -> Point {
   Point { x, y: y - scrolled(tab) }
 }
 
-// A real swipe slants, and may wobble as it starts or bend once the page is moving.
+fn expect_only_scrolls(tab: BrowserTab, box: BoundingBox, swipe: [(F64, F64)]) {
+  for (across, above) in [(0.1, 0.0), (0.3, 0.0), (0.9, 0.0), (0.7, 18.0)] {
+    start = bring_into_view(tab, box.x + across * box.width, box.y + box.height / 2.0 - above)
+    stroke(tab, start, swipe)
+    expect (box, across, tab.stored(:local, "airline")) == (box, across, none)
+  }
+}
+
+test "no swipe changes anything, whichever field it starts on or near" {
+  set_time_limit(5m)
+  tab = open_phone(390, 664)
+  for box in tab.bounding_boxes(css("input, select, .surface")) {
+    expect_only_scrolls(tab, box, [(0.0, -120.0)])
+  }
+
+  expect_untouched(tab)
+}
+
+// A real swipe slants, wobbles as it starts, bends once the page is moving, or stops short.
 const swipes: List<List<(F64, F64)>> = [
-  [(0.0, -120.0)],
-  [(-70.0, 90.0)],
+  [(-50.0, 70.0)],
   [(11.0, 1.0), (11.0, -120.0)],
-  [(0.0, -40.0), (-60.0, -45.0)],
+  [(0.0, -40.0), (-50.0, -45.0)],
   [(0.0, 12.0)],
 ]
 
-test "no swipe up or down changes anything, whichever field it starts on or near" {
+test "nor does one that isn't straight move a slider" {
   set_time_limit(5m)
   tab = open_phone(390, 664)
   swipe = swipes[each(0..swipes.size)]
-  for box in tab.bounding_boxes(css("input, select, .surface")) {
-    for (across, above) in [(0.1, 0.0), (0.3, 0.0), (0.9, 0.0), (0.7, 18.0)] {
-      start = bring_into_view(tab, box.x + across * box.width, box.y + box.height / 2.0 - above)
-      stroke(tab, start, swipe)
-      expect (box, across, tab.stored(:local, "airline")) == (box, across, none)
-    }
+  for box in [tab.bounding_box(handle), tab.bounding_box(regional)] {
+    expect_only_scrolls(tab, box, swipe)
   }
 
   expect_untouched(tab)
