@@ -153,6 +153,8 @@ lists, drawings and downloads.
 - **A swipe up or down only scrolls,** wherever it starts. A finger moves the budget only by dragging
   the handle sideways, and sets a weight by dragging or tapping its slider. A touch that stops the
   page from scrolling sets nothing. A pen counts as a finger.
+- **The offer and the minimums' warning stay in view over the chart,** which never covers them or
+  takes a press on them.
 - **Money is in dollars.** Spares owned include any that are away for repair.
 - **Capitals, spacing and unseen characters don't make a different name.** Saved parts or fleets whose
   names differ only in spacing or unseen characters are numbered as they're loaded, as in "Fuel pump

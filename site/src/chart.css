@@ -1,7 +1,9 @@
+/* It's isolated so that no part of it, such as the handle, can rise above what lies over it. */
 .chart {
   --axis-width: 3rem;
   --strip-height: 1.75rem;
   --strip-gap: 0.5rem;
+  isolation: isolate;
   margin: 0;
   padding: 0 1rem 0 var(--axis-width);
   color: var(--muted-foreground);

@@ -61,9 +61,7 @@ pub data Point { x: F64, y: F64 }
 // How far down the page is scrolled.
 pub fn scrolled(tab: BrowserTab) -> F64 { -tab.bounding_box(css("body")).y }
 
-pub fn scroll_to(tab: BrowserTab, y: F64) {
-  tab.scroll_by(css("body"), 0.0, y - scrolled(tab))
-}
+pub fn scroll_to(tab: BrowserTab, y: F64) { tab.scroll_by(css("body"), 0.0, y - scrolled(tab)) }
 
 // Puts a finger on whatever is drawn at `start`, moves it to each offset from there, and lifts it.
 pub fn stroke(tab: BrowserTab, start: Point, offsets: [(F64, F64)]) {

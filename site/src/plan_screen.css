@@ -13,7 +13,6 @@
 .advice {
   position: sticky;
   bottom: 0.5rem;
-  border-radius: var(--radius);
   background: var(--card);
 }
 

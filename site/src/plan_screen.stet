@@ -27,7 +27,10 @@ pub view PlanScreen() {
     <section class="panel curve" tabindex="-1">
       <Headline/>
       <Chart/>
-      <div class="advice"><ShortWarning shortfalls={planning.shortfalls}/><BetterOffer/></div>
+      // With no handler here, a browser would give a tap to the nearest of the chart's controls.
+      <div class="advice" role="presentation" on.click={}>
+        <ShortWarning shortfalls={planning.shortfalls}/><BetterOffer/>
+      </div>
     </section>
     <LimitList/>
     <ShoppingList/>
