@@ -72,3 +72,18 @@ pub fn stroke(tab: BrowserTab, start: Point, offsets: [(F64, F64)]) {
 
   tab.finger_up()
 }
+
+// Fills in a new part that Jets use, on Fleets and parts.
+pub fn fill_in_part(tab: BrowserTab, name: Str, price: Str, rate: Str, days: Str) {
+  tab.click("Add a part")
+  tab.type("Name", name)
+  tab.type("Price in dollars", price)
+  tab.type("Failures per 1,000 flight hours", rate)
+  tab.type("Days to repair", days)
+  tab.click("Jets")
+}
+
+pub fn add_part(tab: BrowserTab, name: Str, price: Str, rate: Str, days: Str) {
+  fill_in_part(tab, name, price, rate, days)
+  tab.click("Save part")
+}
