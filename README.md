@@ -111,7 +111,8 @@ it at every change and load, and refuses what fails.
 | Taking an offer gives just the list that it promised. | Setting the offer's minimum and planning afresh gives the same units in the same order, if nothing else has changed (better_list.stet). | Noticing another tab's change is only tested, and so is that only your press takes an offer. |
 | The money is divided among the fleets. | Their shares add up, to the cent, to the cost of the spares, without the delivery charge (money.stet, plan.stet). | How much goes to each, and each one's waiting, are only tested. |
 | A part is "bought under all" just when every saved weighting buys it, and its safe order is the fewest that any buys. | All of it, and each part's agreed and highest cost. The safe order is within the budget, with its delivery (comparison.stet). | Ordering the rest later pays a second charge, which can take the two orders over the budget. |
-| An edit changes only what it names. | Saving or removing a fleet, a part or a weighting leaves the others alone. Setting the delivery charge, or the limits of a part that's there, changes nothing else. Removing a fleet keeps its parts and the other fleets' weights (airline.stet). | It isn't proved that an open form stays with its part or fleet through another tab's changes, and REVIEWS.md has a case where it doesn't. Matching a weighting by its name, importing and undo are only tested. |
+| An edit changes only what it names. | Saving or removing a fleet, a part or a weighting leaves the others alone. Setting the delivery charge, or the limits of a part that's there, changes nothing else. Removing a fleet keeps its parts and the other fleets' weights (airline.stet). | Matching a weighting by its name, importing and undo are only tested. |
+| A form saves only onto the part or fleet that it was opened for. | Saving changes only the one that has the form's id. Undo and Redo free no id, and a new part or fleet, or one in a replacement, gets an id above all that were given out. A replacement's parts and fleets are otherwise as they were (airline.stet). | That each form keeps its id, and that a replacement keeps its weights, are only tested. Ids start again if the browser's storage is erased or damaged, and a tab that has an older version of the page can still reuse one. |
 | An airline is only refused for a reason. | The only reasons are: over 24 fleets, 500 parts or 10,000 units in repair; minimums that add up to over 10,000; a minimum above its maximum; a repeated name; a semicolon in a fleet's name; or damaged ids in a save. An airline that passes has no stray parts or weights for a new fleet to inherit (airline.stet). | Adding up the units in repair, telling that ids are damaged, and reading a save or a backup are only tested. |
 | The page never replaces your own airline without your saying so. | Nothing. | It's only tested. The example isn't your own airline, even with your own budget, charge and weightings. |
 | The page never drops data that it couldn't read without your saying so. | It's only discarded after a yes, and nothing but that and the airline's saves writes to the browser's storage (app.stet). | That a save sets the data aside, that it's offered, and that a discard takes only what was asked about are only tested. |
@@ -181,8 +182,14 @@ lists, drawings and downloads.
 - **In the part's form and the fleet's, a message goes under the field that it's about.** One that's
   about no single field, such as too many units in repair, goes at the form's end.
 - **An open form follows a change that's made elsewhere,** as in another tab. Its next Save stops to
-  show that, and asks about any field that both changed. If the part or fleet was removed, saving
-  adds it again. A change in another tab clears this one's undo history.
+  show that, and asks about any field that both changed. A change in another tab clears this one's
+  undo history.
+- **A form stays with its own part or fleet,** through a new name, Undo, Redo or replacing the
+  airline, in any tab. If that has gone, saving adds it again, unless its name is now taken. A part
+  comes back with those of its fleets that are still there.
+- **Replacing the airline makes every part and fleet a new one,** even if it has the same name. So
+  after a backup or the example is opened, an earlier form's part or fleet has gone, until that's
+  undone. Opening just what's there already replaces nothing.
 - **A half-filled form and the undo history don't outlast a reload.** By the storage guide, a browser
   that's killed can also lose its last minute of saves.
 - **It takes up to 24 fleets, 500 parts and 10,000 units in repair at once.** At that size a change

@@ -59,6 +59,9 @@ pub data Weights { by_fleet: Map<Int, Weight> = Map() }
 
 pub data Weighting { key id: Int, name: Name, weights: Weights }
 
+// `last_id` is the highest id that has been given out. It never falls, even when a change is undone
+// or the airline is replaced, so an id that an open form holds can't come to mean something else.
+//
 // A delivery charge of $0 is kept as none, which isn't written. So a tab that still has the page
 // from before there was a charge can read the save.
 pub data Airline {
@@ -302,6 +305,84 @@ fn Airline.new_id(edit self) -> Int {
   @last_id
 }
 
+// Goes back or forward to another version of this airline, whose ids mean what they do here.
+pub fn Airline.restore(edit self, version: Airline) {
+  claim identical(self, Airline { ..version, last_id: @last_id })
+  claim @last_id >= old @last_id and @last_id >= version.last_id
+
+  self = Airline { ..version, last_id: max(@last_id, version.last_id) }
+}
+
+// The same airline, with the ids that follow `last_id`. Two that differ only in their ids come out
+// equal.
+pub fn Airline.numbered_after(self, last_id: u32) -> Airline {
+  // No id that had been given out is used again.
+  claim result.last_id >= last_id
+  claim result.fleets.all(it => last_id < it.id <= result.last_id)
+  claim result.parts.all(it => last_id < it.id <= result.last_id)
+
+  // The fleets and parts are otherwise as they were, and each part has the same fleets.
+  claim result.fleets.size == @fleets.size and result.parts.size == @parts.size
+  claim every at, fleet in result.fleets { fleet == Fleet { ..@fleets[at], id: fleet.id } }
+  claim every at, part in result.parts {
+    part == Part { ..@parts[at], id: part.id, fleets: part.fleets }
+      and every n, fleet in result.fleets {
+        part.fleets.has(fleet.id) == @parts[at].fleets.has(@fleets[n].id)
+      }
+  }
+
+  first_fleet = Int(last_id) + 1
+  first_part = first_fleet + @fleets.size
+  first_weighting = first_part + @parts.size
+  Airline {
+    ..self,
+    fleets: List.filled_by(@fleets.size, at => Fleet { ..@fleets[at], id: first_fleet + at }),
+    parts: List.filled_by(@parts.size, at => Part {
+      ..@parts[at],
+      id: first_part + at,
+      fleets: @parts[at].fleets_numbered_from(first_fleet, @fleets),
+    }),
+    weights: @weights.numbered_from(first_fleet, @fleets),
+    weightings: List.filled_by(@weightings.size, at => Weighting {
+      ..@weightings[at],
+      id: first_weighting + at,
+      weights: @weightings[at].weights.numbered_from(first_fleet, @fleets),
+    }),
+    last_id: u32(first_weighting + @weightings.size - 1),
+  }
+}
+
+fn Part.fleets_numbered_from(self, first: Int, fleets: [Fleet]) -> List<Int> {
+  claim every at, fleet in fleets { result.has(first + at) == @fleets.has(fleet.id) }
+
+  var ids = List<Int>()
+  for at, fleet in fleets {
+    invariant ids.all(id => id < first + at)
+    invariant every n in 0..at { ids.has(first + n) == @fleets.has(fleets[n].id) }
+
+    if @fleets.has(fleet.id) { ids.push(first + at) }
+  }
+
+  ids
+}
+
+fn Weights.numbered_from(self, first: Int, fleets: [Fleet]) -> Weights {
+  var numbered = Weights {}
+  for at, fleet in fleets {
+    if @by_fleet.get(fleet.id) is some(weight) { numbered.by_fleet[first + at] = weight }
+  }
+
+  numbered
+}
+
+// Whatever comes in is new, even if it has the name of something that goes.
+pub fn Airline.replace_with(edit self, other: Airline) {
+  spec is_same = (old self).numbered_after(0) == other.numbered_after(0)
+  claim identical(self, if is_same { old self } else { other.numbered_after(old @last_id) })
+
+  if @numbered_after(0) != other.numbered_after(0) { self = other.numbered_after(@last_id) }
+}
+
 // Replaces the fleet that has this id, or else adds it.
 pub fn Airline.save_fleet(edit self, fleet: Fleet) {
   claim identical(self, Airline { ..old self, fleets: @fleets, last_id: @last_id })
@@ -376,6 +457,10 @@ pub fn Airline.set_limits(edit self, part: Part, limits: Limits) {
   claim if (old @parts).find_where(it => it.id == part.id) is some(at) {
     changed = Part { ..(old @parts)[at], minimum: limits.minimum, maximum: limits.maximum }
     @parts == (old @parts).with_item_at(at, changed)
+  } else {
+    @parts[..@parts.size - 1] == old @parts
+      and @parts.last()?.id == Int(@last_id)
+      and @last_id > old @last_id
   }
 
   match @parts.find_where(it => it.id == part.id) {

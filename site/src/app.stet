@@ -9,6 +9,7 @@ import ./compare_screen { CompareScreen }
 import ./data_panel { DataPanel }
 import ./fleet_list { FleetList }
 import ./guidance { HelpButton, NothingToPlan, StartAfresh }
+import ./limits_dialog { OpenLimits }
 import ./part_list { PartList }
 import ./plan_screen { PlanScreen }
 import ./replace_dialog { ReplaceDialog }
@@ -20,12 +21,7 @@ import ./workbook
 // to the browser's storage, apart from the workbook's saves.
 claim before unread.discard(_) { dialog.confirm returned true }
 
-claim never uses Storage.set except [
-  unread.discard,
-  workbook.change,
-  workbook.go_back,
-  workbook.redo_step,
-]
+claim never uses Storage.set except [unread.discard, workbook.change, workbook.restore]
 
 type Shortcut = undo | redo
 
@@ -72,6 +68,7 @@ view Page() {
         }
       </tabs.Panel>
     </main>
+    <OpenLimits/>
     <ReplaceDialog/>
     <dialog.ConfirmDialog/>
     <toasts.ToastList/>

@@ -5,7 +5,7 @@ import text_search
 import extra/data_table
 import widgets/combobox
 import ./airline { Part }
-import ./limits_dialog { LimitsDialog }
+import ./limits_dialog
 import ./planning
 import ./show
 import ./table_footer { TableFooter }
@@ -34,20 +34,15 @@ fn columns() -> List<data_table.Column> {
 }
 
 pub view LimitList() {
-  var opened: Part? = none
-
   <section class="panel" id="limits" tabindex="-1">
     <header>
       <hgroup>
         <h2>"Stock limits"</h2>
         <p>"Overrule the list with a minimum or a maximum stock."</p>
       </hgroup>
-      <PartPicker on.pick={@opened = value}/>
+      <PartPicker on.pick={limits_dialog.open(value)}/>
     </header>
-    if workbook.has_limits { <Rows on.edit={@opened = value}/> }
-    if @opened is some(part) {
-      <LimitsDialog part={workbook.latest_part(part)} on.close={@opened = none}/>
-    }
+    if workbook.has_limits { <Rows on.edit={limits_dialog.open(value)}/> }
   </section>
 }
 

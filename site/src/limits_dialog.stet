@@ -6,8 +6,19 @@ import ./airline { Limits, Part }
 import ./limit_fields { LimitFields }
 import ./workbook
 
+var opened: Part? = none
+
+pub fn open(part: Part) { @opened = part }
+
+// This is drawn outside Plan, which goes if another tab leaves nothing to plan.
+pub view OpenLimits() {
+  if @opened is some(part) {
+    <LimitsDialog part={workbook.latest_part(part)} on.close={@opened = none}/>
+  }
+}
+
 // Edits a part's minimum and maximum stock.
-pub view LimitsDialog(part: Part, on.close) {
+view LimitsDialog(part: Part, on.close) {
   var draft = Draft.of(part.limits())
 
   // Taking an Edit has the form stop and show what has been changed elsewhere since it opened.

@@ -110,10 +110,13 @@ test "going on replaces the airline, and one Undo brings it back" {
   tab = open_data()
   start(tab, commands[at])
   tab.click("Go on")
-  expect saved(tab) == [example_airline(), Airline {}, samples.small_airline()][at]
+  expect saved(tab).numbered_after(0)
+    == [example_airline(), Airline {}, samples.small_airline()][at]
   expect tab.is_visible("There are no parts yet.") == (at == 1) and not is_asking(tab)
+  last_id = saved(tab).last_id
   tab.click("Undo the last change")
-  expect names_shown(tab) == ["Jets", "Seal"] and saved(tab) == jets_and_seal()
+  expect names_shown(tab) == ["Jets", "Seal"]
+  expect saved(tab) == Airline { ..jets_and_seal(), last_id }
   expect tab.is_disabled("Undo the last change")
 }
 
@@ -122,13 +125,14 @@ test "nothing asks about an empty airline, or the example at any budget" {
   tab = open_data(each(Airline {}, Airline { ..example_airline(), budget: 5 }))
   start(tab, commands[at])
   expect not is_asking(tab)
-  expect saved(tab) == [example_airline(), Airline {}, samples.small_airline()][at]
+  expect saved(tab).numbered_after(0)
+    == [example_airline(), Airline {}, samples.small_airline()][at]
 }
 
 test "starting from scratch on the example doesn't ask" {
   tab = open_data(example_airline())
   tab.click("Start from scratch")
-  expect not is_asking(tab) and saved(tab) == Airline {}
+  expect not is_asking(tab) and saved(tab) == Airline { last_id: example_airline().last_id }
 }
 
 test "a file that's refused doesn't ask" {

@@ -63,6 +63,43 @@ test "a fleet's form stays with it, when Undo brings back another airline" {
     == ["15 aircraft × 3,000 hours a year · 2 parts", "8 aircraft × 4,600 hours a year · 0 parts"]
 }
 
+test "a form follows its part through a new name, and a namesake isn't its part" {
+  (tab, other) = open_both()
+  begin_limits(tab, "Seal", minimum: "20")
+  other.click("Edit Seal")
+  pages.enter(other, "Name", "Gasket")
+  add_part(other, "Seal", "2000", "0.01", "10")
+  wait(1s)
+  tab.click("Save limits")
+  expect rows(tab, "limits") == ["Gasket | 0 | 20 | 20 | – | "]
+}
+
+test "after a backup is opened, a form says that its name is taken" {
+  (tab, other) = open_both()
+  other.click("Save a backup")
+  other.click("Remove Valve")
+  begin_limits(tab, "Seal", minimum: "20")
+  choose_file(other, "Open a backup", pages.last_download(other))
+  other.click("Go on")
+  wait(1s)
+  tab.click("Save limits")
+  expect tab.has_text(css("dialog"), "There's already a part called “Seal”.")
+  expect saved(tab).parts.all(part => not part.has_limit())
+}
+
+test "a form stays with its part in a tab that hasn't heard of the change" {
+  (tab, other) = (open_with(crowded_airline()), open_tab("/", browser: "other"))
+  other.store(:local, "airline", json.encode(crowded_airline()))
+  other.click("Fleets and parts")
+  add_part(other, "Seal", "5", "1", "40")
+  tab.store(:local, "airline", other.stored(:local, "airline"))
+  begin_limits(tab, "Seal", minimum: "20")
+  swap_seal_for_pump(other)
+  tab.store(:local, "airline", other.stored(:local, "airline"), is_heard: false)
+  tab.click("Save limits")
+  expect rows(tab, "limits") == ["Seal | 0 | 20 | 20 | – | "] and saved(tab).parts.size == 4
+}
+
 type Form = limits | part | fleet
 
 // With `true`, what's added has a name that the example has too.
@@ -83,7 +120,7 @@ fn saved(tab: BrowserTab) -> Airline {
   json.decode<Airline>(tab.stored(:local, "airline") else panic("nothing is saved"))
 }
 
-// Whatever a step brings in has `mark` as its price or its hours. So the test can tell any two
+// Whatever a step makes up has `mark` as its price or its hours. So the test can tell any two
 // parts or fleets apart, without the page's ids.
 fn take_step(tab: BrowserTab, step: Step, mark: Int) {
   current = saved(tab)
@@ -125,7 +162,7 @@ fn is_fleet(fleet: Fleet, opened: Fleet) -> Bool {
 }
 
 fn is_part(part: Part, opened: Part) -> Bool {
-  (part.name, part.price) == (opened.name, opened.price)
+  (part.name, part.price, part.owned) == (opened.name, opened.price, opened.owned)
 }
 
 fn fleets_of(part: Part, within: Airline) -> List<Fleet> {

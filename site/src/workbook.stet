@@ -43,7 +43,12 @@ pub live charge = @store.value.charge()
 // The weight of each fleet, in the fleets' order.
 pub live weights = @store.value.weights.in_order(@fleets)
 
-pub live is_example = @parts == example_airline.parts and @fleets == example_airline.fleets
+// The example gets new ids each time that it's loaded.
+live renumbered = @store.value.numbered_after(0)
+
+pub live is_example =
+  @renumbered.parts == example_airline.parts and @renumbered.fleets == example_airline.fleets
+
 pub live is_empty = @fleets.is_empty() and @parts.is_empty() and @weightings.is_empty()
 pub live has_limits = @parts.any(part => part.has_limit())
 pub live is_unreadable = @store.is_unreadable
@@ -92,8 +97,10 @@ fn forget_history() {
 fn go_back() {
   @store.read_again()
   var earlier = copy @store.value
-  if @history.undo(edit earlier) { @store.set(earlier) }
+  if @history.undo(edit earlier) { restore(earlier) }
 }
+
+fn restore(version: Airline) { @store.change(it => it.restore(version)) }
 
 pub fn undo_step() {
   end_step()
@@ -104,7 +111,7 @@ pub fn redo_step() {
   end_step()
   @store.read_again()
   var later = copy @store.value
-  if @history.redo(edit later) { @store.set(later) }
+  if @history.redo(edit later) { restore(later) }
 }
 
 pub fn set_budget(budget: Budget) { change(it => it.budget = budget) }
@@ -172,6 +179,8 @@ pub fn remove_part(part: Part) {
 
 // Takes all of the sheet or none of it.
 pub fn import_parts(sheet: Str) {
+  // The rows are matched to ids, which a tab that was asleep may have out of date.
+  @store.read_again()
   rows = sheets.read_parts(sheet, @store.value)
   added = rows.count(part => part.id == airline.unsaved)
   if change(it => for part in rows { it.save_part(part) }) {
@@ -217,7 +226,7 @@ pub fn accept_replacement() {
 pub fn cancel_replacement() { @proposed = none }
 
 fn replace_all(replacement: Replacement) {
-  if change(it => it = copy replacement.airline) {
+  if change(it => it.replace_with(replacement.airline)) {
     offer_undo(replacement.report)
   } else {
     toasts.show(replacement.report)
