@@ -1,0 +1,51 @@
+import test_tabs { BrowserTab, css, open_tab, wait }
+import ./pages { choose_file, enter, fill_in_part, open_with, rows }
+import ./samples { crowded_airline }
+
+with test_tabs
+
+const header = "part,price,failures per 1000 hours,days to repair,owned,fleets\n"
+const consequence = "Such parts are never bought, and their waiting isn't counted."
+
+fn warning(tab: BrowserTab) -> List<Text> { tab.texts(css(".no-fleet-warning")) }
+
+fn open_mine() -> BrowserTab {
+  tab = open_with(crowded_airline(50_000))
+  tab.click("Fleets and parts")
+  tab
+}
+
+test "when no part has a fleet, that's the reason for buying nothing" {
+  tab = open_mine()
+  tab.click("Remove Jets")
+  tab.click("Add a fleet")
+  tab.type("Name", "Jets")
+  tab.type("Aircraft", "15")
+  enter(tab, "Hours each flies a year", "3000")
+  tab.click("Plan")
+  expect tab.texts(css(".headline > *")) == ["Nothing is bought", "No part has a fleet."]
+  expect warning(tab) == ["Generator and Valve have no fleet. {consequence}"]
+  expect not tab.screen().contains("even a minute") and not tab.screen().contains("0 days")
+}
+
+test "a part that has no fleet is named by the headline, and not as left off the list" {
+  tab = open_mine()
+  choose_file(tab, "Import parts from CSV", "{header}Seal,5,1,40,0,")
+  tab.click("Plan")
+  expect tab.has_text(css(".headline"), "$21,600 buys 9 spares")
+  expect tab.texts(css(".left-out"))
+    == ["Not on the list: Generator. That accounts for 322 days of waiting a year."]
+  expect warning(tab) == ["Seal has no fleet. {consequence}"]
+}
+
+test "a new part is refused if another tab has removed the fleet that's ticked" {
+  (tab, other) = (open_mine(), open_tab("/"))
+  fill_in_part(tab, "Seal", "5", "1", "40")
+  other.click("Fleets and parts")
+  other.click("Remove Jets")
+  wait(1s)
+  tab.click("Save part")
+  expect tab.texts(css("fieldset .field-error")) == ["Tick at least one fleet that uses it."]
+  tab.click("Cancel")
+  expect rows(tab, "parts").size == 2
+}
