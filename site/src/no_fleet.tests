@@ -1,6 +1,8 @@
+import json
 import test_tabs { BrowserTab, css, open_tab, wait }
 import ./pages { choose_file, enter, fill_in_part, open_with, rows }
 import ./samples { crowded_airline }
+import ./sketches { LimitsSketch, Sketch }
 
 with test_tabs
 
@@ -48,4 +50,39 @@ test "a new part is refused if another tab has removed the fleet that's ticked" 
   expect tab.texts(css("fieldset .field-error")) == ["Tick at least one fleet that uses it."]
   tab.click("Cancel")
   expect rows(tab, "parts").size == 2
+}
+
+test "so is an edit, in a tab that hasn't heard of that" {
+  tab = open_mine()
+  tab.click("Edit Valve")
+  tab.type("Spares already owned", "3")
+  var grounded = crowded_airline()
+  grounded.remove_fleet(samples.jets)
+  tab.store(:local, "airline", json.encode(grounded), is_heard: false)
+  tab.click("Save part")
+  expect tab.texts(css("fieldset .field-error")) == ["Tick at least one fleet that uses it."]
+  expect tab.stored(:local, "airline") == json.encode(grounded)
+}
+
+// The parts keep the ids of the fleets that are dropped here, as they may in an edited save.
+test "Plan and Compare name just the parts that have no fleet" (
+  sketch: Sketch,
+  limits: LimitsSketch,
+  is_kept: [Bool; 5],
+) {
+  set_time_limit(120s)
+  var drawn = sketch.drawn_with(limits)
+  drawn.fleets.retain(fleet => is_kept[fleet.id - 1])
+  unused = drawn.parts.filter(part => not drawn.fleets.any(it => part.fleets.has(it.id)))
+  tab = open_with(drawn)
+  expect not unused.any(part => tab.texts(css(".left-out")).join("").contains(part.name))
+  if unused.size == drawn.parts.size {
+    expect not tab.screen().contains("even a minute") and not tab.screen().contains("0 days")
+  }
+
+  for screen in ["Plan", "Compare"] {
+    tab.click(screen)
+    expect warning(tab).is_empty() == unused.is_empty()
+    expect drawn.parts.filter(part => warning(tab).join("").contains(part.name)) == unused
+  }
 }

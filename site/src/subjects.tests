@@ -198,8 +198,7 @@ fn expect_part_saved(form: Form, start: Airline, opened: Part, before: Airline, 
     none => before.fleets.filter(fleet => fleets_of(opened, start).any(it => is_fleet(fleet, it)))
   }
 
-  if form == :part and fleets.is_empty() { return }
-  if others.any(it => it.name == opened.name) {
+  if others.any(it => it.name == opened.name) or form == :part and fleets.is_empty() {
     expect after == before
   } else {
     subjects = after.parts.filter(it => is_part(it, opened))
