@@ -118,6 +118,7 @@ it at every change and load, and refuses what fails.
 | The page never drops data that it couldn't read without your saying so. | It's only discarded after a yes, and nothing but that and the airline's saves writes to the browser's storage (app.stet). | That a save sets the data aside, that it's offered, and that a discard takes only what was asked about are only tested. |
 | An import takes each number as it was meant, or takes nothing. | Nothing. | It's only tested, on generated prices and rates in several spellings. |
 | Scrolling changes nothing, and a press does only what the button under it says. | Nothing. | It's only tested, with Chromium's emulation of a finger. A pen, and a touch that stops a scroll, have no test. |
+| The page never passes over a part that has no fleet without saying so. | The save that the part's form uses is refused just when none of the ticked fleets is there, and it leaves no new or changed part without a fleet (airline.stet). | The warning is only tested. |
 | The chart's card says whether a spare is on the list. | A unit, such as the tenth valve in stock, is found on the list just when the list buys it (plan.stet). | Which unit is pointed at is only tested. |
 
 The forecast is compared with known values, the Poisson formula and a simulated repair shop. The list,
@@ -156,6 +157,11 @@ lists, drawings and downloads.
   page from scrolling sets nothing. A pen counts as a finger.
 - **The offer and the minimums' warning stay in view over the chart,** which never covers them or
   takes a press on them.
+- **A part that has no fleet is never bought, and its waiting isn't counted.** Plan and Compare say so
+  under their headlines, and name up to six such parts, or else count them. They aren't in "Not on the
+  list". If no part has a fleet, that's Plan's reason for buying nothing, and it shows no curve and no
+  days of waiting. The part's form refuses a part with no fleet, even if those that were ticked have
+  only just been removed.
 - **Money is in dollars.** Spares owned include any that are away for repair.
 - **Capitals, spacing and unseen characters don't make a different name.** Saved parts or fleets whose
   names differ only in spacing or unseen characters are numbered as they're loaded, as in "Fuel pump

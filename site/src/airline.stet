@@ -80,6 +80,7 @@ pub type Refusal =
   | fleet_name_taken(Text)
   | part_name_taken(Text)
   | semicolon_in_fleet_name
+  | no_fleet
   | too_many_fleets
   | too_many_parts
   | too_much_in_repair
@@ -93,6 +94,7 @@ pub fn Refusal.explain(self) -> Text {
     :part_name_taken(name) => "There's already a part called “{name}”. Tick all its fleets there, so that it's stocked once."
     :semicolon_in_fleet_name =>
       "A fleet's name can't have a semicolon, since those go between fleets in a CSV file."
+    :no_fleet => "Tick at least one fleet that uses it."
     :too_many_fleets => "This page plans for up to {max_fleets} fleets."
     :too_many_parts => "This page plans for up to {max_parts} parts."
     :too_much_in_repair => "That would put over {max_in_repair.with_commas()} units in repair at once, which is more than this page plans for. Check the failure rates and flying hours."
@@ -107,6 +109,7 @@ pub fn Refusal.field(self) -> Str? {
   match self {
     :fleet_name_taken(_) | :part_name_taken(_) | :semicolon_in_fleet_name => "name"
     :minimum_above_maximum(_, _) | :minimums_too_high => "minimum"
+    :no_fleet => "fleets"
     :too_many_fleets | :too_many_parts | :too_much_in_repair | :mixed_up_ids => none
   }
 }
@@ -128,6 +131,9 @@ pub fn Part.flying_hours(self, fleets: [Fleet]) -> Int {
 
   fleets.sum(fleet => if @fleets.has(fleet.id) { fleet.flying_hours() } else { 0 })
 }
+
+// A part in a form may still have the ids of fleets that have gone.
+pub fn Part.has_fleet(self, fleets: [Fleet]) -> Bool { fleets.any(fleet => @fleets.has(fleet.id)) }
 
 pub fn Part.fleet_names(self, fleets: [Fleet]) -> List<Text> {
   fleets.filter(fleet => @fleets.has(fleet.id)).map(fleet => fleet.name)
@@ -449,6 +455,16 @@ pub fn Airline.save_part(edit self, part: Part) {
       @parts.push(Part { ..part, id, fleets })
     }
   }
+}
+
+// Saves a part from its form, which unlike an import can't leave it with no fleet.
+pub fn Airline.enter_part(edit self, part: Part) {
+  claim succeeds == (old @fleets).any(fleet => part.fleets.has(fleet.id))
+  claim if fails { identical(self, old self) }
+  claim every saved in @parts { (old @parts).has(saved) or saved.has_fleet(@fleets) }
+
+  if not part.has_fleet(@fleets) { fail Refusal.no_fleet }
+  @save_part(part)
 }
 
 // Changes only the limits of the part that has this id. If that has been removed, it's added again.

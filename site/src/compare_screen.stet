@@ -3,6 +3,7 @@ import icons { Icon }
 import ./budget_field { BudgetField }
 import ./comparison { Comparison, Trial }
 import ./comparison_table { ComparisonTable }
+import ./no_fleet { NoFleetWarning }
 import ./planning
 import ./short_warning { ShortWarning }
 import ./show
@@ -19,6 +20,7 @@ pub view CompareScreen() {
       <Headline comparison={@comparison}/>
       <BudgetField/>
     </section>
+    <NoFleetWarning/>
     <ShortWarning/>
     if not @comparison.trials.is_empty() {
       <ul class="trials" tabindex="-1">

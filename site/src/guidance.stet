@@ -1,6 +1,7 @@
 // The words that help someone who's new to the page.
 import icons { Icon }
 import widgets/dialog
+import ./no_fleet { NoFleetWarning }
 import ./screens
 import ./workbook
 
@@ -24,6 +25,7 @@ pub view NothingToPlan() {
   <section class="panel nothing">
     <Icon name={icons.plane_takeoff}/>
     <h2>"There's nothing to plan yet"</h2>
+    <NoFleetWarning/>
     <p class="muted">
       "Enter your fleets and the parts that they use, and the curve will appear here."
     </p>

@@ -1,5 +1,6 @@
 // A slider for each fleet's weight, beside what the plan does for that fleet.
 import ./airline { Fleet, Weight }
+import ./no_fleet
 import ./plan { Outcome }
 import ./planning
 import ./show
@@ -39,9 +40,11 @@ view FleetWeight(fleet: Fleet, color: Int, weight: Weight, outcome: Outcome) {
     />
     <small class="money">"Gets {show.dollars(outcome.spent)}"</small>
     <small class="days">
-      "Waits {show.estimate(outcome.days_before)} → "
-      <b>{show.estimate(outcome.days_after)}</b>
-      " days"
+      if no_fleet.is_every_part { "Uses no parts" } else {
+        "Waits {show.estimate(outcome.days_before)} → "
+        <b>{show.estimate(outcome.days_after)}</b>
+        " days"
+      }
     </small>
   </div>
 }

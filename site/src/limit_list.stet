@@ -75,7 +75,7 @@ view Rows(on.edit: Part) {
       match field {
         "part.name" => {
           "{part.name} "
-          if part.fleets.is_empty() { <span class="badge warning">"No fleet uses it"</span> }
+          if not part.has_fleet(workbook.fleets) { <span class="badge warning">"No fleet uses it"</span> }
         }
         "part.minimum" => <strong>{show.limit(part.minimum)}</strong>
         "part.maximum" => <strong>{show.limit(part.maximum)}</strong>

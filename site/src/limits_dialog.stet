@@ -35,7 +35,7 @@ view LimitsDialog(part: Part, on.close) {
     <form edits={edit @draft} key={part.id} on.submit={save(form)}>
       <p>
         "You own {part.owned.with_commas()}."
-        if part.fleets.is_empty() { " No fleet uses this part, so it's never bought." }
+        if not part.has_fleet(workbook.fleets) { " No fleet uses this part, so it's never bought." }
       </p>
       <LimitFields minimum={edit @draft.minimum} maximum={edit @draft.maximum}/>
       <footer>

@@ -25,7 +25,8 @@ test "when no part has a fleet, that's the reason for buying nothing" {
   tab.type("Aircraft", "15")
   enter(tab, "Hours each flies a year", "3000")
   tab.click("Plan")
-  expect tab.texts(css(".headline > *")) == ["Nothing is bought", "No part has a fleet."]
+  expect tab.texts(css(".headline > *"))
+    == ["Nothing is bought", "No part has a fleet. Edit each one, and tick the fleets that use it."]
   expect warning(tab) == ["Generator and Valve have no fleet. {consequence}"]
   expect not tab.screen().contains("even a minute") and not tab.screen().contains("0 days")
 }
@@ -38,6 +39,15 @@ test "a part that has no fleet is named by the headline, and not as left off the
   expect tab.texts(css(".left-out"))
     == ["Not on the list: Generator. That accounts for 322 days of waiting a year."]
   expect warning(tab) == ["Seal has no fleet. {consequence}"]
+}
+
+test "six such parts are named, and seven are counted" {
+  tab = open_mine()
+  (count, parts) = each((6, "A, B, C, D, E and F"), (7, "7 parts"))
+  sheet = ["A", "B", "C", "D", "E", "F", "G"][..count].map(name => "{name},5,1,40,0,").join("\n")
+  choose_file(tab, "Import parts from CSV", header + sheet)
+  tab.click("Plan")
+  expect warning(tab) == ["{parts} have no fleet. {consequence}"]
 }
 
 test "a new part is refused if another tab has removed the fleet that's ticked" {

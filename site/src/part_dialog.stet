@@ -26,10 +26,6 @@ pub view PartDialog(part: Part?, on.close) {
   }
 
   fn save(entered: Part) {
-    if entered.fleets.is_empty() {
-      fail calls.invalid("Tick at least one fleet that uses it.", field: "fleets")
-    }
-
     workbook.save_part(Part { ..entered, name: entered.name.trim() }) catch refusal {
       fail calls.invalid(refusal.explain(), field: refusal.field())
     }
@@ -85,6 +81,7 @@ pub view PartDialog(part: Part?, on.close) {
       <fieldset name="fleets">
         <legend>"Fleets that use it"</legend>
         <div class="row">
+          if workbook.fleets.is_empty() { <span class="muted">"There are no fleets now."</span> }
           for at, fleet in workbook.fleets {
             <label class="fleet-{show.color_of(at)}">
               <input type="checkbox" value={fleet.id} checked={edit @draft.fleets}/>

@@ -109,6 +109,6 @@ view FleetNames(part: Part) {
         <span class="swatched fleet-{show.color_of(at)}">"{fleet.name} "</span>
       }
     }
-    if part.fleets.is_empty() { <span class="badge warning">"No fleet uses it"</span> }
+    if not part.has_fleet(workbook.fleets) { <span class="badge warning">"No fleet uses it"</span> }
   </span>
 }

@@ -10,7 +10,7 @@ const bars_below_owned = 3
 // `part` is none until the fields that matter have been filled in.
 pub view PartPreview(part: Part?) {
   <div class="preview">
-    if part is some(entered) and not entered.fleets.is_empty() {
+    if part is some(entered) and entered.has_fleet(workbook.fleets) {
       if entered.in_repair(workbook.fleets) > F64(airline.max_in_repair) {
         <p>"That's too many failures to forecast."</p>
       } else {

@@ -7,6 +7,7 @@ import ./guidance { ExampleNote }
 import ./importance { Division, Importance }
 import ./limit_list { LimitList }
 import ./money { Usd }
+import ./no_fleet { NoFleetWarning }
 import ./plan { Plan }
 import ./planning
 import ./shopping_list { ShoppingList }
@@ -26,7 +27,8 @@ pub view PlanScreen() {
     </aside>
     <section class="panel curve" tabindex="-1">
       <Headline/>
-      <Chart/>
+      <NoFleetWarning/>
+      if not no_fleet.is_every_part { <Chart/> }
       // With no handler here, a browser would give a tap to the nearest of the chart's controls.
       <div class="advice" role="presentation" on.click={}>
         <ShortWarning shortfalls={planning.shortfalls}/><BetterOffer/>
@@ -58,7 +60,7 @@ view Headline() {
         }
       </p>
     }
-    if workbook.has_limits { <WithNoLimits/> }
+    if workbook.has_limits and not no_fleet.is_every_part { <WithNoLimits/> }
   </hgroup>
 }
 
@@ -72,6 +74,7 @@ view WithNoLimits() {
 }
 
 fn why_nothing() -> Text {
+  if no_fleet.is_every_part { return "No part has a fleet. Edit each one, and tick the fleets that use it." }
   if planning.shortfalls.map(it => workbook.parts[it.part].price).min() is some(price) {
     return "The cheapest spare that's required costs {price_alone(price)}."
   }

@@ -9,8 +9,7 @@ import ./show
 import ./table_footer { TableFooter }
 import ./transfers
 import ./unit_list { UnitList }
-
-const most_names = 6
+import ./workbook
 
 // The days are each year's waiting for this part.
 data Line {
@@ -112,7 +111,9 @@ view Lines() {
 
 // This accounts for the waiting that's in the headline but not in the table.
 view LeftOut() {
-  others = planning.plan.parts_left_out().map(part => planning.forecasts[part])
+  others = planning.plan.parts_left_out()
+    .map(part => planning.forecasts[part])
+    .filter(other => other.part.has_fleet(workbook.fleets))
 
   if others.is_empty() { return }
 
@@ -120,6 +121,6 @@ view LeftOut() {
   names = others.map(other => other.part.name)
 
   <small class="muted left-out">
-    "Not on the list: {if names.size <= most_names { names.join(", ") } else { "{names.size} parts" }}. That accounts for {show.estimate(days)} days of waiting a year."
+    "Not on the list: {if names.size <= show.most_names { names.join(", ") } else { "{names.size} parts" }}. That accounts for {show.estimate(days)} days of waiting a year."
   </small>
 }

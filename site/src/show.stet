@@ -2,6 +2,15 @@
 import ./airline { FailureRate, Stock }
 import ./money { Usd }
 
+// More parts than this are counted, and not named.
+pub const most_names = 6
+
+// As in "Valve, Pump and Seal".
+pub fn list(items: [Text]) -> Text {
+  if items.size < 2 { return items.join("") }
+  "{items[..items.size - 1].join(", ")} and {items[items.size - 1]}"
+}
+
 // Cents are only shown if there are some.
 pub fn dollars(amount: Usd) -> Text { "${plain_dollars(amount)}" }
 

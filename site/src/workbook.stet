@@ -56,7 +56,7 @@ pub live can_undo = @history.can_undo()
 pub live can_redo = @history.can_redo()
 
 // Returns whether anything changed.
-fn change(make_change: pure fn(edit Airline), slider: Slider? = none) -> ignorable Bool
+fn change(make_change: pure fn(edit Airline) fails Refusal, slider: Slider? = none) -> ignorable Bool
     fails Refusal {
   before = @store.change(it => {
     original = copy it
@@ -152,7 +152,7 @@ pub fn remove_fleet(fleet: Fleet) {
   if change(it => it.remove_fleet(fleet.id)) { offer_undo("Removed “{fleet.name}”.") }
 }
 
-pub fn save_part(part: Part) { change(it => it.save_part(part)) }
+pub fn save_part(part: Part) { change(it => it.enter_part(part)) }
 
 pub fn set_limits(part: Part, limits: Limits) { change(it => it.set_limits(part, limits)) }
 

@@ -1,0 +1,1 @@
+p { display: block; margin: 0; overflow-wrap: anywhere }

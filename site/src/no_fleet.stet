@@ -1,0 +1,19 @@
+// The parts that no fleet uses, which every list and figure passes over.
+import ./show
+import ./workbook
+
+live names = workbook.parts.filter(part => not part.has_fleet(workbook.fleets)).map(it => it.name)
+
+// Then there's no waiting to forecast, and a figure of 0 would read as if no spares were needed.
+pub live is_every_part = @names.size == workbook.parts.size
+
+pub view NoFleetWarning() {
+  if @names.is_empty() { return }
+
+  parts = if @names.size <= show.most_names { show.list(@names) } else { "{@names.size} parts" }
+
+  <p class="alert warning no-fleet-warning" role="status">
+    <strong>"{parts} {if @names.size == 1 { "has" } else { "have" }} no fleet. "</strong>
+    "Such parts are never bought, and their waiting isn't counted."
+  </p>
+}
