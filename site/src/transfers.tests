@@ -218,3 +218,32 @@ test "clearing everything clears the delivery charge" {
   tab.click("Go on")
   expect Airline.from_json(tab.stored(:local, "airline") else "")?.charge() == 0
 }
+
+// Imports the valve as it is, with some more columns.
+fn import_valve(headings: Str, cells: Str) -> BrowserTab {
+  tab = open_with(crowded_airline(50_000))
+  tab.click("Fleets and parts")
+  sheet = "{header.trim()},{headings}\nValve,2400,0.95,40,9,Jets,{cells}"
+  choose_file(tab, "Import parts from CSV", sheet)
+  tab.click("Plan")
+  tab
+}
+
+test "a limit can be imported under Plan's own heading" {
+  tab = import_valve("Maximum", "12")
+  expect tab.is_visible("Added 0 parts and updated 1.")
+  expect rows(tab, "limits") == ["Valve | 9 | 3 | – | 12 | "]
+  expect tab.has_text(css(".headline"), "$7,200 buys 3 spares")
+}
+
+test "an import says which column it ignored" {
+  tab = import_valve("max", "12")
+  expect tab.is_visible("Those parts were all here already. The column “max” was ignored.")
+  expect tab.count(css("#limits table")) == 0
+}
+
+test "a sheet that has both headings for a limit imports nothing" {
+  tab = import_valve("maximum,maximum stock", "12,12")
+  expect tab.has_text(css(".toast"), "It has both a “maximum” and a “maximum stock” column.")
+  expect tab.is_disabled("Undo the last change")
+}
