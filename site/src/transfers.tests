@@ -247,3 +247,48 @@ test "a sheet that has both headings for a limit imports nothing" {
   expect tab.has_text(css(".toast"), "It has both a “maximum” and a “maximum stock” column.")
   expect tab.is_disabled("Undo the last change")
 }
+
+const extra_headings = [
+  "Minimum", "minimum stock", " MAXIMUM ", "Maximum Stock", "", " ", "max", "Min", "maximum stocks",
+  "Notes", "Supplier", "Bin no.", "Qté",
+]
+
+// The headings that a message has in quotes.
+fn quoted(message: Str) -> List<Text> {
+  message.split_text("“").list()[1..].map(piece => Text(piece.cut_text("”").0))
+}
+
+// The extra columns come first, after the mark that a spreadsheet begins its files with.
+test "every column that has a heading is either taken or reported" (
+  is_there: [Bool; 13],
+  is_repriced: Bool,
+  has_tabs: Bool,
+) {
+  set_time_limit(120s)
+  headings = List.filled_by(13, at => at).filter(at => is_there[at]).map(at => extra_headings[at])
+  sheet = headings.map(it => "{it},").join("")
+    + header
+    + "12,".repeat(headings.size)
+    + "Valve,{if is_repriced { 2500 } else { 2400 }},0.95,40,9,Jets"
+  tab = open_with(crowded_airline())
+  tab.click("Fleets and parts")
+  choose_file(
+    tab,
+    "Import parts from CSV",
+    "\u{feff}" + sheet.replace(",", if has_tabs { "\t" } else { "," }),
+  )
+  message = tab.texts(css(".toast")).join("")
+  after = Airline.from_json(tab.stored(:local, "airline") else "") else panic("nothing is saved")
+
+  if is_there[0] and is_there[1] or is_there[2] and is_there[3] {
+    expect after == crowded_airline() and message.contains("It has both")
+    return
+  }
+
+  expect after.parts[1].minimum == if is_there[0] or is_there[1] { some(12) } else { none }
+  expect after.parts[1].maximum == if is_there[2] or is_there[3] { some(12) } else { none }
+  ignored = headings.filter(it => extra_headings[6..].has(it)).map(it => Text(it))
+  expect quoted(message) == ignored[..min(ignored.size, 5)]
+  expect message.contains("ignored") == not ignored.is_empty()
+  expect message.contains(" and {ignored.size - 5} more ") == (ignored.size > 5)
+}
