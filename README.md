@@ -59,6 +59,8 @@ part's form. Each change is one step of Undo, and makes the example your own air
   with the columns "minimum stock" and "maximum stock". In an import, a blank cell clears that limit,
   a sheet without the column leaves it alone, and a bad limit refuses the sheet by line and column.
   If the minimums add up to too many, that's the first row whose rise takes them over.
+- **An import also takes the headings "minimum" and "maximum",** in any capitals. A sheet that has both
+  headings for one limit is refused.
 - **The table of parts has columns for the limits** only while some part has one.
 
 ## The delivery charge
@@ -119,6 +121,7 @@ it at every change and load, and refuses what fails.
 | An import takes each number as it was meant, or takes nothing. | Nothing. | It's only tested, on generated prices and rates in several spellings. |
 | Scrolling changes nothing, and a press does only what the button under it says. | Nothing. | It's only tested, with Chromium's emulation of a finger. A pen, and a touch that stops a scroll, have no test. |
 | The page never passes over a part that has no fleet without saying so. | The save that the part's form uses is refused just when none of the ticked fleets is there, and it leaves no new or changed part without a fleet (airline.stet). | The warning is only tested. |
+| An import never passes over a column that has a heading without saying so. | Nothing. | It's only tested, on generated mixes of headings. |
 | The chart's card says whether a spare is on the list. | A unit, such as the tenth valve in stock, is found on the list just when the list buys it (plan.stet). | Which unit is pointed at is only tested. |
 
 The forecast is compared with known values, the Poisson formula and a simulated repair shop. The list,
@@ -177,6 +180,8 @@ lists, drawings and downloads.
   again, each text has its own offer.
 - **An import is all or nothing.** A row updates the part that has its name, and its fleets have to
   exist already. They can only be left blank for a part that's new or has none.
+- **An import ignores any other column, and says so** if the column has a heading. Its message names up
+  to five of them, and counts the rest.
 - **An imported price may have a leading $, and commas between thousands** as in the budget box, but
   no k or M. A rate is rounded to four places, with a half going up, and is refused if that would take
   it from above zero to zero. Days, stock and limits can't have commas. 5E-05 is taken, but 1.2E+03

@@ -40,7 +40,9 @@ view FleetWeight(fleet: Fleet, color: Int, weight: Weight, outcome: Outcome) {
     />
     <small class="money">"Gets {show.dollars(outcome.spent)}"</small>
     <small class="days">
-      if no_fleet.is_every_part { "Uses no parts" } else {
+      if no_fleet.is_every_part {
+        "Uses no parts"
+      } else {
         "Waits {show.estimate(outcome.days_before)} → "
         <b>{show.estimate(outcome.days_after)}</b>
         " days"

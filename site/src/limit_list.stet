@@ -75,7 +75,9 @@ view Rows(on.edit: Part) {
       match field {
         "part.name" => {
           "{part.name} "
-          if not part.has_fleet(workbook.fleets) { <span class="badge warning">"No fleet uses it"</span> }
+          if not part.has_fleet(workbook.fleets) {
+            <span class="badge warning">"No fleet uses it"</span>
+          }
         }
         "part.minimum" => <strong>{show.limit(part.minimum)}</strong>
         "part.maximum" => <strong>{show.limit(part.maximum)}</strong>

@@ -74,7 +74,10 @@ view WithNoLimits() {
 }
 
 fn why_nothing() -> Text {
-  if no_fleet.is_every_part { return "No part has a fleet. Edit each one, and tick the fleets that use it." }
+  if no_fleet.is_every_part {
+    return "No part has a fleet. Edit each one, and tick the fleets that use it."
+  }
+
   if planning.shortfalls.map(it => workbook.parts[it.part].price).min() is some(price) {
     return "The cheapest spare that's required costs {price_alone(price)}."
   }

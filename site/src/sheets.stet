@@ -30,13 +30,20 @@ PartRow is csv.Csv {
 const minimum_column = "minimum stock"
 const maximum_column = "maximum stock"
 
-// A row, the line that it starts on, and whether it has a cell for each limit.
-data Line { number: Int, row: PartRow, has_minimum: Bool, has_maximum: Bool }
+// Plan's own headings for them, which do as well.
+const short_headings = [("minimum", minimum_column), ("maximum", maximum_column)]
+
+// A row, the line that it starts on, and the sheet's heading for each limit that it has.
+data Line { number: Int, row: PartRow, minimum_heading: Text?, maximum_heading: Text? }
 
 pub data BadSheet { reason: Text }
 
 fn bad_cell(line: Int, column: Str, advice: Str) -> BadSheet {
   BadSheet { reason: "Line {line}, column “{column}”: {advice}" }
+}
+
+fn not_csv(error: csv.ParseError) -> BadSheet {
+  BadSheet { reason: "It isn't a CSV file that this page can read: {error}." }
 }
 
 // Excel only takes a file for UTF-8 if it begins with this.
@@ -64,9 +71,7 @@ pub fn write_parts(parts: [Part], fleets: [Fleet]) -> Text {
 // Each part gets the id of the airline's part that has its name, if there is one.
 pub fn read_parts(text: Str, current: Airline) -> List<Part> fails BadSheet {
   separator = csv.guess_separator(text)
-  lines = read_lines(text, separator) catch csv.ParseError(error) {
-    fail BadSheet { reason: "It isn't a CSV file that this page can read: {error}." }
-  }
+  lines = read_lines(text, separator) catch csv.ParseError(error) { fail not_csv(error) }
 
   if lines.is_empty() { fail BadSheet { reason: "It has no parts in it." } }
   if lines.size > airline.max_parts {
@@ -111,8 +116,8 @@ pub fn read_parts(text: Str, current: Airline) -> List<Part> fails BadSheet {
       repair_days: row.repair_days,
       owned: row.owned,
       fleets,
-      minimum: if line.has_minimum { row.minimum } else { earlier?.minimum },
-      maximum: if line.has_maximum { row.maximum } else { earlier?.maximum },
+      minimum: if line.minimum_heading is not none { row.minimum } else { earlier?.minimum },
+      maximum: if line.maximum_heading is not none { row.maximum } else { earlier?.maximum },
     }
   })
 
@@ -128,19 +133,36 @@ fn check_limits(lines: [Line], parts: [Part], current: Airline) fails BadSheet {
   // A minimum that's lowered makes room for the others, wherever its row is.
   var total = airline.total_of_minimums(current.parts) + rises.sum(rise => min(rise, 0))
   for at, line in lines {
+    // A sheet that has neither column changes no limit.
+    heading = (line.minimum_heading else line.maximum_heading) else continue
     parts[at].check_limits() catch refusal {
-      fail bad_cell(
-        line.number,
-        if line.has_minimum { minimum_column } else { maximum_column },
-        refusal.explain(),
-      )
+      fail bad_cell(line.number, heading, refusal.explain())
     }
 
     total += max(rises[at], 0)
     if total > airline.max_minimums {
-      fail bad_cell(line.number, minimum_column, airline.Refusal.minimums_too_high.explain())
+      fail bad_cell(line.number, heading, airline.Refusal.minimums_too_high.explain())
     }
   }
+}
+
+fn plain(heading: Str) -> Text { heading.trim().lower_ascii() }
+
+fn column_for(heading: Str) -> Text {
+  for (short, column) in short_headings {
+    if plain(heading) == short { return column }
+  }
+
+  plain(heading)
+}
+
+// The headings of the columns that `read_parts` passes over, as they're written.
+pub fn ignored_headings(text: Str) -> List<Text> fails BadSheet {
+  reader = csv.named_reader(text, csv.guess_separator(text)) catch error { fail not_csv(error) }
+  known = csv.column_names<PartRow>()
+  reader.names
+    .filter(it => not it.is_blank() and not known.has(column_for(it)))
+    .map(it => Text(it.trim()))
 }
 
 fn read_lines(text: Str, separator: csv.Separator) -> List<Line> {
@@ -151,19 +173,34 @@ fn read_lines(text: Str, separator: csv.Separator) -> List<Line> {
   }
 
   var reader = csv.named_reader(text, separator), lines = List<Line>()
-  reader.rename_columns(name => name.trim().lower_ascii())
+  headings = reader.names.map(it => plain(it))
+  for (short, column) in short_headings {
+    if headings.has(short) and headings.has(column) {
+      fail BadSheet {
+        reason: "It has both a “{short}” and a “{column}” column. Keep just one, since they set the same limit.",
+      }
+    }
+  }
+
+  // A refusal names a column as the sheet does.
+  by_column = Map.of(headings, heading => (column_for(heading), heading))
+  reader.rename_columns(it => column_for(it))
   while reader.next() {
     if reader.row.all(cell => cell.is_blank()) { continue }
     row = reader.decode<PartRow>(options) catch problem {
-      is_missing = reader.get(problem.column) is none
-      fail bad_cell(problem.line, problem.column, advice_for(problem.column, is_missing))
+      heading = by_column.get(problem.column)
+      fail bad_cell(
+        problem.line,
+        heading else problem.column,
+        advice_for(problem.column, heading is none),
+      )
     }
 
     lines.push(Line {
       number: reader.line,
       row,
-      has_minimum: reader.get(minimum_column) is not none,
-      has_maximum: reader.get(maximum_column) is not none,
+      minimum_heading: by_column.get(minimum_column),
+      maximum_heading: by_column.get(maximum_column),
     })
   }
 

@@ -243,6 +243,8 @@ test "a blank cell clears its limit, and a missing column leaves its limit alone
     ("Maximum Stock, minimum stock", " ,20", airline.Limits { minimum: 20 }),
     ("minimum stock", "0", airline.Limits { minimum: 0, maximum: 12 }),
     ("maximum stock", "", airline.Limits { minimum: 10 }),
+    ("Maximum, minimum", " ,20", airline.Limits { minimum: 20 }),
+    ("minimum,maximum stock", "1,2", airline.Limits { minimum: 1, maximum: 2 }),
     ("notes", "", airline.Limits { minimum: 10, maximum: 12 }),
   )
 
@@ -250,7 +252,8 @@ test "a blank cell clears its limit, and a missing column leaves its limit alone
 }
 
 test "a limit that isn't a whole number in range is refused by line and column" {
-  (column, separator) = (each("minimum stock", "maximum stock"), each(",", ";", "\t"))
+  column = each("minimum stock", "maximum stock", "minimum", "maximum")
+  separator = each(",", ";", "\t")
   for cell in bad_numbers[1..].map(it => Text(it)) + ["2.5", "1000001", "1.200", "1,200"] {
     reason = limits_problem(
       column,
@@ -271,6 +274,7 @@ test "a minimum above its maximum is refused in a column that the sheet has" {
   )
   expect limits_problem("maximum stock", ["{valve_row},9"])
     .starts_with("Line 2, column “maximum stock”: A minimum stock of 10 would")
+  expect limits_problem("Maximum", ["{valve_row},9"]).starts_with("Line 2, column “maximum”:")
   expect limits_problem("minimum stock,maximum stock", ["{valve_row},13,14", "{seal_row},2,1"])
     .starts_with("Line 3, column “minimum stock”:")
 }

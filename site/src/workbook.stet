@@ -8,11 +8,15 @@ import ./airline { Airline, Fleet, Limits, Name, Part, Refusal, Weight, Weightin
 import ./example
 import ./money { Budget, Charge }
 import ./sheets
+import ./show
 
 pub const storage_key = "airline"
 
 // A slider's movements are undone together, until it has rested for this long.
 const slider_rest = 1s
+
+// An import's message names this many of the columns that it ignored, and counts the rest.
+const most_headings = 5
 
 const example_airline = example.example_airline()
 
@@ -56,8 +60,10 @@ pub live can_undo = @history.can_undo()
 pub live can_redo = @history.can_redo()
 
 // Returns whether anything changed.
-fn change(make_change: pure fn(edit Airline) fails Refusal, slider: Slider? = none) -> ignorable Bool
-    fails Refusal {
+fn change(
+  make_change: pure fn(edit Airline) fails Refusal,
+  slider: Slider? = none,
+) -> ignorable Bool fails Refusal {
   before = @store.change(it => {
     original = copy it
     make_change(edit it)
@@ -183,11 +189,28 @@ pub fn import_parts(sheet: Str) {
   @store.read_again()
   rows = sheets.read_parts(sheet, @store.value)
   added = rows.count(part => part.id == airline.unsaved)
+  ignored = about_ignored(sheets.ignored_headings(sheet))
   if change(it => for part in rows { it.save_part(part) }) {
-    offer_undo("Added {added.with_noun("part")} and updated {rows.size - added}.")
+    offer_undo("Added {added.with_noun("part")} and updated {rows.size - added}.{ignored}")
   } else {
-    toasts.show("Those parts were all here already.")
+    toasts.show(
+      "Those parts were all here already.{ignored}",
+      duration: if ignored.is_empty() { 5s } else { 15s },
+    )
   }
+}
+
+// A sentence to add to an import's message.
+fn about_ignored(headings: [Text]) -> Text {
+  if headings.is_empty() { return "" }
+
+  var named = headings[..min(headings.size, most_headings)].map(heading => "“{heading}”")
+  if headings.size == 1 { return " The column {named[0]} was ignored." }
+  if headings.size > most_headings {
+    named.push("{(headings.size - most_headings).with_commas()} more")
+  }
+
+  " The columns {show.list(named)} were ignored."
 }
 
 pub fn backup() -> Text { json.encode(@store.value) }
