@@ -1,3 +1,4 @@
+import json
 import test_tabs { css }
 import ./airline { Airline, Fleet, Part }
 import ./money { Usd }
@@ -134,4 +135,34 @@ test "the largest airline pays the highest delivery charge once" {
   tab.click("Download the safe order")
   costs = pages.last_download(tab).lines()[1..].map(line => Usd.read(line.cut_last(',').1 else ""))
   expect costs.last() == some(some(1_000_000)) and costs.sum(cost => cost else 0) == 401_000_000
+}
+
+test "the largest backup gets the same list under its new ids, and 500 parts can lose their fleets" {
+  set_time_limit(5m)
+  tab = open_with()
+  tab.click("Fleets and parts")
+  pages.choose_file(tab, "Open a backup", json.encode(largest_airline()))
+  tab.click("Go on")
+  tab.click("Plan")
+  expect tab.is_visible("From 3,519,000 days a year to 523,382, with $0 left over.")
+
+  var grounded = largest_airline()
+  for edit part in grounded.parts { part.fleets.clear() }
+  expect open_with(grounded).has_text(css(".no-fleet-warning"), "500 parts have no fleet.")
+}
+
+test "the largest sheet can have a thousand other columns" {
+  set_time_limit(5m)
+  largest = largest_with_limits()
+  lines = sheets.write_parts(largest.parts, largest.fleets).lines().map(line => Text(line))
+  extras = List.filled_by(1005, n => ",c{n}").join("")
+  sheet =
+    [lines[0].replace(" stock", "") + extras] + lines[1..].map(line => line + ",x".repeat(1005))
+  tab = open_with(largest_airline())
+  tab.click("Fleets and parts")
+  pages.choose_file(tab, "Import parts from CSV", sheet.join("\n"))
+  expect tab.is_visible(
+    "Added 0 parts and updated 500. The columns “c0”, “c1”, “c2”, “c3”, “c4” and 1,000 more were ignored."
+  )
+  expect Airline.from_json(tab.stored(:local, "airline") else "")?.parts == largest.parts
 }
