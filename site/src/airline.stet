@@ -364,7 +364,6 @@ fn Part.fleets_numbered_from(self, first: Int, fleets: [Fleet]) -> List<Int> {
   var ids = List<Int>()
   for at, fleet in fleets {
     invariant ids.all(id => id < first + at)
-    invariant every n in 0..at { ids.has(first + n) == @fleets.has(fleets[n].id) }
 
     if @fleets.has(fleet.id) { ids.push(first + at) }
   }
@@ -392,6 +391,7 @@ pub fn Airline.replace_with(edit self, other: Airline) {
 // Replaces the fleet that has this id, or else adds it.
 pub fn Airline.save_fleet(edit self, fleet: Fleet) {
   claim identical(self, Airline { ..old self, fleets: @fleets, last_id: @last_id })
+  claim @last_id >= old @last_id
   claim match (old @fleets).find_where(it => it.id == fleet.id) {
     some(at) => @fleets == (old @fleets).with_item_at(at, fleet)
     none => @fleets == old @fleets + [Fleet { ..fleet, id: @last_id }] and @last_id > old @last_id
@@ -442,6 +442,7 @@ pub fn Airline.save_part(edit self, part: Part) {
   }
 
   claim identical(self, Airline { ..old self, parts: @parts, last_id: @last_id })
+  claim @last_id >= old @last_id
   claim match (old @parts).find_where(it => it.id == part.id) {
     some(at) => @parts == (old @parts).with_item_at(at, saved)
     none => @parts == old @parts + [Part { ..saved, id: @last_id }] and @last_id > old @last_id
@@ -461,6 +462,9 @@ pub fn Airline.save_part(edit self, part: Part) {
 pub fn Airline.enter_part(edit self, part: Part) {
   claim succeeds == (old @fleets).any(fleet => part.fleets.has(fleet.id))
   claim if fails { identical(self, old self) }
+  claim identical(self, Airline { ..old self, parts: @parts, last_id: @last_id })
+  claim @last_id >= old @last_id
+  claim every at, other in old @parts { other.id == part.id or @parts[at] == other }
   claim every saved in @parts { (old @parts).has(saved) or saved.has_fleet(@fleets) }
 
   if not part.has_fleet(@fleets) { fail Refusal.no_fleet }
@@ -470,6 +474,7 @@ pub fn Airline.enter_part(edit self, part: Part) {
 // Changes only the limits of the part that has this id. If that has been removed, it's added again.
 pub fn Airline.set_limits(edit self, part: Part, limits: Limits) {
   claim identical(self, Airline { ..old self, parts: @parts, last_id: @last_id })
+  claim @last_id >= old @last_id
   claim if (old @parts).find_where(it => it.id == part.id) is some(at) {
     changed = Part { ..(old @parts)[at], minimum: limits.minimum, maximum: limits.maximum }
     @parts == (old @parts).with_item_at(at, changed)
@@ -495,6 +500,7 @@ pub fn Airline.remove_part(edit self, id: Int) {
 // Saves the current weights, in place of any weighting that has this name.
 pub fn Airline.save_weighting(edit self, name: Name) {
   claim identical(self, Airline { ..old self, weightings: @weightings, last_id: @last_id })
+  claim @last_id >= old @last_id
   claim any saved in @weightings {
     (saved.name == name or is_same_name(saved.name, name)) and identical(saved.weights, @weights)
   }
