@@ -59,8 +59,8 @@ part's form. Each change is one step of Undo, and makes the example your own air
   with the columns "minimum stock" and "maximum stock". In an import, a blank cell clears that limit,
   a sheet without the column leaves it alone, and a bad limit refuses the sheet by line and column.
   If the minimums add up to too many, that's the first row whose rise takes them over.
-- **An import also takes the headings "minimum" and "maximum",** in any capitals. A sheet that has both
-  headings for one limit is refused.
+- **An import also takes the headings "minimum" and "maximum",** in any capitals. A sheet that has
+  both headings for one limit is refused.
 - **The table of parts has columns for the limits** only while some part has one.
 
 ## The delivery charge
@@ -160,11 +160,11 @@ lists, drawings and downloads.
   page from scrolling sets nothing. A pen counts as a finger.
 - **The offer and the minimums' warning stay in view over the chart,** which never covers them or
   takes a press on them.
-- **A part that has no fleet is never bought, and its waiting isn't counted.** Plan and Compare say so
-  under their headlines, and name up to six such parts, or else count them. They aren't in "Not on the
-  list". If no part has a fleet, that's Plan's reason for buying nothing, and it shows no curve and no
-  days of waiting. The part's form refuses a part with no fleet, even if those that were ticked have
-  only just been removed.
+- **A part that has no fleet is never bought, and its waiting isn't counted.** Plan and Compare say
+  so under their headlines, and name up to six such parts, or else count them. They aren't in "Not
+  on the list". If no part has a fleet, that's Plan's reason for buying nothing, and it shows no
+  curve and no days of waiting. The part's form refuses a part with no fleet, even if those that
+  were ticked have only just been removed.
 - **Money is in dollars.** Spares owned include any that are away for repair.
 - **Capitals, spacing and unseen characters don't make a different name.** Saved parts or fleets whose
   names differ only in spacing or unseen characters are numbered as they're loaded, as in "Fuel pump
@@ -180,8 +180,8 @@ lists, drawings and downloads.
   again, each text has its own offer.
 - **An import is all or nothing.** A row updates the part that has its name, and its fleets have to
   exist already. They can only be left blank for a part that's new or has none.
-- **An import ignores any other column, and says so** if the column has a heading. Its message names up
-  to five of them, and counts the rest.
+- **An import ignores any other column, and says so** if the column has a heading. Its message names
+  up to five of them, and counts the rest.
 - **An imported price may have a leading $, and commas between thousands** as in the budget box, but
   no k or M. A rate is rounded to four places, with a half going up, and is refused if that would take
   it from above zero to zero. Days, stock and limits can't have commas. 5E-05 is taken, but 1.2E+03

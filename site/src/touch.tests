@@ -70,6 +70,18 @@ test "dragging a fleet's slider sideways, or tapping it, sets its weight" {
   expect_untouched(tab)
 }
 
+test "the keys and the mouse still move a slider after a swipe from it" {
+  set_time_limit(120s)
+  tab = open_phone(390, 664)
+  (slider, stepped, middle) = each((handle, "181", "300"), (regional, "2", "5"))
+  scroll_to(tab, if slider == handle { 0.0 } else { 800.0 })
+  stroke(tab, along(tab, slider, 0.9), [(0.0, -60.0)])
+  tab.press_in(slider, "right")
+  expect tab.value(slider) == stepped
+  tab.click(slider)
+  expect tab.value(slider) == middle
+}
+
 // Scrolls a point of the page to the window's middle, or as near as it goes, and says where it is.
 fn bring_into_view(tab: BrowserTab, x: F64, y: F64) -> Point {
   scroll_to(tab, y - 330.0)
