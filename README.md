@@ -207,6 +207,13 @@ lists, drawings and downloads.
   took about half a second, or 0.6 with the most limits. The Compare tab makes a plan for each saved
   weighting, and those have no limit. With 20 of them at that size, a change there took about 4
   seconds in a test build.
+- **A double click on "Set that minimum" is two presses.** In a short window, the second can take the
+  next offer, or land on the chart and move the budget.
+- **A sheet is refused if two columns have the same heading,** even one that would be ignored. So is
+  any file over 2,000,000 bytes.
+- **An order can't be marked as received,** and there are no pack sizes or tax.
+- **Every part grounds an aircraft alike,** and has one failure rate for all its fleets.
+- **Fleet colors repeat after eight.**
 
 ## The code
 
