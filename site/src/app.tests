@@ -1,5 +1,5 @@
 import test_tabs { css, open_tab, role }
-import ./pages { enter, open_with, rows }
+import ./pages { enter, open_fleets_and_parts, open_with, rate_field, rows }
 import ./samples
 
 with test_tabs
@@ -28,7 +28,7 @@ test "a buyer starts from nothing, and gets a list" {
   tab.click("Props")
   tab.type("Name", "Propeller")
   tab.type("Price in dollars", "3000")
-  tab.type("Failures per 1,000 flight hours", "1")
+  tab.type(rate_field, "1")
   enter(tab, "Days to repair", "73")
 
   tab.click("Plan")
@@ -88,8 +88,7 @@ test "every screen fits a phone, and a small laptop" {
 }
 
 test "the empty plan doesn't offer to load the example over parts that have been entered" {
-  tab = open_with()
-  tab.click("Fleets and parts")
+  tab = open_fleets_and_parts()
   tab.click("Remove Jets")
   tab.click("Remove Props")
   tab.click("Plan")

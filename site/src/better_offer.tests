@@ -2,7 +2,7 @@ import json
 import test_tabs { BrowserTab, css, open_tab }
 import ./airline { Airline }
 import ./example { example_airline }
-import ./pages { enter, open_with, rows }
+import ./pages { enter, open_with, rows, undo_button }
 import ./samples { charged, crowded_airline, limited }
 
 with test_tabs
@@ -24,9 +24,9 @@ test "taking the offer gives the list that it promised, and one Undo brings the 
   tab.click("Unit by unit")
   expect tab.texts(css("#shopping-list tbody tr > :first-child")) == ["1. Generator Required"]
 
-  tab.click("Undo the last change")
+  tab.click(undo_button)
   expect rows(tab, "shopping-list").size == 9 and offer(tab) == [offered]
-  expect tab.is_disabled("Undo the last change")
+  expect tab.is_disabled(undo_button)
 }
 
 test "the minimum that's offered counts what's owned" {

@@ -1,5 +1,5 @@
 import test_tabs { css, open_tab, role, wait }
-import ./pages { enter, open_with, rows }
+import ./pages { enter, open_with, rows, undo_button }
 import ./samples { charged, crowded_airline }
 
 with test_tabs
@@ -47,9 +47,9 @@ test "a charge is added to the example, which stays made up, and one Undo takes 
   expect tab.texts(css(".fleet .money")) == shares
   expect tab.has_text(css(".example-note"), "The airline is made up")
 
-  tab.click("Undo the last change")
+  tab.click(undo_button)
   expect tab.has_text(css(".headline"), "$898,900 buys 50") and tab.value(charge_field) == "0"
-  expect tab.is_disabled("Undo the last change")
+  expect tab.is_disabled(undo_button)
 }
 
 test "a charge that can't be used is refused with the reason, and changes nothing" {
@@ -60,8 +60,7 @@ test "a charge that can't be used is refused with the reason, and changes nothin
   expect tab.texts(role(:alert)) == [
     "Enter an amount from $0 to $1,000,000 in whole cents, such as 750.50 or 1k. The charge is still $500.",
   ]
-  expect tab.has_text(css(".headline"), "$22,100 buys 9")
-    and tab.is_disabled("Undo the last change")
+  expect tab.has_text(css(".headline"), "$22,100 buys 9") and tab.is_disabled(undo_button)
   enter(tab, charge_field, "")
   expect tab.count(role(:alert)) == 0 and tab.has_text(css(".headline"), "$21,600 buys 9")
 }
@@ -69,7 +68,7 @@ test "a charge that can't be used is refused with the reason, and changes nothin
 test "blanking a charge of $0 is no step of Undo" {
   tab = open_with()
   enter(tab, charge_field, "")
-  expect tab.count(role(:alert)) == 0 and tab.is_disabled("Undo the last change")
+  expect tab.count(role(:alert)) == 0 and tab.is_disabled(undo_button)
 }
 
 test "one tab's charge and another's budget are both kept, and replace a mistake" {

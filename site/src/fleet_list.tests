@@ -1,13 +1,7 @@
 import test_tabs { BrowserTab, css }
-import ./pages { open_with, rows }
+import ./pages { open_fleets_and_parts, rows }
 
 with test_tabs
-
-fn open_fleets() -> BrowserTab {
-  tab = open_with()
-  tab.click("Fleets and parts")
-  tab
-}
 
 fn fill(tab: BrowserTab, name: Str, aircraft: Str, hours: Str) {
   tab.type("Name", name)
@@ -17,7 +11,7 @@ fn fill(tab: BrowserTab, name: Str, aircraft: Str, hours: Str) {
 }
 
 test "a new fleet is listed, and gets a slider" {
-  tab = open_fleets()
+  tab = open_fleets_and_parts()
   tab.click("Add a fleet")
   fill(tab, " Cargo ", "3", "1500")
   expect tab.texts(css(".fleets small")) == [
@@ -30,7 +24,7 @@ test "a new fleet is listed, and gets a slider" {
 }
 
 test "doubling a fleet's flying doubles the waiting for its own parts" {
-  tab = open_fleets()
+  tab = open_fleets_and_parts()
   tab.click("Edit Props")
   expect tab.value("Aircraft") == "5"
   fill(tab, "Props", "10", "2000")
@@ -39,7 +33,7 @@ test "doubling a fleet's flying doubles the waiting for its own parts" {
 }
 
 test "a mistake is explained, and nothing is saved until it's mended" {
-  tab = open_fleets()
+  tab = open_fleets_and_parts()
   tab.click("Add a fleet")
   fill(tab, "Cargo", "0", "9000")
   expect tab.is_visible("Enter a whole number from 1 to 2,000.")
@@ -53,7 +47,7 @@ test "a mistake is explained, and nothing is saved until it's mended" {
 }
 
 test "once a fleet is removed, the parts that only it used aren't bought" {
-  tab = open_fleets()
+  tab = open_fleets_and_parts()
   tab.click("Remove Props")
   tab.click("Plan")
   expect tab.texts(css("#shopping-list tbody tr > :first-child")) == ["Valve", "Generator"]
@@ -63,7 +57,7 @@ test "once a fleet is removed, the parts that only it used aren't bought" {
 
 // The example's first fleet has the id that Jets has.
 test "a form that's open while Undo brings back another airline doesn't overwrite its fleet" {
-  tab = open_fleets()
+  tab = open_fleets_and_parts()
   tab.click("Load the example")
   tab.click("Go on")
   tab.click("Edit Long-haul")

@@ -1,10 +1,8 @@
 // Where the part's form and the fleet's put their messages.
 import test_tabs { BrowserTab, css, role }
-import ./pages { open_with }
+import ./pages { open_with, rate_field }
 
 with test_tabs
-
-const rate_field = "Failures per 1,000 flight hours"
 
 // This is on a laptop, and then on a phone.
 fn open_form(button: Str) -> BrowserTab {

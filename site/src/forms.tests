@@ -1,8 +1,6 @@
 // A form that's open while the record is changed from somewhere else.
-import json
 import test_tabs { BrowserTab, css, open_tab, wait }
-import ./airline { Airline }
-import ./pages { open_with }
+import ./pages { open_with, rate_field, saved }
 
 with test_tabs
 
@@ -15,10 +13,6 @@ fn begin(tab: BrowserTab, record: Str, entries: [Entry]) {
   for entry in entries {
     if entry.text is some(text) { tab.type(entry.field, text) } else { tab.click(entry.field) }
   }
-}
-
-fn saved(tab: BrowserTab) -> Airline {
-  json.decode<Airline>(tab.stored(:local, "airline") else panic("nothing is saved"))
 }
 
 // One tab changes one field and another tab the rest. The result is as if one form had changed all.
@@ -43,7 +37,7 @@ const part_entries = [
   Entry { field: "Name", text: "Starter" },
   Entry { field: "Price in dollars", text: "5000" },
   Entry { field: "Spares already owned", text: "3" },
-  Entry { field: "Failures per 1,000 flight hours", text: "0.2" },
+  Entry { field: rate_field, text: "0.2" },
   Entry { field: "Days to repair", text: "30" },
   Entry { field: "Minimum stock", text: "4" },
   Entry { field: "Maximum stock", text: "6" },

@@ -2,7 +2,7 @@ import json
 import test_tabs { css }
 import ./airline { Airline, Fleet, Part }
 import ./money { Usd }
-import ./pages { open_with }
+import ./pages { import_sheet, open_fleets_and_parts, open_with, saved }
 import ./poisson
 import ./sheets
 import ./show
@@ -139,8 +139,7 @@ test "the largest airline pays the highest delivery charge once" {
 
 test "the largest backup gets the same list under its new ids, and 500 parts can lose their fleets" {
   set_time_limit(5m)
-  tab = open_with()
-  tab.click("Fleets and parts")
+  tab = open_fleets_and_parts()
   pages.choose_file(tab, "Open a backup", json.encode(largest_airline()))
   tab.click("Go on")
   tab.click("Plan")
@@ -158,11 +157,10 @@ test "the largest sheet can have a thousand other columns" {
   extras = List.filled_by(1005, n => ",c{n}").join("")
   sheet =
     [lines[0].replace(" stock", "") + extras] + lines[1..].map(line => line + ",x".repeat(1005))
-  tab = open_with(largest_airline())
-  tab.click("Fleets and parts")
-  pages.choose_file(tab, "Import parts from CSV", sheet.join("\n"))
+  tab = open_fleets_and_parts(largest_airline())
+  import_sheet(tab, sheet.join("\n"))
   expect tab.is_visible(
     "Added 0 parts and updated 500. The columns “c0”, “c1”, “c2”, “c3”, “c4” and 1,000 more were ignored."
   )
-  expect Airline.from_json(tab.stored(:local, "airline") else "")?.parts == largest.parts
+  expect saved(tab).parts == largest.parts
 }

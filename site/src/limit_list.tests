@@ -1,6 +1,6 @@
 import json
 import test_tabs { css, open_tab, wait }
-import ./pages { begin_limits, open_with, rows, set_limits }
+import ./pages { begin_limits, open_with, rows, set_limits, undo_button }
 import ./samples { crowded_airline, limited }
 
 with test_tabs
@@ -29,12 +29,12 @@ test "each change is one step of Undo, and a maximum takes away nothing that's o
   set_limits(tab, "Valve", maximum: "5")
   expect rows(tab, "shopping-list") == ["Generator | 0 | 1 | $96,000 | $96,000 | 322 → 108"]
   tab.click("Clear the limits for Valve")
-  tab.click("Undo the last change")
+  tab.click(undo_button)
   expect rows(tab, "limits") == ["Valve | 9 | 0 | – | 5 | "]
-  tab.click("Undo the last change")
+  tab.click(undo_button)
   expect rows(tab, "limits") == ["Valve | 9 | 3 | 10 | 12 | "]
-  tab.click("Undo the last change")
-  expect tab.count(css("#limits table")) == 0 and tab.is_disabled("Undo the last change")
+  tab.click(undo_button)
+  expect tab.count(css("#limits table")) == 0 and tab.is_disabled(undo_button)
 }
 
 test "a bad limit on Plan is refused with the reason, and changes nothing" {
@@ -49,7 +49,7 @@ test "a bad limit on Plan is refused with the reason, and changes nothing" {
     set_limits(tab, part, minimum: minimum, maximum: if part == "Valve" { "12" } else { "" })
     expect tab.has_text(css("dialog"), reason)
     tab.click("Cancel")
-    expect tab.is_disabled("Undo the last change")
+    expect tab.is_disabled(undo_button)
   }
 }
 

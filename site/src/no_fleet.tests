@@ -1,6 +1,6 @@
 import json
 import test_tabs { BrowserTab, css, open_tab, wait }
-import ./pages { choose_file, enter, fill_in_part, open_with, rows }
+import ./pages { enter, fill_in_part, import_sheet, open_fleets_and_parts, open_with, rows }
 import ./samples { crowded_airline }
 import ./sketches { LimitsSketch, Sketch }
 
@@ -11,14 +11,8 @@ const consequence = "Such parts are never bought, and their waiting isn't counte
 
 fn warning(tab: BrowserTab) -> List<Text> { tab.texts(css(".no-fleet-warning")) }
 
-fn open_mine() -> BrowserTab {
-  tab = open_with(crowded_airline(50_000))
-  tab.click("Fleets and parts")
-  tab
-}
-
 test "when no part has a fleet, that's the reason for buying nothing" {
-  tab = open_mine()
+  tab = open_fleets_and_parts(crowded_airline(50_000))
   tab.click("Remove Jets")
   tab.click("Add a fleet")
   tab.type("Name", "Jets")
@@ -32,8 +26,8 @@ test "when no part has a fleet, that's the reason for buying nothing" {
 }
 
 test "a part that has no fleet is named by the headline, and not as left off the list" {
-  tab = open_mine()
-  choose_file(tab, "Import parts from CSV", "{header}Seal,5,1,40,0,")
+  tab = open_fleets_and_parts(crowded_airline(50_000))
+  import_sheet(tab, "{header}Seal,5,1,40,0,")
   tab.click("Plan")
   expect tab.has_text(css(".headline"), "$21,600 buys 9 spares")
   expect tab.texts(css(".left-out"))
@@ -42,17 +36,17 @@ test "a part that has no fleet is named by the headline, and not as left off the
 }
 
 test "six such parts are named, and seven are counted" {
-  tab = open_mine()
+  tab = open_fleets_and_parts(crowded_airline(50_000))
   (count, parts) = each((6, "A, B, C, D, E and F"), (7, "7 parts"))
   sheet = ["A", "B", "C", "D", "E", "F", "G"][..count].map(name => "{name},5,1,40,0,").join("\n")
-  choose_file(tab, "Import parts from CSV", header + sheet)
+  import_sheet(tab, header + sheet)
   tab.click("Plan")
   expect warning(tab) == ["{parts} have no fleet. {consequence}"]
 }
 
 test "a new part is refused if another tab has removed the fleet that's ticked" {
-  (tab, other) = (open_mine(), open_tab("/"))
-  fill_in_part(tab, "Seal", "5", "1", "40")
+  (tab, other) = (open_fleets_and_parts(crowded_airline(50_000)), open_tab("/"))
+  fill_in_part(tab, "Seal", price: "5", rate: "1", days: "40")
   other.click("Fleets and parts")
   other.click("Remove Jets")
   wait(1s)
@@ -63,7 +57,7 @@ test "a new part is refused if another tab has removed the fleet that's ticked" 
 }
 
 test "so is an edit, in a tab that hasn't heard of that" {
-  tab = open_mine()
+  tab = open_fleets_and_parts(crowded_airline(50_000))
   tab.click("Edit Valve")
   tab.type("Spares already owned", "3")
   var grounded = crowded_airline()

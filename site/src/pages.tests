@@ -4,12 +4,29 @@ import test_tabs { BrowserTab, css, open_blank_tab, wait }
 import ./airline { Airline }
 import ./samples
 
+pub const undo_button = "Undo the last change"
+pub const rate_field = "Failures per 1,000 flight hours"
+
 pub fn open_with(airline: Airline = samples.small_airline()) -> BrowserTab {
   tab = open_blank_tab()
   tab.visit("/")
   tab.store(:local, "airline", json.encode(airline))
   tab.reload()
   tab
+}
+
+pub fn open_fleets_and_parts(airline: Airline = samples.small_airline()) -> BrowserTab {
+  tab = open_with(airline)
+  tab.click("Fleets and parts")
+  tab
+}
+
+// The airline just as it's saved, which the page has to be able to read again.
+pub fn saved(tab: BrowserTab) -> Airline {
+  text = tab.stored(:local, "airline") else panic("nothing is saved")
+  written = json.decode<Airline>(text)
+  expect Airline.from_json(text) == written
+  written
 }
 
 // The rows of the table in the element that has this id, with " | " between their cells.
@@ -40,6 +57,10 @@ pub fn choose_file(tab: BrowserTab, button: Str, text: Str) {
   tab.add_file("chosen.txt", "text/plain", text.bytes)
   tab.type(button, "chosen.txt")
   wait(1s)
+}
+
+pub fn import_sheet(tab: BrowserTab, sheet: Str) {
+  choose_file(tab, "Import parts from CSV", sheet)
 }
 
 pub fn last_download(tab: BrowserTab) -> Text {
@@ -73,17 +94,24 @@ pub fn stroke(tab: BrowserTab, start: Point, offsets: [(F64, F64)]) {
   tab.finger_up()
 }
 
-// Fills in a new part that Jets use, on Fleets and parts.
-pub fn fill_in_part(tab: BrowserTab, name: Str, price: Str, rate: Str, days: Str) {
+// Fills in a new part's form, on Fleets and parts.
+pub fn fill_in_part(
+  tab: BrowserTab,
+  name: Str,
+  price: Str = "12.50",
+  rate: Str = "0.25",
+  days: Str = "73",
+  fleets: [Str] = ["Jets"],
+) {
   tab.click("Add a part")
   tab.type("Name", name)
   tab.type("Price in dollars", price)
-  tab.type("Failures per 1,000 flight hours", rate)
+  tab.type(rate_field, rate)
   tab.type("Days to repair", days)
-  tab.click("Jets")
+  for fleet in fleets { tab.click(fleet) }
 }
 
 pub fn add_part(tab: BrowserTab, name: Str, price: Str, rate: Str, days: Str) {
-  fill_in_part(tab, name, price, rate, days)
+  fill_in_part(tab, name, price: price, rate: rate, days: days)
   tab.click("Save part")
 }

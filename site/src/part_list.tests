@@ -1,27 +1,11 @@
-import test_tabs { BrowserTab, css, open_tab, wait }
-import ./pages { open_with, rows }
+import test_tabs { css, open_tab, wait }
+import ./pages { fill_in_part, open_fleets_and_parts, rate_field, rows, undo_button }
 import ./samples { crowded_airline, limited }
 
 with test_tabs
 
-const rate_field = "Failures per 1,000 flight hours"
-
-fn open_parts() -> BrowserTab {
-  tab = open_with()
-  tab.click("Fleets and parts")
-  tab
-}
-
-fn begin_part(tab: BrowserTab, name: Str) {
-  tab.click("Add a part")
-  tab.type("Name", name)
-  tab.type("Price in dollars", "12.50")
-  tab.type(rate_field, "0.25")
-  tab.type("Days to repair", "73")
-}
-
 test "each part is listed with its forecast" {
-  expect rows(open_parts(), "parts") == [
+  expect rows(open_fleets_and_parts(), "parts") == [
     "Generator | Jets | $4,000 | 0.1667 | 73 | 0 | 1.0 | 365 | ",
     "Valve | Jets Props | $500 | 0.5 | 73 | 2 | 4.0 | 770 | ",
     "Propeller | Props | $3,000 | 1 | 73 | 0 | 2.0 | 730 | ",
@@ -29,10 +13,8 @@ test "each part is listed with its forecast" {
 }
 
 test "a part that two fleets share is one line of the list" {
-  tab = open_parts()
-  begin_part(tab, "Seal")
-  tab.click("Jets")
-  tab.click("Props")
+  tab = open_fleets_and_parts()
+  fill_in_part(tab, "Seal", fleets: ["Jets", "Props"])
   tab.click("Save part")
   expect rows(tab, "parts")[3] == "Seal | Jets Props | $12.50 | 0.25 | 73 | 0 | 2.0 | 730 | "
   tab.click("Plan")
@@ -40,7 +22,7 @@ test "a part that two fleets share is one line of the list" {
 }
 
 test "owning more of a part means buying less of it" {
-  tab = open_parts()
+  tab = open_fleets_and_parts()
   tab.click("Edit Valve")
   tab.type("Spares already owned", "30")
   tab.click("Save part")
@@ -52,8 +34,8 @@ test "owning more of a part means buying less of it" {
 }
 
 test "each mistake in a part is explained" {
-  tab = open_parts()
-  begin_part(tab, "valve")
+  tab = open_fleets_and_parts()
+  fill_in_part(tab, "valve", fleets: [])
   tab.click("Save part")
   expect tab.is_visible("Tick at least one fleet that uses it.")
   tab.click("Jets")
@@ -68,11 +50,11 @@ test "each mistake in a part is explained" {
   tab.click("Save part")
   expect tab.is_visible("Enter a price from $0.01 to $100,000,000.")
   tab.press("escape")
-  expect rows(tab, "parts").size == 3 and tab.is_disabled("Undo the last change")
+  expect rows(tab, "parts").size == 3 and tab.is_disabled(undo_button)
 }
 
 test "a search finds parts by fleet, and the right one is removed" {
-  tab = open_parts()
+  tab = open_fleets_and_parts()
   tab.type("Search parts", "props")
   wait(1s)
   tab.click("Remove Valve")
@@ -80,7 +62,7 @@ test "a search finds parts by fleet, and the right one is removed" {
 }
 
 test "an edit isn't lost if another tab removes the part meanwhile" {
-  tab = open_parts()
+  tab = open_fleets_and_parts()
   tab.click("Edit Generator")
   tab.type("Spares already owned", "1")
   other = open_tab("/")
@@ -92,8 +74,8 @@ test "an edit isn't lost if another tab removes the part meanwhile" {
 }
 
 test "the form forecasts a part as it's typed" {
-  tab = open_parts()
-  begin_part(tab, "")
+  tab = open_fleets_and_parts()
+  fill_in_part(tab, "", fleets: [])
   expect tab.count(css(".preview li")) == 0
   tab.click("Jets")
   tab.click("Props")
@@ -108,19 +90,17 @@ test "the form forecasts a part as it's typed" {
 }
 
 test "a second space in its name doesn't let a part be entered again" {
-  tab = open_parts()
-  begin_part(tab, "Fuel pump")
-  tab.click("Jets")
+  tab = open_fleets_and_parts()
+  fill_in_part(tab, "Fuel pump")
   tab.click("Save part")
-  begin_part(tab, "Fuel  pump")
-  tab.click("Props")
+  fill_in_part(tab, "Fuel  pump", fleets: ["Props"])
   tab.click("Save part")
   expect rows(tab, "parts").count(row => row.starts_with("Fuel pump |")) == 1
   expect tab.has_text(css("dialog"), "There's already a part called “Fuel pump”.")
 }
 
 test "saving a part doesn't take back the stock that another tab has entered" {
-  tab = open_parts()
+  tab = open_fleets_and_parts()
   tab.click("Edit Generator")
   tab.type("Price in dollars", "5000")
   other = open_tab("/")
@@ -135,7 +115,7 @@ test "saving a part doesn't take back the stock that another tab has entered" {
 }
 
 test "limits are set and cleared in the part's form, and shown in the table" {
-  tab = open_parts()
+  tab = open_fleets_and_parts()
   tab.click("Edit Valve")
   tab.type("Minimum stock", "1,000")
   tab.type("Maximum stock", "1000000")
@@ -150,14 +130,13 @@ test "limits are set and cleared in the part's form, and shown in the table" {
   tab.type("Minimum stock", "")
   tab.click("Save part")
   expect rows(tab, "parts")[1].contains("| 2 | – | 1,000,000 |")
-  tab.click("Undo the last change")
+  tab.click(undo_button)
   expect rows(tab, "parts")[1].contains("| 2 | 1,000 | 1,000,000 |")
 }
 
 test "a bad limit in the part's form is refused with the reason, and changes nothing" {
   set_time_limit(120s)
-  tab = open_with(limited(crowded_airline(), "Valve", maximum: 12))
-  tab.click("Fleets and parts")
+  tab = open_fleets_and_parts(limited(crowded_airline(), "Valve", maximum: 12))
   for (part, minimum, reason) in [
     ("Valve", "13", "A minimum stock of 13 would be above the maximum of 12."),
     ("Generator", "2.5", "whole number"),
@@ -169,6 +148,6 @@ test "a bad limit in the part's form is refused with the reason, and changes not
     tab.click("Save part")
     expect tab.has_text(css("dialog"), reason)
     tab.click("Cancel")
-    expect tab.is_disabled("Undo the last change")
+    expect tab.is_disabled(undo_button)
   }
 }

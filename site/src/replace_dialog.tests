@@ -2,32 +2,23 @@ import json
 import test_tabs { BrowserTab, css, open_tab, role, wait }
 import ./airline { Airline }
 import ./example { example_airline }
-import ./pages { choose_file, last_download, open_with, rows }
+import ./pages {
+  choose_file, last_download, open_fleets_and_parts, open_with, rows, saved, undo_button,
+}
 import ./samples { jets_and_seal }
 
 with test_tabs
-
-fn open_data(airline: Airline = jets_and_seal()) -> BrowserTab {
-  tab = open_with(airline)
-  tab.click("Fleets and parts")
-  tab
-}
 
 fn names_shown(tab: BrowserTab) -> List<Text> {
   tab.texts(css(".fleets strong")) + rows(tab, "parts").map(row => Text(row.cut('|').0.trim()))
 }
 
 test "pressing Load the example and reloading doesn't lose the airline" {
-  tab = open_data()
+  tab = open_fleets_and_parts(jets_and_seal())
   tab.click("Load the example")
   tab.reload()
   tab.click("Fleets and parts")
   expect names_shown(tab) == ["Jets", "Seal"]
-}
-
-fn saved(tab: BrowserTab) -> Airline {
-  text = tab.stored(:local, "airline") else panic("nothing is saved")
-  Airline.from_json(text) else panic("what's saved can't be read")
 }
 
 fn names_in(airline: Airline) -> List<Text> {
@@ -82,7 +73,7 @@ fn start(tab: BrowserTab, command: Str) {
 fn is_asking(tab: BrowserTab) -> Bool { tab.count(css("dialog")) == 1 }
 
 test "each way to replace the airline says what would go, and offers a backup of it" {
-  tab = open_data()
+  tab = open_fleets_and_parts(jets_and_seal())
   start(tab, commands[each(0..3)])
   expect tab.has_text(css("dialog"), "Your 1 fleet, 1 part and 0 weightings would go.")
   tab.click(css("dialog button", text: "Save a backup"))
@@ -95,34 +86,34 @@ test "each way to replace the airline says what would go, and offers a backup of
 }
 
 test "Cancel, Escape and Enter change nothing" {
-  tab = open_data()
+  tab = open_fleets_and_parts(jets_and_seal())
   start(tab, commands[each(0..3)])
   for way in ["Cancel", "escape", "enter"] {
     if way == "Cancel" { tab.click(way) } else { tab.press(way) }
     expect not is_asking(tab) and saved(tab) == jets_and_seal()
-    expect tab.is_disabled("Undo the last change")
+    expect tab.is_disabled(undo_button)
     start(tab, "Clear everything")
   }
 }
 
 test "going on replaces the airline, and one Undo brings it back" {
   at = each(0..3)
-  tab = open_data()
+  tab = open_fleets_and_parts(jets_and_seal())
   start(tab, commands[at])
   tab.click("Go on")
   expect saved(tab).numbered_after(0)
     == [example_airline(), Airline {}, samples.small_airline()][at]
   expect tab.is_visible("There are no parts yet.") == (at == 1) and not is_asking(tab)
   last_id = saved(tab).last_id
-  tab.click("Undo the last change")
+  tab.click(undo_button)
   expect names_shown(tab) == ["Jets", "Seal"]
   expect saved(tab) == Airline { ..jets_and_seal(), last_id }
-  expect tab.is_disabled("Undo the last change")
+  expect tab.is_disabled(undo_button)
 }
 
 test "nothing asks about an empty airline, or the example at any budget" {
   at = each(0..3)
-  tab = open_data(each(Airline {}, Airline { ..example_airline(), budget: 5 }))
+  tab = open_fleets_and_parts(each(Airline {}, Airline { ..example_airline(), budget: 5 }))
   start(tab, commands[at])
   expect not is_asking(tab)
   expect saved(tab).numbered_after(0)
@@ -130,13 +121,13 @@ test "nothing asks about an empty airline, or the example at any budget" {
 }
 
 test "starting from scratch on the example doesn't ask" {
-  tab = open_data(example_airline())
+  tab = open_fleets_and_parts(example_airline())
   tab.click("Start from scratch")
   expect not is_asking(tab) and saved(tab) == Airline { last_id: example_airline().last_id }
 }
 
 test "a file that's refused doesn't ask" {
-  tab = open_data()
+  tab = open_fleets_and_parts(jets_and_seal())
   choose_file(tab, "Open a backup", "\{}")
   expect tab.has_text(css(".toast"), "It isn't a backup from this page.")
   expect not is_asking(tab) and saved(tab) == jets_and_seal()
@@ -154,13 +145,13 @@ test "it asks about an edited example, and about anything that's left of an airl
     (Airline { ..bare, weightings: whole.weightings }, "0 fleets, 0 parts and 1 weighting"),
   )
 
-  tab = open_data(airline)
+  tab = open_fleets_and_parts(airline)
   tab.click("Clear everything")
   expect tab.has_text(css("dialog"), "Your {counts} would go.")
 }
 
 test "the question follows a change in another tab" {
-  first = open_data(samples.small_airline())
+  first = open_fleets_and_parts(samples.small_airline())
   second = open_tab("/")
   first.click("Clear everything")
   second.click("Fleets and parts")
@@ -170,14 +161,14 @@ test "the question follows a change in another tab" {
 }
 
 test "a tab that still shows the example asks about an airline that it hadn't heard of" {
-  tab = open_data(example_airline())
+  tab = open_fleets_and_parts(example_airline())
   tab.store(:local, "airline", json.encode(jets_and_seal()), is_heard: false)
   tab.click("Start from scratch")
   expect tab.has_text(css("dialog"), "Your 1 fleet, 1 part") and saved(tab) == jets_and_seal()
 }
 
 test "it asks about an airline that the browser had no room to save" {
-  tab = open_data(example_airline())
+  tab = open_fleets_and_parts(example_airline())
   tab.set_storage_full(true)
   tab.click("Remove Generator")
   tab.click("Clear everything")

@@ -2,13 +2,14 @@
 import json
 import test_tabs { BrowserTab, css, open_tab, wait }
 import ./airline { Airline, Fleet, Part }
-import ./pages { add_part, begin_limits, choose_file, open_with, rows }
+import ./pages {
+  add_part, begin_limits, choose_file, import_sheet, open_fleets_and_parts, open_with, rows, saved,
+  undo_button,
+}
 import ./samples { crowded_airline }
 import ./money
 
 with test_tabs
-
-const undo_button = "Undo the last change"
 
 // The second tab has added a seal.
 fn open_both() -> (BrowserTab, BrowserTab) {
@@ -50,8 +51,7 @@ test "so does the part's form" {
 }
 
 test "a fleet's form stays with it, when Undo brings back another airline" {
-  tab = open_with(crowded_airline(50_000))
-  tab.click("Fleets and parts")
+  tab = open_fleets_and_parts(crowded_airline(50_000))
   tab.click("Load the example")
   tab.click("Go on")
   tab.click("Edit Long-haul")
@@ -116,10 +116,6 @@ type Step =
 
 type Steps = List<Step> where it.size <= 4
 
-fn saved(tab: BrowserTab) -> Airline {
-  json.decode<Airline>(tab.stored(:local, "airline") else panic("nothing is saved"))
-}
-
 // Whatever a step makes up has `mark` as its price or its hours. So the test can tell any two
 // parts or fleets apart, without the page's ids.
 fn take_step(tab: BrowserTab, step: Step, mark: Int) {
@@ -130,7 +126,7 @@ fn take_step(tab: BrowserTab, step: Step, mark: Int) {
       if current.parts.any(it => it.name == name) { return }
       header = "part,price,failures per 1000 hours,days to repair,owned,fleets"
       fleet = current.fleets.last()?.name else ""
-      choose_file(tab, "Import parts from CSV", "{header}\n{name},{mark},1,40,0,{fleet}")
+      import_sheet(tab, "{header}\n{name},{mark},1,40,0,{fleet}")
     }
     :add_fleet(is_known) => {
       name = if is_known { "Freighters" } else { "Props" }

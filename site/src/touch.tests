@@ -1,10 +1,9 @@
 // What a finger does, on a phone.
 import test_tabs { BoundingBox, BrowserTab, css }
-import ./pages { Point, open_phone, scroll_to, scrolled, stroke }
+import ./pages { Point, open_phone, scroll_to, scrolled, stroke, undo_button }
 
 with test_tabs
 
-const undo_button = "Undo the last change"
 const handle = "Budget on the curve"
 const regional = "Weight of Regional"
 

@@ -1,5 +1,8 @@
 import test_tabs { BrowserTab, css, open_tab }
-import ./pages { choose_file, enter, last_download, open_with, rows }
+import ./pages {
+  choose_file, enter, import_sheet, last_download, open_fleets_and_parts, open_with, rows, saved,
+  undo_button,
+}
 import ./samples { charged, crowded_airline, jets_and_seal, limited, with_weightings }
 
 with test_tabs
@@ -18,12 +21,11 @@ test "the shopping list and the agreed order can be downloaded" {
 }
 
 test "importing a sheet twice doesn't stock its parts twice" {
-  tab = open_with()
-  tab.click("Fleets and parts")
+  tab = open_fleets_and_parts()
   sheet = "{header}Seal,12.50,0.25,73,0,Jets; Props\nGenerator,4000,0.1667,73,1,Jets"
-  choose_file(tab, "Import parts from CSV", sheet)
+  import_sheet(tab, sheet)
   expect tab.is_visible("Added 1 part and updated 1.")
-  choose_file(tab, "Import parts from CSV", sheet)
+  import_sheet(tab, sheet)
   expect tab.is_visible("Those parts were all here already.")
   expect rows(tab, "parts").size == 4
   expect rows(tab, "parts")[0] == "Generator | Jets | $4,000 | 0.1667 | 73 | 1 | 1.0 | 134 | "
@@ -35,14 +37,13 @@ test "importing what was exported changes nothing" {
   tab = open_tab("/")
   tab.click("Fleets and parts")
   tab.click("Export parts")
-  choose_file(tab, "Import parts from CSV", last_download(tab))
+  import_sheet(tab, last_download(tab))
   expect tab.is_visible("Those parts were all here already.")
 }
 
 test "one bad row stops the whole import" {
-  tab = open_with()
-  tab.click("Fleets and parts")
-  choose_file(tab, "Import parts from CSV", "{header}Seal,1,1,1,0,Jets\nPump,1,1000,730,0,Jets")
+  tab = open_fleets_and_parts()
+  import_sheet(tab, "{header}Seal,1,1,1,0,Jets\nPump,1,1000,730,0,Jets")
   expect tab.has_text(css(".toast"), "Nothing was taken from “chosen.txt”. That would put over")
   expect rows(tab, "parts").size == 3
 }
@@ -63,42 +64,37 @@ test "a backup brings everything back" {
 }
 
 test "some other program's JSON isn't taken for an empty airline" {
-  tab = open_with()
-  tab.click("Fleets and parts")
+  tab = open_fleets_and_parts()
   choose_file(tab, "Open a backup", `{"name": "something else"}`)
   expect tab.has_text(css(".toast"), "It isn't a backup from this page.")
   expect rows(tab, "parts").size == 3
 }
 
 test "a file that has nothing in it doesn't erase the airline" {
-  tab = open_with()
-  tab.click("Fleets and parts")
+  tab = open_fleets_and_parts()
   choose_file(tab, "Open a backup", each("\{}", `{"budget": 5}`))
   expect rows(tab, "parts").size == 3
   expect tab.has_text(css(".toast"), "It isn't a backup from this page.")
 }
 
 test "a blank cell in an import doesn't take a part off the list" {
-  tab = open_with()
-  tab.click("Fleets and parts")
-  choose_file(tab, "Import parts from CSV", "{header}Valve,650,0.5,73,2,")
+  tab = open_fleets_and_parts()
+  import_sheet(tab, "{header}Valve,650,0.5,73,2,")
   expect rows(tab, "parts")[1].starts_with("Valve | Jets Props | $500 |")
   expect tab.has_text(css(".toast"), "“Valve” has no fleets")
 }
 
 test "an import takes prices and rates as a spreadsheet writes them" {
-  tab = open_with(jets_and_seal())
-  tab.click("Fleets and parts")
+  tab = open_fleets_and_parts(jets_and_seal())
   sheet = [`Pump,"$1,200.50",0.166667,73,0,Jets`, `Fan,"12,000",0.00005,73,0,Jets`].join("\n")
-  choose_file(tab, "Import parts from CSV", header + sheet)
+  import_sheet(tab, header + sheet)
   expect tab.is_visible("Added 2 parts and updated 0.")
   expect rows(tab, "parts")[1].starts_with("Pump | Jets | $1,200.50 | 0.1667 |")
   expect rows(tab, "parts")[2].starts_with("Fan | Jets | $12,000 | 0.0001 |")
 }
 
 test "a number that's unclear imports nothing, and is explained in a buyer's words" {
-  tab = open_with(jets_and_seal())
-  tab.click("Fleets and parts")
+  tab = open_fleets_and_parts(jets_and_seal())
   (row, column) = each(
     (`Pump,"12,50",0.25,73,0,Jets`, "price"),
     (`Pump,"0,500",0.25,73,0,Jets`, "price"),
@@ -109,7 +105,7 @@ test "a number that's unclear imports nothing, and is explained in a buyer's wor
   )
 
   heading = header.replace(",", if row.has(';') { ";" } else { "," })
-  choose_file(tab, "Import parts from CSV", heading + row)
+  import_sheet(tab, heading + row)
   expect rows(tab, "parts").size == 1
   expect tab.has_text(css(".toast"), "Line 2, column “{column}”: ")
   expect tab.has_text(css(".toast"), "Enter ") and not tab.has_text(css(".toast"), "RecordOptions")
@@ -136,26 +132,17 @@ test "limits are exported, outlast a reload and a backup, and follow an import" 
     "Valve,2400.00,0.9500,40,9,Jets,10,12",
   ]
 
-  choose_file(tab, "Import parts from CSV", "{header}Valve,2500,0.95,40,9,Jets")
+  import_sheet(tab, "{header}Valve,2500,0.95,40,9,Jets")
   expect exported(tab)[2] == "Valve,2500.00,0.9500,40,9,Jets,10,12"
-  choose_file(
-    tab,
-    "Import parts from CSV",
-    "{header.trim()},minimum stock,maximum stock\nValve,2500,0.95,40,9,Jets,,12",
-  )
+  import_sheet(tab, "{header.trim()},minimum stock,maximum stock\nValve,2500,0.95,40,9,Jets,,12")
   expect exported(tab)[2] == "Valve,2500.00,0.9500,40,9,Jets,,12"
 }
 
 test "a bad limit refuses the whole sheet" {
-  tab = open_with(limited(crowded_airline(), "Valve", maximum: 12))
-  tab.click("Fleets and parts")
-  choose_file(
-    tab,
-    "Import parts from CSV",
-    "{header.trim()},minimum stock\nValve,2400,0.95,40,9,Jets,13",
-  )
+  tab = open_fleets_and_parts(limited(crowded_airline(), "Valve", maximum: 12))
+  import_sheet(tab, "{header.trim()},minimum stock\nValve,2400,0.95,40,9,Jets,13")
   expect tab.has_text(css(".toast"), "Line 2, column “minimum stock”: A minimum stock of 13 would")
-  expect tab.is_disabled("Undo the last change")
+  expect tab.is_disabled(undo_button)
 }
 
 test "both downloads end with the delivery charge, until it's blanked" {
@@ -184,14 +171,13 @@ fn shown_charge(tab: BrowserTab) -> Text {
 
 test "the delivery charge outlasts a reload, an import and a backup, and isn't exported" {
   set_time_limit(120s)
-  tab = open_with(crowded_airline(50_000))
-  tab.click("Fleets and parts")
+  tab = open_fleets_and_parts(crowded_airline(50_000))
   parts = exported(tab)
   tab.click("Plan")
   enter(tab, "Delivery charge", "$750.50")
   tab.reload()
   expect shown_charge(tab) == "750.50" and exported(tab) == parts
-  choose_file(tab, "Import parts from CSV", "{header}Valve,2500,0.95,40,9,Jets")
+  import_sheet(tab, "{header}Valve,2500,0.95,40,9,Jets")
   expect tab.is_visible("Added 0 parts and updated 1.") and shown_charge(tab) == "750.50"
 
   tab.click("Save a backup")
@@ -204,27 +190,24 @@ test "the delivery charge outlasts a reload, an import and a backup, and isn't e
 
 test "a backup from before there was a delivery charge opens with none" {
   older = `{"fleets":[{"id":1,"name":"Jets","aircraft":10,"hours":3000}],"parts":[{"id":2,"name":"Seal","price":1200.00,"failure_rate":0.2500,"repair_days":73,"owned":0,"fleets":[1]}],"budget":1000000.00,"weights":{"by_fleet":[]},"weightings":[],"last_id":2}`
-  tab = open_with(charged(crowded_airline(), 750.50))
-  tab.click("Fleets and parts")
+  tab = open_fleets_and_parts(charged(crowded_airline(), 750.50))
   choose_file(tab, "Open a backup", older)
   tab.click("Go on")
   expect rows(tab, "parts")[0].starts_with("Seal") and shown_charge(tab) == "0"
 }
 
 test "clearing everything clears the delivery charge" {
-  tab = open_with(charged(crowded_airline(), 750.50))
-  tab.click("Fleets and parts")
+  tab = open_fleets_and_parts(charged(crowded_airline(), 750.50))
   tab.click("Clear everything")
   tab.click("Go on")
-  expect Airline.from_json(tab.stored(:local, "airline") else "")?.charge() == 0
+  expect saved(tab).charge() == 0
 }
 
 // Imports the valve as it is, with some more columns.
 fn import_valve(headings: Str, cells: Str) -> BrowserTab {
-  tab = open_with(crowded_airline(50_000))
-  tab.click("Fleets and parts")
+  tab = open_fleets_and_parts(crowded_airline(50_000))
   sheet = "{header.trim()},{headings}\nValve,2400,0.95,40,9,Jets,{cells}"
-  choose_file(tab, "Import parts from CSV", sheet)
+  import_sheet(tab, sheet)
   tab.click("Plan")
   tab
 }
@@ -245,7 +228,7 @@ test "an import says which column it ignored" {
 test "a sheet that has both headings for a limit imports nothing" {
   tab = import_valve("maximum,maximum stock", "12,12")
   expect tab.has_text(css(".toast"), "It has both a “maximum” and a “maximum stock” column.")
-  expect tab.is_disabled("Undo the last change")
+  expect tab.is_disabled(undo_button)
 }
 
 const extra_headings = [
@@ -270,15 +253,10 @@ test "every column that has a heading is either taken or reported" (
     + header
     + "12,".repeat(headings.size)
     + "Valve,{if is_repriced { 2500 } else { 2400 }},0.95,40,9,Jets"
-  tab = open_with(crowded_airline())
-  tab.click("Fleets and parts")
-  choose_file(
-    tab,
-    "Import parts from CSV",
-    "\u{feff}" + sheet.replace(",", if has_tabs { "\t" } else { "," }),
-  )
+  tab = open_fleets_and_parts(crowded_airline())
+  import_sheet(tab, "\u{feff}" + sheet.replace(",", if has_tabs { "\t" } else { "," }))
   message = tab.texts(css(".toast")).join("")
-  after = Airline.from_json(tab.stored(:local, "airline") else "") else panic("nothing is saved")
+  after = saved(tab)
 
   if is_there[0] and is_there[1] or is_there[2] and is_there[3] {
     expect after == crowded_airline() and message.contains("It has both")

@@ -1,6 +1,6 @@
 import random
 import test_tabs { BrowserTab, becomes_true, css, open_tab, role, wait }
-import ./pages { enter, last_download, open_with }
+import ./pages { enter, last_download, open_with, undo_button }
 
 with test_tabs
 
@@ -84,7 +84,7 @@ test "whatever happens, each text that couldn't be read is offered until she dis
         tab.click("Fleets and parts")
         tab.click("Clear everything")
       }
-      :undo => if tab.is_enabled("Undo the last change") { tab.click("Undo the last change") }
+      :undo => if tab.is_enabled(undo_button) { tab.click(undo_button) }
       :reload => tab.reload()
     }
 

@@ -1,5 +1,5 @@
 import test_tabs { css }
-import ./pages { enter, open_with }
+import ./pages { enter, open_with, undo_button }
 import ./samples { with_weightings }
 
 with test_tabs
@@ -47,7 +47,7 @@ test "a name stays until it's saved, whatever takes its form away meanwhile" {
   tab = open_with(with_weightings([[3, 1]]))
   tab.type("Weight of Jets", "2")
   tab.type(name_field, "Jets first")
-  tab.click(each("3 to 1", "Undo the last change", "Compare", "Fleets and parts"))
+  tab.click(each("3 to 1", undo_button, "Compare", "Fleets and parts"))
   expect not tab.is_visible(name_field)
   tab.click("Plan")
   tab.type("Weight of Jets", "4")

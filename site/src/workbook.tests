@@ -1,10 +1,9 @@
 import test_tabs { css, open_tab, role, wait }
-import ./pages { enter, open_with }
+import ./pages { enter, open_with, undo_button }
 import ./samples { small_airline, with_weightings }
 
 with test_tabs
 
-const undo_button = "Undo the last change"
 const toast_button = ".toast button"
 
 test "a change can be undone and redone" {
