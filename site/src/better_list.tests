@@ -2,20 +2,12 @@ import ./airline { Airline, Fleet, Part }
 import ./curve
 import ./forecast
 import ./money { Budget }
-import ./samples { charged, crowded_airline, limited }
+import ./samples { charged, crowded_airline, limited, plan_for }
 import ./sketches { LimitsSketch, Sketch, plain_days, plain_lack, with_charge }
 
-fn plan_for(entered: Airline, funds: Funds) -> Plan {
-  Plan.of(
-    forecast.forecast_all(entered.parts, entered.fleets),
-    entered.weights.in_order(entered.fleets),
-    funds,
-    entered.charge(),
-  )
-}
-
 fn next_in_line(entered: Airline) -> Purchase? {
-  plan_for(entered, Funds(money.ample_funds)).purchases.first_where(it => it.spent > entered.budget)
+  plan_for(entered, funds: Funds(money.ample_funds)).purchases
+    .first_where(it => it.spent > entered.budget)
 }
 
 fn offer_for(entered: Airline) -> BetterList? {
@@ -24,7 +16,7 @@ fn offer_for(entered: Airline) -> BetterList? {
     entered.weights.in_order(entered.fleets),
     entered.budget,
     entered.charge(),
-    plan_for(entered, entered.budget),
+    plan_for(entered),
     try next_in_line(entered),
   )
 }
@@ -131,7 +123,7 @@ fn expect_as_modeled(entered: Airline) {
   var raised = copy entered
   raised.parts[next.part].minimum =
     Stock(max(entered.parts[next.part].minimum else 0, next.held + 1))
-  other = plan_for(raised, raised.budget)
+  other = plan_for(raised)
   is_met = List
       .filled_by(
         raised.parts.size,
@@ -139,7 +131,7 @@ fn expect_as_modeled(entered: Airline) {
       )
       .sum()
     == 0
-  (days, weighted) = plain_totals(entered, plan_for(entered, entered.budget))
+  (days, weighted) = plain_totals(entered, plan_for(entered))
   (other_days, other_weighted) = plain_totals(entered, other)
   slack = sketches.rounding_days
 

@@ -6,18 +6,15 @@ import test_tabs { BrowserTab, css, open_tab }
 import ./airline { Weight }
 import ./example
 import ./forecast
-import ./money { Budget, Usd }
+import ./money { Usd }
 import ./pages { enter, last_download, rows }
 import ./plan { Outcome, Plan }
+import ./samples { plan_for }
 import ./show
 
 with test_tabs
 
 const sample = example.example_airline()
-
-fn plan_for(weights: [Weight], budget: Budget) -> Plan {
-  Plan.of(forecast.forecast_all(sample.parts, sample.fleets), weights, budget, 0)
-}
 
 fn outcomes_of(plan: Plan) -> List<Outcome> {
   plan.outcomes(forecast.forecast_all(sample.parts, sample.fleets), sample.fleets.size)
@@ -42,7 +39,7 @@ test "the list that's shown and downloaded is the plan for every slider and the 
   for at, weight in [7, 0, 3, 10] {
     weights[at] = Weight(weight)
     tab.type("Weight of {sample.fleets[at].name}", "{weight}")
-    plan = plan_for(weights, 1_200_000)
+    plan = plan_for(sample, weights, funds: 1_200_000)
 
     // If a move changed nothing, this couldn't tell that its slider was ignored.
     order = order_of(plan.quantities)
@@ -63,7 +60,7 @@ test "the list that's shown and downloaded is the plan for every slider and the 
 test "the safe order that's downloaded is the fewest that any weighting's list has" {
   tab = open_tab("/")
   weights = sample.weightings.map(weighting => weighting.weights.in_order(sample.fleets))
-  plans = weights.map(it => plan_for(it, sample.budget))
+  plans = weights.map(it => plan_for(sample, it))
   for at, weighting in sample.weightings {
     tab.click(weighting.name)
     expect download(tab, "Download the list") == order_of(plans[at].quantities)

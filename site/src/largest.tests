@@ -4,6 +4,7 @@ import ./airline { Airline, Fleet, Part }
 import ./money { Usd }
 import ./pages { import_sheet, open_fleets_and_parts, open_with, saved }
 import ./poisson
+import ./samples { header }
 import ./sheets
 import ./show
 
@@ -81,7 +82,7 @@ test "the ample funds cover every useful or required spare, at the highest price
 test "the largest airline's parts are imported as a spreadsheet writes them" {
   set_time_limit(5m)
   largest = largest_airline()
-  var sheet = "part,price,failures per 1000 hours,days to repair,owned,fleets\n"
+  var sheet = Text(header)
   for part in largest.parts {
     fleets = part.fleet_names(largest.fleets).join("; ")
     sheet.add("{part.name},\"{show.dollars(part.price)}\",0.49996,{part.repair_days},0,{fleets}\n")

@@ -1,7 +1,7 @@
 // Wherever the page matches names, those that read the same are the same.
 import json
 import ./airline { Airline, Fleet, Part }
-import ./samples { jets, small_airline, valve }
+import ./samples { header, jets, small_airline, valve }
 import ./sheets
 
 table Word | letters: Str {
@@ -64,8 +64,6 @@ test "a part, a fleet or a weighting is a repeat just when its name reads the sa
   expect is_refused(fleets) == pair.reads_the_same()
   expect (weightings.weightings.size == 1) == pair.reads_the_same()
 }
-
-const header = "part,price,failures per 1000 hours,days to repair,owned,fleets\n"
 
 test "an imported row updates a part just when its name reads the same" (pair: Pair) {
   var current = small_airline()

@@ -1,12 +1,11 @@
 import json
 import test_tabs { BrowserTab, css, open_tab, wait }
 import ./pages { enter, fill_in_part, import_sheet, open_fleets_and_parts, open_with, rows }
-import ./samples { crowded_airline }
+import ./samples { crowded_airline, header }
 import ./sketches { LimitsSketch, Sketch }
 
 with test_tabs
 
-const header = "part,price,failures per 1000 hours,days to repair,owned,fleets\n"
 const consequence = "Such parts are never bought, and their waiting isn't counted."
 
 fn warning(tab: BrowserTab) -> List<Text> { tab.texts(css(".no-fleet-warning")) }

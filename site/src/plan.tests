@@ -1,7 +1,7 @@
 import ./airline { Airline, Fleet, Part }
 import ./example { example_airline }
 import ./money { Budget }
-import ./samples { charged, crowded_airline, jets, limited, props, small_airline, valve }
+import ./samples { charged, crowded_airline, jets, limited, plan_for, props, small_airline, valve }
 import ./sketches {
   LimitsSketch, Sketch, are_near, plain_counted, plain_days, plain_lack, plain_saving,
   rounding_days, with_charge,
@@ -9,15 +9,6 @@ import ./sketches {
 import ./curve
 
 // The expected figures were worked out separately, straight from the Poisson formula.
-
-fn plan_for(airline: Airline, weights: [Weight] = [1, 1]) -> Plan {
-  Plan.of(
-    forecast.forecast_all(airline.parts, airline.fleets),
-    weights,
-    airline.budget,
-    airline.charge(),
-  )
-}
 
 fn outcomes_for(airline: Airline, weights: [Weight] = [1, 1]) -> List<Outcome> {
   forecasts = forecast.forecast_all(airline.parts, airline.fleets)

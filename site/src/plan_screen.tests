@@ -1,5 +1,4 @@
 import test_tabs { css, open_tab }
-import ./airline { Airline, Fleet, Part }
 import ./pages { enter, open_with, rows, set_limits }
 import ./samples { charged, crowded_airline, limited }
 
@@ -22,26 +21,7 @@ test "a budget that buys nothing says what it would take" {
 
 // README.md gives this as its example of a list that's far from the best.
 test "cheap spares can crowd out a far better buy, which is shown as next in line" {
-  var crowded = Airline { budget: 96_000 }
-  crowded.save_fleet(Fleet { name: "Jets", aircraft: 15, hours: 3000 })
-  crowded.save_part(Part {
-    name: "Generator",
-    price: 96_000,
-    failure_rate: 0.13,
-    repair_days: 55,
-    fleets: [1],
-  })
-
-  crowded.save_part(Part {
-    name: "Valve",
-    price: 2400,
-    failure_rate: 0.95,
-    repair_days: 40,
-    owned: 9,
-    fleets: [1],
-  })
-
-  tab = open_with(crowded)
+  tab = open_with(crowded_airline())
   expect rows(tab, "shopping-list") == ["Valve | 9 | 9 | $2,400 | $21,600 | 13.0 → <0.1"]
   expect tab.is_visible("From 335 days a year to 322, with $74,400 left over.")
   expect tab.texts(css(".readout > *")) == [

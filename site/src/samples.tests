@@ -2,11 +2,24 @@
 import ./airline { Airline, Fleet, Part, Stock, Weight }
 import ./curve { Curve }
 import ./forecast { Forecast }
-import ./money { Budget, Charge }
+import ./money { Budget, Charge, Funds }
 import ./plan { Plan }
 
 pub const jets = 1
 pub const props = 2
+
+// The columns that a sheet of parts has to have. They're spelled out apart from the page's own, so
+// that changing one there fails a test.
+pub const usual_headings = [
+  "part",
+  "price",
+  "failures per 1000 hours",
+  "days to repair",
+  "owned",
+  "fleets",
+]
+
+pub const header = usual_headings.join(",") + "\n"
 
 // On average there's one generator in repair, and there are four valves and two propellers. Jets
 // fly three quarters of the valves' hours.
@@ -113,6 +126,16 @@ pub fn three_fleets() -> Airline {
     budget: 500,
     last_id: cargo,
   }
+}
+
+// The airline's list, with its own weights and budget unless it's given others.
+pub fn plan_for(airline: Airline, weights: List<Weight>? = none, funds: Funds? = none) -> Plan {
+  Plan.of(
+    forecast.forecast_all(airline.parts, airline.fleets),
+    weights else airline.weights.in_order(airline.fleets),
+    funds else airline.budget,
+    airline.charge(),
+  )
 }
 
 pub fn small_forecasts() -> List<Forecast> {

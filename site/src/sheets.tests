@@ -1,9 +1,7 @@
 import ./airline { FailureRate }
-import ./samples { jets, limited, props, small_airline, valve }
+import ./samples { header, jets, limited, props, small_airline, usual_headings, valve }
 import ./show
 import ./sketches { LimitsSketch, Sketch }
-
-const header = "part,price,failures per 1000 hours,days to repair,owned,fleets\n"
 
 fn problem_with(text: Str) -> Text {
   _ = read_parts(text, small_airline()) catch problem { return problem.reason }
@@ -103,7 +101,7 @@ test "no blank cell erases what was entered" (sketch: Sketch, limits: LimitsSket
   current = sketch.drawn_with(limits)
 
   // The limits' columns are left out, since a blank there does clear one.
-  cells = csv.rows(write_parts(current.parts[..1], current.fleets), ',')[1][..columns.size]
+  cells = csv.rows(write_parts(current.parts[..1], current.fleets), ',')[1][..usual_headings.size]
   for at in 0..cells.size {
     for blank in ["", " ", ";"] {
       if at == 0 and blank == ";" { continue }  // That's a name, though an odd one.
@@ -118,15 +116,13 @@ test "a new part can be imported before its fleets are known" {
   expect read_parts("{header}Seal,1,1,1,0,", small_airline()).map(part => part.fleets) == [[]]
 }
 
-const columns = ["part", "price", "failures per 1000 hours", "days to repair", "owned", "fleets"]
-
 // A sheet that updates the generator on line 2 and the valve on line 4, with one of the valve's
 // cells replaced.
 fn sheet_with(column: Int, cell: Str, separator: csv.Separator) -> Text {
   var cells: List<Text> = ["Valve", "500", "0.5", "73", "2", "Jets"]
   cells[column] = cell
   var sheet = csv.Writer.for_programs(separator)
-  sheet.write_row(columns.map(name => Text(name)))
+  sheet.write_row(usual_headings.map(name => Text(name)))
   sheet.write_row(["Generator", "4000", "0.1667", "73", "0", "Jets"])
   sheet.write_row(["", "", "", "", "", ""])
   sheet.write_row(cells)
@@ -192,7 +188,7 @@ const bad_numbers = [
 
 test "every refusal of a cell gives its line and column, and says what to write" {
   separator: csv.Separator = each(',', '\t', ';')
-  for column, name in columns {
+  for column, name in usual_headings {
     cells: List<Text> = match name {
       "part" => ["", "x".repeat(61), "GENERATOR"]
       "fleets" => ["", "Gliders", "Jets; Gliders"]

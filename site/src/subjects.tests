@@ -6,7 +6,7 @@ import ./pages {
   add_part, begin_limits, choose_file, import_sheet, open_fleets_and_parts, open_with, rows, saved,
   undo_button,
 }
-import ./samples { crowded_airline }
+import ./samples { crowded_airline, header }
 import ./money
 
 with test_tabs
@@ -124,9 +124,8 @@ fn take_step(tab: BrowserTab, step: Step, mark: Int) {
     :add_part(is_known) => {
       name = if is_known { "Generator" } else { "Seal" }
       if current.parts.any(it => it.name == name) { return }
-      header = "part,price,failures per 1000 hours,days to repair,owned,fleets"
       fleet = current.fleets.last()?.name else ""
-      import_sheet(tab, "{header}\n{name},{mark},1,40,0,{fleet}")
+      import_sheet(tab, "{header}{name},{mark},1,40,0,{fleet}")
     }
     :add_fleet(is_known) => {
       name = if is_known { "Freighters" } else { "Props" }

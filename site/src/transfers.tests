@@ -3,11 +3,9 @@ import ./pages {
   choose_file, enter, import_sheet, last_download, open_fleets_and_parts, open_with, rows, saved,
   undo_button,
 }
-import ./samples { charged, crowded_airline, jets_and_seal, limited, with_weightings }
+import ./samples { charged, crowded_airline, header, jets_and_seal, limited, with_weightings }
 
 with test_tabs
-
-const header = "part,price,failures per 1000 hours,days to repair,owned,fleets\n"
 
 test "the shopping list and the agreed order can be downloaded" {
   tab = open_with(with_weightings([[5, 1], [1, 1]]))
