@@ -66,7 +66,7 @@ test "nothing that's clicked or typed makes the page panic" {
   tab.run_random_steps(80)
 }
 
-test "nor does it with a delivery charge" {
+test "nothing that's clicked or typed makes the page panic when there's a delivery charge" {
   set_time_limit(5m)
   tab = open_with(
     samples.charged(samples.with_weightings([[1, 1], [5, 1]]), each(750.50, 1_000_000))

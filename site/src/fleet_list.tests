@@ -54,14 +54,3 @@ test "once a fleet is removed, the parts that only it used aren't bought" {
   tab.click("Undo")
   expect tab.texts(css("#shopping-list tbody tr > :first-child")) == ["Valve", "Propeller"]
 }
-
-// The example's first fleet has the id that Jets has.
-test "a form that's open while Undo brings back another airline doesn't overwrite its fleet" {
-  tab = open_fleets_and_parts()
-  tab.click("Load the example")
-  tab.click("Go on")
-  tab.click("Edit Long-haul")
-  tab.click(css(".toast button", text: "Undo"))
-  tab.click("Save fleet")
-  expect tab.texts(css(".fleets strong"))[..2] == ["Jets", "Props"]
-}

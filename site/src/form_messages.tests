@@ -32,7 +32,7 @@ test "an empty part's messages are each under their own field" {
   expect_messages_under(tab, ["Name", "Price in dollars", rate_field, "Days to repair"])
 }
 
-test "so is the message for a field whose neighbor has none" {
+test "a part's message is under its own field when the field beside it has none" {
   set_time_limit(120s)
   tab = open_form("Edit Valve")
   fields = ["Spares already owned", "Days to repair", "Maximum stock"]

@@ -34,7 +34,7 @@ test "a part that has no fleet is named by the headline, and not as left off the
   expect warning(tab) == ["Seal has no fleet. {consequence}"]
 }
 
-test "six such parts are named, and seven are counted" {
+test "six parts that have no fleet are named, and seven are counted" {
   tab = open_fleets_and_parts(crowded_airline(50_000))
   (count, parts) = each((6, "A, B, C, D, E and F"), (7, "7 parts"))
   sheet = ["A", "B", "C", "D", "E", "F", "G"][..count].map(name => "{name},5,1,40,0,").join("\n")
@@ -55,7 +55,7 @@ test "a new part is refused if another tab has removed the fleet that's ticked" 
   expect rows(tab, "parts").size == 2
 }
 
-test "so is an edit, in a tab that hasn't heard of that" {
+test "an edited part is refused in a tab that hasn't heard that its only fleet was removed" {
   tab = open_fleets_and_parts(crowded_airline(50_000))
   tab.click("Edit Valve")
   tab.type("Spares already owned", "3")

@@ -102,14 +102,14 @@ test "each unit is the best buy by a plain model, and none that would help is le
   expect_as_modeled(sketch.drawn())
 }
 
-test "with limits too, each unit is the best buy by a plain model" (
+test "with stock limits, each unit is the best buy by a plain model" (
   sketch: Sketch,
   limits: LimitsSketch,
 ) {
   expect_as_modeled(sketch.drawn_with(limits))
 }
 
-test "with a delivery charge too, each unit is the best buy by a plain model" (
+test "with a delivery charge, each unit is the best buy by a plain model" (
   sketch: Sketch,
   limits: LimitsSketch,
   cents: u16,

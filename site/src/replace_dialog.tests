@@ -85,7 +85,7 @@ test "each way to replace the airline says what would go, and offers a backup of
   expect names_shown(tab) == ["Jets", "Seal"]
 }
 
-test "Cancel, Escape and Enter change nothing" {
+test "Cancel, Escape and Enter don't replace the airline" {
   tab = open_fleets_and_parts(jets_and_seal())
   start(tab, commands[each(0..3)])
   for way in ["Cancel", "escape", "enter"] {
@@ -133,7 +133,7 @@ test "a file that's refused doesn't ask" {
   expect not is_asking(tab) and saved(tab) == jets_and_seal()
 }
 
-test "it asks about an edited example, and about anything that's left of an airline" {
+test "clearing asks about an edited example, and about anything that's left of an airline" {
   var edited = example_airline()
   edited.parts[0].owned += 1
   whole = samples.with_weightings([[5, 1]])
@@ -150,7 +150,7 @@ test "it asks about an edited example, and about anything that's left of an airl
   expect tab.has_text(css("dialog"), "Your {counts} would go.")
 }
 
-test "the question follows a change in another tab" {
+test "the question before a replacement follows a change in another tab" {
   first = open_fleets_and_parts(samples.small_airline())
   second = open_tab("/")
   first.click("Clear everything")
@@ -167,7 +167,7 @@ test "a tab that still shows the example asks about an airline that it hadn't he
   expect tab.has_text(css("dialog"), "Your 1 fleet, 1 part") and saved(tab) == jets_and_seal()
 }
 
-test "it asks about an airline that the browser had no room to save" {
+test "clearing asks about an airline that the browser had no room to save" {
   tab = open_fleets_and_parts(example_airline())
   tab.set_storage_full(true)
   tab.click("Remove Generator")

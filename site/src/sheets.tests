@@ -161,7 +161,7 @@ test "any rate is rounded to four places, unless that would make it nothing" (ra
   expect_rounded(rate, each(',', ';'))
 }
 
-test "a half goes up, and anything less goes down" {
+test "in rounding an imported rate, a half goes up and anything less goes down" {
   halfway = each(0, 1, 2, 1666, 9999, 9_999_999, 10_000_000) * 100_000 + 50_000
   for rate in [halfway - 1, halfway, halfway + 1] { expect_rounded(rate, ',') }
   expect taken(2, "0.12344999999999999999999", ',')?.failure_rate == some(0.1234)

@@ -113,7 +113,7 @@ const swipes: List<List<(F64, F64)>> = [
   [(0.0, 12.0)],
 ]
 
-test "nor does one that isn't straight move a slider" {
+test "a swipe that isn't straight doesn't move a slider" {
   set_time_limit(5m)
   tab = open_phone(390, 664)
   swipe = swipes[each(0..swipes.size)]

@@ -92,7 +92,7 @@ test "whatever happens, each text that couldn't be read is offered until she dis
   }
 }
 
-test "Escape and Enter don't discard it" {
+test "Escape and Enter don't discard data that couldn't be read" {
   tab = open_damaged("\{damaged")
   for key in ["escape", "enter"] {
     tab.click("Discard it")
@@ -119,7 +119,7 @@ test "what an earlier version set aside is offered, and discarding it keeps the 
   expect offered(tab) == [] and tab.value("Budget") == "10,000"
 }
 
-test "it's kept when there's no room to set it aside" {
+test "data that couldn't be read is kept when there's no room to set it aside" {
   tab = open_damaged("\{damaged")
   tab.set_storage_full(true)
   enter(tab, "Budget", "5000")

@@ -65,7 +65,7 @@ test "the offer and the warning are on top of the chart, at any size and scroll 
 }
 
 // A browser gives a tap on plain words to any control that's near them.
-test "a tap on their top edge doesn't go to the chart above it" {
+test "a tap on the top edge of the offer or the warning doesn't go to the chart above it" {
   set_time_limit(5m)
   tab = open_phone(844, 280)
   advise(tab, each(false, true))

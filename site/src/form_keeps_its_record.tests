@@ -38,7 +38,7 @@ test "limits stay with their part, when another tab undoes it and adds another" 
   expect tab.has_text(css(".headline"), "$25,700 buys 31 spares")
 }
 
-test "so does the part's form" {
+test "the part's form stays with its part, when another tab undoes it and adds another" {
   (tab, other) = open_both()
   tab.click("Fleets and parts")
   tab.click("Edit Seal")
@@ -252,7 +252,7 @@ const upheavals: List<List<Step>> = [
   [:undo, :undo, :add_fleet(false), :add_part(false)],
 ]
 
-test "and through each way of undoing or replacing the airline" {
+test "a form saves onto its own part or fleet through each way of undoing or replacing the airline" {
   set_time_limit(5m)
   expect_form_stays(
     each(Form.limits, Form.part, Form.fleet),
