@@ -4,7 +4,7 @@ import test_tabs { BrowserTab, css, open_tab, wait }
 import ./airline { Airline, Fleet, Part }
 import ./pages {
   add_part, begin_limits, choose_file, import_sheet, open_fleets_and_parts, open_with, rows, saved,
-  undo_button,
+  toast_undo, undo_button,
 }
 import ./samples { crowded_airline, header }
 import ./money
@@ -55,7 +55,7 @@ test "a fleet's form stays with it, when Undo brings back another airline" {
   tab.click("Load the example")
   tab.click("Go on")
   tab.click("Edit Long-haul")
-  tab.click(css(".toast button", text: "Undo"))
+  tab.click(toast_undo)
   expect tab.value("Name") == "Long-haul"
   tab.click("Save fleet")
   expect tab.texts(css(".fleets strong")) == ["Jets", "Long-haul"]

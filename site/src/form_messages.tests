@@ -1,6 +1,7 @@
-// Where the part's form and the fleet's put their messages.
+// Where the forms put their messages.
 import test_tabs { BrowserTab, css, role }
-import ./pages { open_with, rate_field }
+import ./pages { open_with, rate_field, set_limits }
+import ./samples { crowded_airline }
 
 with test_tabs
 
@@ -81,4 +82,23 @@ test "a fleet's name that's refused has the reason under it" {
     tab.click("Save fleet")
     expect_messages_under(tab, ["Name"])
   }
+}
+
+test "limits that clash are refused at the form's end on Plan, but under the minimum in a part" {
+  set_time_limit(120s)
+  refusal = "A minimum stock of 13 would be above the maximum of 12. Enter a lower minimum or a higher maximum."
+  tab = open_with(crowded_airline(50_000))
+  set_limits(tab, "Valve", minimum: "13", maximum: "12")
+  expect tab.texts(css("dialog .form-error")) == [refusal] and tab.count(css(".field-error")) == 0
+  buttons = tab.bounding_box(css("dialog footer"))
+  expect tab.bounding_box(css("dialog .form-error")).y >= buttons.y + buttons.height
+
+  tab.click("Cancel")
+  tab.click("Fleets and parts")
+  tab.click("Edit Valve")
+  tab.type("Minimum stock", "13")
+  tab.type("Maximum stock", "12")
+  tab.click("Save part")
+  expect tab.texts(css("dialog .field-error")) == [refusal] and tab.count(css(".form-error")) == 0
+  expect_messages_under(tab, ["Minimum stock"])
 }

@@ -1,6 +1,8 @@
 import json
 import test_tabs { css, open_tab, wait }
-import ./pages { begin_limits, open_with, rows, set_limits, undo_button }
+import ./pages {
+  begin_limits, expect_headline, open_with, rows, set_limits, toast_undo, undo_button,
+}
 import ./samples { crowded_airline, limited }
 
 with test_tabs
@@ -88,4 +90,18 @@ test "the example comes with no limits, and setting one makes it the buyer's own
   tab.click("Fleets and parts")
   tab.click("Clear everything")
   expect tab.has_text(css("dialog"), "Your 4 fleets, 16 parts and 4 weightings would go.")
+}
+
+test "clearing limits has an Undo, and the chart's card says when limits end the curve" {
+  tab = open_with(crowded_airline(50_000))
+  set_limits(tab, "Valve", maximum: "12")
+  expect_headline(tab, "$7,200 buys 3 spares")
+  tab.click("Clear the limits for Valve")
+  expect tab.is_visible("Cleared the limits for “Valve”.")
+  expect_headline(tab, "$21,600 buys 9 spares")
+  tab.click(toast_undo)
+  expect_headline(tab, "$7,200 buys 3 spares")
+  set_limits(tab, "Generator", maximum: "0")
+  expect tab.texts(css(".readout p"))
+    == ["More money would buy nothing that helps, within your limits."]
 }

@@ -1,6 +1,9 @@
 import json
 import test_tabs { BrowserTab, css, open_tab, wait }
-import ./pages { enter, fill_in_part, import_sheet, open_fleets_and_parts, open_with, rows }
+import ./pages {
+  begin_limits, enter, expect_headline, fill_in_part, import_sheet, open_fleets_and_parts,
+  open_with, rows,
+}
 import ./samples { crowded_airline, header }
 import ./sketches { LimitsSketch, Sketch }
 
@@ -41,6 +44,20 @@ test "six parts that have no fleet are named, and seven are counted" {
   import_sheet(tab, header + sheet)
   tab.click("Plan")
   expect warning(tab) == ["{parts} have no fleet. {consequence}"]
+}
+
+test "a part that has no fleet is marked in both tables, and its minimum buys nothing" {
+  tab = open_fleets_and_parts(crowded_airline(50_000))
+  import_sheet(tab, "{header}Seal,5,1,40,0,")
+  expect tab.texts(css(".fleet-names")) == ["Jets", "Jets", "No fleet uses it"]
+  tab.click("Plan")
+  begin_limits(tab, "Seal", minimum: "20")
+  expect tab.is_visible("You own 0. No fleet uses this part, so it's never bought.")
+  tab.click("Save limits")
+  expect rows(tab, "limits") == ["Seal No fleet uses it | 0 | 0 | 20 | – | "]
+  expect tab.texts(css("#limits .badge")) == ["No fleet uses it"]
+  expect tab.count(css(".short-warning")) == 0
+  expect_headline(tab, "$21,600 buys 9 spares")
 }
 
 test "a new part is refused if another tab has removed the fleet that's ticked" {

@@ -5,6 +5,7 @@ import ./airline { Airline }
 import ./samples
 
 pub const undo_button = "Undo the last change"
+pub const toast_undo = css(".toast button", text: "Undo")
 pub const rate_field = "Failures per 1,000 flight hours"
 
 pub fn open_with(airline: Airline = samples.small_airline()) -> BrowserTab {
@@ -34,6 +35,12 @@ pub fn rows(tab: BrowserTab, id: Str) -> List<Text> {
   width = tab.count(css("#{id} thead th"))
   cells = tab.texts(css("#{id} tbody tr:not([aria-hidden]) > *"))
   cells.chunks(width).map(row => row.join(" | "))
+}
+
+// Expects Plan's headline to begin in this way, as in "$21,600 buys 9 spares".
+pub fn expect_headline(tab: BrowserTab, opening: Str) {
+  tab.click("Plan")
+  expect tab.texts(css(".headline h2")).map(it => Text(it.cut_text(" and cuts").0)) == [opening]
 }
 
 pub fn enter(tab: BrowserTab, field: Str, text: Str) {

@@ -1,11 +1,12 @@
 import json
-import test_tabs { BrowserTab, css, open_tab, role, wait }
+import test_tabs { BrowserTab, becomes_true, css, open_tab, role, wait }
 import ./airline { Airline }
 import ./example { example_airline }
 import ./pages {
-  choose_file, last_download, open_fleets_and_parts, open_with, rows, saved, undo_button,
+  choose_file, expect_headline, last_download, open_fleets_and_parts, open_with, rows, saved,
+  toast_undo, undo_button,
 }
-import ./samples { jets_and_seal }
+import ./samples { crowded_airline, jets_and_seal }
 
 with test_tabs
 
@@ -173,4 +174,31 @@ test "clearing asks about an airline that the browser had no room to save" {
   tab.click("Remove Generator")
   tab.click("Clear everything")
   expect tab.has_text(css("dialog"), "Your 4 fleets, 15 parts")
+}
+
+test "loading the example over itself doesn't ask, and is no step of Undo" {
+  set_time_limit(120s)
+  tab = open_fleets_and_parts(crowded_airline(50_000))
+  tab.click("Load the example")
+  tab.click("Go on")
+  expect tab.is_visible("Loaded the example.") and tab.count(toast_undo) == 1
+  expect tab.has_text(css(".start-afresh"), "This airline is made up.")
+
+  expect becomes_true(1m, () => tab.count(css(".toast")) == 0)
+  tab.click("Load the example")
+  expect not is_asking(tab) and tab.is_visible("Loaded the example.") and tab.count(toast_undo) == 0
+
+  tab.click(undo_button)
+  expect_headline(tab, "$21,600 buys 9 spares")
+  tab.press("control+shift+z")
+  expect_headline(tab, "$898,900 buys 50 spares")
+}
+
+test "opening a backup of just what's there leaves nothing to undo" {
+  tab = open_fleets_and_parts(crowded_airline(50_000))
+  tab.click("Save a backup")
+  choose_file(tab, "Open a backup", last_download(tab))
+  tab.click("Go on")
+  expect tab.is_visible("Opened “chosen.txt”.")
+  expect tab.count(toast_undo) == 0 and tab.is_disabled(undo_button)
 }

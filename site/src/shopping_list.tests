@@ -1,6 +1,6 @@
 import test_tabs { BrowserTab, css, open_tab }
-import ./pages { enter, open_with, rows }
-import ./samples { charged, crowded_airline, limited }
+import ./pages { enter, import_sheet, open_fleets_and_parts, open_with, rows }
+import ./samples { charged, crowded_airline, header, limited }
 
 with test_tabs
 
@@ -24,6 +24,19 @@ test "the parts that aren't bought account for the rest of the waiting" {
   enter(tab, "Budget", "1000")
   expect tab.texts(css(".left-out"))
     == ["Not on the list: Generator, Propeller. That accounts for 1,095 days of waiting a year."]
+}
+
+test "six parts that aren't bought are named, and seven are counted" {
+  (count, left_out) = each(
+    (5, "Generator, A, B, C, D, E. That accounts for 547"),
+    (6, "7 parts. That accounts for 592"),
+  )
+
+  tab = open_fleets_and_parts(crowded_airline(50_000))
+  added = ["A", "B", "C", "D", "E", "F"][..count].map(name => "{name},60000,0.1,10,0,Jets")
+  import_sheet(tab, header + added.join("\n"))
+  tab.click("Plan")
+  expect tab.texts(css(".left-out")) == ["Not on the list: {left_out} days of waiting a year."]
 }
 
 test "unit by unit, the list shows why each was chosen" {

@@ -1,7 +1,7 @@
 import test_tabs { BrowserTab, css, open_tab }
 import ./pages {
-  choose_file, enter, import_sheet, last_download, open_fleets_and_parts, open_with, rows, saved,
-  undo_button,
+  choose_file, enter, expect_headline, import_sheet, last_download, open_fleets_and_parts,
+  open_with, rows, saved, undo_button,
 }
 import ./samples { charged, crowded_airline, header, jets_and_seal, limited, with_weightings }
 
@@ -227,6 +227,32 @@ test "a sheet that has both headings for a limit imports nothing" {
   tab = import_valve("maximum,maximum stock", "12,12")
   expect tab.has_text(css(".toast"), "It has both a “maximum” and a “maximum stock” column.")
   expect tab.is_disabled(undo_button)
+}
+
+test "one import can set both limits under mixed headings, and ignore other columns" {
+  tab = import_valve("MINIMUM,maximum stock,Notes,Bin", "11,12,x,y")
+  expect tab.is_visible("Added 0 parts and updated 1. The columns “Notes” and “Bin” were ignored.")
+  expect rows(tab, "limits") == ["Valve | 9 | 3 | 11 | 12 | "]
+  expect_headline(tab, "$7,200 buys 3 spares")
+}
+
+test "a sheet that repeats a heading imports nothing, even if that column would be ignored" {
+  tab = open_fleets_and_parts(crowded_airline(50_000))
+  import_sheet(tab, "{header.trim()},Notes,notes\nValve,2500,0.95,40,9,Jets,x,y")
+  expect tab.has_text(css(".toast"), "Nothing was taken from “chosen.txt”.")
+  expect tab.has_text(css(".toast"), "two columns have the same name")
+  expect_headline(tab, "$21,600 buys 9 spares")
+}
+
+test "a file of 2,000,000 bytes is read, and one that's a byte longer is too large" {
+  set_time_limit(120s)
+  tab = open_fleets_and_parts(crowded_airline(50_000))
+  start = "{header.trim()},\nValve,2500,0.95,40,9,Jets,"
+  import_sheet(tab, start + "x".repeat(2_000_001 - start.size))
+  expect tab.is_visible("Nothing was taken from “chosen.txt”. It's too large.")
+  expect saved(tab) == crowded_airline(50_000)
+  import_sheet(tab, start + "x".repeat(2_000_000 - start.size))
+  expect tab.is_visible("Added 0 parts and updated 1.")
 }
 
 const extra_headings = [

@@ -1,10 +1,8 @@
 import test_tabs { css, open_tab, role, wait }
-import ./pages { enter, open_with, undo_button }
+import ./pages { enter, open_with, toast_undo, undo_button }
 import ./samples { small_airline, with_weightings }
 
 with test_tabs
-
-const toast_button = ".toast button"
 
 test "a change can be undone and redone" {
   tab = open_with()
@@ -37,7 +35,7 @@ test "a removal's toast undoes it, and goes if something else changes first" {
   tab = open_with(with_weightings([[1, 1], [5, 1]]))
   tab.click("Compare")
   tab.click("Remove 1 to 1")
-  tab.click(css(toast_button, text: "Undo"))
+  tab.click(toast_undo)
   expect tab.texts(css(".trial h2")) == ["1 to 1", "5 to 1"]
   tab.click("Remove 1 to 1")
   expect tab.is_visible("Removed “1 to 1”.")
