@@ -1,8 +1,9 @@
 // Everything that the buyer enters, and the ways in which she can change it.
 import json { Json }
 import ./money { Budget, Charge, Price }
-import ./names { is_same_name, name_key, told_apart }
+import ./names { all_differ, is_same_name, repeated_name, told_apart }
 import ./poisson
+import ./refusal { Refusal }
 
 // These keep the page quick. The list is built a unit at a time, so a failure rate with a slipped
 // decimal point could otherwise make it millions long.
@@ -76,44 +77,6 @@ pub data Airline {
 
 pub Airline is Json
 
-pub type Refusal =
-  | fleet_name_taken(Text)
-  | part_name_taken(Text)
-  | semicolon_in_fleet_name
-  | no_fleet
-  | too_many_fleets
-  | too_many_parts
-  | too_much_in_repair
-  | minimum_above_maximum(minimum: Stock, maximum: Stock)
-  | minimums_too_high
-  | mixed_up_ids
-
-pub fn Refusal.explain(self) -> Text {
-  match self {
-    :fleet_name_taken(name) => "There's already a fleet called “{name}”."
-    :part_name_taken(name) => "There's already a part called “{name}”. Tick all its fleets there, so that it's stocked once."
-    :semicolon_in_fleet_name =>
-      "A fleet's name can't have a semicolon, since those go between fleets in a CSV file."
-    :no_fleet => "Tick at least one fleet that uses it."
-    :too_many_fleets => "This page plans for up to {max_fleets} fleets."
-    :too_many_parts => "This page plans for up to {max_parts} parts."
-    :too_much_in_repair => "That would put over {max_in_repair.with_commas()} units in repair at once, which is more than this page plans for. Check the failure rates and flying hours."
-    :minimum_above_maximum(minimum, maximum) => "A minimum stock of {minimum.with_commas()} would be above the maximum of {maximum.with_commas()}. Enter a lower minimum or a higher maximum."
-    :minimums_too_high => "The minimums would add up to over {max_minimums.with_commas()}, which is more than this page plans for. Enter a lower minimum."
-    :mixed_up_ids => "Its fleets, parts and weightings are mixed up."
-  }
-}
-
-// The field of a part's or a fleet's form that's at fault, if there's just one.
-pub fn Refusal.field(self) -> Str? {
-  match self {
-    :fleet_name_taken(_) | :part_name_taken(_) | :semicolon_in_fleet_name => "name"
-    :minimum_above_maximum(_, _) | :minimums_too_high => "minimum"
-    :no_fleet => "fleets"
-    :too_many_fleets | :too_many_parts | :too_much_in_repair | :mixed_up_ids => none
-  }
-}
-
 pub fn Fleet.flying_hours(self) -> Int { @aircraft * @hours }
 
 // The yearly flying that can wear out this part, in one fleet and in all of them.
@@ -186,27 +149,6 @@ pub fn Weights.in_order(self, fleets: [Fleet]) -> List<Weight> {
   claim every at, fleet in fleets { result[at] == (@by_fleet.get(fleet.id) else 1) }
 
   fleets.map(it => @of(it.id))
-}
-
-spec fn all_differ(names: [Text]) -> Bool {
-  every later in 0..names.size {
-    every earlier in 0..later { name_key(names[earlier]) != name_key(names[later]) }
-  }
-}
-
-pub fn repeated_name(names: [Text]) -> Text? {
-  claim (result is none) == all_differ(names)
-
-  var first_spellings = Map<Text, Text>()
-  for at, name in names {
-    invariant every key, _ in first_spellings { names[..at].any(it => name_key(it) == key) }
-
-    key = name_key(name)
-    if first_spellings.get(key) is some(first) { return first }
-    first_spellings[key] = name
-  }
-
-  none
 }
 
 // Fails unless the airline is fit to plan for. The page calls this after every change and on all

@@ -3,6 +3,7 @@ import editing { Draft }
 import form_state
 import widgets/dialog
 import ./airline { Fleet }
+import ./forms
 import ./workbook
 
 // Edits a fleet, or adds one if it's given none.
@@ -12,7 +13,7 @@ pub view FleetDialog(fleet: Fleet?, on.close) {
 
   fn save(entered: Fleet) {
     workbook.save_fleet(Fleet { ..entered, name: entered.name.trim() }) catch refusal {
-      fail calls.invalid(refusal.explain(), field: refusal.field())
+      fail calls.invalid(refusal.explain(), field: forms.field_at_fault(refusal))
     }
 
     on.close()

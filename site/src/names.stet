@@ -14,6 +14,27 @@ pub fn name_key(name: Str) -> Text {
 
 pub fn is_same_name(a: Str, b: Str) -> Bool { name_key(a) == name_key(b) }
 
+pub spec fn all_differ(names: [Text]) -> Bool {
+  every later in 0..names.size {
+    every earlier in 0..later { name_key(names[earlier]) != name_key(names[later]) }
+  }
+}
+
+pub fn repeated_name(names: [Text]) -> Text? {
+  claim (result is none) == all_differ(names)
+
+  var first_spellings = Map<Text, Text>()
+  for at, name in names {
+    invariant every key, _ in first_spellings { names[..at].any(it => name_key(it) == key) }
+
+    key = name_key(name)
+    if first_spellings.get(key) is some(first) { return first }
+    first_spellings[key] = name
+  }
+
+  none
+}
+
 // What an earlier version saved may have names that differ only in what can't be seen. The later
 // ones get a number, so that the airline can still be read and the buyer can tell them apart.
 pub fn told_apart(names: [Name]) -> List<Name> {

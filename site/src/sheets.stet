@@ -3,7 +3,8 @@ import csv
 import ./airline { Airline, Fleet, Name, Part, RepairDays, Stock }
 import ./cells
 import ./money { Charge, Price, Usd }
-import ./names { is_same_name, name_key }
+import ./names { is_same_name, name_key, repeated_name }
+import ./refusal { Refusal }
 
 // The price and the rate are as they were written. `fleets` has their names, with semicolons
 // between them.
@@ -74,11 +75,9 @@ pub fn read_parts(text: Str, current: Airline) -> List<Part> fails BadSheet {
   lines = read_lines(text, separator) catch csv.ParseError(error) { fail not_csv(error) }
 
   if lines.is_empty() { fail BadSheet { reason: "It has no parts in it." } }
-  if lines.size > airline.max_parts {
-    fail BadSheet { reason: airline.Refusal.too_many_parts.explain() }
-  }
+  if lines.size > airline.max_parts { fail BadSheet { reason: Refusal.too_many_parts.explain() } }
 
-  if airline.repeated_name(lines.map(line => line.row.name)) is some(name) {
+  if repeated_name(lines.map(line => line.row.name)) is some(name) {
     second = lines.filter(line => is_same_name(line.row.name, name))[1]
     fail bad_cell(
       second.number,
@@ -141,7 +140,7 @@ fn check_limits(lines: [Line], parts: [Part], current: Airline) fails BadSheet {
 
     total += max(rises[at], 0)
     if total > airline.max_minimums {
-      fail bad_cell(line.number, heading, airline.Refusal.minimums_too_high.explain())
+      fail bad_cell(line.number, heading, Refusal.minimums_too_high.explain())
     }
   }
 }

@@ -2,6 +2,7 @@
 import browser
 import widgets/toasts
 import ./airline { Airline }
+import ./refusal { Refusal }
 import ./sheets
 import ./workbook
 
@@ -27,7 +28,7 @@ pub action import_parts(file: File) {
   workbook.import_parts(text) catch problem {
     complain(file, match problem {
       sheets.BadSheet(sheet) => sheet.reason
-      airline.Refusal(refusal) => refusal.explain()
+      Refusal(refusal) => refusal.explain()
     })
   }
 }

@@ -4,9 +4,10 @@ import json
 import storage
 import extra/undo
 import widgets/toasts
-import ./airline { Airline, Fleet, Limits, Name, Part, Refusal, Weight, Weighting }
+import ./airline { Airline, Fleet, Limits, Name, Part, Weight, Weighting }
 import ./example
 import ./money { Budget, Charge }
+import ./refusal { Refusal }
 import ./sheets
 import ./show
 
