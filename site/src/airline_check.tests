@@ -2,7 +2,7 @@ import ./samples { generator, limited, small_airline, valve }
 
 test "a part can't be entered twice, however it's spelled" {
   var airline = small_airline()
-  airline.save_part(Part { ..generator(), id: unsaved, name: " VALVE " })
+  airline.put_part(Part { ..generator(), id: unsaved, name: " VALVE " })
   expect airline.check() fails :part_name_taken("Valve")
 }
 
@@ -20,19 +20,19 @@ test "a fleet's name has to survive a trip through a CSV file" {
 
 test "the limits on fleets, parts and units in repair are exact" {
   var airline = Airline { ..small_airline(), parts: [] }
-  airline.save_part(Part { ..valve(), failure_rate: 625, repair_days: 146 })
+  airline.put_part(Part { ..valve(), failure_rate: 625, repair_days: 146 })
   airline.check()
   airline.parts[0].failure_rate = 625.0001
   expect airline.check() fails :too_much_in_repair
 
   airline.parts.clear()
-  for n in 0..500 { airline.save_part(Part { ..valve(), name: "Part {n}" }) }
+  for n in 0..500 { airline.put_part(Part { ..valve(), name: "Part {n}" }) }
   for n in 2..24 {
     airline.save_fleet(Fleet { id: unsaved, name: "{n}", aircraft: 1, hours: 1 })
   }
 
   airline.check()
-  airline.save_part(valve())
+  airline.put_part(valve())
   expect airline.check() fails :too_many_parts
   airline.save_fleet(Fleet { id: unsaved, name: "One more", aircraft: 1, hours: 1 })
   expect airline.check() fails :too_many_fleets
@@ -41,11 +41,11 @@ test "the limits on fleets, parts and units in repair are exact" {
 test "the limit on units in repair is for all the parts together" {
   var airline = Airline { ..small_airline(), parts: [] }
   for name in ["Valve", "Pump"] {
-    airline.save_part(Part { ..valve(), name: Name(name), failure_rate: 625 })
+    airline.put_part(Part { ..valve(), name: Name(name), failure_rate: 625 })
   }
 
   airline.check()
-  airline.save_part(Part { ..generator(), id: unsaved })
+  airline.put_part(Part { ..generator(), id: unsaved })
   expect airline.check() fails :too_much_in_repair
 }
 

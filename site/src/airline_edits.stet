@@ -53,8 +53,9 @@ pub fn Airline.remove_fleet(edit self, id: Int) {
   for edit weighting in @weightings { _ = weighting.weights.by_fleet.swap_remove(id) }
 }
 
-// Replaces the part that has this id, or else adds it.
-pub fn Airline.save_part(edit self, part: Part) {
+// Replaces the part that has this id, or else adds it, even if it has no fleet. An import may do
+// that.
+pub fn Airline.put_part(edit self, part: Part) {
   // It's saved as it was entered, with those of its fleets that exist.
   spec saved = Part {
     ..part,
@@ -78,8 +79,8 @@ pub fn Airline.save_part(edit self, part: Part) {
   }
 }
 
-// Saves a part from its form, which unlike an import can't leave it with no fleet.
-pub fn Airline.enter_part(edit self, part: Part) {
+// Puts in a part from its form, which can't leave it with no fleet.
+pub fn Airline.save_part(edit self, part: Part) {
   claim succeeds == (old @fleets).any(fleet => part.fleets.has(fleet.id))
   claim if fails { identical(self, old self) }
   claim identical(self, Airline { ..old self, parts: @parts, last_id: @last_id })
@@ -88,7 +89,7 @@ pub fn Airline.enter_part(edit self, part: Part) {
   claim every saved in @parts { (old @parts).has(saved) or saved.has_fleet(@fleets) }
 
   if not part.has_fleet(@fleets) { fail Refusal.no_fleet }
-  @save_part(part)
+  @put_part(part)
 }
 
 // Changes only the limits of the part that has this id. If that has been removed, it's added again.
@@ -106,7 +107,7 @@ pub fn Airline.set_limits(edit self, part: Part, limits: Limits) {
 
   match @parts.find_where(it => it.id == part.id) {
     some(at) => @parts[at] = @parts[at].with_limits(limits)
-    none => @save_part(part.with_limits(limits))
+    none => @put_part(part.with_limits(limits))
   }
 }
 

@@ -1,9 +1,9 @@
 import ./samples { jets, props, small_airline, valve }
 
-test "saving a part replaces the one with its id, or adds it" {
+test "putting in a part replaces the one with its id, or adds it" {
   var airline = small_airline()
-  airline.save_part(Part { ..valve(), owned: 9 })
-  airline.save_part(Part { ..valve(), id: unsaved, name: "Pump", fleets: [props, 99, jets] })
+  airline.put_part(Part { ..valve(), owned: 9 })
+  airline.put_part(Part { ..valve(), id: unsaved, name: "Pump", fleets: [props, 99, jets] })
   expect airline.parts.map(part => (part.id, Int(part.owned))) == [(3, 0), (4, 9), (5, 0), (6, 2)]
   expect airline.parts[3].fleets == [jets, props]
   airline.check()

@@ -14,9 +14,8 @@ pub fn Airline.restore(edit self, version: Airline) {
   self = Airline { ..version, last_id: max(@last_id, version.last_id) }
 }
 
-// The same airline, with the ids that follow `last_id`. Two that differ only in their ids come out
-// equal.
-pub fn Airline.numbered_after(self, last_id: u32) -> Airline {
+// The same airline, with the ids that follow `last_id`.
+fn Airline.numbered_after(self, last_id: u32) -> Airline {
   // No id that had been given out is used again.
   claim result.last_id >= last_id
   claim result.fleets.all(it => last_id < it.id <= result.last_id)
@@ -75,10 +74,26 @@ fn Weights.numbered_from(self, first: Int, fleets: [Fleet]) -> Weights {
   numbered
 }
 
+// Two airlines that differ only in their ids come out equal.
+pub fn Airline.numbered_from_one(self) -> Airline { @numbered_after(0) }
+
+fn Airline.is_same_but_for_ids(self, other: Airline) -> Bool {
+  @numbered_from_one() == other.numbered_from_one()
+}
+
+// Their ids don't matter, and nor do their budgets, delivery charges, weights or weightings.
+pub fn Airline.has_same_fleets_and_parts(self, other: Airline) -> Bool {
+  // This is asked after every change, and the count usually settles it.
+  if @parts.size != other.parts.size { return false }
+
+  (mine, theirs) = (@numbered_from_one(), other.numbered_from_one())
+  mine.fleets == theirs.fleets and mine.parts == theirs.parts
+}
+
 // Whatever comes in is new, even if it has the name of something that goes.
 pub fn Airline.replace_with(edit self, other: Airline) {
   spec is_same = (old self).numbered_after(0) == other.numbered_after(0)
   claim identical(self, if is_same { old self } else { other.numbered_after(old @last_id) })
 
-  if @numbered_after(0) != other.numbered_after(0) { self = other.numbered_after(@last_id) }
+  if not @is_same_but_for_ids(other) { self = other.numbered_after(@last_id) }
 }

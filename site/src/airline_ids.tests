@@ -30,3 +30,19 @@ test "opening a backup uses up no more ids than it needs" {
   current.replace_with(Airline { ..samples.jets_and_seal(), last_id: 4_000_000_000 })
   expect current.last_id == 7
 }
+
+// A sketch's ids run backward, so neither airline is numbered from 1.
+test "two airlines have the same fleets and parts whatever their ids, until one is edited" (
+  sketch: Sketch,
+) {
+  drawn = sketch.drawn()
+  var other = Airline { ..drawn.numbered_after(70), budget: 1, weightings: [] }
+  expect drawn.has_same_fleets_and_parts(other) and other.has_same_fleets_and_parts(drawn)
+  match each(0..3) {
+    0 => other.parts[3].owned += 1
+    1 => other.fleets[4].aircraft += 1
+    else => other.parts.truncate(3)
+  }
+
+  expect not drawn.has_same_fleets_and_parts(other)
+}

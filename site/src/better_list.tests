@@ -40,7 +40,7 @@ test "a list is only offered if the budget covers its delivery too" {
 
 test "nothing is offered that would take the minimums over 10,000" {
   var entered = crowded_airline()
-  entered.save_part(Part {
+  entered.put_part(Part {
     ..samples.valve(),
     id: airline.unsaved,
     name: "Bolt",
@@ -62,7 +62,7 @@ fn add_part(edit entered: Airline, name: airline.Name, price: money.Price, weigh
 
   fleet = Int(entered.last_id)
   entered.weights.by_fleet[fleet] = weight
-  entered.save_part(Part {
+  entered.put_part(Part {
     name,
     price,
     failure_rate: 10,

@@ -22,7 +22,7 @@ pub fn example_airline() -> Airline {
     last_id: 4,
   }
 
-  for part in example_parts() { airline.save_part(part) }
+  for part in example_parts() { airline.put_part(part) }
   save_weighting(edit airline, "Even-handed", [1, 1, 1, 1])
   save_weighting(edit airline, "Long-haul first", [6, 2, 1, 2])
   save_weighting(edit airline, "Holiday season", [2, 5, 4, 1])

@@ -18,7 +18,7 @@ fn largest_airline() -> Airline {
   }
 
   for n in 0..airline.max_parts {
-    largest.save_part(Part {
+    largest.put_part(Part {
       name: "Part {n}",
       price: money.Price(Usd.units(5000 + n * 7919 % 500 * 20_000)),
       failure_rate: 0.5,
@@ -50,7 +50,7 @@ test "the highest figures that can be entered don't overflow" {
 
   // This has 8,640 units in repair, which is far more than the largest budget can cover.
   everyone = extreme.fleets.map(fleet => fleet.id)
-  extreme.save_part(Part {
+  extreme.put_part(Part {
     name: "Engine",
     price: 100_000_000,
     failure_rate: 0.5,

@@ -55,7 +55,7 @@ fn is_refused(entered: Airline) -> Bool {
 test "a part, a fleet or a weighting is a repeat just when its name reads the same" (pair: Pair) {
   var parts = small_airline(), fleets = small_airline(), weightings = small_airline()
   for name in [pair.first(), pair.second()] {
-    parts.save_part(Part { ..valve(), id: airline.unsaved, name })
+    parts.put_part(Part { ..valve(), id: airline.unsaved, name })
     fleets.save_fleet(Fleet { name, aircraft: 1, hours: 1 })
     weightings.save_weighting(name)
   }
@@ -86,7 +86,7 @@ fn names_loaded(saved: [Name]) -> List<Name>? {
   var older = Airline {}
   for name in saved {
     older.save_fleet(Fleet { name, aircraft: 1, hours: 1 })
-    older.save_part(Part { ..valve(), id: airline.unsaved, name })
+    older.put_part(Part { ..valve(), id: airline.unsaved, name })
   }
 
   loaded = try Airline.from_json(json.encode(older))

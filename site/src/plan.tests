@@ -86,7 +86,7 @@ test "every one of the most fleets that there can be has a weight of its own" {
   }
 
   for id in many.fleets.map(fleet => fleet.id) {
-    many.save_part(Part { ..valve(), id: airline.unsaved, name: "Valve {id}", fleets: [id] })
+    many.put_part(Part { ..valve(), id: airline.unsaved, name: "Valve {id}", fleets: [id] })
   }
 
   // The budget covers one valve, which goes to the fleet that's favored.
@@ -197,8 +197,8 @@ test "a lead of under a second decides the order, whatever the weights are multi
     })
   }
 
-  close.save_part(Part { ..valve(), id: airline.unsaved, fleets: [1, 2] })
-  close.save_part(Part { ..valve(), id: airline.unsaved, name: "Other valve", fleets: [3, 4] })
+  close.put_part(Part { ..valve(), id: airline.unsaved, fleets: [1, 2] })
+  close.put_part(Part { ..valve(), id: airline.unsaved, name: "Other valve", fleets: [3, 4] })
   factor = each(1..=5)
   order =
     plan_for(close, [1, 2, 1, 2].map(it => Weight(it * factor))).purchases.map(it => Int(it.part))

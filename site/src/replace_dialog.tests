@@ -62,6 +62,9 @@ test "no button, with Enter after it, loses more than the one thing that it name
 
 const commands = ["Load the example", "Clear everything", "Open a backup"]
 
+// What each of those brings in. Each is written with ids that run from 1.
+const replacements = [example_airline(), Airline {}, samples.small_airline()]
+
 // The backup is of the small airline.
 fn start(tab: BrowserTab, command: Str) {
   if command == "Open a backup" {
@@ -102,8 +105,7 @@ test "going on replaces the airline, and one Undo brings it back" {
   tab = open_fleets_and_parts(jets_and_seal())
   start(tab, commands[at])
   tab.click("Go on")
-  expect saved(tab).numbered_after(0)
-    == [example_airline(), Airline {}, samples.small_airline()][at]
+  expect saved(tab).numbered_from_one() == replacements[at]
   expect tab.is_visible("There are no parts yet.") == (at == 1) and not is_asking(tab)
   last_id = saved(tab).last_id
   tab.click(undo_button)
@@ -117,8 +119,7 @@ test "nothing asks about an empty airline, or the example at any budget" {
   tab = open_fleets_and_parts(each(Airline {}, Airline { ..example_airline(), budget: 5 }))
   start(tab, commands[at])
   expect not is_asking(tab)
-  expect saved(tab).numbered_after(0)
-    == [example_airline(), Airline {}, samples.small_airline()][at]
+  expect saved(tab).numbered_from_one() == replacements[at]
 }
 
 test "starting from scratch on the example doesn't ask" {

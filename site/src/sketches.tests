@@ -34,7 +34,7 @@ pub fn Sketch.drawn(self) -> Airline {
   }
 
   for at, part in @parts {
-    drawn.save_part(Part {
+    drawn.put_part(Part {
       name: "Part {at}",
       price: money.Price(Usd.units((part.price + 1) * 10_000)),
       failure_rate: airline.FailureRate(airline.FourPlaces.units(part.rate * 1000)),

@@ -9,7 +9,7 @@ with test_tabs
 fn thirty_parts() -> Airline {
   var many = Airline { ..samples.with_weightings([[1, 1], [5, 1]]), parts: [], budget: 15_000 }
   for n in 0..30 {
-    many.save_part(Part { ..samples.valve(), id: airline.unsaved, name: "Valve {n}" })
+    many.put_part(Part { ..samples.valve(), id: airline.unsaved, name: "Valve {n}" })
   }
 
   many

@@ -48,12 +48,7 @@ pub live charge = @store.value.charge()
 // The weight of each fleet, in the fleets' order.
 pub live weights = @store.value.weights.in_order(@fleets)
 
-// The example gets new ids each time that it's loaded.
-live renumbered = @store.value.numbered_after(0)
-
-pub live is_example =
-  @renumbered.parts == example_airline.parts and @renumbered.fleets == example_airline.fleets
-
+pub live is_example = @store.value.has_same_fleets_and_parts(example_airline)
 pub live is_empty = @fleets.is_empty() and @parts.is_empty() and @weightings.is_empty()
 pub live has_limits = @parts.any(part => part.has_limit())
 pub live is_unreadable = @store.is_unreadable
@@ -159,7 +154,7 @@ pub fn remove_fleet(fleet: Fleet) {
   if change(it => it.remove_fleet(fleet.id)) { offer_undo("Removed “{fleet.name}”.") }
 }
 
-pub fn save_part(part: Part) { change(it => it.enter_part(part)) }
+pub fn save_part(part: Part) { change(it => it.save_part(part)) }
 
 pub fn set_limits(part: Part, limits: Limits) { change(it => it.set_limits(part, limits)) }
 
@@ -191,7 +186,7 @@ pub fn import_parts(sheet: Str) {
   rows = sheets.read_parts(sheet, @store.value)
   added = rows.count(part => part.id == airline.unsaved)
   ignored = about_ignored(sheets.ignored_headings(sheet))
-  if change(it => for part in rows { it.save_part(part) }) {
+  if change(it => for part in rows { it.put_part(part) }) {
     offer_undo("Added {added.with_noun("part")} and updated {rows.size - added}.{ignored}")
   } else {
     toasts.show(
