@@ -3,8 +3,8 @@ import ./airline { Fleet, Part, Weight, Weighting }
 import ./comparison { Comparison, Row }
 import ./forecast { Forecast, forecast_all }
 import ./money { Budget, Charge }
+import ./order { Order }
 import ./plan { Plan }
-import ./sheets { Order }
 
 // The sum of the download's last column.
 spec fn total_of(order: Order) -> Int {
