@@ -1,6 +1,7 @@
 import json
 import test_tabs { css }
 import ./airline { Airline, Fleet, Part }
+import ./importing { Import }
 import ./money { Usd }
 import ./pages { import_sheet, open_fleets_and_parts, open_with, saved }
 import ./poisson
@@ -88,7 +89,7 @@ test "the largest airline's parts are imported as a spreadsheet writes them" {
     sheet.add("{part.name},\"{show.dollars(part.price)}\",0.49996,{part.repair_days},0,{fleets}\n")
   }
 
-  expect sheets.read_parts(sheet, largest) == largest.parts
+  expect Import.read(sheet, largest).parts == largest.parts
 }
 
 // Every part has both limits, and the minimums add up to 10,000.
@@ -116,7 +117,7 @@ test "the largest airline gets the right list with the most limits" {
 test "the most limits read back as they were exported" {
   set_time_limit(5m)
   largest = largest_with_limits()
-  expect sheets.read_parts(sheets.write_parts(largest.parts, largest.fleets), largest_airline())
+  expect Import.read(sheets.write_parts(largest.parts, largest.fleets), largest_airline()).parts
     == largest.parts
 }
 

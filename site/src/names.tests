@@ -1,8 +1,8 @@
 // Wherever the page matches names, those that read the same are the same.
 import json
 import ./airline { Airline, Fleet, Part }
+import ./importing { Import }
 import ./samples { header, jets, small_airline, valve }
-import ./sheets
 
 table Word | letters: Str {
   fuel     | "fuel"
@@ -68,7 +68,7 @@ test "a part, a fleet or a weighting is a repeat just when its name reads the sa
 test "an imported row updates a part just when its name reads the same" (pair: Pair) {
   var current = small_airline()
   current.parts[1].name = pair.first()
-  rows = sheets.read_parts("{header}\"{pair.second()}\",1,1,1,0,Jets", current)
+  rows = Import.read("{header}\"{pair.second()}\",1,1,1,0,Jets", current).parts
   expect rows[0].id == if pair.reads_the_same() { valve().id } else { airline.unsaved }
 }
 
@@ -78,7 +78,7 @@ test "an imported row finds its fleet however that's written" (
 ) {
   var current = small_airline()
   current.fleets[0].name = spellings[0].of(words)
-  rows = sheets.read_parts("{header}Seal,1,1,1,0,\"{spellings[1].of(words)}\"", current)
+  rows = Import.read("{header}Seal,1,1,1,0,\"{spellings[1].of(words)}\"", current).parts
   expect rows[0].fleets == [jets]
 }
 

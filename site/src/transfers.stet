@@ -2,6 +2,7 @@
 import browser
 import widgets/toasts
 import ./airline { Airline }
+import ./importing { BadSheet }
 import ./refusal { Refusal }
 import ./sheets
 import ./workbook
@@ -27,7 +28,7 @@ pub action import_parts(file: File) {
   text = await read(file) else return
   workbook.import_parts(text) catch problem {
     complain(file, match problem {
-      sheets.BadSheet(sheet) => sheet.reason
+      BadSheet(sheet) => sheet.reason
       Refusal(refusal) => refusal.explain()
     })
   }

@@ -6,18 +6,14 @@ import extra/undo
 import widgets/toasts
 import ./airline { Airline, Fleet, Limits, Name, Part, Weight, Weighting }
 import ./example
+import ./importing { Import }
 import ./money { Budget, Charge }
 import ./refusal { Refusal }
-import ./sheets
-import ./show
 
 pub const storage_key = "airline"
 
 // A slider's movements are undone together, until it has rested for this long.
 const slider_rest = 1s
-
-// An import's message names this many of the columns that it ignored, and counts the rest.
-const most_headings = 5
 
 const example_airline = example.example_airline()
 
@@ -183,30 +179,13 @@ pub fn remove_part(part: Part) {
 pub fn import_parts(sheet: Str) {
   // The rows are matched to ids, which a tab that was asleep may have out of date.
   @store.read_again()
-  rows = sheets.read_parts(sheet, @store.value)
-  added = rows.count(part => part.id == airline.unsaved)
-  ignored = about_ignored(sheets.ignored_headings(sheet))
-  if change(it => for part in rows { it.put_part(part) }) {
-    offer_undo("Added {added.with_noun("part")} and updated {rows.size - added}.{ignored}")
+  imported = Import.read(sheet, @store.value)
+  if change(it => for part in imported.parts { it.put_part(part) }) {
+    offer_undo(imported.report(true))
   } else {
-    toasts.show(
-      "Those parts were all here already.{ignored}",
-      duration: if ignored.is_empty() { 5s } else { 15s },
-    )
+    duration = if imported.ignored_headings.is_empty() { 5s } else { 15s }
+    toasts.show(imported.report(false), duration: duration)
   }
-}
-
-// A sentence to add to an import's message.
-fn about_ignored(headings: [Text]) -> Text {
-  if headings.is_empty() { return "" }
-
-  var named = headings[..min(headings.size, most_headings)].map(heading => "“{heading}”")
-  if headings.size == 1 { return " The column {named[0]} was ignored." }
-  if headings.size > most_headings {
-    named.push("{(headings.size - most_headings).with_commas()} more")
-  }
-
-  " The columns {show.list(named)} were ignored."
 }
 
 pub fn backup() -> Text { json.encode(@store.value) }
