@@ -132,6 +132,10 @@ pub fn Weights.in_order(self, fleets: [Fleet]) -> List<Weight> {
   fleets.map(it => @of(it.id))
 }
 
+pub fn Airline.is_empty(self) -> Bool {
+  @fleets.is_empty() and @parts.is_empty() and @weightings.is_empty()
+}
+
 pub fn Airline.charge(self) -> Charge { @delivery_charge else 0 }
 
 pub fn Airline.is_using(self, weighting: Weighting) -> Bool {

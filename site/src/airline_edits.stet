@@ -1,4 +1,4 @@
-// The ways in which the buyer can change an airline. The workbook checks what each one leaves.
+// The ways in which the buyer can change an airline. The workbook checks what each leaves.
 part of airline
 
 pub fn Airline.set_charge(edit self, charge: Charge) {

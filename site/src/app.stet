@@ -9,6 +9,7 @@ import ./compare_screen { CompareScreen }
 import ./data_panel { DataPanel }
 import ./fleet_list { FleetList }
 import ./guidance { HelpButton, NothingToPlan, StartAfresh }
+import ./history
 import ./limits_dialog { OpenLimits }
 import ./part_list { PartList }
 import ./plan_screen { PlanScreen }
@@ -18,14 +19,14 @@ import ./unread { UnreadOffers }
 import ./workbook
 
 // Data that couldn't be read is only discarded once the buyer has said yes. Nothing else writes
-// to the browser's storage, apart from the workbook's saves.
+// to the browser's storage, apart from making a change, undoing one and redoing one.
 claim before unread.discard(_) { dialog.confirm returned true }
 
-claim never uses Storage.set except [unread.discard, workbook.change, workbook.restore]
+claim never uses Storage.set except [unread.discard, history.change, history.go]
 
 type Shortcut = undo | redo
 
-const commands = [
+const key_bindings = [
   Command { id: Shortcut.undo, label: "Undo", keys: "mod+z" },
   Command { id: Shortcut.redo, label: "Redo", keys: "mod+shift+z" },
 ]
@@ -36,10 +37,10 @@ view Page() {
   <div
     class="app"
     on.keydown={
-      shortcut = @keys.press(event, commands) else return
+      shortcut = @keys.press(event, key_bindings) else return
       match shortcut {
-        :undo => workbook.undo_step()
-        :redo => workbook.redo_step()
+        :undo => history.undo_step()
+        :redo => history.redo_step()
       }
     }
   >
@@ -90,8 +91,8 @@ view HistoryButtons() {
     class="ghost icon"
     aria-label="Undo the last change"
     data-tip="Undo"
-    disabled={not workbook.can_undo}
-    on.click={workbook.undo_step()}
+    disabled={not history.can_undo}
+    on.click={history.undo_step()}
   >
     <Icon name={icons.undo_2}/>
   </button>
@@ -99,8 +100,8 @@ view HistoryButtons() {
     class="ghost icon"
     aria-label="Redo"
     data-tip="Redo"
-    disabled={not workbook.can_redo}
-    on.click={workbook.redo_step()}
+    disabled={not history.can_redo}
+    on.click={history.redo_step()}
   >
     <Icon name={icons.redo_2}/>
   </button>

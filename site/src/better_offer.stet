@@ -1,4 +1,5 @@
 import ./better_list { BetterList }
+import ./commands
 import ./planning
 import ./show
 import ./workbook
@@ -28,7 +29,7 @@ pub view BetterOffer() {
     <button
       class="primary small"
       key="{part.id} {minimum} {workbook.budget} {workbook.charge}"
-      on.click={workbook.take_offer(part, offer.limits)}
+      on.click={commands.take_offer(part, offer.limits)}
     >
       "Set that minimum"
     </button>

@@ -63,7 +63,7 @@ test "an offer isn't taken if the airline has changed in a tab that this one had
 
 test "the offer is in view without scrolling, on a laptop and on a phone" {
   set_time_limit(120s)
-  tab = open_with(Airline { ..example_airline(), budget: 700_000 })
+  tab = open_with(Airline { ..example_airline, budget: 700_000 })
   for (width, height) in [(1366, 680), (1024, 768), (1920, 1000), (360, 700)] {
     tab.resize(width, height)
     box = tab.bounding_box(css(".offer button"))
@@ -83,7 +83,7 @@ test "an offer allows for the delivery charge" {
 // Pressing the button leaves the box, which changes the offer.
 test "a press doesn't take an offer that hadn't been shown" {
   set_time_limit(120s)
-  tab = open_with(charged(Airline { ..example_airline(), budget: 705_100 }, 5100))
+  tab = open_with(charged(Airline { ..example_airline, budget: 705_100 }, 5100))
   _ = tab.bounding_box(css(".offer"))  // This needs a real browser.
   (field, amount) = each(("Budget", "710,100"), ("Delivery charge", "100"))
   tab.type(field, amount)

@@ -1,4 +1,5 @@
 // The boxes for the budget, and for the delivery charge that comes out of it.
+import ./commands
 import ./money { Budget, Charge, Usd }
 import ./show
 import ./workbook
@@ -11,7 +12,7 @@ pub view BudgetField() {
     label="Budget"
     amount={workbook.budget}
     parse={read_budget}
-    on.enter={workbook.set_budget(value)}
+    on.enter={commands.set_budget(value)}
   >
     "Enter an amount such as 250,000 or 1.5m, up to $10 billion. The plan is still for {show.dollars(workbook.budget)}."
   </MoneyField>
@@ -23,7 +24,7 @@ pub view ChargeField() {
     label="Delivery charge"
     amount={workbook.charge}
     parse={money.read_charge}
-    on.enter={workbook.set_charge(value)}
+    on.enter={commands.set_charge(value)}
   >
     "Enter an amount from $0 to $1,000,000 in whole cents, such as 750.50 or 1k. The charge is still {show.dollars(workbook.charge)}."
   </MoneyField>

@@ -1,5 +1,6 @@
 // How much of the curve is in view, and the controls that move the budget along it.
 import icons { Icon }
+import ./commands
 import ./drawing { Axis, Frame }
 import ./money { Budget, Usd }
 import ./planning
@@ -38,7 +39,7 @@ fn notch_at(fraction: F64) -> Int {
 
 fn move_to_notch(notch: Int) {
   amount = Usd.units(notch * @frame.dollars.interval * 100 / notches_an_interval)
-  workbook.slide_budget(Budget(min(amount, money.max_budget)))
+  commands.slide_budget(Budget(min(amount, money.max_budget)))
 }
 
 // `fraction` is how far across the chart to go.

@@ -1,6 +1,7 @@
 // The saved weightings side by side, and the parts that are bought under all of them.
 import icons { Icon }
 import ./budget_field { BudgetField }
+import ./commands
 import ./comparison { Comparison, Trial }
 import ./comparison_table { ComparisonTable }
 import ./no_fleet { NoFleetWarning }
@@ -69,7 +70,7 @@ view TrialCard(trial: Trial) {
           <button
             class="small"
             aria-label="Use {weighting.name}"
-            on.click={workbook.use_weighting(weighting)}
+            on.click={commands.use_weighting(weighting)}
           >
             "Use"
           </button>
@@ -78,7 +79,7 @@ view TrialCard(trial: Trial) {
           class="ghost icon small"
           aria-label="Remove {weighting.name}"
           data-tip="Remove"
-          on.click={workbook.remove_weighting(weighting)}
+          on.click={commands.remove_weighting(weighting)}
         >
           <Icon name={icons.trash_2}/>
         </button>

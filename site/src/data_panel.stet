@@ -1,8 +1,8 @@
 // Buttons for moving all the data in and out of the page, and for starting over.
 import icons { Icon }
 import uploads { FileButton }
+import ./replacing
 import ./transfers
-import ./workbook
 
 pub view DataPanel() {
   <section class="panel">
@@ -35,8 +35,8 @@ pub view DataPanel() {
       <button on.click={transfers.download_backup()}>
         <Icon name={icons.save}/>"Save a backup"
       </button>
-      <button class="ghost end" on.click={workbook.load_example()}>"Load the example"</button>
-      <button class="ghost danger" on.click={workbook.clear()}>"Clear everything"</button>
+      <button class="ghost end" on.click={replacing.load_example()}>"Load the example"</button>
+      <button class="ghost danger" on.click={replacing.clear()}>"Clear everything"</button>
     </div>
   </section>
 }

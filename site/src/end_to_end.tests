@@ -14,7 +14,7 @@ import ./show
 
 with test_tabs
 
-const sample = example.example_airline()
+const sample = example.example_airline
 
 fn outcomes_of(plan: Plan) -> List<Outcome> {
   plan.outcomes(forecast.forecast_all(sample.parts, sample.fleets), sample.fleets.size)

@@ -1,8 +1,6 @@
 // The made-up airline that a first visit opens with. Its generator costs as much as forty of its
 // bleed air valves.
-import ./airline {
-  Airline, FailureRate, Fleet, Part, RepairDays, Stock, Weight, Weighting, Weights,
-}
+import ./airline { Airline, FailureRate, Fleet, Part, RepairDays, Stock, Weight, Weights }
 import ./money { Price }
 
 const long_haul = 1
@@ -10,7 +8,12 @@ const short_haul = 2
 const regional = 3
 const freighters = 4
 
-pub fn example_airline() -> Airline {
+pub const example_airline = make_example()
+
+// It's still the example with the buyer's own budget, delivery charge, weights and weightings.
+pub fn is_example(entered: Airline) -> Bool { entered.has_same_fleets_and_parts(example_airline) }
+
+fn make_example() -> Airline {
   var airline = Airline {
     fleets: [
       Fleet { id: long_haul, name: "Long-haul", aircraft: 8, hours: 4600 },
@@ -69,4 +72,4 @@ fn save_weighting(edit example: Airline, name: airline.Name, weights: [Weight]) 
   example.save_weighting(name)
 }
 
-test "the example is fit to plan for" { example_airline().check() }
+test "the example is fit to plan for" { example_airline.check() }

@@ -3,8 +3,8 @@ import editing { Draft }
 import form_state
 import widgets/dialog
 import ./airline { Fleet }
+import ./commands
 import ./forms
-import ./workbook
 
 // Edits a fleet, or adds one if it's given none.
 pub view FleetDialog(fleet: Fleet?, on.close) {
@@ -12,7 +12,7 @@ pub view FleetDialog(fleet: Fleet?, on.close) {
   live title = if fleet is none { "Add a fleet" } else { "Edit fleet" }
 
   fn save(entered: Fleet) {
-    workbook.save_fleet(Fleet { ..entered, name: entered.name.trim() }) catch refusal {
+    commands.save_fleet(Fleet { ..entered, name: entered.name.trim() }) catch refusal {
       fail calls.invalid(refusal.explain(), field: forms.field_at_fault(refusal))
     }
 

@@ -1,5 +1,6 @@
 import icons { Icon }
 import ./airline { Fleet }
+import ./commands
 import ./fleet_dialog { FleetDialog }
 import ./row_buttons { RowButtons }
 import ./show
@@ -44,7 +45,7 @@ view FleetCard(fleet: Fleet, color: Int, on.edit) {
 
   <li class="fleet-{color}">
     <strong class="swatched">{fleet.name}</strong>
-    <RowButtons name={fleet.name} on.edit={on.edit()} on.remove={workbook.remove_fleet(fleet)}/>
+    <RowButtons name={fleet.name} on.edit={on.edit()} on.remove={commands.remove_fleet(fleet)}/>
     <small>
       "{fleet.aircraft.with_commas()} aircraft × {fleet.hours.with_noun("hour")} a year · {parts.with_noun("part")}"
     </small>

@@ -2,6 +2,7 @@
 import icons { Icon }
 import widgets/dialog
 import ./no_fleet { NoFleetWarning }
+import ./replacing
 import ./screens
 import ./workbook
 
@@ -17,7 +18,7 @@ pub view ExampleNote() {
 pub view StartAfresh() {
   <p class="alert primary start-afresh">
     <span>"This airline is made up. Change any of it, or start with an empty one."</span>
-    <button class="small" on.click={workbook.clear()}>"Start from scratch"</button>
+    <button class="small" on.click={replacing.clear()}>"Start from scratch"</button>
   </p>
 }
 
@@ -32,7 +33,7 @@ pub view NothingToPlan() {
     <div class="row">
       <button class="primary" on.click={screens.open(:airline)}>"Enter fleets and parts"</button>
       if workbook.is_empty {
-        <button on.click={workbook.load_example()}>"Load the example"</button>
+        <button on.click={replacing.load_example()}>"Load the example"</button>
       }
     </div>
   </section>

@@ -1,5 +1,6 @@
 // A slider for each fleet's weight, beside what the plan does for that fleet.
 import ./airline { Fleet, Weight }
+import ./commands
 import ./no_fleet
 import ./plan { Outcome }
 import ./planning
@@ -36,7 +37,7 @@ view FleetWeight(fleet: Fleet, color: Int, weight: Weight, outcome: Outcome) {
       style.--filled="{100 * weight / airline.max_weight}%"
       max={airline.max_weight}
       notch={weight}
-      on.slide={workbook.set_weight(fleet.id, Weight(value))}
+      on.slide={commands.set_weight(fleet.id, Weight(value))}
     />
     <small class="money">"Gets {show.dollars(outcome.spent)}"</small>
     <small class="days">

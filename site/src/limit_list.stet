@@ -5,6 +5,7 @@ import text_search
 import extra/data_table
 import widgets/combobox
 import ./airline { Part }
+import ./commands
 import ./limits_dialog
 import ./planning
 import ./show
@@ -103,7 +104,7 @@ view Buttons(part: Part, on.edit) {
       class="ghost icon small"
       aria-label="Clear the limits for {part.name}"
       data-tip="Clear"
-      on.click={workbook.clear_limits(part)}
+      on.click={commands.clear_limits(part)}
     >
       <Icon name={icons.x}/>
     </button>

@@ -3,6 +3,7 @@ import editing { Draft }
 import form_state
 import widgets/dialog
 import ./airline { Limits, Part }
+import ./commands
 import ./limit_fields { LimitFields }
 import ./workbook
 
@@ -23,7 +24,7 @@ view LimitsDialog(part: Part, on.close) {
 
   // Taking an Edit has the form stop and show what has been changed elsewhere since it opened.
   fn save(change: calls.Edit<Limits>) {
-    workbook.set_limits(part, form_state.typed(change)) catch refusal {
+    commands.set_limits(part, form_state.typed(change)) catch refusal {
       fail calls.invalid(refusal.explain())
     }
 

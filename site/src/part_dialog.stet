@@ -3,6 +3,7 @@ import editing { Draft }
 import form_state
 import widgets/dialog
 import ./airline { Part }
+import ./commands
 import ./forms
 import ./limit_fields { LimitFields }
 import ./part_preview { PartPreview }
@@ -27,7 +28,7 @@ pub view PartDialog(part: Part?, on.close) {
   }
 
   fn save(entered: Part) {
-    workbook.save_part(Part { ..entered, name: entered.name.trim() }) catch refusal {
+    commands.save_part(Part { ..entered, name: entered.name.trim() }) catch refusal {
       fail calls.invalid(refusal.explain(), field: forms.field_at_fault(refusal))
     }
 

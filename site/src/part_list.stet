@@ -2,6 +2,7 @@ import fields
 import icons { Icon }
 import extra/data_table
 import ./airline { Part }
+import ./commands
 import ./forecast { Forecast }
 import ./part_dialog { PartDialog }
 import ./planning
@@ -84,7 +85,7 @@ pub view PartList() {
           "actions" => <RowButtons
             name={part.name}
             on.edit={@open_form = :editing(part)}
-            on.remove={workbook.remove_part(part)}
+            on.remove={commands.remove_part(part)}
           />
           else => "{@table.cell_text(row, field)}"
         }

@@ -176,7 +176,7 @@ test "each fleet's waiting and money are as a plain model has them" (sketch: Ske
 }
 
 test "raising every weight alike buys no more" {
-  rich = Airline { ..example_airline(), budget: 10_000_000 }
+  rich = Airline { ..example_airline, budget: 10_000_000 }
   for weights in [[1, 1, 1, 1], [10, 10, 10, 10], [6, 2, 1, 2]] {
     plan = plan_for(rich, weights.map(it => Weight(it)))
     expect (plan.purchases.size, plan.spent) == (183, 6_524_200)

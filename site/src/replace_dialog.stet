@@ -1,11 +1,12 @@
 // The question that comes before the whole airline is replaced.
 import icons { Icon }
 import widgets/dialog
+import ./replacing
 import ./transfers
 import ./workbook
 
 pub view ReplaceDialog() {
-  replacement = workbook.proposed else return
+  replacement = replacing.proposed else return
 
   // These follow the saved airline, which another tab may change while the question is open.
   fleets = workbook.fleets.size.with_noun("fleet")
@@ -15,7 +16,7 @@ pub view ReplaceDialog() {
   <dialog.AlertDialog
     aria-label={replacement.question}
     aria-describedby="what-would-go"
-    on.close={workbook.cancel_replacement()}
+    on.close={replacing.cancel()}
   >
     <h2>{replacement.question}</h2>
     <p id="what-would-go">
@@ -26,8 +27,8 @@ pub view ReplaceDialog() {
         <Icon name={icons.save}/>"Save a backup"
       </button>
       // The focus starts here, so that Enter alone doesn't go on.
-      <button autofocus on.click={workbook.cancel_replacement()}>"Cancel"</button>
-      <button class="primary danger" on.click={workbook.accept_replacement()}>"Go on"</button>
+      <button autofocus on.click={replacing.cancel()}>"Cancel"</button>
+      <button class="primary danger" on.click={replacing.accept()}>"Go on"</button>
     </footer>
   </dialog.AlertDialog>
 }

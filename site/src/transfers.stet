@@ -2,8 +2,10 @@
 import browser
 import widgets/toasts
 import ./airline { Airline }
+import ./commands
 import ./importing { BadSheet }
 import ./refusal { Refusal }
+import ./replacing
 import ./sheets
 import ./workbook
 
@@ -26,7 +28,7 @@ pub action import_parts(file: File) {
   queue if running
 
   text = await read(file) else return
-  workbook.import_parts(text) catch problem {
+  commands.import_parts(text) catch problem {
     complain(file, match problem {
       BadSheet(sheet) => sheet.reason
       Refusal(refusal) => refusal.explain()
@@ -39,7 +41,7 @@ pub action open_backup(file: File) {
 
   text = await read(file) else return
   restored = Airline.from_json(text) else return complain(file, "It isn't a backup from this page.")
-  workbook.open_backup(restored, Files.name(file))
+  replacing.open_backup(restored, Files.name(file))
 }
 
 fn read(file: File) -> Text? {

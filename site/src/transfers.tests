@@ -1,3 +1,4 @@
+import json
 import test_tabs { BrowserTab, css, open_tab }
 import ./pages {
   choose_file, enter, expect_headline, import_sheet, last_download, open_fleets_and_parts,
@@ -29,6 +30,14 @@ test "importing a sheet twice doesn't stock its parts twice" {
   expect rows(tab, "parts")[0] == "Generator | Jets | $4,000 | 0.1667 | 73 | 1 | 1.0 | 134 | "
   tab.click("Export parts")
   expect last_download(tab).lines().last() == `"Seal","12.50","0.2500","73","0","Jets; Props","",""`
+}
+
+test "an import updates a part that another tab has added, even if this one hadn't heard of it" {
+  tab = open_fleets_and_parts(Airline { ..jets_and_seal(), parts: [] })
+  tab.store(:local, "airline", json.encode(jets_and_seal()), is_heard: false)
+  import_sheet(tab, "{header}Seal,5,1,40,7,Jets")
+  expect tab.is_visible("Added 0 parts and updated 1.")
+  expect saved(tab).parts.map(part => (part.id, Int(part.owned))) == [(2, 7)]
 }
 
 test "importing what was exported changes nothing" {

@@ -1,5 +1,6 @@
 // The saved weightings as buttons, and a form that saves the current one.
 import ./airline { Name }
+import ./commands
 import ./names { is_same_name }
 import ./workbook
 
@@ -15,7 +16,7 @@ pub view WeightingPicker() {
           <button
             class="small"
             aria-pressed={workbook.is_using(weighting)}
-            on.click={workbook.use_weighting(weighting)}
+            on.click={commands.use_weighting(weighting)}
           >
             {weighting.name}
           </button>
@@ -31,7 +32,7 @@ view SaveForm() {
   live is_taken = workbook.weightings.any(it => is_same_name(it.name, @typed))
 
   fn save() {
-    workbook.save_weighting(@name else return)
+    commands.save_weighting(@name else return)
     @typed = ""
   }
 

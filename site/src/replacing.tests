@@ -1,7 +1,5 @@
 import json
 import test_tabs { BrowserTab, becomes_true, css, open_tab, role, wait }
-import ./airline { Airline }
-import ./example { example_airline }
 import ./pages {
   choose_file, expect_headline, last_download, open_fleets_and_parts, open_with, rows, saved,
   toast_undo, undo_button,
@@ -63,7 +61,7 @@ test "no button, with Enter after it, loses more than the one thing that it name
 const commands = ["Load the example", "Clear everything", "Open a backup"]
 
 // What each of those brings in. Each is written with ids that run from 1.
-const replacements = [example_airline(), Airline {}, samples.small_airline()]
+const replacements = [example_airline, Airline {}, samples.small_airline()]
 
 // The backup is of the small airline.
 fn start(tab: BrowserTab, command: Str) {
@@ -116,16 +114,16 @@ test "going on replaces the airline, and one Undo brings it back" {
 
 test "nothing asks about an empty airline, or the example at any budget" {
   at = each(0..3)
-  tab = open_fleets_and_parts(each(Airline {}, Airline { ..example_airline(), budget: 5 }))
+  tab = open_fleets_and_parts(each(Airline {}, Airline { ..example_airline, budget: 5 }))
   start(tab, commands[at])
   expect not is_asking(tab)
   expect saved(tab).numbered_from_one() == replacements[at]
 }
 
 test "starting from scratch on the example doesn't ask" {
-  tab = open_fleets_and_parts(example_airline())
+  tab = open_fleets_and_parts(example_airline)
   tab.click("Start from scratch")
-  expect not is_asking(tab) and saved(tab) == Airline { last_id: example_airline().last_id }
+  expect not is_asking(tab) and saved(tab) == Airline { last_id: example_airline.last_id }
 }
 
 test "a file that's refused doesn't ask" {
@@ -136,7 +134,7 @@ test "a file that's refused doesn't ask" {
 }
 
 test "clearing asks about an edited example, and about anything that's left of an airline" {
-  var edited = example_airline()
+  var edited = example_airline
   edited.parts[0].owned += 1
   whole = samples.with_weightings([[5, 1]])
   bare = Airline { last_id: whole.last_id }
@@ -163,14 +161,14 @@ test "the question before a replacement follows a change in another tab" {
 }
 
 test "a tab that still shows the example asks about an airline that it hadn't heard of" {
-  tab = open_fleets_and_parts(example_airline())
+  tab = open_fleets_and_parts(example_airline)
   tab.store(:local, "airline", json.encode(jets_and_seal()), is_heard: false)
   tab.click("Start from scratch")
   expect tab.has_text(css("dialog"), "Your 1 fleet, 1 part") and saved(tab) == jets_and_seal()
 }
 
 test "clearing asks about an airline that the browser had no room to save" {
-  tab = open_fleets_and_parts(example_airline())
+  tab = open_fleets_and_parts(example_airline)
   tab.set_storage_full(true)
   tab.click("Remove Generator")
   tab.click("Clear everything")
