@@ -15,7 +15,7 @@ import ./part_list { PartList }
 import ./plan_screen { PlanScreen }
 import ./replace_dialog { ReplaceDialog }
 import ./screens { Screen }
-import ./unread { UnreadOffers }
+import ./unread { UnreadWarnings }
 import ./workbook
 
 // Data that couldn't be read is only discarded once the buyer has said yes. Nothing else writes
@@ -58,7 +58,7 @@ view Page() {
       <div class="tools"><HistoryButtons/><HelpButton/></div>
     </header>
     <main>
-      <UnreadOffers/>
+      <UnreadWarnings/>
       <tabs.Panel id="screens">
         has_parts = not workbook.parts.is_empty() and not workbook.fleets.is_empty()
         match screens.current {

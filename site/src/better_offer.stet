@@ -7,7 +7,7 @@ import ./workbook
 // Offers the better list, if there is one.
 pub view BetterOffer() {
   // This is in the view so that it's only worked out while Plan is showing.
-  live better = if planning.unlimited.first_past(workbook.budget) is some(next) {
+  live better = if planning.next_in_line is some(next) {
     BetterList.find(
       planning.forecasts, workbook.weights, workbook.budget, workbook.charge, planning.plan,
       next.purchase,

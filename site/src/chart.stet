@@ -11,7 +11,7 @@ import ./workbook
 
 live frame = chart_frame.frame
 live bought = @frame.thin(planning.bought)
-live unlimited = @frame.thin(planning.unlimited)
+live without_budget = @frame.thin(planning.without_budget)
 
 // A budget that's off the chart is drawn at its right edge.
 live budget_x = min(@frame.x(workbook.budget), side)
@@ -26,7 +26,7 @@ fn step_at(fraction: F64) -> Step? {
   if amount < workbook.budget {
     planning.bought.first_past(amount)
   } else {
-    planning.unlimited.first_past(amount)
+    planning.without_budget.first_past(amount)
   }
 }
 
@@ -69,7 +69,7 @@ pub view Chart() {
         <Strip/>
       </div>
       <p class="axis-title">
-        if planning.unlimited.delivery > 0 {
+        if planning.without_budget.delivery > 0 {
           "Money spent, starting with the delivery charge. "
         } else {
           "Money spent. "
@@ -141,10 +141,10 @@ view Bands() {
   >
     <g class="beyond">
       for fleet in 0..workbook.fleets.size {
-        <path class="band fleet-{show.color_of(fleet)}" d={@frame.band(@unlimited, fleet)}/>
+        <path class="band fleet-{show.color_of(fleet)}" d={@frame.band(@without_budget, fleet)}/>
       }
     </g>
-    <path class="line beyond-line" d={@frame.line(@unlimited)}/>
+    <path class="line beyond-line" d={@frame.line(@without_budget)}/>
     <g class="bought">
       for fleet in 0..workbook.fleets.size {
         <path class="band fleet-{show.color_of(fleet)}" d={@frame.band(@bought, fleet)}/>
@@ -162,7 +162,7 @@ view Dot(x: F64, y: F64) {
 
 view Strip() {
   <svg class="strip" viewBox="0 0 {side} {side}" preserveAspectRatio="none" aria-hidden="true">
-    <g class="beyond"><Tiles curve={@unlimited}/></g>
+    <g class="beyond"><Tiles curve={@without_budget}/></g>
     <rect class="cover" width={@budget_x} height={side}/>
     <g class="bought"><Tiles curve={@bought}/></g>
   </svg>

@@ -16,9 +16,11 @@ const notches_an_interval = 100
 var zoom = 0
 
 // The curve may have changed since the zoom was chosen, so this is the nearest level that suits it.
-live level = @zoom.clamp(-halvings(F64(planning.unlimited.cost()), @usual_dollars), @closest_level)
+live level =
+  @zoom.clamp(-halvings(F64(planning.without_budget.cost()), @usual_dollars), @closest_level)
+
 live closest_level = halvings(@usual_dollars, least_dollars)
-live usual_dollars = max(F64(planning.unlimited.reach()), least_dollars)
+live usual_dollars = max(F64(planning.without_budget.reach()), least_dollars)
 
 // How often an amount has to be halved to be within a limit.
 fn halvings(amount: F64, limit: F64) -> Int {
@@ -28,7 +30,7 @@ fn halvings(amount: F64, limit: F64) -> Int {
 // The axes don't depend on the budget, so they hold still while it's dragged.
 pub live frame = Frame {
   dollars: Axis.covering(max(@usual_dollars / 2.0.powi(@level), least_dollars)),
-  days: Axis.covering(planning.unlimited.days_before(), most: 8),
+  days: Axis.covering(planning.without_budget.days_before(), most: 8),
 }
 
 live notches = @frame.dollars.intervals * notches_an_interval
@@ -58,7 +60,7 @@ pub view BudgetSlider() {
 }
 
 pub view ZoomButtons() {
-  shows_all = F64(@frame.dollars.end()) >= F64(planning.unlimited.cost())
+  shows_all = F64(@frame.dollars.end()) >= F64(planning.without_budget.cost())
 
   <div class="zoom">
     <button

@@ -1,7 +1,6 @@
 // A slider for each fleet's weight, beside what the plan does for that fleet.
 import ./airline { Fleet, Weight }
 import ./commands
-import ./no_fleet
 import ./plan { Outcome }
 import ./planning
 import ./show
@@ -41,7 +40,7 @@ view FleetWeight(fleet: Fleet, color: Int, weight: Weight, outcome: Outcome) {
     />
     <small class="money">"Gets {show.dollars(outcome.spent)}"</small>
     <small class="days">
-      if no_fleet.is_every_part {
+      if workbook.no_part_has_fleet {
         "Uses no parts"
       } else {
         "Waits {show.estimate(outcome.days_before)} → "

@@ -4,9 +4,6 @@ import ./workbook
 
 live names = workbook.parts.filter(part => not part.has_fleet(workbook.fleets)).map(it => it.name)
 
-// Then there's no waiting to forecast, and a figure of 0 would read as if no spares were needed.
-pub live is_every_part = @names.size == workbook.parts.size
-
 pub view NoFleetWarning() {
   if @names.is_empty() { return }
 

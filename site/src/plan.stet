@@ -143,7 +143,7 @@ pub fn Plan.of(forecasts: [Forecast], weights: [Weight], budget: Funds, charge: 
   candidates = forecasts.map(it => it.candidate(weights))
   purchases = shopping.shop(candidates, budget, charge)
 
-  // The shop allows and weighs each offer just as the buyer's choice does.
+  // The shop allows and weighs each unit just as the buyer's choice does.
   prove every part, candidate in candidates {
     forecast.is_candidate_for(candidate, forecasts[part], weights)
   }
@@ -211,7 +211,8 @@ proof fn best_is_called_for(next: Purchase, choice: Choice, candidates: [Candida
   }
 }
 
-pub fn Plan.without_limits(
+// What the same budget would buy if no part had a minimum or a maximum.
+pub fn Plan.without_stock_limits(
   forecasts: [Forecast],
   weights: [Weight],
   budget: Funds,

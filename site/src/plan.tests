@@ -275,7 +275,7 @@ test "the plan without limits is that of an airline that never had any" (
   drawn = sketch.drawn_with(limits)
   (forecasts, weights) =
     (forecast.forecast_all(drawn.parts, drawn.fleets), drawn.weights.in_order(drawn.fleets))
-  plan = Plan.without_limits(forecasts, weights, drawn.budget, 0)
+  plan = Plan.without_stock_limits(forecasts, weights, drawn.budget, 0)
   expect plan == plan_for(Airline { ..sketch.drawn(), budget: drawn.budget }, weights)
   expect forecast.in_days(plan.waiting(forecasts))
     .is_near(curve.total(plain_days(drawn, plan.quantities)), rounding_days)

@@ -28,7 +28,7 @@ pub view PlanScreen() {
     <section class="panel curve" tabindex="-1">
       <Headline/>
       <NoFleetWarning/>
-      if not no_fleet.is_every_part { <Chart/> }
+      if not workbook.no_part_has_fleet { <Chart/> }
       // With no handler here, a browser would give a tap to the nearest of the chart's controls.
       <div class="advice" role="presentation" on.click={}>
         <ShortWarning shortfalls={planning.shortfalls}/><BetterOffer/>
@@ -60,13 +60,14 @@ view Headline() {
         }
       </p>
     }
-    if workbook.has_limits and not no_fleet.is_every_part { <WithNoLimits/> }
+    if workbook.has_limits and not workbook.no_part_has_fleet { <WithNoLimits/> }
   </hgroup>
 }
 
 view WithNoLimits() {
-  live list =
-    Plan.without_limits(planning.forecasts, workbook.weights, workbook.budget, workbook.charge)
+  live list = Plan.without_stock_limits(
+    planning.forecasts, workbook.weights, workbook.budget, workbook.charge,
+  )
 
   <p>
     "With no limits, the same budget and weights would leave {show.estimate(planning.days_left_by(@list))} days a year."
@@ -74,7 +75,7 @@ view WithNoLimits() {
 }
 
 fn why_nothing() -> Text {
-  if no_fleet.is_every_part {
+  if workbook.no_part_has_fleet {
     return "No part has a fleet. Edit each one, and tick the fleets that use it."
   }
 
@@ -83,7 +84,7 @@ fn why_nothing() -> Text {
   }
 
   within_limits = if workbook.has_limits { "within your limits " } else { "" }
-  cheapest = planning.unlimited.steps.map(step => step.purchase.price).min()
+  cheapest = planning.without_budget.steps.map(step => step.purchase.price).min()
   if cheapest is some(price) {
     return "The cheapest spare {within_limits}that would help costs {price_alone(price)}."
   }

@@ -16,9 +16,13 @@ pub fn days_left_by(list: Plan) -> F64 { forecast.in_days(list.waiting(@forecast
 pub live required_cost = minimums.required_cost(@forecasts, workbook.charge)
 pub live shortfalls = minimums.shortfalls(@plan, @forecasts)
 
-// What would be bought if money were no object. A list follows this until a unit doesn't fit.
-pub live unlimited = Curve.of(
+// What would be bought if money were no object, within the stock limits. A list follows this until
+// a unit doesn't fit.
+pub live without_budget = Curve.of(
   Plan.of(@forecasts, workbook.weights, Funds(money.ample_funds), workbook.charge).purchases,
   @forecasts,
   workbook.fleets.size,
 )
+
+// The first unit of that curve that the budget doesn't cover.
+pub live next_in_line = @without_budget.first_past(workbook.budget)

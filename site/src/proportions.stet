@@ -72,7 +72,7 @@ proof fn lists_agree(a: Choice, b: Choice, over: Int, under: Int) {
   }
 }
 
-// At each step, both lists' units are the best of the same offers, so they're the same unit.
+// At each step, both lists' units are the best of the same choices, so they're the same unit.
 proof fn starts_agree(a: Choice, b: Choice, over: Int, under: Int, steps: Int) {
   require is_rescaled(a, b, over, under), is_finished(a), is_finished(b)
   require 0 <= steps <= min(a.list.size, b.list.size)

@@ -1,4 +1,4 @@
-// A card on the chart, about the spare that's pointed at or else the first one that didn't fit.
+// A card on the chart, about the spare that's pointed at or else the one that's next in line.
 import ./curve { Step }
 import ./planning
 import ./show
@@ -11,7 +11,7 @@ pub view Readout(pointed: Step?) {
       <p>
         "{show.dollars(step.purchase.spent)} in all leaves {show.estimate(curve.total(step.days))} days of waiting."
       </p>
-    } else if planning.unlimited.first_past(workbook.budget) is some(step) {
+    } else if planning.next_in_line is some(step) {
       <Spare step={step} title="Next in line"/>
       <p>"It joins the list at a budget of {show.dollars(step.purchase.spent)}."</p>
     } else if not planning.plan.purchases.is_empty() {

@@ -41,7 +41,7 @@ const million = 1_000_000
 
 // The next unit of a part. The weighted waiting that it prevents for each cent is `gain / outlay`,
 // and `rough` is that in whole millionths.
-type Offer {
+type NextUnit {
   held: Size,
   price: Price,
   has_room: Bool,
@@ -53,10 +53,10 @@ type Offer {
 }
   claim @outlay > 0 and @rough * @outlay <= @gain * million < (@rough + 1) * @outlay
 
-fn Candidate.offer(self, held: Size) -> Offer {
+fn Candidate.next_unit(self, held: Size) -> NextUnit {
   saving: Int = @savings.get(held) else 0
   (gain, outlay) = (saving * @flying.weighted, @price.units * @flying.all)
-  Offer {
+  NextUnit {
     held,
     price: @price,
     has_room: not (@maximum is some(maximum) and held >= maximum),
@@ -69,12 +69,12 @@ fn Candidate.offer(self, held: Size) -> Offer {
 }
 
 // While any part is short of its minimum, only required units are open.
-fn Offer.is_open(self, money_left: Usd, is_short: Bool) -> Bool {
+fn NextUnit.is_open(self, money_left: Usd, is_short: Bool) -> Bool {
   @price <= money_left and (if is_short { @is_required } else { @qualifies }) and @has_room
 }
 
 // This is exact, since any rounding would let the size of the weights settle a close call.
-fn Offer.beats(self, other: Offer) -> Bool {
+fn NextUnit.beats(self, other: NextUnit) -> Bool {
   claim result == (@gain * other.outlay > other.gain * @outlay)
 
   // Products this large are slow in a browser, and are seldom needed.
@@ -83,24 +83,24 @@ fn Offer.beats(self, other: Offer) -> Bool {
   i128(@gain) * other.outlay > i128(other.gain) * @outlay
 }
 
-// Of offers that are equally good, the first is taken.
-fn best_offer(offers: [Offer], money_left: Usd, is_short: Bool) -> Size? {
-  claim (result is none) == offers.all(offer => not offer.is_open(money_left, is_short))
+// Of units that are equally good, the first is taken.
+fn best_unit(next_units: [NextUnit], money_left: Usd, is_short: Bool) -> Size? {
+  claim (result is none) == next_units.all(unit => not unit.is_open(money_left, is_short))
   claim if result is some(best) {
-    best < offers.size
-      and offers[best].is_open(money_left, is_short)
-      and offers.all(
-        offer => not (offer.is_open(money_left, is_short) and offer.beats(offers[best]))
+    best < next_units.size
+      and next_units[best].is_open(money_left, is_short)
+      and next_units.all(
+        unit => not (unit.is_open(money_left, is_short) and unit.beats(next_units[best]))
       )
-      and offers[..best].all(
-        offer => not offer.is_open(money_left, is_short) or offers[best].beats(offer)
+      and next_units[..best].all(
+        unit => not unit.is_open(money_left, is_short) or next_units[best].beats(unit)
       )
   }
 
   var best: Size? = none
-  for at, offer in offers {
-    if not offer.is_open(money_left, is_short) { continue }
-    if best is some(leader) and not offer.beats(offers[leader]) { continue }
+  for at, unit in next_units {
+    if not unit.is_open(money_left, is_short) { continue }
+    if best is some(leader) and not unit.beats(next_units[leader]) { continue }
     best = at
   }
 
@@ -192,23 +192,23 @@ pub fn shop(parts: [Candidate], budget: Funds, charge: Charge) -> List<Purchase>
   // The list only ends when there's none that could be added.
   claim every part in 0..parts.size { not could_add(result, parts, part, budget, charge) }
 
-  var offers = parts.map(part => part.offer(part.owned))
+  var next_units = parts.map(part => part.next_unit(part.owned))
 
   // No spare can be had without the delivery, so that comes out of the budget first.
   var list = List<Purchase>(), spent: Usd = charge
-  var is_short = offers.any(offer => offer.is_required)
-  while best_offer(offers, budget - spent, is_short) is some(part) {
+  var is_short = next_units.any(unit => unit.is_required)
+  while best_unit(next_units, budget - spent, is_short) is some(part) {
     invariant spent.units == charge.units + cost_of(list) and (list.is_empty() or spent <= budget)
-    invariant offers.size == parts.size
+    invariant next_units.size == parts.size
     invariant is_short == is_any_short(list, parts)
-    invariant every at, offer in offers {
-      offer.held == stock_after(list, parts, at)
-        and offer.price == parts[at].price
-        and offer.has_room == next_has_room(list, parts, at)
-        and offer.is_required == next_is_required(list, parts, at)
-        and offer.qualifies == next_qualifies(list, parts, at)
-        and offer.gain == next_gain(list, parts, at)
-        and offer.outlay == outlay_for(parts[at])
+    invariant every at, unit in next_units {
+      unit.held == stock_after(list, parts, at)
+        and unit.price == parts[at].price
+        and unit.has_room == next_has_room(list, parts, at)
+        and unit.is_required == next_is_required(list, parts, at)
+        and unit.qualifies == next_qualifies(list, parts, at)
+        and unit.gain == next_gain(list, parts, at)
+        and unit.outlay == outlay_for(parts[at])
     }
 
     // The prover can do without this, but it says why the finished list is right.
@@ -216,12 +216,12 @@ pub fn shop(parts: [Candidate], budget: Funds, charge: Charge) -> List<Purchase>
       is_best_next(list[step], list[..step], parts, budget, charge)
     }
 
-    Offer { held, price, gain, is_required, .. } = offers[part]
+    NextUnit { held, price, gain, is_required, .. } = next_units[part]
     saving = Saving(gain / parts[part].flying.all)
     spent += price
     list.push(Purchase { part, held, price, saving, spent, is_required })
-    offers[part] = parts[part].offer(held + 1)
-    if is_short { is_short = offers.any(offer => offer.is_required) }
+    next_units[part] = parts[part].next_unit(held + 1)
+    if is_short { is_short = next_units.any(unit => unit.is_required) }
   }
 
   list

@@ -99,16 +99,16 @@ test "a list falls short of the best by less than the first unit that didn't fit
   drawn: [(Small, [Small; 3]); 3],
 ) {
   parts = drawn.map(((dollars, hundreds)) => small_part(dollars, hundreds))
-  unlimited = shop(parts, 1000, 0)
+  without_budget = shop(parts, 1000, 0)
   for dollars in 0..60 {
     budget = Budget.of(Usd.units(dollars * 100)) else panic("that's a budget")
     list = shop(parts, budget, 0)
-    fitting = unlimited.count(purchase => purchase.spent <= budget)
+    fitting = without_budget.count(purchase => purchase.spent <= budget)
 
     // The chart, and the marks on the top-ups, rely on this.
-    expect list[..fitting] == unlimited[..fitting]
+    expect list[..fitting] == without_budget[..fitting]
 
-    missed = unlimited.get(fitting) else break
+    missed = without_budget.get(fitting) else break
     expect best_possible(parts, budget) - list.sum(purchase => purchase.saving) < missed.saving
   }
 }

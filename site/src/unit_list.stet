@@ -54,7 +54,7 @@ pub view UnitList() {
   live table = data_table.table(@units, unit => "{unit.number}", columns())
 
   // From this number on, the list is spending what's left after a better buy didn't fit.
-  live first_top_up = planning.unlimited.first_past(workbook.budget)?.number else @units.size + 1
+  live first_top_up = planning.next_in_line?.number else @units.size + 1
 
   <data_table.Table table={@table} label="Shopping list" empty="There's nothing to buy.">
     view cell(unit, field) {

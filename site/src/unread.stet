@@ -1,4 +1,4 @@
-// Saved data that the page couldn't read, which it offers until the buyer discards it.
+// Saved data that the page couldn't read, which it keeps for download until the buyer discards it.
 //
 // The workbook's slot leaves such a text where it is until the next save. It then copies it to
 // "airline.unread", or "airline.unread.2" and so on, and doesn't save unless there's room for that.
@@ -48,7 +48,7 @@ action ask_to_discard(text: Text) {
   if is_sure { discard(text) }
 }
 
-pub view UnreadOffers() {
+pub view UnreadWarnings() {
   <div>
     for text in @texts {
       <div class="alert warning unread" role="alert">

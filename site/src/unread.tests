@@ -11,7 +11,7 @@ fn open_damaged(text: Str) -> BrowserTab {
   tab
 }
 
-test "data that can't be read is offered through changes and reloads, until it's discarded" {
+test "data that can't be read is kept through changes and reloads, until it's discarded" {
   damaged = `{"fleets": [`
   tab = open_damaged(damaged)
   expect tab.has_text(role(:alert), "couldn't be read")
@@ -36,16 +36,16 @@ const damages = ["", "\u{feff}\{\"fleets\": [\r\n  \"Démarreur ✈\" \n", "\{}"
 
 type Step = damage | discard | decline | change | clear | undo | reload
 
-fn offer_button(at: Int, which: Str) -> Text {
+fn warning_button(at: Int, which: Str) -> Text {
   css(".unread:nth-child({at + 1}) button:{which}-of-type")
 }
 
-fn offered(tab: BrowserTab) -> List<Text> {
+fn download_all(tab: BrowserTab) -> List<Text> {
   var files = List<Text>()
   for at in 0..tab.count(css(".unread")) {
     // A download waits its turn if ten others have just begun.
     earlier = tab.downloads().size
-    tab.click(offer_button(at, "first"))
+    tab.click(warning_button(at, "first"))
     expect becomes_true(2s, () => tab.downloads().size > earlier)
     files.push(last_download(tab))
   }
@@ -53,7 +53,7 @@ fn offered(tab: BrowserTab) -> List<Text> {
   files
 }
 
-test "whatever happens, each text that couldn't be read is offered until she discards it" {
+test "whatever happens, each text that couldn't be read can be downloaded until she discards it" {
   set_time_limit(5m)
   tab = open_damaged(damages[1])
   var kept = Set.of([Text(damages[1])])
@@ -70,8 +70,8 @@ test "whatever happens, each text that couldn't be read is offered until she dis
         kept.add(damages[which])
       }
       :discard | :decline => {
-        at = offered(tab).find(damages[which]) else continue
-        tab.click(offer_button(at, "last"))
+        at = download_all(tab).find(damages[which]) else continue
+        tab.click(warning_button(at, "last"))
         tab.click(if step is :discard { "Discard for good" } else { "Cancel" })
         if step is :discard { _ = kept.swap_remove(damages[which]) }
       }
@@ -88,7 +88,7 @@ test "whatever happens, each text that couldn't be read is offered until she dis
       :reload => tab.reload()
     }
 
-    expect offered(tab).sorted() == kept.keys().sorted()
+    expect download_all(tab).sorted() == kept.keys().sorted()
   }
 }
 
@@ -97,7 +97,7 @@ test "Escape and Enter don't discard data that couldn't be read" {
   for key in ["escape", "enter"] {
     tab.click("Discard it")
     tab.press(key)
-    expect tab.count(css("dialog")) == 0 and offered(tab) == ["\{damaged"]
+    expect tab.count(css("dialog")) == 0 and download_all(tab) == ["\{damaged"]
   }
 }
 
@@ -108,15 +108,15 @@ test "the warning only speaks of the example until there's been a change" {
   expect tab.has_text(role(:alert), "couldn't be read. It's kept until you discard it.")
 }
 
-test "what an earlier version set aside is offered, and discarding it keeps the airline" {
+test "what an earlier version set aside can be downloaded, and discarding it keeps the airline" {
   tab = open_with()
   tab.store(:local, "airline.unread", "\{damaged")
   tab.reload()
-  expect offered(tab) == ["\{damaged"]
+  expect download_all(tab) == ["\{damaged"]
   tab.click("Discard it")
   tab.click("Discard for good")
   tab.reload()
-  expect offered(tab) == [] and tab.value("Budget") == "10,000"
+  expect download_all(tab) == [] and tab.value("Budget") == "10,000"
 }
 
 test "data that couldn't be read is kept when there's no room to set it aside" {
@@ -124,7 +124,7 @@ test "data that couldn't be read is kept when there's no room to set it aside" {
   tab.set_storage_full(true)
   enter(tab, "Budget", "5000")
   tab.reload()
-  expect offered(tab) == ["\{damaged"]
+  expect download_all(tab) == ["\{damaged"]
 }
 
 test "a discard takes only what was asked about, whatever another tab does meanwhile" {
@@ -137,6 +137,6 @@ test "a discard takes only what was asked about, whatever another tab does meanw
   first.click("Discard for good")
   wait(1s)
   for tab in [first, second] {
-    expect offered(tab) == ["\{later"] and tab.value("Budget") == "5,000"
+    expect download_all(tab) == ["\{later"] and tab.value("Budget") == "5,000"
   }
 }

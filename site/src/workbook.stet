@@ -33,6 +33,9 @@ pub live is_empty = @store.value.is_empty()
 pub live has_limits = @parts.any(part => part.has_limit())
 pub live is_unreadable = @store.is_unreadable
 
+// Then there's no waiting to forecast, and a figure of 0 would read as if no spares were needed.
+pub live no_part_has_fleet = not @parts.any(part => part.has_fleet(@fleets))
+
 pub fn is_using(weighting: Weighting) -> Bool { @store.value.is_using(weighting) }
 
 pub fn backup() -> Text { json.encode(@store.value) }
