@@ -1,30 +1,26 @@
 import calls
 import editing { Draft }
 import form_state
-import widgets/dialog
 import ./airline { Fleet }
 import ./commands
-import ./forms
+import ./forms { FormButtons, FormDialog }
 
 // Edits a fleet, or adds one if it's given none.
 pub view FleetDialog(fleet: Fleet?, on.close) {
   var draft = Draft.of(fleet)
-  live title = if fleet is none { "Add a fleet" } else { "Edit fleet" }
 
   fn save(entered: Fleet) {
-    commands.save_fleet(Fleet { ..entered, name: entered.name.trim() }) catch refusal {
-      fail calls.invalid(refusal.explain(), field: forms.field_at_fault(refusal))
-    }
-
+    trimmed = Fleet { ..entered, name: entered.name.trim() }
+    forms.submit(:under_its_field, () => commands.save_fleet(trimmed))
     on.close()
   }
 
-  // Taking an Edit has the form stop and show what has been changed elsewhere since it opened.
   fn update(change: calls.Edit<Fleet>) { save(form_state.typed(change)) }
 
-  // A stray click outside mustn't throw away a form that's half filled.
-  <dialog.AlertDialog aria-label={@title} on.close={on.close()}>
-    <h2>{@title}</h2>
+  <FormDialog
+    title={if fleet is none { "Add a fleet" } else { "Edit fleet" }}
+    on.close={on.close()}
+  >
     <form
       edits={edit @draft}
       key={fleet?.id}
@@ -42,10 +38,7 @@ pub view FleetDialog(fleet: Fleet?, on.close) {
           </label>
         </div>
       </div>
-      <footer>
-        <button type="button" on.click={on.close()}>"Cancel"</button>
-        <button class="primary">"Save fleet"</button>
-      </footer>
+      <FormButtons save_label="Save fleet" on.cancel={on.close()}/>
     </form>
-  </dialog.AlertDialog>
+  </FormDialog>
 }

@@ -2,14 +2,13 @@ import icons { Icon }
 import ./airline { Fleet }
 import ./commands
 import ./fleet_dialog { FleetDialog }
+import ./forms { FormState, OpenForm }
 import ./row_buttons { RowButtons }
 import ./show
 import ./workbook
 
-type Form = closed | adding | editing(Fleet)
-
 pub view FleetList() {
-  var open_form = Form.closed
+  var open_form: FormState<Fleet> = :closed
 
   <section class="panel">
     <header>
@@ -29,14 +28,14 @@ pub view FleetList() {
         <FleetCard fleet={fleet} color={show.color_of(at)} on.edit={@open_form = :editing(fleet)}/>
       }
     </ul>
-    match @open_form {
-      :closed => {}
-      :adding => <FleetDialog fleet={none} on.close={@open_form = :closed}/>
-      :editing(opened) => <FleetDialog
-        fleet={workbook.latest_fleet(opened)}
-        on.close={@open_form = :closed}
-      />
-    }
+    <OpenForm state={@open_form}>
+      view form_for(opened) {
+        <FleetDialog
+          fleet={opened.map(it => workbook.latest_fleet(it))}
+          on.close={@open_form = :closed}
+        />
+      }
+    </OpenForm>
   </section>
 }
 

@@ -1,9 +1,9 @@
 import calls
 import editing { Draft }
 import form_state
-import widgets/dialog
 import ./airline { Limits, Part }
 import ./commands
+import ./forms { FormButtons, FormDialog }
 import ./limit_fields { LimitFields }
 import ./workbook
 
@@ -22,27 +22,19 @@ pub view OpenLimits() {
 view LimitsDialog(part: Part, on.close) {
   var draft = Draft.of(part.limits())
 
-  // Taking an Edit has the form stop and show what has been changed elsewhere since it opened.
   fn save(change: calls.Edit<Limits>) {
-    commands.set_limits(part, form_state.typed(change)) catch refusal {
-      fail calls.invalid(refusal.explain())
-    }
-
+    forms.submit(:at_the_end, () => commands.set_limits(part, form_state.typed(change)))
     on.close()
   }
 
-  <dialog.AlertDialog aria-label="Limits for {part.name}" on.close={on.close()}>
-    <h2>"Limits for {part.name}"</h2>
+  <FormDialog title="Limits for {part.name}" on.close={on.close()}>
     <form edits={edit @draft} key={part.id} on.submit={save(form)}>
       <p>
         "You own {part.owned.with_commas()}."
         if not part.has_fleet(workbook.fleets) { " No fleet uses this part, so it's never bought." }
       </p>
       <LimitFields minimum={edit @draft.minimum} maximum={edit @draft.maximum}/>
-      <footer>
-        <button type="button" on.click={on.close()}>"Cancel"</button>
-        <button class="primary">"Save limits"</button>
-      </footer>
+      <FormButtons save_label="Save limits" on.cancel={on.close()}/>
     </form>
-  </dialog.AlertDialog>
+  </FormDialog>
 }

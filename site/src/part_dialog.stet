@@ -1,10 +1,9 @@
 import calls
 import editing { Draft }
 import form_state
-import widgets/dialog
 import ./airline { Part }
 import ./commands
-import ./forms
+import ./forms { FormButtons, FormDialog }
 import ./limit_fields { LimitFields }
 import ./part_preview { PartPreview }
 import ./show
@@ -13,7 +12,6 @@ import ./workbook
 // Edits a part, or adds one if it's given none.
 pub view PartDialog(part: Part?, on.close) {
   var draft = Draft.of(part)
-  live title = if part is none { "Add a part" } else { "Edit part" }
 
   // The name and the price make no difference to a forecast.
   fn part_so_far() -> Part? {
@@ -28,19 +26,14 @@ pub view PartDialog(part: Part?, on.close) {
   }
 
   fn save(entered: Part) {
-    commands.save_part(Part { ..entered, name: entered.name.trim() }) catch refusal {
-      fail calls.invalid(refusal.explain(), field: forms.field_at_fault(refusal))
-    }
-
+    trimmed = Part { ..entered, name: entered.name.trim() }
+    forms.submit(:under_its_field, () => commands.save_part(trimmed))
     on.close()
   }
 
-  // Taking an Edit has the form stop and show what has been changed elsewhere since it opened.
   fn update(change: calls.Edit<Part>) { save(form_state.typed(change)) }
 
-  // A stray click outside mustn't throw away a form that's half filled.
-  <dialog.AlertDialog aria-label={@title} on.close={on.close()}>
-    <h2>{@title}</h2>
+  <FormDialog title={if part is none { "Add a part" } else { "Edit part" }} on.close={on.close()}>
     <form
       edits={edit @draft}
       key={part?.id}
@@ -93,10 +86,7 @@ pub view PartDialog(part: Part?, on.close) {
         </div>
       </fieldset>
       <PartPreview part={part_so_far()}/>
-      <footer>
-        <button type="button" on.click={on.close()}>"Cancel"</button>
-        <button class="primary">"Save part"</button>
-      </footer>
+      <FormButtons save_label="Save part" on.cancel={on.close()}/>
     </form>
-  </dialog.AlertDialog>
+  </FormDialog>
 }

@@ -4,14 +4,13 @@ import extra/data_table
 import ./airline { Part }
 import ./commands
 import ./forecast { Forecast }
+import ./forms { FormState, OpenForm }
 import ./part_dialog { PartDialog }
 import ./planning
 import ./row_buttons { RowButtons }
 import ./show
 import ./table_footer { TableFooter }
 import ./workbook
-
-type Form = closed | adding | editing(Part)
 
 // `days` is the waiting a year with just the stock that's owned.
 data Row { part: Part, fleet_names: Text, in_repair: F64, days: F64 }
@@ -49,7 +48,7 @@ fn columns(has_limits: Bool) -> List<data_table.Column> {
 }
 
 pub view PartList() {
-  var open_form = Form.closed
+  var open_form: FormState<Part> = :closed
   live table = data_table.table(
     planning.forecasts.map(it => row_for(it)),
     row => "{row.part.id}",
@@ -92,14 +91,14 @@ pub view PartList() {
       }
     </data_table.Table>
     <TableFooter table={@table}/>
-    match @open_form {
-      :closed => {}
-      :adding => <PartDialog part={none} on.close={@open_form = :closed}/>
-      :editing(opened) => <PartDialog
-        part={workbook.latest_part(opened)}
-        on.close={@open_form = :closed}
-      />
-    }
+    <OpenForm state={@open_form}>
+      view form_for(opened) {
+        <PartDialog
+          part={opened.map(it => workbook.latest_part(it))}
+          on.close={@open_form = :closed}
+        />
+      }
+    </OpenForm>
   </section>
 }
 
