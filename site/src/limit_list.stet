@@ -1,13 +1,14 @@
 // The parts that have a minimum or a maximum stock, and a way to give any part one.
 import fields
-import icons { Icon }
 import text_search
 import extra/data_table
 import widgets/combobox
 import ./airline { Part }
 import ./commands
 import ./limits_dialog
+import ./no_fleet { NoFleetBadge }
 import ./planning
+import ./row_buttons { RowButtons }
 import ./show
 import ./table_footer { TableFooter }
 import ./workbook
@@ -76,37 +77,19 @@ view Rows(on.edit: Part) {
       match field {
         "part.name" => {
           "{part.name} "
-          if not part.has_fleet(workbook.fleets) {
-            <span class="badge warning">"No fleet uses it"</span>
-          }
+          <NoFleetBadge part={part}/>
         }
         "part.minimum" => <strong>{show.limit(part.minimum)}</strong>
         "part.maximum" => <strong>{show.limit(part.maximum)}</strong>
-        "actions" => <Buttons part={part} on.edit={on.edit(part)}/>
+        "actions" => <RowButtons
+          name="the limits for {part.name}"
+          removal={:clear}
+          on.edit={on.edit(part)}
+          on.remove={commands.clear_limits(part)}
+        />
         else => "{@table.cell_text(row, field)}"
       }
     }
   </data_table.Table>
   <TableFooter table={@table}/>
-}
-
-view Buttons(part: Part, on.edit) {
-  <span class="row-buttons">
-    <button
-      class="ghost icon small"
-      aria-label="Edit the limits for {part.name}"
-      data-tip="Edit"
-      on.click={on.edit()}
-    >
-      <Icon name={icons.pencil}/>
-    </button>
-    <button
-      class="ghost icon small"
-      aria-label="Clear the limits for {part.name}"
-      data-tip="Clear"
-      on.click={commands.clear_limits(part)}
-    >
-      <Icon name={icons.x}/>
-    </button>
-  </span>
 }

@@ -5,6 +5,7 @@ import ./airline { Part }
 import ./commands
 import ./forecast { Forecast }
 import ./forms { FormState, OpenForm }
+import ./no_fleet { NoFleetBadge }
 import ./part_dialog { PartDialog }
 import ./planning
 import ./row_buttons { RowButtons }
@@ -109,6 +110,6 @@ view FleetNames(part: Part) {
         <span class="swatched fleet-{show.color_of(at)}">"{fleet.name} "</span>
       }
     }
-    if not part.has_fleet(workbook.fleets) { <span class="badge warning">"No fleet uses it"</span> }
+    <NoFleetBadge part={part}/>
   </span>
 }

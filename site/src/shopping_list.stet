@@ -118,9 +118,9 @@ view LeftOut() {
   if others.is_empty() { return }
 
   days = curve.total(others.map(other => other.days_waiting(other.part.owned)))
-  names = others.map(other => other.part.name)
+  names = show.parts(others.map(other => other.part.name), last_gap: ", ")
 
   <small class="muted left-out">
-    "Not on the list: {if names.size <= show.most_names { names.join(", ") } else { "{names.size} parts" }}. That accounts for {show.estimate(days)} days of waiting a year."
+    "Not on the list: {names}. That accounts for {show.estimate(days)} days of waiting a year."
   </small>
 }

@@ -2,13 +2,17 @@
 import ./airline { FailureRate, Stock }
 import ./money { Usd }
 
-// More parts than this are counted, and not named.
-pub const most_names = 6
-
 // As in "Valve, Pump and Seal".
-pub fn list(items: [Text]) -> Text {
+pub fn list(items: [Text], last_gap: Str = " and ") -> Text {
   if items.size < 2 { return items.join("") }
-  "{items[..items.size - 1].join(", ")} and {items[items.size - 1]}"
+  "{items[..items.size - 1].join(", ")}{last_gap}{items[items.size - 1]}"
+}
+
+// More parts than this are counted, and not named.
+const most_names = 6
+
+pub fn parts(names: [Text], last_gap: Str = " and ") -> Text {
+  if names.size <= most_names { list(names, last_gap: last_gap) } else { "{names.size} parts" }
 }
 
 // Cents are only shown if there are some.

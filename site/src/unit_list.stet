@@ -7,7 +7,6 @@ import ./money { Usd }
 import ./planning
 import ./show
 import ./table_footer { TableFooter }
-import ./workbook
 
 // `value` is the weighted days that the unit prevents for each $1,000, by which it was chosen.
 data Unit {
